@@ -1,0 +1,127 @@
+// Who descends from whom. An animal is a number here, and its name is kept elsewhere.
+
+pub type Id = Size
+
+// A parent is none if nobody remembers it.
+pub data Parents { sire: Id? = none, dam: Id? = none }
+
+pub fn Parents.known(self) -> List<Id> { [@sire, @dam].filter_map(parent => parent) }
+
+// Each animal in `line` is a child of the next, and the last is the first again.
+pub data OwnAncestor { line: List<Id> }
+
+pub type Pedigree {
+  pub readonly parents: List<Parents>,
+  pub readonly generations: List<Size>,  // The length of each animal's longest known line.
+}
+  claim is_layered(@parents, @generations)
+
+spec fn is_parent(parents: [Parents], child: Int, parent: Int) -> Bool {
+  0 <= child < parents.size
+    and (parents[child].sire is some(sire) and sire == parent
+      or parents[child].dam is some(dam) and dam == parent)
+}
+
+spec fn is_earlier(parent: Id?, generation: Size, generations: [Size]) -> Bool {
+  if parent is some(id) { id < generations.size and generations[id] < generation } else { true }
+}
+
+// Every animal is of a later generation than its parents.
+spec fn is_layered(parents: [Parents], generations: [Size]) -> Bool {
+  generations.size == parents.size and every id in 0..parents.size {
+    is_earlier(parents[id].sire, generations[id], generations)
+      and is_earlier(parents[id].dam, generations[id], generations)
+  }
+}
+
+type Visit = waiting | on_line | done
+
+spec fn is_done(parent: Id?, visits: [Visit]) -> Bool {
+  if parent is some(id) { id < visits.size and visits[id] is :done } else { true }
+}
+
+// Every animal that's done has parents who are done, and who are of an earlier generation.
+spec fn is_layered_so_far(parents: [Parents], generations: [Size], visits: [Visit]) -> Bool {
+  generations.size == parents.size and visits.size == parents.size and every id in 0..parents.size {
+    if visits[id] is :done {
+      is_done(parents[id].sire, visits)
+        and is_done(parents[id].dam, visits)
+        and is_earlier(parents[id].sire, generations[id], generations)
+        and is_earlier(parents[id].dam, generations[id], generations)
+    }
+  }
+}
+
+fn unfinished(parent: Id?, visits: [Visit]) -> Id? {
+  id = try parent
+  if visits[id] is :done { none } else { id }
+}
+
+fn generation_after(parent: Id?, generations: [Size]) -> Size {
+  if parent is some(id) { generations[id] + 1 } else { 0 }
+}
+
+// Fails if an animal is its own ancestor. The walk keeps its own stack, so any depth will do.
+pub fn Pedigree.new(parents: [Parents]) -> Pedigree {
+  claim if succeeds { result.parents == parents }
+
+  var generations = List<Size>.filled(parents.size, 0)
+  var visits = List.filled(parents.size, Visit.waiting)
+  for start in 0..parents.size {
+    invariant is_layered_so_far(parents, generations, visits)
+    invariant every id in 0..start { visits[id] is :done }
+
+    var line: List<Id> = [start]
+    while visits[start] is not :done {
+      invariant is_layered_so_far(parents, generations, visits)
+      invariant every id in 0..start { visits[id] is :done }
+
+      child = line.last() else panic("`start` stays on the line until it's done")
+      if visits[child] is :done {
+        _ = line.pop()
+        continue
+      }
+
+      visits[child] = :on_line
+      Parents { sire, dam } = parents[child]
+      if (unfinished(sire, visits) else unfinished(dam, visits)) is some(parent) {
+        line.push(parent)
+        if visits[parent] is :on_line { fail loop_at_end(line) }
+      } else {
+        generations[child] =
+          max(generation_after(sire, generations), generation_after(dam, generations))
+        visits[child] = :done
+      }
+    }
+  }
+
+  Pedigree { parents, generations }
+}
+
+fn loop_at_end(line: [Id]) -> OwnAncestor {
+  first = line.find(line[line.size - 1]) else panic("the last animal is on the line")
+  OwnAncestor { line: line[first..] }
+}
+
+pub fn Pedigree.size(self) -> Size { @parents.size }
+
+// Each animal in `line` is a child of the next.
+spec fn is_line(parents: [Parents], line: [Id]) -> Bool {
+  every at in 1..line.size { is_parent(parents, line[at - 1], line[at]) }
+}
+
+// However long a line of ancestors is, it never comes back to the animal that it started from.
+pub proof fn nobody_is_their_own_ancestor(pedigree: Pedigree, line: [Id]) {
+  require line.size >= 2, is_line(pedigree.parents, line)
+  claim line[line.size - 1] != line[0]
+
+  lines_lead_back(pedigree, line, line.size - 1)
+}
+
+proof fn lines_lead_back(pedigree: Pedigree, line: [Id], steps: Int) {
+  require 1 <= steps < line.size, is_line(pedigree.parents, line)
+  claim line[0] < pedigree.parents.size and line[steps] < pedigree.parents.size
+  claim pedigree.generations[line[steps]] < pedigree.generations[line[0]]
+
+  if steps > 1 { lines_lead_back(pedigree, line, steps - 1) }
+}
