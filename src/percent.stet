@@ -1,0 +1,27 @@
+// Shares and kinships, as the family reads and writes them.
+
+type FourPlaces = Decimal(4)
+pub type Percent = FourPlaces where 0 <= it <= 100
+
+const units_in_whole = 1_000_000
+
+// Rounds up, so the result is within a limit exactly when the fraction itself is.
+pub fn rounded_up(fraction: F64) -> Percent {
+  whole = F64(units_in_whole)
+  near = (fraction * whole).ceil()
+
+  // That product may have been rounded down to a whole number. A fused one shows by how much.
+  units = if fraction.mul_add(whole, -near) > 0.0 { near + 1.0 } else { near }
+  FourPlaces.units(units.to_int(0, units_in_whole) else panic("a fraction is from 0 to 1"))
+}
+
+pub fn number(value: Percent) -> Text { value.text().without_trailing_zeros() }
+
+pub fn show(value: Percent) -> Text { "{number(value)}%" }
+
+expect show(rounded_up(0.0)) == "0%" and show(rounded_up(1.0)) == "100%"
+expect show(rounded_up(1.0 / 16.0)) == "6.25%" and show(rounded_up(1.0 / 128.0)) == "0.7813%"
+expect show(rounded_up(1e-300)) == "0.0001%"
+
+// The float that's written 0.05 is a little more than a twentieth.
+expect show(rounded_up(0.05)) == "5.0001%"
