@@ -1,0 +1,44 @@
+// Made-up pedigrees, and the plain calculation that the vector code is compared with.
+import random
+import ./pedigree { Id, Parents }
+
+// Even animals are rams and odd ones are ewes. Each parent is among the `reach` animals of its sex
+// before the lamb, so a short reach makes a deep and inbred pedigree.
+pub fn random_parents(seed: Int, size: Size, reach: Size) -> List<Parents> {
+  var rng = random.new(seed), parents = List<Parents>()
+  for id in 0..size {
+    sire = id / 2 - 1 - rng.below(reach)
+    dam = id / 2 - 1 - rng.below(reach)
+    parents.push(Parents {
+      sire: if sire < 0 or rng.chance(0.1) { none } else { 2 * sire },
+      dam: if dam < 0 or rng.chance(0.1) { none } else { 2 * dam + 1 },
+    })
+  }
+
+  parents
+}
+
+// The textbook recursion, for a list that has parents before children. It remembers its answers,
+// or it would take exponential time.
+pub type PlainKinship { parents: List<Parents>, known: List<F64?> }
+
+pub fn PlainKinship.new(parents: [Parents]) -> PlainKinship {
+  PlainKinship { parents, known: List<F64?>.filled(parents.size * parents.size, none) }
+}
+
+pub fn PlainKinship.between(edit self, one: Id?, other: Id?) -> F64 {
+  (some(a), some(b)) = (one, other) else return 0.0
+  (younger, older) = (max(a, b), min(a, b))
+  key = younger * @parents.size + older
+  if @known[key] is some(kinship) { return kinship }
+
+  Parents { sire, dam } = @parents[younger]
+  kinship = if younger == older {
+    (1.0 + @between(sire, dam)) / 2.0
+  } else {
+    (@between(sire, older) + @between(dam, older)) / 2.0
+  }
+
+  @known[key] = kinship
+  kinship
+}
