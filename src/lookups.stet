@@ -1,6 +1,8 @@
 // What the commands that look something up print.
+import csv
 import unicode
 import ./ancestry
+import ./kinship { Kinships }
 import ./notes { Herd }
 import ./pedigree { Id }
 import ./percent
@@ -19,4 +21,22 @@ pub fn shares(herd: Herd, animal: Id) -> Text {
 
   if rows.size == 1 { return "No ancestor of {herd.name(animal)} is known.\n" }
   "What {herd.name(animal)} inherits:\n{unicode.format_table(rows, [:left, :left, :right])}"
+}
+
+// Writes CSV in percent, with a column for each ram and a row for each ewe, a row at a time.
+pub fn write_kinships<E>(herd: Herd, rams: [Id], ewes: [Id], add: fn([u8]) fails E) {
+  kinships = Kinships(herd.pedigree, rams, ewes)
+  var writer = csv.Writer.for_people(',', line_ending: :lf)
+  writer.write_cell("ewe")
+  for ram in rams { writer.write_cell(herd.name(ram)) }
+  add(writer.take_text())
+
+  for row, ewe in ewes {
+    writer.write_cell(herd.name(ewe))
+    for column in 0..rams.size {
+      writer.write_cell(percent.number(kinships.percent(column, row)))
+    }
+
+    add(writer.take_text())
+  }
 }

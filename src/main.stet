@@ -8,9 +8,16 @@ import ./notes { Herd, Mistake, NotesFile }
 // Works out how neighboring flocks are related, and which ram to borrow. Each file of notes is CSV,
 // with the columns name, sex, sire, dam, flock, group and max_ewes.
 type Command =
-  | shares(animal: Text, notes: Files)  // show what share an animal inherits from each ancestor
+  | kinship(notes: Files, KinshipOptions)  // print the kinship of every ram with every ewe, as CSV
+  | shares(animal: Text, notes: Files)     // show what share an animal inherits from each ancestor
 
 Command is cli.Cli
+
+data KinshipOptions {
+  all: Bool,  // include the animals that aren't being bred this season
+}
+
+KinshipOptions is cli.Cli
 
 type Files = List<cli.File> where it.size > 0
 
@@ -25,6 +32,12 @@ fn print(text: Str) { io.with_stdout(add => add(text)) }
 
 fn run(command: Command) -> u8 {
   match command {
+    :kinship(files, options) => {
+      herd = load(files)
+      rams = if options.all { herd.all_of(:ram) } else { herd.rams_on_offer() }
+      ewes = if options.all { herd.all_of(:ewe) } else { herd.ewes_to_breed() }
+      io.with_stdout(add => lookups.write_kinships(herd, rams, ewes, add))
+    }
     :shares(animal, files) => {
       herd = load(files)
       print(lookups.shares(herd, herd.find(animal)))

@@ -39,6 +39,18 @@ test "shares lists the ancestors, largest share first" with scenarios {
   })
 }
 
+test "kinship covers this season's animals, or all of them" with scenarios {
+  with_tool(() => {
+    write_notes("Son,ram,Old,,F,,5\nOther,ram,,,G,,5\n\"Bor, big\",ewe,Old,Eej,F,hill,")
+    expect run_command("kinship n.csv") == printed("ewe,Son,Other\n\"Bor, big\",12.5,0")
+    expect run_command("kinship n.csv --all")
+      == printed("ewe,Son,Other,Old\n\"Bor, big\",12.5,0,25\nEej,0,0,0")
+
+    write_notes("")
+    expect run_command("kinship n.csv") == printed("ewe")
+  })
+}
+
 test "bad notes, names and files are refused" with scenarios {
   with_tool(() => {
     write_notes("A,ram,,B,,,\nB,ewe,A,,,,")

@@ -32,6 +32,15 @@ pub fn Herd.find(self, name: Str) -> Id {
     else fail Mistake { message: "the notes have no animal named {name}" }
 }
 
+pub fn Herd.rams_on_offer(self) -> List<Id> { @rams.map(ram => ram.id) }
+
+// The first group's ewes, then the second's, and so on.
+pub fn Herd.ewes_to_breed(self) -> List<Id> { @groups.flat_map(group => group.ewes) }
+
+pub fn Herd.all_of(self, sex: Sex) -> List<Id> {
+  List<Id>.filled_by(@animals.size, id => id).filter(id => @animals[id].sex == sex)
+}
+
 // A misspelled heading would hide parents or ewes, so none of these is optional.
 const columns: List<Text> = ["name", "sex", "sire", "dam", "flock", "group", "max_ewes"]
 
