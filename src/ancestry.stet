@@ -18,3 +18,50 @@ pub fn shares(pedigree: Pedigree, animal: Id) -> Map<Id, F64> {
 
   inherited
 }
+
+pub data SharedAncestor { id: Id, ram_share: F64, ewe_share: F64 }
+
+// The ancestors at which a line from the ram meets a line from the ewe, with the largest product of
+// shares first. One of the pair may be the other's ancestor. This leaves out an ancestor who only
+// reaches the pair through one child, since that child is shared too, and tells the same story.
+pub fn shared_ancestors(pedigree: Pedigree, ram: Id, ewe: Id) -> List<SharedAncestor> {
+  ram_shares = shares(pedigree, ram)
+  ewe_shares = shares(pedigree, ewe)
+
+  var child_counts = Map<Id, Int>()
+  for id in ram_shares.keys() + ewe_shares.keys().filter(id => not ram_shares.has(id)) {
+    for parent in pedigree.parents[id].known() { child_counts.increment(parent) }
+  }
+
+  var shared = List<SharedAncestor>()
+  for id, ram_share in ram_shares {
+    ewe_share = ewe_shares.get(id) else continue
+    if id == ram or id == ewe or child_counts[id] > 1 {
+      shared.push(SharedAncestor { id, ram_share, ewe_share })
+    }
+  }
+
+  shared.sorted_by(ancestor => -ancestor.ram_share * ancestor.ewe_share)
+}
+
+// The animals whose unknown sire or dam leaves a hole in the last `generations` of this pedigree,
+// nearest first. With 2, there are none if both parents and all four grandparents are known.
+pub fn gaps(pedigree: Pedigree, animal: Id, generations: Int) -> List<Id> {
+  var found = List<Id>(), seen = Set<Id>(), level: List<Id> = [animal]
+  for _ in 0..generations {
+    if level.is_empty() { break }
+
+    var above = List<Id>()
+    for id in level {
+      parents = pedigree.parents[id].known()
+      if parents.size < 2 { found.push(id) }
+      for parent in parents {
+        if seen.add(parent) { above.push(parent) }
+      }
+    }
+
+    level = above
+  }
+
+  found
+}

@@ -1,3 +1,4 @@
+import ./models { PlainKinship, random_parents }
 import ./pedigree { Parents }
 
 // 2 is a daughter of 0 and 1, and 3 is her lamb by her own sire. 4 is no relation.
@@ -14,4 +15,58 @@ fn inbred() -> Pedigree {
 test "an ancestor's share is the sum over every line that leads to it" {
   expect shares(inbred(), 3) == Map.of_pairs([(3, 1.0), (2, 0.5), (0, 0.75), (1, 0.25)])
   expect shares(inbred(), 4) == Map.of_pairs([(4, 1.0)])
+}
+
+test "half-siblings are explained by their sire, and not by his parents too" {
+  pedigree = Pedigree([
+    Parents {},
+    Parents {},
+    Parents { sire: 0, dam: 1 },
+    Parents { sire: 2 },
+    Parents { sire: 2 },
+  ])
+  expect shared_ancestors(pedigree, 3, 4)
+    == [SharedAncestor { id: 2, ram_share: 0.5, ewe_share: 0.5 }]
+}
+
+test "a dam is her son's shared ancestor, and so is a sire whom they both have" {
+  expect shared_ancestors(inbred(), 3, 2) == [
+    SharedAncestor { id: 2, ram_share: 0.5, ewe_share: 1.0 },
+    SharedAncestor { id: 0, ram_share: 0.75, ewe_share: 0.5 },
+  ]
+}
+
+test "just the pairs that are kin have a shared ancestor to show" (seed: Int) {
+  parents = random_parents(seed, 24, 6)
+  pedigree = Pedigree(parents)
+  var plain = PlainKinship(parents)
+  for ram in 0..24 by 2 {
+    for ewe in 1..24 by 2 {
+      expect shared_ancestors(pedigree, ram, ewe).is_empty() == (plain.between(ram, ewe) == 0.0)
+    }
+  }
+}
+
+test "gaps are found as far back as we ask" {
+  expect gaps(inbred(), 3, 1).is_empty()
+  expect gaps(inbred(), 3, 2) == [0]
+  expect gaps(inbred(), 3, each(3, 1 << 50)) == [0, 1]
+  expect gaps(inbred(), 4, 1) == [4]
+}
+
+fn is_complete(parents: [Parents], animal: Id?, generations: Int) -> Bool {
+  id = animal else return false
+  generations == 0
+    or is_complete(parents, parents[id].sire, generations - 1)
+      and is_complete(parents, parents[id].dam, generations - 1)
+}
+
+test "an animal has no gaps just when every recent ancestor is known" (seed: Int) {
+  parents = random_parents(seed, 30, 3)
+  pedigree = Pedigree(parents)
+  for id in 0..30 {
+    for generations in 1..5 {
+      expect gaps(pedigree, id, generations).is_empty() == is_complete(parents, id, generations)
+    }
+  }
 }

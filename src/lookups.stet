@@ -3,11 +3,9 @@ import csv
 import unicode
 import ./ancestry
 import ./kinship { Kinships }
-import ./notes { Herd }
+import ./notes { Animal, Herd }
 import ./pedigree { Id }
 import ./percent
-
-fn share_text(share: F64) -> Text { percent.show(percent.rounded_up(share)) }
 
 pub fn shares(herd: Herd, animal: Id) -> Text {
   var rows: List<List<Text>> = [["Ancestor", "Flock", "Share"]]
@@ -16,7 +14,7 @@ pub fn shares(herd: Herd, animal: Id) -> Text {
       .sorted_by(entry => -entry.value) {
     if entry.key == animal { continue }
     ancestor = herd.animals[entry.key]
-    rows.push([ancestor.name, ancestor.flock, share_text(entry.value)])
+    rows.push([ancestor.name, ancestor.flock, percent.show_share(entry.value)])
   }
 
   if rows.size == 1 { return "No ancestor of {herd.name(animal)} is known.\n" }
@@ -39,4 +37,33 @@ pub fn write_kinships<E>(herd: Herd, rams: [Id], ewes: [Id], add: fn([u8]) fails
 
     add(writer.take_text())
   }
+}
+
+// One pair's kinship, the ancestors behind it, and what isn't known about their last `generations`.
+pub fn why(herd: Herd, ram: Id, ewe: Id, generations: Int) -> Text {
+  kinship = Kinships(herd.pedigree, [ram], [ewe]).percent(0, 0)
+  var text = "{herd.name(ram)} and {herd.name(ewe)} have a kinship of {percent.show(kinship)} on the known records.\n"
+
+  var rows: List<List<Text>> = [["Shared ancestor", "Flock", "His share", "Her share"]]
+  for shared in ancestry.shared_ancestors(herd.pedigree, ram, ewe) {
+    Animal { name, flock, .. } = herd.animals[shared.id]
+    rows.push([
+      name,
+      flock,
+      percent.show_share(shared.ram_share),
+      percent.show_share(shared.ewe_share),
+    ])
+  }
+
+  if rows.size > 1 {
+    text.add("\n{unicode.format_table(rows, [:left, :left, :right, :right])}")
+  }
+
+  gaps = Set.of([ram, ewe].flat_map(id => ancestry.gaps(herd.pedigree, id, generations)))
+  if not gaps.is_empty() {
+    text.add("\nThe records are too thin to judge, and they may be closer. The notes lack:\n")
+    for id in gaps { text.add("  {herd.missing_parents(id)}\n") }
+  }
+
+  text
 }

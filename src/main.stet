@@ -9,7 +9,8 @@ import ./notes { Herd, Mistake, NotesFile }
 // with the columns name, sex, sire, dam, flock, group and max_ewes.
 type Command =
   | kinship(notes: Files, KinshipOptions)  // print the kinship of every ram with every ewe, as CSV
-  | shares(animal: Text, notes: Files)     // show what share an animal inherits from each ancestor
+  | why(ram: Text, ewe: Text, notes: Files, WhyOptions)  // show the ancestors that a pair shares
+  | shares(animal: Text, notes: Files)  // show what share an animal inherits from each ancestor
 
 Command is cli.Cli
 
@@ -19,6 +20,17 @@ data KinshipOptions {
 
 KinshipOptions is cli.Cli
 
+data WhyOptions {
+  // how many must be fully known to judge a pairing
+  generations: Generations = default_generations,
+}
+
+WhyOptions is cli.Cli
+
+// Known grandparents are enough to show whether two animals are first cousins.
+const default_generations = 2
+
+type Generations = Int where it >= 1
 type Files = List<cli.File> where it.size > 0
 
 fn load(files: [cli.File]) -> Herd {
@@ -37,6 +49,17 @@ fn run(command: Command) -> u8 {
       rams = if options.all { herd.all_of(:ram) } else { herd.rams_on_offer() }
       ewes = if options.all { herd.all_of(:ewe) } else { herd.ewes_to_breed() }
       io.with_stdout(add => lookups.write_kinships(herd, rams, ewes, add))
+    }
+    :why(ram, ewe, files, options) => {
+      herd = load(files)
+      print(
+        lookups.why(
+          herd,
+          herd.find_of_sex(ram, :ram),
+          herd.find_of_sex(ewe, :ewe),
+          options.generations,
+        )
+      )
     }
     :shares(animal, files) => {
       herd = load(files)

@@ -51,6 +51,28 @@ test "kinship covers this season's animals, or all of them" with scenarios {
   })
 }
 
+test "why shows a pair's shared ancestors, and the gaps in its records" with scenarios {
+  with_tool(() => {
+    expect run_command("why Chono Tsetseg {valley}") == printed("""
+      Chono and Tsetseg have a kinship of 18.75% on the known records.
+
+      Shared ancestor  Flock  His share  Her share
+      Khar             Bat          50%        50%
+      Buural           Bat          25%        50%
+      Tolbot           Bat          25%        25%
+      """)
+    expect run_command("why Zochin Oyu {valley}") == printed("""
+      Zochin and Oyu have a kinship of 0% on the known records.
+
+      The records are too thin to judge, and they may be closer. The notes lack:
+        the parents of Zochin
+        the dam of Oyu
+      """)
+    expect run_command("why Chono Tsetseg {valley} --generations 3").stdout.contains("too thin")
+    expect run_command("why Oyu Zochin {valley}") == refused("Oyu isn't a ram")
+  })
+}
+
 test "bad notes, names and files are refused" with scenarios {
   with_tool(() => {
     write_notes("A,ram,,B,,,\nB,ewe,A,,,,")

@@ -32,6 +32,24 @@ pub fn Herd.find(self, name: Str) -> Id {
     else fail Mistake { message: "the notes have no animal named {name}" }
 }
 
+pub fn Herd.find_of_sex(self, name: Str, sex: Sex) -> Id {
+  id = @find(name)
+  if @animals[id].sex != sex {
+    fail Mistake { message: "{@name(id)} isn't {sex.with_article}" }
+  }
+
+  id
+}
+
+// Names what's missing for an animal that lacks a parent, as in "the dam of Oyu".
+pub fn Herd.missing_parents(self, id: Id) -> Text {
+  require @pedigree.parents[id].known().size < 2
+
+  Parents { sire, dam } = @pedigree.parents[id]
+  roles = if sire is not none { "dam" } else if dam is not none { "sire" } else { "parents" }
+  "the {roles} of {@name(id)}"
+}
+
 pub fn Herd.rams_on_offer(self) -> List<Id> { @rams.map(ram => ram.id) }
 
 // The first group's ewes, then the second's, and so on.

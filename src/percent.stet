@@ -19,6 +19,8 @@ pub fn number(value: Percent) -> Text { value.text().without_trailing_zeros() }
 
 pub fn show(value: Percent) -> Text { "{number(value)}%" }
 
+pub fn show_share(share: F64) -> Text { show(rounded_up(share)) }
+
 expect show(rounded_up(0.0)) == "0%" and show(rounded_up(1.0)) == "100%"
 expect show(rounded_up(1.0 / 16.0)) == "6.25%" and show(rounded_up(1.0 / 128.0)) == "0.7813%"
 expect show(rounded_up(1e-300)) == "0.0001%"
