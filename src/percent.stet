@@ -1,6 +1,6 @@
 // Shares and kinships, as the family reads and writes them.
 
-type FourPlaces = Decimal(4)
+pub type FourPlaces = Decimal(4)
 pub type Percent = FourPlaces where 0 <= it <= 100
 
 const units_in_whole = 1_000_000

@@ -1,0 +1,136 @@
+// The family's rules for a season's plan. A `Plan` can only be made here, so whatever the search
+// proposes, nothing is recommended unless it keeps them.
+import ./percent { Percent }
+
+// One ram, as a choice for one group.
+pub data Candidate {
+  kinships: List<Percent>,  // With each of the group's ewes.
+  has_thin_records: Bool = false,
+  is_borrowed: Bool = false,
+}
+
+pub data Group { ewe_count: Size, candidates: List<Candidate> }
+  where every candidate in candidates { candidate.kinships.size == ewe_count }
+
+// Rams are numbered by their place in `max_ewes`, and each group has a candidate for each.
+pub data Season { limit: Percent, max_ewes: List<Size>, groups: List<Group> }
+  where every group in groups { group.candidates.size == max_ewes.size }
+
+// Each group's ram, if it has one.
+pub type Choices = List<Size?>
+
+spec fn is_complete(season: Season, choices: [Size?]) -> Bool {
+  choices.size == season.groups.size and every choice in choices {
+    if choice is some(ram) { ram < season.max_ewes.size } else { true }
+  }
+}
+
+spec fn is_distant(season: Season, group: Int, ram: Int) -> Bool {
+  0 <= group < season.groups.size
+    and 0 <= ram < season.groups[group].candidates.size
+    and every kinship in season.groups[group].candidates[ram].kinships { kinship <= season.limit }
+}
+
+// How many ewes the first `count` groups bring to this ram.
+spec fn ewes_given(groups: [Group], choices: [Size?], ram: Int, count: Int) -> Int {
+  if not 0 < count <= min(groups.size, choices.size) { return 0 }
+  last = if choices[count - 1] is some(chosen) and chosen == ram {
+    groups[count - 1].ewe_count
+  } else {
+    0
+  }
+
+  ewes_given(groups, choices, ram, count - 1) + last
+}
+
+spec fn room_left(season: Season, choices: [Size?], ram: Int) -> Int {
+  if not 0 <= ram < season.max_ewes.size { return 0 }
+  season.max_ewes[ram] - ewes_given(season.groups, choices, ram, choices.size)
+}
+
+// No ewe is put to a ram who is closer kin than the limit.
+spec fn keeps_limit(season: Season, choices: [Size?]) -> Bool {
+  every group in 0..choices.size {
+    if choices[group] is some(ram) { is_distant(season, group, ram) } else { true }
+  }
+}
+
+// No ram gets more ewes than he is allowed.
+spec fn spares_rams(season: Season, choices: [Size?]) -> Bool {
+  every ram in 0..season.max_ewes.size { room_left(season, choices, ram) >= 0 }
+}
+
+// No group goes without while a ram who is within the limit has room for it.
+spec fn wastes_no_ram(season: Season, choices: [Size?]) -> Bool {
+  choices.size == season.groups.size and every group in 0..choices.size {
+    if choices[group] is none {
+      every ram in 0..season.max_ewes.size {
+        not is_distant(season, group, ram)
+          or room_left(season, choices, ram) < season.groups[group].ewe_count
+      }
+    }
+  }
+}
+
+pub type Plan { pub readonly season: Season, pub readonly choices: Choices }
+  claim is_complete(@season, @choices)
+  claim keeps_limit(@season, @choices)
+  claim spares_rams(@season, @choices)
+  claim wastes_no_ram(@season, @choices)
+
+pub fn Season.allows(self, group: Size, ram: Size) -> Bool {
+  require group < @groups.size, ram < @max_ewes.size
+  claim result == is_distant(self, group, ram)
+
+  @groups[group].candidates[ram].kinships.all(kinship => kinship <= @limit)
+}
+
+// How many ewes each ram gets.
+pub fn Season.loads(self, choices: [Size?]) -> List<Int> {
+  require choices.size == @groups.size
+  claim result.size == @max_ewes.size
+  claim every ram in 0..result.size {
+    result[ram] == ewes_given(@groups, choices, ram, choices.size)
+  }
+
+  var loads = List.filled(@max_ewes.size, 0)
+  for group, choice in choices {
+    invariant loads.size == @max_ewes.size
+    invariant every ram in 0..loads.size { loads[ram] == ewes_given(@groups, choices, ram, group) }
+
+    if choice is some(ram) { loads[ram] += @groups[group].ewe_count }
+  }
+
+  loads
+}
+
+pub fn Plan.approve(take season: Season, take choices: Choices) -> Plan? {
+  claim (result is not none)
+    == (is_complete(old season, old choices)
+      and keeps_limit(old season, old choices)
+      and spares_rams(old season, old choices)
+      and wastes_no_ram(old season, old choices))
+  claim if result is some(plan) { plan.season == old season and plan.choices == old choices }
+
+  ram_count = season.max_ewes.size
+  if choices.size != season.groups.size { return none }
+  if choices.any(choice => choice is some(ram) and ram >= ram_count) { return none }
+
+  loads = season.loads(choices)
+  for ram in 0..ram_count {
+    if loads[ram] > season.max_ewes[ram] { return none }
+  }
+
+  for group, choice in choices {
+    if choice is some(ram) {
+      if not season.allows(group, ram) { return none }
+    } else {
+      for ram in 0..ram_count {
+        has_room = season.groups[group].ewe_count <= season.max_ewes[ram] - loads[ram]
+        if has_room and season.allows(group, ram) { return none }
+      }
+    }
+  }
+
+  Plan { season, choices }
+}

@@ -1,0 +1,36 @@
+// Two groups of two ewes. Ram 0 is exactly at the limit, and ram 1 is just over it for one ewe.
+fn season(max_ewes: List<Size>) -> Season {
+  at_limit = Candidate { kinships: [6.25, 6.25] }
+  Season {
+    limit: 6.25,
+    max_ewes,
+    groups: [
+      Group { ewe_count: 2, candidates: [at_limit, Candidate { kinships: [0, 6.2501] }] },
+      Group { ewe_count: 2, candidates: [at_limit, Candidate { kinships: [0, 0] }] },
+    ],
+  }
+}
+
+fn is_approved(max_ewes: List<Size>, choices: Choices) -> Bool {
+  Plan.approve(season(max_ewes), choices) is not none
+}
+
+test "one ewe over the limit rules a ram out, however low the group's average" {
+  expect is_approved([2, 2], [0, 1])
+  expect not is_approved([2, 2], [1, 0])
+}
+
+test "a ram's groups count together" {
+  expect is_approved([4, 2], [0, 0])
+  expect not is_approved([3, 2], [0, 0])
+}
+
+test "a group may only go without if no ram could take it" {
+  expect is_approved([3, 2], [none, 0])
+  expect not is_approved([3, 2], [0, none])
+}
+
+test "a plan needs an answer for each group, and real rams" {
+  expect not is_approved([4, 4], [0])
+  expect not is_approved([4, 4], [0, 2])
+}
