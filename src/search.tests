@@ -1,0 +1,118 @@
+import graph
+import ./mating { Candidate, Group }
+import ./percent { FourPlaces, Percent }
+
+// With few `levels` of kinship, plans often tie. The top fifth of them are over the limit.
+fn random_season(
+  seed: Int,
+  group_count: Size,
+  ram_count: Size,
+  largest: Int,
+  levels: Int,
+) -> Season {
+  var rng = random.new(seed)
+  max_ewes = List<Size>.filled_by(ram_count, _ => rng.between(1, largest + largest / 2))
+  groups = List.filled_by(group_count, _ => {
+    ewe_count = rng.between(1, largest)
+    candidates = List.filled_by(ram_count, _ => Candidate {
+      kinships: List<Percent>.filled(ewe_count, FourPlaces.units(rng.below(levels))),
+      has_thin_records: rng.chance(0.3),
+      is_borrowed: rng.chance(0.5),
+    })
+
+    Group { ewe_count, candidates }
+  })
+
+  Season { limit: FourPlaces.units(levels * 4 / 5 - 1), max_ewes, groups }
+}
+
+// What README.md ranks plans by, lowest first, or none if a ram is too close or overworked.
+fn score(season: Season, choices: [Size?]) -> (Int, Int, Int, Int)? {
+  var left_out = 0
+  var kinship = 0
+  var thin = 0
+  var borrowed = 0
+  var given = List.filled(season.max_ewes.size, 0)
+  for at, group in season.groups {
+    ram = choices[at] else {
+      left_out += group.ewe_count
+      continue
+    }
+
+    candidate = group.candidates[ram]
+    for value in candidate.kinships {
+      given[ram] += 1
+      if value > season.limit or given[ram] > season.max_ewes[ram] { return none }
+      kinship += value.units
+    }
+
+    thin += Int(candidate.has_thin_records)
+    borrowed += Int(candidate.is_borrowed)
+  }
+
+  (left_out, kinship, thin, borrowed)
+}
+
+fn best_of_all_plans(season: Season) -> (Int, Int, Int, Int)? {
+  base = season.max_ewes.size + 1
+  List
+    .filled_by(
+      base.pow(season.groups.size),
+      code => score(season, List<Size?>.filled_by(season.groups.size, group => {
+        Size.of(code / base.pow(group) % base - 1)
+      })),
+    )
+    .filter_map(found => found)
+    .min()
+}
+
+type Few = Int where 0 <= it <= 4
+
+test "a small season gets the best of all its plans" (seed: Int, groups: Few, rams: Few) {
+  season = random_season(seed, groups + 1, rams, 4, 5)
+  found = recommend(season)
+  expect found.is_best and score(season, found.plan.choices) == best_of_all_plans(season)
+}
+
+test "a search that's cut short still keeps the rules, and says that it was" (
+  seed: Int,
+  rounds: Few,
+) {
+  season = random_season(seed, 20, 8, 6, 100)
+  found = recommend(season, Effort { max_rounds: rounds, full_steps: 0 })
+  expect score(season, found.plan.choices) is not none and not found.is_best
+}
+
+test "a group gives up its best ram if he's the only one for another" {
+  close = Candidate { kinships: [25] }
+  season = Season {
+    limit: 6.25,
+    max_ewes: [1, 1],
+    groups: [
+      Group {
+        ewe_count: 1,
+        candidates: [Candidate { kinships: [0] }, Candidate { kinships: [6.25] }],
+      },
+      Group { ewe_count: 1, candidates: [Candidate { kinships: [6.25] }, close] },
+    ],
+  }
+
+  expect recommend(season).plan.choices == [1, 0]
+}
+
+test "with one group to a ram, rounds alone match an exact assignment" {
+  set_time_limit(120s)
+  season = Season { ..random_season(each(1, 2, 3), 30, 30, 1, 10_000), limit: 100 }
+  costs = season.groups.flat_map(group => group.candidates.map(it => u32(it.kinships[0].units)))
+  var least = 0
+  for group, ram in graph.min_cost_assignment(30, 30, costs) {
+    least += costs[group * 30 + Int(ram else panic("there's a ram for each group"))]
+  }
+
+  found = recommend(season, Effort { full_steps: 0 })
+  expect score(season, found.plan.choices) is some((0, kinship, _, _)) and kinship == least
+}
+
+test "a season with no groups has an empty plan" {
+  expect recommend(random_season(1, 0, 2, 4, 5)).plan.choices.is_empty()
+}
