@@ -4,15 +4,28 @@ import io
 import system
 import ./lookups
 import ./notes { Herd, Mistake, NotesFile }
+import ./percent { Percent }
+import ./report
+import ./search
+import ./seasons
 
 // Works out how neighboring flocks are related, and which ram to borrow. Each file of notes is CSV,
 // with the columns name, sex, sire, dam, flock, group and max_ewes.
 type Command =
+  | plan(notes: Files, PlanOptions)  // recommend a ram for each breeding group
   | kinship(notes: Files, KinshipOptions)  // print the kinship of every ram with every ewe, as CSV
   | why(ram: Text, ewe: Text, notes: Files, WhyOptions)  // show the ancestors that a pair shares
   | shares(animal: Text, notes: Files)  // show what share an animal inherits from each ancestor
 
 Command is cli.Cli
+
+data PlanOptions {
+  limit: Percent = 6.25,  // the highest kinship allowed, in percent
+  // how many must be fully known to judge a pairing
+  generations: Generations = default_generations,
+}
+
+PlanOptions is cli.Cli { limit as "--limit PERCENT" }
 
 data KinshipOptions {
   all: Bool,  // include the animals that aren't being bred this season
@@ -44,6 +57,12 @@ fn print(text: Str) { io.with_stdout(add => add(text)) }
 
 fn run(command: Command) -> u8 {
   match command {
+    :plan(files, options) => {
+      herd = load(files)
+      found = search.recommend(seasons.season_of(herd, options.limit, options.generations))
+      print(report.describe(herd, found))
+      if found.plan.choices.has(none) { return 1 }
+    }
     :kinship(files, options) => {
       herd = load(files)
       rams = if options.all { herd.all_of(:ram) } else { herd.rams_on_offer() }

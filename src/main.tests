@@ -1,5 +1,8 @@
 // These tests run the real main on a simulated machine.
+import random
 import server/scenarios { CommandResult, run_command, write_file }
+import ./models { PlainKinship, random_parents }
+import ./pedigree { Parents }
 
 const demo = embed "../demo/"
 const valley = "bat.csv dorj.csv tuya.csv"
@@ -83,3 +86,113 @@ test "bad notes, names and files are refused" with scenarios {
     expect run_command("shares A").exit_code == 2
   })
 }
+
+test "plan recommends a ram for each group, and lists the exchanges" with scenarios {
+  with_tool(() => {
+    expect run_command("plan {valley}") == printed("""
+      Rams for a kinship limit of 6.25%, on the known records
+
+      Group        Ewes  Ram     From  Average  Highest
+      Bat/river       4  Salkhi  Tuya       0%       0%
+      Bat/hill        2  Zochin  Tuya       0%       0%
+      Dorj/spring     3  Chono   Bat   1.0417%   3.125%
+      Tuya/ridge      3  Chono   Bat        0%       0%
+
+      Exchanges
+        Bat borrows Salkhi from Tuya for 4 ewes. In all he gets 4 of the 4 allowed.
+        Bat borrows Zochin from Tuya for 2 ewes. In all he gets 2 of the 2 allowed.
+        Dorj borrows Chono from Bat for 3 ewes. In all he gets 6 of the 6 allowed.
+        Tuya borrows Chono from Bat for 3 ewes. In all he gets 6 of the 6 allowed.
+      """)
+  })
+}
+
+test "a pairing at the limit is allowed, and one over it isn't" with scenarios {
+  with_tool(() => {
+    write_notes("R,ram,Old,,F,,1\nE,ewe,Old,,F,g,")
+    expect run_command("plan n.csv --limit 12.5").exit_code == 0
+
+    over = run_command("plan n.csv --limit 12.4999")
+    expect over.exit_code == 1 and over.stdout.contains("F/g: every ram is too close")
+    expect run_command("plan n.csv --limit {each("101", "-1", "nan")}").exit_code == 2
+  })
+}
+
+test "plan says when a group is too large, or its ram is taken" with scenarios {
+  with_tool(() => {
+    write_notes(
+      "R,ram,,,F,,2\nA,ewe,,,F,x,\nB,ewe,,,F,x,\nC,ewe,,,F,x,\nD,ewe,,,F,y,\nE,ewe,,,F,z,\nG,ewe,,,F,z,"
+    )
+    result = run_command("plan n.csv")
+    expect result.exit_code == 1 and not result.stdout.contains("Exchanges")
+    expect result.stdout.contains("""
+      Groups without a ram
+        F/x: no ram within the limit may take more than 2 ewes. Split it.
+        F/y: the rams who could take it are needed for other groups.
+      """)
+  })
+}
+
+test "plan needs a group and a ram" with scenarios {
+  with_tool(() => {
+    write_notes("R,ram,,,F,,2")
+    expect run_command("plan n.csv") == refused("no ewe has a group, so there's nothing to plan")
+    write_notes("R,ram,,,F,,0\nE,ewe,,,F,g,")
+    expect run_command("plan n.csv") == refused("no ram has max_ewes, so none is on offer")
+  })
+}
+
+fn name_of(id: Size?) -> Text {
+  if id is some(known) { "a{known}" } else { "" }
+}
+
+// From the notes to the printed table, with nothing of the program's in the expected values.
+test "the printed plan keeps the limit and the rams' allowances" (seed: Int, eighths: u8)
+    with scenarios {
+  var rng = random.new(seed), rows = List<Text>(), rooms = Map<Text, Int>()
+  var groups = Map<Text, List<Size>>()
+  parents = random_parents(seed, 80, 12)
+  for id, Parents { sire, dam } in parents {
+    var sex = if id % 2 == 0 { "ram" } else { "ewe" }, group = "", max_ewes = ""
+    if id >= 60 and sex == "ram" {
+      rooms[name_of(id)] = rng.between(1, 6)
+      max_ewes = "{rooms[name_of(id)]}"
+    } else if id >= 40 and sex == "ewe" {
+      group = "g{rng.below(7)}"
+      groups.get_or_insert("F/{group}", []).push(id)
+    }
+
+    rows.push("{name_of(id)},{sex},{name_of(sire)},{name_of(dam)},F,{group},{max_ewes}")
+  }
+
+  rng.shuffle(edit rows)
+  limit = F64(eighths % 100) / 8.0
+  var plain = PlainKinship(parents), left_out = List<Text>()
+  with_tool(() => {
+    write_notes(rows.join("\n"))
+    result = run_command("plan n.csv --limit {limit}")
+    for line in result.stdout.lines()[3..][..groups.size] {
+      [group, _, ram, ..] = line.words().list() else panic("a row has a group and its ram")
+      if ram == "(none)" {
+        left_out.push(group)
+        continue
+      }
+
+      for ewe in groups[group] {
+        rooms[ram] -= 1
+        expect rooms[ram] >= 0 and 100.0 * plain.between(id_of(ram), ewe) <= limit
+      }
+    }
+
+    expect result.exit_code == u8(not left_out.is_empty())
+  })
+
+  for group in left_out {
+    for ram, room in rooms {
+      expect room < groups[group].size
+        or groups[group].any(ewe => 100.0 * plain.between(id_of(ram), ewe) > limit)
+    }
+  }
+}
+
+fn id_of(name: Str) -> Size { name[1..].to_int() else panic("a name is `a` and a number") }

@@ -1,0 +1,108 @@
+// Words a plan for the families.
+import unicode
+import ./mating { Candidate, Plan }
+import ./notes { Herd }
+import ./percent { Percent }
+import ./search { Recommendation }
+
+// Groups and rams are positions in the herd's lists of them, which are also the season's.
+type Report { herd: read Herd, plan: read Plan }
+
+fn Report.group_name(self, group: Size) -> Text {
+  "{@herd.groups[group].flock}/{@herd.groups[group].name}"
+}
+
+fn Report.ram_name(self, ram: Size) -> Str { @herd.name(@herd.rams[ram].id) }
+
+fn Report.owner(self, ram: Size) -> Str { @herd.animals[@herd.rams[ram].id].flock }
+
+fn Report.candidate(self, group: Size, ram: Size) -> read Candidate {
+  @plan.season.groups[group].candidates[ram]
+}
+
+fn highest(candidate: Candidate) -> Percent {
+  candidate.kinships.max() else panic("a group has an ewe")
+}
+
+fn average(candidate: Candidate) -> Percent {
+  candidate.kinships.sum(kinship => percent.FourPlaces(kinship)).div(candidate.kinships.size, :up)
+}
+
+fn Report.choices(self) -> Text {
+  var rows: List<List<Text>> = [["Group", "Ewes", "Ram", "From", "Average", "Highest"]]
+  for group, choice in @plan.choices {
+    var row: List<Text> = [@group_name(group), "{@herd.groups[group].ewes.size}"]
+    if choice is some(ram) {
+      candidate = @candidate(group, ram)
+      row.extend([
+        @ram_name(ram),
+        @owner(ram),
+        percent.show(average(candidate)),
+        percent.show(highest(candidate)),
+      ])
+    } else {
+      row.push("(none)")
+    }
+
+    rows.push(row)
+  }
+
+  unicode.format_table(rows, [:left, :right, :left, :left, :right, :right])
+}
+
+fn Report.exchanges(self) -> List<Text> {
+  var borrowed = Map<(Text, Size), Int>()
+  for at, group in @herd.groups {
+    if @plan.choices[at] is some(ram) and @candidate(at, ram).is_borrowed {
+      borrowed.get_or_insert((group.flock, ram), 0) += group.ewes.size
+    }
+  }
+
+  loads = @plan.season.loads(@plan.choices)
+  borrowed.map(((flock, ram), ewe_count) => {
+    "{flock} borrows {@ram_name(ram)} from {@owner(ram)} for {ewe_count.with_noun("ewe")}."
+      + " In all he gets {loads[ram]} of the {@herd.rams[ram].max_ewes} allowed."
+  })
+}
+
+fn Report.why_no_ram(self, group: Size) -> Text {
+  var most = 0
+  for ram, max_ewes in @plan.season.max_ewes {
+    if @plan.season.allows(group, ram) { most = max(most, max_ewes) }
+  }
+
+  if most == 0 {
+    "every ram is too close to some of its ewes. Split it, or find a ram from farther away."
+  } else if most < @herd.groups[group].ewes.size {
+    "no ram within the limit may take more than {most.with_noun("ewe")}. Split it."
+  } else {
+    "the rams who could take it are needed for other groups."
+  }
+}
+
+fn Report.groups_without_ram(self) -> List<Text> {
+  var lines = List<Text>()
+  for group, choice in @plan.choices {
+    if choice is none { lines.push("{@group_name(group)}: {@why_no_ram(group)}") }
+  }
+
+  lines
+}
+
+fn section(title: Str, lines: [Text]) -> Text {
+  if lines.is_empty() { "" } else { "\n{title}\n" + lines.map(line => "  {line}\n").join("") }
+}
+
+pub fn describe(herd: Herd, found: Recommendation) -> Text {
+  report = Report { herd, plan: found.plan }
+  var text =
+    "Rams for a kinship limit of {percent.show(found.plan.season.limit)}, on the known records\n\n"
+  text.add(report.choices())
+  if not found.is_best {
+    text.add("\nThere were too many plans to try them all. This is the best that was found.\n")
+  }
+
+  text.add(section("Exchanges", report.exchanges()))
+  text.add(section("Groups without a ram", report.groups_without_ram()))
+  text
+}

@@ -1,0 +1,34 @@
+// Turns a herd into the numbers that a plan is chosen by.
+import ./ancestry
+import ./kinship { Kinships }
+import ./mating { Candidate, Group, Season }
+import ./notes { Herd, Mistake }
+import ./percent { Percent }
+
+// The season has the herd's rams, groups and ewes in the same order as the herd does.
+pub fn season_of(herd: Herd, limit: Percent, generations: Int) -> Season {
+  if herd.groups.is_empty() {
+    fail Mistake { message: "no ewe has a group, so there's nothing to plan" }
+  }
+
+  if herd.rams.is_empty() {
+    fail Mistake { message: "no ram has max_ewes, so none is on offer" }
+  }
+
+  kinships = Kinships(herd.pedigree, herd.rams_on_offer(), herd.ewes_to_breed())
+  is_thin = herd.rams.map(ram => not ancestry.gaps(herd.pedigree, ram.id, generations).is_empty())
+
+  var groups = List<Group>(), first_ewe = 0
+  for group in herd.groups {
+    candidates = List.filled_by(herd.rams.size, ram => Candidate {
+      kinships: List.filled_by(group.ewes.size, ewe => kinships.percent(ram, first_ewe + ewe)),
+      has_thin_records: is_thin[ram],
+      is_borrowed: herd.animals[herd.rams[ram].id].flock != group.flock,
+    })
+
+    groups.push(Group { ewe_count: group.ewes.size, candidates })
+    first_ewe += group.ewes.size
+  }
+
+  Season { limit, max_ewes: herd.rams.map(ram => ram.max_ewes), groups }
+}
