@@ -138,7 +138,7 @@ fn Draft.replan(edit self, needs: [Need], groups: [Size], max_steps: Int) -> Boo
   branching.steps_left >= 0
 }
 
-const groups_in_round = 10
+const groups_in_round = 16
 const steps_in_round = 20_000
 
 // Picks groups that are in each other's way: one, then those that have a ram whom it wants, and so
@@ -159,7 +159,7 @@ fn Draft.rivals(self, needs: [Need], edit rng: random.Rng) -> List<Size> {
 }
 
 pub data Effort {
-  rounds_per_group: Size = 200,
+  rounds_per_group: Size = 400,
   max_rounds: Size = 30_000,
   full_steps: Size = 30_000_000,
 }
