@@ -23,6 +23,7 @@ data PlanOptions {
   limit: Percent = 6.25,  // the highest kinship allowed, in percent
   // how many must be fully known to judge a pairing
   generations: Generations = default_generations,
+  all: Bool,  // don't cut long lists short
 }
 
 PlanOptions is cli.Cli { limit as "--limit PERCENT" }
@@ -60,7 +61,7 @@ fn run(command: Command) -> u8 {
     :plan(files, options) => {
       herd = load(files)
       found = search.recommend(seasons.season_of(herd, options.limit, options.generations))
-      print(report.describe(herd, found))
+      print(report.describe(herd, found, options.all))
       if found.plan.choices.has(none) { return 1 }
     }
     :kinship(files, options) => {

@@ -103,7 +103,42 @@ test "plan recommends a ram for each group, and lists the exchanges" with scenar
         Bat borrows Zochin from Tuya for 2 ewes. In all he gets 2 of the 2 allowed.
         Dorj borrows Chono from Bat for 3 ewes. In all he gets 6 of the 6 allowed.
         Tuya borrows Chono from Bat for 3 ewes. In all he gets 6 of the 6 allowed.
+
+      Poor pairings, which the plan avoids
+        Bat/river
+          Chono is too close to 4 of 4 ewes. The closest is Tsagaan, at 25%
+            through Khar: 50% of him, 50% of her
+            through Khaliun: 50% of him, 50% of her
+        Bat/hill
+          Chono is too close to 1 of 2 ewes. The closest is Tsas, at 12.5%
+            through Khaliun: 50% of him, 50% of her
+          Salkhi is too close to 2 of 2 ewes. The closest is Ganga, at 15.625%
+            through Tomor: 50% of him, 50% of her
+            through Bukha: 50% of him, 25% of her
+        Dorj/spring
+          Burged is too close to 3 of 3 ewes. The closest is Mongon, at 25%
+            through Baatar: 50% of him, 50% of her
+            through Sarnai: 50% of him, 50% of her
+        Tuya/ridge
+          Salkhi is too close to 3 of 3 ewes. The closest is Solongo, at 31.25%
+            through Tomor: 50% of him, 50% of her
+            through Od: 50% of him, 50% of her
+            through Bukha: 50% of him, 50% of her
       """)
+  })
+}
+
+test "a group's own ram is explained first, and long lists are cut unless we ask" with scenarios {
+  with_tool(() => {
+    write_notes(
+      "A,ram,Old,Eej,G,,1\nB,ram,Old,Eej,G,,1\nOld,ram,,,G,,1\nOwn,ram,Old,,F,,1\nE,ewe,Old,Eej,F,g,"
+    )
+    short = run_command("plan n.csv").stdout
+    expect short.contains("  F/g\n    Own is too close to 1 of 1 ewe. The closest is E, at 12.5%\n")
+    expect short.count("is too close to 1") == 3 and short.contains("and 1 more ram (see --all)")
+
+    full = run_command("plan n.csv --all").stdout
+    expect full.contains("through Old: 100% of him, 50% of her") and not full.contains("see --all")
   })
 }
 

@@ -1,12 +1,29 @@
 // Words a plan for the families.
 import unicode
+import ./ancestry
 import ./mating { Candidate, Plan }
 import ./notes { Herd }
+import ./pedigree { Id }
 import ./percent { Percent }
 import ./search { Recommendation }
 
+// Long lists are cut to these lengths, unless the user asks for all.
+const rams_listed = 3
+const ancestors_listed = 3
+
 // Groups and rams are positions in the herd's lists of them, which are also the season's.
-type Report { herd: read Herd, plan: read Plan }
+type Report { herd: read Herd, plan: read Plan, lists_all: Bool }
+
+// Words the first `most` items, and then says how many `noun`s were left out.
+fn Report.listing<T>(self, items: [T], most: Size, noun: Str, word: fn(T) -> Text) -> List<Text> {
+  shown = if @lists_all { items } else { items.first_items(most) }
+  var texts = shown.map(word)
+  if shown.size < items.size {
+    texts.push("and {(items.size - shown.size).with_noun("more {noun}")} (see --all)")
+  }
+
+  texts
+}
 
 fn Report.group_name(self, group: Size) -> Text {
   "{@herd.groups[group].flock}/{@herd.groups[group].name}"
@@ -89,12 +106,64 @@ fn Report.groups_without_ram(self) -> List<Text> {
   lines
 }
 
-fn section(title: Str, lines: [Text]) -> Text {
-  if lines.is_empty() { "" } else { "\n{title}\n" + lines.map(line => "  {line}\n").join("") }
+fn Report.shared_ancestors(self, ram: Id, ewe: Id) -> List<Text> {
+  @listing(
+    ancestry.shared_ancestors(@herd.pedigree, ram, ewe),
+    ancestors_listed,
+    "ancestor",
+    shared => {
+      his = percent.show_share(shared.ram_share)
+      hers = percent.show_share(shared.ewe_share)
+      "through {@herd.name(shared.id)}: {his} of him, {hers} of her"
+    },
+  )
 }
 
-pub fn describe(herd: Herd, found: Recommendation) -> Text {
-  report = Report { herd, plan: found.plan }
+// Says how many of the group's ewes the ram is too close to, and explains the closest.
+fn Report.poor_pairing(self, group: Size, ram: Size) -> Text {
+  kinships = @candidate(group, ram).kinships
+  too_close = kinships.count(kinship => kinship > @plan.season.limit)
+  closest = kinships.find_max_by(kinship => kinship) else panic("a group has an ewe")
+  ewe = @herd.groups[group].ewes[closest]
+  "{@ram_name(ram)} is too close to {too_close} of {kinships.size.with_noun("ewe")}."
+    + " The closest is {@herd.name(ewe)}, at {percent.show(kinships[closest])}\n"
+    + indent(@shared_ancestors(@herd.rams[ram].id, ewe))
+}
+
+// A flock's own rams come first, since they're the ones that it would otherwise have used.
+fn Report.poor_pairings(self) -> List<Text> {
+  var entries = List<Text>()
+  for at, group in @plan.season.groups {
+    rams = List<Size>
+      .filled_by(group.candidates.size, ram => ram)
+      .filter(ram => not @plan.season.allows(at, ram))
+      .sorted_by(ram => (group.candidates[ram].is_borrowed, -highest(group.candidates[ram]).units))
+    if rams.is_empty() { continue }
+    entries.push(
+      "{@group_name(at)}\n"
+        + indent(@listing(rams, rams_listed, "ram", ram => @poor_pairing(at, ram)))
+    )
+  }
+
+  entries
+}
+
+// An entry may have several lines.
+fn indent(entries: [Text]) -> Text {
+  var text = ""
+  for entry in entries {
+    for line in entry.lines() { text.add("  {line}\n") }
+  }
+
+  text
+}
+
+fn section(title: Str, entries: [Text]) -> Text {
+  if entries.is_empty() { "" } else { "\n{title}\n{indent(entries)}" }
+}
+
+pub fn describe(herd: Herd, found: Recommendation, lists_all: Bool) -> Text {
+  report = Report { herd, plan: found.plan, lists_all }
   var text =
     "Rams for a kinship limit of {percent.show(found.plan.season.limit)}, on the known records\n\n"
   text.add(report.choices())
@@ -104,5 +173,6 @@ pub fn describe(herd: Herd, found: Recommendation) -> Text {
 
   text.add(section("Exchanges", report.exchanges()))
   text.add(section("Groups without a ram", report.groups_without_ram()))
+  text.add(section("Poor pairings, which the plan avoids", report.poor_pairings()))
   text
 }
