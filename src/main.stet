@@ -61,7 +61,7 @@ fn run(command: Command) -> u8 {
     :plan(files, options) => {
       herd = load(files)
       found = search.recommend(seasons.season_of(herd, options.limit, options.generations))
-      print(report.describe(herd, found, options.all))
+      print(report.describe(herd, found, options.generations, options.all))
       if found.plan.choices.has(none) { return 1 }
     }
     :kinship(files, options) => {

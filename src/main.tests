@@ -92,11 +92,11 @@ test "plan recommends a ram for each group, and lists the exchanges" with scenar
     expect run_command("plan {valley}") == printed("""
       Rams for a kinship limit of 6.25%, on the known records
 
-      Group        Ewes  Ram     From  Average  Highest
-      Bat/river       4  Salkhi  Tuya       0%       0%
-      Bat/hill        2  Zochin  Tuya       0%       0%
-      Dorj/spring     3  Chono   Bat   1.0417%   3.125%
-      Tuya/ridge      3  Chono   Bat        0%       0%
+      Group        Ewes  Ram     From  Average  Highest  Records
+      Bat/river       4  Salkhi  Tuya       0%       0%  enough
+      Bat/hill        2  Zochin  Tuya       0%       0%  too thin for the ram
+      Dorj/spring     3  Chono   Bat   1.0417%   3.125%  too thin for 1 ewe
+      Tuya/ridge      3  Chono   Bat        0%       0%  enough
 
       Exchanges
         Bat borrows Salkhi from Tuya for 4 ewes. In all he gets 4 of the 4 allowed.
@@ -124,6 +124,15 @@ test "plan recommends a ram for each group, and lists the exchanges" with scenar
             through Tomor: 50% of him, 50% of her
             through Od: 50% of him, 50% of her
             through Bukha: 50% of him, 50% of her
+
+      Too thin to judge: with a gap in the last 2 generations, these may be closer kin than is shown
+        Rams: Zochin
+        Dorj/spring: Oyu
+
+      Worth asking about
+        the parents of Zochin, for 1 of this season's animals
+        the dam of Oyu, for 1 of this season's animals
+        the spelling of parents who have no row: Tsookhor
       """)
   })
 }
@@ -139,6 +148,31 @@ test "a group's own ram is explained first, and long lists are cut unless we ask
 
     full = run_command("plan n.csv --all").stdout
     expect full.contains("through Old: 100% of him, 50% of her") and not full.contains("see --all")
+  })
+}
+
+test "a pairing is only judged if both pedigrees go back far enough" with scenarios {
+  with_tool(() => {
+    ram_is_known = each(true, false)
+    ewe_is_known = each(true, false)
+    write_notes(
+      "R,ram,A,{if ram_is_known { "B" } else { "" }},F,,1\nE,ewe,C,{if ewe_is_known { "D" } else { "" }},F,g,"
+    )
+
+    report = run_command("plan n.csv --generations 1").stdout
+    expect report.contains("enough") == (ram_is_known and ewe_is_known)
+    expect report.contains("Too thin to judge") != (ram_is_known and ewe_is_known)
+    expect report.contains("the dam of R") != ram_is_known
+    expect report.contains("the dam of E") != ewe_is_known
+    expect not run_command("plan n.csv").stdout.contains("enough")
+  })
+}
+
+test "of two equal rams, the one with full records is chosen, even from a neighbor" with scenarios {
+  with_tool(() => {
+    write_notes("Own,ram,,,F,,1\nKnown,ram,A,B,G,,1\nE,ewe,C,D,F,g,")
+    expect run_command("plan n.csv --generations 1").stdout.contains("F borrows Known from G")
+    expect not run_command("plan n.csv").stdout.contains("borrows")
   })
 }
 

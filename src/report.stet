@@ -10,9 +10,10 @@ import ./search { Recommendation }
 // Long lists are cut to these lengths, unless the user asks for all.
 const rams_listed = 3
 const ancestors_listed = 3
+const animals_listed = 10
 
 // Groups and rams are positions in the herd's lists of them, which are also the season's.
-type Report { herd: read Herd, plan: read Plan, lists_all: Bool }
+type Report { herd: read Herd, plan: read Plan, generations: Int, lists_all: Bool }
 
 // Words the first `most` items, and then says how many `noun`s were left out.
 fn Report.listing<T>(self, items: [T], most: Size, noun: Str, word: fn(T) -> Text) -> List<Text> {
@@ -45,8 +46,21 @@ fn average(candidate: Candidate) -> Percent {
   candidate.kinships.sum(kinship => percent.FourPlaces(kinship)).div(candidate.kinships.size, :up)
 }
 
+fn Report.gaps(self, animal: Id) -> List<Id> { ancestry.gaps(@herd.pedigree, animal, @generations) }
+
+fn Report.thin_among(self, animals: [Id]) -> List<Id> {
+  animals.filter(id => not @gaps(id).is_empty())
+}
+
+// A pairing can only be judged if the records of both the ram and the ewe are full enough.
+fn Report.records(self, group: Size, ram: Size) -> Text {
+  if @candidate(group, ram).has_thin_records { return "too thin for the ram" }
+  thin = @thin_among(@herd.groups[group].ewes).size
+  if thin == 0 { "enough" } else { "too thin for {thin.with_noun("ewe")}" }
+}
+
 fn Report.choices(self) -> Text {
-  var rows: List<List<Text>> = [["Group", "Ewes", "Ram", "From", "Average", "Highest"]]
+  var rows: List<List<Text>> = [["Group", "Ewes", "Ram", "From", "Average", "Highest", "Records"]]
   for group, choice in @plan.choices {
     var row: List<Text> = [@group_name(group), "{@herd.groups[group].ewes.size}"]
     if choice is some(ram) {
@@ -56,6 +70,7 @@ fn Report.choices(self) -> Text {
         @owner(ram),
         percent.show(average(candidate)),
         percent.show(highest(candidate)),
+        @records(group, ram),
       ])
     } else {
       row.push("(none)")
@@ -148,6 +163,43 @@ fn Report.poor_pairings(self) -> List<Text> {
   entries
 }
 
+// One entry that names these animals, or none if there aren't any.
+fn Report.name_list(self, label: Str, animals: [Id]) -> List<Text> {
+  if animals.is_empty() { return [] }
+  ["{label}: {@listing(animals, animals_listed, "name", id => @herd.name(id)).join(", ")}"]
+}
+
+fn Report.thin_records(self) -> List<Text> {
+  var entries = @name_list("Rams", @thin_among(@herd.rams_on_offer()))
+  for at, group in @herd.groups {
+    entries.append(@name_list(@group_name(at), @thin_among(group.ewes)))
+  }
+
+  entries
+}
+
+// The missing parents, starting with those that leave the most of this season's animals in doubt.
+fn Report.questions(self) -> List<Text> {
+  var in_doubt = Map<Id, Int>()
+  for animal in @herd.rams_on_offer() + @herd.ewes_to_breed() {
+    for gap in @gaps(animal) { in_doubt.increment(gap) }
+  }
+
+  questions = @listing(
+    in_doubt.entry_list().sorted_by(entry => -entry.value),
+    animals_listed,
+    "gap",
+    entry => {
+      "{@herd.missing_parents(entry.key)}, for {entry.value} of this season's animals"
+    },
+  )
+
+  // A misspelled parent looks like a stranger, and so hides kinship.
+  without_row =
+    List<Id>.filled_by(@herd.animals.size, id => id).filter(id => not @herd.animals[id].has_row)
+  questions + @name_list("the spelling of parents who have no row", without_row)
+}
+
 // An entry may have several lines.
 fn indent(entries: [Text]) -> Text {
   var text = ""
@@ -162,8 +214,8 @@ fn section(title: Str, entries: [Text]) -> Text {
   if entries.is_empty() { "" } else { "\n{title}\n{indent(entries)}" }
 }
 
-pub fn describe(herd: Herd, found: Recommendation, lists_all: Bool) -> Text {
-  report = Report { herd, plan: found.plan, lists_all }
+pub fn describe(herd: Herd, found: Recommendation, generations: Int, lists_all: Bool) -> Text {
+  report = Report { herd, plan: found.plan, generations, lists_all }
   var text =
     "Rams for a kinship limit of {percent.show(found.plan.season.limit)}, on the known records\n\n"
   text.add(report.choices())
@@ -174,5 +226,12 @@ pub fn describe(herd: Herd, found: Recommendation, lists_all: Bool) -> Text {
   text.add(section("Exchanges", report.exchanges()))
   text.add(section("Groups without a ram", report.groups_without_ram()))
   text.add(section("Poor pairings, which the plan avoids", report.poor_pairings()))
+  text.add(
+    section(
+      "Too thin to judge: with a gap in the last {generations.with_noun("generation")}, these may be closer kin than is shown",
+      report.thin_records(),
+    )
+  )
+  text.add(section("Worth asking about", report.questions()))
   text
 }
