@@ -20,6 +20,9 @@ const max_exact_generations = 52
 // Beyond that, a kinship may be off by this fraction of itself.
 const tolerance = 1e-9
 
+// Beyond this, a kinship may be too small for an F64, so 0 no longer shows that there's none.
+const max_nonzero_generations = 1000
+
 // Its methods take positions in the lists of rams and ewes that it was made from.
 pub type Kinships { sums: List<Lanes>, ram_generations: List<Size>, ewe_generations: List<Size> }
 
@@ -60,6 +63,9 @@ fn Kinships.fraction(self, ram: Size, ewe: Size) -> F64 {
 // Any doubt is rounded up, so that rounding can't bring a pairing under the limit.
 pub fn Kinships.percent(self, ram: Size, ewe: Size) -> Percent {
   fraction = @fraction(ram, ewe)
-  is_exact = @ram_generations[ram] + @ewe_generations[ewe] <= max_exact_generations
-  percent.rounded_up(if is_exact { fraction } else { min(fraction * (1.0 + tolerance), 1.0) })
+  generations = @ram_generations[ram] + @ewe_generations[ewe]
+  if generations <= max_exact_generations { return percent.rounded_up(fraction) }
+
+  underflow = if generations <= max_nonzero_generations { 0.0 } else { F64.epsilon() }
+  percent.rounded_up(min(fraction * (1.0 + tolerance) + underflow, 1.0))
 }

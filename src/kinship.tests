@@ -105,3 +105,8 @@ test "a kinship too slightly over 6.25% for a float to show still counts as over
   ]
   expect kinship(parents, 74, 75) == 6.2501
 }
+
+test "an ancestor too remote for a float still counts against a limit of 0" {
+  parents = [Parents {}] + List.filled_by(1200, id => Parents { sire: id })
+  expect kinship(parents, 0, each(999, 1200)) == 0.0001
+}
