@@ -28,6 +28,14 @@ END
 expect_exit 0 "$PROGRAM" shares хар notes.csv
 expect_text out 'Буурал'
 
+expect_exit 0 "$PROGRAM" plan notes.csv
+expect_text out 'Бат borrows Бор from Дорж for 1 ewe'
+expect_text out 'through Буурал'
+
+echo 'Буурал,ram,Хар,,Бат,,' >> notes.csv
+expect_exit 2 "$PROGRAM" plan notes.csv
+expect_text err 'Хар is listed as its own ancestor'
+
 expect_exit 2 "$PROGRAM" shares Хар missing
 expect_text err 'no such file or folder'
 
