@@ -14,3 +14,20 @@
 4. Notes that make an animal its own ancestor are rejected.
 5. No group goes without a ram while one who is within the limit has room for it.
 6. A pairing with gaps in its recent pedigree is never passed off as one that could be judged.
+
+## Other rules
+- A kinship that's exactly at the limit is allowed.
+- Percentages are rounded up to four places, and that figure is compared with the limit.
+- If a pair's longest lines add up to more than 52 generations, a margin for rounding is added, so a
+  kinship of exactly 6.25% counts as 6.2501%. Beyond 1,000, no kinship counts as 0.
+- Names, flocks, groups and headings match whatever their case. Columns may come in any order, and
+  may be separated by semicolons, tabs or bars instead. `-` and `unknown` also mean a forgotten parent.
+- A parent with no row is an animal with unknown parents. The plan lists these, in case of a typo.
+- Notes are refused for a second row with the same name, a sire who is an ewe or a dam who is a ram,
+  a ram with a group, an ewe with `max_ewes`, a breeding animal with no flock, or a control character.
+- A ram with a `max_ewes` of 0 isn't on offer. `plan` refuses notes with no group or no ram on offer.
+- A group's name belongs to its flock, so two flocks may each have a "river" group.
+- A ram may serve several groups, in several flocks. Distance and timing aren't considered.
+- `kinship` covers the rams on offer and the ewes in groups, or with `--all`, every animal.
+- A poor pairing is explained by the ewe who is closest to that ram. An ancestor who only reaches the
+  pair through one child isn't listed as shared, since that child is.
