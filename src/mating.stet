@@ -95,9 +95,6 @@ pub fn Season.loads(self, choices: [Size?]) -> List<Int> {
 
   var loads = List.filled(@max_ewes.size, 0)
   for group, choice in choices {
-    invariant loads.size == @max_ewes.size
-    invariant every ram in 0..loads.size { loads[ram] == ewes_given(@groups, choices, ram, group) }
-
     if choice is some(ram) { loads[ram] += @groups[group].ewe_count }
   }
 

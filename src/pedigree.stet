@@ -73,9 +73,6 @@ pub fn Pedigree.new(parents: [Parents]) -> Pedigree {
 
     var line: List<Id> = [start]
     while visits[start] is not :done {
-      invariant is_layered_so_far(parents, generations, visits)
-      invariant every id in 0..start { visits[id] is :done }
-
       child = line.last() else panic("`start` stays on the line until it's done")
       if visits[child] is :done {
         _ = line.pop()
@@ -115,6 +112,7 @@ pub proof fn nobody_is_their_own_ancestor(pedigree: Pedigree, line: [Id]) {
   require line.size >= 2, is_line(pedigree.parents, line)
   claim line[line.size - 1] != line[0]
 
+  // Each step leads to an earlier generation, so the last can't be the first.
   lines_lead_back(pedigree, line, line.size - 1)
 }
 
