@@ -42,7 +42,8 @@ pub fn write_kinships<E>(herd: Herd, rams: [Id], ewes: [Id], add: fn([u8]) fails
 // One pair's kinship, the ancestors behind it, and what isn't known about their last `generations`.
 pub fn why(herd: Herd, ram: Id, ewe: Id, generations: Int) -> Text {
   kinship = Kinships(herd.pedigree, [ram], [ewe]).percent(0, 0)
-  var text = "{herd.name(ram)} and {herd.name(ewe)} have a kinship of {percent.show(kinship)} on the known records.\n"
+  var text = "{herd.name(ram)} and {herd.name(ewe)} have a kinship of {percent.show(kinship)}"
+    + " on the known records.\n"
 
   var rows: List<List<Text>> = [["Shared ancestor", "Flock", "His share", "Her share"]]
   for shared in ancestry.shared_ancestors(herd.pedigree, ram, ewe) {

@@ -104,7 +104,7 @@ fn Report.why_no_ram(self, group: Size) -> Text {
   }
 
   if most == 0 {
-    "every ram is too close to some of its ewes. Split it, or find a ram from farther away."
+    "every ram is too close to at least one of its ewes. Regroup them, or look farther away."
   } else if most < @herd.groups[group].ewes.size {
     "no ram within the limit may take more than {most.with_noun("ewe")}. Split it."
   } else {
@@ -226,12 +226,10 @@ pub fn describe(herd: Herd, found: Recommendation, generations: Int, lists_all: 
   text.add(section("Exchanges", report.exchanges()))
   text.add(section("Groups without a ram", report.groups_without_ram()))
   text.add(section("Poor pairings, which the plan avoids", report.poor_pairings()))
-  text.add(
-    section(
-      "Too thin to judge: with a gap in the last {generations.with_noun("generation")}, these may be closer kin than is shown",
-      report.thin_records(),
-    )
-  )
+
+  thin_title = "Too thin to judge: with a gap in the last {generations.with_noun("generation")},"
+    + " these may be closer kin than is shown"
+  text.add(section(thin_title, report.thin_records()))
   text.add(section("Worth asking about", report.questions()))
   text
 }
