@@ -16,6 +16,8 @@ pub data Group { ewe_count: Size, candidates: List<Candidate> }
 pub data Season { limit: Percent, max_ewes: List<Size>, groups: List<Group> }
   where every group in groups { group.candidates.size == max_ewes.size }
 
+pub fn Season.ewe_total(self) -> Size { @groups.sum(group => group.ewe_count) }
+
 // Each group's ram, if it has one.
 pub type Choices = List<Size?>
 

@@ -1,6 +1,8 @@
 import graph
+import random
 import ./mating { Candidate, Group }
 import ./percent { FourPlaces, Percent }
+import ./plain_search
 
 // With few `levels` of kinship, plans often tie. The top fifth of them are over the limit.
 fn random_season(
@@ -115,4 +117,22 @@ test "with one group to a ram, rounds alone match an exact assignment" {
 
 test "a season with no groups has an empty plan" {
   expect recommend(random_season(1, 0, 2, 4, 5)).plan.choices.is_empty()
+}
+
+fn expect_plain_plan(season: Season, effort: Effort) {
+  found = recommend(season, effort)
+  plain = plain_search.recommend(season, effort)
+  expect found.plan.choices == plain.plan.choices and found.is_best == plain.is_best
+}
+
+test "any season gets the plain search's plan, wherever its steps run out" (seed: Int) {
+  var rng = random.new(seed)
+  season = random_season(
+    seed,
+    rng.between(1, 30),
+    rng.between(1, 30),
+    rng.between(1, 12),
+    [3, 10, 10_000][rng.below(3)],
+  )
+  expect_plain_plan(season, Effort { max_rounds: rng.below(30), full_steps: rng.below(50_000) })
 }
