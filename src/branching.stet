@@ -1,7 +1,7 @@
 // A branch-and-bound search over some of the groups.
 import ./offers { Cost, Need }
 
-pub data Placing { group: Size, offer: Size }
+pub data Placing { group: u32, offer: Size }
 
 // A group's two cheapest offers that have room, and what it would lose by missing the first.
 type Prospect {
@@ -74,7 +74,7 @@ pub fn Branching.new(
   prospects = placings.map(placing => {
     need = needs[placing.group]
     first = need.next_with_room(rooms, 0)
-    Prospect(need, u32(placing.group), rooms, first, first + 1)
+    Prospect(need, placing.group, rooms, first, first + 1)
   })
 
   Branching {

@@ -1,14 +1,13 @@
-// The best plan so far, and how to pick groups whose rams are worth choosing again.
-import random
+// The best plan so far.
 import ./branching { Branching, Placing }
 import ./mating { Choices, Season }
 import ./offers { Need }
 
 pub type Draft {
   pub readonly needs: List<Need>,
-  pub readonly taken: List<Size>,  // Each group's offer.
-  pub readonly rooms: List<Int>,   // How many more ewes each ram could take.
-  holders: List<List<Size>>,       // Each ram's groups, in order.
+  pub readonly taken: List<Size>,         // Each group's offer.
+  pub readonly rooms: List<Int>,          // How many more ewes each ram could take.
+  pub readonly holders: List<List<u32>>,  // Each ram's groups, in order.
 }
 
 // A draft in which every group goes without.
@@ -17,13 +16,13 @@ pub fn Draft.new(season: Season) -> Draft {
   Draft {
     taken: needs.map(need => need.going_without()),
     rooms: season.max_ewes.map(count => Int(count)) + [season.ewe_total()],
-    holders: List.filled(season.max_ewes.size, List<Size>())
-      + [List<Size>.filled_by(needs.size, group => group)],
+    holders: List.filled(season.max_ewes.size, List<u32>())
+      + [List.filled_by(needs.size, group => u32(group))],
     needs,
   }
 }
 
-pub fn Draft.all_groups(self) -> List<Size> { List<Size>.filled_by(@needs.size, group => group) }
+pub fn Draft.all_groups(self) -> List<u32> { List.filled_by(@needs.size, group => u32(group)) }
 
 pub fn Draft.ram_of(self, group: Size) -> Size? {
   need = @needs[group]
@@ -55,25 +54,6 @@ pub fn Draft.fill(edit self) {
 }
 
 // A search that chooses again for these groups, and leaves the rest as they are.
-pub fn Draft.branching(self, groups: [Size], max_steps: Int) -> Branching {
+pub fn Draft.branching(self, groups: [u32], max_steps: Int) -> Branching {
   Branching(@needs, @rooms, groups.map(group => Placing { group, offer: @taken[group] }), max_steps)
-}
-
-const groups_in_round = 16
-
-// Picks groups that are in each other's way: one, then those that have a ram whom it wants, and so
-// on.
-pub fn Draft.rivals(self, edit rng: random.Rng) -> List<Size> {
-  var groups: List<Size> = [rng.below(@needs.size)]
-  for _ in 0..2 * groups_in_round {
-    if groups.size >= groups_in_round { break }
-
-    need = @needs[groups[groups.size - 1 - rng.below(rng.below(groups.size) + 1)]]
-    wanted = need.ram(rng.below(rng.below(need.offer_count()) + 1))  // Cheaper ones are likelier.
-    var holders = copy @holders[wanted]
-    rng.shuffle(edit holders)
-    for group in holders.first_items(groups_in_round / 2) { groups.push_unique(group) }
-  }
-
-  groups
 }

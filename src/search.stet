@@ -2,15 +2,13 @@
 // assignment problem, which is NP-hard. So a small season is searched in full, and a large one is
 // improved a few groups at a time. Effort is counted in steps, so the same notes give the same
 // plan.
-import random
 import ./draft { Draft }
 import ./mating { Plan, Season }
-
-const steps_in_round = 20_000
+import ./rounds
 
 // Chooses again for these groups, and keeps the result if it's better. Returns true if it ruled out
 // every other choice for them within `max_steps`.
-fn replan(edit best: Draft, groups: [Size], max_steps: Int) -> Bool {
+fn replan(edit best: Draft, groups: [u32], max_steps: Int) -> Bool {
   var branching = best.branching(groups, max_steps)
   is_finished = branching.run(best.needs)
   for placing in branching.best { best.place(placing) }
@@ -29,16 +27,13 @@ pub data Recommendation { plan: Plan, is_best: Bool }
 pub fn recommend(take season: Season, effort: Effort = Effort {}) -> Recommendation {
   claim result.plan.season == old season
 
-  var best = Draft(season), rng = random.new(0)
+  var best = Draft(season)
   best.fill()
 
   groups = best.all_groups()
   var is_best = replan(edit best, groups, effort.full_steps / 100)
   if not is_best {
-    for _ in 0..min(effort.rounds_per_group * groups.size, effort.max_rounds) {
-      _ = replan(edit best, best.rivals(edit rng), steps_in_round)
-    }
-
+    rounds.improve(edit best, min(effort.rounds_per_group * groups.size, effort.max_rounds))
     is_best = replan(edit best, groups, effort.full_steps)
     best.fill()  // A late move may have made room.
   }
