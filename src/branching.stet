@@ -147,3 +147,73 @@ pub fn Branching.run(edit self, needs: [Need]) -> Bool {
   @explore(needs, 0, 0)
   @steps_left >= 0
 }
+
+// Takes from `steps` some of those that `explore` would take below here, if it found no better
+// plan. It looks `levels` deep, and counts each branch beyond at no more steps than that must take.
+fn Branching.count_down(
+  edit self,
+  needs: [Need],
+  depth: Size,
+  spent: Cost,
+  levels: Int,
+  edit steps: Int,
+) {
+  outlook = @look_ahead(needs, depth, spent)
+  steps -= outlook.steps
+  if outlook.bound >= @best_cost or depth == @order.size { return }
+
+  // Which of two equal groups comes next depends on all that was explored before.
+  Prospect { group, first, second, cost: least, regret, .. } = @prospects[@order[outlook.next]]
+  if @order[depth..].count(member => @prospects[member].regret == regret) > 1 { return }
+
+  @order.swap(depth, outlook.next)
+  need = needs[group]
+  replaced_count = @replaced.size
+  for offer in Size(first)..need.offer_count() {
+    ram = need.ram(offer)
+    if @rooms[ram] < need.ewe_count { continue }
+    if outlook.bound - least + need.cost(offer) >= @best_cost or steps < 0 { return }
+    if levels == 0 {
+      steps -= outlook.steps - second
+      continue
+    }
+
+    @rooms[ram] -= need.ewe_count
+    @count_down(needs, depth + 1, spent + need.cost(offer), levels - 1, edit steps)
+    @put_back(replaced_count)
+    @rooms[ram] += need.ewe_count
+  }
+}
+
+// Looks deeper for as long as that keeps doubling the count.
+fn Branching.would_run_out(edit self, needs: [Need], depth: Size, spent: Cost) -> Bool {
+  var counted = 0
+  for levels in 0..@order.size {
+    var steps = @steps_left
+    @count_down(needs, depth, spent, levels, edit steps)
+    if steps < 0 { return true }
+    if @steps_left - steps <= 2 * counted { return false }
+    counted = @steps_left - steps
+  }
+
+  false
+}
+
+// True only if `run` would use up its steps and find nothing. A large search often does, since it
+// never gets back to its first few choices. `rules_out` says if no better plan has those placings.
+pub fn Branching.is_futile(take self, needs: [Need], rules_out: fn([Placing]) -> Bool) -> Bool {
+  var placings = List<Placing>(), spent = Cost(0)
+  for depth in 0..@order.size {
+    Outlook { bound, next, .. } = @look_ahead(needs, depth, spent)
+    if bound >= @best_cost { return false }
+    if rules_out(placings) { return @would_run_out(needs, depth, spent) }
+
+    @order.swap(depth, next)
+    Prospect { group, first, first_ram, ewe_count, cost, .. } = @prospects[@order[depth]]
+    placings.push(Placing { group, offer: first })
+    @rooms[first_ram] -= ewe_count
+    spent += cost
+  }
+
+  false
+}

@@ -1,7 +1,7 @@
 // The best plan so far.
 import ./branching { Branching, Placing }
 import ./mating { Choices, Season }
-import ./offers { Need }
+import ./offers { Cost, Need }
 
 pub type Draft {
   pub readonly needs: List<Need>,
@@ -28,6 +28,8 @@ pub fn Draft.ram_of(self, group: Size) -> Size? {
   need = @needs[group]
   if @taken[group] == need.going_without() { none } else { need.ram(@taken[group]) }
 }
+
+pub fn Draft.cost_of(self, group: Size) -> Cost { @needs[group].cost(@taken[group]) }
 
 pub fn Draft.choices(self) -> Choices { List.filled_by(@needs.size, group => @ram_of(group)) }
 

@@ -1,6 +1,8 @@
-// Made-up pedigrees, and the plain calculation that the vector code is compared with.
+// Made-up pedigrees and seasons, and the plain calculation that the vector code is compared with.
 import random
+import ./mating { Candidate, Group, Season }
 import ./pedigree { Id, Parents }
+import ./percent { FourPlaces, Percent }
 
 // Even animals are rams and odd ones are ewes. Each parent is among the `reach` animals of its sex
 // before the lamb, so a short reach makes a deep and inbred pedigree.
@@ -41,4 +43,28 @@ pub fn PlainKinship.between(edit self, one: Id?, other: Id?) -> F64 {
 
   @known[key] = kinship
   kinship
+}
+
+// With few `levels` of kinship, plans often tie. The top fifth of them are over the limit.
+pub fn random_season(
+  seed: Int,
+  group_count: Size,
+  ram_count: Size,
+  largest: Int,
+  levels: Int,
+) -> Season {
+  var rng = random.new(seed)
+  max_ewes = List<Size>.filled_by(ram_count, _ => rng.between(1, largest + largest / 2))
+  groups = List.filled_by(group_count, _ => {
+    ewe_count = rng.between(1, largest)
+    candidates = List.filled_by(ram_count, _ => Candidate {
+      kinships: List<Percent>.filled(ewe_count, FourPlaces.units(rng.below(levels))),
+      has_thin_records: rng.chance(0.3),
+      is_borrowed: rng.chance(0.5),
+    })
+
+    Group { ewe_count, candidates }
+  })
+
+  Season { limit: FourPlaces.units(levels * 4 / 5 - 1), max_ewes, groups }
 }

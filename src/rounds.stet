@@ -5,6 +5,8 @@ import parallel
 import random
 import ./branching { Placing }
 import ./draft { Draft }
+import ./market { Market }
+import ./trades { Scratch, Trades }
 
 const groups_in_round = 16
 const groups_from_ram = groups_in_round / 2
@@ -54,8 +56,13 @@ fn Picker.draw(edit self, best: Draft, count: Size) -> List<Round> {
 // `round` is a position in its batch.
 type Improvement { round: Size, placings: List<Placing> }
 
-fn play(best: Draft, batch: [Round], start: Size, end: Size) -> Improvement? {
+fn play(best: Draft, screen: Trades?, batch: [Round], start: Size, end: Size) -> Improvement? {
+  var scratch = Scratch()
   for round in start..end {
+    if screen is some(known) and not known.may_improve(best, batch[round].groups(), edit scratch) {
+      continue
+    }
+
     var branching = best.branching(batch[round].groups(), steps_in_round)
     _ = branching.run(best.needs)
     if branching.best.any(placing => placing.offer != best.taken[placing.group]) {
@@ -68,10 +75,10 @@ fn play(best: Draft, batch: [Round], start: Size, end: Size) -> Improvement? {
 
 const parts_in_batch = 16
 
-fn first_improvement(best: Draft, batch: [Round]) -> Improvement? {
+fn first_improvement(best: Draft, screen: Trades?, batch: [Round]) -> Improvement? {
   parts = min(batch.size, parts_in_batch)
   found = parallel.filled_by(parts, part => {
-    play(best, batch, part * batch.size / parts, (part + 1) * batch.size / parts)
+    play(best, screen, batch, part * batch.size / parts, (part + 1) * batch.size / parts)
   })
 
   try found.first_where(improvement => improvement is not none)
@@ -82,7 +89,8 @@ fn batch_size(quiet_rounds: Size, rounds_left: Size) -> Size {
   min((quiet_rounds / 2).clamp(4, 512), rounds_left)
 }
 
-pub fn improve(edit best: Draft, round_count: Size) {
+// Returns the prices that it worked out on the way, if any.
+pub fn improve(edit best: Draft, round_count: Size) -> Market? {
   var picker = Picker {
     rng: random.new(0),
     is_picked: List.filled(best.needs.size, false),
@@ -90,16 +98,18 @@ pub fn improve(edit best: Draft, round_count: Size) {
   }
 
   var left = round_count, quiet: Size = 0
+  var screen = Trades.of(best)
   var batch = picker.draw(best, batch_size(quiet, left))
   while left > 0 {
     next_size = batch_size(quiet + batch.size, left - batch.size)
     (found, next) = parallel.both_complete(
-      () => first_improvement(best, batch),
+      () => first_improvement(best, screen, batch),
       () => picker.draw(best, next_size),
     )
 
     if found is some(Improvement { round, placings }) {
       for placing in placings { best.place(placing) }
+      if edit screen is some(known) { known.follow(best) } else { screen = Trades.of(best) }
       picker.rng = batch[round].rng_after
       (left, quiet) = (left - round - 1, 0)
       batch = picker.draw(best, batch_size(quiet, left))
@@ -108,4 +118,6 @@ pub fn improve(edit best: Draft, round_count: Size) {
       batch = next
     }
   }
+
+  screen?.market
 }

@@ -33,8 +33,12 @@ pub fn recommend(take season: Season, effort: Effort = Effort {}) -> Recommendat
   groups = best.all_groups()
   var is_best = replan(edit best, groups, effort.full_steps / 100)
   if not is_best {
-    rounds.improve(edit best, min(effort.rounds_per_group * groups.size, effort.max_rounds))
-    is_best = replan(edit best, groups, effort.full_steps)
+    market =
+      rounds.improve(edit best, min(effort.rounds_per_group * groups.size, effort.max_rounds))
+    is_futile = market is some(prices)
+      and best.branching(groups, effort.full_steps)
+        .is_futile(best.needs, placings => prices.rules_out(best, placings))
+    is_best = not is_futile and replan(edit best, groups, effort.full_steps)
     best.fill()  // A late move may have made room.
   }
 

@@ -1,32 +1,8 @@
 import graph
 import random
 import ./mating { Candidate, Group }
-import ./percent { FourPlaces, Percent }
+import ./models { random_season }
 import ./plain_search
-
-// With few `levels` of kinship, plans often tie. The top fifth of them are over the limit.
-fn random_season(
-  seed: Int,
-  group_count: Size,
-  ram_count: Size,
-  largest: Int,
-  levels: Int,
-) -> Season {
-  var rng = random.new(seed)
-  max_ewes = List<Size>.filled_by(ram_count, _ => rng.between(1, largest + largest / 2))
-  groups = List.filled_by(group_count, _ => {
-    ewe_count = rng.between(1, largest)
-    candidates = List.filled_by(ram_count, _ => Candidate {
-      kinships: List<Percent>.filled(ewe_count, FourPlaces.units(rng.below(levels))),
-      has_thin_records: rng.chance(0.3),
-      is_borrowed: rng.chance(0.5),
-    })
-
-    Group { ewe_count, candidates }
-  })
-
-  Season { limit: FourPlaces.units(levels * 4 / 5 - 1), max_ewes, groups }
-}
 
 // What README.md ranks plans by, lowest first, or none if a ram is too close or overworked.
 fn score(season: Season, choices: [Size?]) -> (Int, Int, Int, Int)? {
@@ -135,4 +111,10 @@ test "any season gets the plain search's plan, wherever its steps run out" (seed
     [3, 10, 10_000][rng.below(3)],
   )
   expect_plain_plan(season, Effort { max_rounds: rng.below(30), full_steps: rng.below(50_000) })
+}
+
+test "a season like a valley's gets the plain search's plan, through many batches of rounds" {
+  set_time_limit(120s)
+  season = random_season(each(1, 2), 70, 66, 45, 10_000)
+  expect_plain_plan(season, Effort { max_rounds: 400, full_steps: 1_000_000 })
 }

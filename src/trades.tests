@@ -1,0 +1,53 @@
+import random
+import ./branching { Placing }
+import ./models { random_season }
+
+// Plays rounds to their end, and returns how many of them improved the draft.
+fn expect_right_verdicts(edit best: Draft, edit trades: Trades, seed: Int, rounds: Size) -> Int {
+  var rng = random.new(seed), improvements = 0
+  for _ in 0..rounds {
+    groups = rng.sample(best.all_groups(), 5)
+    var branching = best.branching(groups, Int.max_value()), scratch = Scratch()
+    expect branching.run(best.needs)
+    if branching.best.all(placing => placing.offer == best.taken[placing.group]) { continue }
+
+    expect trades.may_improve(best, groups, edit scratch)
+    for placing in branching.best { best.place(placing) }
+    trades.follow(best)
+    improvements += 1
+  }
+
+  improvements
+}
+
+test "a round that could improve the draft is never ruled out" (seed: Int, has_ties: Bool) {
+  var best = Draft(random_season(seed, 14, 14, 6, if has_ties { 5 } else { 10_000 }))
+  best.fill()
+  var trades = Trades.of(best) else return
+  _ = expect_right_verdicts(edit best, edit trades, seed, 20)
+}
+
+test "that holds with more groups than a word has bits" {
+  var best = Draft(random_season(1, 100, 110, 20, 10_000))
+  best.fill()
+
+  // With so many rams, that's nearly the best plan. So spoil it a little.
+  for group in 0..100 by 7 {
+    offer = best.needs[group].next_with_room(best.rooms, best.taken[group] + 1)
+    best.place(Placing { group: u32(group), offer })
+  }
+
+  var trades = Trades.of(best) else panic("there are rams enough")
+  expect expect_right_verdicts(edit best, edit trades, 1, 500) > 10
+}
+
+test "every round is ruled out once the draft is the best" {
+  var best = Draft(random_season(each(1..6), 10, 14, 6, 10_000)), scratch = Scratch()
+  best.fill()
+  var trades = Trades.of(best) else panic("there are rams enough")
+  var branching = best.branching(best.all_groups(), Int.max_value())
+  expect branching.run(best.needs)
+  for placing in branching.best { best.place(placing) }
+  trades.follow(best)
+  expect not trades.may_improve(best, best.all_groups(), edit scratch)
+}
