@@ -8,7 +8,7 @@ import ./pedigree { Id, Pedigree }
 pub fn shares(pedigree: Pedigree, animal: Id) -> Map<Id, F64> {
   lineage = graph.reachable<Id>([animal], id => pedigree.parents[id].known())
     .keys()
-    .sorted_by(id => -pedigree.generations[id])
+    .sorted_by(id => -Int(pedigree.generations[id]))
 
   var inherited = Map.of(lineage, id => (id, if id == animal { 1.0 } else { 0.0 }))
   for id in lineage {

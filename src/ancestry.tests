@@ -42,7 +42,8 @@ test "just the pairs that are kin have a shared ancestor to show" (seed: Int) {
   var plain = PlainKinship(parents)
   for ram in 0..24 by 2 {
     for ewe in 1..24 by 2 {
-      expect shared_ancestors(pedigree, ram, ewe).is_empty() == (plain.between(ram, ewe) == 0.0)
+      expect shared_ancestors(pedigree, Id(ram), Id(ewe)).is_empty()
+        == (plain.between(Id(ram), Id(ewe)) == 0.0)
     }
   }
 }
@@ -66,7 +67,8 @@ test "an animal has no gaps just when every recent ancestor is known" (seed: Int
   pedigree = Pedigree(parents)
   for id in 0..30 {
     for generations in 1..5 {
-      expect gaps(pedigree, id, generations).is_empty() == is_complete(parents, id, generations)
+      expect gaps(pedigree, Id(id), generations).is_empty()
+        == is_complete(parents, Id(id), generations)
     }
   }
 }

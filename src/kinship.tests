@@ -30,7 +30,7 @@ test "the textbook's relationships" {
 
 // The product gets the animals in a shuffled order, as it may from the notes.
 fn expect_plain_answers(parents: [Parents], rams: [Id], ewes: [Id]) {
-  var rng = random.new(1), places = List<Id>.filled_by(parents.size, id => id)
+  var rng = random.new(1), places = List<Id>.filled_by(parents.size, id => Id(id))
   rng.shuffle(edit places)
   var shuffled = List.filled(parents.size, Parents {})
   for id, Parents { sire, dam } in parents {
@@ -57,7 +57,7 @@ fn expect_plain_answers(parents: [Parents], rams: [Id], ewes: [Id]) {
 
 // The youngest `count` animals whose number is even (0) or odd (1).
 fn youngest(size: Size, parity: Int, count: Size) -> List<Id> {
-  copy List<Id>.filled_by(size, id => id).filter(id => id % 2 == parity).last_items(count)
+  copy List<Id>.filled_by(size, id => Id(id)).filter(id => id % 2 == parity).last_items(count)
 }
 
 type Reach = Int where 1 <= it <= 30
@@ -88,7 +88,7 @@ test "300 generations of brother with sister match it, and stay within 100%" {
   parents = List.filled_by(600, id => if id < 2 {
     Parents {}
   } else {
-    Parents { sire: id / 2 * 2 - 2, dam: id / 2 * 2 - 1 }
+    Parents { sire: Id(id / 2 * 2 - 2), dam: Id(id / 2 * 2 - 1) }
   })
 
   expect_plain_answers(parents, [598, 100, 0], [599, 101, 1])
@@ -96,7 +96,7 @@ test "300 generations of brother with sister match it, and stay within 100%" {
 
 test "a kinship too slightly over 6.25% for a float to show still counts as over" {
   // The last two are first cousins, whose grandsire 71 is also descended from their granddam 0.
-  line = [Parents {}, Parents { dam: 0 }] + List.filled_by(70, id => Parents { sire: id + 1 })
+  line = [Parents {}, Parents { dam: 0 }] + List.filled_by(70, id => Parents { sire: Id(id + 1) })
   parents = line + [
     Parents { sire: 71, dam: 0 },
     Parents { sire: 71, dam: 0 },
@@ -107,6 +107,6 @@ test "a kinship too slightly over 6.25% for a float to show still counts as over
 }
 
 test "an ancestor too remote for a float still counts against a limit of 0" {
-  parents = [Parents {}] + List.filled_by(1200, id => Parents { sire: id })
+  parents = [Parents {}] + List.filled_by(1200, id => Parents { sire: Id(id) })
   expect kinship(parents, 0, each(999, 1200)) == 0.0001
 }

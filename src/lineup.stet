@@ -26,7 +26,7 @@ fn mark_lineage(pedigree: Pedigree, oldest_first: [Id], animals: [Id]) -> List<B
 }
 
 pub fn Lineup.new(pedigree: Pedigree, rams: [Id], ewes: [Id]) -> Lineup {
-  var oldest_first = List<Id>.filled_by(pedigree.size(), id => id)
+  var oldest_first = List<Id>.filled_by(pedigree.size(), id => Id(id))
   oldest_first.sort_by_int(id => pedigree.generations[id])
   behind_ram = mark_lineage(pedigree, oldest_first, rams)
   behind_ewe = mark_lineage(pedigree, oldest_first, ewes)

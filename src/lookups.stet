@@ -3,7 +3,7 @@ import csv
 import unicode
 import ./ancestry
 import ./kinship { Kinships }
-import ./notes { Animal, Herd }
+import ./notes { Herd }
 import ./pedigree { Id }
 import ./percent
 
@@ -13,8 +13,7 @@ pub fn shares(herd: Herd, animal: Id) -> Text {
       .entry_list()
       .sorted_by(entry => -entry.value) {
     if entry.key == animal { continue }
-    ancestor = herd.animals[entry.key]
-    rows.push([ancestor.name, ancestor.flock, percent.show_share(entry.value)])
+    rows.push([herd.name(entry.key), herd.flock(entry.key), percent.show_share(entry.value)])
   }
 
   if rows.size == 1 { return "No ancestor of {herd.name(animal)} is known.\n" }
@@ -47,10 +46,9 @@ pub fn why(herd: Herd, ram: Id, ewe: Id, generations: Int) -> Text {
 
   var rows: List<List<Text>> = [["Shared ancestor", "Flock", "His share", "Her share"]]
   for shared in ancestry.shared_ancestors(herd.pedigree, ram, ewe) {
-    Animal { name, flock, .. } = herd.animals[shared.id]
     rows.push([
-      name,
-      flock,
+      herd.name(shared.id),
+      herd.flock(shared.id),
       percent.show_share(shared.ram_share),
       percent.show_share(shared.ewe_share),
     ])

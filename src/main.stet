@@ -3,11 +3,12 @@ import cli
 import io
 import system
 import ./lookups
-import ./notes { Herd, Mistake, NotesFile }
+import ./notes { Herd }
 import ./percent { Percent }
 import ./report
 import ./search
 import ./seasons
+import ./sheet { Mistake, NotesFile }
 
 // Works out how neighboring flocks are related, and which ram to borrow. Each file of notes is CSV,
 // with the columns name, sex, sire, dam, flock, group and max_ewes.

@@ -2,7 +2,7 @@
 import random
 import server/scenarios { CommandResult, run_command, write_file }
 import ./models { PlainKinship, random_parents }
-import ./pedigree { Parents }
+import ./pedigree { Id, Parents }
 
 const demo = embed "../demo/"
 const valley = "bat.csv dorj.csv tuya.csv"
@@ -249,7 +249,7 @@ test "the printed plan keeps the limit and the rams' allowances" (seed: Int, eig
 
       for ewe in groups[group] {
         rooms[ram] -= 1
-        expect rooms[ram] >= 0 and 100.0 * plain.between(id_of(ram), ewe) <= limit
+        expect rooms[ram] >= 0 and 100.0 * plain.between(id_of(ram), Id(ewe)) <= limit
       }
     }
 
@@ -259,9 +259,11 @@ test "the printed plan keeps the limit and the rams' allowances" (seed: Int, eig
   for group in left_out {
     for ram, room in rooms {
       expect room < groups[group].size
-        or groups[group].any(ewe => 100.0 * plain.between(id_of(ram), ewe) > limit)
+        or groups[group].any(ewe => 100.0 * plain.between(id_of(ram), Id(ewe)) > limit)
     }
   }
 }
 
-fn id_of(name: Str) -> Size { name[1..].to_int() else panic("a name is `a` and a number") }
+fn id_of(name: Str) -> Id {
+  Id(name[1..].to_int() else panic("a name is `a` and a number"))
+}

@@ -12,8 +12,8 @@ pub fn random_parents(seed: Int, size: Size, reach: Size) -> List<Parents> {
     sire = id / 2 - 1 - rng.below(reach)
     dam = id / 2 - 1 - rng.below(reach)
     parents.push(Parents {
-      sire: if sire < 0 or rng.chance(0.1) { none } else { 2 * sire },
-      dam: if dam < 0 or rng.chance(0.1) { none } else { 2 * dam + 1 },
+      sire: if sire < 0 or rng.chance(0.1) { none } else { Id(2 * sire) },
+      dam: if dam < 0 or rng.chance(0.1) { none } else { Id(2 * dam + 1) },
     })
   }
 

@@ -1,20 +1,10 @@
 // Reads the families' parentage notes, which are CSV, into one herd.
 import csv
+import parallel
 import unicode
+import ./names { Index, Labels, Names }
 import ./pedigree { Id, OwnAncestor, Parents, Pedigree }
-
-pub data NotesFile { name: Text, text: Text }
-
-// Why the notes, or a name that was looked up in them, can't be used.
-pub data Mistake { message: Text }
-
-pub table Sex | with_article: Str {
-  ram         | "a ram"
-  ewe         | "an ewe"
-}
-
-// An animal without a row is one that the notes only name as a parent.
-pub data Animal { name: Text, sex: Sex, flock: Text = "", has_row: Bool = true }
+import ./sheet { Mistake, NotesFile, Sex, Sheet, mistake_at, read_sheets }
 
 // A ram who is on offer this season.
 pub data Ram { id: Id, max_ewes: Size }
@@ -22,19 +12,35 @@ pub data Ram { id: Id, max_ewes: Size }
 // Ewes who run together, and so share one ram.
 pub data Group { flock: Text, name: Text, ewes: List<Id> = [] }
 
-pub data Herd { animals: List<Animal>, pedigree: Pedigree, rams: List<Ram>, groups: List<Group> }
+// Animals that have a row come first, in order. The rest are only named as a parent.
+pub data Herd {
+  names: Names,
+  sexes: List<Sex>,
+  flocks: List<u32>,  // Positions in `flock_names`.
+  flock_names: List<Text>,
+  row_count: Size,
+  pedigree: Pedigree,
+  rams: List<Ram>,
+  groups: List<Group>,
+}
 
-pub fn Herd.name(self, id: Id) -> Str { @animals[id].name }
+pub fn Herd.name(self, id: Id) -> Str { @names.get(id) }
+
+// A flock keeps its first spelling, so flocks can be compared with `==`.
+pub fn Herd.flock(self, id: Id) -> Str { @flock_names[@flocks[id]] }
 
 pub fn Herd.find(self, name: Str) -> Id {
   key = unicode.name_key(name)
-  @animals.find_where(animal => unicode.name_key(animal.name) == key)
-    else fail Mistake { message: "the notes have no animal named {name}" }
+  for id in 0..@names.size() {
+    if unicode.name_key(@names.get(id)) == key { return Id(id) }
+  }
+
+  fail Mistake { message: "the notes have no animal named {name}" }
 }
 
 pub fn Herd.find_of_sex(self, name: Str, sex: Sex) -> Id {
   id = @find(name)
-  if @animals[id].sex != sex {
+  if @sexes[id] != sex {
     fail Mistake { message: "{@name(id)} isn't {sex.with_article}" }
   }
 
@@ -56,173 +62,199 @@ pub fn Herd.rams_on_offer(self) -> List<Id> { @rams.map(ram => ram.id) }
 pub fn Herd.ewes_to_breed(self) -> List<Id> { @groups.flat_map(group => group.ewes) }
 
 pub fn Herd.all_of(self, sex: Sex) -> List<Id> {
-  List<Id>.filled_by(@animals.size, id => id).filter(id => @animals[id].sex == sex)
+  List<Id>.filled_by(@sexes.size, id => Id(id)).filter(id => @sexes[id] == sex)
 }
 
-// A misspelled heading would hide parents or ewes, so none of these is optional.
-const columns: List<Text> = ["name", "sex", "sire", "dam", "flock", "group", "max_ewes"]
-
-type Row {
-  place: Text,
-  name: Text,
-  sex: Sex,
-  sire: Text,
-  dam: Text,
-  flock: Text,
-  group: Text,
-  max_ewes: Size,
+pub fn Herd.without_row(self) -> List<Id> {
+  List.filled_by(@sexes.size - @row_count, at => Id(@row_count + at))
 }
 
-fn mistake_at(place: Str, message: Str) -> Mistake { Mistake { message: "{place}: {message}" } }
+// The sheets of all of the files. `starts` has each one's first id, and then the number of rows.
+type Rows { sheets: List<Sheet> = [], starts: List<Int> = [0], origins: List<Origin> = [] }
 
-fn is_unknown(name: Str) -> Bool {
-  name is "" | "?" | "-" or name.equals_no_case_ascii("unknown")
-}
+type Origin { file: Text, first_line: Size }
 
-fn cell(reader: csv.Reader, column: Str) -> Str {
-  unicode.trim(reader.get(column) else panic("the header has every column"))
-}
-
-fn read_row(reader: csv.Reader, place: Str) -> Row {
-  for column in columns {
-    if cell(reader, column).chars.any(char => char.is_unsafe_to_print()) {
-      fail mistake_at(place, "the {column} column has a control character in it")
+fn read_rows(take files: List<NotesFile>) -> Rows fails Mistake {
+  var rows = Rows {}
+  for file in take files {
+    sheets = read_sheets(file) catch csv.ParseError(e) {
+      fail mistake_at("{file.name}:{e.line}", "{e.kind.message()}")
     }
-  }
 
-  name = cell(reader, "name")
-  if is_unknown(name) { fail mistake_at(place, "the animal needs a name") }
-
-  sex = Sex.from_name(cell(reader, "sex").lower_ascii())
-    else fail mistake_at(place, "the sex of {name} must be ram or ewe")
-
-  group = cell(reader, "group")
-  if sex is :ram and group != "" { fail mistake_at(place, "{name} is a ram, but has a group") }
-
-  digits = cell(reader, "max_ewes")
-  if sex is :ewe and digits != "" { fail mistake_at(place, "{name} is an ewe, but has max_ewes") }
-  max_ewes = (if digits == "" { 0 } else { read_count(digits) })
-    else fail mistake_at(place, "max_ewes for {name} must be a count, such as 40")
-
-  flock = cell(reader, "flock")
-  if flock == "" and (group != "" or max_ewes > 0) {
-    fail mistake_at(place, "{name} is to be bred, and so needs a flock")
-  }
-
-  Row {
-    place,
-    name,
-    sex,
-    sire: cell(reader, "sire"),
-    dam: cell(reader, "dam"),
-    flock,
-    group,
-    max_ewes,
-  }
-}
-
-fn read_count(digits: Str) -> Size? { Size.of(try digits.parse_digits(10)) }
-
-fn read_rows(file: NotesFile) -> List<Row> {
-  var reader = csv.named_reader(file.text, csv.guess_separator(file.text)), rows = List<Row>()
-  reader.rename_columns(heading => unicode.name_key(heading))
-  if columns.first_where(column => not reader.names.has(column)) is some(missing) {
-    fail mistake_at(file.name, "the first line has no {missing} column")
-  }
-
-  while reader.next() {
-    if reader.row.all(text => text.is_blank()) { continue }  // A spreadsheet's empty row.
-    rows.push(read_row(reader, "{file.name}:{reader.line}"))
+    var first_line: Size = 1
+    for sheet in take sheets {
+      rows.origins.push(Origin { file: file.name, first_line })
+      first_line += sheet.line_count()
+      rows.starts.push(rows.count() + sheet.size())
+      rows.sheets.push(sheet)
+    }
   }
 
   rows
 }
 
-// The animals so far. Those with a row come first, so a row's position is its animal's id.
-type Register { animals: List<Animal> = [], ids: Map<Text, Id> = Map() }
+fn Rows.count(self) -> Size { @starts[@starts.size - 1] }
 
-fn Register.of(rows: [Row]) -> Register {
-  var register = Register {}, flocks = Map<Text, Text>()
-  for id, row in rows {
-    first = register.ids.get_or_insert(unicode.name_key(row.name), id)
-    if first != id {
-      fail mistake_at(row.place, "{row.name} already has a row, at {rows[first].place}")
+// The file and line of an animal's row.
+fn Rows.place(self, id: Id) -> Text {
+  at = @starts.partition_point(start => start <= id) - 1
+  Origin { file, first_line } = @origins[at]
+  "{file}:{first_line + @sheets[at].lines_before(id - @starts[at])}"
+}
+
+// How many names ahead to fetch a slot of the index.
+const lookahead = 16
+
+simd fn Rows.index(self, all_names: Names) -> Index {
+  var index = Index(@count())
+  for at, sheet in @sheets {
+    for row, hash in sheet.name_hashes {
+      if sheet.name_hashes.get(row + lookahead) is some(later) { index.prefetch(later) }
+      id = Id(@starts[at] + row)
+      first = index.add(all_names, id, hash)
+      if first != id {
+        fail mistake_at(@place(id), "{all_names.get(id)} already has a row, at {@place(Id(first))}")
+      }
     }
-
-    // A flock keeps its first spelling, so that later code can compare flocks with `==`.
-    flock = flocks.get_or_insert(unicode.name_key(row.flock), row.flock)
-    register.animals.push(Animal { name: row.name, sex: row.sex, flock })
   }
 
-  register
+  index
 }
 
-// Finds a parent by name, and adds it if it has no row.
-fn Register.parent(edit self, name: Str, sex: Sex) -> Id? {
-  if is_unknown(name) { return none }
-  id = @ids.get_or_insert(unicode.name_key(name), @animals.size)
-  if id == @animals.size { @animals.push(Animal { name, sex, has_row: false }) }
-  id
+// Fills in the parents who have a row. Returns the positions of the others in `sheet.parents`.
+simd fn find_parents(
+  sheet: Sheet,
+  index: Index,
+  all_names: Names,
+  edit parents: [Parents],
+) -> List<Size> {
+  hashes = List.filled_by(sheet.parents.size(), at => {
+    hash = names.hash(sheet.parents.bytes_of(at))
+    index.prefetch(hash)
+    hash
+  })
+
+  var missing = List<Size>()
+  for at, hash in hashes {
+    name = sheet.parents.bytes_of(at)
+    if name.is_empty() { continue }
+    if index.find(all_names, name, hash) is some(id) {
+      set_parent(edit parents, at, Id(id))
+    } else {
+      missing.push(at)
+    }
+  }
+
+  missing
 }
 
-fn check_parent(row: Row, role: Str, parent: Id?, sex: Sex, animals: [Animal]) {
-  if parent is some(id) and animals[id].sex != sex {
-    Animal { name, sex: other, .. } = animals[id]
+// `at` counts each animal's sire and dam in turn.
+inline fn set_parent(edit parents: [Parents], at: Size, id: Id) {
+  if at % 2 == 0 { parents[at / 2].sire = id } else { parents[at / 2].dam = id }
+}
+
+// Finds each row's parents, and adds those who have no row to the names and the sexes.
+fn Rows.parents(self, index: Index, edit all_names: Names, edit sexes: List<Sex>) -> List<Parents> {
+  var parents = List.filled(@count(), Parents {}), strangers = Labels()
+  missing = parallel.map_parts(edit parents, @starts, (at, edit part) => {
+    find_parents(@sheets[at], index, all_names, edit part)
+  })
+
+  for at, sheet in @sheets {
+    for position in missing[at] {
+      name = sheet.parents.get(position)
+      id = Id(@count() + strangers.number(name))
+      set_parent(edit parents[@starts[at]..], position, id)
+      if id == sexes.size {
+        all_names.push(name)
+        sexes.push(if position % 2 == 0 { :ram } else { :ewe })
+      }
+    }
+  }
+
+  parents.grow_to(sexes.size, Parents {})
+  parents
+}
+
+// All that the rows say, apart from names and parents.
+type Roll {
+  sexes: List<Sex> = [],
+  flocks: List<u32> = [],
+  flock_labels: Labels = Labels(),
+  rams: List<Ram> = [],
+  groups: Map<(u32, Text), Group> = Map(),
+}
+
+fn Rows.roll(self) -> Roll {
+  var roll = Roll {}
+  roll.sexes.reserve(@count())
+  roll.flocks.reserve(@count())
+  for at, sheet in @sheets { roll.add(sheet, @starts[at]) }
+  roll
+}
+
+fn Roll.add(edit self, sheet: Sheet, first_id: Size) {
+  numbers = sheet.flock_labels.spellings.map(spelling => @flock_labels.number(spelling))
+  for flock in sheet.flocks { @flocks.push(numbers[flock]) }
+  @sexes.extend(sheet.sexes)
+  for (row, max_ewes) in sheet.allowances { @rams.push(Ram { id: Id(first_id + row), max_ewes }) }
+
+  for run in sheet.groups {
+    flock = numbers[sheet.flocks[run.start]]
+    edit group = @groups.get_or_insert((flock, unicode.name_key(run.name)), Group {
+      flock: @flock_labels.spellings[flock],
+      name: run.name,
+    })
+
+    for row in run.start..run.end { group.ewes.push(Id(first_id + row)) }
+  }
+}
+
+fn Rows.own_ancestor_mistake(self, line: [Id], all_names: Names) -> Mistake {
+  chain = line.map(id => all_names.get(id)).join(", child of ")
+  mistake_at(@place(line[0]), "{all_names.get(line[0])} is listed as its own ancestor: {chain}")
+}
+
+inline fn Rows.check_parent(self, herd: Herd, child: Size, role: Str, parent: Id?, sex: Sex) {
+  if parent is some(id) and herd.sexes[id] != sex {
     fail mistake_at(
-      row.place,
-      "the {role} of {row.name} is {name}, who is {other.with_article} elsewhere",
+      @place(Id(child)),
+      "the {role} of {herd.name(Id(child))} is {herd.name(id)},"
+        + " who is {herd.sexes[id].with_article} elsewhere",
     )
   }
 }
 
-fn own_ancestor_mistake(line: [Id], rows: [Row]) -> Mistake {
-  Row { place, name, .. } = rows[line[0]]
-  names = line.map(id => rows[id].name).join(", child of ")
-  mistake_at(place, "{name} is listed as its own ancestor: {names}")
-}
-
-fn groups_of(rows: [Row], animals: [Animal]) -> List<Group> {
-  var groups = Map<(Text, Text), Group>()
-  for id, row in rows {
-    if row.group == "" { continue }
-    flock = animals[id].flock
-    edit group =
-      groups.get_or_insert((flock, unicode.name_key(row.group)), Group { flock, name: row.group })
-    group.ewes.push(id)
-  }
-
-  groups.values()
-}
-
 // Names are shared by all of the files, so a parent's row may be in a neighbor's notes.
-pub fn read_herd(files: [NotesFile]) -> Herd fails Mistake {
-  var rows = List<Row>()
-  for file in files {
-    rows.append(read_rows(file) catch csv.ParseError(e) {
-      fail mistake_at("{file.name}:{e.line}", "{e.kind.message()}")
-    })
-  }
+pub fn read_herd(take files: List<NotesFile>) -> Herd fails Mistake {
+  var rows = read_rows(files), name_parts = List<Names>()
+  for edit sheet in rows.sheets { name_parts.push(replace(edit sheet.names, Names())) }
+  var all_names = Names.joined(name_parts)
 
-  var register = Register.of(rows), parents = List<Parents>(), rams = List<Ram>()
-  for id, row in rows {
-    parents.push(Parents {
-      sire: register.parent(row.sire, :ram),
-      dam: register.parent(row.dam, :ewe),
-    })
-
-    if row.max_ewes > 0 { rams.push(Ram { id, max_ewes: row.max_ewes }) }
-  }
-
-  animals = take register.animals
-  parents.grow_to(animals.size, Parents {})
+  (index, found_roll) = parallel.both_complete(() => rows.index(all_names), () => rows.roll())
+  var roll = found_roll
+  parents = rows.parents(index, edit all_names, edit roll.sexes)
+  roll.flocks.grow_to(parents.size, roll.flock_labels.number(""))
   pedigree = Pedigree(parents) catch OwnAncestor(found) {
-    fail own_ancestor_mistake(found.line, rows)
+    fail rows.own_ancestor_mistake(found.line, all_names)
   }
 
-  for id, row in rows {
-    check_parent(row, "sire", parents[id].sire, :ram, animals)
-    check_parent(row, "dam", parents[id].dam, :ewe, animals)
+  Roll { sexes, flocks, flock_labels, rams, groups } = take roll
+  herd = Herd {
+    names: all_names,
+    sexes,
+    flocks,
+    flock_names: flock_labels.spellings,
+    row_count: rows.count(),
+    pedigree,
+    rams,
+    groups: groups.values(),
   }
 
-  Herd { groups: groups_of(rows, animals), animals, pedigree, rams }
+  for child, Parents { sire, dam } in herd.pedigree.parents {
+    rows.check_parent(herd, child, "sire", sire, :ram)
+    rows.check_parent(herd, child, "dam", dam, :ewe)
+  }
+
+  herd
 }

@@ -1,3 +1,6 @@
+import random
+import ./plain_notes { Animal }
+
 const header = "name,sex,sire,dam,flock,group,max_ewes\n"
 
 fn herd_of(rows: Str) -> Herd {
@@ -23,7 +26,8 @@ test "neighbors' files make one herd, however names are capitalized and columns 
 
   expect herd.pedigree.parents
     == [Parents { sire: 2 }, Parents { dam: 0 }, Parents { sire: 4 }, Parents {}, Parents {}]
-  expect herd.animals[4] == Animal { name: "Old", sex: :ram, has_row: false }
+  expect herd.name(4) == "Old" and herd.sexes[4] == :ram and herd.flock(4) == ""
+  expect herd.without_row() == [4]
   expect herd.rams == [Ram { id: 2, max_ewes: 30 }]
   expect herd.groups == [
     Group { flock: "Bat", name: "river", ewes: [0, 1] },
@@ -65,4 +69,116 @@ test "a missing column is rejected" {
   }
 
   expect read_herd([NotesFile { name: "a", text: "" }]) fails Mistake { .. }
+}
+
+fn one_of(edit rng: random.Rng, choices: [Str]) -> Text { choices[rng.below(choices.size)] }
+
+// Animal `number`, in one of its spellings. The Kelvin sign's lower case is a plain k.
+fn any_spelling(edit rng: random.Rng, number: Int) -> Text {
+  stem = match number % 3 {
+    0 => one_of(edit rng, ["k", "K", "\u{212a}", " k", "\u{a0}k"])
+    1 => one_of(edit rng, ["Хар", "хар", "ХАР"])
+    else => one_of(edit rng, ["The Old Gray One of ", "the old gray one of "])
+  }
+
+  "{stem}{number}"
+}
+
+fn any_parent(edit rng: random.Rng, child: Int, parity: Int) -> Text {
+  if rng.chance(0.2) { return one_of(edit rng, ["", "?", "-", "Unknown", " "]) }
+  number = 2 * rng.below(child / 2) + parity
+  any_spelling(edit rng, number)
+}
+
+fn any_row(edit rng: random.Rng, number: Int) -> List<Text> {
+  is_ram = number % 2 == 0
+  var cells: List<Text> = [
+    any_spelling(edit rng, number),
+    if is_ram { one_of(edit rng, ["ram", "Ram "]) } else { one_of(edit rng, ["ewe", "EWE"]) },
+    any_parent(edit rng, number, 0),
+    any_parent(edit rng, number, 1),
+    one_of(edit rng, ["Bat", "Bat", "BAT", "Дорж"]),
+    if is_ram { "" } else { one_of(edit rng, ["", "hill", "Hill", "гол"]) },
+    if is_ram { one_of(edit rng, ["", "0", "40"]) } else { "" },
+    one_of(edit rng, ["", "a note", "\u{7}"]),
+  ]
+
+  if rng.chance(0.04) {
+    odd: List<Str> = [
+      "",
+      "\"",
+      "\"a\nb\"",
+      "\"k12\"",
+      "a,b",
+      "\r",
+      "a\n",
+      "\u{7f}",
+      "\u{202e}",
+      "k12",
+      "k15",
+      "3",
+    ]
+    column = rng.below(cells.size)
+    cells[column] = one_of(edit rng, odd)
+  }
+
+  cells
+}
+
+// Animals are numbered from 10 up, so parents below that have no row.
+fn any_file(edit rng: random.Rng, name: Str, numbers: [Int]) -> NotesFile {
+  var rows: List<List<Text>> = [
+    ["name", "sex", "Sire", "dam", "flock", "group", "max_ewes", "note"],
+  ]
+  for number in numbers {
+    if rng.chance(0.05) {
+      rows.push(List.filled(8, one_of(edit rng, ["", " ", "\u{200b}"])))
+    }
+
+    rows.push(any_row(edit rng, number))
+  }
+
+  order = rng.sample([0, 1, 2, 3, 4, 5, 6, 7], 8)
+  separator = one_of(edit rng, [",", ";", "\t", "|"])
+  var text = one_of(edit rng, ["", "", "", "\u{feff}", "\n"])
+  for at, row in rows {
+    if at > 0 {
+      text.add(one_of(edit rng, ["\n", "\n", "\r\n", "\n\n", "\r\n\r\n"]))
+    }
+
+    text.add(order.map(column => row[column]).join(separator))
+  }
+
+  NotesFile { name, text: text + one_of(edit rng, ["", "\n", "\r\n"]) }
+}
+
+fn expect_plain_herd(files: [NotesFile]) {
+  plain = plain_notes.read_herd(files) catch expected {
+    _ = read_herd(files) catch mistake {
+      expect mistake == expected
+      return
+    }
+
+    panic("the notes should have been refused")
+  }
+
+  herd = read_herd(files)
+  animals = List.filled_by(herd.sexes.size, id => Animal {
+    name: herd.name(Id(id)),
+    sex: herd.sexes[id],
+    flock: herd.flock(Id(id)),
+    has_row: id < herd.row_count,
+  })
+
+  expect animals == plain.animals and herd.pedigree.parents == plain.pedigree.parents
+  expect herd.rams == plain.rams and herd.groups == plain.groups
+}
+
+test "any notes give the plain reader's herd or mistake" (seed: Int) {
+  var rng = random.new(seed)
+  var numbers = List.filled_by(rng.below(30), at => 10 + at)
+  rng.shuffle(edit numbers)
+  cut = rng.below(numbers.size + 1)
+  files = [any_file(edit rng, "a", numbers[..cut]), any_file(edit rng, "b", numbers[cut..])]
+  expect_plain_herd(files)
 }

@@ -1,6 +1,7 @@
 // Who descends from whom. An animal is a number here, and its name is kept elsewhere.
 
-pub type Id = Size
+// The last u32 is left over, so that an optional id takes no more room.
+pub type Id = u32 where it < 0xffff_ffff
 
 // A parent is none if nobody remembers it.
 pub data Parents { sire: Id? = none, dam: Id? = none }
@@ -12,7 +13,7 @@ pub data OwnAncestor { line: List<Id> }
 
 pub type Pedigree {
   pub readonly parents: List<Parents>,
-  pub readonly generations: List<Size>,  // The length of each animal's longest known line.
+  pub readonly generations: List<u32>,  // The length of each animal's longest known line.
 }
   claim is_layered(@parents, @generations)
 
@@ -22,12 +23,12 @@ spec fn is_parent(parents: [Parents], child: Int, parent: Int) -> Bool {
       or parents[child].dam is some(dam) and dam == parent)
 }
 
-spec fn is_earlier(parent: Id?, generation: Size, generations: [Size]) -> Bool {
+spec fn is_earlier(parent: Id?, generation: u32, generations: [u32]) -> Bool {
   if parent is some(id) { id < generations.size and generations[id] < generation } else { true }
 }
 
 // Every animal is of a later generation than its parents.
-spec fn is_layered(parents: [Parents], generations: [Size]) -> Bool {
+spec fn is_layered(parents: [Parents], generations: [u32]) -> Bool {
   generations.size == parents.size and every id in 0..parents.size {
     is_earlier(parents[id].sire, generations[id], generations)
       and is_earlier(parents[id].dam, generations[id], generations)
@@ -41,7 +42,7 @@ spec fn is_done(parent: Id?, visits: [Visit]) -> Bool {
 }
 
 // Every animal that's done has parents who are done, and who are of an earlier generation.
-spec fn is_layered_so_far(parents: [Parents], generations: [Size], visits: [Visit]) -> Bool {
+spec fn is_layered_so_far(parents: [Parents], generations: [u32], visits: [Visit]) -> Bool {
   generations.size == parents.size and visits.size == parents.size and every id in 0..parents.size {
     if visits[id] is :done {
       is_done(parents[id].sire, visits)
@@ -57,21 +58,32 @@ fn unfinished(parent: Id?, visits: [Visit]) -> Id? {
   if visits[id] is :done { none } else { id }
 }
 
-fn generation_after(parent: Id?, generations: [Size]) -> Size {
+fn generation_after(parent: Id?, generations: [u32]) -> u32 {
   if parent is some(id) { generations[id] + 1 } else { 0 }
 }
 
 // Fails if an animal is its own ancestor. The walk keeps its own stack, so any depth will do.
-pub fn Pedigree.new(parents: [Parents]) -> Pedigree {
-  claim if succeeds { result.parents == parents }
+pub fn Pedigree.new(take parents: List<Parents>) -> Pedigree {
+  claim if succeeds { result.parents == old parents }
 
-  var generations = List<Size>.filled(parents.size, 0)
+  var generations = List<u32>.filled(parents.size, 0)
   var visits = List.filled(parents.size, Visit.waiting)
   for start in 0..parents.size {
     invariant is_layered_so_far(parents, generations, visits)
     invariant every id in 0..start { visits[id] is :done }
 
-    var line: List<Id> = [start]
+    // Most animals are listed after their parents, and need no walk.
+    own = parents[start]
+    if visits[start] is :waiting
+        and unfinished(own.sire, visits) is none
+        and unfinished(own.dam, visits) is none {
+      generations[start] =
+        max(generation_after(own.sire, generations), generation_after(own.dam, generations))
+      visits[start] = :done
+      continue
+    }
+
+    var line: List<Id> = [Id(start)]
     while visits[start] is not :done {
       child = line.last() else panic("`start` stays on the line until it's done")
       if visits[child] is :done {

@@ -12,7 +12,7 @@ test "an animal that is its own parent or ancestor is rejected, with just the lo
 }
 
 test "a very long line doesn't overflow the stack" {
-  parents = List.filled_by(100_000, id => Parents { sire: id + 1 }) + [Parents {}]
+  parents = List.filled_by(100_000, id => Parents { sire: Id(id + 1) }) + [Parents {}]
   expect Pedigree(parents).generations[0] == 100_000
 }
 
@@ -24,7 +24,7 @@ fn descends_from(parents: [Parents], child: Id, ancestor: Id, steps: Int) -> Boo
 
 // The choices are the three animals, and then an unknown parent.
 fn parent_of_three(choice: Size) -> Id? {
-  if choice < 3 { choice } else { none }
+  if choice < 3 { Id(choice) } else { none }
 }
 
 test "of all pedigrees of three animals, just those with a loop are rejected" {
@@ -34,7 +34,7 @@ test "of all pedigrees of three animals, just those with a loop are rejected" {
       dam: parent_of_three((code >> (4 * id + 2)) & 3),
     })
 
-    has_loop = [0, 1, 2].any(id => descends_from(parents, id, id, 3))
+    has_loop = [0, 1, 2].any(id => descends_from(parents, Id(id), Id(id), 3))
 
     _ = Pedigree(parents) catch OwnAncestor(found) {
       expect has_loop and found.line.first() == found.line.last()

@@ -32,7 +32,7 @@ fn Report.group_name(self, group: Size) -> Text {
 
 fn Report.ram_name(self, ram: Size) -> Str { @herd.name(@herd.rams[ram].id) }
 
-fn Report.owner(self, ram: Size) -> Str { @herd.animals[@herd.rams[ram].id].flock }
+fn Report.owner(self, ram: Size) -> Str { @herd.flock(@herd.rams[ram].id) }
 
 fn Report.candidate(self, group: Size, ram: Size) -> read Candidate {
   @plan.season.groups[group].candidates[ram]
@@ -195,9 +195,7 @@ fn Report.questions(self) -> List<Text> {
   )
 
   // A misspelled parent looks like a stranger, and so hides kinship.
-  without_row =
-    List<Id>.filled_by(@herd.animals.size, id => id).filter(id => not @herd.animals[id].has_row)
-  questions + @name_list("the spelling of parents who have no row", without_row)
+  questions + @name_list("the spelling of parents who have no row", @herd.without_row())
 }
 
 // An entry may have several lines.

@@ -2,8 +2,9 @@
 import ./ancestry
 import ./kinship { Kinships }
 import ./mating { Candidate, Group, Season }
-import ./notes { Herd, Mistake }
+import ./notes { Herd }
 import ./percent { Percent }
+import ./sheet { Mistake }
 
 // The season has the herd's rams, groups and ewes in the same order as the herd does.
 pub fn season_of(herd: Herd, limit: Percent, generations: Int) -> Season {
@@ -23,7 +24,7 @@ pub fn season_of(herd: Herd, limit: Percent, generations: Int) -> Season {
     candidates = List.filled_by(herd.rams.size, ram => Candidate {
       kinships: List.filled_by(group.ewes.size, ewe => kinships.percent(ram, first_ewe + ewe)),
       has_thin_records: is_thin[ram],
-      is_borrowed: herd.animals[herd.rams[ram].id].flock != group.flock,
+      is_borrowed: herd.flock(herd.rams[ram].id) != group.flock,
     })
 
     groups.push(Group { ewe_count: group.ewes.size, candidates })

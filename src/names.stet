@@ -1,0 +1,129 @@
+// Long lists of names, and an index that finds one whatever its case.
+import unicode
+
+// The names are kept end to end. Each starts where the one before it ends.
+pub type Names { bytes: List<u8> = [], starts: List<Size> = [0] }
+
+pub fn Names.new() -> Names { Names {} }
+
+pub inline fn Names.size(self) -> Size { @starts.size - 1 }
+
+pub fn Names.reserve(edit self, count: Size, byte_count: Size) {
+  @starts.reserve_exact(count)
+  @bytes.reserve_exact(byte_count)
+}
+
+pub inline fn Names.push(edit self, name: Str) {
+  @bytes.extend(name)
+  @starts.push(@bytes.size)
+}
+
+pub inline fn Names.bytes_of(self, at: Size) -> [u8] { @bytes[@starts[at]..@starts[at + 1]] }
+
+pub fn Names.get(self, at: Size) -> Str { as_text(@bytes_of(at)) }
+
+fn as_text(name: [u8]) -> Str { name.utf8() else panic("only text is pushed") }
+
+pub fn Names.joined(take parts: List<Names>) -> Names {
+  var all = Names()
+  all.reserve(parts.sum(part => part.size()), parts.sum(part => part.bytes.size))
+  for part in take parts {
+    offset = all.bytes.size
+    for start in part.starts[1..] { all.starts.push(offset + start) }
+    all.bytes.extend(part.bytes)
+  }
+
+  all
+}
+
+const case_bits: u64 = 0x2020_2020_2020_2020
+const top_bits: u64 = 0x8080_8080_8080_8080
+const multiplier: u64 = 0x9e37_79b9_7f4a_7c15
+
+inline fn mix(state: u64, word: u64) -> u64 {
+  input = state ^ (word | case_bits)
+  (input *% multiplier) ^ input.mul_high(multiplier)
+}
+
+// Returns a hash that ignores the case of ASCII letters, and whether all of the bytes are ASCII.
+inline fn hash_bytes(bytes: [u8]) -> (u32, Bool) {
+  last = if bytes.size >= 8 { bytes.load_le64(bytes.size - 8) } else { bytes.load_le64_padded() }
+  var state = mix(u64(bytes.size), last), seen = last, at: Size = 0
+  while at + 8 < bytes.size {
+    word = bytes.load_le64(at)
+    (state, seen, at) = (mix(state, word), seen | word, at + 8)
+  }
+
+  (u32(state >> 32), (seen & top_bits) == 0)
+}
+
+fn hash_of_key(name: [u8]) -> u32 { hash_bytes(unicode.name_key(as_text(name))).0 }
+
+// It's the same for names that match. They mustn't have spaces around them.
+pub inline fn hash(name: [u8]) -> u32 {
+  (found, is_ascii) = hash_bytes(name)
+  if is_ascii { found } else { hash_of_key(name) }
+}
+
+fn have_same_key(one: [u8], other: [u8]) -> Bool {
+  unicode.name_key(as_text(one)) == unicode.name_key(as_text(other))
+}
+
+// `number` counts from 1, and is 0 if the slot is empty.
+type Slot { hash: u32 = 0, number: u32 = 0 }
+
+// A hash table of positions in one list of names, which each call has to be given.
+pub type Index { slots: List<Slot> }
+
+// It has room for `count` names, and doesn't grow.
+pub fn Index.new(count: Size) -> Index { Index { slots: List.filled(2 * count + 1, Slot {}) } }
+
+inline fn Index.home(self, name_hash: u32) -> Size {
+  Size((u64(name_hash) << 32).mul_high(u64(@slots.size)))
+}
+
+pub inline fn Index.prefetch(self, name_hash: u32) { @slots.prefetch(@home(name_hash)) }
+
+// The slot that has a name for which `is_match` is true, or else the empty one where it would go.
+inline fn Index.slot_of(self, name_hash: u32, is_match: fn(u32) -> Bool) -> Size {
+  var at = @home(name_hash)
+  loop {
+    slot = @slots[at]
+    if slot.number == 0 or slot.hash == name_hash and is_match(slot.number - 1) { return at }
+    at = if at + 1 == @slots.size { 0 } else { at + 1 }
+  }
+}
+
+inline fn is_same_name(one: [u8], other: [u8]) -> Bool { one == other or have_same_key(one, other) }
+
+pub inline fn Index.find(self, names: Names, name: [u8], name_hash: u32) -> u32? {
+  number = @slots[@slot_of(name_hash, at => is_same_name(names.bytes_of(at), name))].number
+  number.checked_sub(1)
+}
+
+// Adds the name at `position`, unless one that matches is there. Returns the position of either.
+pub inline fn Index.add(edit self, names: Names, position: u32, name_hash: u32) -> u32 {
+  at = @slot_of(name_hash, other => is_same_name(names.bytes_of(other), names.bytes_of(position)))
+  if @slots[at].number == 0 { @slots[at] = Slot { hash: name_hash, number: position + 1 } }
+  @slots[at].number - 1
+}
+
+// Numbers the names that it's given, whatever their case, and keeps each one's first spelling.
+pub type Labels {
+  pub readonly spellings: List<Text> = [],
+  numbers: Map<Text, u32> = Map(),
+  latest: u32 = 0,
+}
+
+pub fn Labels.new() -> Labels { Labels {} }
+
+pub inline fn Labels.number(edit self, label: Str) -> u32 {
+  // Neighboring rows mostly have the same one.
+  if @spellings.is_empty() or @spellings[@latest] != label { @look_up(label) }
+  @latest
+}
+
+fn Labels.look_up(edit self, label: Str) {
+  @latest = @numbers.get_or_insert(unicode.name_key(label), u32(@spellings.size))
+  if @latest == @spellings.size { @spellings.push(label) }
+}

@@ -1,0 +1,149 @@
+// Reads the rows of one file of notes, and checks each by itself.
+import csv
+import unicode
+import ./names { Labels, Names }
+
+pub data NotesFile { name: Text, text: Text }
+
+// Why the notes, or a name that was looked up in them, can't be used.
+pub data Mistake { message: Text }
+
+pub fn mistake_at(place: Str, message: Str) -> Mistake { Mistake { message: "{place}: {message}" } }
+
+pub table Sex | with_article: Str {
+  ram         | "a ram"
+  ewe         | "an ewe"
+}
+
+// A run of rows from one file, kept by column.
+pub data Sheet {
+  names: Names = Names(),
+  name_hashes: List<u32> = [],
+  sexes: List<Sex> = [],
+  parents: Names = Names(),  // Each row's sire and dam in turn. A forgotten one is empty.
+  flocks: List<u32> = [],
+  flock_labels: Labels = Labels(),
+  groups: List<GroupRun> = [],
+  allowances: List<(Size, Size)> = [],  // The row and max_ewes of each ram who is on offer.
+  other_lines: List<Size> = [],         // For each line that starts no row, the rows before it.
+}
+
+// Neighboring rows that have the same flock and group.
+pub data GroupRun { name: Text, start: Size, end: Size }
+
+pub inline fn Sheet.size(self) -> Size { @sexes.size }
+
+pub fn Sheet.line_count(self) -> Size { @size() + @other_lines.size }
+
+// How many of the sheet's lines come before this row.
+pub fn Sheet.lines_before(self, row: Size) -> Size {
+  row + @other_lines.count(before => before <= row)
+}
+
+// A misspelled heading would hide parents or ewes, so none of these is optional.
+const columns: List<Text> = ["name", "sex", "sire", "dam", "flock", "group", "max_ewes"]
+const column_count = 7
+
+// A row's cells, in the order of `columns`, with no spaces around them.
+type Cells = [Str; column_count]
+
+// How a file is laid out: how many cells a row has, and which of them each of `columns` is.
+type Layout { separator: csv.Separator, width: Size, places: [Size; column_count] }
+
+// What's wrong with a row.
+type BadRow { message: Text }
+
+inline fn is_unknown(name: Str) -> Bool {
+  name is "" | "?" | "-" or name.size == 7 and name.equals_no_case_ascii("unknown")
+}
+
+fn check_printable(cells: Cells) {
+  for at, column in columns {
+    if cells[at].chars.any(char => char.is_unsafe_to_print()) {
+      fail BadRow { message: "the {column} column has a control character in it" }
+    }
+  }
+}
+
+inline fn read_sex(word: Str) -> Sex? {
+  if word == "ewe" {
+    :ewe
+  } else if word == "ram" {
+    :ram
+  } else {
+    Sex.from_name(word.lower_ascii())
+  }
+}
+
+fn read_count(digits: Str) -> Size? { Size.of(try digits.parse_digits(10)) }
+
+inline fn Sheet.add_row(edit self, cells: Cells) {
+  [name, sex_word, sire, dam, flock, group, digits] = cells
+  if is_unknown(name) { fail BadRow { message: "the animal needs a name" } }
+
+  sex = read_sex(sex_word) else fail BadRow { message: "the sex of {name} must be ram or ewe" }
+  if sex is :ram and group != "" { fail BadRow { message: "{name} is a ram, but has a group" } }
+  if sex is :ewe and digits != "" {
+    fail BadRow { message: "{name} is an ewe, but has max_ewes" }
+  }
+
+  max_ewes = (if digits == "" { 0 } else { read_count(digits) })
+    else fail BadRow { message: "max_ewes for {name} must be a count, such as 40" }
+
+  if flock == "" and (group != "" or max_ewes > 0) {
+    fail BadRow { message: "{name} is to be bred, and so needs a flock" }
+  }
+
+  row = @size()
+  @names.push(name)
+  @name_hashes.push(names.hash(name))
+  @sexes.push(sex)
+  @parents.push(if is_unknown(sire) { "" } else { sire })
+  @parents.push(if is_unknown(dam) { "" } else { dam })
+  @flocks.push(@flock_labels.number(flock))
+  if max_ewes > 0 { @allowances.push((row, max_ewes)) }
+  if group != "" { @add_to_group(row, group) }
+}
+
+fn Sheet.add_to_group(edit self, row: Size, name: Str) {
+  if edit @groups.last() is some(run)
+      and run.end == row
+      and run.name == name
+      and @flocks[run.start] == @flocks[row] {
+    run.end += 1
+  } else {
+    @groups.push(GroupRun { name, start: row, end: row + 1 })
+  }
+}
+
+fn read_all(file: NotesFile, edit reader: csv.Reader, layout: Layout) -> Sheet {
+  var sheet = Sheet {}
+  while reader.next() {
+    if reader.row.all(text => text.is_blank()) { continue }  // A spreadsheet's empty row.
+
+    sheet.other_lines.grow_by(reader.line - 1 - sheet.line_count(), sheet.size())
+    var cells: Cells = [""; column_count]
+    for at in 0..column_count { cells[at] = unicode.trim(reader.row[layout.places[at]]) }
+    {
+      check_printable(cells)
+      sheet.add_row(cells)
+    } catch bad {
+      fail mistake_at("{file.name}:{reader.line}", bad.message)
+    }
+  }
+
+  sheet
+}
+
+pub fn read_sheets(file: NotesFile) -> List<Sheet> {
+  separator = csv.guess_separator(file.text)
+  var reader = csv.named_reader(file.text, separator)
+  reader.rename_columns(heading => unicode.name_key(heading))
+  var layout = Layout { separator, width: reader.names.size, places: [0; column_count] }
+  for at, column in columns {
+    layout.places[at] = reader.names.find(column)
+      else fail mistake_at(file.name, "the first line has no {column} column")
+  }
+
+  [read_all(file, edit reader, layout)]
+}
