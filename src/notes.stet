@@ -74,10 +74,10 @@ type Rows { sheets: List<Sheet> = [], starts: List<Int> = [0], origins: List<Ori
 
 type Origin { file: Text, first_line: Size }
 
-fn read_rows(take files: List<NotesFile>) -> Rows fails Mistake {
+fn read_rows(take files: List<NotesFile>, piece_size: Size) -> Rows fails Mistake {
   var rows = Rows {}
   for file in take files {
-    sheets = read_sheets(file) catch csv.ParseError(e) {
+    sheets = read_sheets(file, piece_size) catch csv.ParseError(e) {
       fail mistake_at("{file.name}:{e.line}", "{e.kind.message()}")
     }
 
@@ -226,8 +226,8 @@ inline fn Rows.check_parent(self, herd: Herd, child: Size, role: Str, parent: Id
 }
 
 // Names are shared by all of the files, so a parent's row may be in a neighbor's notes.
-pub fn read_herd(take files: List<NotesFile>) -> Herd fails Mistake {
-  var rows = read_rows(files), name_parts = List<Names>()
+pub fn read_herd(take files: List<NotesFile>, piece_size: Size = 32 * 1024) -> Herd fails Mistake {
+  var rows = read_rows(files, piece_size), name_parts = List<Names>()
   for edit sheet in rows.sheets { name_parts.push(replace(edit sheet.names, Names())) }
   var all_names = Names.joined(name_parts)
 

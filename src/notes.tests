@@ -152,9 +152,9 @@ fn any_file(edit rng: random.Rng, name: Str, numbers: [Int]) -> NotesFile {
   NotesFile { name, text: text + one_of(edit rng, ["", "\n", "\r\n"]) }
 }
 
-fn expect_plain_herd(files: [NotesFile]) {
+fn expect_plain_herd(files: [NotesFile], piece_size: Size) {
   plain = plain_notes.read_herd(files) catch expected {
-    _ = read_herd(files) catch mistake {
+    _ = read_herd(files, piece_size) catch mistake {
       expect mistake == expected
       return
     }
@@ -162,7 +162,7 @@ fn expect_plain_herd(files: [NotesFile]) {
     panic("the notes should have been refused")
   }
 
-  herd = read_herd(files)
+  herd = read_herd(files, piece_size)
   animals = List.filled_by(herd.sexes.size, id => Animal {
     name: herd.name(Id(id)),
     sex: herd.sexes[id],
@@ -174,11 +174,19 @@ fn expect_plain_herd(files: [NotesFile]) {
   expect herd.rams == plain.rams and herd.groups == plain.groups
 }
 
-test "any notes give the plain reader's herd or mistake" (seed: Int) {
+test "any notes give the plain reader's herd or mistake, wherever they're cut" (
+  seed: Int,
+  piece_size: u8,
+) {
   var rng = random.new(seed)
   var numbers = List.filled_by(rng.below(30), at => 10 + at)
   rng.shuffle(edit numbers)
   cut = rng.below(numbers.size + 1)
   files = [any_file(edit rng, "a", numbers[..cut]), any_file(edit rng, "b", numbers[cut..])]
-  expect_plain_herd(files)
+  expect_plain_herd(files, 4 * Size(piece_size))
+}
+
+test "two short lines aren't taken for one row" {
+  text = "{header}{each("A,ram,\n,,,\n", "A,ram,,,,,,B,ram,,,,,\n", "A,ram,,,,\n\n")}"
+  expect_plain_herd([NotesFile { name: "a", text }], 100)
 }

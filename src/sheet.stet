@@ -1,7 +1,9 @@
 // Reads the rows of one file of notes, and checks each by itself.
 import csv
+import parallel
 import unicode
 import ./names { Labels, Names }
+import ./scanning { Scan }
 
 pub data NotesFile { name: Text, text: Text }
 
@@ -135,7 +137,67 @@ fn read_all(file: NotesFile, edit reader: csv.Reader, layout: Layout) -> Sheet {
   sheet
 }
 
-pub fn read_sheets(file: NotesFile) -> List<Sheet> {
+// Reads whole lines that have no quotes. Returns none if they have, or if anything is wrong.
+simd fn skim(text: Str, layout: Layout) -> Sheet? {
+  Scan { starts, line_count, is_printable_ascii } = try scanning.scan(text, layout.separator)
+  var sheet = Sheet.with_room(line_count, text.size), first: Size = 0
+  while first + 1 < starts.size {
+    if text[starts[first]] is '\n' | '\r' {
+      sheet.other_lines.push(sheet.size())
+      first += 1
+      continue
+    }
+
+    row = try starts.slice(first, first + layout.width + 1)
+    first += layout.width
+    line_end = starts[first] - 1
+    if line_end < text.size and text[line_end] != '\n' { return none }
+
+    var cells: Cells = [""; column_count]
+    for at in 0..column_count {
+      cells[at] = unicode.trim(text[row[layout.places[at]]..row[layout.places[at] + 1] - 1])
+    }
+
+    {
+      if not is_printable_ascii { check_printable(cells) }
+      sheet.add_row(cells)
+    } catch _ {
+      if not text[row[0]..line_end].split(layout.separator).all(cell => cell.is_blank()) {
+        return none
+      }
+
+      sheet.other_lines.push(sheet.size())
+    }
+  }
+
+  // Otherwise several short lines were taken for one row.
+  if sheet.line_count() == line_count { sheet } else { none }
+}
+
+// The room for the names is a guess.
+fn Sheet.with_room(row_count: Size, byte_count: Size) -> Sheet {
+  var sheet = Sheet {}
+  sheet.names.reserve(row_count, byte_count / 4)
+  sheet.parents.reserve(2 * row_count, byte_count / 2)
+  sheet.name_hashes.reserve_exact(row_count)
+  sheet.sexes.reserve_exact(row_count)
+  sheet.flocks.reserve_exact(row_count)
+  sheet
+}
+
+fn skim_all(text: Str, layout: Layout, piece_size: Size) -> List<Sheet>? {
+  (header, rest) = text.cut('\n')
+  if not header.has(layout.separator) or header.has('"') { return none }
+
+  var sheets: List<Sheet> = [Sheet { other_lines: [0] }]  // For the header.
+  pieces = scanning.pieces_of(try rest, piece_size)
+  for sheet in take parallel.map(pieces, piece => skim(piece, layout)) { sheets.push(try sheet) }
+  sheets
+}
+
+// Most notes can be skimmed, a piece at a time on each core. The CSV reader takes the rest, and
+// finds the first mistake.
+pub fn read_sheets(file: NotesFile, piece_size: Size) -> List<Sheet> {
   separator = csv.guess_separator(file.text)
   var reader = csv.named_reader(file.text, separator)
   reader.rename_columns(heading => unicode.name_key(heading))
@@ -145,5 +207,5 @@ pub fn read_sheets(file: NotesFile) -> List<Sheet> {
       else fail mistake_at(file.name, "the first line has no {column} column")
   }
 
-  [read_all(file, edit reader, layout)]
+  skim_all(file.text, layout, piece_size) else [read_all(file, edit reader, layout)]
 }
