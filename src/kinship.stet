@@ -2,70 +2,156 @@
 // same ancestor's gene. It's also how inbred their lamb would be.
 //
 // With T for the matrix of shares, and W for a weight on each ancestor, the kinships are
-// T[ewes] × W × T[rams]ᵀ. That product is summed a panel of ancestors at a time.
-import ./lineup { Lineup }
-import ./panel { Lanes, Panel, ewes_in_tile, rams_in_block }
+// T[ewes] × W × T[rams]ᵀ. That product is worked out for a panel of rams at a time.
+import cpu/simd512
+import ./lineup { Lineup, Row }
+import ./panel { Lanes, Panel, width }
 import ./pedigree { Id, Pedigree }
-import ./percent { Percent }
-
-const panels_at_once = 4
-
-// Few enough that their sums stay in the cache from one panel to the next.
-const ewes_in_chunk = 16 * ewes_in_tile
+import ./percent { Millionths, Percent }
+import ./sweep { Sweep }
+import ./weights { weights_of }
+import ./workers
 
 // Every number in the product is a multiple of 2^-(n + 1), where n is the ram's generation plus the
 // ewe's. So up to here an F64 holds it exactly.
-const max_exact_generations = 52
+const max_exact_generations = 52.0
 
 // Beyond that, a kinship may be off by this fraction of itself.
 const tolerance = 1e-9
 
 // Beyond this, a kinship may be too small for an F64, so 0 no longer shows that there's none.
-const max_nonzero_generations = 1000
+const max_nonzero_generations = 1000.0
 
-// Its methods take positions in the lists of rams and ewes that it was made from.
-pub type Kinships { sums: List<Lanes>, ram_generations: List<Size>, ewe_generations: List<Size> }
-
-fn weighted_product(lineup: Lineup) -> List<Lanes> {
-  block_count = lineup.rams.size.ceil_div(rams_in_block)
-  var sums = List.filled(lineup.ewes.size * block_count, [0.0; rams_in_block])
-  var self_kinships = List.filled(lineup.parents.size + 1, 0.0)
-  var panels = List.filled(panels_at_once, Panel())
-
-  for first in 0..lineup.column_count by panels_at_once * panel.width {
-    panels.truncate((lineup.column_count - first).ceil_div(panel.width))
-    panels.parallel_each((at, edit strip) => strip.inherit(lineup, first + at * panel.width))
-    for edit strip in panels { strip.weigh(lineup, edit self_kinships) }
-    sums.parallel_chunks(ewes_in_chunk * block_count, (start, edit chunk) => {
-      ewes = lineup.ewes[start / block_count..][..chunk.size / block_count]
-      for strip in panels { strip.multiply(ewes, block_count, edit chunk) }
-    })
-  }
-
-  sums
-}
-
-pub fn Kinships.new(pedigree: Pedigree, rams: [Id], ewes: [Id]) -> Kinships {
-  Kinships {
-    sums: weighted_product(Lineup(pedigree, rams, ewes)),
-    ram_generations: rams.map(id => pedigree.generations[id]),
-    ewe_generations: ewes.map(id => pedigree.generations[id]),
-  }
-}
-
-fn Kinships.fraction(self, ram: Size, ewe: Size) -> F64 {
-  require ram < @ram_generations.size, ewe < @ewe_generations.size
-
-  block_count = @ram_generations.size.ceil_div(rams_in_block)
-  @sums[ewe * block_count + ram / rams_in_block][ram % rams_in_block]
-}
+// An ewe's kinship with each ram of a panel. Any lanes after its last ram mean nothing.
+pub type Kinships = [Millionths; width]
 
 // Any doubt is rounded up, so that rounding can't bring a pairing under the limit.
-pub fn Kinships.percent(self, ram: Size, ewe: Size) -> Percent {
-  fraction = @fraction(ram, ewe)
-  generations = @ram_generations[ram] + @ewe_generations[ewe]
-  if generations <= max_exact_generations { return percent.rounded_up(fraction) }
-
+inline fn with_margin(fraction: F64, generations: F64) -> F64 {
+  factor = if generations <= max_exact_generations { 1.0 } else { 1.0 + tolerance }
   underflow = if generations <= max_nonzero_generations { 0.0 } else { F64.epsilon() }
-  percent.rounded_up(min(fraction * (1.0 + tolerance) + underflow, 1.0))
+  raised = fraction * factor + underflow
+  if raised < 1.0 { raised } else { 1.0 }
+}
+
+// The ewes are in runs, such as groups. `run_starts` has each one's first position, and then the
+// number of ewes.
+pub data Pairings { rams: List<Id>, ewes: List<Id>, run_starts: List<Size> }
+
+type Product {
+  lineup: Lineup,
+  sweep: Sweep,
+  run_starts: List<Size>,
+  generations: List<F64>,  // The rams' and then the ewes', like `lineup.animals`.
+  ram_count: Size,
+}
+
+fn Product.new(
+  pedigree: Pedigree,
+  flocks: [u32],
+  pairings: Pairings,
+  edit panels: [Panel],
+) -> Product {
+  animals = pairings.rams + pairings.ewes
+  ram_count = pairings.rams.size
+  rows = Lineup(pedigree, animals)
+  weights =
+    weights_of(rows, flocks, rows.animals[..ram_count], rows.animals[ram_count..], edit panels)
+  Product {
+    sweep: Sweep(rows, weights, rows.animals[ram_count..], pairings.run_starts),
+    lineup: rows,
+    run_starts: pairings.run_starts,
+    generations: animals.map(id => F64(pedigree.generations[id])),
+    ram_count,
+  }
+}
+
+type Workspace { shares: Panel, places: List<Lanes> = [], kinships: List<Kinships> = [] }
+
+// Calls `use_run` with each run in turn, while its kinships with these rams are in `space`.
+inline fn Product.each_run(
+  self,
+  rams: [Size],
+  edit space: Workspace,
+  use_run: fn(Size, Workspace),
+) {
+  var generations = [0.0; width]
+  for lane, ram in rams { generations[lane] = @generations[ram] }
+
+  rows: List<Row> = rams.map(ram => @lineup.animals[ram])
+  space.shares.start(@lineup, rows)
+  space.shares.inherit(@lineup, rows)
+  space.places.grow_to(@sweep.place_count, [0.0; width])
+  for run in 0..@run_starts.size - 1 {
+    (start, end) = (@run_starts[run], @run_starts[run + 1])
+    @sweep.multiply(run, space.shares, edit space.places)
+    space.kinships.grow_to(end - start, [0; width])
+    space.kinships.truncate(end - start)
+    @round_up(start, generations, space.places, edit space.kinships)
+    use_run(run, space)
+  }
+}
+
+simd fn Product.round_up(
+  self,
+  first_ewe: Size,
+  ram_generations: Lanes,
+  places: [Lanes],
+  edit rounded: [Kinships],
+) {
+  simd512.enable()
+  for at, edit kinships in rounded {
+    fractions = places[@sweep.ewe_places[first_ewe + at]]
+    generation = @generations[@ram_count + first_ewe + at]
+    for k in 0..width {
+      kinships[k] =
+        percent.millionths_up(with_margin(fractions[k], ram_generations[k] + generation))
+    }
+  }
+}
+
+// Folds each panel's kinships into a result, a run at a time. `start` gets the panel's rams, as
+// positions in `pairings.rams`. `flocks` only matters to the speed: a flock's animals have much the
+// same ancestors, so they share panels.
+pub fn fold_panels<T: Owned>(
+  pedigree: Pedigree,
+  flocks: [u32],
+  pairings: Pairings,
+  start: pure fn([Size]) -> T,
+  add_run: pure fn(edit T, [Kinships]),
+) -> List<T> {
+  var panels = List.filled(panel.at_once, Panel()), spaces = List<Workspace>()
+  product = Product(pedigree, flocks, pairings, edit panels)
+  for shares in take panels { spaces.push(Workspace { shares }) }
+
+  order =
+    List<Size>.filled_by(pairings.rams.size, at => at).sorted_by(at => flocks[pairings.rams[at]])
+  workers.share_out(edit spaces, order.size.ceil_div(width), (at, edit space) => {
+    rams = order.chunk_up_to(at, width)
+    var folded = start(rams)
+    product.each_run(rams, edit space, (_, ready) => add_run(edit folded, ready.kinships))
+    folded
+  })
+}
+
+pub fn between(pedigree: Pedigree, flocks: [u32], ram: Id, ewe: Id) -> Percent {
+  pairing = Pairings { rams: [ram], ewes: [ewe], run_starts: [0, 1] }
+  found = fold_panels<Millionths>(
+    pedigree,
+    flocks,
+    pairing,
+    _ => 0,
+    (edit kinship, run) => { kinship = run[0][0] },
+  )
+  percent.of_millionths(found[0])
+}
+
+// Each ram's highest kinship with any of these ewes.
+pub simd fn highest_in(run: [Kinships]) -> Kinships {
+  simd512.enable()
+  var highest: Kinships = [0; width]
+  for kinships in run {
+    for k in 0..width { highest[k] = max(highest[k], kinships[k]) }
+  }
+
+  highest
 }

@@ -3,7 +3,7 @@ import ./models { PlainKinship, random_parents }
 import ./pedigree { Parents }
 
 fn kinship(parents: [Parents], ram: Id, ewe: Id) -> Percent {
-  Kinships(Pedigree(parents), [ram], [ewe]).percent(0, 0)
+  between(Pedigree(parents), List.filled(parents.size, u32(0)), ram, ewe)
 }
 
 test "the textbook's relationships" {
@@ -40,19 +40,40 @@ fn expect_plain_answers(parents: [Parents], rams: [Id], ewes: [Id]) {
     }
   }
 
-  kinships = Kinships(Pedigree(shuffled), rams.map(id => places[id]), ewes.map(id => places[id]))
-  var plain = PlainKinship(parents)
-  for r, ram in rams {
-    for e, ewe in ewes {
-      expected = plain.between(ram, ewe)
-      is_shallow = kinships.ram_generations[r] + kinships.ewe_generations[e] <= 52
-      expect (kinships.fraction(r, e) - expected).abs()
-        <= if is_shallow { 0.0 } else { 1e-12 * expected }
-
-      shown = F64(kinships.percent(r, e))
-      expect 100.0 * expected <= shown < 100.0 * expected + 0.000101
-    }
+  var run_starts: List<Size> = [0]
+  for end in 1..=ewes.size {
+    if end == ewes.size or rng.chance(0.2) { run_starts.push(end) }
   }
+
+  pairings = Pairings {
+    rams: rams.map(id => places[id]),
+    ewes: ewes.map(id => places[id]),
+    run_starts,
+  }
+
+  flocks = List.filled_by(parents.size, _ => u32(rng.below(3)))
+  var panels = List.filled(panel.at_once, Panel()), plain = PlainKinship(parents)
+  product = Product(Pedigree(shuffled), flocks, pairings, edit panels)
+  var space = Workspace { shares: panels[0] }, pair_count = 0
+  for some_rams in List<Size>.filled_by(rams.size, at => at).chunks(width) {
+    product.each_run(some_rams, edit space, (run, ready) => {
+      for lane, r in some_rams {
+        for at, kinships in ready.kinships {
+          e = run_starts[run] + at
+          expected = plain.between(rams[r], ewes[e])
+          is_shallow = product.generations[r] + product.generations[rams.size + e] <= 52.0
+          expect (ready.places[product.sweep.ewe_places[e]][lane] - expected).abs()
+            <= if is_shallow { 0.0 } else { 1e-12 * expected }
+
+          shown = F64(percent.of_millionths(kinships[lane]))
+          expect 100.0 * expected <= shown < 100.0 * expected + 0.000101
+          pair_count += 1
+        }
+      }
+    })
+  }
+
+  expect pair_count == rams.size * ewes.size
 }
 
 // The youngest `count` animals whose number is even (0) or odd (1).
@@ -76,7 +97,7 @@ test "random pedigrees match the plain recursion" (
   )
 }
 
-test "pedigrees of many panels, blocks and chunks match it, shallow or deep" {
+test "pedigrees of many panels and runs match it, shallow or deep" {
   expect_plain_answers(
     random_parents(7, 700, each(2, 8, 40)),
     youngest(700, 0, 43),

@@ -1,54 +1,86 @@
-// Numbers the rows and columns of the matrix of shares, leaving out all that can't matter.
-import ./pedigree { Id, Pedigree }
+// Numbers the rows of the matrix of shares, leaving out all the animals that can't matter.
+import ./pedigree { Id, Parents, Pedigree }
 
 pub type Row = u32
 
-// There is a row for each ram, each ewe and each of their ancestors, with parents before children.
-// Only an animal that's behind both some ram and some ewe can make them kin. Those come first, and
-// only they get a column, which has the same number as their row.
+// The row for any unknown parent.
+pub const nobody: Row = 0
+
+// After that there's a row for each of some animals and their ancestors, in order of generation.
 pub data Lineup {
-  parents: List<(Row, Row)>,  // An unknown parent has the row after the last.
-  column_count: Size,
-  rams: List<Row>,
-  ewes: List<Row>,
+  parents: List<(Row, Row)>,
+  ids: List<Id>,
+  generation_starts: List<Row>,  // Each one's first row, and then the number of rows.
+  animals: List<Row>,            // Those that it was made for.
 }
 
-// Marks these animals and all of their ancestors.
-fn mark_lineage(pedigree: Pedigree, oldest_first: [Id], animals: [Id]) -> List<Bool> {
-  var is_marked = List.filled(pedigree.size(), false)
-  for id in animals { is_marked[id] = true }
-  for id in reverse oldest_first {
-    if not is_marked[id] { continue }
-    for parent in pedigree.parents[id].known() { is_marked[parent] = true }
+// These animals and all of their ancestors, in order.
+simd fn lineage(pedigree: Pedigree, animals: [Id]) -> List<Id> {
+  unknown = pedigree.size()
+  var is_found = List.filled(unknown + 1, false)
+  var found = List<Id>.filled(unknown + 1, 0)
+  var count: Size = 0
+  is_found[unknown] = true
+  for id in animals { note(id, edit is_found, edit found, edit count) }
+
+  var next: Size = 0
+  while next < count {
+    Parents { sire, dam } = pedigree.parents[found[next]]
+    note(sire else Id(unknown), edit is_found, edit found, edit count)
+    note(dam else Id(unknown), edit is_found, edit found, edit count)
+    next += 1
   }
 
-  is_marked
-}
-
-pub fn Lineup.new(pedigree: Pedigree, rams: [Id], ewes: [Id]) -> Lineup {
-  var oldest_first = List<Id>.filled_by(pedigree.size(), id => Id(id))
-  oldest_first.sort_by_int(id => pedigree.generations[id])
-  behind_ram = mark_lineage(pedigree, oldest_first, rams)
-  behind_ewe = mark_lineage(pedigree, oldest_first, ewes)
-
-  // The parents of a shared ancestor are shared too, so this still has parents before children.
-  shared = oldest_first.filter(id => behind_ram[id] and behind_ewe[id])
-  order = shared + oldest_first.filter(id => behind_ram[id] != behind_ewe[id])
-
-  unknown = Row(order.size)
-  var rows = List.filled(pedigree.size(), unknown)
-  for row, id in order { rows[id] = Row(row) }
-
-  Lineup {
-    parents: order.map(id => {
-      parents = pedigree.parents[id]
-      (
-        parents.sire.map(sire => rows[sire]) else unknown,
-        parents.dam.map(dam => rows[dam]) else unknown,
-      )
-    }),
-    column_count: shared.size,
-    rams: rams.map(id => rows[id]),
-    ewes: ewes.map(id => rows[id]),
+  count = 0
+  for id in 0..unknown {
+    found[count] = Id(id)
+    count += Int(is_found[id])
   }
+
+  found.truncate(count)
+  found
 }
+
+inline fn note(id: Id, edit is_found: [Bool], edit found: [Id], edit count: Size) {
+  found[count] = id
+  count += Int(not is_found[id])
+  is_found[id] = true
+}
+
+// For a counting sort: where each key's items start if the first are at `first`, and then the end.
+pub inline fn key_starts<T>(
+  items: [T],
+  key_count: Size,
+  first: u32,
+  key: fn(T) -> Size,
+) -> List<u32> {
+  var starts = List.filled(key_count + 1, u32(0)), next = first
+  for item in items { starts[key(item)] += 1 }
+  for edit start in starts { (start, next) = (next, next + start) }
+  starts
+}
+
+pub fn Lineup.new(pedigree: Pedigree, animals: [Id]) -> Lineup {
+  needed = lineage(pedigree, animals)
+  generation_count = animals.map(id => pedigree.generations[id] + 1).max() else 0
+  generation_starts = key_starts(needed, generation_count, 1, id => pedigree.generations[id])
+
+  unknown = Id(pedigree.size())
+  var next_rows = copy generation_starts, rows = List.filled(pedigree.size() + 1, nobody)
+  var ids = List<Id>.filled(needed.size + 1, unknown)
+  for id in needed {
+    edit row = next_rows[pedigree.generations[id]]
+    (rows[id], ids[row]) = (row, id)
+    row += 1
+  }
+
+  var parents = List.filled(ids.size, (nobody, nobody))
+  for id in needed {
+    Parents { sire, dam } = pedigree.parents[id]
+    parents[rows[id]] = (rows[sire else unknown], rows[dam else unknown])
+  }
+
+  Lineup { parents, ids, generation_starts, animals: animals.map(id => rows[id]) }
+}
+
+pub inline fn Lineup.size(self) -> Size { @parents.size }

@@ -1,6 +1,4 @@
-import ./pedigree { Parents }
-
-test "only shared ancestors get a column, and bystanders get no row" {
+test "parents come before their children, and bystanders get no row" {
   // The ram 0 and the ewe 1 have the sire 3. Her dam is 2, and 4 is another of his lambs.
   pedigree = Pedigree([
     Parents { sire: 3 },
@@ -9,6 +7,10 @@ test "only shared ancestors get a column, and bystanders get no row" {
     Parents {},
     Parents { sire: 3 },
   ])
-  expect Lineup(pedigree, [0], [1])
-    == Lineup { parents: [(4, 4), (4, 4), (0, 4), (0, 1)], column_count: 1, rams: [2], ewes: [3] }
+  expect Lineup(pedigree, [0, 1]) == Lineup {
+    parents: [(0, 0), (0, 0), (0, 0), (2, 0), (2, 1)],
+    ids: [5, 2, 3, 0, 1],
+    generation_starts: [1, 3, 5],
+    animals: [3, 4],
+  }
 }

@@ -2,7 +2,8 @@
 import csv
 import unicode
 import ./ancestry
-import ./kinship { Kinships }
+import ./kinship
+import ./matrix { Matrix }
 import ./notes { Herd }
 import ./pedigree { Id }
 import ./percent
@@ -22,7 +23,8 @@ pub fn shares(herd: Herd, animal: Id) -> Text {
 
 // Writes CSV in percent, with a column for each ram and a row for each ewe, a row at a time.
 pub fn write_kinships<E>(herd: Herd, rams: [Id], ewes: [Id], add: fn([u8]) fails E) {
-  kinships = Kinships(herd.pedigree, rams, ewes)
+  kinships = Matrix(herd, rams, ewes)
+  var cells = List<percent.Millionths>()
   var writer = csv.Writer.for_people(',', line_ending: :lf)
   writer.write_cell("ewe")
   for ram in rams { writer.write_cell(herd.name(ram)) }
@@ -30,8 +32,9 @@ pub fn write_kinships<E>(herd: Herd, rams: [Id], ewes: [Id], add: fn([u8]) fails
 
   for row, ewe in ewes {
     writer.write_cell(herd.name(ewe))
-    for column in 0..rams.size {
-      writer.write_cell(percent.number(kinships.percent(column, row)))
+    kinships.read_row(row, edit cells)
+    for column in kinships.columns {
+      writer.write_cell(percent.number(percent.of_millionths(cells[column])))
     }
 
     add(writer.take_text())
@@ -40,8 +43,8 @@ pub fn write_kinships<E>(herd: Herd, rams: [Id], ewes: [Id], add: fn([u8]) fails
 
 // One pair's kinship, the ancestors behind it, and what isn't known about their last `generations`.
 pub fn why(herd: Herd, ram: Id, ewe: Id, generations: Int) -> Text {
-  kinship = Kinships(herd.pedigree, [ram], [ewe]).percent(0, 0)
-  var text = "{herd.name(ram)} and {herd.name(ewe)} have a kinship of {percent.show(kinship)}"
+  closeness = kinship.between(herd.pedigree, herd.flocks, ram, ewe)
+  var text = "{herd.name(ram)} and {herd.name(ewe)} have a kinship of {percent.show(closeness)}"
     + " on the known records.\n"
 
   var rows: List<List<Text>> = [["Shared ancestor", "Flock", "His share", "Her share"]]

@@ -1,145 +1,111 @@
-// The vector code. A panel is a strip of neighboring columns of the matrix of shares, in which
-// row i and column k is the share that animal i inherits from ancestor k. The whole matrix is
-// never held, since it grows as the square of the herd.
-import ./lineup { Lineup, Row }
+// A panel is a few rows of the matrix of shares, side by side in a vector's lanes: what each of a
+// few animals inherits from each ancestor. The whole matrix is never held, since it grows as the
+// square of the herd.
+import cpu/simd512
+import ./lineup { Lineup, Row, nobody }
 
-pub const width = 64
+pub const width = 16
 
-// The product is worked out in tiles of 6 ewes by 8 rams, which fill 12 of AVX2's 16 registers.
-pub const rams_in_block = 8
-pub const ewes_in_tile = 6
+// How many panels are worked on at once. Each is used again and again, as new memory is slow.
+pub const at_once = 4
 
-type Shares = [F64; width]
+// A number for each animal of a panel.
+pub type Lanes = [F64; width]
 
-// A number for each ram of a block.
-pub type Lanes = [F64; rams_in_block]
-
-// Eight rams' shares, weighted, and turned so that one load gives a column for all of them.
-type RamBlock { index: Size, columns: [Lanes; width] }
-
+// Only the ancestors of its animals have a slot, with children before parents. Slot 0 is all zeros,
+// and stands for everyone else.
 pub type Panel {
-  first_column: Size = 0,
-  rows: List<Shares> = [],  // Only those that aren't all zero, after one that is.
-  slots: List<u32> = [],    // Where each row of the lineup is in `rows`.
-  ram_blocks: List<RamBlock> = [],
+  pub readonly rows: List<Row> = [],   // For each slot.
+  pub readonly slots: List<u32> = [],  // For each row.
+  pub values: List<Lanes> = [],        // For each slot.
+  waiting: List<u64> = [],             // A bit for each row that's yet to get a slot.
 }
 
 pub fn Panel.new() -> Panel { Panel {} }
 
-// Works out the shares in the columns from `first_column` on. Each animal inherits half of what
-// each parent has, and all of itself.
-pub simd fn Panel.inherit(edit self, lineup: Lineup, first_column: Size) {
-  @first_column = first_column
-  @rows.clear()
-  @rows.push([0.0; width])
-  @slots.clear()
-  @slots.grow_to(lineup.parents.size + 1, 0)
-
-  end_column = min(first_column + width, lineup.column_count)
-  for row in first_column..lineup.parents.size {
-    (sire, dam) = lineup.parents[row]
-    sire_slot = @slots[sire]
-    dam_slot = @slots[dam]
-    if row >= end_column and (sire_slot | dam_slot) == 0 { continue }
-
-    var shares = [0.0; width]
-    for k in 0..width { shares[k] = (@rows[sire_slot][k] + @rows[dam_slot][k]) * 0.5 }
-    if row < end_column { shares[row - first_column] = 1.0 }
-    @slots[row] = u32(@rows.size)
-    @rows.push(shares)
-  }
-}
-
-inline fn weighted_square(shares: Shares, weights: Shares) -> F64 {
-  var sums = [0.0; 16]
-  for at in 0..width by 16 {
-    for k in 0..16 {
-      sums[k] = (shares[at + k] * shares[at + k]).mul_add(weights[at + k], sums[k])
-    }
+// Gives a slot of zeros to each of these animals and their ancestors, and to nobody else.
+pub simd fn Panel.start(edit self, lineup: Lineup, animals: [Row]) {
+  if @slots.is_empty() {
+    @slots = List.filled(lineup.size(), 0)
+    @waiting = List.filled(lineup.size().ceil_div(64), 0)
   }
 
-  for k in 0..8 { sums[k] += sums[k + 8] }
-  for k in 0..4 { sums[k] += sums[k + 4] }
-  (sums[0] + sums[2]) + (sums[1] + sums[3])
-}
+  edit slots = @slots[..]
+  edit waiting = @waiting[..]
+  for row in @rows { slots[row] = 0 }
+  for row in animals { add_row(edit waiting, row) }
 
-// Returns each column's weight: the part of that ancestor's kinship with itself that its parents
-// don't account for. `self_kinships` has the sum over the earlier panels for each row, and this
-// adds its own columns. A parent's sum is complete by the time that its child's weight is needed.
-simd fn Panel.column_weights(self, lineup: Lineup, edit self_kinships: [F64]) -> Shares {
-  var weights = [0.0; width]
-  for row in @first_column..lineup.column_count {
-    if row - @first_column < width {
-      (sire, dam) = lineup.parents[row]
-      weights[row - @first_column] = 0.5 - (self_kinships[sire] + self_kinships[dam]) * 0.25
-    }
+  var count: Size = 1
+  for word in reverse 0..=(animals.max() else nobody) / 64 {
+    @rows.grow_to(count + 64, nobody)
+    edit rows = @rows[..]
+    while waiting[word] != 0 {
+      // An animal's parents may be in the same word, and have to be seen in their turn.
+      var bits = replace(edit waiting[word], 0)
+      while bits != 0 {
+        bit = bits.bit_width() - 1
+        bits ^= u64(1) << bit
+        row = Row(64 * word + bit)
+        if row == nobody { break }
 
-    slot = @slots[row]
-    if slot != 0 { self_kinships[row] += weighted_square(@rows[slot], weights) }
-  }
-
-  weights
-}
-
-// Weights the rams' shares for `multiply`. Panels have to be weighed in the order of their columns.
-pub fn Panel.weigh(edit self, lineup: Lineup, edit self_kinships: [F64]) {
-  weights = @column_weights(lineup, edit self_kinships)
-  @ram_blocks.clear()
-  for index in 0..lineup.rams.size.ceil_div(rams_in_block) {
-    rams = lineup.rams[index * rams_in_block..].first_items(rams_in_block)
-    if rams.all(ram => @slots[ram] == 0) { continue }
-
-    var block = RamBlock { index, columns: [[0.0; rams_in_block]; width] }
-    for lane, ram in rams {
-      for k, share in @rows[@slots[ram]] { block.columns[k][lane] = share * weights[k] }
-    }
-
-    @ram_blocks.push(block)
-  }
-}
-
-// An ewe's place in `Panel.rows`, and where her sums begin.
-type TileRow { slot: u32 = 0, first_sum: Size = 0 }
-
-simd fn Panel.multiply_tile(self, tile: [TileRow; ewes_in_tile], edit sums: [Lanes]) {
-  for block in @ram_blocks {
-    var products = [[0.0; rams_in_block]; ewes_in_tile]
-    for k in 0..width {
-      column = block.columns[k]
-      for ewe in 0..ewes_in_tile {
-        share = @rows[tile[ewe].slot][k]
-        for lane in 0..rams_in_block {
-          products[ewe][lane] = share.mul_add(column[lane], products[ewe][lane])
-        }
+        (rows[count], slots[row]) = (row, u32(count))
+        count += 1
+        (sire, dam) = lineup.parents[row]
+        add_row(edit waiting, sire)
+        add_row(edit waiting, dam)
+        if max(sire, dam) / 64 == word { break }
       }
-    }
 
-    for ewe in 0..ewes_in_tile {
-      edit sum = sums[tile[ewe].first_sum + block.index]
-      for lane in 0..rams_in_block { sum[lane] += products[ewe][lane] }
+      waiting[word] |= bits
     }
   }
+
+  @rows.truncate(count)
+  @values.clear()
+  @values.grow_to(count, [0.0; width])
 }
 
-// Adds this panel's part of the kinships of `ewes` to `sums`, which has `block_count` items for
-// each.
-pub fn Panel.multiply(self, ewes: [Row], block_count: Size, edit sums: [Lanes]) {
-  require sums.size == ewes.size * block_count
+inline fn add_row(edit bits: [u64], row: Row) { bits[row / 64] |= u64(1) << (row % 64) }
 
-  var tile = [TileRow {}; ewes_in_tile], filled = 0
-  for at, ewe in ewes {
-    slot = @slots[ewe]
-    if slot == 0 { continue }
-    tile[filled] = TileRow { slot, first_sum: at * block_count }
-    filled += 1
-    if filled == ewes_in_tile {
-      @multiply_tile(tile, edit sums)
-      filled = 0
-    }
+// Works out the shares of these animals, a lane for each. An animal has all of itself, and half of
+// what comes through it comes from each of its parents.
+pub simd fn Panel.inherit(edit self, lineup: Lineup, animals: [Row]) {
+  simd512.enable()
+  edit values = @values[..]
+  slots = @slots[..]
+  for lane, row in animals { values[slots[row]][lane] = 1.0 }
+
+  for slot in 1..@rows.size {
+    (sire, dam) = lineup.parents[@rows[slot]]
+    var half = copy values[slot]
+    for k in 0..width { half[k] *= 0.5 }
+    add(edit values[slots[sire]], half)
+    add(edit values[slots[dam]], half)
   }
 
-  if filled > 0 {
-    tile[filled..].fill(TileRow {})  // The row of zeros adds nothing.
-    @multiply_tile(tile, edit sums)
+  values[0] = [0.0; width]
+}
+
+inline fn add(edit sums: Lanes, more: Lanes) {
+  for k in 0..width { sums[k] += more[k] }
+}
+
+// One row of T × W × (a panel's shares). An animal's row of T is half of each parent's, and 1 for
+// itself. So its row of the product is half of each parent's, and its own weighted shares.
+pub inline fn product_row(sire: Lanes, dam: Lanes, weight: F64, shares: Lanes) -> Lanes {
+  var row = [0.0; width]
+  for k in 0..width { row[k] = (sire[k] + dam[k]).mul_add(0.5, weight * shares[k]) }
+  row
+}
+
+// Replaces the shares in each slot with the kinships of its animal and the panel's.
+pub simd fn Panel.multiply(edit self, lineup: Lineup, weights: [F64]) {
+  simd512.enable()
+  edit values = @values[..]
+  slots = @slots[..]
+  for slot in reverse 1..@rows.size {
+    row = @rows[slot]
+    (sire, dam) = lineup.parents[row]
+    values[slot] = product_row(values[slots[sire]], values[slots[dam]], weights[row], values[slot])
   }
 }

@@ -5,15 +5,22 @@ pub type Percent = FourPlaces where 0 <= it <= 100
 
 const units_in_whole = 1_000_000
 
+// A Percent's units, for long lists.
+pub type Millionths = u32 where it <= units_in_whole
+
+pub fn of_millionths(count: Millionths) -> Percent { FourPlaces.units(count) }
+
 // Rounds up, so the result is within a limit exactly when the fraction itself is.
-pub fn rounded_up(fraction: F64) -> Percent {
+pub inline fn millionths_up(fraction: F64) -> Millionths {
   whole = F64(units_in_whole)
   near = (fraction * whole).ceil()
 
   // That product may have been rounded down to a whole number. A fused one shows by how much.
   units = if fraction.mul_add(whole, -near) > 0.0 { near + 1.0 } else { near }
-  FourPlaces.units(units.to_int(0, units_in_whole) else panic("a fraction is from 0 to 1"))
+  Millionths(units.to_int(0, units_in_whole) else panic("a fraction is from 0 to 1"))
 }
+
+pub fn rounded_up(fraction: F64) -> Percent { of_millionths(millionths_up(fraction)) }
 
 pub fn number(value: Percent) -> Text { value.text().without_trailing_zeros() }
 

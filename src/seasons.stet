@@ -1,6 +1,6 @@
 // Turns a herd into the numbers that a plan is chosen by.
 import ./ancestry
-import ./kinship { Kinships }
+import ./matrix { Matrix }
 import ./mating { Candidate, Group, Season }
 import ./notes { Herd }
 import ./percent { Percent }
@@ -16,13 +16,15 @@ pub fn season_of(herd: Herd, limit: Percent, generations: Int) -> Season {
     fail Mistake { message: "no ram has max_ewes, so none is on offer" }
   }
 
-  kinships = Kinships(herd.pedigree, herd.rams_on_offer(), herd.ewes_to_breed())
+  kinships = Matrix(herd, herd.rams_on_offer(), herd.ewes_to_breed())
   is_thin = herd.rams.map(ram => not ancestry.gaps(herd.pedigree, ram.id, generations).is_empty())
 
   var groups = List<Group>(), first_ewe = 0
   for group in herd.groups {
+    var rows = List.filled(group.ewes.size, List<percent.Millionths>())
+    for ewe, edit row in rows { kinships.read_row(first_ewe + ewe, edit row) }
     candidates = List.filled_by(herd.rams.size, ram => Candidate {
-      kinships: List.filled_by(group.ewes.size, ewe => kinships.percent(ram, first_ewe + ewe)),
+      kinships: rows.map(row => percent.of_millionths(row[kinships.columns[ram]])),
       has_thin_records: is_thin[ram],
       is_borrowed: herd.flock(herd.rams[ram].id) != group.flock,
     })

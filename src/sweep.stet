@@ -1,0 +1,89 @@
+// The order in which to work out the rows of a product, so that few have to be kept at a time. The
+// ewes come in *runs*, and each row is worked out just before the first run that needs it.
+import cpu/simd512
+import ./lineup { Lineup, Row, key_starts, nobody }
+import ./panel { Lanes, Panel, product_row }
+
+// A row is kept in a *place* until its last use. The first place stays zero, for unknown parents.
+type Place = u32
+
+type Step { row: Row = 0, place: Place = 0, sire: Place = 0, dam: Place = 0, weight: F64 = 0.0 }
+
+pub type Sweep {
+  steps: List<Step>,
+  step_starts: List<u32>,  // For each run.
+  pub readonly ewe_places: List<Place>,
+  pub readonly place_count: Size,
+}
+
+// Hands out places from the last use back to the first. `unused` is a stack whose top is at `used`.
+type Places { of_row: List<Place>, unused: List<Place>, used: Size = 0, most_used: Size = 0 }
+
+inline fn Places.keep(edit self, row: Row) -> Place {
+  is_new = u32((@of_row[row] == 0) & (row != nobody))
+  @of_row[row] |= @unused[@used] * is_new
+  @used += is_new
+  @of_row[row]
+}
+
+inline fn Places.release(edit self, row: Row) -> Place {
+  @most_used = max(@most_used, @used)
+  @used -= 1
+  @unused[@used] = @of_row[row]
+  @of_row[row]
+}
+
+// `run_starts` has each run's first position in `ewes`, and then the number of ewes.
+pub fn Sweep.new(lineup: Lineup, weights: [F64], ewes: [Row], run_starts: [Size]) -> Sweep {
+  run_count = run_starts.size - 1
+  var first_runs = List.filled(lineup.size(), u32(run_count))
+  for run in reverse 0..run_count {
+    for ewe in ewes[run_starts[run]..run_starts[run + 1]] { first_runs[ewe] = u32(run) }
+  }
+
+  for row, (sire, dam) in reverse lineup.parents {
+    first_runs[sire] = min(first_runs[sire], first_runs[row])
+    first_runs[dam] = min(first_runs[dam], first_runs[row])
+  }
+
+  first_runs[nobody] = u32(run_count)
+  step_starts = key_starts(first_runs, run_count + 1, 0, run => run)
+  var steps = List.filled(lineup.size(), Step {}), next_steps = copy step_starts
+  for row, run in first_runs {
+    // The parents are rows until they have places.
+    (sire, dam) = lineup.parents[row]
+    steps[next_steps[run]] = Step { row: Row(row), sire, dam, weight: weights[row] }
+    next_steps[run] += 1
+  }
+
+  first_runs.fill(0)
+  var places = Places {
+    of_row: first_runs,
+    unused: List.filled_by(lineup.size(), at => Place(at + 1)),
+  }
+
+  var ewe_places = List<Place>.filled(ewes.size, 0)
+  for run in reverse 0..run_count {
+    for at in run_starts[run]..run_starts[run + 1] { ewe_places[at] = places.keep(ewes[at]) }
+    for edit step in reverse steps[step_starts[run]..step_starts[run + 1]] {
+      step.place = places.release(step.row)
+      step.dam = places.keep(step.dam)
+      step.sire = places.keep(step.sire)
+    }
+  }
+
+  Sweep { steps, step_starts, ewe_places, place_count: places.most_used + 1 }
+}
+
+// Leaves the kinships of this run's ewes in their places. The runs have to be done in order.
+pub simd fn Sweep.multiply(self, run: Size, shares: Panel, edit places: [Lanes]) {
+  simd512.enable()
+  for step in @steps[@step_starts[run]..@step_starts[run + 1]] {
+    places[step.place] = product_row(
+      places[step.sire],
+      places[step.dam],
+      step.weight,
+      shares.values[shares.slots[step.row]],
+    )
+  }
+}
