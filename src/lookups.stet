@@ -1,5 +1,4 @@
 // What the commands that look something up print.
-import csv
 import unicode
 import ./ancestry
 import ./kinship
@@ -19,26 +18,6 @@ pub fn shares(herd: Herd, animal: Id) -> Text {
 
   if rows.size == 1 { return "No ancestor of {herd.name(animal)} is known.\n" }
   "What {herd.name(animal)} inherits:\n{unicode.format_table(rows, [:left, :left, :right])}"
-}
-
-// Writes CSV in percent, with a column for each ram and a row for each ewe, a row at a time.
-pub fn write_kinships<E>(herd: Herd, rams: [Id], ewes: [Id], add: fn([u8]) fails E) {
-  kinships = Matrix(herd, rams, ewes)
-  var cells = List<percent.Millionths>()
-  var writer = csv.Writer.for_people(',', line_ending: :lf)
-  writer.write_cell("ewe")
-  for ram in rams { writer.write_cell(herd.name(ram)) }
-  add(writer.take_text())
-
-  for row, ewe in ewes {
-    writer.write_cell(herd.name(ewe))
-    kinships.read_row(row, edit cells)
-    for column in kinships.columns {
-      writer.write_cell(percent.number(percent.of_millionths(cells[column])))
-    }
-
-    add(writer.take_text())
-  }
 }
 
 // One pair's kinship, the ancestors behind it, and what isn't known about their last `generations`.

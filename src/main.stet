@@ -2,6 +2,7 @@
 import cli
 import io
 import system
+import ./kinship_csv
 import ./lookups
 import ./notes { Herd }
 import ./percent { Percent }
@@ -69,7 +70,9 @@ fn run(command: Command) -> u8 {
       herd = load(files)
       rams = if options.all { herd.all_of(:ram) } else { herd.rams_on_offer() }
       ewes = if options.all { herd.all_of(:ewe) } else { herd.ewes_to_breed() }
-      io.with_stdout(add => lookups.write_kinships(herd, rams, ewes, add))
+
+      // Its own `add` can't be called beside a parallel loop, but it still reports lost output.
+      io.with_stdout(_ => kinship_csv.write(herd, rams, ewes, bytes => Stdout.write(bytes)))
     }
     :why(ram, ewe, files, options) => {
       herd = load(files)
