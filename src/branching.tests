@@ -5,7 +5,7 @@ import ./rounds
 test "a search that's called futile does run out of steps, with nothing found" {
   set_time_limit(120s)
   var futile_count = 0
-  for seed in 0..20 {
+  for seed in 0..30 {
     var best = Draft(random_season(seed, 24, 22, 12, if seed % 2 == 0 { 10_000 } else { 20 }))
     best.fill()
     market = rounds.improve(edit best, seed) else continue

@@ -15,8 +15,8 @@ pub fn Draft.new(season: Season) -> Draft {
   needs = offers.needs_of(season)
   Draft {
     taken: needs.map(need => need.going_without()),
-    rooms: season.max_ewes.map(count => Int(count)) + [season.ewe_total()],
-    holders: List.filled(season.max_ewes.size, List<u32>())
+    rooms: season.rams.map(ram => Int(ram.max_ewes)) + [season.ewe_total()],
+    holders: List.filled(season.rams.size, List<u32>())
       + [List.filled_by(needs.size, group => u32(group))],
     needs,
   }

@@ -1,4 +1,5 @@
 // Numbers the rows of the matrix of shares, leaving out all the animals that can't matter.
+import masks
 import ./pedigree { Id, Parents, Pedigree }
 
 pub type Row = u32
@@ -84,3 +85,40 @@ pub fn Lineup.new(pedigree: Pedigree, animals: [Id]) -> Lineup {
 }
 
 pub inline fn Lineup.size(self) -> Size { @parents.size }
+
+// Scratch space for finding ancestors. It has a bit for each row that's yet to be visited.
+pub type Walk { waiting: List<u64> = [] }
+
+pub fn Walk.new() -> Walk { Walk {} }
+
+// These animals and their ancestors, with children before parents.
+pub simd fn Walk.ancestors(edit self, lineup: Lineup, animals: [Row]) -> List<Row> {
+  @waiting.grow_to(lineup.size().ceil_div(64), 0)
+  edit waiting = @waiting[..]
+  for row in animals { add_row(edit waiting, row) }
+
+  var rows = List<Row>()
+  for word in reverse 0..=(animals.max() else nobody) / 64 {
+    while waiting[word] != 0 {
+      var bits = replace(edit waiting[word], 0)
+      while bits != 0 {
+        row = Row(64 * word + 63 - masks.first_set_bit(bits))
+        if row == nobody { return rows }
+
+        bits = masks.clear_first_set_bit(bits)
+        rows.push(row)
+        (sire, dam) = lineup.parents[row]
+        add_row(edit waiting, sire)
+        add_row(edit waiting, dam)
+        if max(sire, dam) / 64 == word { break }  // That parent may come before the rest of `bits`.
+      }
+
+      waiting[word] |= bits
+    }
+  }
+
+  rows
+}
+
+// A word's last row has its lowest bit, which is the quickest to take.
+inline fn add_row(edit bits: [u64], row: Row) { bits[row / 64] |= (u64(1) << 63) >> (row % 64) }

@@ -6,6 +6,7 @@ import ./kinship_csv
 import ./lookups
 import ./notes { Herd }
 import ./percent { Percent }
+import ./poor_pairings
 import ./report
 import ./search
 import ./seasons
@@ -62,8 +63,10 @@ fn run(command: Command) -> u8 {
   match command {
     :plan(files, options) => {
       herd = load(files)
-      found = search.recommend(seasons.season_of(herd, options.limit, options.generations))
-      print(report.describe(herd, found, options.generations, options.all))
+      (season, poor) = seasons.season_of(herd, options.limit, options.generations)
+      explained = poor_pairings.describe(herd, season, poor, options.all)
+      found = search.recommend(season)
+      print(report.describe(herd, found, explained, options.generations, options.all))
       if found.plan.choices.has(none) { return 1 }
     }
     :kinship(files, options) => {

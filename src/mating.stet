@@ -1,20 +1,31 @@
 // The family's rules for a season's plan. A `Plan` can only be made here, so whatever the search
 // proposes, nothing is recommended unless it keeps them.
-import ./percent { Percent }
+import ./percent { Millionths, Percent }
 
-// One ram, as a choice for one group.
-pub data Candidate {
-  kinships: List<Percent>,  // With each of the group's ewes.
+pub data Group { ewe_count: Size where it > 0, flock: u32 = 0 }
+
+// For each group, a ram has his highest kinship with any of its ewes, and the total for them all.
+pub data Ram {
+  max_ewes: Size,
+  flock: u32 = 0,
   has_thin_records: Bool = false,
-  is_borrowed: Bool = false,
+  highest: List<Millionths>,
+  totals: List<Int>,
 }
 
-pub data Group { ewe_count: Size, candidates: List<Candidate> }
-  where every candidate in candidates { candidate.kinships.size == ewe_count }
+// Groups and rams are numbered by their places here.
+pub data Season { limit: Percent, groups: List<Group>, rams: List<Ram> }
+  where every ram in rams {
+    ram.highest.size == groups.size and ram.totals.size == groups.size
+  }
 
-// Rams are numbered by their place in `max_ewes`, and each group has a candidate for each.
-pub data Season { limit: Percent, max_ewes: List<Size>, groups: List<Group> }
-  where every group in groups { group.candidates.size == max_ewes.size }
+pub inline fn Season.is_borrowed(self, group: Size, ram: Size) -> Bool {
+  @rams[ram].flock != @groups[group].flock
+}
+
+pub fn Season.highest(self, group: Size, ram: Size) -> Percent {
+  percent.of_millionths(@rams[ram].highest[group])
+}
 
 pub fn Season.ewe_total(self) -> Size { @groups.sum(group => group.ewe_count) }
 
@@ -23,14 +34,14 @@ pub type Choices = List<Size?>
 
 spec fn is_complete(season: Season, choices: [Size?]) -> Bool {
   choices.size == season.groups.size and every choice in choices {
-    if choice is some(ram) { ram < season.max_ewes.size } else { true }
+    if choice is some(ram) { ram < season.rams.size } else { true }
   }
 }
 
 spec fn is_distant(season: Season, group: Int, ram: Int) -> Bool {
-  0 <= group < season.groups.size
-    and 0 <= ram < season.groups[group].candidates.size
-    and every kinship in season.groups[group].candidates[ram].kinships { kinship <= season.limit }
+  0 <= ram < season.rams.size
+    and 0 <= group < season.rams[ram].highest.size
+    and season.rams[ram].highest[group] <= season.limit.units
 }
 
 // How many ewes the first `count` groups bring to this ram.
@@ -46,8 +57,8 @@ spec fn ewes_given(groups: [Group], choices: [Size?], ram: Int, count: Int) -> I
 }
 
 spec fn room_left(season: Season, choices: [Size?], ram: Int) -> Int {
-  if not 0 <= ram < season.max_ewes.size { return 0 }
-  season.max_ewes[ram] - ewes_given(season.groups, choices, ram, choices.size)
+  if not 0 <= ram < season.rams.size { return 0 }
+  season.rams[ram].max_ewes - ewes_given(season.groups, choices, ram, choices.size)
 }
 
 // No ewe is put to a ram who is closer kin than the limit.
@@ -59,14 +70,14 @@ spec fn keeps_limit(season: Season, choices: [Size?]) -> Bool {
 
 // No ram gets more ewes than he is allowed.
 spec fn spares_rams(season: Season, choices: [Size?]) -> Bool {
-  every ram in 0..season.max_ewes.size { room_left(season, choices, ram) >= 0 }
+  every ram in 0..season.rams.size { room_left(season, choices, ram) >= 0 }
 }
 
 // No group goes without while a ram who is within the limit has room for it.
 spec fn wastes_no_ram(season: Season, choices: [Size?]) -> Bool {
   choices.size == season.groups.size and every group in 0..choices.size {
     if choices[group] is none {
-      every ram in 0..season.max_ewes.size {
+      every ram in 0..season.rams.size {
         not is_distant(season, group, ram)
           or room_left(season, choices, ram) < season.groups[group].ewe_count
       }
@@ -81,21 +92,21 @@ pub type Plan { pub readonly season: Season, pub readonly choices: Choices }
   claim wastes_no_ram(@season, @choices)
 
 pub fn Season.allows(self, group: Size, ram: Size) -> Bool {
-  require group < @groups.size, ram < @max_ewes.size
+  require group < @groups.size, ram < @rams.size
   claim result == is_distant(self, group, ram)
 
-  @groups[group].candidates[ram].kinships.all(kinship => kinship <= @limit)
+  @rams[ram].highest[group] <= @limit.units
 }
 
 // How many ewes each ram gets.
 pub fn Season.loads(self, choices: [Size?]) -> List<Int> {
   require choices.size == @groups.size
-  claim result.size == @max_ewes.size
+  claim result.size == @rams.size
   claim every ram in 0..result.size {
     result[ram] == ewes_given(@groups, choices, ram, choices.size)
   }
 
-  var loads = List.filled(@max_ewes.size, 0)
+  var loads = List.filled(@rams.size, 0)
   for group, choice in choices {
     if choice is some(ram) { loads[ram] += @groups[group].ewe_count }
   }
@@ -111,13 +122,13 @@ pub fn Plan.approve(take season: Season, take choices: Choices) -> Plan? {
       and wastes_no_ram(old season, old choices))
   claim if result is some(plan) { plan.season == old season and plan.choices == old choices }
 
-  ram_count = season.max_ewes.size
+  ram_count = season.rams.size
   if choices.size != season.groups.size { return none }
   if choices.any(choice => choice is some(ram) and ram >= ram_count) { return none }
 
   loads = season.loads(choices)
   for ram in 0..ram_count {
-    if loads[ram] > season.max_ewes[ram] { return none }
+    if loads[ram] > season.rams[ram].max_ewes { return none }
   }
 
   for group, choice in choices {
@@ -125,7 +136,7 @@ pub fn Plan.approve(take season: Season, take choices: Choices) -> Plan? {
       if not season.allows(group, ram) { return none }
     } else {
       for ram in 0..ram_count {
-        has_room = season.groups[group].ewe_count <= season.max_ewes[ram] - loads[ram]
+        has_room = season.groups[group].ewe_count <= season.rams[ram].max_ewes - loads[ram]
         if has_room and season.allows(group, ram) { return none }
       }
     }

@@ -1,12 +1,11 @@
 // Two groups of two ewes. Ram 0 is exactly at the limit, and ram 1 is just over it for one ewe.
 fn season(max_ewes: List<Size>) -> Season {
-  at_limit = Candidate { kinships: [6.25, 6.25] }
   Season {
     limit: 6.25,
-    max_ewes,
-    groups: [
-      Group { ewe_count: 2, candidates: [at_limit, Candidate { kinships: [0, 6.2501] }] },
-      Group { ewe_count: 2, candidates: [at_limit, Candidate { kinships: [0, 0] }] },
+    groups: [Group { ewe_count: 2 }, Group { ewe_count: 2 }],
+    rams: [
+      Ram { max_ewes: max_ewes[0], highest: [62_500, 62_500], totals: [125_000, 125_000] },
+      Ram { max_ewes: max_ewes[1], highest: [62_501, 0], totals: [62_501, 0] },
     ],
   }
 }

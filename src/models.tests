@@ -1,8 +1,8 @@
 // Made-up pedigrees and seasons, and the plain calculation that the vector code is compared with.
 import random
-import ./mating { Candidate, Group, Season }
+import ./mating { Group, Ram, Season }
 import ./pedigree { Id, Parents }
-import ./percent { FourPlaces, Percent }
+import ./percent { FourPlaces, Millionths }
 
 // Even animals are rams and odd ones are ewes. Each parent is among the `reach` animals of its sex
 // before the lamb, so a short reach makes a deep and inbred pedigree.
@@ -54,17 +54,21 @@ pub fn random_season(
   levels: Int,
 ) -> Season {
   var rng = random.new(seed)
-  max_ewes = List<Size>.filled_by(ram_count, _ => rng.between(1, largest + largest / 2))
-  groups = List.filled_by(group_count, _ => {
-    ewe_count = rng.between(1, largest)
-    candidates = List.filled_by(ram_count, _ => Candidate {
-      kinships: List<Percent>.filled(ewe_count, FourPlaces.units(rng.below(levels))),
-      has_thin_records: rng.chance(0.3),
-      is_borrowed: rng.chance(0.5),
-    })
-
-    Group { ewe_count, candidates }
+  groups = List.filled_by(group_count, _ => Group {
+    ewe_count: rng.between(1, largest),
+    flock: u32(rng.below(2)),
   })
 
-  Season { limit: FourPlaces.units(levels * 4 / 5 - 1), max_ewes, groups }
+  rams = List.filled_by(ram_count, _ => {
+    highest = List.filled_by(group_count, _ => Millionths(rng.below(levels)))
+    Ram {
+      max_ewes: rng.between(1, largest + largest / 2),
+      flock: u32(rng.below(2)),
+      has_thin_records: rng.chance(0.3),
+      totals: List.filled_by(group_count, group => groups[group].ewe_count * highest[group]),
+      highest,
+    }
+  })
+
+  Season { limit: FourPlaces.units(levels * 4 / 5 - 1), groups, rams }
 }

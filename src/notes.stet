@@ -12,6 +12,8 @@ pub data Ram { id: Id, max_ewes: Size }
 // Ewes who run together, and so share one ram.
 pub data Group { flock: Text, name: Text, ewes: List<Id> = [] }
 
+pub fn Group.full_name(self) -> Text { "{@flock}/{@name}" }
+
 // Animals that have a row come first, in order. The rest are only named as a parent.
 pub data Herd {
   names: Names,

@@ -22,7 +22,7 @@ pub type Need {
 }
 
 pub fn needs_of(season: Season) -> List<Need> {
-  without_ram = Offer(season.max_ewes.size)
+  without_ram = Offer(season.rams.size)
   ram_bits = without_ram.bit_width()
   thin_weight = u32(season.groups.size + 1)
   ewe_weight = Cost(thin_weight) * thin_weight * (Cost(season.ewe_total()) * season.limit.units + 1)
@@ -30,12 +30,12 @@ pub fn needs_of(season: Season) -> List<Need> {
   parallel.filled_by(season.groups.size, at => {
     group = season.groups[at]
     var offers = List<Offer>()
-    offers.reserve_exact(group.candidates.size + 1)
-    for ram, candidate in group.candidates {
-      if group.ewe_count > season.max_ewes[ram] or not season.allows(at, ram) { continue }
-      rank = 4 * candidate.kinships.sum(kinship => kinship.units)
+    offers.reserve_exact(season.rams.size + 1)
+    for ram, candidate in season.rams {
+      if group.ewe_count > candidate.max_ewes or not season.allows(at, ram) { continue }
+      rank = 4 * candidate.totals[at]
         + 2 * Int(candidate.has_thin_records)
-        + Int(candidate.is_borrowed)
+        + Int(season.is_borrowed(at, ram))
       offers.push((Offer(rank) << ram_bits) | Offer(ram))
     }
 

@@ -2,7 +2,7 @@
 // few animals inherits from each ancestor. The whole matrix is never held, since it grows as the
 // square of the herd.
 import cpu/simd512
-import ./lineup { Lineup, Row, nobody }
+import ./lineup { Lineup, Row, Walk }
 
 pub const width = 16
 
@@ -15,57 +15,23 @@ pub type Lanes = [F64; width]
 // Only the ancestors of its animals have a slot, with children before parents. Slot 0 is all zeros,
 // and stands for everyone else.
 pub type Panel {
-  pub readonly rows: List<Row> = [],   // For each slot.
-  pub readonly slots: List<u32> = [],  // For each row.
-  pub values: List<Lanes> = [],        // For each slot.
-  waiting: List<u64> = [],             // A bit for each row that's yet to get a slot.
+  rows: List<Row> = [],                   // For each slot from 1 on.
+  pub readonly slots: List<u32> = [],     // For each row.
+  pub readonly values: List<Lanes> = [],  // For each slot.
+  walk: Walk = Walk(),
 }
 
 pub fn Panel.new() -> Panel { Panel {} }
 
 // Gives a slot of zeros to each of these animals and their ancestors, and to nobody else.
 pub simd fn Panel.start(edit self, lineup: Lineup, animals: [Row]) {
-  if @slots.is_empty() {
-    @slots = List.filled(lineup.size(), 0)
-    @waiting = List.filled(lineup.size().ceil_div(64), 0)
-  }
-
-  edit slots = @slots[..]
-  edit waiting = @waiting[..]
-  for row in @rows { slots[row] = 0 }
-  for row in animals { add_row(edit waiting, row) }
-
-  var count: Size = 1
-  for word in reverse 0..=(animals.max() else nobody) / 64 {
-    @rows.grow_to(count + 64, nobody)
-    edit rows = @rows[..]
-    while waiting[word] != 0 {
-      // An animal's parents may be in the same word, and have to be seen in their turn.
-      var bits = replace(edit waiting[word], 0)
-      while bits != 0 {
-        bit = bits.bit_width() - 1
-        bits ^= u64(1) << bit
-        row = Row(64 * word + bit)
-        if row == nobody { break }
-
-        (rows[count], slots[row]) = (row, u32(count))
-        count += 1
-        (sire, dam) = lineup.parents[row]
-        add_row(edit waiting, sire)
-        add_row(edit waiting, dam)
-        if max(sire, dam) / 64 == word { break }
-      }
-
-      waiting[word] |= bits
-    }
-  }
-
-  @rows.truncate(count)
+  @slots.grow_to(lineup.size(), 0)
+  for row in @rows { @slots[row] = 0 }
+  @rows = @walk.ancestors(lineup, animals)
+  for at, row in @rows { @slots[row] = u32(at + 1) }
   @values.clear()
-  @values.grow_to(count, [0.0; width])
+  @values.grow_to(@rows.size + 1, [0.0; width])
 }
-
-inline fn add_row(edit bits: [u64], row: Row) { bits[row / 64] |= u64(1) << (row % 64) }
 
 // Works out the shares of these animals, a lane for each. An animal has all of itself, and half of
 // what comes through it comes from each of its parents.
@@ -75,9 +41,9 @@ pub simd fn Panel.inherit(edit self, lineup: Lineup, animals: [Row]) {
   slots = @slots[..]
   for lane, row in animals { values[slots[row]][lane] = 1.0 }
 
-  for slot in 1..@rows.size {
-    (sire, dam) = lineup.parents[@rows[slot]]
-    var half = copy values[slot]
+  for at, row in @rows {
+    (sire, dam) = lineup.parents[row]
+    var half = copy values[at + 1]
     for k in 0..width { half[k] *= 0.5 }
     add(edit values[slots[sire]], half)
     add(edit values[slots[dam]], half)
@@ -103,8 +69,8 @@ pub simd fn Panel.multiply(edit self, lineup: Lineup, weights: [F64]) {
   simd512.enable()
   edit values = @values[..]
   slots = @slots[..]
-  for slot in reverse 1..@rows.size {
-    row = @rows[slot]
+  for at, row in reverse @rows {
+    slot = at + 1
     (sire, dam) = lineup.parents[row]
     values[slot] = product_row(values[slots[sire]], values[slots[dam]], weights[row], values[slot])
   }

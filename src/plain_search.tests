@@ -20,15 +20,15 @@ fn needs_of(season: Season) -> List<Need> {
   List.filled_by(season.groups.size, at => {
     group = season.groups[at]
     var offers = List<Offer>()
-    for ram, candidate in group.candidates {
-      if group.ewe_count > season.max_ewes[ram] or not season.allows(at, ram) { continue }
-      cost = kinship_weight * candidate.kinships.sum(kinship => kinship.units)
+    for ram, candidate in season.rams {
+      if group.ewe_count > candidate.max_ewes or not season.allows(at, ram) { continue }
+      cost = kinship_weight * candidate.totals[at]
         + thin_weight * Int(candidate.has_thin_records)
-        + Int(candidate.is_borrowed)
+        + Int(season.is_borrowed(at, ram))
       offers.push(Offer { ram, cost })
     }
 
-    offers.push(Offer { ram: season.max_ewes.size, cost: ewe_weight * group.ewe_count })
+    offers.push(Offer { ram: season.rams.size, cost: ewe_weight * group.ewe_count })
     Need { ewe_count: group.ewe_count, offers: offers.sorted_by(offer => offer.cost) }
   })
 }
@@ -41,7 +41,7 @@ type Draft { taken: List<Offer>, rooms: List<Int> }
 fn Draft.empty(season: Season, needs: [Need]) -> Draft {
   Draft {
     taken: needs.map(need => need.offers[need.offers.size - 1]),
-    rooms: season.max_ewes.map(count => Int(count)) + [0],
+    rooms: season.rams.map(ram => Int(ram.max_ewes)) + [0],
   }
 }
 

@@ -1,49 +1,37 @@
 // Words a plan for the families.
 import unicode
 import ./ancestry
-import ./mating { Candidate, Plan }
+import ./mating { Plan }
 import ./notes { Herd }
 import ./pedigree { Id }
 import ./percent { Percent }
 import ./search { Recommendation }
+import ./wording { more, section }
 
-// Long lists are cut to these lengths, unless the user asks for all.
-const rams_listed = 3
-const ancestors_listed = 3
+// Long lists are cut to this length, unless the user asks for all.
 const animals_listed = 10
 
 // Groups and rams are positions in the herd's lists of them, which are also the season's.
 type Report { herd: read Herd, plan: read Plan, generations: Int, lists_all: Bool }
 
-// Words the first `most` items, and then says how many `noun`s were left out.
-fn Report.listing<T>(self, items: [T], most: Size, noun: Str, word: fn(T) -> Text) -> List<Text> {
-  shown = if @lists_all { items } else { items.first_items(most) }
+// Words the first few items, and then says how many `noun`s were left out.
+fn Report.listing<T>(self, items: [T], noun: Str, word: fn(T) -> Text) -> List<Text> {
+  shown = if @lists_all { items } else { items.first_items(animals_listed) }
   var texts = shown.map(word)
-  if shown.size < items.size {
-    texts.push("and {(items.size - shown.size).with_noun("more {noun}")} (see --all)")
-  }
+  if shown.size < items.size { texts.push(more(items.size - shown.size, noun)) }
 
   texts
 }
 
-fn Report.group_name(self, group: Size) -> Text {
-  "{@herd.groups[group].flock}/{@herd.groups[group].name}"
-}
+fn Report.group_name(self, group: Size) -> Text { @herd.groups[group].full_name() }
 
 fn Report.ram_name(self, ram: Size) -> Str { @herd.name(@herd.rams[ram].id) }
 
 fn Report.owner(self, ram: Size) -> Str { @herd.flock(@herd.rams[ram].id) }
 
-fn Report.candidate(self, group: Size, ram: Size) -> read Candidate {
-  @plan.season.groups[group].candidates[ram]
-}
-
-fn highest(candidate: Candidate) -> Percent {
-  candidate.kinships.max() else panic("a group has an ewe")
-}
-
-fn average(candidate: Candidate) -> Percent {
-  candidate.kinships.sum(kinship => percent.FourPlaces(kinship)).div(candidate.kinships.size, :up)
+fn Report.average(self, group: Size, ram: Size) -> Percent {
+  percent.FourPlaces.units(@plan.season.rams[ram].totals[group])
+    .div(@herd.groups[group].ewes.size, :up)
 }
 
 fn Report.gaps(self, animal: Id) -> List<Id> { ancestry.gaps(@herd.pedigree, animal, @generations) }
@@ -54,7 +42,7 @@ fn Report.thin_among(self, animals: [Id]) -> List<Id> {
 
 // A pairing can only be judged if the records of both the ram and the ewe are full enough.
 fn Report.records(self, group: Size, ram: Size) -> Text {
-  if @candidate(group, ram).has_thin_records { return "too thin for the ram" }
+  if @plan.season.rams[ram].has_thin_records { return "too thin for the ram" }
   thin = @thin_among(@herd.groups[group].ewes).size
   if thin == 0 { "enough" } else { "too thin for {thin.with_noun("ewe")}" }
 }
@@ -64,12 +52,11 @@ fn Report.choices(self) -> Text {
   for group, choice in @plan.choices {
     var row: List<Text> = [@group_name(group), "{@herd.groups[group].ewes.size}"]
     if choice is some(ram) {
-      candidate = @candidate(group, ram)
       row.extend([
         @ram_name(ram),
         @owner(ram),
-        percent.show(average(candidate)),
-        percent.show(highest(candidate)),
+        percent.show(@average(group, ram)),
+        percent.show(@plan.season.highest(group, ram)),
         @records(group, ram),
       ])
     } else {
@@ -85,7 +72,7 @@ fn Report.choices(self) -> Text {
 fn Report.exchanges(self) -> List<Text> {
   var borrowed = Map<(Text, Size), Int>()
   for at, group in @herd.groups {
-    if @plan.choices[at] is some(ram) and @candidate(at, ram).is_borrowed {
+    if @plan.choices[at] is some(ram) and @plan.season.is_borrowed(at, ram) {
       borrowed.get_or_insert((group.flock, ram), 0) += group.ewes.size
     }
   }
@@ -99,8 +86,8 @@ fn Report.exchanges(self) -> List<Text> {
 
 fn Report.why_no_ram(self, group: Size) -> Text {
   var most = 0
-  for ram, max_ewes in @plan.season.max_ewes {
-    if @plan.season.allows(group, ram) { most = max(most, max_ewes) }
+  for ram, offered in @plan.season.rams {
+    if @plan.season.allows(group, ram) { most = max(most, offered.max_ewes) }
   }
 
   if most == 0 {
@@ -121,52 +108,10 @@ fn Report.groups_without_ram(self) -> List<Text> {
   lines
 }
 
-fn Report.shared_ancestors(self, ram: Id, ewe: Id) -> List<Text> {
-  @listing(
-    ancestry.shared_ancestors(@herd.pedigree, ram, ewe),
-    ancestors_listed,
-    "ancestor",
-    shared => {
-      his = percent.show_share(shared.ram_share)
-      hers = percent.show_share(shared.ewe_share)
-      "through {@herd.name(shared.id)}: {his} of him, {hers} of her"
-    },
-  )
-}
-
-// Says how many of the group's ewes the ram is too close to, and explains the closest.
-fn Report.poor_pairing(self, group: Size, ram: Size) -> Text {
-  kinships = @candidate(group, ram).kinships
-  too_close = kinships.count(kinship => kinship > @plan.season.limit)
-  closest = kinships.find_max_by(kinship => kinship) else panic("a group has an ewe")
-  ewe = @herd.groups[group].ewes[closest]
-  "{@ram_name(ram)} is too close to {too_close} of {kinships.size.with_noun("ewe")}."
-    + " The closest is {@herd.name(ewe)}, at {percent.show(kinships[closest])}\n"
-    + indent(@shared_ancestors(@herd.rams[ram].id, ewe))
-}
-
-// A flock's own rams come first, since they're the ones that it would otherwise have used.
-fn Report.poor_pairings(self) -> List<Text> {
-  var entries = List<Text>()
-  for at, group in @plan.season.groups {
-    rams = List<Size>
-      .filled_by(group.candidates.size, ram => ram)
-      .filter(ram => not @plan.season.allows(at, ram))
-      .sorted_by(ram => (group.candidates[ram].is_borrowed, -highest(group.candidates[ram]).units))
-    if rams.is_empty() { continue }
-    entries.push(
-      "{@group_name(at)}\n"
-        + indent(@listing(rams, rams_listed, "ram", ram => @poor_pairing(at, ram)))
-    )
-  }
-
-  entries
-}
-
 // One entry that names these animals, or none if there aren't any.
 fn Report.name_list(self, label: Str, animals: [Id]) -> List<Text> {
   if animals.is_empty() { return [] }
-  ["{label}: {@listing(animals, animals_listed, "name", id => @herd.name(id)).join(", ")}"]
+  ["{label}: {@listing(animals, "name", id => @herd.name(id)).join(", ")}"]
 }
 
 fn Report.thin_records(self) -> List<Text> {
@@ -185,34 +130,22 @@ fn Report.questions(self) -> List<Text> {
     for gap in @gaps(animal) { in_doubt.increment(gap) }
   }
 
-  questions = @listing(
-    in_doubt.entry_list().sorted_by(entry => -entry.value),
-    animals_listed,
-    "gap",
-    entry => {
-      "{@herd.missing_parents(entry.key)}, for {entry.value} of this season's animals"
-    },
-  )
+  questions = @listing(in_doubt.entry_list().sorted_by(entry => -entry.value), "gap", entry => {
+    "{@herd.missing_parents(entry.key)}, for {entry.value} of this season's animals"
+  })
 
   // A misspelled parent looks like a stranger, and so hides kinship.
   questions + @name_list("the spelling of parents who have no row", @herd.without_row())
 }
 
-// An entry may have several lines.
-fn indent(entries: [Text]) -> Text {
-  var text = ""
-  for entry in entries {
-    for line in entry.lines() { text.add("  {line}\n") }
-  }
-
-  text
-}
-
-fn section(title: Str, entries: [Text]) -> Text {
-  if entries.is_empty() { "" } else { "\n{title}\n{indent(entries)}" }
-}
-
-pub fn describe(herd: Herd, found: Recommendation, generations: Int, lists_all: Bool) -> Text {
+// `poor_pairings` is that section of the report.
+pub fn describe(
+  herd: Herd,
+  found: Recommendation,
+  poor_pairings: Str,
+  generations: Int,
+  lists_all: Bool,
+) -> Text {
   report = Report { herd, plan: found.plan, generations, lists_all }
   var text =
     "Rams for a kinship limit of {percent.show(found.plan.season.limit)}, on the known records\n\n"
@@ -223,7 +156,7 @@ pub fn describe(herd: Herd, found: Recommendation, generations: Int, lists_all: 
 
   text.add(section("Exchanges", report.exchanges()))
   text.add(section("Groups without a ram", report.groups_without_ram()))
-  text.add(section("Poor pairings, which the plan avoids", report.poor_pairings()))
+  text.add(poor_pairings)
 
   thin_title = "Too thin to judge: with a gap in the last {generations.with_noun("generation")},"
     + " these may be closer kin than is shown"

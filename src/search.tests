@@ -1,6 +1,6 @@
 import graph
 import random
-import ./mating { Candidate, Group }
+import ./mating { Group, Ram }
 import ./models { random_season }
 import ./plain_search
 
@@ -10,29 +10,27 @@ fn score(season: Season, choices: [Size?]) -> (Int, Int, Int, Int)? {
   var kinship = 0
   var thin = 0
   var borrowed = 0
-  var given = List.filled(season.max_ewes.size, 0)
+  var given = List.filled(season.rams.size, 0)
   for at, group in season.groups {
     ram = choices[at] else {
       left_out += group.ewe_count
       continue
     }
 
-    candidate = group.candidates[ram]
-    for value in candidate.kinships {
-      given[ram] += 1
-      if value > season.limit or given[ram] > season.max_ewes[ram] { return none }
-      kinship += value.units
-    }
+    candidate = season.rams[ram]
+    given[ram] += group.ewe_count
+    if candidate.highest[at] > season.limit.units or given[ram] > candidate.max_ewes { return none }
 
+    kinship += candidate.totals[at]
     thin += Int(candidate.has_thin_records)
-    borrowed += Int(candidate.is_borrowed)
+    borrowed += Int(candidate.flock != group.flock)
   }
 
   (left_out, kinship, thin, borrowed)
 }
 
 fn best_of_all_plans(season: Season) -> (Int, Int, Int, Int)? {
-  base = season.max_ewes.size + 1
+  base = season.rams.size + 1
   List
     .filled_by(
       base.pow(season.groups.size),
@@ -62,16 +60,12 @@ test "a search that's cut short still keeps the rules, and says that it was" (
 }
 
 test "a group gives up its best ram if he's the only one for another" {
-  close = Candidate { kinships: [25] }
   season = Season {
     limit: 6.25,
-    max_ewes: [1, 1],
-    groups: [
-      Group {
-        ewe_count: 1,
-        candidates: [Candidate { kinships: [0] }, Candidate { kinships: [6.25] }],
-      },
-      Group { ewe_count: 1, candidates: [Candidate { kinships: [6.25] }, close] },
+    groups: [Group { ewe_count: 1 }, Group { ewe_count: 1 }],
+    rams: [
+      Ram { max_ewes: 1, highest: [0, 62_500], totals: [0, 62_500] },
+      Ram { max_ewes: 1, highest: [62_500, 250_000], totals: [62_500, 250_000] },
     ],
   }
 
@@ -81,7 +75,7 @@ test "a group gives up its best ram if he's the only one for another" {
 test "with one group to a ram, rounds alone match an exact assignment" {
   set_time_limit(120s)
   season = Season { ..random_season(each(1, 2, 3), 30, 30, 1, 10_000), limit: 100 }
-  costs = season.groups.flat_map(group => group.candidates.map(it => u32(it.kinships[0].units)))
+  costs = List.filled_by(30 * 30, at => u32(season.rams[at % 30].totals[at / 30]))
   var least = 0
   for group, ram in graph.min_cost_assignment(30, 30, costs) {
     least += costs[group * 30 + Int(ram else panic("there's a ram for each group"))]

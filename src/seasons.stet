@@ -1,13 +1,71 @@
 // Turns a herd into the numbers that a plan is chosen by.
+import cpu/simd512
 import ./ancestry
-import ./matrix { Matrix }
-import ./mating { Candidate, Group, Season }
+import ./kinship { Kinships, Pairings }
+import ./mating { Group, Ram, Season }
 import ./notes { Herd }
+import ./panel { width }
 import ./percent { Percent }
 import ./sheet { Mistake }
 
-// The season has the herd's rams, groups and ewes in the same order as the herd does.
-pub fn season_of(herd: Herd, limit: Percent, generations: Int) -> Season {
+// A ram who is over the limit for `too_close` of a group's ewes. `closest` is a position among
+// them.
+pub data PoorPairing { group: u32, ram: u32, too_close: u32, closest: u32 }
+
+// What's known so far about one panel's rams. `numbers` are their positions in the season.
+type Tally { numbers: List<Size>, rams: List<Ram>, poor: List<PoorPairing> = [] }
+
+fn Tally.new(herd: Herd, numbers: [Size], generations: Int) -> Tally {
+  rams = numbers.map(number => {
+    offered = herd.rams[number]
+    var ram = Ram {
+      max_ewes: offered.max_ewes,
+      flock: herd.flocks[offered.id],
+      has_thin_records: not ancestry.gaps(herd.pedigree, offered.id, generations).is_empty(),
+      highest: [],
+      totals: [],
+    }
+
+    ram.highest.reserve_exact(herd.groups.size)
+    ram.totals.reserve_exact(herd.groups.size)
+    ram
+  })
+
+  Tally { numbers, rams }
+}
+
+simd fn Tally.add_group(edit self, ewes: [Kinships], limit: Percent) {
+  simd512.enable()
+  highest = kinship.highest_in(ewes)
+  var totals = [0; width]
+  for kinships in ewes {
+    for k in 0..width { totals[k] += kinships[k] }
+  }
+
+  for lane, edit ram in @rams {
+    if highest[lane] > limit.units {
+      closest = ewes.find_where(kinships => kinships[lane] == highest[lane])
+        else panic("some ewe has the highest kinship")
+      @poor.push(PoorPairing {
+        group: u32(ram.highest.size),
+        ram: u32(@numbers[lane]),
+        too_close: u32(ewes.count(kinships => kinships[lane] > limit.units)),
+        closest: u32(closest),
+      })
+    }
+
+    ram.highest.push(highest[lane])
+    ram.totals.push(totals[lane])
+  }
+}
+
+// The season has the herd's rams and groups in the same order as the herd does. Each group's poor
+// pairings come with it, in no order.
+pub fn season_of(
+  herd: Herd,
+  limit: Percent,
+  generations: Int,
+) -> (Season, List<List<PoorPairing>>) {
   if herd.groups.is_empty() {
     fail Mistake { message: "no ewe has a group, so there's nothing to plan" }
   }
@@ -16,22 +74,28 @@ pub fn season_of(herd: Herd, limit: Percent, generations: Int) -> Season {
     fail Mistake { message: "no ram has max_ewes, so none is on offer" }
   }
 
-  kinships = Matrix(herd, herd.rams_on_offer(), herd.ewes_to_breed())
-  is_thin = herd.rams.map(ram => not ancestry.gaps(herd.pedigree, ram.id, generations).is_empty())
+  groups = herd.groups.map(group => Group {
+    ewe_count: group.ewes.size,
+    flock: herd.flocks[group.ewes[0]],
+  })
 
-  var groups = List<Group>(), first_ewe = 0
-  for group in herd.groups {
-    var rows = List.filled(group.ewes.size, List<percent.Millionths>())
-    for ewe, edit row in rows { kinships.read_row(first_ewe + ewe, edit row) }
-    candidates = List.filled_by(herd.rams.size, ram => Candidate {
-      kinships: rows.map(row => percent.of_millionths(row[kinships.columns[ram]])),
-      has_thin_records: is_thin[ram],
-      is_borrowed: herd.flock(herd.rams[ram].id) != group.flock,
-    })
+  var run_starts: List<Size> = [0]
+  for at, group in groups { run_starts.push(run_starts[at] + group.ewe_count) }
 
-    groups.push(Group { ewe_count: group.ewes.size, candidates })
-    first_ewe += group.ewes.size
+  tallies = kinship.fold_panels(
+    herd.pedigree,
+    herd.flocks,
+    Pairings { rams: herd.rams_on_offer(), ewes: herd.ewes_to_breed(), run_starts },
+    numbers => Tally(herd, numbers, generations),
+    (edit tally, ewes) => tally.add_group(ewes, limit),
+  )
+
+  var rams = List.filled(herd.rams.size, Ram { max_ewes: 0, highest: [], totals: [] })
+  var poor = List.filled(groups.size, List<PoorPairing>())
+  for tally in take tallies {
+    for pairing in tally.poor { poor[pairing.group].push(pairing) }
+    for lane, ram in take tally.rams { rams[tally.numbers[lane]] = ram }
   }
 
-  Season { limit, max_ewes: herd.rams.map(ram => ram.max_ewes), groups }
+  (Season { limit, groups, rams }, poor)
 }

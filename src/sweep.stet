@@ -3,9 +3,7 @@
 import cpu/simd512
 import ./lineup { Lineup, Row, key_starts, nobody }
 import ./panel { Lanes, Panel, product_row }
-
-// A row is kept in a *place* until its last use. The first place stays zero, for unknown parents.
-type Place = u32
+import ./places { Place, Places }
 
 type Step { row: Row = 0, place: Place = 0, sire: Place = 0, dam: Place = 0, weight: F64 = 0.0 }
 
@@ -14,23 +12,6 @@ pub type Sweep {
   step_starts: List<u32>,  // For each run.
   pub readonly ewe_places: List<Place>,
   pub readonly place_count: Size,
-}
-
-// Hands out places from the last use back to the first. `unused` is a stack whose top is at `used`.
-type Places { of_row: List<Place>, unused: List<Place>, used: Size = 0, most_used: Size = 0 }
-
-inline fn Places.keep(edit self, row: Row) -> Place {
-  is_new = u32((@of_row[row] == 0) & (row != nobody))
-  @of_row[row] |= @unused[@used] * is_new
-  @used += is_new
-  @of_row[row]
-}
-
-inline fn Places.release(edit self, row: Row) -> Place {
-  @most_used = max(@most_used, @used)
-  @used -= 1
-  @unused[@used] = @of_row[row]
-  @of_row[row]
 }
 
 // `run_starts` has each run's first position in `ewes`, and then the number of ewes.
@@ -56,12 +37,8 @@ pub fn Sweep.new(lineup: Lineup, weights: [F64], ewes: [Row], run_starts: [Size]
     next_steps[run] += 1
   }
 
-  first_runs.fill(0)
-  var places = Places {
-    of_row: first_runs,
-    unused: List.filled_by(lineup.size(), at => Place(at + 1)),
-  }
-
+  // Going backward, a row is first met at its last use.
+  var places = Places(lineup.size())
   var ewe_places = List<Place>.filled(ewes.size, 0)
   for run in reverse 0..run_count {
     for at in run_starts[run]..run_starts[run + 1] { ewe_places[at] = places.keep(ewes[at]) }
@@ -72,7 +49,7 @@ pub fn Sweep.new(lineup: Lineup, weights: [F64], ewes: [Row], run_starts: [Size]
     }
   }
 
-  Sweep { steps, step_starts, ewe_places, place_count: places.most_used + 1 }
+  Sweep { steps, step_starts, ewe_places, place_count: places.count() }
 }
 
 // Leaves the kinships of this run's ewes in their places. The runs have to be done in order.
