@@ -27,8 +27,8 @@ inline fn Prospect.new(need: Need, group: u32, rooms: [Int], first: Size, start:
     ewe_count: u32(need.ewe_count),
     first: u32(first),
     second: u32(second),
-    first_ram: u32(need.ram(first)),
-    second_ram: u32(need.ram(fallback)),
+    first_ram: need.rams[first],
+    second_ram: need.rams[fallback],
   }
 }
 
@@ -68,7 +68,7 @@ pub fn Branching.new(
   max_steps: Int,
 ) -> Branching {
   for Placing { group, offer } in placings {
-    rooms[needs[group].ram(offer)] += needs[group].ewe_count
+    rooms[needs[group].rams[offer]] += needs[group].ewe_count
   }
 
   prospects = placings.map(placing => {
@@ -129,7 +129,7 @@ fn Branching.explore(edit self, needs: [Need], depth: Size, spent: Cost) {
   need = needs[group]
   replaced_count = @replaced.size
   for offer in Size(first)..need.offer_count() {
-    ram = need.ram(offer)
+    ram = need.rams[offer]
     if @rooms[ram] < need.ewe_count { continue }
     cost = need.cost(offer)
     if bound - least + cost >= @best_cost or @steps_left < 0 { return }
@@ -170,7 +170,7 @@ fn Branching.count_down(
   need = needs[group]
   replaced_count = @replaced.size
   for offer in Size(first)..need.offer_count() {
-    ram = need.ram(offer)
+    ram = need.rams[offer]
     if @rooms[ram] < need.ewe_count { continue }
     if outlook.bound - least + need.cost(offer) >= @best_cost or steps < 0 { return }
     if levels == 0 {

@@ -5,9 +5,11 @@ import ./offers { Cost, Need }
 
 pub type Draft {
   pub readonly needs: List<Need>,
-  pub readonly taken: List<Size>,         // Each group's offer.
-  pub readonly rooms: List<Int>,          // How many more ewes each ram could take.
-  pub readonly holders: List<List<u32>>,  // Each ram's groups, in order.
+  pub readonly taken: List<Size>,           // Each group's offer.
+  pub readonly rams: List<u32>,             // The ram who made that offer.
+  pub readonly cheaper_counts: List<Size>,  // How many of its offers cost less.
+  pub readonly rooms: List<Int>,            // How many more ewes each ram could take.
+  pub readonly holders: List<List<u32>>,    // Each ram's groups, in order.
 }
 
 // A draft in which every group goes without.
@@ -15,6 +17,8 @@ pub fn Draft.new(season: Season) -> Draft {
   needs = offers.needs_of(season)
   Draft {
     taken: needs.map(need => need.going_without()),
+    rams: List.filled(needs.size, u32(season.rams.size)),
+    cheaper_counts: needs.map(need => need.going_without()),
     rooms: season.rams.map(ram => Int(ram.max_ewes)) + [season.ewe_total()],
     holders: List.filled(season.rams.size, List<u32>())
       + [List.filled_by(needs.size, group => u32(group))],
@@ -26,7 +30,7 @@ pub fn Draft.all_groups(self) -> List<u32> { List.filled_by(@needs.size, group =
 
 pub fn Draft.ram_of(self, group: Size) -> Size? {
   need = @needs[group]
-  if @taken[group] == need.going_without() { none } else { need.ram(@taken[group]) }
+  if @taken[group] == need.going_without() { none } else { @rams[group] }
 }
 
 pub fn Draft.cost_of(self, group: Size) -> Cost { @needs[group].cost(@taken[group]) }
@@ -38,8 +42,8 @@ pub fn Draft.place(edit self, placing: Placing) {
   if offer == @taken[group] { return }
 
   need = @needs[group]
-  (from, to) = (need.ram(@taken[group]), need.ram(offer))
-  @taken[group] = offer
+  (from, to) = (@rams[group], need.rams[offer])
+  (@taken[group], @rams[group], @cheaper_counts[group]) = (offer, to, need.cheaper_count(offer))
   @rooms[from] += need.ewe_count
   @rooms[to] -= need.ewe_count
   @holders[from].remove(@holders[from].partition_point(other => other < group))
@@ -58,4 +62,15 @@ pub fn Draft.fill(edit self) {
 // A search that chooses again for these groups, and leaves the rest as they are.
 pub fn Draft.branching(self, groups: [u32], max_steps: Int) -> Branching {
   Branching(@needs, @rooms, groups.map(group => Placing { group, offer: @taken[group] }), max_steps)
+}
+
+// What that search finds, if it's better than the draft.
+pub fn Draft.better_placings(self, groups: [u32], max_steps: Int) -> List<Placing>? {
+  var search = @branching(groups, max_steps)
+  _ = search.run(@needs)
+  if search.best.all(placing => placing.offer == @taken[placing.group]) {
+    none
+  } else {
+    search.best
+  }
 }

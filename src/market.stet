@@ -94,7 +94,7 @@ pub fn Market.of(best: Draft) -> Market? {
     rooms[try best.ram_of(group)] += need.ewe_count
     for offer in 0..need.going_without() {
       cost = Int(need.cost(offer))
-      bids[need.ram(offer)].push(Bid { group, ewe_count: u32(need.ewe_count), cost })
+      bids[need.rams[offer]].push(Bid { group, ewe_count: u32(need.ewe_count), cost })
     }
   }
 
@@ -158,7 +158,7 @@ pub fn Market.rules_out(self, best: Draft, placings: [Placing]) -> Bool {
     if offer == need.going_without() { return true }
 
     prices[group] = 0  // Nobody else will pick it.
-    rooms[need.ram(offer)] -= need.ewe_count
+    rooms[need.rams[offer]] -= need.ewe_count
     bound += Int(need.cost(offer))
   }
 

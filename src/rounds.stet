@@ -6,6 +6,7 @@ import random
 import ./branching { Placing }
 import ./draft { Draft }
 import ./market { Market }
+import ./playout { Playout, TooLarge }
 import ./trades { Scratch, Trades }
 
 const groups_in_round = 16
@@ -33,7 +34,7 @@ inline fn Picker.pick(edit self, best: Draft) -> Round {
     if count >= groups_in_round { break }
 
     need = best.needs[rivals[count - 1 - rng.below(rng.below(count) + 1)]]
-    wanted = need.ram(rng.below(rng.below(need.offer_count()) + 1))  // Cheaper ones are likelier.
+    wanted = need.rams[rng.below(rng.below(need.offer_count()) + 1)]  // Cheaper ones are likelier.
     edit holders = @holders[..best.holders[wanted].size]
     holders.copy_from(best.holders[wanted])
     rng.shuffle(edit holders)
@@ -56,32 +57,39 @@ fn Picker.draw(edit self, best: Draft, count: Size) -> List<Round> {
 // `round` is a position in its batch.
 type Improvement { round: Size, placings: List<Placing> }
 
-fn play(best: Draft, screen: Trades?, batch: [Round], start: Size, end: Size) -> Improvement? {
-  var scratch = Scratch()
-  for round in start..end {
-    if screen is some(known) and not known.may_improve(best, batch[round].groups(), edit scratch) {
-      continue
-    }
-
-    var branching = best.branching(batch[round].groups(), steps_in_round)
-    _ = branching.run(best.needs)
-    if branching.best.any(placing => placing.offer != best.taken[placing.group]) {
-      return Improvement { round, placings: branching.best }
-    }
-  }
-
-  none
+// Plays one part of each batch.
+type Player {
+  playout: Playout = Playout(),
+  scratch: Scratch = Scratch(),
+  found: Improvement? = none,
 }
 
-const parts_in_batch = 16
+fn Player.play(edit self, best: Draft, screen: Trades?, groups: [u32]) -> List<Placing>? {
+  if screen is some(known) and not known.may_improve(best, groups, edit @scratch) { return none }
+  @playout.run(best, groups, steps_in_round) catch TooLarge(_) {
+    best.better_placings(groups, steps_in_round)
+  }
+}
 
-fn first_improvement(best: Draft, screen: Trades?, batch: [Round]) -> Improvement? {
-  parts = min(batch.size, parts_in_batch)
-  found = parallel.filled_by(parts, part => {
-    play(best, screen, batch, part * batch.size / parts, (part + 1) * batch.size / parts)
+const player_count = 12
+
+fn first_improvement(
+  best: Draft,
+  screen: Trades?,
+  batch: [Round],
+  edit players: [Player],
+) -> Improvement? {
+  parts = min(batch.size, players.size)
+  players[..parts].parallel_each((part, edit player) => {
+    player.found = none
+    for round in part * batch.size / parts..(part + 1) * batch.size / parts {
+      placings = player.play(best, screen, batch[round].groups()) else continue
+      player.found = Improvement { round, placings }
+      break
+    }
   })
 
-  try found.first_where(improvement => improvement is not none)
+  (try players[..parts].first_where(player => player.found is not none)).found
 }
 
 // The longer that the draft has stood, the less likely a large batch is to be wasted.
@@ -98,12 +106,12 @@ pub fn improve(edit best: Draft, round_count: Size) -> Market? {
   }
 
   var left = round_count, quiet: Size = 0
-  var screen = Trades.of(best)
+  var screen = Trades.of(best), players = List.filled_by(player_count, _ => Player {})
   var batch = picker.draw(best, batch_size(quiet, left))
   while left > 0 {
     next_size = batch_size(quiet + batch.size, left - batch.size)
     (found, next) = parallel.both_complete(
-      () => first_improvement(best, screen, batch),
+      () => first_improvement(best, screen, batch, edit players),
       () => picker.draw(best, next_size),
     )
 

@@ -112,3 +112,11 @@ test "a season like a valley's gets the plain search's plan, through many batche
   season = random_season(each(1, 2), 70, 66, 45, 10_000)
   expect_plain_plan(season, Effort { max_rounds: 400, full_steps: 1_000_000 })
 }
+
+test "rounds that have too many ewes or offers for a playout get the plain search's plan too" {
+  (groups, rams, largest) = each((20, 14, 2_000), (150, 150, 3))
+  expect_plain_plan(random_season(1, groups, rams, largest, 5), Effort {
+    max_rounds: 40,
+    full_steps: 0,
+  })
+}
