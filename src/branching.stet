@@ -1,4 +1,5 @@
 // A branch-and-bound search over some of the groups.
+import parallel
 import ./offers { Cost, Need }
 
 pub data Placing { group: u32, offer: Size }
@@ -185,18 +186,55 @@ fn Branching.count_down(
   }
 }
 
-// Looks deeper for as long as that keeps doubling the count.
-fn Branching.would_run_out(edit self, needs: [Need], depth: Size, spent: Cost) -> Bool {
+// Whether `explore` would take more than `max_steps` here. It looks deeper for as long as that
+// keeps doubling the count.
+fn Branching.would_exceed(
+  edit self,
+  needs: [Need],
+  depth: Size,
+  spent: Cost,
+  max_steps: Int,
+) -> Bool {
   var counted = 0
   for levels in 0..@order.size {
-    var steps = @steps_left
+    var steps = max_steps
     @count_down(needs, depth, spent, levels, edit steps)
     if steps < 0 { return true }
-    if @steps_left - steps <= 2 * counted { return false }
-    counted = @steps_left - steps
+    if max_steps - steps <= 2 * counted { return false }
+    counted = max_steps - steps
   }
 
   false
+}
+
+const branches_counted = 4
+
+// Whether each of the first few branches from here would take more than its share of the steps.
+fn Branching.would_run_out(
+  self,
+  needs: [Need],
+  depth: Size,
+  spent: Cost,
+  outlook: Outlook,
+) -> Bool {
+  Prospect { group, first, cost: least, .. } = @prospects[@order[depth]]
+  need = needs[group]
+  var branches = List<Size>(), offer = Size(first)
+  while branches.size < branches_counted
+      and offer < need.offer_count()
+      and outlook.bound - least + need.cost(offer) < @best_cost {
+    branches.push(offer)
+    offer = need.next_with_room(@rooms, offer + 1)
+  }
+
+  share = @steps_left / branches.size
+  parallel
+    .map(branches, taken => {
+      var branch = copy self
+      branch.rooms[need.rams[taken]] -= need.ewe_count
+      branch.would_exceed(needs, depth + 1, spent + need.cost(taken), share)
+    })
+    .all(exceeds => exceeds)
 }
 
 // True only if `run` would use up its steps and find nothing. A large search often does, since it
@@ -204,11 +242,12 @@ fn Branching.would_run_out(edit self, needs: [Need], depth: Size, spent: Cost) -
 pub fn Branching.is_futile(take self, needs: [Need], rules_out: fn([Placing]) -> Bool) -> Bool {
   var placings = List<Placing>(), spent = Cost(0)
   for depth in 0..@order.size {
-    Outlook { bound, next, .. } = @look_ahead(needs, depth, spent)
-    if bound >= @best_cost { return false }
-    if rules_out(placings) { return @would_run_out(needs, depth, spent) }
+    outlook = @look_ahead(needs, depth, spent)
+    if outlook.bound >= @best_cost { return false }
 
-    @order.swap(depth, next)
+    @order.swap(depth, outlook.next)
+    if rules_out(placings) { return @would_run_out(needs, depth, spent, outlook) }
+
     Prospect { group, first, first_ram, ewe_count, cost, .. } = @prospects[@order[depth]]
     placings.push(Placing { group, offer: first })
     @rooms[first_ram] -= ewe_count

@@ -1,14 +1,16 @@
 import ./draft { Draft }
+import ./market { Market }
 import ./models { random_season }
 import ./rounds
 
 test "a search that's called futile does run out of steps, with nothing found" {
   set_time_limit(120s)
   var futile_count = 0
-  for seed in 0..30 {
+  for seed in 0..50 {
     var best = Draft(random_season(seed, 24, 22, 12, if seed % 2 == 0 { 10_000 } else { 20 }))
     best.fill()
-    market = rounds.improve(edit best, seed) else continue
+    _ = rounds.improve(edit best, seed)
+    market = Market.of(best) else continue
     for steps in [10, 100, 1_000, 10_000, 100_000] {
       var branching = best.branching(best.all_groups(), steps)
       if not branching.is_futile(best.needs, placings => market.rules_out(best, placings)) {

@@ -15,6 +15,7 @@ pub type Market {
   pub readonly bids: List<List<Bid>>,  // For each ram, smallest group first.
   pub readonly allowances: List<Size>,
   pub readonly prices: List<Int>,
+  bound: Int = Int.min_value(),
 }
 
 pub inline fn Market.gain(self, bid: Bid) -> Int { @prices[bid.group] - bid.cost }
@@ -127,7 +128,7 @@ fn Market.haggle(edit self, best: Draft) {
   }
 
   var knapsack = Knapsack(), trends = List.filled(prices.size, 0.0)
-  var step = 0.25 * F64(excess) / F64(groups.size), highest_bound = Int.min_value()
+  var step = 0.25 * F64(excess) / F64(groups.size)
   for _ in 0..haggles {
     var bound = prices.sum()
     for edit trend in trends { trend = 0.5 * trend + 1.0 }
@@ -136,8 +137,8 @@ fn Market.haggle(edit self, best: Draft) {
       knapsack.each_picked(@allowances[ram], group => { trends[group] -= 1.0 })
     }
 
-    if bound > highest_bound {
-      highest_bound = bound
+    if bound > @bound {
+      @bound = bound
       @prices.copy_from(prices)
     }
 
@@ -165,5 +166,10 @@ pub fn Market.rules_out(self, best: Draft, placings: [Placing]) -> Bool {
   var knapsack = Knapsack()
   bound += prices.sum()
   for ram, bids in @bids { bound -= knapsack.pack(bids, prices, rooms[ram]) }
-  bound >= served(best).sum(group => Int(best.cost_of(group)))
+  bound >= served_cost(best)
 }
+
+fn served_cost(best: Draft) -> Int { served(best).sum(group => Int(best.cost_of(group))) }
+
+// No plan is cheaper than the draft by more than this.
+pub fn Market.gap(self, best: Draft) -> Int { served_cost(best) - @bound }

@@ -64,6 +64,12 @@ pub inline fn Need.terms(self, offer: Size) -> Terms {
   Terms { kinship: Int(rank >> 2), is_thin: (rank & 2) != 0, is_borrowed: (rank & 1) != 0 }
 }
 
+// Starts to fetch the terms of the 16 offers from `start` on.
+pub inline fn Need.prefetch_terms(self, start: Size) {
+  @ranks.prefetch(start)
+  @ranks.prefetch(start + 8)
+}
+
 pub inline fn Need.cost(self, offer: Size) -> Cost {
   if offer == @going_without() { return @cost_without }
 

@@ -1,6 +1,7 @@
 // Plays one round. It makes just the choices that `Branching` would, in the same steps, but a round
 // is small enough to keep each group's offers as the bits of a word, and its costs in an Int.
 import masks { clear_first_set_bit, first_set_bit }
+import cpu/simd
 import cpu/simd512
 import ./branching { Placing }
 import ./draft { Draft }
@@ -82,20 +83,17 @@ inline fn Playout.add_entry(edit self, member: Member, entry: Entry, depth: Dept
 
 // Lists some more of a member's entries. Returns false if there are no more.
 simd fn Playout.list_more(edit self, draft: Draft, member: Member, depth: Depth) -> Bool {
+  simd512.enable()
+  simd.enable_gathers()
   group = @groups[member]
   rams = draft.needs[group].rams[..]
-  while @offers_seen[member] < rams.size {
-    start = @offers_seen[member]
-    @offers_seen[member] = start + 16
-
-    var found: u64 = 0
-    for at, ram in rams[start..].first_items(16) {
-      found |= u64(@first_rooms[ram] >= @ewe_counts[member]) << at
-    }
-
+  (rooms, ewe_count) = (@first_rooms[..], @ewe_counts[member])
+  for start in @offers_seen[member]..rams.size by 16 {
+    draft.needs[group].prefetch_terms(start)
+    var found = u64(with_room_for(ewe_count, rams[start..], rooms))
     if found == 0 { continue }
 
-    while found != 0 {
+    for _ in 0..min(found.count_ones(), entries_at_once) {
       offer = start + first_set_bit(found)
       found = clear_first_set_bit(found)
       entry = Entry { cost: cost_of(draft, group, offer), offer: u32(offer), ram: rams[offer] }
@@ -105,10 +103,22 @@ simd fn Playout.list_more(edit self, draft: Draft, member: Member, depth: Depth)
       }
     }
 
+    @offers_seen[member] = start + min(first_set_bit(found), 16)
     return true
   }
 
   false
+}
+
+const entries_at_once = 3
+
+// A bit for each of the first 16 of these rams who has room.
+inline fn with_room_for(ewe_count: Int, rams: [u32], rooms: [Int]) -> u16 {
+  if rams.size >= 16 { return masks.bitmask_x16(k => rooms[rams[k]] >= ewe_count) }
+
+  var found: u16 = 0
+  for at, ram in rams { found |= u16(rooms[ram] >= ewe_count) << at }
+  found
 }
 
 // As in `Branching`, but `urgency` is the greatest regret, with its depth in the low bits.
@@ -213,6 +223,8 @@ pub simd fn Playout.run(edit self, draft: Draft, groups: [u32], max_steps: Int) 
     (@groups[member], @ewe_counts[member]) = (group, draft.needs[group].ewe_count)
     (@entry_counts[member], @offers_seen[member], @with_room[0][member]) = (0, 0, 0)
     @order[member] = Member(member)
+    draft.needs[group].rams.prefetch(0)
+    draft.needs[group].prefetch_terms(0)
   }
 
   @rooms.clear()

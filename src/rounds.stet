@@ -5,6 +5,7 @@ import parallel
 import random
 import ./branching { Placing }
 import ./draft { Draft }
+import ./group_set { max_groups }
 import ./market { Market }
 import ./playout { Playout, TooLarge }
 import ./trades { Scratch, Trades }
@@ -97,35 +98,79 @@ fn batch_size(quiet_rounds: Size, rounds_left: Size) -> Size {
   min((quiet_rounds / 2).clamp(4, 512), rounds_left)
 }
 
+// What's known about which rounds can't improve the draft.
+type Screen {
+  market: Market? = none,
+  trades: Trades? = none,
+  is_fresh: Bool = false,
+  reach: Int = Int.max_value(),
+}
+
+// Listing trades takes about as long as playing this many rounds, so it waits for a draft that has
+// stood for them.
+const rounds_before_screen = 32
+
+fn Screen.refresh(edit self, best: Draft) {
+  @is_fresh = true
+  prices = @market else return
+  @trades = Trades.of(best, prices, min(@reach, prices.gap(best)))
+  if @trades is some(listed) { @reach = listed.next_reach() }
+}
+
+fn Screen.forget_draft(edit self) { (@trades, @is_fresh) = (none, false) }
+
+type Game {
+  picker: Picker,
+  players: List<Player>,
+  screen: Screen = Screen {},
+  quiet_rounds: Size = 0,
+}
+
+fn Game.play(edit self, edit best: Draft, round_count: Size) {
+  var left = round_count
+  var batch = @picker.draw(best, batch_size(@quiet_rounds, left))
+  while left > 0 {
+    if @quiet_rounds >= rounds_before_screen and not @screen.is_fresh { @screen.refresh(best) }
+
+    next_size = batch_size(@quiet_rounds + batch.size, left - batch.size)
+    (next, found) = parallel.both_complete(
+      () => @picker.draw(best, next_size),
+      () => first_improvement(best, @screen.trades, batch, edit @players),
+    )
+
+    if found is some(Improvement { round, placings }) {
+      for placing in placings { best.place(placing) }
+      @screen.forget_draft()
+      @picker.rng = batch[round].rng_after
+      (left, @quiet_rounds) = (left - round - 1, 0)
+      batch = @picker.draw(best, batch_size(0, left))
+    } else {
+      (left, @quiet_rounds) = (left - batch.size, @quiet_rounds + batch.size)
+      batch = next
+    }
+  }
+}
+
+// Another core works out prices while this many rounds are played.
+const rounds_before_prices = 400
+
 // Returns the prices that it worked out on the way, if any.
 pub fn improve(edit best: Draft, round_count: Size) -> Market? {
-  var picker = Picker {
+  picker = Picker {
     rng: random.new(0),
     is_picked: List.filled(best.needs.size, false),
     holders: List.filled(best.needs.size, u32(0)),
   }
 
-  var left = round_count, quiet: Size = 0
-  var screen = Trades.of(best), players = List.filled_by(player_count, _ => Player {})
-  var batch = picker.draw(best, batch_size(quiet, left))
-  while left > 0 {
-    next_size = batch_size(quiet + batch.size, left - batch.size)
-    (found, next) = parallel.both_complete(
-      () => first_improvement(best, screen, batch, edit players),
-      () => picker.draw(best, next_size),
-    )
-
-    if found is some(Improvement { round, placings }) {
-      for placing in placings { best.place(placing) }
-      if edit screen is some(known) { known.follow(best) } else { screen = Trades.of(best) }
-      picker.rng = batch[round].rng_after
-      (left, quiet) = (left - round - 1, 0)
-      batch = picker.draw(best, batch_size(quiet, left))
-    } else {
-      (left, quiet) = (left - batch.size, quiet + batch.size)
-      batch = next
-    }
+  var game = Game { picker, players: List.filled_by(player_count, _ => Player {}) }
+  var left = round_count
+  while best.needs.size <= max_groups and game.screen.market is none and left > 0 {
+    (before, count) = (copy best, min(left, rounds_before_prices))
+    (_, market) = parallel.both_complete(() => game.play(edit best, count), () => Market.of(before))
+    game.screen = Screen { market }
+    left -= count
   }
 
-  screen?.market
+  game.play(edit best, left)
+  game.screen.market
 }

@@ -110,7 +110,7 @@ test "any season gets the plain search's plan, wherever its steps run out" (seed
 test "a season like a valley's gets the plain search's plan, through many batches of rounds" {
   set_time_limit(120s)
   season = random_season(each(1, 2), 70, 66, 45, 10_000)
-  expect_plain_plan(season, Effort { max_rounds: 400, full_steps: 1_000_000 })
+  expect_plain_plan(season, Effort { max_rounds: 700, full_steps: 1_000_000 })
 }
 
 test "rounds that have too many ewes or offers for a playout get the plain search's plan too" {

@@ -1,191 +1,122 @@
 // Shows that most rounds can't improve the draft, in far less time than it takes to play them.
 //
-// A *bundle* is a set of groups that one ram could take, and its *shortfall* is how much less it
-// earns him than his best pick would. Plans differ in cost just as the sums of their shortfalls do.
-// So a better plan only has bundles whose shortfall is small, and those are few enough to list.
+// In a *trade*, one ram gives up some of his groups and takes others. Its *saving* is how much more
+// he'd then earn, at the market's prices. Any other plan is the draft and some trades that fit
+// together, and it's cheaper by the sum of their savings. With good prices few trades save
+// anything, and those save little, so the ones that could be part of a better plan are few enough
+// to list.
 import masks
 import cpu/simd512
 import ./cover { Option }
 import ./draft { Draft }
+import ./group_set { GroupSet, max_groups }
 import ./market { Bid, Knapsack, Market }
 
-// A bit for each group. A season with more has every round played.
-type Groups { low: u64 = 0, high: u64 = 0 }
-const max_groups = 128
+type Trade { takes: GroupSet, gives: GroupSet, ram: Size, saving: Int }
 
-inline fn Groups.of(group: Size) -> Groups {
-  bit = u64(1) << (group % 64)
-  Groups { low: bit * u64(group < 64), high: bit * u64(group >= 64) }
-}
+const max_trades = 4096
 
-inline fn Groups.plus(self, other: Groups) -> Groups {
-  Groups { low: @low | other.low, high: @high | other.high }
-}
+// Lists one ram's trades that lose less than `reach`, and stops if there are too many.
+type Lister { market: read Market, knapsack: read Knapsack, ram: Size, held: GroupSet, reach: Int }
 
-inline fn Groups.meets(self, other: Groups) -> Bool {
-  ((@low & other.low) | (@high & other.high)) != 0
-}
-
-inline fn each_bit(word: u64, visit: fn(Size)) {
-  var rest = word
-  while rest != 0 {
-    visit(masks.first_set_bit(rest))
-    rest = masks.clear_first_set_bit(rest)
+// Adds the trade that leaves him with `groups`, and those that give him some of `bids` as well.
+fn Lister.list(
+  self,
+  groups: GroupSet,
+  saving: Int,
+  room: Size,
+  bids: [Bid],
+  edit found: List<Trade>,
+) {
+  if saving > -@reach and groups != @held {
+    found.push(Trade { takes: groups.minus(@held), gives: @held.minus(groups), ram: @ram, saving })
   }
-}
-
-inline fn Groups.within(self, other: Groups) -> Groups {
-  Groups { low: @low & other.low, high: @high & other.high }
-}
-
-inline fn Groups.differing(self, other: Groups) -> Groups {
-  Groups { low: @low ^ other.low, high: @high ^ other.high }
-}
-
-inline fn Groups.each(self, visit: fn(Size)) {
-  each_bit(@low, visit)
-  each_bit(@high, group => visit(64 + group))
-}
-
-type Bundle { groups: Groups, ram: Size, shortfall: Int }
-
-const max_bundles = 8192
-
-// Lists one ram's bundles whose shortfall is under `limit`, and stops if there are too many.
-type Lister { market: read Market, knapsack: read Knapsack, ram: Size, limit: Int }
-
-// Adds `bundle`, and each that can be made from it with some of `bids`.
-fn Lister.list(self, bundle: Bundle, room: Size, bids: [Bid], edit bundles: List<Bundle>) {
-  if bundle.shortfall < @limit { bundles.push(bundle) }
 
   var gainful: Size = 0
   for at, bid in bids {
-    if bid.ewe_count > room or bundles.size > max_bundles { return }
+    if bid.ewe_count > room or found.size > max_trades { return }
 
     gain = @market.gain(bid)
-    shortfall = bundle.shortfall - gain
-    if shortfall - @knapsack.most(gainful, room - bid.ewe_count) < @limit {
-      larger = Bundle { groups: bundle.groups.plus(Groups.of(bid.group)), ram: @ram, shortfall }
-      @list(larger, room - bid.ewe_count, bids[..at], edit bundles)
+    left = room - bid.ewe_count
+    if saving + gain + @knapsack.most(gainful, left) > -@reach {
+      @list(groups.plus(GroupSet.only(bid.group)), saving + gain, left, bids[..at], edit found)
     }
 
     gainful += Int(gain > 0)
   }
 }
 
-fn bundles_under(market: Market, limit: Int) -> List<Bundle>? {
-  var bundles = List<Bundle>(), knapsack = Knapsack()
+fn trades_within(best: Draft, market: Market, reach: Int) -> List<Trade>? {
+  var found = List<Trade>(), knapsack = Knapsack()
   for ram, bids in market.bids {
     room = market.allowances[ram]
-    idle = Bundle { groups: Groups {}, ram, shortfall: knapsack.pack(bids, market.prices, room) }
-    Lister { market, knapsack, ram, limit }.list(idle, room, bids, edit bundles)
-    if bundles.size > max_bundles { return none }
+    _ = knapsack.pack(bids, market.prices, room)
+    earned = best.holders[ram].sum(group => market.prices[group] - Int(best.cost_of(group)))
+    lister = Lister { market, knapsack, ram, held: GroupSet.of(best.holders[ram]), reach }
+    lister.list(GroupSet(), -earned, room, bids, edit found)
+    if found.size > max_trades { return none }
   }
 
-  bundles.sort_by_int(bundle => bundle.shortfall)
-  bundles
+  found.sort_by_int(trade => -trade.saving)
+  found
 }
 
-// A bit for each bundle in a block of the list.
+// A bit for each trade in a block of the list.
 type Bits = [u64; 8]
 const block_size = 512
 
+// It only holds for the draft that it was made from.
 pub type Trades {
-  pub readonly market: Market,
-  all: Groups,
-  best_earnings: List<Int>,
-  held: List<Bundle>,  // What each ram has in the draft.
-  limit: Int = 0,
-  bundles: List<Bundle> = [],     // All whose shortfall is under the limit, least first.
-  of_ram: List<List<Bits>> = [],  // For each block and ram, his bundles.
-  // For each block and group, those that would change its ram.
-  moving: List<[Bits; max_groups]> = [],
+  reach: Int,
+  list: List<Trade>,                 // All that lose less than `reach`, best first.
+  moving: List<[Bits; max_groups]>,  // For each block and group, the trades that take or give it.
+  all_groups: GroupSet,
 }
 
-pub fn Trades.of(best: Draft) -> Trades? {
-  if best.needs.size > max_groups { return none }
+// Lists the trades as far toward `max_reach` as it can, or returns none if too many save something.
+pub fn Trades.of(best: Draft, market: Market, max_reach: Int) -> Trades? {
+  require best.needs.size <= max_groups
 
-  priced = try Market.of(best)
-  var knapsack = Knapsack()
-  best_earnings = List.filled_by(priced.bids.size, ram => {
-    knapsack.pack(priced.bids[ram], priced.prices, priced.allowances[ram])
-  })
-
-  var all = Groups {}
-  for group in 0..best.needs.size { all = all.plus(Groups.of(group)) }
-  var trades = Trades { market: priced, all, best_earnings, held: [] }
-  trades.held = List.filled_by(trades.best_earnings.size, ram => trades.bundle_in(best, ram))
-  trades.list_bundles()
-  trades
-}
-
-fn Trades.bundle_in(self, best: Draft, ram: Size) -> Bundle {
-  var bundle = Bundle { groups: Groups {}, ram, shortfall: @best_earnings[ram] }
-  for group in best.holders[ram] {
-    bundle.groups = bundle.groups.plus(Groups.of(group))
-    bundle.shortfall -= @market.prices[group] - Int(best.cost_of(group))
-  }
-
-  bundle
-}
-
-fn Trades.list_bundles(edit self) {
-  @limit = @held.sum(bundle => bundle.shortfall)
-  loop {
-    if bundles_under(@market, @limit) is some(bundles) {
-      @bundles = bundles
-      break
+  var reach = max_reach
+  for _ in 0..8 {
+    if trades_within(best, market, reach) is some(list) {
+      moving = list.chunks(block_size).map(block => moving_each_group(block))
+      return Trades { reach, list, moving, all_groups: GroupSet.of(best.all_groups()) }
     }
 
-    @limit = @limit * 2 / 3
+    reach = reach * 2 / 3
   }
 
-  for block in @bundles.chunks(block_size) {
-    var of_ram = List.filled(@held.size, [u64(0); 8]), moving = [[u64(0); 8]; max_groups]
-    for at, bundle in block {
-      bit = u64(1) << (at % 64)
-      held = @held[bundle.ram].groups
-      of_ram[bundle.ram][at / 64] |= bit
-      bundle.groups.differing(held).each(group => { moving[group][at / 64] |= bit })
-    }
+  none
+}
 
-    @of_ram.push(of_ram)
-    @moving.push(moving)
+// A reach to try for the next draft.
+pub fn Trades.next_reach(self) -> Int {
+  if @list.size < max_trades / 2 { @reach * 3 / 2 + 1 } else { @reach }
+}
+
+fn moving_each_group(block: [Trade]) -> [Bits; max_groups] {
+  var moving = [[u64(0); 8]; max_groups]
+  for at, trade in block {
+    trade.takes.plus(trade.gives).each(group => { moving[group][at / 64] |= u64(1) << (at % 64) })
   }
+
+  moving
 }
 
-// Call this whenever the draft has been improved.
-pub fn Trades.follow(edit self, best: Draft) {
-  for ram in 0..@held.size {
-    (before, now) = (@held[ram].groups, @bundle_in(best, ram))
-    @held[ram] = now
-    before.differing(now.groups).each(group => @toggle(ram, group))
-  }
+// Whether a ram has a better trade than this one, among some that are in order.
+inline fn is_outdone(trade: Trade, earlier: [Trade]) -> Bool {
+  earlier.count(other => other.ram == trade.ram) > 0
 }
 
-fn Trades.toggle(edit self, ram: Size, group: Size) {
-  for block, edit moving in @moving {
-    for k in 0..8 { moving[group][k] ^= @of_ram[block][ram][k] }
-  }
-}
-
-// What one ram could do in a round: his least shortfall, and his item in the cover, if he has one.
-type Chance { least: Int, item: u64 }
-
-pub type Scratch {
-  possible: List<u32> = [],
-  chances: List<Chance> = [],
-  options: List<Option> = [],
-  items: [u64; max_groups] = [0; max_groups],
-}
-
-pub fn Scratch.new() -> Scratch { Scratch {} }
-
-// Lists the bundles that move none of the `fixed` groups, and whose shortfall is under `limit`.
-simd fn Trades.list_possible(self, fixed: Groups, limit: Int, edit possible: List<u32>) {
+// Lists the trades that move none of the `fixed` groups, and lose less than all the others can
+// save. Returns the most that they can save.
+simd fn Trades.list_possible(self, fixed: GroupSet, edit possible: List<Trade>) -> Int {
   simd512.enable()
-  possible.clear()
+  var budget = 0
   for block, moving in @moving {
+    if @list[block * block_size].saving <= -budget { break }
+
     var ruled_out = [u64(0); 8]
     fixed.each(group => {
       for k in 0..8 { ruled_out[k] |= moving[group][k] }
@@ -194,72 +125,99 @@ simd fn Trades.list_possible(self, fixed: Groups, limit: Int, edit possible: Lis
     for word in 0..8 {
       var rest = ~ruled_out[word]
       while rest != 0 {
-        at = block * block_size + word * 64 + masks.first_set_bit(rest)
-        if at >= @bundles.size or @bundles[at].shortfall >= limit { return }
-        possible.push(u32(at))
+        trade =
+          @list.get(block * block_size + word * 64 + masks.first_set_bit(rest)) else return budget
+        if trade.saving <= -budget { return budget }
+        if trade.saving > 0 and not is_outdone(trade, possible) { budget += trade.saving }
+        possible.push(trade)
         rest = masks.clear_first_set_bit(rest)
       }
     }
   }
+
+  budget
 }
 
+// Drops the trades that take a group which none gives, or the other way round, and then any that
+// lose too much for what's left. Returns the most that those can save.
+inline fn drop_loose_ends(edit possible: List<Trade>, first_budget: Int) -> Int {
+  var budget = first_budget
+  while budget > 0 {
+    var taken = GroupSet(), given = GroupSet(), kept: Size = 0
+    for trade in possible {
+      (taken, given) = (taken.plus(trade.takes), given.plus(trade.gives))
+    }
+
+    loose = taken.minus(given).plus(given.minus(taken))
+    for at in 0..possible.size {
+      trade = possible[at]
+      possible[kept] = trade
+      kept += Int((trade.saving > -budget) & (not trade.takes.plus(trade.gives).meets(loose)))
+    }
+
+    if kept == possible.size { break }
+
+    possible.truncate(kept)
+    budget = 0
+    for at, trade in possible {
+      if trade.saving <= 0 { break }
+      if not is_outdone(trade, possible[..at]) { budget += trade.saving }
+    }
+  }
+
+  budget
+}
+
+pub type Scratch {
+  possible: List<Trade> = [],
+  leaders: List<Trade> = [],
+  options: List<Option> = [],
+  items: [u64; max_groups] = [0; max_groups],
+}
+
+pub fn Scratch.new() -> Scratch { Scratch {} }
+
 // Beyond this, it's quicker to play the round.
-const max_tries = 400
+const max_tries = 200
+
+// Each ram who could trade has to end up with one set of groups, and each of their groups with one
+// ram. A set's cost is how much less it saves than his best.
+simd fn Scratch.may_fit(edit self, best: Draft, groups: [u32], budget: Int) -> Bool {
+  @leaders.clear()
+  @options.clear()
+  for at, group in groups { @items[group] = u64(1) << at }
+
+  // First there's an option for each ram to keep what he has.
+  var all_items: u64 = 0
+  for trade in @possible {
+    if is_outdone(trade, @leaders) { continue }
+    if groups.size + @leaders.size == 64 { return true }
+
+    var items = u64(1) << (groups.size + @leaders.size)
+    for at, group in groups { items |= u64(best.rams[group] == trade.ram) << at }
+    all_items |= items
+    @leaders.push(trade)
+    @options.push(Option { items, cost: max(trade.saving, 0) })
+  }
+
+  for trade in @possible {
+    keeping =
+      @options[@leaders.find_where(it => it.ram == trade.ram) else panic("he has a best trade")]
+    var items = keeping.items
+    trade.takes.plus(trade.gives).each(group => { items ^= @items[group] })
+    @options.push(Option { items, cost: keeping.cost - trade.saving })
+  }
+
+  @options.retain(option => option.cost < budget)
+  cover.may_exist(edit @options, all_items, budget, max_tries)
+}
 
 // False only if no other choice of rams for these groups is better than the draft's.
 pub simd fn Trades.may_improve(self, best: Draft, groups: [u32], edit scratch: Scratch) -> Bool {
-  var freed = Groups {}, smallest = Int.max_value()
-  for at, group in groups {
-    freed = freed.plus(Groups.of(group))
-    smallest = min(smallest, best.needs[group].ewe_count)
-    scratch.items[group] = u64(1) << at
-  }
+  scratch.possible.clear()
+  most = @list_possible(@all_groups.minus(GroupSet.of(groups)), edit scratch.possible)
+  if most > @reach { return true }
 
-  // The shortfall of all the rams whose bundles could change.
-  var shortfall = 0
-  scratch.chances.grow_to(@held.size, Chance { least: 0, item: 0 })
-  for ram, held in @held {
-    shortfall += held.shortfall * Int(held.groups.meets(freed) | (best.rooms[ram] >= smallest))
-    scratch.chances[ram] = Chance { least: held.shortfall, item: 0 }
-  }
-
-  if shortfall > @limit { return true }
-  @list_possible(@all.differing(freed), shortfall, edit scratch.possible)
-
-  // The most that could be saved, if each ram got the best bundle that's possible.
-  var budget = 0
-  for at in scratch.possible {
-    bundle = @bundles[at]
-    edit least = scratch.chances[bundle.ram].least
-    budget += max(least - bundle.shortfall, 0)
-    least = min(least, bundle.shortfall)
-  }
-
-  if budget == 0 { return false }
-
-  // Each group needs one bundle, and so does each ram who has a part in the round.
-  var item_count = groups.size
-  scratch.possible.retain(
-    at => @bundles[at].shortfall - scratch.chances[@bundles[at].ram].least < budget
-  )
-  for at in scratch.possible {
-    bundle = @bundles[at]
-    if item_count == 63 { return true }
-    edit item = scratch.chances[bundle.ram].item
-    is_new = (item == 0) & (bundle.groups.meets(freed))
-    item |= u64(is_new) << item_count
-    item_count += Int(is_new)
-  }
-
-  scratch.options.clear()
-  for at in scratch.possible {
-    bundle = @bundles[at]
-    Chance { least, item } = scratch.chances[bundle.ram]
-    if item == 0 { continue }
-    var items = item
-    bundle.groups.within(freed).each(group => { items |= scratch.items[group] })
-    scratch.options.push(Option { items, cost: bundle.shortfall - least })
-  }
-
-  cover.may_exist(edit scratch.options, (u64(1) << item_count) - 1, budget, max_tries)
+  budget = drop_loose_ends(edit scratch.possible, most)
+  budget > 0 and scratch.may_fit(best, groups, budget)
 }

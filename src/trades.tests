@@ -2,9 +2,13 @@ import random
 import ./branching { Placing }
 import ./models { random_season }
 
+fn trades_of(best: Draft, market: Market) -> Trades {
+  Trades.of(best, market, market.gap(best)) else panic("few trades save anything")
+}
+
 // Plays rounds to their end, and returns how many of them improved the draft.
-fn expect_right_verdicts(edit best: Draft, edit trades: Trades, seed: Int, rounds: Size) -> Int {
-  var rng = random.new(seed), improvements = 0
+fn expect_right_verdicts(edit best: Draft, market: Market, seed: Int, rounds: Size) -> Int {
+  var rng = random.new(seed), improvements = 0, trades = trades_of(best, market)
   for _ in 0..rounds {
     groups = rng.sample(best.all_groups(), 5)
     var branching = best.branching(groups, Int.max_value()), scratch = Scratch()
@@ -13,7 +17,7 @@ fn expect_right_verdicts(edit best: Draft, edit trades: Trades, seed: Int, round
 
     expect trades.may_improve(best, groups, edit scratch)
     for placing in branching.best { best.place(placing) }
-    trades.follow(best)
+    trades = trades_of(best, market)
     improvements += 1
   }
 
@@ -23,12 +27,12 @@ fn expect_right_verdicts(edit best: Draft, edit trades: Trades, seed: Int, round
 test "a round that could improve the draft is never ruled out" (seed: Int, has_ties: Bool) {
   var best = Draft(random_season(seed, 14, 14, 6, if has_ties { 5 } else { 10_000 }))
   best.fill()
-  var trades = Trades.of(best) else return
-  _ = expect_right_verdicts(edit best, edit trades, seed, 20)
+  market = Market.of(best) else return
+  _ = expect_right_verdicts(edit best, market, seed, 20)
 }
 
 test "that holds with more groups than a word has bits" {
-  var best = Draft(random_season(1, 100, 110, 20, 10_000))
+  var best = Draft(random_season(1, 100, 110, 2, 10_000))
   best.fill()
 
   // With so many rams, that's nearly the best plan. So spoil it a little.
@@ -37,17 +41,17 @@ test "that holds with more groups than a word has bits" {
     best.place(Placing { group: u32(group), offer })
   }
 
-  var trades = Trades.of(best) else panic("there are rams enough")
-  expect expect_right_verdicts(edit best, edit trades, 1, 500) > 10
+  market = Market.of(best) else panic("there are rams enough")
+  expect expect_right_verdicts(edit best, market, 1, 500) > 10
 }
 
 test "every round is ruled out once the draft is the best" {
   var best = Draft(random_season(each(1..6), 10, 14, 6, 10_000)), scratch = Scratch()
   best.fill()
-  var trades = Trades.of(best) else panic("there are rams enough")
+  market = Market.of(best) else panic("there are rams enough")
   var branching = best.branching(best.all_groups(), Int.max_value())
   expect branching.run(best.needs)
   for placing in branching.best { best.place(placing) }
-  trades.follow(best)
+  trades = trades_of(best, market)
   expect not trades.may_improve(best, best.all_groups(), edit scratch)
 }
