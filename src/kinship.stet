@@ -30,7 +30,7 @@ inline fn with_margin(fraction: F64, generations: F64) -> F64 {
   factor = if generations <= max_exact_generations { 1.0 } else { 1.0 + tolerance }
   underflow = if generations <= max_nonzero_generations { 0.0 } else { F64.epsilon() }
   raised = fraction * factor + underflow
-  if raised < 1.0 { raised } else { 1.0 }
+  if raised > 1.0 { 1.0 } else { raised }
 }
 
 // The ewes are in runs, such as groups. `run_starts` has each one's first position, and then the
@@ -102,10 +102,12 @@ simd fn Product.round_up(
   for at, edit kinships in rounded {
     fractions = places[@sweep.ewe_places[first_ewe + at]]
     generation = @generations[@ram_count + first_ewe + at]
+    var raised = [0.0; width]
     for k in 0..width {
-      kinships[k] =
-        percent.millionths_up(with_margin(fractions[k], ram_generations[k] + generation))
+      raised[k] = with_margin(fractions[k], ram_generations[k] + generation)
     }
+
+    kinships = percent.each_rounded_up(raised)
   }
 }
 

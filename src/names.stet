@@ -45,24 +45,22 @@ inline fn mix(state: u64, word: u64) -> u64 {
   (input *% multiplier) ^ input.mul_high(multiplier)
 }
 
-// Returns a hash that ignores the case of ASCII letters, and whether all of the bytes are ASCII.
-inline fn hash_bytes(bytes: [u8]) -> (u32, Bool) {
-  last = if bytes.size >= 8 { bytes.load_le64(bytes.size - 8) } else { bytes.load_le64_padded() }
-  var state = mix(u64(bytes.size), last), seen = last, at: Size = 0
-  while at + 8 < bytes.size {
-    word = bytes.load_le64(at)
-    (state, seen, at) = (mix(state, word), seen | word, at + 8)
+fn hash_of_key(name: [u8]) -> u32 {
+  var state: u64 = 0
+  for part in unicode.name_key(as_text(name)).bytes.chunks(16) {
+    (low, high) = two_words(part)
+    state = mix(mix(state, low), high)
   }
 
-  (u32(state >> 32), (seen & top_bits) == 0)
+  u32(state >> 32)
 }
 
-fn hash_of_key(name: [u8]) -> u32 { hash_bytes(unicode.name_key(as_text(name))).0 }
+// It's the same for names that match, if they aren't empty and have no spaces around them.
+pub inline fn Names.hash(self, at: Size) -> u32 {
+  Head { low, high, size } = @head(at)
+  if size > 16 or ((low | high) & top_bits) != 0 { return hash_of_key(@bytes_of(at)) }
 
-// It's the same for names that match. They mustn't have spaces around them.
-pub inline fn hash(name: [u8]) -> u32 {
-  (found, is_ascii) = hash_bytes(name)
-  if is_ascii { found } else { hash_of_key(name) }
+  u32(mix(mix(0, low), high) >> 32)  // Its key only differs in case, which `mix` ignores.
 }
 
 fn have_same_key(one: [u8], other: [u8]) -> Bool {
@@ -94,16 +92,67 @@ inline fn Index.slot_of(self, name_hash: u32, is_match: fn(u32) -> Bool) -> Size
   }
 }
 
-inline fn is_same_name(one: [u8], other: [u8]) -> Bool { one == other or have_same_key(one, other) }
+// For each size up to 16, the bits that so many bytes take up in two words.
+const head_masks: List<(u64, u64)> = List.filled_by(17, size => {
+  var bytes = [u8(0); 16]
+  bytes[..size].fill(0xff)
+  (bytes.load_le64(0), bytes.load_le64(8))
+})
 
-pub inline fn Index.find(self, names: Names, name: [u8], name_hash: u32) -> u32? {
-  number = @slots[@slot_of(name_hash, at => is_same_name(names.bytes_of(at), name))].number
+// A name's first 16 bytes, with zeros after it. That's all of most names, so they can be hashed and
+// compared with no branch on their size.
+type Head { low: u64, high: u64, size: Size }
+
+inline fn Names.head(self, at: Size) -> Head {
+  start = @starts[at]
+  size = @starts[at + 1] - start
+  (low_mask, high_mask) = head_masks[min(size, 16)]
+  (low, high) = if start + 16 <= @bytes.size {
+    (@bytes.load_le64(start), @bytes.load_le64(start + 8))
+  } else {
+    two_words(@bytes[start..])
+  }
+
+  Head { low: low & low_mask, high: high & high_mask, size }
+}
+
+fn two_words(bytes: [u8]) -> (u64, u64) {
+  (
+    bytes.first_items(8).load_le64_padded(),
+    bytes[min(8, bytes.size)..].first_items(8).load_le64_padded(),
+  )
+}
+
+pub inline fn Names.has_same_bytes(self, at: Size, others: Names, other_at: Size) -> Bool {
+  (one, other) = (@head(at), others.head(other_at))
+  differences = (one.low ^ other.low) | (one.high ^ other.high) | u64(one.size ^ other.size)
+  differences == 0 and (one.size <= 16 or @bytes_of(at) == others.bytes_of(other_at))
+}
+
+fn Names.matches(self, at: Size, others: Names, other_at: Size) -> Bool {
+  have_same_key(@bytes_of(at), others.bytes_of(other_at))
+}
+
+// The position of the first name with this hash, or else 0.
+pub inline fn Index.guess(self, name_hash: u32) -> u32 {
+  max(@slots[@slot_of(name_hash, _ => true)].number, 1) - 1
+}
+
+// Finds the name that matches the one at `position` in `wanted`.
+pub inline fn Index.find(
+  self,
+  names: Names,
+  wanted: Names,
+  position: Size,
+  name_hash: u32,
+) -> u32? {
+  number = @slots[@slot_of(name_hash, at => names.matches(at, wanted, position))].number
   number.checked_sub(1)
 }
 
 // Adds the name at `position`, unless one that matches is there. Returns the position of either.
 pub inline fn Index.add(edit self, names: Names, position: u32, name_hash: u32) -> u32 {
-  at = @slot_of(name_hash, other => is_same_name(names.bytes_of(other), names.bytes_of(position)))
+  at = @slot_of(name_hash, other => names.matches(other, names, position))
   if @slots[at].number == 0 { @slots[at] = Slot { hash: name_hash, number: position + 1 } }
   @slots[at].number - 1
 }

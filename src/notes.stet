@@ -131,19 +131,23 @@ simd fn find_parents(
   edit parents: [Parents],
 ) -> List<Size> {
   hashes = List.filled_by(sheet.parents.size(), at => {
-    hash = names.hash(sheet.parents.bytes_of(at))
+    hash = sheet.parents.hash(at)
     index.prefetch(hash)
     hash
   })
 
+  // Comparing the names in a loop of their own lets the processor fetch many at once.
+  guesses = hashes.map(hash => index.guess(hash))
   var missing = List<Size>()
-  for at, hash in hashes {
-    name = sheet.parents.bytes_of(at)
-    if name.is_empty() { continue }
-    if index.find(all_names, name, hash) is some(id) {
-      set_parent(edit parents, at, Id(id))
-    } else {
-      missing.push(at)
+  for at, guess in guesses {
+    if all_names.has_same_bytes(guess, sheet.parents, at) {
+      set_parent(edit parents, at, Id(guess))
+    } else if not sheet.parents.bytes_of(at).is_empty() {
+      if index.find(all_names, sheet.parents, at, hashes[at]) is some(id) {
+        set_parent(edit parents, at, Id(id))
+      } else {
+        missing.push(at)
+      }
     }
   }
 

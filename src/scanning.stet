@@ -3,13 +3,18 @@ import masks
 import cpu/simd512
 
 // Cell `i` starts at `starts[i]`, and is followed by one byte before `starts[i + 1]`.
-pub data Scan { starts: List<Size>, line_count: Size, is_printable_ascii: Bool }
+pub data Scan {
+  starts: List<Size>,
+  line_count: Size,
+  is_printable_ascii: Bool,
+  may_have_spaces: Bool,
+}
 
 // Returns none if it takes a real CSV reader, for a quote or a CR that doesn't end a line.
 pub simd fn scan(text: [u8], separator: u8) -> Scan? {
   simd512.enable()
   var starts: List<Size> = [0], count: Size = 1, line_count: Size = 0
-  var quotes: u64 = 0, returns: u64 = 0, unprintable: u64 = 0
+  var quotes: u64 = 0, returns: u64 = 0, spaces: u64 = 0, unprintable: u64 = 0
   for start in 0..text.size by 64 {
     var block = [u8(' '); 64]
     if start + 64 <= text.size {
@@ -24,6 +29,7 @@ pub simd fn scan(text: [u8], separator: u8) -> Scan? {
     line_count += line_ends.count_ones()
     returns |= block_returns
     quotes |= masks.bitmask_x64(k => block[k] == '"')
+    spaces |= masks.bitmask_x64(k => block[k] == ' ')
     unprintable |= ~(masks.bitmask_x64(k => block[k] is ' '..='~') | ends | block_returns)
 
     // Writing 16 at a time, and some of them again later, saves a branch that's hard to predict.
@@ -50,7 +56,12 @@ pub simd fn scan(text: [u8], separator: u8) -> Scan? {
     line_count += 1
   }
 
-  Scan { starts, line_count, is_printable_ascii: unprintable == 0 }
+  Scan {
+    starts,
+    line_count,
+    is_printable_ascii: unprintable == 0,
+    may_have_spaces: (spaces | returns | unprintable) != 0,
+  }
 }
 
 simd fn has_lone_return(text: [u8]) -> Bool {
@@ -72,7 +83,11 @@ pub fn pieces_of(text: Str, size: Size) -> List<Str> {
   pieces
 }
 
-expect scan("a,bc\r\n,", ',')
-  == Scan { starts: [0, 2, 6, 7, 8], line_count: 2, is_printable_ascii: true }
+expect scan("a,bc\r\n,", ',') == Scan {
+  starts: [0, 2, 6, 7, 8],
+  line_count: 2,
+  is_printable_ascii: true,
+  may_have_spaces: true,
+}
 
 expect scan("a\rb", ',') is none and scan("\"a\"", ',') is none

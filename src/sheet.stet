@@ -98,7 +98,6 @@ inline fn Sheet.add_row(edit self, cells: Cells) {
 
   row = @size()
   @names.push(name)
-  @name_hashes.push(names.hash(name))
   @sexes.push(sex)
   @parents.push(if is_unknown(sire) { "" } else { sire })
   @parents.push(if is_unknown(dam) { "" } else { dam })
@@ -118,6 +117,11 @@ fn Sheet.add_to_group(edit self, row: Size, name: Str) {
   }
 }
 
+// Call this once the sheet has all of its rows.
+simd fn Sheet.hash_names(edit self) {
+  @name_hashes = List.filled_by(@size(), row => @names.hash(row))
+}
+
 fn read_all(file: NotesFile, edit reader: csv.Reader, layout: Layout) -> Sheet {
   var sheet = Sheet {}
   while reader.next() {
@@ -134,12 +138,14 @@ fn read_all(file: NotesFile, edit reader: csv.Reader, layout: Layout) -> Sheet {
     }
   }
 
+  sheet.hash_names()
   sheet
 }
 
 // Reads whole lines that have no quotes. Returns none if they have, or if anything is wrong.
 simd fn skim(text: Str, layout: Layout) -> Sheet? {
-  Scan { starts, line_count, is_printable_ascii } = try scanning.scan(text, layout.separator)
+  Scan { starts, line_count, is_printable_ascii, may_have_spaces } =
+    try scanning.scan(text, layout.separator)
   var sheet = Sheet.with_room(line_count, text.size), first: Size = 0
   while first + 1 < starts.size {
     if text[starts[first]] is '\n' | '\r' {
@@ -155,7 +161,8 @@ simd fn skim(text: Str, layout: Layout) -> Sheet? {
 
     var cells: Cells = [""; column_count]
     for at in 0..column_count {
-      cells[at] = unicode.trim(text[row[layout.places[at]]..row[layout.places[at] + 1] - 1])
+      cells[at] = text[row[layout.places[at]]..row[layout.places[at] + 1] - 1]
+      if may_have_spaces and cells[at] != "" { cells[at] = unicode.trim(cells[at]) }
     }
 
     {
@@ -171,7 +178,10 @@ simd fn skim(text: Str, layout: Layout) -> Sheet? {
   }
 
   // Otherwise several short lines were taken for one row.
-  if sheet.line_count() == line_count { sheet } else { none }
+  if sheet.line_count() != line_count { return none }
+
+  sheet.hash_names()
+  sheet
 }
 
 // The room for the names is a guess.
@@ -179,7 +189,6 @@ fn Sheet.with_room(row_count: Size, byte_count: Size) -> Sheet {
   var sheet = Sheet {}
   sheet.names.reserve(row_count, byte_count / 4)
   sheet.parents.reserve(2 * row_count, byte_count / 2)
-  sheet.name_hashes.reserve_exact(row_count)
   sheet.sexes.reserve_exact(row_count)
   sheet.flocks.reserve_exact(row_count)
   sheet
@@ -195,10 +204,20 @@ fn skim_all(text: Str, layout: Layout, piece_size: Size) -> List<Sheet>? {
   sheets
 }
 
+// A separator is guessed from the first 20 rows, and that's much quicker if it's given little else.
+fn opening(text: Str) -> Str {
+  start = text.first_bytes(4096)
+  if not start.has('"') and start.lines().count(line => not line.is_blank()) > 40 {
+    start
+  } else {
+    text
+  }
+}
+
 // Most notes can be skimmed, a piece at a time on each core. The CSV reader takes the rest, and
 // finds the first mistake.
 pub fn read_sheets(file: NotesFile, piece_size: Size) -> List<Sheet> {
-  separator = csv.guess_separator(file.text)
+  separator = csv.guess_separator(opening(file.text))
   var reader = csv.named_reader(file.text, separator)
   reader.rename_columns(heading => unicode.name_key(heading))
   var layout = Layout { separator, width: reader.names.size, places: [0; column_count] }
