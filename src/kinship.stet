@@ -39,6 +39,7 @@ pub data Pairings { rams: List<Id>, ewes: List<Id>, run_starts: List<Size> }
 
 type Product {
   lineup: Lineup,
+  weights: List<F64>,
   sweep: Sweep,
   run_starts: List<Size>,
   generations: List<F64>,  // The rams' and then the ewes', like `lineup.animals`.
@@ -57,8 +58,9 @@ fn Product.new(
   weights =
     weights_of(rows, flocks, rows.animals[..ram_count], rows.animals[ram_count..], edit panels)
   Product {
-    sweep: Sweep(rows, weights, rows.animals[ram_count..], pairings.run_starts),
+    sweep: Sweep(rows, rows.animals[ram_count..], pairings.run_starts),
     lineup: rows,
+    weights,
     run_starts: pairings.run_starts,
     generations: animals.map(id => F64(pedigree.generations[id])),
     ram_count,
@@ -79,7 +81,7 @@ inline fn Product.each_run(
 
   rows: List<Row> = rams.map(ram => @lineup.animals[ram])
   space.shares.start(@lineup, rows)
-  space.shares.inherit(@lineup, rows)
+  space.shares.inherit(@lineup, rows, @weights)
   space.places.grow_to(@sweep.place_count, [0.0; width])
   for run in 0..@run_starts.size - 1 {
     (start, end) = (@run_starts[run], @run_starts[run + 1])

@@ -17,7 +17,7 @@ const small_cells: List<u64> = List.filled_by(units_in_percent, units => {
 const max_cell_size = 8
 
 // Writes a comma and a number for each column, and returns how many bytes that took.
-simd fn write_cells(row: [Millionths], columns: [u32], edit out: [u8]) -> Size {
+simd fn write_cells(row: [u32], columns: [u32], edit out: [u8]) -> Size {
   cells = small_cells[..units_in_percent]
   var at: Size = 0
   for column in columns {
@@ -41,7 +41,7 @@ simd fn write_cells(row: [Millionths], columns: [u32], edit out: [u8]) -> Size {
 }
 
 // Some lines, in the first `size` bytes. The rest is scratch space.
-type Page { writer: csv.Writer, bytes: List<u8> = [], size: Size = 0, row: List<Millionths> = [] }
+type Page { writer: csv.Writer, bytes: List<u8> = [], size: Size = 0, row: List<u32> = [] }
 
 fn Page.add(edit self, text: Str, room_after: Size) {
   @bytes.grow_to(@size + text.size + room_after, 0)

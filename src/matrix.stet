@@ -1,4 +1,5 @@
 // Holds every ram's kinship with every ewe. Most are small, and so take only a byte or two.
+import masks
 import cpu/simd512
 import ./kinship { Kinships, Pairings }
 import ./notes { Herd }
@@ -8,32 +9,38 @@ import ./percent { Millionths }
 
 pub const ewes_in_tile = 32
 
-// The kinships of a run of ewes with a panel of rams.
-type Tile = zeros | narrow(List<[u8; width]>) | medium(List<[u16; width]>) | wide(List<Kinships>)
+// One byte of each of an ewe's kinships with a panel of rams.
+type Plane = [u8; width]
+const max_planes = 3
+
+// The kinships of a run of ewes. Each has her planes from the lowest on, as far as they aren't
+// zero.
+type Tile { starts: [u8; ewes_in_tile + 1], planes: List<Plane> }
 
 simd fn Tile.new(run: [Kinships]) -> Tile {
   simd512.enable()
-  highest = kinship.highest_in(run)
-  var most: Millionths = 0
-  for k in 0..width { most = max(most, highest[k]) }
-
-  if most == 0 { return :zeros }
-  if most > u16.max_value() { return :wide(run) }
-  if most > u8.max_value() {
-    var rows = List.filled(run.size, [u16(0); width])
-    for at, edit row in rows {
-      for k in 0..width { row[k] = u16(run[at][k]) }
+  var starts = [u8(0); ewes_in_tile + 1], planes = [[u8(0); width]; max_planes * ewes_in_tile]
+  var count: Size = 0
+  for at, kinships in run {
+    edit hers = planes[count..count + max_planes]
+    for plane in 0..max_planes {
+      for k in 0..width { hers[plane][k] = u8.wrap(kinships[k] >> (8 * plane)) }
+      count += Int(masks.bitmask_x16(k => (kinships[k] >> (8 * plane)) != 0) != 0)
     }
 
-    return :medium(rows)
+    starts[at + 1] = u8(count)
   }
 
-  var rows = List.filled(run.size, [u8(0); width])
-  for at, edit row in rows {
-    for k in 0..width { row[k] = u8(run[at][k]) }
+  Tile { starts, planes: planes[..count] }
+}
+
+inline fn Tile.kinships(self, ewe: Size) -> [u32; width] {
+  var kinships = [u32(0); width]
+  for plane in reverse @planes[@starts[ewe]..@starts[ewe + 1]] {
+    for k in 0..width { kinships[k] = (kinships[k] <<% 8) | plane[k] }
   }
 
-  :narrow(rows)
+  kinships
 }
 
 type Strip { rams: List<Size>, tiles: List<Tile> = [] }
@@ -64,18 +71,15 @@ pub fn Matrix.new(herd: Herd, rams: [Id], ewes: [Id]) -> Matrix {
   Matrix { strips, columns }
 }
 
-// Replaces `row` with the kinships of the ewe at this position.
-pub simd fn Matrix.read_row(self, ewe: Size, edit row: List<Millionths>) {
+// Replaces `row` with the kinships of the ewe at this position, in millionths.
+pub simd fn Matrix.read_row(self, ewe: Size, edit row: List<u32>) {
   simd512.enable()
   row.grow_to(@strips.size * width, 0)
   (tile, within) = (ewe / ewes_in_tile, ewe % ewes_in_tile)
   for at, strip in @strips {
     edit lanes = row[at * width..][..width]
-    match strip.tiles[tile] {
-      :zeros => for k in 0..width { lanes[k] = 0 }
-      :narrow(rows) => for k in 0..width { lanes[k] = rows[within][k] }
-      :medium(rows) => for k in 0..width { lanes[k] = rows[within][k] }
-      :wide(rows) => for k in 0..width { lanes[k] = rows[within][k] }
-    }
+    kinships = strip.tiles[tile].kinships(within)
+    for k in 0..width { lanes[k] = kinships[k] }
+    strip.tiles[tile].planes.prefetch(strip.tiles[tile].starts[within] + 8)
   }
 }

@@ -18,9 +18,11 @@ const width = 32
 // Up to here an F64 holds a share exactly, so it doesn't matter in what order it's added up.
 const max_exact_generations = 52
 
-// One ancestor's shares, and a bit for each pair that reaches it by one child, and by several.
-type Inheritance { rams: [F64; width] = [0.0; width], ewes: [F64; width] = [0.0; width] }
+// What each pair's ram inherits from one ancestor, and then what each pair's ewe does.
+type Inheritance = [F64; 2 * width]
+const nothing: Inheritance = [0.0; 2 * width]
 
+// A bit for each pair that reaches an ancestor by one of its children, and by several.
 type Reach { once: u32 = 0, twice: u32 = 0 }
 
 type Workspace {
@@ -41,20 +43,18 @@ fn keep_closest(edit found: List<SharedAncestor>, ancestor: SharedAncestor, most
 inline fn Workspace.keep(edit self, row: Row) -> u32 {
   place = @places.keep(row)
   if place >= @shares.size {
-    @shares.grow_to(place + 1, Inheritance {})
+    @shares.grow_to(place + 1, nothing)
     @reaches.grow_to(place + 1, Reach {})
   }
 
   place
 }
 
-inline fn Workspace.pass_to(edit self, parent: Row, halves: Inheritance, pairs: u32) {
-  place = @keep(parent)
+inline fn Workspace.pass_to(edit self, place: u32, child: Inheritance, pairs: u32) {
   edit reach = @reaches[place]
   reach = Reach { once: reach.once | pairs, twice: reach.twice | (reach.once & pairs) }
   edit shares = @shares[place]
-  for k in 0..width { shares.rams[k] += halves.rams[k] }
-  for k in 0..width { shares.ewes[k] += halves.ewes[k] }
+  for k in 0..2 * width { shares[k] = child[k].mul_add(0.5, shares[k]) }
 }
 
 // `animals` has each pair's ram and then its ewe. Ties are left in, and in no order.
@@ -62,7 +62,7 @@ simd fn Workspace.climb(edit self, lineup: Lineup, animals: [Row], most: Size) -
   simd512.enable()
   for at, row in animals {
     place = @keep(row)
-    if at % 2 == 0 { @shares[place].rams[at / 2] = 1.0 } else { @shares[place].ewes[at / 2] = 1.0 }
+    @shares[place][at % 2 * width + at / 2] = 1.0
     @reaches[place].once |= u32(1) << (at / 2)
     @reaches[place].twice |= u32(1) << (at / 2)  // One of a pair may be the other's ancestor.
   }
@@ -73,8 +73,8 @@ simd fn Workspace.climb(edit self, lineup: Lineup, animals: [Row], most: Size) -
   for row in @walk.ancestors(lineup, animals) {
     place = @places.release(row)
     reach = replace(edit @reaches[place], Reach {})
-    var shares = replace(edit @shares[place], Inheritance {}), products = [0.0; width]
-    for k in 0..width { products[k] = shares.rams[k] * shares.ewes[k] }
+    var products = [0.0; width]
+    for k in 0..width { products[k] = @shares[place][k] * @shares[place][width + k] }
 
     meeting = reach.twice & masks.bitmask_x32(k => products[k] > 0.0)
     for k in 0..width { counts[k] += (meeting >> k) & 1 }
@@ -85,18 +85,19 @@ simd fn Workspace.climb(edit self, lineup: Lineup, animals: [Row], most: Size) -
       close = masks.clear_first_set_bit(close)
       ancestor = SharedAncestor {
         id: lineup.ids[row],
-        ram_share: shares.rams[k],
-        ewe_share: shares.ewes[k],
+        ram_share: @shares[place][k],
+        ewe_share: @shares[place][width + k],
       }
 
       bars[k] = keep_closest(edit found[k], ancestor, most)
     }
 
-    for k in 0..width { shares.rams[k] *= 0.5 }
-    for k in 0..width { shares.ewes[k] *= 0.5 }
     (sire, dam) = lineup.parents[row]
-    @pass_to(dam, shares, reach.once)
-    @pass_to(sire, shares, reach.once)
+    dam_place = @keep(dam)
+    sire_place = @keep(sire)
+    shares = replace(edit @shares[place], nothing)  // A parent may have just been given this place.
+    @pass_to(dam_place, shares, reach.once)
+    @pass_to(sire_place, shares, reach.once)
   }
 
   List.filled_by(animals.size / 2, k => Meetings { closest: found[k], count: counts[k] })

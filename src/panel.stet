@@ -33,9 +33,9 @@ pub simd fn Panel.start(edit self, lineup: Lineup, animals: [Row]) {
   @values.grow_to(@rows.size + 1, [0.0; width])
 }
 
-// Works out the shares of these animals, a lane for each. An animal has all of itself, and half of
-// what comes through it comes from each of its parents.
-pub simd fn Panel.inherit(edit self, lineup: Lineup, animals: [Row]) {
+// Works out the shares of these animals, a lane for each, and weights them. An animal has all of
+// itself, and half of what comes through it comes from each of its parents.
+pub simd fn Panel.inherit(edit self, lineup: Lineup, animals: [Row], weights: [F64]) {
   simd512.enable()
   edit values = @values[..]
   slots = @slots[..]
@@ -43,35 +43,35 @@ pub simd fn Panel.inherit(edit self, lineup: Lineup, animals: [Row]) {
 
   for at, row in @rows {
     (sire, dam) = lineup.parents[row]
-    var half = copy values[at + 1]
-    for k in 0..width { half[k] *= 0.5 }
-    add(edit values[slots[sire]], half)
-    add(edit values[slots[dam]], half)
+    (shares, weight) = (copy values[at + 1], weights[row])
+    for k in 0..width { values[at + 1][k] = shares[k] * weight }
+    add_half(edit values[slots[sire]], shares)
+    add_half(edit values[slots[dam]], shares)
   }
 
   values[0] = [0.0; width]
 }
 
-inline fn add(edit sums: Lanes, more: Lanes) {
-  for k in 0..width { sums[k] += more[k] }
+inline fn add_half(edit sums: Lanes, more: Lanes) {
+  for k in 0..width { sums[k] = more[k].mul_add(0.5, sums[k]) }
 }
 
 // One row of T × W × (a panel's shares). An animal's row of T is half of each parent's, and 1 for
 // itself. So its row of the product is half of each parent's, and its own weighted shares.
-pub inline fn product_row(sire: Lanes, dam: Lanes, weight: F64, shares: Lanes) -> Lanes {
+pub inline fn product_row(sire: Lanes, dam: Lanes, weighted: Lanes) -> Lanes {
   var row = [0.0; width]
-  for k in 0..width { row[k] = (sire[k] + dam[k]).mul_add(0.5, weight * shares[k]) }
+  for k in 0..width { row[k] = (sire[k] + dam[k]).mul_add(0.5, weighted[k]) }
   row
 }
 
-// Replaces the shares in each slot with the kinships of its animal and the panel's.
-pub simd fn Panel.multiply(edit self, lineup: Lineup, weights: [F64]) {
+// Replaces the weighted shares in each slot with the kinships of its animal and the panel's.
+pub simd fn Panel.multiply(edit self, lineup: Lineup) {
   simd512.enable()
   edit values = @values[..]
   slots = @slots[..]
   for at, row in reverse @rows {
     slot = at + 1
     (sire, dam) = lineup.parents[row]
-    values[slot] = product_row(values[slots[sire]], values[slots[dam]], weights[row], values[slot])
+    values[slot] = product_row(values[slots[sire]], values[slots[dam]], values[slot])
   }
 }

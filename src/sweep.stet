@@ -5,7 +5,7 @@ import ./lineup { Lineup, Row, key_starts, nobody }
 import ./panel { Lanes, Panel, product_row }
 import ./places { Place, Places }
 
-type Step { row: Row = 0, place: Place = 0, sire: Place = 0, dam: Place = 0, weight: F64 = 0.0 }
+type Step { row: Row = 0, place: Place = 0, sire: Place = 0, dam: Place = 0 }
 
 pub type Sweep {
   steps: List<Step>,
@@ -15,7 +15,7 @@ pub type Sweep {
 }
 
 // `run_starts` has each run's first position in `ewes`, and then the number of ewes.
-pub fn Sweep.new(lineup: Lineup, weights: [F64], ewes: [Row], run_starts: [Size]) -> Sweep {
+pub fn Sweep.new(lineup: Lineup, ewes: [Row], run_starts: [Size]) -> Sweep {
   run_count = run_starts.size - 1
   var first_runs = List.filled(lineup.size(), u32(run_count))
   for run in reverse 0..run_count {
@@ -33,7 +33,7 @@ pub fn Sweep.new(lineup: Lineup, weights: [F64], ewes: [Row], run_starts: [Size]
   for row, run in first_runs {
     // The parents are rows until they have places.
     (sire, dam) = lineup.parents[row]
-    steps[next_steps[run]] = Step { row: Row(row), sire, dam, weight: weights[row] }
+    steps[next_steps[run]] = Step { row: Row(row), sire, dam }
     next_steps[run] += 1
   }
 
@@ -52,15 +52,12 @@ pub fn Sweep.new(lineup: Lineup, weights: [F64], ewes: [Row], run_starts: [Size]
   Sweep { steps, step_starts, ewe_places, place_count: places.count() }
 }
 
-// Leaves the kinships of this run's ewes in their places. The runs have to be done in order.
+// Leaves the kinships of this run's ewes in their places. The runs have to be done in order,
+// and the shares have to be weighted.
 pub simd fn Sweep.multiply(self, run: Size, shares: Panel, edit places: [Lanes]) {
   simd512.enable()
   for step in @steps[@step_starts[run]..@step_starts[run + 1]] {
-    places[step.place] = product_row(
-      places[step.sire],
-      places[step.dam],
-      step.weight,
-      shares.values[shares.slots[step.row]],
-    )
+    places[step.place] =
+      product_row(places[step.sire], places[step.dam], shares.values[shares.slots[step.row]])
   }
 }

@@ -61,8 +61,8 @@ fn inbreeding(
   }
 
   shares.start(lineup, parents)
-  shares.inherit(lineup, sires)
-  shares.multiply(lineup, weights)
+  shares.inherit(lineup, sires, weights)
+  shares.multiply(lineup)
   for lane, sire in sires {
     for lamb in broods.of(sire) {
       found.push((lamb, shares.values[shares.slots[lineup.parents[lamb].1]][lane]))
