@@ -25,7 +25,7 @@ test "the table is what a CSV writer makes of each pair's kinship, on pages of a
     text.add("{name_of(Id(id))},{sex},{name_of(parents.sire)},{name_of(parents.dam)},F{id % 3},,\n")
   }
 
-  herd = notes.read_herd([NotesFile { name: "a", text }])
+  herd = notes.read_herd([:whole(NotesFile { name: "a", text })])
   (rams, ewes) = (herd.all_of(:ram)[..20].list(), herd.all_of(:ewe))
   var writer = csv.Writer.for_people(',', line_ending: :lf)
   writer.write_cell("ewe")

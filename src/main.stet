@@ -1,16 +1,17 @@
 // The command line, and the only module that reads files or prints.
 import cli
+import cores
 import io
 import system
 import ./kinship_csv
 import ./lookups
-import ./notes { Herd }
+import ./notes { Herd, Source }
 import ./percent { Percent }
 import ./poor_pairings
 import ./report
 import ./search
 import ./seasons
-import ./sheet { Mistake, NotesFile }
+import ./sheet { Mistake, NotesFile, Sheet }
 
 // Works out how neighboring flocks are related, and which ram to borrow. Each file of notes is CSV,
 // with the columns name, sex, sire, dam, flock, group and max_ewes.
@@ -50,10 +51,28 @@ const default_generations = 2
 type Generations = Int where it >= 1
 type Files = List<cli.File> where it.size > 0
 
+const block_size = 1024 * 1024
+
+// Returns none unless this is a large file, and all goes well.
+fn skim(path: Path) -> List<Sheet>? {
+  stat = try io.stat(path)
+  if stat.kind is not :file or stat.size <= block_size { return none }
+
+  cores.use_huge_pages()  // For small notes they would only cost memory.
+  file = io.open(path)
+  file.fail_if_changed(
+    () => sheet.skim_blocks(block_size, (at, edit block) => file.read_at(at, edit block))
+  )
+}
+
 fn load(files: [cli.File]) -> Herd {
-  notes.read_herd(files.map(file => NotesFile {
-    name: file.text(),
-    text: io.read_text(file.path()),
+  notes.read_herd(files.map(file => {
+    // Whatever stops the skim, reading the whole file will either get past it or report it.
+    if take (skim(file.path()) catch _ { none }) is some(sheets) {
+      Source.skimmed(file.text(), sheets)
+    } else {
+      Source.whole(NotesFile { name: file.text(), text: io.read_text(file.path()) })
+    }
   }))
 }
 

@@ -4,7 +4,7 @@ import parallel
 import unicode
 import ./names { Index, Labels, Names }
 import ./pedigree { Id, OwnAncestor, Parents, Pedigree }
-import ./sheet { Mistake, NotesFile, Sex, Sheet, mistake_at, read_sheets }
+import ./sheet { Mistake, NotesFile, Sex, Sheet, mistake_at, read_sheets, usual_piece_size }
 
 // A ram who is on offer this season.
 pub data Ram { id: Id, max_ewes: Size }
@@ -76,16 +76,25 @@ type Rows { sheets: List<Sheet> = [], starts: List<Int> = [0], origins: List<Ori
 
 type Origin { file: Text, first_line: Size }
 
-fn read_rows(take files: List<NotesFile>, piece_size: Size) -> Rows fails Mistake {
+// A file's text, or its sheets if it has been skimmed already.
+pub type Source = whole(NotesFile) | skimmed(name: Text, sheets: List<Sheet>)
+
+fn read_rows(take sources: List<Source>, piece_size: Size) -> Rows fails Mistake {
   var rows = Rows {}
-  for file in take files {
-    sheets = read_sheets(file, piece_size) catch csv.ParseError(e) {
-      fail mistake_at("{file.name}:{e.line}", "{e.kind.message()}")
+  for source in take sources {
+    (name, sheets) = match take source {
+      :skimmed(file_name, skimmed) => (file_name, skimmed)
+      :whole(file) => (
+        file.name,
+        read_sheets(file, piece_size) catch csv.ParseError(e) {
+          fail mistake_at("{file.name}:{e.line}", "{e.kind.message()}")
+        },
+      )
     }
 
     var first_line: Size = 1
     for sheet in take sheets {
-      rows.origins.push(Origin { file: file.name, first_line })
+      rows.origins.push(Origin { file: name, first_line })
       first_line += sheet.line_count()
       rows.starts.push(rows.count() + sheet.size())
       rows.sheets.push(sheet)
@@ -232,8 +241,9 @@ inline fn Rows.check_parent(self, herd: Herd, child: Size, role: Str, parent: Id
 }
 
 // Names are shared by all of the files, so a parent's row may be in a neighbor's notes.
-pub fn read_herd(take files: List<NotesFile>, piece_size: Size = 32 * 1024) -> Herd fails Mistake {
-  var rows = read_rows(files, piece_size), name_parts = List<Names>()
+pub fn read_herd(take sources: List<Source>, piece_size: Size = usual_piece_size) -> Herd
+    fails Mistake {
+  var rows = read_rows(sources, piece_size), name_parts = List<Names>()
   for edit sheet in rows.sheets { name_parts.push(replace(edit sheet.names, Names())) }
   var all_names = Names.joined(name_parts)
 

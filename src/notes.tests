@@ -3,8 +3,12 @@ import ./plain_notes { Animal }
 
 const header = "name,sex,sire,dam,flock,group,max_ewes\n"
 
+fn read_files(files: [NotesFile], piece_size: Size = usual_piece_size) -> Herd {
+  read_herd(files.map(file => Source.whole(file)), piece_size)
+}
+
 fn herd_of(rows: Str) -> Herd {
-  read_herd([NotesFile { name: "a.csv", text: "{header}{rows}" }])
+  read_files([NotesFile { name: "a.csv", text: "{header}{rows}" }])
 }
 
 fn refusal(rows: Str) -> Text {
@@ -13,7 +17,7 @@ fn refusal(rows: Str) -> Text {
 }
 
 test "neighbors' files make one herd, however names are capitalized and columns are laid out" {
-  herd = read_herd([
+  herd = read_files([
     NotesFile {
       name: "a",
       text: "{header}Алаг,ewe, хар ,?,Bat,river,\n,,,,,,\nBor,EWE,-,Алаг,BAT,River,\n",
@@ -64,11 +68,11 @@ test "a row that makes no sense is rejected" {
 }
 
 test "a missing column is rejected" {
-  expect read_herd([NotesFile { name: "a", text: "name,sex,father,dam\n" }]) fails Mistake {
+  expect read_files([NotesFile { name: "a", text: "name,sex,father,dam\n" }]) fails Mistake {
     message: "a: the first line has no sire column",
   }
 
-  expect read_herd([NotesFile { name: "a", text: "" }]) fails Mistake { .. }
+  expect read_files([NotesFile { name: "a", text: "" }]) fails Mistake { .. }
 }
 
 fn one_of(edit rng: random.Rng, choices: [Str]) -> Text { choices[rng.below(choices.size)] }
@@ -154,7 +158,7 @@ fn any_file(edit rng: random.Rng, name: Str, numbers: [Int]) -> NotesFile {
 
 fn expect_plain_herd(files: [NotesFile], piece_size: Size) {
   plain = plain_notes.read_herd(files) catch expected {
-    _ = read_herd(files, piece_size) catch mistake {
+    _ = read_files(files, piece_size) catch mistake {
       expect mistake == expected
       return
     }
@@ -162,7 +166,7 @@ fn expect_plain_herd(files: [NotesFile], piece_size: Size) {
     panic("the notes should have been refused")
   }
 
-  herd = read_herd(files, piece_size)
+  herd = read_files(files, piece_size)
   animals = List.filled_by(herd.sexes.size, id => Animal {
     name: herd.name(Id(id)),
     sex: herd.sexes[id],

@@ -194,37 +194,81 @@ fn Sheet.with_room(row_count: Size, byte_count: Size) -> Sheet {
   sheet
 }
 
-fn skim_all(text: Str, layout: Layout, piece_size: Size) -> List<Sheet>? {
-  (header, rest) = text.cut('\n')
-  if not header.has(layout.separator) or header.has('"') { return none }
+// Adds sheets for a file's next whole lines, or returns false if they can't be skimmed.
+fn skim_more(text: Str, layout: Layout, piece_size: Size, edit sheets: List<Sheet>) -> Bool {
+  var start: Size = 0
+  if sheets.is_empty() {
+    (header, rest) = text.cut('\n')
+    if rest is none or not header.has(layout.separator) or header.has('"') { return false }
 
-  var sheets: List<Sheet> = [Sheet { other_lines: [0] }]  // For the header.
-  pieces = scanning.pieces_of(try rest, piece_size)
-  for sheet in take parallel.map(pieces, piece => skim(piece, layout)) { sheets.push(try sheet) }
-  sheets
+    sheets.push(Sheet { other_lines: [0] })
+    start = header.size + 1
+  }
+
+  for sheet in take parallel.map(
+    scanning.pieces_of(text[start..], piece_size),
+    piece => skim(piece, layout),
+  ) {
+    sheets.push(sheet else return false)
+  }
+
+  true
 }
 
 // A separator is guessed from the first 20 rows, and that's much quicker if it's given little else.
-fn opening(text: Str) -> Str {
+// Returns none if the start of the text may not be enough.
+fn opening(text: Str) -> Str? {
   start = text.first_bytes(4096)
   if not start.has('"') and start.lines().count(line => not line.is_blank()) > 40 {
     start
   } else {
-    text
+    none
   }
 }
 
-// Most notes can be skimmed, a piece at a time on each core. The CSV reader takes the rest, and
-// finds the first mistake.
-pub fn read_sheets(file: NotesFile, piece_size: Size) -> List<Sheet> {
-  separator = csv.guess_separator(opening(file.text))
-  var reader = csv.named_reader(file.text, separator)
+fn read_header(file_name: Str, text: Str) -> (csv.Reader, Layout) {
+  separator = csv.guess_separator(opening(text) else text)
+  var reader = csv.named_reader(text, separator)
   reader.rename_columns(heading => unicode.name_key(heading))
   var layout = Layout { separator, width: reader.names.size, places: [0; column_count] }
   for at, column in columns {
     layout.places[at] = reader.names.find(column)
-      else fail mistake_at(file.name, "the first line has no {column} column")
+      else fail mistake_at(file_name, "the first line has no {column} column")
   }
 
-  skim_all(file.text, layout, piece_size) else [read_all(file, edit reader, layout)]
+  (reader, layout)
+}
+
+// A core skims this many bytes at a time.
+pub const usual_piece_size = 32 * 1024
+
+// Most notes can be skimmed. The CSV reader takes the rest, and finds the first mistake.
+pub fn read_sheets(file: NotesFile, piece_size: Size) -> List<Sheet> {
+  var (reader, layout) = read_header(file.name, file.text)
+  var sheets = List<Sheet>()
+  if skim_more(file.text, layout, piece_size, edit sheets) {
+    sheets
+  } else {
+    [read_all(file, edit reader, layout)]
+  }
+}
+
+// Skims a file a block at a time, without holding all of it. `read_at` fills a block from an
+// offset, and returns how much there was. If this returns none, the file needs `read_sheets`.
+pub fn skim_blocks<E>(
+  block_size: Size,
+  read_at: fn(Size, edit [u8]) -> Int fails E,
+) -> List<Sheet>? {
+  var block = List.filled(block_size, u8(0)), sheets = List<Sheet>(), at: Size = 0
+  var known: Layout? = none
+  loop {
+    size = read_at(at, edit block)
+    is_last = size < block_size
+    text = try block[..if is_last { size } else { (try block.find_last('\n')) + 1 }].utf8()
+    layout = known else (read_header("", try opening(text)).1 catch _ { return none })
+    if not skim_more(text, layout, usual_piece_size, edit sheets) { return none }
+    if is_last { return sheets }
+
+    (known, at) = (layout, at + text.size)
+  }
 }
