@@ -9,7 +9,6 @@ import ./notes { Herd, Source }
 import ./percent { Percent }
 import ./poor_pairings
 import ./report
-import ./search
 import ./seasons
 import ./sheet { Mistake, NotesFile, Sheet }
 
@@ -81,12 +80,9 @@ fn print(text: Str) { io.with_stdout(add => add(text)) }
 fn run(command: Command) -> u8 {
   match command {
     :plan(files, options) => {
-      herd = load(files)
-      (season, poor) = seasons.season_of(herd, options.limit, options.generations)
-      explained = poor_pairings.describe(herd, season, poor, options.all)
-      found = search.recommend(season)
-      print(report.describe(herd, found, explained, options.generations, options.all))
-      if found.plan.choices.has(none) { return 1 }
+      advice = report.advise(load(files), options.limit, options.generations, options.all)
+      print(advice.text)
+      if not advice.serves_every_group { return 1 }
     }
     :kinship(files, options) => {
       herd = load(files)

@@ -1,27 +1,17 @@
 // Words a plan for the families.
+import parallel
 import unicode
-import ./ancestry
 import ./mating { Plan }
 import ./notes { Herd }
-import ./pedigree { Id }
 import ./percent { Percent }
+import ./poor_pairings
 import ./search { Recommendation }
+import ./seasons
+import ./thin_records
 import ./wording { more, section }
 
-// Long lists are cut to this length, unless the user asks for all.
-const animals_listed = 10
-
 // Groups and rams are positions in the herd's lists of them, which are also the season's.
-type Report { herd: read Herd, plan: read Plan, generations: Int, lists_all: Bool }
-
-// Words the first few items, and then says how many `noun`s were left out.
-fn Report.listing<T>(self, items: [T], noun: Str, word: fn(T) -> Text) -> List<Text> {
-  shown = if @lists_all { items } else { items.first_items(animals_listed) }
-  var texts = shown.map(word)
-  if shown.size < items.size { texts.push(more(items.size - shown.size, noun)) }
-
-  texts
-}
+type Report { herd: read Herd, plan: read Plan, thin_counts: [Size] }
 
 fn Report.group_name(self, group: Size) -> Text { @herd.groups[group].full_name() }
 
@@ -34,16 +24,10 @@ fn Report.average(self, group: Size, ram: Size) -> Percent {
     .div(@herd.groups[group].ewes.size, :up)
 }
 
-fn Report.gaps(self, animal: Id) -> List<Id> { ancestry.gaps(@herd.pedigree, animal, @generations) }
-
-fn Report.thin_among(self, animals: [Id]) -> List<Id> {
-  animals.filter(id => not @gaps(id).is_empty())
-}
-
 // A pairing can only be judged if the records of both the ram and the ewe are full enough.
 fn Report.records(self, group: Size, ram: Size) -> Text {
   if @plan.season.rams[ram].has_thin_records { return "too thin for the ram" }
-  thin = @thin_among(@herd.groups[group].ewes).size
+  thin = @thin_counts[group]
   if thin == 0 { "enough" } else { "too thin for {thin.with_noun("ewe")}" }
 }
 
@@ -108,59 +92,36 @@ fn Report.groups_without_ram(self) -> List<Text> {
   lines
 }
 
-// One entry that names these animals, or none if there aren't any.
-fn Report.name_list(self, label: Str, animals: [Id]) -> List<Text> {
-  if animals.is_empty() { return [] }
-  ["{label}: {@listing(animals, "name", id => @herd.name(id)).join(", ")}"]
-}
-
-fn Report.thin_records(self) -> List<Text> {
-  var entries = @name_list("Rams", @thin_among(@herd.rams_on_offer()))
-  for at, group in @herd.groups {
-    entries.append(@name_list(@group_name(at), @thin_among(group.ewes)))
-  }
-
-  entries
-}
-
-// The missing parents, starting with those that leave the most of this season's animals in doubt.
-fn Report.questions(self) -> List<Text> {
-  var in_doubt = Map<Id, Int>()
-  for animal in @herd.rams_on_offer() + @herd.ewes_to_breed() {
-    for gap in @gaps(animal) { in_doubt.increment(gap) }
-  }
-
-  questions = @listing(in_doubt.entry_list().sorted_by(entry => -entry.value), "gap", entry => {
-    "{@herd.missing_parents(entry.key)}, for {entry.value} of this season's animals"
-  })
-
-  // A misspelled parent looks like a stranger, and so hides kinship.
-  questions + @name_list("the spelling of parents who have no row", @herd.without_row())
-}
-
-// `poor_pairings` is that section of the report.
-pub fn describe(
-  herd: Herd,
-  found: Recommendation,
-  poor_pairings: Str,
-  generations: Int,
-  lists_all: Bool,
-) -> Text {
-  report = Report { herd, plan: found.plan, generations, lists_all }
+fn Report.text(self, is_best: Bool) -> Text {
   var text =
-    "Rams for a kinship limit of {percent.show(found.plan.season.limit)}, on the known records\n\n"
-  text.add(report.choices())
-  if not found.is_best {
+    "Rams for a kinship limit of {percent.show(@plan.season.limit)}, on the known records\n\n"
+  text.add(@choices())
+  if not is_best {
     text.add("\nThere were too many plans to try them all. This is the best that was found.\n")
   }
 
-  text.add(section("Exchanges", report.exchanges()))
-  text.add(section("Groups without a ram", report.groups_without_ram()))
-  text.add(poor_pairings)
-
-  thin_title = "Too thin to judge: with a gap in the last {generations.with_noun("generation")},"
-    + " these may be closer kin than is shown"
-  text.add(section(thin_title, report.thin_records()))
-  text.add(section("Worth asking about", report.questions()))
+  text.add(section("Exchanges", @exchanges()))
+  text.add(section("Groups without a ram", @groups_without_ram()))
   text
+}
+
+pub data Advice { text: Text, serves_every_group: Bool }
+
+// The parts that don't depend on the plan are written while it's being searched for.
+pub fn advise(herd: Herd, limit: Percent, generations: Int, lists_all: Bool) -> Advice {
+  (season, poor) = seasons.season_of(herd, limit, generations)
+  (proposal, (explained, thin)) = parallel.both_complete(
+    () => search.propose(season),
+    () => (
+      poor_pairings.describe(herd, season, poor, lists_all),
+      thin_records.describe(herd, generations, lists_all),
+    ),
+  )
+
+  Recommendation { plan, is_best } = proposal.approved(season)
+  report = Report { herd, plan, thin_counts: thin.thin_counts }
+  Advice {
+    text: report.text(is_best) + explained + thin.text,
+    serves_every_group: not plan.choices.has(none),
+  }
 }

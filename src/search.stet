@@ -3,7 +3,7 @@
 // improved a few groups at a time. Effort is counted in steps, so the same notes give the same
 // plan.
 import ./draft { Draft }
-import ./mating { Plan, Season }
+import ./mating { Choices, Plan, Season }
 import ./rounds
 
 // Chooses again for these groups, and keeps the result if it's better. Returns true if it ruled out
@@ -22,11 +22,9 @@ pub data Effort {
 }
 
 // `is_best` is false if the search stopped before it had ruled out every other plan.
-pub data Recommendation { plan: Plan, is_best: Bool }
+pub data Proposal { choices: Choices, is_best: Bool }
 
-pub fn recommend(take season: Season, effort: Effort = Effort {}) -> Recommendation {
-  claim result.plan.season == old season
-
+pub fn propose(season: Season, effort: Effort = Effort {}) -> Proposal {
   var best = Draft(season)
   best.fill()
 
@@ -42,7 +40,15 @@ pub fn recommend(take season: Season, effort: Effort = Effort {}) -> Recommendat
     best.fill()  // A late move may have made room.
   }
 
-  plan = Plan.approve(season, best.choices())
-    else panic("the search only proposes plans that keep the rules")
-  Recommendation { plan, is_best }
+  Proposal { choices: best.choices(), is_best }
+}
+
+pub data Recommendation { plan: Plan, is_best: Bool }
+
+pub fn Proposal.approved(self, take season: Season) -> Recommendation {
+  claim result.plan.season == old season
+
+  plan =
+    Plan.approve(season, @choices) else panic("the search only proposes plans that keep the rules")
+  Recommendation { plan, is_best: @is_best }
 }

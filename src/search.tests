@@ -4,6 +4,10 @@ import ./mating { Group, Ram }
 import ./models { random_season }
 import ./plain_search
 
+fn recommend(season: Season, effort: Effort = Effort {}) -> Recommendation {
+  propose(season, effort).approved(season)
+}
+
 // What README.md ranks plans by, lowest first, or none if a ram is too close or overworked.
 fn score(season: Season, choices: [Size?]) -> (Int, Int, Int, Int)? {
   var left_out = 0
