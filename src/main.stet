@@ -1,6 +1,5 @@
 // The command line, and the only module that reads files or prints.
 import cli
-import cores
 import io
 import system
 import ./kinship_csv
@@ -57,7 +56,6 @@ fn skim(path: Path) -> List<Sheet>? {
   stat = try io.stat(path)
   if stat.kind is not :file or stat.size <= block_size { return none }
 
-  cores.use_huge_pages()  // For small notes they would only cost memory.
   file = io.open(path)
   file.fail_if_changed(
     () => sheet.skim_blocks(block_size, (at, edit block) => file.read_at(at, edit block))
