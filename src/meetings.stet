@@ -73,23 +73,26 @@ simd fn Workspace.climb(edit self, lineup: Lineup, animals: [Row], most: Size) -
   for row in @walk.ancestors(lineup, animals) {
     place = @places.release(row)
     reach = replace(edit @reaches[place], Reach {})
-    var products = [0.0; width]
-    for k in 0..width { products[k] = @shares[place][k] * @shares[place][width + k] }
+    if reach.twice != 0 {
+      shares = copy @shares[place]
+      var products = [0.0; width]
+      for k in 0..width { products[k] = shares[k] * shares[width + k] }
 
-    meeting = reach.twice & masks.bitmask_x32(k => products[k] > 0.0)
-    for k in 0..width { counts[k] += (meeting >> k) & 1 }
+      meeting = reach.twice & masks.bitmask_x32(k => products[k] > 0.0)
+      for k in 0..width { counts[k] += (meeting >> k) & 1 }
 
-    var close = u64(meeting & masks.bitmask_x32(k => products[k] >= bars[k]))
-    while close != 0 {
-      k = masks.first_set_bit(close)
-      close = masks.clear_first_set_bit(close)
-      ancestor = SharedAncestor {
-        id: lineup.ids[row],
-        ram_share: @shares[place][k],
-        ewe_share: @shares[place][width + k],
+      var close = u64(meeting & masks.bitmask_x32(k => products[k] >= bars[k]))
+      while close != 0 {
+        k = masks.first_set_bit(close)
+        close = masks.clear_first_set_bit(close)
+        ancestor = SharedAncestor {
+          id: lineup.ids[row],
+          ram_share: @shares[place][k],
+          ewe_share: @shares[place][width + k],
+        }
+
+        bars[k] = keep_closest(edit found[k], ancestor, most)
       }
-
-      bars[k] = keep_closest(edit found[k], ancestor, most)
     }
 
     (sire, dam) = lineup.parents[row]
