@@ -148,14 +148,3 @@ pub fn between(pedigree: Pedigree, flocks: [u32], ram: Id, ewe: Id) -> Percent {
   )
   percent.of_millionths(found[0])
 }
-
-// Each ram's highest kinship with any of these ewes.
-pub simd fn highest_in(run: [Kinships]) -> Kinships {
-  simd512.enable()
-  var highest: Kinships = [0; width]
-  for kinships in run {
-    for k in 0..width { highest[k] = max(highest[k], kinships[k]) }
-  }
-
-  highest
-}

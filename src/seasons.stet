@@ -34,9 +34,23 @@ fn Tally.new(herd: Herd, numbers: [Size], generations: Int) -> Tally {
   Tally { numbers, rams }
 }
 
+// The plan's limit is checked on these, so no ewe may be missed.
+inline fn highest_in(ewes: [Kinships]) -> Kinships {
+  claim every ewe in 0..ewes.size {
+    every lane in 0..width { ewes[ewe][lane] <= result[lane] }
+  }
+
+  var highest: Kinships = [0; width]
+  for kinships in ewes {
+    for k in 0..width { highest[k] = max(highest[k], kinships[k]) }
+  }
+
+  highest
+}
+
 simd fn Tally.add_group(edit self, ewes: [Kinships], limit: Percent) {
   simd512.enable()
-  highest = kinship.highest_in(ewes)
+  highest = highest_in(ewes)
   var totals = [0; width]
   for kinships in ewes {
     for k in 0..width { totals[k] += kinships[k] }
