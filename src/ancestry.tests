@@ -72,3 +72,31 @@ test "an animal has no gaps just when every recent ancestor is known" (seed: Int
     }
   }
 }
+
+// As it was before it was tuned.
+fn plain_gaps(pedigree: Pedigree, animal: Id, generations: Int) -> List<Id> {
+  var found = List<Id>(), seen = Set<Id>(), level: List<Id> = [animal]
+  for _ in 0..generations {
+    if level.is_empty() { break }
+
+    var above = List<Id>()
+    for id in level {
+      parents = pedigree.parents[id].known()
+      if parents.size < 2 { found.push(id) }
+      for parent in parents {
+        if seen.add(parent) { above.push(parent) }
+      }
+    }
+
+    level = above
+  }
+
+  found
+}
+
+test "each gap is listed once, nearest first, however many ancestors there are" (seed: Int) {
+  pedigree = Pedigree(random_parents(seed, 120, 10))
+  for generations in 1..12 {
+    expect gaps(pedigree, 119, generations) == plain_gaps(pedigree, 119, generations)
+  }
+}

@@ -70,3 +70,10 @@ check_plan(animals, kinships, 3.125)
 
 animals = make_valley(20, 500, 40)  # 115,000 animals
 check_plan(animals, printed_kinships(), 6.25)
+
+# A large file is read in blocks, and a mistake in the last one still has to name its lines.
+with open("notes.csv", "a") as file:
+    file.write("RAM0,ram,,,,,\n")
+done = subprocess.run([os.environ["PROGRAM"], "plan", "notes.csv"], capture_output=True, text=True)
+message = f"which-ram: notes.csv:{len(animals) + 2}: RAM0 already has a row, at notes.csv:2\n"
+assert (done.returncode, done.stderr) == (2, message), done
