@@ -6,6 +6,9 @@
   pairings is marked as too thin to judge. The family may prefer that he were chosen last.
 - **May a breeding group be split between rams?** SPEC.md asks for "a ram for each breeding group",
   so it isn't. A group that no one ram can take gets none, and the plan says why.
+- **Must the ewes' shares be written out to make the matrix product?** SPEC.md calls for shares, and
+  then weighted SIMD matrix products. The rams' shares are worked out and weighted. The ewes' are
+  multiplied in a parent at a time, which gives the same product in a hundredth of the time.
 
 ## Rules that must always hold
 1. No ewe is put to a ram who is closer kin to her than our limit, on the known records.

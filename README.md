@@ -44,13 +44,28 @@ may be too many plans to try, and the report then says that its plan is only the
 A pairing is too thin to judge if either animal has an unknown parent or grandparent.
 `--generations 3` asks for great-grandparents too. `--all` prints long lists in full.
 
-On four cores, a plan for 11,000 recorded animals (42 rams, 1,800 ewes to breed) takes about 2
-seconds. One for 115,000 (240 rams, 10,000 ewes) takes about 4 seconds and 130 MB.
+## Speed
+On four cores, for made-up notes from test/valley.py:
+
+| Notes | `plan` | `kinship` |
+|-|-|-|
+| 11,000 animals, with 42 rams and 1,800 ewes to breed | about 27 ms, 7 MB | 3 ms, 6 MB |
+| 275,000 animals, with 600 rams and 24,000 ewes | about 120 ms, 52 MB | 70 ms, 61 MB |
+
+With T for the shares and W for a weight on each ancestor, the kinships are T × W × Tᵀ. That product
+is worked out for 16 rams at a time. An animal's row of T is half of each parent's, so its row of the
+product comes from theirs, and T is never held whole.
+
+The search replans a few groups at a time, in thousands of rounds on all cores. It skips a round if
+a bound shows that it can't help. That bound needs a season of up to 128 groups with rams enough for
+them, so a valley that's short of rams takes about 170 ms.
 
 ## What's proved, checked and tested
 - **Proved:** parent links that make an animal its own ancestor, by a line of any length, are never
   accepted. Reading those links from the notes, and accepting sound ones, is only tested.
-- **Checked on every run, by a check that's proved right:** given the computed kinships, no
+- **Proved:** what's taken as a ram's highest kinship with a group is at least his computed kinship
+  with each of its ewes. Filing it under the right ram and group is only tested.
+- **Checked on every run, by a check that's proved right:** given those highest kinships, no
   recommended pairing is over the limit, no ram gets more ewes than allowed, and no group goes without
   while a ram within the limit has room. That the search always passes this check, and that the
   report prints the plan that passed, is only tested.
@@ -58,3 +73,5 @@ seconds. One for 115,000 (240 rams, 10,000 ewes) takes about 4 seconds and 130 M
   the ram's and the ewe's longest lines add up to 52 generations or fewer, and within one part in
   10^12 in deeper tests. Small plans are compared with every possible plan. The shares, the shared
   ancestors and the thin records are only tested too.
+- **Only tested:** the fast search and the fast reader give just what the plain ones do, which are
+  kept in src/plain_search.tests and src/plain_notes.tests.

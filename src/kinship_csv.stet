@@ -72,8 +72,7 @@ fn Page.add_line(edit self, name: Str, kinships: Matrix, ewe: Size) {
 
 const pages_at_once = 12
 
-// There's a column for each ram and a row for each ewe. Other cores fill pages while this one
-// writes.
+// There's a column for each ram and a row for each ewe. Other cores fill pages as this one writes.
 pub fn write<E>(
   herd: Herd,
   rams: [Id],

@@ -15,7 +15,7 @@ pub type Market {
   pub readonly bids: List<List<Bid>>,  // For each ram, smallest group first.
   pub readonly allowances: List<Size>,
   pub readonly prices: List<Int>,
-  bound: Int = Int.min_value(),
+  bound: Int = Int.min_value(),  // The lower bound that those prices give.
 }
 
 pub inline fn Market.gain(self, bid: Bid) -> Int { @prices[bid.group] - bid.cost }

@@ -13,8 +13,7 @@ pub const ewes_in_tile = 32
 type Plane = [u8; width]
 const max_planes = 3
 
-// The kinships of a run of ewes. Each has her planes from the lowest on, as far as they aren't
-// zero.
+// The kinships of a run of ewes. Each has her planes from the lowest to the last that isn't zero.
 type Tile { starts: [u8; ewes_in_tile + 1], planes: List<Plane> }
 
 simd fn Tile.new(run: [Kinships]) -> Tile {

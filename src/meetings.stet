@@ -32,7 +32,8 @@ type Workspace {
   reaches: List<Reach> = [],
 }
 
-// The ancestors with the `most` largest products so far and any that tie, largest first.
+// Keeps the ancestors with the `most` largest products so far and any that tie, largest first.
+// Returns the product that the next one will need.
 fn keep_closest(edit found: List<SharedAncestor>, ancestor: SharedAncestor, most: Size) -> F64 {
   found.insert(found.partition_point(other => other.product() >= ancestor.product()), ancestor)
   least = (found.get(most - 1) else return 0.0).product()

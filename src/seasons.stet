@@ -8,8 +8,7 @@ import ./panel { width }
 import ./percent { Percent }
 import ./sheet { Mistake }
 
-// A ram who is over the limit for `too_close` of a group's ewes. `closest` is a position among
-// them.
+// A ram who is over the limit for `too_close` of a group's ewes. `closest` is her place in it.
 pub data PoorPairing { group: u32, ram: u32, too_close: u32, closest: u32 }
 
 // What's known so far about one panel's rams. `numbers` are their positions in the season.

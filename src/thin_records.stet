@@ -10,8 +10,7 @@ pub data ThinRecords { thin_counts: List<Size>, text: Text }
 // Long lists are cut to this length, unless the user asks for all.
 const animals_listed = 10
 
-// `in_doubt` has each animal that lacks a parent, and how many of this season's that leaves in
-// doubt.
+// For each animal that lacks a parent, `in_doubt` counts this season's animals who have that gap.
 type Survey { herd: read Herd, generations: Int, lists_all: Bool, in_doubt: Map<Id, Int> = Map() }
 
 // Words the first few items, and then says how many `noun`s were left out.

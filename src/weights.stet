@@ -32,8 +32,7 @@ fn inbred_parents(lineup: Lineup, rams: [Row], ewes: [Row]) -> List<Row> {
 type Broods { starts: List<u32>, lambs: List<Row> }
 
 fn Broods.new(lineup: Lineup, animals: [Row]) -> Broods {
-  // Each sire's lambs are counted at the row after his, and move that start along as they're
-  // placed.
+  // Each sire's lambs are counted at the row after his, whose start moves on as they're placed.
   var starts = key_starts(animals, lineup.size() + 1, 0, lamb => lineup.parents[lamb].0 + 1)
   var lambs = List.filled(animals.size, nobody)
   for lamb in animals {
