@@ -1,4 +1,4 @@
-import ./models { PlainKinship, random_parents }
+import ./models { PlainKinship, is_complete, random_parents }
 import ./pedigree { Parents }
 
 // 2 is a daughter of 0 and 1, and 3 is her lamb by her own sire. 4 is no relation.
@@ -53,13 +53,6 @@ test "gaps are found as far back as we ask" {
   expect gaps(inbred(), 3, 2) == [0]
   expect gaps(inbred(), 3, each(3, 1 << 50)) == [0, 1]
   expect gaps(inbred(), 4, 1) == [4]
-}
-
-fn is_complete(parents: [Parents], animal: Id?, generations: Int) -> Bool {
-  id = animal else return false
-  generations == 0
-    or is_complete(parents, parents[id].sire, generations - 1)
-      and is_complete(parents, parents[id].dam, generations - 1)
 }
 
 test "an animal has no gaps just when every recent ancestor is known" (seed: Int) {

@@ -1,8 +1,6 @@
 // These tests run the real main on a simulated machine.
-import random
 import server/scenarios { CommandResult, run_command, write_file }
-import ./models { PlainKinship, random_parents }
-import ./pedigree { Id, Parents }
+import ./drawn_notes { Drawing, Shape }
 
 const demo = embed "../demo/"
 const valley = "bat.csv dorj.csv tuya.csv"
@@ -211,59 +209,29 @@ test "plan needs a group and a ram" with scenarios {
   })
 }
 
-fn name_of(id: Size?) -> Text {
-  if id is some(known) { "a{known}" } else { "" }
+// Draws some notes, and checks the plan that's printed for them.
+fn expect_right_plan(seed: Int, shape: Shape, limit: F64, generations: Int) {
+  var drawing = Drawing(seed, shape)
+  with_tool(() => {
+    write_notes(drawing.rows.join("\n"))
+    result = run_command("plan n.csv --limit {limit} --generations {generations}")
+    serves_every_group = drawing.expect_right_table(result.stdout, limit, generations)
+    expect result.exit_code == u8(not serves_every_group)
+  })
 }
 
-// From the notes to the printed table, with nothing of the program's in the expected values.
 test "the printed plan keeps the limit and the rams' allowances" (seed: Int, eighths: u8)
     with scenarios {
-  var rng = random.new(seed), rows = List<Text>(), rooms = Map<Text, Int>()
-  var groups = Map<Text, List<Size>>()
-  parents = random_parents(seed, 80, 12)
-  for id, Parents { sire, dam } in parents {
-    var sex = if id % 2 == 0 { "ram" } else { "ewe" }, group = "", max_ewes = ""
-    if id >= 60 and sex == "ram" {
-      rooms[name_of(id)] = rng.between(1, 6)
-      max_ewes = "{rooms[name_of(id)]}"
-    } else if id >= 40 and sex == "ewe" {
-      group = "g{rng.below(7)}"
-      groups.get_or_insert("F/{group}", []).push(id)
-    }
-
-    rows.push("{name_of(id)},{sex},{name_of(sire)},{name_of(dam)},F,{group},{max_ewes}")
-  }
-
-  rng.shuffle(edit rows)
-  limit = F64(eighths % 100) / 8.0
-  var plain = PlainKinship(parents), left_out = List<Text>()
-  with_tool(() => {
-    write_notes(rows.join("\n"))
-    result = run_command("plan n.csv --limit {limit}")
-    for line in result.stdout.lines()[3..][..groups.size] {
-      [group, _, ram, ..] = line.words().list() else panic("a row has a group and its ram")
-      if ram == "(none)" {
-        left_out.push(group)
-        continue
-      }
-
-      for ewe in groups[group] {
-        rooms[ram] -= 1
-        expect rooms[ram] >= 0 and 100.0 * plain.between(id_of(ram), Id(ewe)) <= limit
-      }
-    }
-
-    expect result.exit_code == u8(not left_out.is_empty())
-  })
-
-  for group in left_out {
-    for ram, room in rooms {
-      expect room < groups[group].size
-        or groups[group].any(ewe => 100.0 * plain.between(id_of(ram), Id(ewe)) > limit)
-    }
-  }
+  shape = Shape { size: 80, ram_count: 10, ewe_count: 20, flock_count: 1, group_names: 7 }
+  expect_right_plan(seed, shape, F64(eighths % 100) / 8.0, 2)
 }
 
-fn id_of(name: Str) -> Id {
-  Id(name[1..].to_int() else panic("a name is `a` and a number"))
+type Few = Int where 1 <= it <= 3
+
+// A flock's rams share panels, so here they're out of their order. There are five panels, so one
+// workspace is used twice, and the last isn't full.
+test "it does so for several flocks and many rams" (seed: Int, eighths: u8, generations: Few)
+    with scenarios {
+  shape = Shape { size: 200, ram_count: 70, ewe_count: 24, flock_count: 3, group_names: 2 }
+  expect_right_plan(seed, shape, F64(eighths % 100) / 8.0, generations)
 }

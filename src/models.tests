@@ -45,6 +45,14 @@ pub fn PlainKinship.between(edit self, one: Id?, other: Id?) -> F64 {
   kinship
 }
 
+// Whether this animal is known, and so are all of its ancestors for so many generations.
+pub fn is_complete(parents: [Parents], animal: Id?, generations: Int) -> Bool {
+  id = animal else return false
+  generations == 0
+    or is_complete(parents, parents[id].sire, generations - 1)
+      and is_complete(parents, parents[id].dam, generations - 1)
+}
+
 // With few `levels` of kinship, plans often tie. The top fifth of them are over the limit.
 pub fn random_season(
   seed: Int,
