@@ -10,9 +10,9 @@ import sys
 GENERATOR = os.path.join(os.path.dirname(os.path.abspath(__file__)), "valley.py")
 
 
-def output_of(*command):
+def output_of(*command, exit_code=0):
     done = subprocess.run(command, capture_output=True, text=True)
-    assert done.returncode == 0, (command, done.returncode, done.stderr)
+    assert done.returncode == exit_code, (command, done.returncode, done.stderr)
     return done.stdout
 
 
@@ -45,31 +45,64 @@ def check_against_recursion(animals, kinships):
             assert -1e-12 <= float(shown) - 100 * plain(ram, ewe) < 0.0001, (ram, ewe, shown)
 
 
-def check_plan(animals, kinships, limit):
+def is_complete(animals, name, generations=2):
+    if not name or generations == 0:
+        return bool(name)
+    parents = animals[name]["sire"], animals[name]["dam"]
+    return all(is_complete(animals, parent, generations - 1) for parent in parents)
+
+
+def records(animals, ram, ewes):
+    if not is_complete(animals, ram):
+        return "too thin for the ram"
+    thin = sum(not is_complete(animals, ewe) for ewe in ewes)
+    return f"too thin for {thin} ewe{'s' * (thin > 1)}" if thin else "enough"
+
+
+def check_plan(animals, kinships, limit, has_rams_enough):
     groups = collections.defaultdict(list)
     for name, row in animals.items():
         if row["group"]:
             groups[f"{row['flock']}/{row['group']}"].append(name)
+    rooms = {name: int(row["max_ewes"]) for name, row in animals.items() if row["max_ewes"]}
 
-    # These valleys have rams enough, so the exit code has to say that every group got one.
-    report = output_of(os.environ["PROGRAM"], "plan", "notes.csv", "--limit", str(limit))
-    loads = collections.Counter()
+    def highest(ram, ewes):
+        return max(float(kinships[ewe][ram]) for ewe in ewes)
+
+    command = [os.environ["PROGRAM"], "plan", "notes.csv", "--limit", str(limit)]
+    report = output_of(*command, exit_code=0 if has_rams_enough else 1)
+    left_out = []
     for line in report.splitlines()[3 : 3 + len(groups)]:
-        group, _, ram = line.split()[:3]
-        for ewe in groups.pop(group):
-            loads[ram] += 1
-            assert loads[ram] <= int(animals[ram]["max_ewes"]), ram
-            assert float(kinships[ewe][ram]) <= limit, (ram, ewe)
-    assert not groups
+        group, size, ram, *cells = line.split(maxsplit=6)
+        ewes = groups.pop(group)
+        assert int(size) == len(ewes), line
+        if ram == "(none)":
+            left_out.append(ewes)
+            continue
+
+        flock, _, shown, judgment = cells
+        rooms[ram] -= len(ewes)
+        assert rooms[ram] >= 0, ram
+        assert float(shown.rstrip("%")) == highest(ram, ewes) <= limit, line
+        assert (flock, judgment) == (animals[ram]["flock"], records(animals, ram, ewes)), line
+    assert not groups and has_rams_enough == (not left_out)
+
+    for ewes in left_out:
+        for ram, room in rooms.items():
+            assert room < len(ewes) or highest(ram, ewes) > limit, (ram, ewes[0])
 
 
 animals = make_valley(6, 300, 20)  # 11,000 animals
 kinships = printed_kinships()
 check_against_recursion(animals, kinships)
-check_plan(animals, kinships, 3.125)
+check_plan(animals, kinships, 3.125, has_rams_enough=True)
+for strict_limit in 0.5, 1, 1.5:
+    check_plan(animals, kinships, strict_limit, has_rams_enough=False)
 
 animals = make_valley(20, 500, 40)  # 115,000 animals
-check_plan(animals, printed_kinships(), 6.25)
+kinships = printed_kinships()
+check_plan(animals, kinships, 6.25, has_rams_enough=True)
+check_plan(animals, kinships, 0.001, has_rams_enough=False)
 
 # A large file is read in blocks, and a mistake in the last one still has to name its lines.
 with open("notes.csv", "a") as file:
