@@ -27,10 +27,40 @@ pub type Kinships = [Millionths; width]
 
 // Any doubt is rounded up, so that rounding can't bring a pairing under the limit.
 inline fn with_margin(fraction: F64, generations: F64) -> F64 {
-  factor = if generations <= max_exact_generations { 1.0 } else { 1.0 + tolerance }
+  claim if 0.0 <= fraction <= 1.0 { fraction <= result <= 1.0 }
+  claim if 0.0 <= fraction <= 1.0 and generations <= 52.0 { result == fraction }
+
   underflow = if generations <= max_nonzero_generations { 0.0 } else { F64.epsilon() }
-  raised = fraction * factor + underflow
+  padded = fraction * (1.0 + tolerance) + underflow
+  prove if 0.0 <= fraction <= 1.0 { fraction <= fraction * (1.0 + tolerance) <= padded }
+  raised = if generations <= max_exact_generations { fraction } else { padded }
   if raised > 1.0 { 1.0 } else { raised }
+}
+
+// An ewe's kinships with a panel's rams, as they're compared with the limit.
+inline fn rounded_up(fractions: Lanes, ram_generations: Lanes, ewe_generation: F64) -> Kinships {
+  // Rounding never brings a kinship under a limit.
+  claim every k in 0..width {
+    every limit: Millionths {
+      if 0.0 <= fractions[k] <= 1.0 and result[k] <= limit {
+        percent.is_within(fractions[k], limit)
+      }
+    }
+  }
+
+  // Where the product is exact, it never puts one over a limit either.
+  claim every k in 0..width {
+    if 0.0 <= fractions[k] <= 1.0 and ram_generations[k] + ewe_generation <= 52.0 {
+      percent.rounds_up_to(fractions[k], result[k])
+    }
+  }
+
+  var raised = [0.0; width]
+  for k in 0..width {
+    raised[k] = with_margin(fractions[k], ram_generations[k] + ewe_generation)
+  }
+
+  percent.each_rounded_up(raised)
 }
 
 // The ewes are in runs, such as groups. `run_starts` has each one's first position, and then the
@@ -103,13 +133,7 @@ simd fn Product.round_up(
   simd512.enable()
   for at, edit kinships in rounded {
     fractions = places[@sweep.ewe_places[first_ewe + at]]
-    generation = @generations[@ram_count + first_ewe + at]
-    var raised = [0.0; width]
-    for k in 0..width {
-      raised[k] = with_margin(fractions[k], ram_generations[k] + generation)
-    }
-
-    kinships = percent.each_rounded_up(raised)
+    kinships = rounded_up(fractions, ram_generations, @generations[@ram_count + first_ewe + at])
   }
 }
 

@@ -11,23 +11,40 @@ pub type Millionths = u32 where it <= units_in_whole
 
 pub fn of_millionths(count: Millionths) -> Percent { FourPlaces.units(count) }
 
-// Rounds up, so the result is within a limit exactly when the fraction itself is.
-inline fn millionths_up(fraction: F64) -> Millionths {
-  whole = F64(units_in_whole)
-  near = (fraction * whole).ceil()
+// Whether a fraction is at most so many millionths. A fused product is only rounded once, after the
+// subtraction, so its sign is exact.
+pub spec fn is_within(fraction: F64, count: Millionths) -> Bool {
+  fraction.mul_add(1_000_000.0, -F64(count)) <= 0.0
+}
 
-  // That product may have been rounded down to a whole number. A fused one shows by how much.
-  units = if fraction.mul_add(whole, -near) > 0.0 { near + 1.0 } else { near }
-  Millionths(units.to_int_clamped(0, units_in_whole))  // Both callers have checked the range.
+// The rounded figure is within any limit exactly when the fraction itself is.
+pub spec fn rounds_up_to(fraction: F64, rounded: Millionths) -> Bool {
+  every limit: Millionths { (rounded <= limit) == is_within(fraction, limit) }
+}
+
+inline fn millionths_up(fraction: F64) -> Millionths {
+  proved require 0.0 <= fraction <= 1.0
+  claim rounds_up_to(fraction, result)
+
+  whole = F64(units_in_whole)
+  nearest = u32((fraction * whole + 0.5).to_int_clamped(0, units_in_whole))
+  is_over = fraction.mul_add(whole, -F64(nearest)) > 0.0
+  Millionths(min(nearest + u32(is_over), units_in_whole))
 }
 
 pub fn rounded_up(fraction: F64) -> Percent {
+  claim rounds_up_to(fraction, Millionths(result.units))
+
   if not 0.0 <= fraction <= 1.0 { panic("a fraction is from 0 to 1") }
   of_millionths(millionths_up(fraction))
 }
 
 // The same for a vector, which has to be checked as a whole.
 pub inline fn each_rounded_up(fractions: [F64; 16]) -> [Millionths; 16] {
+  claim every k in 0..16 {
+    0.0 <= fractions[k] <= 1.0 and rounds_up_to(fractions[k], result[k])
+  }
+
   in_range =
     masks.bitmask_x16(k => fractions[k] >= 0.0) & masks.bitmask_x16(k => fractions[k] <= 1.0)
   if in_range != u16.max_value() { panic("a fraction is from 0 to 1") }
