@@ -62,21 +62,37 @@ fn generation_after(parent: Id?, generations: [u32]) -> u32 {
   if parent is some(id) { generations[id] + 1 } else { 0 }
 }
 
+// Every animal has an id, and every parent is one of them.
+fn is_closed(parents: [Parents]) -> Bool {
+  parents.size <= 0xffff_ffff
+    and parents.all(own => (own.sire else 0) < parents.size and (own.dam else 0) < parents.size)
+}
+
 // Fails if an animal is its own ancestor. The walk keeps its own stack, so any depth will do.
 pub fn Pedigree.new(take parents: List<Parents>) -> Pedigree {
+  require is_closed(parents)
   claim if succeeds { result.parents == old parents }
+
+  // It only fails with a loop that's really there, so a sound pedigree is always accepted.
+  claim if fails OwnAncestor(found) { is_loop(old parents, found.line) }
+  claim never panics
+  claim terminates
 
   var generations = List<u32>.filled(parents.size, 0)
   var visits = List.filled(parents.size, Visit.waiting)
   for start in 0..parents.size {
     invariant is_layered_so_far(parents, generations, visits)
     invariant every id in 0..start { visits[id] is :done }
+    invariant every id in 0..parents.size { visits[id] is not :on_line }
+    invariant every id in 0..parents.size {
+      if visits[id] is :done { generations[id] < visits.count(it => it is :done) }
+    }
+
+    if visits[start] is :done { continue }
 
     // Most animals are listed after their parents, and need no walk.
     own = parents[start]
-    if visits[start] is :waiting
-        and unfinished(own.sire, visits) is none
-        and unfinished(own.dam, visits) is none {
+    if unfinished(own.sire, visits) is none and unfinished(own.dam, visits) is none {
       generations[start] =
         max(generation_after(own.sire, generations), generation_after(own.dam, generations))
       visits[start] = :done
@@ -85,21 +101,42 @@ pub fn Pedigree.new(take parents: List<Parents>) -> Pedigree {
 
     var line: List<Id> = [Id(start)]
     while visits[start] is not :done {
-      child = line.last() else panic("`start` stays on the line until it's done")
-      if visits[child] is :done {
-        _ = line.pop()
-        continue
+      invariant is_layered_so_far(parents, generations, visits)
+      invariant every id in 0..start { visits[id] is :done }
+      invariant every id in 0..parents.size {
+        if visits[id] is :done { generations[id] < visits.count(it => it is :done) }
       }
 
+      invariant is_line(parents, line)
+      invariant if line.is_empty() { visits[start] is :done } else { line[0] == start }
+      invariant every at in 0..line.size {
+        line[at] < parents.size and visits[line[at]] is not :done
+      }
+
+      invariant every at in 0..line.size - 1 { visits[line[at]] is :on_line }
+      invariant every id in 0..parents.size {
+        if visits[id] is :on_line { line.has(Id(id)) }
+      }
+
+      invariant every at in 0..line.size {
+        every before in 0..at { line[before] != line[at] }
+      }
+
+      invariant line.size <= parents.size
+      decreases (visits.count(it => it is not :done), parents.size - line.size)
+
+      child = line.last() else panic("`start` stays on the line until it's done")
       visits[child] = :on_line
       Parents { sire, dam } = parents[child]
       if (unfinished(sire, visits) else unfinished(dam, visits)) is some(parent) {
         line.push(parent)
         if visits[parent] is :on_line { fail loop_at_end(line) }
+        proof pigeonhole_in_range(line, id => id, 0, parents.size)
       } else {
         generations[child] =
           max(generation_after(sire, generations), generation_after(dam, generations))
         visits[child] = :done
+        _ = line.pop()
       }
     }
   }
@@ -117,6 +154,11 @@ pub fn Pedigree.size(self) -> Size { @parents.size }
 // Each animal in `line` is a child of the next.
 spec fn is_line(parents: [Parents], line: [Id]) -> Bool {
   every at in 1..line.size { is_parent(parents, line[at - 1], line[at]) }
+}
+
+// The line leads from an animal, through its ancestors, back to itself.
+pub spec fn is_loop(parents: [Parents], line: [Id]) -> Bool {
+  line.size >= 2 and is_line(parents, line) and line[line.size - 1] == line[0]
 }
 
 // However long a line of ancestors is, it never comes back to the animal that it started from.
