@@ -46,24 +46,72 @@ pub fn shared_ancestors(pedigree: Pedigree, ram: Id, ewe: Id) -> List<SharedAnce
   shared.sorted_by(ancestor => -ancestor.product())
 }
 
+// Both of this animal's parents are known, and theirs, and so on for so many generations.
+pub spec fn has_full_records(parents: [Parents], animal: Int, generations: Int) -> Bool {
+  decreases max(generations, 0)
+
+  if generations <= 0 { return true }
+  own = parents.get(animal) else return false
+  own.sire is some(sire)
+    and own.dam is some(dam)
+    and has_full_records(parents, sire, generations - 1)
+    and has_full_records(parents, dam, generations - 1)
+}
+
 // The animals whose unknown sire or dam leaves a hole in the last `generations` of this pedigree,
 // nearest first. With 2, there are none if both parents and all four grandparents are known.
 pub fn gaps(pedigree: Pedigree, animal: Id, generations: Int) -> List<Id> {
+  require generations >= 1
+  claim result.is_empty() == has_full_records(pedigree.parents, animal, generations)
+
   var found = List<Id>(), queue = List<Id>(), seen = Set<Id>(), next: Size = 0
   queue.reserve(short_queue)
   queue.push(animal)
+  spec var wanted: List<Int> = [generations]
+  spec is_full = has_full_records(pedigree.parents, animal, generations)
   for levels_left in reverse 0..generations {
+    invariant next <= queue.size and wanted.size == queue.size and queue.size >= 1
+    invariant queue[0] == animal and wanted[0] == generations
+    invariant every id in seen { queue.has(id) }
+    invariant levels_left > 0 or next == queue.size
+    invariant every at in 0..queue.size { wanted[at] >= levels_left }
+    invariant every at in next..queue.size { wanted[at] == levels_left }
+    invariant if is_full {
+      found.is_empty() and are_full(pedigree.parents, queue, wanted)
+    }
+
+    invariant if found.is_empty() { are_followed(pedigree.parents, queue, wanted, next) }
+
     if next == queue.size { break }
 
-    for _ in next..queue.size {
+    level_end = queue.size
+    while next < level_end {
+      invariant next <= level_end <= queue.size and wanted.size == queue.size
+      invariant queue[0] == animal and wanted[0] == generations
+      invariant every id in seen { queue.has(id) }
+      invariant levels_left > 0 or level_end == queue.size
+      invariant every at in 0..queue.size { wanted[at] >= levels_left }
+      invariant every at in next..queue.size { wanted[at] == levels_left + Int(at < level_end) }
+      invariant if is_full {
+        found.is_empty() and are_full(pedigree.parents, queue, wanted)
+      }
+
+      invariant if found.is_empty() { are_followed(pedigree.parents, queue, wanted, next) }
+
       Parents { sire, dam } = pedigree.parents[queue[next]]
       if sire is none or dam is none { found.push(queue[next]) }
       next += 1
       if levels_left == 0 { continue }
 
       if sire is some(id) { enqueue_once(id, edit queue, edit seen) }
+      spec wanted = if wanted.size < queue.size { wanted + [levels_left] } else { wanted }
       if dam is some(id) { enqueue_once(id, edit queue, edit seen) }
+      spec wanted = if wanted.size < queue.size { wanted + [levels_left] } else { wanted }
     }
+  }
+
+  proof if found.is_empty() {
+    followed_are_full(pedigree.parents, queue, wanted, generations)
   }
 
   found
@@ -73,7 +121,44 @@ pub fn gaps(pedigree: Pedigree, animal: Id, generations: Int) -> List<Id> {
 const short_queue = 16
 
 inline fn enqueue_once(id: Id, edit queue: List<Id>, edit later: Set<Id>) {
+  proved require every other in later { queue.has(other) }
+  claim every other in later { queue.has(other) }
+  claim queue.has(id) and (queue == old queue or queue == old queue + [id])
+
   if not queue.first_items(short_queue).has(id) and (queue.size < short_queue or later.add(id)) {
     queue.push(id)
   }
+}
+
+// Below, `wanted` says how many generations have to be known behind each animal of the queue.
+spec fn are_full(parents: [Parents], queue: [Id], wanted: [Int]) -> Bool {
+  wanted.size == queue.size
+    and every at in 0..queue.size { has_full_records(parents, queue[at], wanted[at]) }
+}
+
+spec fn is_queued(queue: [Id], wanted: [Int], id: Id, generations: Int) -> Bool {
+  generations <= 0
+    or wanted.size == queue.size
+      and any at in 0..queue.size { queue[at] == id and wanted[at] >= generations }
+}
+
+// Each of the first `count` has both parents, who are in the queue if any more is wanted of them.
+spec fn are_followed(parents: [Parents], queue: [Id], wanted: [Int], count: Int) -> Bool {
+  count <= queue.size and wanted.size == queue.size and every at in 0..count {
+    parents.get(queue[at]) is some(own)
+      and own.sire is some(sire)
+      and own.dam is some(dam)
+      and is_queued(queue, wanted, sire, wanted[at] - 1)
+      and is_queued(queue, wanted, dam, wanted[at] - 1)
+  }
+}
+
+proof fn followed_are_full(parents: [Parents], queue: [Id], wanted: [Int], generations: Int) {
+  require are_followed(parents, queue, wanted, queue.size)
+  decreases max(generations, 0)
+  claim every at in 0..queue.size {
+    if generations <= wanted[at] { has_full_records(parents, queue[at], generations) }
+  }
+
+  if generations > 0 { followed_are_full(parents, queue, wanted, generations - 1) }
 }

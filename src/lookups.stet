@@ -1,6 +1,6 @@
 // What the commands that look something up print.
 import unicode
-import ./ancestry
+import ./ancestry { has_full_records }
 import ./kinship
 import ./matrix { Matrix }
 import ./notes { Herd }
@@ -20,8 +20,32 @@ pub fn shares(herd: Herd, animal: Id) -> Text {
   "What {herd.name(animal)} inherits:\n{unicode.format_table(rows, [:left, :left, :right])}"
 }
 
+const thin_warning =
+  "\nThe records are too thin to judge, and they may be closer. The notes lack:\n"
+
+// Names the gaps in a pair's last `generations`, if there are any.
+fn warning(herd: Herd, ram: Id, ewe: Id, generations: Int) -> Text {
+  spec parents = herd.pedigree.parents
+  claim if has_full_records(parents, ram, generations)
+      and has_full_records(parents, ewe, generations) {
+    result == ""
+  } else {
+    result.starts_with(thin_warning)
+  }
+
+  gaps =
+    ancestry.gaps(herd.pedigree, ram, generations) + ancestry.gaps(herd.pedigree, ewe, generations)
+  if gaps.is_empty() { return "" }
+
+  var text: Text = thin_warning
+  for id in Set.of(gaps) { text.add("  {herd.missing_parents(id)}\n") }
+  text
+}
+
 // One pair's kinship, the ancestors behind it, and what isn't known about their last `generations`.
 pub fn why(herd: Herd, ram: Id, ewe: Id, generations: Int) -> Text {
+  claim result.ends_with(warning(herd, ram, ewe, generations))
+
   closeness = kinship.between(herd.pedigree, herd.flocks, ram, ewe)
   var text = "{herd.name(ram)} and {herd.name(ewe)} have a kinship of {percent.show(closeness)}"
     + " on the known records.\n"
@@ -40,11 +64,5 @@ pub fn why(herd: Herd, ram: Id, ewe: Id, generations: Int) -> Text {
     text.add("\n{unicode.format_table(rows, [:left, :left, :right, :right])}")
   }
 
-  gaps = Set.of([ram, ewe].flat_map(id => ancestry.gaps(herd.pedigree, id, generations)))
-  if not gaps.is_empty() {
-    text.add("\nThe records are too thin to judge, and they may be closer. The notes lack:\n")
-    for id in gaps { text.add("  {herd.missing_parents(id)}\n") }
-  }
-
-  text
+  text + warning(herd, ram, ewe, generations)
 }

@@ -1,11 +1,16 @@
 // The part of the report that says where the records are too thin. It doesn't depend on the plan.
-import ./ancestry
+import ./ancestry { has_full_records }
 import ./notes { Herd }
-import ./pedigree { Id }
+import ./pedigree { Id, Parents }
 import ./wording { more, section }
 
 // `thin_counts` is how many of each group's ewes have thin records.
 pub data ThinRecords { thin_counts: List<Size>, text: Text }
+
+// How many of these animals have a gap in their last `generations`.
+pub spec fn thin_count(parents: [Parents], animals: [Id], generations: Int) -> Int {
+  animals.count(animal => not has_full_records(parents, animal, generations))
+}
 
 // Long lists are cut to this length, unless the user asks for all.
 const animals_listed = 10
@@ -29,6 +34,9 @@ fn Survey.name_list(self, label: Str, animals: [Id]) -> List<Text> {
 
 // Counts these animals' gaps, and returns the animals that have any.
 fn Survey.count_gaps(edit self, animals: [Id]) -> List<Id> {
+  claim result
+    == animals.filter(animal => not has_full_records(@herd.pedigree.parents, animal, @generations))
+
   var thin = List<Id>()
   for animal in animals {
     gaps = ancestry.gaps(@herd.pedigree, animal, @generations)
@@ -50,6 +58,11 @@ fn Survey.questions(self) -> List<Text> {
 }
 
 pub fn describe(herd: Herd, generations: Int, lists_all: Bool) -> ThinRecords {
+  claim result.thin_counts.size == herd.groups.size
+  claim every at, group in herd.groups {
+    result.thin_counts[at] == thin_count(herd.pedigree.parents, group.ewes, generations)
+  }
+
   var survey = Survey { herd, generations, lists_all }, thin_counts = List<Size>()
   thin_rams = survey.count_gaps(herd.rams_on_offer())
   var lines = survey.name_list("Rams", thin_rams)
