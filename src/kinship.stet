@@ -67,13 +67,39 @@ inline fn rounded_up(fractions: Lanes, ram_generations: Lanes, ewe_generation: F
 // number of ewes.
 pub data Pairings { rams: List<Id>, ewes: List<Id>, run_starts: List<Size> }
 
-type Product {
+// The ewes of one run.
+pub spec fn Pairings.run(self, run: Int) -> [Id] {
+  start = @run_starts.get(run) else return []
+  end = @run_starts.get(run + 1) else return []
+  if start <= end <= @ewes.size { @ewes[start..end] } else { [] }
+}
+
+// What the product gave for one ram with each ewe of a run. No other module can make one up.
+pub spec type Column {
+  pub readonly ram: Id,
+  pub readonly ewes: List<Id>,
+  pub readonly kinships: List<Millionths>,
+}
+
+// What it gave for a panel of rams with a run of ewes, and who those were.
+pub type Block {
+  pub readonly kinships: List<Kinships> = [],
+  pub readonly rams: ProofOnly<List<Id>> = proof_only([]),
+  pub readonly ewes: ProofOnly<List<Id>> = proof_only([]),
+}
+
+pub spec fn Block.column(self, lane: Int) -> Column {
+  require 0 <= lane < min(@rams.size, width)
+
+  Column { ram: @rams[lane], ewes: @ewes, kinships: @kinships.map(hers => hers[lane]) }
+}
+
+pub type Product {
+  pub readonly pairings: Pairings,
   lineup: Lineup,
   weights: List<F64>,
   sweep: Sweep,
-  run_starts: List<Size>,
   generations: List<F64>,  // The rams' and then the ewes', like `lineup.animals`.
-  ram_count: Size,
 }
 
 fn Product.new(
@@ -82,43 +108,48 @@ fn Product.new(
   pairings: Pairings,
   edit panels: [Panel],
 ) -> Product {
+  claim result.pairings == pairings
+
   animals = pairings.rams + pairings.ewes
   ram_count = pairings.rams.size
   rows = Lineup(pedigree, animals)
   weights =
     weights_of(rows, flocks, rows.animals[..ram_count], rows.animals[ram_count..], edit panels)
   Product {
+    pairings,
     sweep: Sweep(rows, rows.animals[ram_count..], pairings.run_starts),
     lineup: rows,
     weights,
-    run_starts: pairings.run_starts,
     generations: animals.map(id => F64(pedigree.generations[id])),
-    ram_count,
   }
 }
 
-type Workspace { shares: Panel, places: List<Lanes> = [], kinships: List<Kinships> = [] }
+pub type Workspace { shares: Panel, places: List<Lanes> = [], pub readonly block: Block = Block {} }
 
-// Calls `use_run` with each run in turn, while its kinships with these rams are in `space`.
-inline fn Product.each_run(
+// Calls `use_run` with each run in turn, while its kinships with these rams are in `space.block`.
+// The rams are positions in `pairings.rams`.
+pub inline fn Product.each_run(
   self,
   rams: [Size],
   edit space: Workspace,
-  use_run: fn(Size, Workspace),
+  use_run: fn(Int, Workspace),
 ) {
   var generations = [0.0; width]
   for lane, ram in rams { generations[lane] = @generations[ram] }
 
+  ids = rams.map(ram => @pairings.rams[ram])
   rows: List<Row> = rams.map(ram => @lineup.animals[ram])
   space.shares.start(@lineup, rows)
   space.shares.inherit(@lineup, rows, @weights)
   space.places.grow_to(@sweep.place_count, [0.0; width])
-  for run in 0..@run_starts.size - 1 {
-    (start, end) = (@run_starts[run], @run_starts[run + 1])
+  for run in 0..@pairings.run_starts.size - 1 {
+    (start, end) = (@pairings.run_starts[run], @pairings.run_starts[run + 1])
     @sweep.multiply(run, space.shares, edit space.places)
-    space.kinships.grow_to(end - start, [0; width])
-    space.kinships.truncate(end - start)
-    @round_up(start, generations, space.places, edit space.kinships)
+    edit block = space.block
+    block.kinships.grow_to(end - start, [0; width])
+    block.kinships.truncate(end - start)
+    @round_up(start, generations, space.places, edit block.kinships)
+    (block.rams, block.ewes) = (proof_only(ids), proof_only(@pairings.run(run)))
     use_run(run, space)
   }
 }
@@ -133,13 +164,35 @@ simd fn Product.round_up(
   simd512.enable()
   for at, edit kinships in rounded {
     fractions = places[@sweep.ewe_places[first_ewe + at]]
-    kinships = rounded_up(fractions, ram_generations, @generations[@ram_count + first_ewe + at])
+    kinships =
+      rounded_up(fractions, ram_generations, @generations[@pairings.rams.size + first_ewe + at])
   }
 }
 
+// The product, and a workspace for each panel that can be worked on at once.
+pub fn prepare(
+  pedigree: Pedigree,
+  flocks: [u32],
+  pairings: Pairings,
+) -> (Product, List<Workspace>) {
+  claim result.0.pairings == pairings
+
+  var panels = List.filled(panel.at_once, Panel()), spaces = List<Workspace>()
+  product = Product(pedigree, flocks, pairings, edit panels)
+  for shares in take panels { spaces.push(Workspace { shares }) }
+  (product, spaces)
+}
+
+// The rams' positions, in the order in which they fill panels. That only matters to the speed: a
+// flock's animals have much the same ancestors, so they share panels.
+pub fn panel_order(flocks: [u32], rams: [Id]) -> List<Size> {
+  claim every ram in 0..rams.size { result.has(ram) }
+
+  List<Size>.filled_by(rams.size, at => at).sorted_by(at => flocks[rams[at]])
+}
+
 // Folds each panel's kinships into a result, a run at a time. `start` gets the panel's rams, as
-// positions in `pairings.rams`. `flocks` only matters to the speed: a flock's animals have much the
-// same ancestors, so they share panels.
+// positions in `pairings.rams`.
 pub fn fold_panels<T: Owned>(
   pedigree: Pedigree,
   flocks: [u32],
@@ -147,16 +200,12 @@ pub fn fold_panels<T: Owned>(
   start: pure fn([Size]) -> T,
   add_run: pure fn(edit T, [Kinships]),
 ) -> List<T> {
-  var panels = List.filled(panel.at_once, Panel()), spaces = List<Workspace>()
-  product = Product(pedigree, flocks, pairings, edit panels)
-  for shares in take panels { spaces.push(Workspace { shares }) }
-
-  order =
-    List<Size>.filled_by(pairings.rams.size, at => at).sorted_by(at => flocks[pairings.rams[at]])
+  var (product, spaces) = prepare(pedigree, flocks, pairings)
+  order = panel_order(flocks, pairings.rams)
   workers.share_out(edit spaces, order.size.ceil_div(width), (at, edit space) => {
     rams = order.chunk_up_to(at, width)
     var folded = start(rams)
-    product.each_run(rams, edit space, (_, ready) => add_run(edit folded, ready.kinships))
+    product.each_run(rams, edit space, (_, ready) => add_run(edit folded, ready.block.kinships))
     folded
   })
 }

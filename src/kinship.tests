@@ -58,7 +58,7 @@ fn expect_plain_answers(parents: [Parents], rams: [Id], ewes: [Id]) {
   for some_rams in List<Size>.filled_by(rams.size, at => at).chunks(width) {
     product.each_run(some_rams, edit space, (run, ready) => {
       for lane, r in some_rams {
-        for at, kinships in ready.kinships {
+        for at, kinships in ready.block.kinships {
           e = run_starts[run] + at
           expected = plain.between(rams[r], ewes[e])
           is_shallow = product.generations[r] + product.generations[rams.size + e] <= 52.0

@@ -1,5 +1,6 @@
 // The family's rules for a season's plan. A `Plan` can only be made here, so whatever the search
 // proposes, nothing is recommended unless it keeps them.
+import ./kinship { Column }
 import ./percent { Millionths, Percent }
 
 pub data Group { ewe_count: Size where it > 0, flock: u32 = 0 }
@@ -11,6 +12,7 @@ pub data Ram {
   has_thin_records: Bool = false,
   highest: List<Millionths>,
   totals: List<Int>,
+  columns: ProofOnly<List<Column>> = proof_only([]),  // The kinships that those came from.
 }
 
 // Groups and rams are numbered by their places here.

@@ -5,7 +5,7 @@ import ./meetings { Meetings }
 import ./notes { Herd }
 import ./pedigree { Id }
 import ./percent
-import ./seasons { PoorPairing }
+import ./tally { PoorPairing }
 import ./wording { more }
 
 // Long lists are cut to these lengths, unless the user asks for all.
