@@ -47,7 +47,7 @@ spec fn is_distant(season: Season, group: Int, ram: Int) -> Bool {
 }
 
 // How many ewes the first `count` groups bring to this ram.
-spec fn ewes_given(groups: [Group], choices: [Size?], ram: Int, count: Int) -> Int {
+pub spec fn ewes_given(groups: [Group], choices: [Size?], ram: Int, count: Int) -> Int {
   if not 0 < count <= min(groups.size, choices.size) { return 0 }
   last = if choices[count - 1] is some(chosen) and chosen == ram {
     groups[count - 1].ewe_count

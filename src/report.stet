@@ -5,6 +5,7 @@ import ./mating { Plan }
 import ./notes { Herd }
 import ./percent { Percent }
 import ./poor_pairings
+import ./rules
 import ./search { Recommendation }
 import ./seasons
 import ./thin_records
@@ -105,10 +106,18 @@ fn Report.text(self, is_best: Bool) -> Text {
   text
 }
 
-pub data Advice { text: Text, serves_every_group: Bool }
+pub data Advice { text: Text, serves_every_group: Bool, plan: ProofOnly<Plan> }
 
 // The parts that don't depend on the plan are written while it's being searched for.
 pub fn advise(herd: Herd, limit: Percent, generations: Int, lists_all: Bool) -> Advice {
+  claim fails == (herd.groups.is_empty() or herd.rams.is_empty())
+  claim if succeeds { rules.keeps_limit(herd, limit, result.plan) }
+  claim if succeeds { rules.spares_rams(herd, result.plan) }
+  claim if succeeds { rules.wastes_no_ram(herd, limit, result.plan) }
+  claim if succeeds {
+    result.serves_every_group == every choice in result.plan.choices { choice is not none }
+  }
+
   (season, poor) = seasons.season_of(herd, limit, generations)
   (proposal, (explained, thin)) = parallel.both_complete(
     () => search.propose(season),
@@ -119,9 +128,11 @@ pub fn advise(herd: Herd, limit: Percent, generations: Int, lists_all: Bool) -> 
   )
 
   Recommendation { plan, is_best } = proposal.approved(season)
+  proof rules.plan_keeps_rules(herd, generations, plan)
   report = Report { herd, plan, thin_counts: thin.thin_counts }
   Advice {
     text: report.text(is_best) + explained + thin.text,
     serves_every_group: not plan.choices.has(none),
+    plan: proof_only(plan),
   }
 }
