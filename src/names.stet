@@ -18,9 +18,20 @@ pub inline fn Names.push(edit self, name: Str) {
   @starts.push(@bytes.size)
 }
 
+// The name at this position, or nothing if there isn't one.
+pub spec fn Names.spelling(self, at: Int) -> [u8] {
+  start = @starts.get(at) else return []
+  end = @starts.get(at + 1) else return []
+  if start <= end <= @bytes.size { @bytes[start..end] } else { [] }
+}
+
 pub inline fn Names.bytes_of(self, at: Size) -> [u8] { @bytes[@starts[at]..@starts[at + 1]] }
 
-pub fn Names.get(self, at: Size) -> Str { as_text(@bytes_of(at)) }
+pub fn Names.get(self, at: Size) -> Str {
+  claim result == @spelling(at)
+
+  as_text(@bytes_of(at))
+}
 
 fn as_text(name: [u8]) -> Str { name.utf8() else panic("only text is pushed") }
 

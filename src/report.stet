@@ -27,31 +27,63 @@ fn Report.average(self, group: Size, ram: Size) -> Percent {
 
 // A pairing can only be judged if the records of both the ram and the ewe are full enough.
 fn Report.records(self, group: Size, ram: Size) -> Text {
+  claim (result == "enough")
+    == (not @plan.season.rams[ram].has_thin_records and @thin_counts[group] == 0)
+
   if @plan.season.rams[ram].has_thin_records { return "too thin for the ram" }
   thin = @thin_counts[group]
   if thin == 0 { "enough" } else { "too thin for {thin.with_noun("ewe")}" }
 }
 
-fn Report.choices(self) -> Text {
-  var rows: List<List<Text>> = [["Group", "Ewes", "Ram", "From", "Average", "Highest", "Records"]]
-  for group, choice in @plan.choices {
-    var row: List<Text> = [@group_name(group), "{@herd.groups[group].ewes.size}"]
-    if choice is some(ram) {
-      row.extend([
-        @ram_name(ram),
-        @owner(ram),
-        percent.show(@average(group, ram)),
-        percent.show(@plan.season.highest(group, ram)),
-        @records(group, ram),
-      ])
-    } else {
-      row.push("(none)")
-    }
-
-    rows.push(row)
+// The row names this group and the ram that the plan gives it. It says that their records are
+// enough just when the pairing can be judged.
+spec fn is_row_for(herd: Herd, generations: Int, plan: Plan, group: Int, row: [Text]) -> Bool {
+  members = herd.groups.get(group) else return false
+  choice = plan.choices.get(group) else return false
+  if row.size < 3 or row[0] != "{members.flock}/{members.name}" or row[1] != "{members.ewes.size}" {
+    return false
   }
 
-  unicode.format_table(rows, [:left, :right, :left, :left, :right, :right])
+  ram = choice else return row.size == 3 and row[2] == "(none)"
+  offered = herd.rams.get(ram) else return false
+  row.size == 7
+    and row[2] == herd.names.spelling(offered.id)
+    and (row[6] == "enough") == rules.can_be_judged(herd, generations, ram, group)
+}
+
+// The season and the counts of thin ewes were both made from the herd.
+spec fn Report.is_of_herd(self, generations: Int) -> Bool {
+  seasons.is_season_of(@herd, generations, @plan.season)
+    and @thin_counts.size == @herd.groups.size
+    and every at, group in @herd.groups {
+      @thin_counts[at] == thin_records.thin_count(@herd.pedigree.parents, group.ewes, generations)
+    }
+}
+
+fn Report.row(self, group: Size) -> List<Text> {
+  claim every generations: Int {
+    if @is_of_herd(generations) { is_row_for(@herd, generations, @plan, group, result) }
+  }
+
+  (name, ewe_count) = (@group_name(group), "{@herd.groups[group].ewes.size}")
+  ram = @plan.choices[group] else return [name, ewe_count, "(none)"]
+  [
+    name,
+    ewe_count,
+    @ram_name(ram),
+    @owner(ram),
+    percent.show(@average(group, ram)),
+    percent.show(@plan.season.highest(group, ram)),
+    @records(group, ram),
+  ]
+}
+
+// How the report begins. There's a row for each group.
+fn opening(limit: Percent, rows: [List<Text>]) -> Text {
+  var table: List<List<Text>> = [["Group", "Ewes", "Ram", "From", "Average", "Highest", "Records"]]
+  table.extend(rows)
+  "Rams for a kinship limit of {percent.show(limit)}, on the known records\n\n"
+    + unicode.format_table(table, [:left, :right, :left, :left, :right, :right])
 }
 
 fn Report.exchanges(self) -> List<Text> {
@@ -93,10 +125,9 @@ fn Report.groups_without_ram(self) -> List<Text> {
   lines
 }
 
-fn Report.text(self, is_best: Bool) -> Text {
-  var text =
-    "Rams for a kinship limit of {percent.show(@plan.season.limit)}, on the known records\n\n"
-  text.add(@choices())
+// What follows the table.
+fn Report.remarks(self, is_best: Bool) -> Text {
+  var text = ""
   if not is_best {
     text.add("\nThere were too many plans to try them all. This is the best that was found.\n")
   }
@@ -106,7 +137,12 @@ fn Report.text(self, is_best: Bool) -> Text {
   text
 }
 
-pub data Advice { text: Text, serves_every_group: Bool, plan: ProofOnly<Plan> }
+pub data Advice {
+  text: Text,
+  serves_every_group: Bool,
+  plan: ProofOnly<Plan>,
+  rows: ProofOnly<List<List<Text>>>,
+}
 
 // The parts that don't depend on the plan are written while it's being searched for.
 pub fn advise(herd: Herd, limit: Percent, generations: Int, lists_all: Bool) -> Advice {
@@ -116,6 +152,13 @@ pub fn advise(herd: Herd, limit: Percent, generations: Int, lists_all: Bool) -> 
   claim if succeeds { rules.wastes_no_ram(herd, limit, result.plan) }
   claim if succeeds {
     result.serves_every_group == every choice in result.plan.choices { choice is not none }
+  }
+
+  // The table that's printed is of that plan.
+  claim if succeeds { result.text.starts_with(opening(limit, result.rows)) }
+  claim if succeeds {
+    result.rows.size == herd.groups.size
+      and every group, row in result.rows { is_row_for(herd, generations, result.plan, group, row) }
   }
 
   (season, poor) = seasons.season_of(herd, limit, generations)
@@ -130,9 +173,12 @@ pub fn advise(herd: Herd, limit: Percent, generations: Int, lists_all: Bool) -> 
   Recommendation { plan, is_best } = proposal.approved(season)
   proof rules.plan_keeps_rules(herd, generations, plan)
   report = Report { herd, plan, thin_counts: thin.thin_counts }
+  prove report.is_of_herd(generations)
+  rows = List.filled_by(herd.groups.size, group => report.row(group))
   Advice {
-    text: report.text(is_best) + explained + thin.text,
+    text: opening(limit, rows) + report.remarks(is_best) + explained + thin.text,
     serves_every_group: not plan.choices.has(none),
     plan: proof_only(plan),
+    rows: proof_only(rows),
   }
 }
