@@ -72,6 +72,8 @@ fn number_in(cell: Str) -> F64 {
 // Checks the plan, and every cell of its table. Returns true if each group has a ram.
 // ram.
 pub fn Drawing.expect_right_table(edit self, report: Str, limit: F64, generations: Int) -> Bool {
+  expect not report.contains("The search went wrong")
+
   var listed = Set<Text>(), left_out = List<Text>()
   for line in report.lines()[3..][..@groups.size] {
     cells = line.words().list()

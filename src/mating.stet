@@ -1,5 +1,7 @@
 // The family's rules for a season's plan. A `Plan` can only be made here, so whatever the search
 // proposes, nothing is recommended unless it keeps them.
+part mending
+
 import ./kinship { Column }
 import ./percent { Millionths, Percent }
 
@@ -87,6 +89,13 @@ spec fn wastes_no_ram(season: Season, choices: [Size?]) -> Bool {
   }
 }
 
+pub spec fn keeps_rules(season: Season, choices: [Size?]) -> Bool {
+  is_complete(season, choices)
+    and keeps_limit(season, choices)
+    and spares_rams(season, choices)
+    and wastes_no_ram(season, choices)
+}
+
 pub type Plan { pub readonly season: Season, pub readonly choices: Choices }
   claim is_complete(@season, @choices)
   claim keeps_limit(@season, @choices)
@@ -101,15 +110,17 @@ pub fn Season.allows(self, group: Size, ram: Size) -> Bool {
 }
 
 // How many ewes each ram gets.
-pub fn Season.loads(self, choices: [Size?]) -> List<Int> {
+pub fn Season.loads(self, choices: [Size?]) -> List<i128> {
   require choices.size == @groups.size
   claim result.size == @rams.size
   claim every ram in 0..result.size {
     result[ram] == ewes_given(@groups, choices, ram, choices.size)
   }
 
-  var loads = List.filled(@rams.size, 0)
+  var loads = List.filled(@rams.size, i128(0))
   for group, choice in choices {
+    invariant every load in loads { 0 <= load <= group * (1 << 56) }
+
     if choice is some(ram) { loads[ram] += @groups[group].ewe_count }
   }
 
@@ -123,6 +134,7 @@ pub fn Plan.approve(take season: Season, take choices: Choices) -> Plan? {
       and spares_rams(old season, old choices)
       and wastes_no_ram(old season, old choices))
   claim if result is some(plan) { plan.season == old season and plan.choices == old choices }
+  claim never panics
 
   ram_count = season.rams.size
   if choices.size != season.groups.size { return none }

@@ -126,9 +126,13 @@ fn Report.groups_without_ram(self) -> List<Text> {
 }
 
 // What follows the table.
-fn Report.remarks(self, is_best: Bool) -> Text {
+fn Report.remarks(self, is_best: Bool, was_mended: Bool) -> Text {
   var text = ""
-  if not is_best {
+  if was_mended {
+    text.add(
+      "\nThe search went wrong, which is a bug. This plan keeps the rules, but may not be the best.\n"
+    )
+  } else if not is_best {
     text.add("\nThere were too many plans to try them all. This is the best that was found.\n")
   }
 
@@ -170,13 +174,13 @@ pub fn advise(herd: Herd, limit: Percent, generations: Int, lists_all: Bool) -> 
     ),
   )
 
-  Recommendation { plan, is_best } = proposal.approved(season)
+  Recommendation { plan, is_best, was_mended } = proposal.approved(season)
   proof rules.plan_keeps_rules(herd, generations, plan)
   report = Report { herd, plan, thin_counts: thin.thin_counts }
   prove report.is_of_herd(generations)
   rows = List.filled_by(herd.groups.size, group => report.row(group))
   Advice {
-    text: opening(limit, rows) + report.remarks(is_best) + explained + thin.text,
+    text: opening(limit, rows) + report.remarks(is_best, was_mended) + explained + thin.text,
     serves_every_group: not plan.choices.has(none),
     plan: proof_only(plan),
     rows: proof_only(rows),

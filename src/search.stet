@@ -43,12 +43,20 @@ pub fn propose(season: Season, effort: Effort = Effort {}) -> Proposal {
   Proposal { choices: best.choices(), is_best }
 }
 
-pub data Recommendation { plan: Plan, is_best: Bool }
+// `was_mended` means that the search has a bug, since it should only propose what keeps the rules.
+pub data Recommendation { plan: Plan, is_best: Bool, was_mended: Bool = false }
 
+// Whatever was proposed, this gives a plan.
 pub fn Proposal.approved(self, take season: Season) -> Recommendation {
   claim result.plan.season == old season
+  claim result.was_mended == (not mating.keeps_rules(old season, @choices))
+  claim result.was_mended or result.plan.choices == @choices
+  claim result.is_best == (@is_best and not result.was_mended)
+  claim never panics
+  claim terminates
 
-  plan =
-    Plan.approve(season, @choices) else panic("the search only proposes plans that keep the rules")
-  Recommendation { plan, is_best: @is_best }
+  choices = season.mended(@choices)
+  was_mended = choices != @choices
+  plan = Plan.approve(season, choices) else panic("mended choices keep the rules")
+  Recommendation { plan, is_best: @is_best and not was_mended, was_mended }
 }

@@ -4,8 +4,11 @@ import ./mating { Group, Ram }
 import ./models { random_season }
 import ./plain_search
 
+// Mending would hide a bug in the search, so no test lets it.
 fn recommend(season: Season, effort: Effort = Effort {}) -> Recommendation {
-  propose(season, effort).approved(season)
+  found = propose(season, effort).approved(season)
+  expect not found.was_mended
+  found
 }
 
 // What README.md ranks plans by, lowest first, or none if a ram is too close or overworked.
@@ -91,6 +94,22 @@ test "with one group to a ram, rounds alone match an exact assignment" {
 
 test "a season with no groups has an empty plan" {
   expect recommend(random_season(1, 0, 2, 4, 5)).plan.choices.is_empty()
+}
+
+test "a proposal that breaks a rule is mended, and isn't called the best" {
+  season = Season {
+    limit: 6.25,
+    groups: [Group { ewe_count: 2 }, Group { ewe_count: 2 }],
+    rams: [
+      Ram { max_ewes: 3, highest: [0, 0], totals: [0, 0] },
+      Ram { max_ewes: 4, highest: [62_501, 0], totals: [62_501, 0] },
+    ],
+  }
+
+  // In turn: too close, too many ewes, a ram wasted, no such ram, too few and too many choices.
+  choices = each<Choices>([1, 1], [0, 0], [0, none], [0, 2], [], [0, 1, 1])
+  found = Proposal { choices, is_best: true }.approved(season)
+  expect found.plan.choices == [0, 1] and found.was_mended and not found.is_best
 }
 
 fn expect_plain_plan(season: Season, effort: Effort) {

@@ -71,6 +71,7 @@ def check_plan(animals, kinships, limit, has_rams_enough):
 
     command = [os.environ["PROGRAM"], "plan", "notes.csv", "--limit", str(limit)]
     report = output_of(*command, exit_code=0 if has_rams_enough else 1)
+    assert "The search went wrong" not in report
     left_out = []
     for line in report.splitlines()[3 : 3 + len(groups)]:
         group, size, ram, *cells = line.split(maxsplit=6)

@@ -1,0 +1,139 @@
+// Makes a plan out of whatever the search proposes, so that a bug there can't leave us without one.
+part of mating
+
+// `rooms` is how many more ewes each ram could take.
+spec fn are_rooms(season: Season, choices: [Size?], rooms: [Size]) -> Bool {
+  rooms.size == season.rams.size
+    and every ram in 0..rooms.size { rooms[ram] == room_left(season, choices, ram) }
+}
+
+// None of the first `count` rams is within the limit and has room for this group.
+spec fn suits_none(season: Season, group: Int, rooms: [Size], count: Int) -> Bool {
+  0 <= group < season.groups.size and count <= rooms.size and every ram in 0..count {
+    not is_distant(season, group, ram) or rooms[ram] < season.groups[group].ewe_count
+  }
+}
+
+// Gives a group that has no ram to this one, if he's within the limit and has room.
+inline fn Season.try_ram(
+  self,
+  group: Size,
+  ram: Size,
+  edit choices: Choices,
+  edit rooms: List<Size>,
+) {
+  require group < @groups.size,
+    ram < @rams.size,
+    choices.size == @groups.size,
+    rooms.size == @rams.size
+  proved require choices[group] is none, are_rooms(self, choices, rooms)
+  spec fits = is_distant(self, group, ram) and @groups[group].ewe_count <= (old rooms)[ram]
+  claim choices == if fits { (old choices).with_item_at(group, ram) } else { old choices }
+  claim are_rooms(self, choices, rooms)
+  claim every other in 0..rooms.size {
+    rooms[other]
+      == (old rooms)[other] - if fits and other == ram { @groups[group].ewe_count } else { 0 }
+  }
+
+  if @allows(group, ram) and @groups[group].ewe_count <= rooms[ram] {
+    prove every other in 0..@rams.size {
+      ewes_given(@groups, choices.with_item_at(group, ram), other, choices.size)
+        == ewes_given(@groups, choices, other, choices.size)
+          + if other == ram { @groups[group].ewe_count } else { 0 }
+    } by {
+      one_more_choice(@groups, choices, group, ram, other, choices.size)
+    }
+
+    choices[group] = ram
+    rooms[ram] -= @groups[group].ewe_count
+  }
+}
+
+// Makes any choices keep the rules. It drops those that break one, and then gives each group that
+// has no ram the first who can take it.
+pub fn Season.mended(self, proposed: [Size?]) -> Choices {
+  claim keeps_rules(self, result)
+  claim if keeps_rules(self, proposed) { result == proposed }
+  claim never panics
+  claim terminates
+
+  var choices = Choices.filled(@groups.size, none), rooms = @rams.map(ram => ram.max_ewes)
+  spec is_sound = keeps_rules(self, proposed)
+  prove every ram in 0..@rams.size {
+    every count in 0..=choices.size { ewes_given(@groups, choices, ram, count) == 0 }
+  }
+
+  for group in 0..@groups.size {
+    invariant is_complete(self, choices)
+      and keeps_limit(self, choices)
+      and are_rooms(self, choices, rooms)
+    invariant every later in group..@groups.size { choices[later] is none }
+    invariant if is_sound {
+      every done in 0..group { choices[done] == proposed[done] }
+    }
+
+    invariant if is_sound {
+      every ram in 0..@rams.size {
+        rooms[ram] == @rams[ram].max_ewes - ewes_given(@groups, proposed, ram, group)
+      }
+    }
+
+    if proposed.get(group) is some(some(ram)) and ram < @rams.size {
+      prove if is_sound {
+        every count in group + 1..=@groups.size {
+          ewes_given(@groups, proposed, ram, group + 1) <= ewes_given(@groups, proposed, ram, count)
+        }
+      }
+
+      @try_ram(group, ram, edit choices, edit rooms)
+    }
+  }
+
+  for group in 0..@groups.size {
+    invariant is_complete(self, choices)
+      and keeps_limit(self, choices)
+      and are_rooms(self, choices, rooms)
+    invariant if is_sound { choices == proposed }
+    invariant every done in 0..group {
+      choices[done] is not none or suits_none(self, done, rooms, @rams.size)
+    }
+
+    for ram in 0..@rams.size {
+      invariant is_complete(self, choices)
+        and keeps_limit(self, choices)
+        and are_rooms(self, choices, rooms)
+      invariant if is_sound { choices == proposed }
+      invariant every done in 0..group {
+        choices[done] is not none or suits_none(self, done, rooms, @rams.size)
+      }
+
+      invariant choices[group] is not none or suits_none(self, group, rooms, ram)
+
+      if choices[group] is not none { break }
+      @try_ram(group, ram, edit choices, edit rooms)
+    }
+  }
+
+  choices
+}
+
+proof fn one_more_choice(
+  groups: [Group],
+  choices: [Size?],
+  group: Int,
+  ram: Size,
+  other: Int,
+  count: Int,
+) {
+  require 0 <= group < choices.size,
+    choices.size == groups.size,
+    choices[group] is none,
+    0 <= count <= choices.size
+  claim ewes_given(groups, choices.with_item_at(group, ram), other, count)
+    == ewes_given(groups, choices, other, count)
+      + if other == ram and group < count { groups[group].ewe_count } else { 0 }
+
+  if count > 0 {
+    one_more_choice(groups, choices, group, ram, other, count - 1)
+  }
+}
