@@ -2,48 +2,71 @@
 import unicode
 
 // The names are kept end to end. Each starts where the one before it ends.
-pub type Names { bytes: List<u8> = [], starts: List<Size> = [0] }
+pub type Names {
+  bytes: List<u8> = [],
+  starts: List<Size> = [0],
+  pub readonly spellings: ProofOnly<List<List<u8>>> = proof_only([]),
+}
+  claim @starts.size == @spellings.size + 1
+  claim @starts[0] == 0 and @starts[@spellings.size] == @bytes.size
+  claim every at in 0..@spellings.size {
+    @starts[at] <= @starts[at + 1] <= @bytes.size
+      and @bytes[@starts[at]..@starts[at + 1]] == @spellings[at]
+  }
 
 pub fn Names.new() -> Names { Names {} }
 
 pub inline fn Names.size(self) -> Size { @starts.size - 1 }
 
 pub fn Names.reserve(edit self, count: Size, byte_count: Size) {
+  claim @spellings == old @spellings
+
   @starts.reserve_exact(count)
   @bytes.reserve_exact(byte_count)
 }
 
 pub inline fn Names.push(edit self, name: Str) {
+  claim @spellings == old @spellings + [name.bytes]
+
   @bytes.extend(name)
   @starts.push(@bytes.size)
-}
-
-// The name at this position, or nothing if there isn't one.
-pub spec fn Names.spelling(self, at: Int) -> [u8] {
-  start = @starts.get(at) else return []
-  end = @starts.get(at + 1) else return []
-  if start <= end <= @bytes.size { @bytes[start..end] } else { [] }
+  @spellings = proof_only(@spellings + [name.bytes])
 }
 
 pub inline fn Names.bytes_of(self, at: Size) -> [u8] { @bytes[@starts[at]..@starts[at + 1]] }
 
 pub fn Names.get(self, at: Size) -> Str {
-  claim result == @spelling(at)
+  claim at < @spellings.size and result == @spellings[at]
 
   as_text(@bytes_of(at))
 }
 
 fn as_text(name: [u8]) -> Str { name.utf8() else panic("only text is pushed") }
 
-pub fn Names.joined(take parts: List<Names>) -> Names {
-  var all = Names()
-  all.reserve(parts.sum(part => part.size()), parts.sum(part => part.bytes.size))
-  for part in take parts {
-    offset = all.bytes.size
-    for start in part.starts[1..] { all.starts.push(offset + start) }
-    all.bytes.extend(part.bytes)
+pub fn Names.append(edit self, more: Names) {
+  claim @spellings == old @spellings + more.spellings
+
+  offset = @bytes.size
+  var starts = replace(edit @starts, [0])
+  spec before = starts
+  for at, start in more.starts[1..] {
+    invariant starts.size == before.size + at and before.is_prefix_of(starts)
+    invariant every done in 0..at { starts[before.size + done] == offset + more.starts[done + 1] }
+
+    starts.push(offset + start)
   }
 
+  @starts = starts
+  @bytes.extend(more.bytes)
+  @spellings = proof_only(@spellings + more.spellings)
+}
+
+pub fn Names.joined(take parts: List<Names>) -> Names {
+  claim result.spellings == parts.flat_map(part => part.spellings)
+
+  var all = Names()
+  all.reserve(parts.sum(part => part.size()), parts.sum(part => part.bytes.size))
+  for part in take parts { all.append(part) }
   all
 }
 
@@ -56,9 +79,13 @@ inline fn mix(state: u64, word: u64) -> u64 {
   (input *% multiplier) ^ input.mul_high(multiplier)
 }
 
-fn hash_of_key(name: [u8]) -> u32 {
+// Names match if they have the same key. It's none for bytes that aren't text.
+fn key_of(name: [u8]) -> Text? { unicode.name_key(try name.utf8()) }
+
+fn hash_of_key(name: [u8]) -> u32? {
   var state: u64 = 0
-  for part in unicode.name_key(as_text(name)).bytes.chunks(16) {
+  key = try key_of(name)
+  for part in key.bytes.chunks(16) {
     (low, high) = two_words(part)
     state = mix(mix(state, low), high)
   }
@@ -66,16 +93,40 @@ fn hash_of_key(name: [u8]) -> u32 {
   u32(state >> 32)
 }
 
-// It's the same for names that match, if they aren't empty and have no spaces around them.
-pub inline fn Names.hash(self, at: Size) -> u32 {
-  Head { low, high, size } = @head(at)
-  if size > 16 or ((low | high) & top_bits) != 0 { return hash_of_key(@bytes_of(at)) }
+// Its key only differs in case, which `mix` ignores.
+inline fn hash_of_short_ascii(low: u64, high: u64) -> u32 { u32(mix(mix(0, low), high) >> 32) }
 
-  u32(mix(mix(0, low), high) >> 32)  // Its key only differs in case, which `mix` ignores.
+// Eight of a name's bytes as a word, with zeros after its end.
+spec fn word_at(name: [u8], start: Int) -> u64 {
+  require start >= 0
+
+  u64.wrap(little_endian(name[min(start, name.size)..min(start + 8, name.size)]))
 }
 
-fn have_same_key(one: [u8], other: [u8]) -> Bool {
-  unicode.name_key(as_text(one)) == unicode.name_key(as_text(other))
+// A hash depends on the spelling alone, and not on where that's kept.
+spec fn hash_of(name: [u8]) -> u32? {
+  (low, high) = (word_at(name, 0), word_at(name, 8))
+  if name.size <= 16 and ((low | high) & top_bits) == 0 {
+    hash_of_short_ascii(low, high)
+  } else if name.size <= 1 << 48 {
+    hash_of_key(name)
+  } else {
+    none
+  }
+}
+
+// It's the same for names that match, if they aren't empty and have no spaces around them.
+pub inline fn Names.hash(self, at: Size) -> u32 {
+  claim at < @spellings.size and result == hash_of(@spellings[at])
+
+  Head { low, high, size } = @head(at)
+  if size <= 16 and ((low | high) & top_bits) == 0 { return hash_of_short_ascii(low, high) }
+  hash_of_key(@bytes_of(at)) else panic("only text is pushed")
+}
+
+// The two are the same name, in any case.
+pub spec fn is_same_name(one: [u8], other: [u8]) -> Bool {
+  one == other or max(one.size, other.size) <= 1 << 48 and key_of(one) == key_of(other)
 }
 
 // `number` counts from 1, and is 0 if the slot is empty.
@@ -115,6 +166,9 @@ const head_masks: List<(u64, u64)> = List.filled_by(17, size => {
 type Head { low: u64, high: u64, size: Size }
 
 inline fn Names.head(self, at: Size) -> Head {
+  claim at < @spellings.size and result.size == @spellings[at].size
+  claim result.low == word_at(@spellings[at], 0) and result.high == word_at(@spellings[at], 8)
+
   start = @starts[at]
   size = @starts[at + 1] - start
   (low_mask, high_mask) = head_masks[min(size, 16)]
@@ -124,7 +178,20 @@ inline fn Names.head(self, at: Size) -> Head {
     two_words(@bytes[start..])
   }
 
+  prove low == word_at(@bytes[start..], 0) and high == word_at(@bytes[start..], 8)
+  prove low_mask == mask_of(size) and high_mask == mask_of(size - 8) by { cases min(size, 16) }
+  proof masks_a_word(@bytes[start..], size, 0)
+  proof masks_a_word(@bytes[start..], size, 8)
   Head { low: low & low_mask, high: high & high_mask, size }
+}
+
+spec fn mask_of(byte_count: Int) -> u64 { u64((1 << (8 * min(max(byte_count, 0), 8))) - 1) }
+
+proof fn masks_a_word(bytes: [u8], size: Int, start: Int) {
+  require 0 <= size <= bytes.size, start >= 0
+  claim (word_at(bytes, start) & mask_of(size - start)) == word_at(bytes[..size], start)
+
+  cases min(max(size - start, 0), 8)
 }
 
 fn two_words(bytes: [u8]) -> (u64, u64) {
@@ -135,13 +202,36 @@ fn two_words(bytes: [u8]) -> (u64, u64) {
 }
 
 pub inline fn Names.has_same_bytes(self, at: Size, others: Names, other_at: Size) -> Bool {
+  claim at < @spellings.size and other_at < others.spellings.size
+  claim result == (@spellings[at] == others.spellings[other_at])
+
   (one, other) = (@head(at), others.head(other_at))
   differences = (one.low ^ other.low) | (one.high ^ other.high) | u64(one.size ^ other.size)
+  prove (differences == 0)
+    == (one.low == other.low and one.high == other.high and one.size == other.size)
+  proof same_words_spell_the_same(@spellings[at], others.spellings[other_at])
   differences == 0 and (one.size <= 16 or @bytes_of(at) == others.bytes_of(other_at))
 }
 
+proof fn same_words_spell_the_same(one: [u8], other: [u8]) {
+  claim if one.size == other.size <= 16
+      and word_at(one, 0) == word_at(other, 0)
+      and word_at(one, 8) == word_at(other, 8) {
+    one == other
+  }
+
+  if one.size == other.size <= 16 {
+    middle = min(one.size, 8)
+    little_endian_same(one[..middle], other[..middle])
+    little_endian_same(one[middle..], other[middle..])
+  }
+}
+
 fn Names.matches(self, at: Size, others: Names, other_at: Size) -> Bool {
-  have_same_key(@bytes_of(at), others.bytes_of(other_at))
+  claim at < @spellings.size and other_at < others.spellings.size
+  claim result == is_same_name(@spellings[at], others.spellings[other_at])
+
+  key_of(@bytes_of(at)) == key_of(others.bytes_of(other_at))
 }
 
 // The position of the first name with this hash, or else 0.
@@ -174,16 +264,23 @@ pub type Labels {
   numbers: Map<Text, u32> = Map(),
   latest: u32 = 0,
 }
+  claim every key, number in @numbers {
+    number < @spellings.size and key_of(@spellings[number].bytes) == key
+  }
 
 pub fn Labels.new() -> Labels { Labels {} }
 
 pub inline fn Labels.number(edit self, label: Str) -> u32 {
+  claim result < @spellings.size and is_same_name(@spellings[result].bytes, label.bytes)
+  claim @spellings == old @spellings + if result < old @spellings.size { [] } else { [label] }
+
   // Neighboring rows mostly have the same one.
   if @spellings.is_empty() or @spellings[@latest] != label { @look_up(label) }
   @latest
 }
 
 fn Labels.look_up(edit self, label: Str) {
-  @latest = @numbers.get_or_insert(unicode.name_key(label), u32(@spellings.size))
+  key = key_of(label) else panic("a label is text")
+  @latest = @numbers.get_or_insert(key, u32(@spellings.size))
   if @latest == @spellings.size { @spellings.push(label) }
 }

@@ -47,7 +47,7 @@ spec fn is_row_for(herd: Herd, generations: Int, plan: Plan, group: Int, row: [T
   ram = choice else return row.size == 3 and row[2] == "(none)"
   offered = herd.rams.get(ram) else return false
   row.size == 7
-    and row[2] == herd.names.spelling(offered.id)
+    and herd.names.spellings.get(offered.id) == row[2].bytes
     and (row[6] == "enough") == rules.can_be_judged(herd, generations, ram, group)
 }
 
