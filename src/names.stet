@@ -1,10 +1,11 @@
-// Long lists of names, and an index that finds one whatever its case.
+// Long lists of names, which match whatever their case.
 import unicode
 
 // The names are kept end to end. Each starts where the one before it ends.
 pub type Names {
   bytes: List<u8> = [],
   starts: List<Size> = [0],
+  pub readonly hashes: List<u32> = [],  // For those that were there when `hash_all` was called.
   pub readonly spellings: ProofOnly<List<List<u8>>> = proof_only([]),
 }
   claim @starts.size == @spellings.size + 1
@@ -13,6 +14,8 @@ pub type Names {
     @starts[at] <= @starts[at + 1] <= @bytes.size
       and @bytes[@starts[at]..@starts[at + 1]] == @spellings[at]
   }
+  claim @hashes.size <= @spellings.size
+  claim every at in 0..@hashes.size { @hashes[at] == hash_of(@spellings[at]) }
 
 pub fn Names.new() -> Names { Names {} }
 
@@ -46,7 +49,7 @@ fn as_text(name: [u8]) -> Str { name.utf8() else panic("only text is pushed") }
 pub fn Names.append(edit self, more: Names) {
   claim @spellings == old @spellings + more.spellings
 
-  offset = @bytes.size
+  (count, offset) = (@size(), @bytes.size)
   var starts = replace(edit @starts, [0])
   spec before = starts
   for at, start in more.starts[1..] {
@@ -57,6 +60,7 @@ pub fn Names.append(edit self, more: Names) {
   }
 
   @starts = starts
+  if @hashes.size == count { @hashes.extend(more.hashes) }
   @bytes.extend(more.bytes)
   @spellings = proof_only(@spellings + more.spellings)
 }
@@ -66,6 +70,7 @@ pub fn Names.joined(take parts: List<Names>) -> Names {
 
   var all = Names()
   all.reserve(parts.sum(part => part.size()), parts.sum(part => part.bytes.size))
+  all.hashes.reserve_exact(parts.sum(part => part.hashes.size))
   for part in take parts { all.append(part) }
   all
 }
@@ -104,7 +109,7 @@ spec fn word_at(name: [u8], start: Int) -> u64 {
 }
 
 // A hash depends on the spelling alone, and not on where that's kept.
-spec fn hash_of(name: [u8]) -> u32? {
+pub spec fn hash_of(name: [u8]) -> u32? {
   (low, high) = (word_at(name, 0), word_at(name, 8))
   if name.size <= 16 and ((low | high) & top_bits) == 0 {
     hash_of_short_ascii(low, high)
@@ -124,34 +129,20 @@ pub inline fn Names.hash(self, at: Size) -> u32 {
   hash_of_key(@bytes_of(at)) else panic("only text is pushed")
 }
 
+pub simd fn Names.hash_all(edit self) {
+  claim @spellings == old @spellings
+
+  @hashes = List.filled_by(@size(), at => @hash(at))
+}
+
 // The two are the same name, in any case.
 pub spec fn is_same_name(one: [u8], other: [u8]) -> Bool {
   one == other or max(one.size, other.size) <= 1 << 48 and key_of(one) == key_of(other)
 }
 
-// `number` counts from 1, and is 0 if the slot is empty.
-type Slot { hash: u32 = 0, number: u32 = 0 }
-
-// A hash table of positions in one list of names, which each call has to be given.
-pub type Index { slots: List<Slot> }
-
-// It has room for `count` names, and doesn't grow.
-pub fn Index.new(count: Size) -> Index { Index { slots: List.filled(2 * count + 1, Slot {}) } }
-
-inline fn Index.home(self, name_hash: u32) -> Size {
-  Size((u64(name_hash) << 32).mul_high(u64(@slots.size)))
-}
-
-pub inline fn Index.prefetch(self, name_hash: u32) { @slots.prefetch(@home(name_hash)) }
-
-// The slot that has a name for which `is_match` is true, or else the empty one where it would go.
-inline fn Index.slot_of(self, name_hash: u32, is_match: fn(u32) -> Bool) -> Size {
-  var at = @home(name_hash)
-  loop {
-    slot = @slots[at]
-    if slot.number == 0 or slot.hash == name_hash and is_match(slot.number - 1) { return at }
-    at = if at + 1 == @slots.size { 0 } else { at + 1 }
-  }
+// The index finds one name by the other. That's so of any two with the same spelling.
+pub spec fn is_found_by(one: [u8], other: [u8]) -> Bool {
+  is_same_name(one, other) and hash_of(one) == hash_of(other)
 }
 
 // For each size up to 16, the bits that so many bytes take up in two words.
@@ -227,35 +218,11 @@ proof fn same_words_spell_the_same(one: [u8], other: [u8]) {
   }
 }
 
-fn Names.matches(self, at: Size, others: Names, other_at: Size) -> Bool {
+pub fn Names.matches(self, at: Size, others: Names, other_at: Size) -> Bool {
   claim at < @spellings.size and other_at < others.spellings.size
   claim result == is_same_name(@spellings[at], others.spellings[other_at])
 
   key_of(@bytes_of(at)) == key_of(others.bytes_of(other_at))
-}
-
-// The position of the first name with this hash, or else 0.
-pub inline fn Index.guess(self, name_hash: u32) -> u32 {
-  max(@slots[@slot_of(name_hash, _ => true)].number, 1) - 1
-}
-
-// Finds the name that matches the one at `position` in `wanted`.
-pub inline fn Index.find(
-  self,
-  names: Names,
-  wanted: Names,
-  position: Size,
-  name_hash: u32,
-) -> u32? {
-  number = @slots[@slot_of(name_hash, at => names.matches(at, wanted, position))].number
-  number.checked_sub(1)
-}
-
-// Adds the name at `position`, unless one that matches is there. Returns the position of either.
-pub inline fn Index.add(edit self, names: Names, position: u32, name_hash: u32) -> u32 {
-  at = @slot_of(name_hash, other => names.matches(other, names, position))
-  if @slots[at].number == 0 { @slots[at] = Slot { hash: name_hash, number: position + 1 } }
-  @slots[at].number - 1
 }
 
 // Numbers the names that it's given, whatever their case, and keeps each one's first spelling.

@@ -2,7 +2,8 @@
 import csv
 import parallel
 import unicode
-import ./names { Index, Labels, Names }
+import ./name_index { Index, Repeat }
+import ./names { Labels, Names }
 import ./pedigree { Id, OwnAncestor, Parents, Pedigree }
 import ./sheet { Mistake, NotesFile, Sex, Sheet, mistake_at, read_sheets, usual_piece_size }
 
@@ -113,23 +114,11 @@ fn Rows.place(self, id: Id) -> Text {
   "{file}:{first_line + @sheets[at].lines_before(id - @starts[at])}"
 }
 
-// How many names ahead to fetch a slot of the index.
-const lookahead = 16
-
-simd fn Rows.index(self, all_names: Names) -> Index {
-  var index = Index(@count())
-  for at, sheet in @sheets {
-    for row, hash in sheet.name_hashes {
-      if sheet.name_hashes.get(row + lookahead) is some(later) { index.prefetch(later) }
-      id = Id(@starts[at] + row)
-      first = index.add(all_names, id, hash)
-      if first != id {
-        fail mistake_at(@place(id), "{all_names.get(id)} already has a row, at {@place(Id(first))}")
-      }
-    }
+fn Rows.index(self, all_names: Names) -> Index {
+  Index.of(all_names) catch Repeat(repeat) {
+    message = "{all_names.get(repeat.position)} already has a row, at {@place(Id(repeat.first))}"
+    fail mistake_at(@place(Id(repeat.position)), message)
   }
-
-  index
 }
 
 // Fills in the parents who have a row. Returns the positions of the others in `sheet.parents`.
@@ -139,6 +128,8 @@ simd fn find_parents(
   all_names: Names,
   edit parents: [Parents],
 ) -> List<Size> {
+  proved require index.spellings == all_names.spellings
+
   hashes = List.filled_by(sheet.parents.size(), at => {
     hash = sheet.parents.hash(at)
     index.prefetch(hash)
@@ -170,6 +161,8 @@ inline fn set_parent(edit parents: [Parents], at: Size, id: Id) {
 
 // Finds each row's parents, and adds those who have no row to the names and the sexes.
 fn Rows.parents(self, index: Index, edit all_names: Names, edit sexes: List<Sex>) -> List<Parents> {
+  proved require index.spellings == all_names.spellings
+
   var parents = List.filled(@count(), Parents {}), strangers = Labels()
   missing = parallel.map_parts(edit parents, @starts, (at, edit part) => {
     find_parents(@sheets[at], index, all_names, edit part)

@@ -20,7 +20,6 @@ pub table Sex | with_article: Str {
 // A run of rows from one file, kept by column.
 pub data Sheet {
   names: Names = Names(),
-  name_hashes: List<u32> = [],
   sexes: List<Sex> = [],
   parents: Names = Names(),  // Each row's sire and dam in turn. A forgotten one is empty.
   flocks: List<u32> = [],
@@ -117,11 +116,6 @@ fn Sheet.add_to_group(edit self, row: Size, name: Str) {
   }
 }
 
-// Call this once the sheet has all of its rows.
-simd fn Sheet.hash_names(edit self) {
-  @name_hashes = List.filled_by(@size(), row => @names.hash(row))
-}
-
 fn read_all(file: NotesFile, edit reader: csv.Reader, layout: Layout) -> Sheet {
   var sheet = Sheet {}
   while reader.next() {
@@ -138,7 +132,7 @@ fn read_all(file: NotesFile, edit reader: csv.Reader, layout: Layout) -> Sheet {
     }
   }
 
-  sheet.hash_names()
+  sheet.names.hash_all()
   sheet
 }
 
@@ -180,7 +174,7 @@ simd fn skim(text: Str, layout: Layout) -> Sheet? {
   // Otherwise several short lines were taken for one row.
   if sheet.line_count() != line_count { return none }
 
-  sheet.hash_names()
+  sheet.names.hash_all()
   sheet
 }
 
