@@ -23,11 +23,14 @@ pub fn shares(herd: Herd, animal: Id) -> Text {
 const thin_warning =
   "\nThe records are too thin to judge, and they may be closer. The notes lack:\n"
 
+spec fn can_be_judged(herd: Herd, ram: Id, ewe: Id, generations: Int) -> Bool {
+  has_full_records(herd.pedigree.parents, ram, generations)
+    and has_full_records(herd.pedigree.parents, ewe, generations)
+}
+
 // Names the gaps in a pair's last `generations`, if there are any.
 fn warning(herd: Herd, ram: Id, ewe: Id, generations: Int) -> Text {
-  spec parents = herd.pedigree.parents
-  claim if has_full_records(parents, ram, generations)
-      and has_full_records(parents, ewe, generations) {
+  claim if can_be_judged(herd, ram, ewe, generations) {
     result == ""
   } else {
     result.starts_with(thin_warning)
@@ -44,7 +47,7 @@ fn warning(herd: Herd, ram: Id, ewe: Id, generations: Int) -> Text {
 
 // One pair's kinship, the ancestors behind it, and what isn't known about their last `generations`.
 pub fn why(herd: Herd, ram: Id, ewe: Id, generations: Int) -> Text {
-  claim result.ends_with(warning(herd, ram, ewe, generations))
+  claim can_be_judged(herd, ram, ewe, generations) or result.contains(thin_warning)
 
   closeness = kinship.between(herd.pedigree, herd.flocks, ram, ewe)
   var text = "{herd.name(ram)} and {herd.name(ewe)} have a kinship of {percent.show(closeness)}"

@@ -2,6 +2,7 @@
 import csv
 import parallel
 import unicode
+import ./links { are_cells_of, is_link_for }
 import ./name_index { Index, Repeat }
 import ./names { Labels, Names }
 import ./pedigree { Id, OwnAncestor, Parents, Pedigree }
@@ -75,14 +76,40 @@ pub fn Herd.without_row(self) -> List<Id> {
 // The sheets of all of the files. `starts` has each one's first id, and then the number of rows.
 type Rows { sheets: List<Sheet> = [], starts: List<Int> = [0], origins: List<Origin> = [] }
 
+// The name column of all of these sheets.
+spec fn names_in(sheets: [Sheet]) -> [List<u8>] { sheets.flat_map(sheet => sheet.names.spellings) }
+
+// Each row's sire and dam in turn.
+spec fn parents_in(sheets: [Sheet]) -> [List<u8>] {
+  sheets.flat_map(sheet => sheet.parents.spellings)
+}
+
+spec fn Rows.is_in_order(self) -> Bool {
+  are_cells_of(@sheets, @starts, parents_in(@sheets))
+    and names_in(@sheets).size == @starts[@sheets.size]
+}
+
+fn Rows.add(edit self, take sheet: Sheet, take origin: Origin) {
+  require sheet.names.size() == sheet.size(), sheet.parents.size() == 2 * sheet.size()
+  claim if (old self).is_in_order() { @is_in_order() }
+
+  @origins.push(origin)
+  @starts.push(@count() + sheet.size())
+  @sheets.push(sheet)
+}
+
 type Origin { file: Text, first_line: Size }
 
 // A file's text, or its sheets if it has been skimmed already.
 pub type Source = whole(NotesFile) | skimmed(name: Text, sheets: List<Sheet>)
 
 fn read_rows(take sources: List<Source>, piece_size: Size) -> Rows fails Mistake {
+  claim if succeeds { result.is_in_order() }
+
   var rows = Rows {}
   for source in take sources {
+    invariant rows.is_in_order()
+
     (name, sheets) = match take source {
       :skimmed(file_name, skimmed) => (file_name, skimmed)
       :whole(file) => (
@@ -95,10 +122,11 @@ fn read_rows(take sources: List<Source>, piece_size: Size) -> Rows fails Mistake
 
     var first_line: Size = 1
     for sheet in take sheets {
-      rows.origins.push(Origin { file: name, first_line })
+      invariant rows.is_in_order()
+
+      origin = Origin { file: name, first_line }
       first_line += sheet.line_count()
-      rows.starts.push(rows.count() + sheet.size())
-      rows.sheets.push(sheet)
+      rows.add(sheet, origin)
     }
   }
 
@@ -119,69 +147,6 @@ fn Rows.index(self, all_names: Names) -> Index {
     message = "{all_names.get(repeat.position)} already has a row, at {@place(Id(repeat.first))}"
     fail mistake_at(@place(Id(repeat.position)), message)
   }
-}
-
-// Fills in the parents who have a row. Returns the positions of the others in `sheet.parents`.
-simd fn find_parents(
-  sheet: Sheet,
-  index: Index,
-  all_names: Names,
-  edit parents: [Parents],
-) -> List<Size> {
-  proved require index.spellings == all_names.spellings
-
-  hashes = List.filled_by(sheet.parents.size(), at => {
-    hash = sheet.parents.hash(at)
-    index.prefetch(hash)
-    hash
-  })
-
-  // Comparing the names in a loop of their own lets the processor fetch many at once.
-  guesses = hashes.map(hash => index.guess(hash))
-  var missing = List<Size>()
-  for at, guess in guesses {
-    if all_names.has_same_bytes(guess, sheet.parents, at) {
-      set_parent(edit parents, at, Id(guess))
-    } else if not sheet.parents.bytes_of(at).is_empty() {
-      if index.find(all_names, sheet.parents, at, hashes[at]) is some(id) {
-        set_parent(edit parents, at, Id(id))
-      } else {
-        missing.push(at)
-      }
-    }
-  }
-
-  missing
-}
-
-// `at` counts each animal's sire and dam in turn.
-inline fn set_parent(edit parents: [Parents], at: Size, id: Id) {
-  if at % 2 == 0 { parents[at / 2].sire = id } else { parents[at / 2].dam = id }
-}
-
-// Finds each row's parents, and adds those who have no row to the names and the sexes.
-fn Rows.parents(self, index: Index, edit all_names: Names, edit sexes: List<Sex>) -> List<Parents> {
-  proved require index.spellings == all_names.spellings
-
-  var parents = List.filled(@count(), Parents {}), strangers = Labels()
-  missing = parallel.map_parts(edit parents, @starts, (at, edit part) => {
-    find_parents(@sheets[at], index, all_names, edit part)
-  })
-
-  for at, sheet in @sheets {
-    for position in missing[at] {
-      name = sheet.parents.get(position)
-      id = Id(@count() + strangers.number(name))
-      set_parent(edit parents[@starts[at]..], position, id)
-      if id == sexes.size {
-        all_names.push(name)
-        sexes.push(if position % 2 == 0 { :ram } else { :ewe })
-      }
-    }
-  }
-
-  parents.grow_to(sexes.size, Parents {})
-  parents
 }
 
 // All that the rows say, apart from names and parents.
@@ -236,13 +201,50 @@ inline fn Rows.check_parent(self, herd: Herd, child: Size, role: Str, parent: Id
 // Names are shared by all of the files, so a parent's row may be in a neighbor's notes.
 pub fn read_herd(take sources: List<Source>, piece_size: Size = usual_piece_size) -> Herd
     fails Mistake {
-  var rows = read_rows(sources, piece_size), name_parts = List<Names>()
-  for edit sheet in rows.sheets { name_parts.push(replace(edit sheet.names, Names())) }
-  var all_names = Names.joined(name_parts)
+  read_rows(sources, piece_size).herd()
+}
 
+// Each row is the animal of that number, with the sire and dam that the row names. No other animal
+// has a parent.
+spec fn has_links_of(sheets: [Sheet], all_names: [List<u8>], parents: [Parents]) -> Bool {
+  (row_names, cells) = (names_in(sheets), parents_in(sheets))
+  row_names.is_prefix_of(all_names)
+    and cells.size == 2 * row_names.size <= 2 * parents.size
+    and every id, own in parents {
+      if id < row_names.size {
+        is_link_for(cells[2 * id], own.sire, row_names, all_names)
+          and is_link_for(cells[2 * id + 1], own.dam, row_names, all_names)
+      } else {
+        own == Parents {}
+      }
+    }
+}
+
+fn Rows.take_names(edit self) -> Names {
+  claim result.spellings == names_in(old @sheets)
+  claim @starts == old @starts and @sheets.size == old @sheets.size
+  claim every at, sheet in @sheets {
+    sheet.parents.spellings == (old @sheets)[at].parents.spellings
+  }
+
+  var parts = List<Names>()
+  for edit sheet in @sheets { parts.push(replace(edit sheet.names, Names())) }
+  Names.joined(parts)
+}
+
+fn Rows.herd(take self) -> Herd fails Mistake {
+  proved require @is_in_order()
+  claim if succeeds {
+    has_links_of(@sheets, result.names.spellings, result.pedigree.parents)
+  }
+
+  cells: ProofOnly<List<List<u8>>> = proof_only(parents_in(@sheets))
+  var rows = self
+  var all_names = rows.take_names()
   (index, found_roll) = parallel.both_complete(() => rows.index(all_names), () => rows.roll())
   var roll = found_roll
-  parents = rows.parents(index, edit all_names, edit roll.sexes)
+  parents =
+    links.parents_of(rows.sheets, rows.starts, cells, index, edit all_names, edit roll.sexes)
   roll.flocks.grow_to(parents.size, roll.flock_labels.number(""))
   pedigree = Pedigree(parents) catch OwnAncestor(found) {
     fail rows.own_ancestor_mistake(found.line, all_names)

@@ -78,7 +78,18 @@ inline fn read_sex(word: Str) -> Sex? {
 
 fn read_count(digits: Str) -> Size? { Size.of(try digits.parse_digits(10)) }
 
+// A parent's name as a sheet keeps it.
+spec fn remembered(cell: Str) -> [u8] {
+  is_forgotten = cell is "" | "?" | "-" or cell.equals_no_case_ascii("unknown")
+  if is_forgotten { [] } else { cell.bytes }
+}
+
 inline fn Sheet.add_row(edit self, cells: Cells) {
+  claim @names.spellings == old @names.spellings + if succeeds { [cells[0].bytes] } else { [] }
+  claim @parents.spellings
+    == old @parents.spellings
+      + if succeeds { [remembered(cells[2]), remembered(cells[3])] } else { [] }
+
   [name, sex_word, sire, dam, flock, group, digits] = cells
   if is_unknown(name) { fail BadRow { message: "the animal needs a name" } }
 
