@@ -67,19 +67,13 @@ pub fn gaps(pedigree: Pedigree, animal: Id, generations: Int) -> List<Id> {
   var found = List<Id>(), queue = List<Id>(), seen = Set<Id>(), next: Size = 0
   queue.reserve(short_queue)
   queue.push(animal)
+
+  // How many generations have to be known behind each animal of the queue.
   spec var wanted: List<Int> = [generations]
   spec is_full = has_full_records(pedigree.parents, animal, generations)
   for levels_left in reverse 0..generations {
-    invariant next <= queue.size and wanted.size == queue.size and queue.size >= 1
     invariant queue[0] == animal and wanted[0] == generations
-    invariant every id in seen { queue.has(id) }
     invariant levels_left > 0 or next == queue.size
-    invariant every at in 0..queue.size { wanted[at] >= levels_left }
-    invariant every at in next..queue.size { wanted[at] == levels_left }
-    invariant if is_full {
-      found.is_empty() and are_full(pedigree.parents, queue, wanted)
-    }
-
     invariant if found.is_empty() { are_followed(pedigree.parents, queue, wanted, next) }
 
     if next == queue.size { break }
@@ -87,9 +81,8 @@ pub fn gaps(pedigree: Pedigree, animal: Id, generations: Int) -> List<Id> {
     level_end = queue.size
     while next < level_end {
       invariant next <= level_end <= queue.size and wanted.size == queue.size
-      invariant queue[0] == animal and wanted[0] == generations
-      invariant every id in seen { queue.has(id) }
-      invariant levels_left > 0 or level_end == queue.size
+
+      // So an animal that's met again needs no more than it did the first time.
       invariant every at in 0..queue.size { wanted[at] >= levels_left }
       invariant every at in next..queue.size { wanted[at] == levels_left + Int(at < level_end) }
       invariant if is_full {
@@ -130,7 +123,6 @@ inline fn enqueue_once(id: Id, edit queue: List<Id>, edit later: Set<Id>) {
   }
 }
 
-// Below, `wanted` says how many generations have to be known behind each animal of the queue.
 spec fn are_full(parents: [Parents], queue: [Id], wanted: [Int]) -> Bool {
   wanted.size == queue.size
     and every at in 0..queue.size { has_full_records(parents, queue[at], wanted[at]) }

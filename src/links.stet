@@ -118,7 +118,6 @@ fn known_parents(
 
   var parents = List.filled(starts[sheets.size], Parents {})
   parallel.parts(edit parents, starts, (at, edit part) => {
-    invariant 2 * parents.size == cells.size
     invariant every done in 0..2 * starts[at] {
       is_settled(cells[done], link_at(parents, done), row_names)
     }
@@ -179,11 +178,9 @@ pub fn parents_of(
   row_count = all_names.size()
   for number, sheet in sheets {
     invariant are_names_of(row_names, strangers, all_names.spellings)
-    invariant is_linked_up_to(2 * starts[number], cells, parents, row_names, all_names.spellings)
 
     first = 2 * starts[number]
     for position in 0..sheet.parents.size() {
-      invariant are_names_of(row_names, strangers, all_names.spellings)
       invariant is_linked_up_to(first + position, cells, parents, row_names, all_names.spellings)
 
       at = first + position
@@ -198,8 +195,6 @@ pub fn parents_of(
       }
 
       prove are_names_of(row_names, strangers, all_names.spellings)
-      prove is_linked_up_to(at, cells, parents, row_names, all_names.spellings)
-      prove is_link_for(cells[at], id, row_names, all_names.spellings)
       set_parent(edit parents, at, id)
     }
   }

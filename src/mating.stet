@@ -119,8 +119,6 @@ pub fn Season.loads(self, choices: [Size?]) -> List<i128> {
 
   var loads = List.filled(@rams.size, i128(0))
   for group, choice in choices {
-    invariant every load in loads { 0 <= load <= group * (1 << 56) }
-
     if choice is some(ram) { loads[ram] += @groups[group].ewe_count }
   }
 

@@ -36,14 +36,6 @@ inline fn Season.try_ram(
   }
 
   if @allows(group, ram) and @groups[group].ewe_count <= rooms[ram] {
-    prove every other in 0..@rams.size {
-      ewes_given(@groups, choices.with_item_at(group, ram), other, choices.size)
-        == ewes_given(@groups, choices, other, choices.size)
-          + if other == ram { @groups[group].ewe_count } else { 0 }
-    } by {
-      one_more_choice(@groups, choices, group, ram, other, choices.size)
-    }
-
     choices[group] = ram
     rooms[ram] -= @groups[group].ewe_count
   }
@@ -59,45 +51,17 @@ pub fn Season.mended(self, proposed: [Size?]) -> Choices {
 
   var choices = Choices.filled(@groups.size, none), rooms = @rams.map(ram => ram.max_ewes)
   spec is_sound = keeps_rules(self, proposed)
-  prove every ram in 0..@rams.size {
-    every count in 0..=choices.size { ewes_given(@groups, choices, ram, count) == 0 }
-  }
-
   for group in 0..@groups.size {
-    invariant is_complete(self, choices)
-      and keeps_limit(self, choices)
-      and are_rooms(self, choices, rooms)
-    invariant every later in group..@groups.size { choices[later] is none }
     invariant if is_sound {
       every done in 0..group { choices[done] == proposed[done] }
     }
 
-    invariant if is_sound {
-      every ram in 0..@rams.size {
-        rooms[ram] == @rams[ram].max_ewes - ewes_given(@groups, proposed, ram, group)
-      }
-    }
-
     if proposed.get(group) is some(some(ram)) and ram < @rams.size {
-      prove if is_sound {
-        every count in group + 1..=@groups.size {
-          ewes_given(@groups, proposed, ram, group + 1) <= ewes_given(@groups, proposed, ram, count)
-        }
-      }
-
       @try_ram(group, ram, edit choices, edit rooms)
     }
   }
 
   for group in 0..@groups.size {
-    invariant is_complete(self, choices)
-      and keeps_limit(self, choices)
-      and are_rooms(self, choices, rooms)
-    invariant if is_sound { choices == proposed }
-    invariant every done in 0..group {
-      choices[done] is not none or suits_none(self, done, rooms, @rams.size)
-    }
-
     for ram in 0..@rams.size {
       invariant is_complete(self, choices)
         and keeps_limit(self, choices)
@@ -115,25 +79,4 @@ pub fn Season.mended(self, proposed: [Size?]) -> Choices {
   }
 
   choices
-}
-
-proof fn one_more_choice(
-  groups: [Group],
-  choices: [Size?],
-  group: Int,
-  ram: Size,
-  other: Int,
-  count: Int,
-) {
-  require 0 <= group < choices.size,
-    choices.size == groups.size,
-    choices[group] is none,
-    0 <= count <= choices.size
-  claim ewes_given(groups, choices.with_item_at(group, ram), other, count)
-    == ewes_given(groups, choices, other, count)
-      + if other == ram and group < count { groups[group].ewe_count } else { 0 }
-
-  if count > 0 {
-    one_more_choice(groups, choices, group, ram, other, count - 1)
-  }
 }

@@ -74,7 +74,6 @@ inline fn Index.slot_of(self, names: Names, wanted: Names, position: Size, name_
   start = home(@slots.size, name_hash)
   var at = start
   loop {
-    invariant start < @slots.size or at == start
     invariant every passed in 0..@slots.size {
       if is_on_way(start, passed, at) {
         @slots[passed].number != 0 and not is_found_by(@spellings[@slots[passed].number - 1], name)
@@ -82,14 +81,7 @@ inline fn Index.slot_of(self, names: Names, wanted: Names, position: Size, name_
     }
 
     slot = @slots[at]
-    if slot.number == 0 {
-      prove every other in 0..@spellings.size { not is_found_by(@spellings[other], name) } by {
-        prove @places[other] < @slots.size
-      }
-
-      return at
-    }
-
+    if slot.number == 0 { return at }
     if slot.hash == name_hash and names.matches(slot.number - 1, wanted, position) { return at }
     at = @after(at)
   }

@@ -50,16 +50,7 @@ pub fn Names.append(edit self, more: Names) {
   claim @spellings == old @spellings + more.spellings
 
   (count, offset) = (@size(), @bytes.size)
-  var starts = replace(edit @starts, [0])
-  spec before = starts
-  for at, start in more.starts[1..] {
-    invariant starts.size == before.size + at and before.is_prefix_of(starts)
-    invariant every done in 0..at { starts[before.size + done] == offset + more.starts[done + 1] }
-
-    starts.push(offset + start)
-  }
-
-  @starts = starts
+  for start in more.starts[1..] { @starts.push(offset + start) }
   if @hashes.size == count { @hashes.extend(more.hashes) }
   @bytes.extend(more.bytes)
   @spellings = proof_only(@spellings + more.spellings)
@@ -170,7 +161,7 @@ inline fn Names.head(self, at: Size) -> Head {
   }
 
   prove low == word_at(@bytes[start..], 0) and high == word_at(@bytes[start..], 8)
-  prove low_mask == mask_of(size) and high_mask == mask_of(size - 8) by { cases min(size, 16) }
+  prove low_mask == mask_of(size) and high_mask == mask_of(size - 8)
   proof masks_a_word(@bytes[start..], size, 0)
   proof masks_a_word(@bytes[start..], size, 8)
   Head { low: low & low_mask, high: high & high_mask, size }

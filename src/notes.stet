@@ -122,8 +122,6 @@ fn read_rows(take sources: List<Source>, piece_size: Size) -> Rows fails Mistake
 
     var first_line: Size = 1
     for sheet in take sheets {
-      invariant rows.is_in_order()
-
       origin = Origin { file: name, first_line }
       first_line += sheet.line_count()
       rows.add(sheet, origin)

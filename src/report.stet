@@ -177,6 +177,8 @@ pub fn advise(herd: Herd, limit: Percent, generations: Int, lists_all: Bool) -> 
   Recommendation { plan, is_best, was_mended } = proposal.approved(season)
   proof rules.plan_keeps_rules(herd, generations, plan)
   report = Report { herd, plan, thin_counts: thin.thin_counts }
+
+  // Each row's claim rests on this.
   prove report.is_of_herd(generations)
   rows = List.filled_by(herd.groups.size, group => report.row(group))
   Advice {

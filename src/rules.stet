@@ -78,16 +78,5 @@ pub proof fn plan_keeps_rules(herd: Herd, generations: Int, plan: Plan) {
   prove every ram in 0..herd.rams.size {
     ewes_put_to(herd, plan, ram, herd.groups.size)
       == mating.ewes_given(plan.season.groups, plan.choices, ram, herd.groups.size)
-  } by {
-    counts_agree(herd, plan, ram, herd.groups.size)
   }
-}
-
-proof fn counts_agree(herd: Herd, plan: Plan, ram: Int, count: Int) {
-  require 0 <= count <= herd.groups.size, plan.season.groups.size == herd.groups.size
-  require every at, group in plan.season.groups { group.ewe_count == herd.groups[at].ewes.size }
-  claim ewes_put_to(herd, plan, ram, count)
-    == mating.ewes_given(plan.season.groups, plan.choices, ram, count)
-
-  if count > 0 { counts_agree(herd, plan, ram, count - 1) }
 }

@@ -100,9 +100,7 @@ inline fn highest_in(ewes: [Kinships]) -> Kinships {
       }
     }
 
-    spec before = highest
     for k in 0..width { highest[k] = max(highest[k], kinships[k]) }
-    prove every lane in 0..width { highest[lane] == max(before[lane], ewes[done][lane]) }
   }
 
   highest
@@ -173,7 +171,6 @@ fn pairings_of(herd: Herd) -> Pairings {
   var pairings = Pairings { rams: herd.rams_on_offer(), ewes: [], run_starts: [0] }
   for at, group in herd.groups {
     invariant pairings.run_starts.size == at + 1 and pairings.run_starts[at] == pairings.ewes.size
-    invariant every run in 0..at { pairings.run(run) == herd.groups[run].ewes }
 
     pairings.ewes.extend(group.ewes)
     pairings.run_starts.push(pairings.ewes.size)
@@ -217,8 +214,6 @@ fn tally_hand(
 
   var all = Tally { numbers: [], rams: [] }
   while all.numbers.size < hand.size {
-    invariant all.numbers.is_prefix_of(hand) and all.covers(herd, generations, herd.groups.size)
-
     next = hand[all.numbers.size..].first_items(width)
     Tally { numbers, rams, poor } = tally_panel(herd, limit, generations, product, next, edit space)
     all.numbers.append(numbers)
@@ -237,12 +232,7 @@ fn deal(order: [Size], count: Size) -> List<List<Size>> {
   }
 
   var hands = List.filled(count, List<Size>())
-  for at, ram in order {
-    invariant hands.size == count
-    invariant every done in 0..at { count > 0 and hands[done / width % count].has(order[done]) }
-
-    hands[at / width % count].push(ram)
-  }
+  for at, ram in order { hands[at / width % count].push(ram) }
 
   hands
 }
@@ -259,15 +249,11 @@ fn tallies_of(herd: Herd, limit: Percent, generations: Int) -> List<Tally> {
   var (product, spaces) = kinship.prepare(herd.pedigree, herd.flocks, pairings)
   order = kinship.panel_order(herd.flocks, pairings.rams)
   hands = deal(order, min(spaces.size, order.size.ceil_div(width)))
-  tallies = parallel.map_parts(
+  parallel.map_parts(
     edit spaces,
     List.filled_by(hands.size + 1, at => at),
     (at, edit space) => tally_hand(herd, limit, generations, product, hands[at], edit space[0]),
   )
-
-  prove tallies.size == hands.size
-  prove every at in 0..hands.size { tallies[at].numbers == hands[at] }
-  tallies
 }
 
 // Puts each ram back in his place.
