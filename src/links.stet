@@ -128,6 +128,19 @@ fn known_parents(
   parents
 }
 
+// Whether some cell of this column has a name but no link. The first cell's position is `first`.
+fn lacks_links(column: Names, parents: [Parents], first: Size) -> Bool {
+  claim result or every at, cell in column.spellings {
+    cell.is_empty() or link_at(parents, first + at) is not none
+  }
+
+  for at in 0..column.size() {
+    if not has_link(parents, first + at) and not column.bytes_of(at).is_empty() { return true }
+  }
+
+  false
+}
+
 // The names are those of the rows, and then those of the strangers, who have no row.
 spec fn are_names_of(row_names: [List<u8>], strangers: Labels, all_names: [List<u8>]) -> Bool {
   row_names.is_prefix_of(all_names)
@@ -176,12 +189,38 @@ pub fn parents_of(
 
   var parents = known_parents(sheets, starts, cells, index, all_names), strangers = Labels()
   row_count = all_names.size()
+
+  // Most sheets name no stranger, and all cores can find out which.
+  has_strangers = parallel.filled_by(
+    sheets.size,
+    number => lacks_links(sheets[number].parents, parents, 2 * starts[number]),
+  )
+  spec known = parents
   for number, sheet in sheets {
     invariant are_names_of(row_names, strangers, all_names.spellings)
+    invariant is_linked_up_to(2 * starts[number], cells, parents, row_names, all_names.spellings)
+    invariant every at in 2 * starts[number]..cells.size {
+      link_at(parents, at) == link_at(known, at)
+    }
 
     first = 2 * starts[number]
+    if not has_strangers[number] {
+      prove every at in first..2 * starts[number + 1] {
+        cells[at] == sheet.parents.spellings[at - first]
+      }
+
+      prove every at in first..2 * starts[number + 1] {
+        cells[at].is_empty() or link_at(known, at) is not none
+      }
+
+      continue
+    }
+
     for position in 0..sheet.parents.size() {
       invariant is_linked_up_to(first + position, cells, parents, row_names, all_names.spellings)
+      invariant every later in first + position..cells.size {
+        link_at(parents, later) == link_at(known, later)
+      }
 
       at = first + position
       prove cells[at] == sheet.parents.spellings[position]
