@@ -31,6 +31,8 @@
 - A ram with a `max_ewes` of 0 isn't on offer. `plan` refuses notes with no group or no ram on offer.
 - A group's name belongs to its flock, so two flocks may each have a "river" group.
 - A ram may serve several groups, in several flocks. Distance and timing aren't considered.
+- If a bug makes the search propose a plan that breaks a rule, the plan is mended and printed with a
+  line that says so. The exit code still only says whether every group has a ram.
 - `kinship` covers the rams on offer and the ewes in groups, or with `--all`, every animal.
 - A poor pairing is explained by the ewe who is closest to that ram. An ancestor who only reaches the
   pair through one child isn't listed as shared, since that child is.

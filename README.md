@@ -61,17 +61,42 @@ a bound shows that it can't help. That bound needs a season of up to 128 groups 
 them, so a valley that's short of rams takes about 170 ms.
 
 ## What's proved, checked and tested
-- **Proved:** parent links that make an animal its own ancestor, by a line of any length, are never
-  accepted. Reading those links from the notes, and accepting sound ones, is only tested.
-- **Proved:** what's taken as a ram's highest kinship with a group is at least his computed kinship
-  with each of its ewes. Filing it under the right ram and group is only tested.
-- **Checked on every run, by a check that's proved right:** given those highest kinships, no
-  recommended pairing is over the limit, no ram gets more ewes than allowed, and no group goes without
-  while a ram within the limit has room. That the search always passes this check, and that the
-  report prints the plan that passed, is only tested.
-- **Only tested:** the SIMD kinships match the plain recursive calculation. They're equal to it while
-  the ram's and the ewe's longest lines add up to 52 generations or fewer, and within one part in
-  10^12 in deeper tests. Small plans are compared with every possible plan. The shares, the shared
-  ancestors and the thin records are only tested too.
-- **Only tested:** the fast search and the fast reader give just what the plain ones do, which are
-  kept in src/plain_search.tests and src/plain_notes.tests.
+The proofs about the plan start from the herd as it was read, and from the kinships that the SIMD
+product gives. Those two are only tested, apart from what's said here. A proof of an answer doesn't
+rule out a panic or a hang, unless it says so.
+
+**Proved of the plan** (`advise` in src/report.stet, with its terms in src/rules.stet):
+- Every ewe in a group is within the limit for the group's ram.
+- No ram gets more ewes than he is allowed, counting all of his groups.
+- A group only goes without if each ram lacks room for it, or is over the limit for one of its ewes.
+- The report's table has each group's name and size, and the ram that this plan gives it. Its
+  Records column says "enough" just when neither he nor any of its ewes has a gap in the generations
+  asked for. Laying those cells out and printing them is only tested, as are the From, Average and
+  Highest cells and the rest of the report.
+- Whatever the search proposes becomes such a plan, with no panic. A proposal that keeps the rules
+  is left as it is. Any other is mended, and the report says so. That the search itself finishes,
+  never needs mending and finds a good plan is only tested.
+
+**Also proved:**
+- A pair's kinship is within a limit if its rounded figure is. While their longest lines add up to
+  52 generations or fewer, the reverse holds too. That's for a kinship from 0 to 100%, and it takes
+  the sign of a fused multiply-add as exact, which is tested against whole numbers.
+- `why` warns of thin records if either animal has a gap.
+- Parent links are refused if they make an animal its own ancestor, by a line of any length. Any
+  other links are accepted, with no panic or hang, and a loop that's reported is really there. That
+  each link leads to some animal is checked on every run.
+- Those links are the ones in the sire and dam cells. A forgotten parent has none, and any other
+  leads to an animal of that name. If a row has the name with the same spelling, it leads to that
+  row. That it also does so for a name in another case rests on their hashes, which are only tested.
+
+**Only tested:**
+- The SIMD product gives the plain recursive calculation's kinship for each ram and ewe that it's
+  asked about. They're equal while the pair's longest lines add up to 52 generations or fewer, and
+  within one part in 10^12 in deeper tests.
+- Cutting the files into cells, reading the sexes, flocks, groups and allowances from those, and
+  refusing notes for any reason but a loop.
+- The shares, the shared ancestors and the table that `kinship` prints.
+- Small plans are compared with every possible plan. The fast search and the fast reader give just
+  what the plain ones do, which are kept in src/plain_search.tests and src/plain_notes.tests.
+- From notes to the printed table, on drawn notes with up to three flocks and 70 rams. The built
+  program is checked on valleys of up to 115,000 animals, with rams enough and without.
