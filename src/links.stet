@@ -204,23 +204,10 @@ pub fn parents_of(
     }
 
     first = 2 * starts[number]
-    if not has_strangers[number] {
-      prove every at in first..2 * starts[number + 1] {
-        cells[at] == sheet.parents.spellings[at - first]
-      }
-
-      prove every at in first..2 * starts[number + 1] {
-        cells[at].is_empty() or link_at(known, at) is not none
-      }
-
-      continue
-    }
+    if not has_strangers[number] { continue }
 
     for position in 0..sheet.parents.size() {
       invariant is_linked_up_to(first + position, cells, parents, row_names, all_names.spellings)
-      invariant every later in first + position..cells.size {
-        link_at(parents, later) == link_at(known, later)
-      }
 
       at = first + position
       prove cells[at] == sheet.parents.spellings[position]
