@@ -93,8 +93,8 @@ rule out a panic or a hang, unless it says so.
 - The SIMD product gives the plain recursive calculation's kinship for each ram and ewe that it's
   asked about. They're equal while the pair's longest lines add up to 52 generations or fewer, and
   within one part in 10^12 in deeper tests.
-- Cutting the files into cells, reading the sexes, flocks, groups and allowances from those, and
-  refusing notes for any reason but a loop.
+- Cutting the files into rows and cells and passing all of them on, reading the sexes, flocks, groups
+  and allowances from those, and refusing notes for any reason but a loop.
 - The shares, the shared ancestors and the table that `kinship` prints.
 - Small plans are compared with every possible plan. The fast search and the fast reader give just
   what the plain ones do, which are kept in src/plain_search.tests and src/plain_notes.tests.
