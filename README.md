@@ -63,7 +63,8 @@ them, so a valley that's short of rams takes about 170 ms.
 ## What's proved, checked and tested
 The proofs about the plan start from the herd as it was read, and from the kinships that the SIMD
 product gives. Those two are only tested, apart from what's said here. A proof of an answer doesn't
-rule out a panic or a hang, unless it says so.
+rule out a panic or a hang, unless it says so. The proofs take it that the code which their claims
+call, such as `unicode.name_key`, returns.
 
 **Proved of the plan** (`advise` in src/report.stet, with its terms in src/rules.stet):
 - Every ewe in a group is within the limit for the group's ram.
