@@ -40,6 +40,22 @@ test "shares lists the ancestors, largest share first" with scenarios {
   })
 }
 
+test "a share that's all but the whole is shown as 100%" with scenarios {
+  with_tool(() => {
+    var rows: List<Text> = ["r0,ram,,,F,,1", "e120,ewe,r0,e119,F,g,"]
+    for year in 1..120 {
+      rows.push("r{year},ram,r0,e{year - 1},,,")
+      rows.push("e{year},ewe,r{if year % 4 == 0 { 0 } else { year - 1 }},e{year - 1},,,")
+    }
+
+    write_notes(rows.join("\n"))
+    expect run_command("shares e120 n.csv").stdout.lines()[2].words().list() == ["r0", "F", "100%"]
+    expect run_command("why r0 e120 n.csv").stdout.lines()[3].words().list()
+      == ["r0", "F", "100%", "100%"]
+    expect run_command("plan n.csv").stdout.contains("through r0: 100% of him, 100% of her")
+  })
+}
+
 test "kinship covers this season's animals, or all of them" with scenarios {
   with_tool(() => {
     write_notes("Son,ram,Old,,F,,5\nOther,ram,,,G,,5\n\"Bor, big\",ewe,Old,Eej,F,hill,")
