@@ -6,6 +6,8 @@ import ./pedigree { Id, Parents, Pedigree }
 // The share that `animal` inherits from itself, which is 1, and from each of its known ancestors.
 // An ancestor that's reached by several lines gets the sum. Children come before their parents.
 pub fn shares(pedigree: Pedigree, animal: Id) -> Map<Id, F64> {
+  claim every _, share in result { 0.0 <= share <= 1.0 }
+
   lineage = graph.reachable<Id>([animal], id => pedigree.parents[id].known())
     .keys()
     .sorted_by(id => -Int(pedigree.generations[id]))

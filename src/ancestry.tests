@@ -1,3 +1,5 @@
+import random
+import ./meetings
 import ./models { PlainKinship, is_complete, random_parents }
 import ./pedigree { Parents }
 
@@ -15,6 +17,43 @@ fn inbred() -> Pedigree {
 test "an ancestor's share is the sum over every line that leads to it" {
   expect shares(inbred(), 3) == Map.of_pairs([(3, 1.0), (2, 0.5), (0, 0.75), (1, 0.25)])
   expect shares(inbred(), 4) == Map.of_pairs([(4, 1.0)])
+}
+
+// What each animal inherits from one ancestor, for a list that has parents before children.
+fn plain_shares_from(ancestor: Id, parents: [Parents]) -> List<F64> {
+  var found = List<F64>()
+  for id, own in parents {
+    found.push(if id == ancestor { 1.0 } else { own.known().sum(parent => found[parent]) / 2.0 })
+  }
+
+  found
+}
+
+fn expect_share(share: F64, plain: F64) {
+  expect 0.0 <= share <= 1.0 and (share - plain).abs() <= 1e-12 * plain
+}
+
+test "shares are right and at most the whole, however often a line goes back to one ram" (
+  seed: Int,
+) {
+  var rng = random.new(seed)
+  size = 2 * rng.between(10, 200)
+  var parents = List.filled(size, Parents {})
+  for id in 2..size {
+    sire = Id(id / 2 * 2 - 2)
+    parents[id] = Parents { sire: if rng.chance(0.6) { 0 } else { sire }, dam: sire + 1 }
+  }
+
+  (pedigree, ram, ewe) = (Pedigree(parents), Id(size - 2), Id(size - 1))
+  for id, share in shares(pedigree, ewe) {
+    if id % 25 == 0 { expect_share(share, plain_shares_from(id, parents)[ewe]) }
+  }
+
+  for ancestor in meetings.of_pairs(pedigree, [(ram, ewe)], 3)[0].closest {
+    plain = plain_shares_from(ancestor.id, parents)
+    expect_share(ancestor.ram_share, plain[ram])
+    expect_share(ancestor.ewe_share, plain[ewe])
+  }
 }
 
 test "half-siblings are explained by their sire, and not by his parents too" {
