@@ -15,7 +15,11 @@ pub fn shares(pedigree: Pedigree, animal: Id) -> Map<Id, F64> {
   var inherited = Map.of(lineage, id => (id, if id == animal { 1.0 } else { 0.0 }))
   for id in lineage {
     half = inherited[id] / 2.0
-    for parent in pedigree.parents[id].known() { inherited[parent] += half }
+    for parent in pedigree.parents[id].known() {
+      // No true share is over 1, but rounding can take a sum of many lines past it.
+      sum = inherited[parent] + half
+      inherited[parent] = if sum > 1.0 { 1.0 } else { sum }
+    }
   }
 
   inherited
