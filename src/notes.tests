@@ -75,6 +75,17 @@ test "a missing column is rejected" {
   expect read_files([NotesFile { name: "a", text: "" }]) fails Mistake { .. }
 }
 
+fn herd_with_columns(headings: Str) -> Herd {
+  read_files([NotesFile { name: "a", text: "{header.trim()},{headings}\nA,ram,B,,F,,5,C,D\n" }])
+}
+
+test "other columns may share a heading, but ours may not" {
+  expect herd_with_columns(each("note,note", "Weight,weight", " , ")).name(1) == "B"
+  expect herd_with_columns(each("note,sire", " Sire,note")) fails Mistake {
+    message: "a:1: two columns have the same name",
+  }
+}
+
 fn one_of(edit rng: random.Rng, choices: [Str]) -> Text { choices[rng.below(choices.size)] }
 
 // Animal `number`, in one of its spellings. The Kelvin sign's lower case is a plain k.
