@@ -177,7 +177,10 @@ fn expect_plain_herd(files: [NotesFile], piece_size: Size) {
     panic("the notes should have been refused")
   }
 
-  herd = read_files(files, piece_size)
+  expect_same_herd(read_files(files, piece_size), plain)
+}
+
+fn expect_same_herd(herd: Herd, plain: plain_notes.Herd) {
   animals = List.filled_by(herd.sexes.size, id => Animal {
     name: herd.name(Id(id)),
     sex: herd.sexes[id],
@@ -204,4 +207,44 @@ test "any notes give the plain reader's herd or mistake, wherever they're cut" (
 test "two short lines aren't taken for one row" {
   text = "{header}{each("A,ram,\n,,,\n", "A,ram,,,,,,B,ram,,,,,\n", "A,ram,,,,\n\n")}"
   expect_plain_herd([NotesFile { name: "a", text }], 100)
+}
+
+const demo_notes: Str = embed "../demo/bat.csv"
+const other_headings: List<Text> = ["note", "Note", "color", "", " "]
+const other_cells: List<Text> = ["", "black", "Khar", "ram", "12"]
+
+// Saves a table as some spreadsheet might.
+fn saved(edit rng: random.Rng, rows: [List<Text>]) -> Text {
+  separator = one_of(edit rng, [",", ";", "\t", "|"])
+  (line_end, quotes_all) = (one_of(edit rng, ["\n", "\r\n"]), rng.chance(0.2))
+  var text = one_of(edit rng, ["", "\u{feff}"])
+  for row in rows {
+    cells = row.map(cell => {
+      is_quoted = quotes_all or cell.contains(separator) or cell.has('\n') or cell.has('"')
+      if is_quoted { "\"{cell.replace("\"", "\"\"")}\"" } else { cell }
+    })
+
+    text.add(cells.join(separator) + line_end)
+  }
+
+  text
+}
+
+test "a table gives the same herd, whatever other columns it has and however it's saved" (
+  seed: Int,
+) {
+  var rng = random.new(seed)
+  lines = demo_notes.lines()[..rng.between(2, 15)].list()
+  bare = plain_notes.read_herd([NotesFile { name: "a", text: lines.join("\n") }])
+
+  var rows = lines.map(line => line.split(',').map(cell => "{cell}"))
+  for _ in 0..rng.below(4) {
+    place = rng.below(rows[0].size + 1)
+    choices = rng.sample(other_cells, 2)
+    for at, edit row in rows {
+      row.insert(place, rng.sample(if at == 0 { other_headings } else { choices }, 1)[0])
+    }
+  }
+
+  expect_same_herd(read_files([NotesFile { name: "a", text: saved(edit rng, rows) }]), bare)
 }
