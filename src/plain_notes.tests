@@ -1,4 +1,4 @@
-// The reader as it was before it was tuned. The real one has to give the same herds and mistakes.
+// The reader with none of its tuning. The real one has to give the same herds and mistakes.
 import csv
 import unicode
 import ./notes { Group, Ram }
@@ -30,32 +30,30 @@ fn is_unknown(name: Str) -> Bool {
   name is "" | "?" | "-" or name.equals_no_case_ascii("unknown")
 }
 
-fn cell(reader: csv.Reader, column: Str) -> Str {
-  unicode.trim(reader.get(column) else panic("the header has every column"))
-}
+fn cell(cells: Map<Text, Text>, column: Str) -> Str { unicode.trim(cells[column]) }
 
-fn read_row(reader: csv.Reader, place: Str) -> Row {
+fn read_row(cells: Map<Text, Text>, place: Str) -> Row {
   for column in columns {
-    if cell(reader, column).chars.any(char => char.is_unsafe_to_print()) {
+    if cell(cells, column).chars.any(char => char.is_unsafe_to_print()) {
       fail mistake_at(place, "the {column} column has a control character in it")
     }
   }
 
-  name = cell(reader, "name")
+  name = cell(cells, "name")
   if is_unknown(name) { fail mistake_at(place, "the animal needs a name") }
 
-  sex = Sex.from_name(cell(reader, "sex").lower_ascii())
+  sex = Sex.from_name(cell(cells, "sex").lower_ascii())
     else fail mistake_at(place, "the sex of {name} must be ram or ewe")
 
-  group = cell(reader, "group")
+  group = cell(cells, "group")
   if sex is :ram and group != "" { fail mistake_at(place, "{name} is a ram, but has a group") }
 
-  digits = cell(reader, "max_ewes")
+  digits = cell(cells, "max_ewes")
   if sex is :ewe and digits != "" { fail mistake_at(place, "{name} is an ewe, but has max_ewes") }
   max_ewes = (if digits == "" { 0 } else { read_count(digits) })
     else fail mistake_at(place, "max_ewes for {name} must be a count, such as 40")
 
-  flock = cell(reader, "flock")
+  flock = cell(cells, "flock")
   if flock == "" and (group != "" or max_ewes > 0) {
     fail mistake_at(place, "{name} is to be bred, and so needs a flock")
   }
@@ -64,8 +62,8 @@ fn read_row(reader: csv.Reader, place: Str) -> Row {
     place,
     name,
     sex,
-    sire: cell(reader, "sire"),
-    dam: cell(reader, "dam"),
+    sire: cell(cells, "sire"),
+    dam: cell(cells, "dam"),
     flock,
     group,
     max_ewes,
@@ -75,15 +73,27 @@ fn read_row(reader: csv.Reader, place: Str) -> Row {
 fn read_count(digits: Str) -> Size? { Size.of(try digits.parse_digits(10)) }
 
 fn read_rows(file: NotesFile) -> List<Row> {
-  var reader = csv.named_reader(file.text, csv.guess_separator(file.text)), rows = List<Row>()
-  reader.rename_columns(heading => unicode.name_key(heading))
-  if columns.first_where(column => not reader.names.has(column)) is some(missing) {
+  var reader = csv.reader(file.text, csv.guess_separator(file.text)), rows = List<Row>()
+  _ = reader.next()
+  headings = reader.row.map(heading => unicode.name_key(heading))
+  ours = headings.filter(heading => columns.has(heading))
+  if Set.of(ours).size < ours.size {
+    fail csv.ParseError { line: reader.line, kind: :duplicate_column }
+  }
+
+  if columns.first_where(column => not ours.has(column)) is some(missing) {
     fail mistake_at(file.name, "the first line has no {missing} column")
   }
 
   while reader.next() {
+    if reader.row.size != headings.size {
+      fail csv.ParseError { line: reader.line, kind: :wrong_cell_count }
+    }
+
     if reader.row.all(text => text.is_blank()) { continue }  // A spreadsheet's empty row.
-    rows.push(read_row(reader, "{file.name}:{reader.line}"))
+    var cells = Map<Text, Text>()
+    for at, heading in headings { cells[heading] = reader.row[at] }
+    rows.push(read_row(cells, "{file.name}:{reader.line}"))
   }
 
   rows

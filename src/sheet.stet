@@ -130,6 +130,10 @@ fn Sheet.add_to_group(edit self, row: Size, name: Str) {
 fn read_all(file: NotesFile, edit reader: csv.Reader, layout: Layout) -> Sheet {
   var sheet = Sheet {}
   while reader.next() {
+    if reader.row.size != layout.width {
+      fail csv.ParseError { line: reader.line, kind: :wrong_cell_count }
+    }
+
     if reader.row.all(text => text.is_blank()) { continue }  // A spreadsheet's empty row.
 
     sheet.other_lines.grow_by(reader.line - 1 - sheet.line_count(), sheet.size())
@@ -231,14 +235,24 @@ fn opening(text: Str) -> Str? {
   }
 }
 
+fn read_headings(edit reader: csv.Reader) -> List<Text> {
+  if reader.next() { reader.row.map(heading => unicode.name_key(heading)) } else { [] }
+}
+
 fn read_header(file_name: Str, text: Str) -> (csv.Reader, Layout) {
   separator = csv.guess_separator(opening(text) else text)
-  var reader = csv.named_reader(text, separator)
-  reader.rename_columns(heading => unicode.name_key(heading))
-  var layout = Layout { separator, width: reader.names.size, places: [0; column_count] }
+  var reader = csv.reader(text, separator)
+  headings = read_headings(edit reader)
+
+  // Other columns are ignored, so they may share a heading.
+  if columns.any(column => headings.count(heading => heading == column) > 1) {
+    fail csv.ParseError { line: reader.line, kind: :duplicate_column }
+  }
+
+  var layout = Layout { separator, width: headings.size, places: [0; column_count] }
   for at, column in columns {
-    layout.places[at] = reader.names.find(column)
-      else fail mistake_at(file_name, "the first line has no {column} column")
+    layout.places[at] =
+      headings.find(column) else fail mistake_at(file_name, "the first line has no {column} column")
   }
 
   (reader, layout)
