@@ -86,6 +86,19 @@ test "other columns may share a heading, but ours may not" {
   }
 }
 
+test "commas in a remark don't hide that a file is separated by semicolons" {
+  text = """
+    name;sex;sire;dam;flock;group;max_ewes;note
+    R;ram;;;F;;5;"black, horned
+    lame, 2024
+    lent, 2025
+    back, 2026"
+    E;ewe;R;;F;g;;white, polled
+    """
+  expect read_files([NotesFile { name: "a", text }]).pedigree.parents
+    == [Parents {}, Parents { sire: 0 }]
+}
+
 fn one_of(edit rng: random.Rng, choices: [Str]) -> Text { choices[rng.below(choices.size)] }
 
 // Animal `number`, in one of its spellings. The Kelvin sign's lower case is a plain k.
