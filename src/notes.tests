@@ -223,8 +223,25 @@ test "two short lines aren't taken for one row" {
 }
 
 const demo_notes: Str = embed "../demo/bat.csv"
-const other_headings: List<Text> = ["note", "Note", "color", "", " "]
-const other_cells: List<Text> = ["", "black", "Khar", "ram", "12"]
+
+const other_headings: List<Text> = [
+  "note", "Note", "color", "", " ", "color, marks", "old; name", "born\n(year)",
+]
+
+const other_cells: List<Text> = [
+  "",
+  "black",
+  "Khar",
+  "ram",
+  "12",
+  "1,5",
+  "a;b",
+  "a|b",
+  "a\tb",
+  "5\" horns",
+  "lame, 2024\nlent, 2025\nback, 2026",
+  header,
+]
 
 // Saves a table as some spreadsheet might.
 fn saved(edit rng: random.Rng, rows: [List<Text>]) -> Text {
