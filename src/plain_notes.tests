@@ -72,8 +72,17 @@ fn read_row(cells: Map<Text, Text>, place: Str) -> Row {
 
 fn read_count(digits: Str) -> Size? { Size.of(try digits.parse_digits(10)) }
 
+fn has_header(text: Str, separator: csv.Separator) -> Bool {
+  var reader = csv.reader(text, separator)
+  _ = reader.next() catch _ { return false }
+  columns.all(column => reader.row.any(heading => unicode.name_key(heading) == column))
+}
+
 fn read_rows(file: NotesFile) -> List<Row> {
-  var reader = csv.reader(file.text, csv.guess_separator(file.text)), rows = List<Row>()
+  separators: List<csv.Separator> = [',', ';', '\t', '|']
+  separator =
+    separators.first_where(it => has_header(file.text, it)) else csv.guess_separator(file.text)
+  var reader = csv.reader(file.text, separator), rows = List<Row>()
   _ = reader.next()
   headings = reader.row.map(heading => unicode.name_key(heading))
   ours = headings.filter(heading => columns.has(heading))

@@ -224,23 +224,26 @@ fn skim_more(text: Str, layout: Layout, piece_size: Size, edit sheets: List<Shee
   true
 }
 
-// A separator is guessed from the first 20 rows, and that's much quicker if it's given little else.
-// Returns none if the start of the text may not be enough.
-fn opening(text: Str) -> Str? {
-  start = text.first_bytes(4096)
-  if not start.has('"') and start.lines().count(line => not line.is_blank()) > 40 {
-    start
-  } else {
-    none
-  }
-}
-
 fn read_headings(edit reader: csv.Reader) -> List<Text> {
   if reader.next() { reader.row.map(heading => unicode.name_key(heading)) } else { [] }
 }
 
+const separators: List<csv.Separator> = [',', ';', '\t', '|']
+
+// The one that gives the header all of our columns. If none does, the file will be refused, and a
+// guess is enough to say why.
+fn separator_of(text: Str) -> csv.Separator {
+  for separator in separators {
+    var reader = csv.reader(text, separator)
+    headings = read_headings(edit reader) catch _ { continue }
+    if columns.all(column => headings.has(column)) { return separator }
+  }
+
+  csv.guess_separator(text)
+}
+
 fn read_header(file_name: Str, text: Str) -> (csv.Reader, Layout) {
-  separator = csv.guess_separator(opening(text) else text)
+  separator = separator_of(text)
   var reader = csv.reader(text, separator)
   headings = read_headings(edit reader)
 
@@ -284,7 +287,7 @@ pub fn skim_blocks<E>(
     size = read_at(at, edit block)
     is_last = size < block_size
     text = try block[..if is_last { size } else { (try block.find_last('\n')) + 1 }].utf8()
-    layout = known else (read_header("", try opening(text)).1 catch _ { return none })
+    layout = known else (read_header("", text).1 catch _ { return none })
     if not skim_more(text, layout, usual_piece_size, edit sheets) { return none }
     if is_last { return sheets }
 
