@@ -20,9 +20,28 @@ def trees(founders):
     yield from PAIR
 
 
+def one_long_line():
+    yield from (f"s{at},ram,s{at + 1},,,," for at in range(SIZE))
+    yield from ["a2,ram,s0,,,,", "b2,ram,s0,,,,", *PAIR]
+
+
+def one_sire_of_all():
+    yield f"R,ram,,,F,,{SIZE}"
+    yield from (f"e{at},ewe,R,d{at},F,g," for at in range(SIZE))
+
+
+def a_ram_in_every_flock():
+    yield "E,ewe,S,,F,g,"
+    yield from (f"r{at},ram,S,,F{at},,1" for at in range(SIZE))
+
+
 # Each has the rows, the exit code and something that the plan has to say.
 CASES = [
     (trees("ff"), 1, f"and {SIZE - 3:,} more ancestors"),
+    (trees("ab"), 0, f"and {2 * SIZE - 10:,} more names"),
+    (one_long_line(), 1, "through s0: 25% of him, 25% of her"),
+    (one_sire_of_all(), 1, f"R is too close to {SIZE} of"),
+    (a_ram_in_every_flock(), 1, f"and {SIZE - 3:,} more rams"),
 ]
 
 for rows, exit_code, expected in CASES:
