@@ -109,11 +109,12 @@ simd fn Workspace.climb(edit self, lineup: Lineup, animals: [Row], most: Size) -
 
 // Puts some of a ram's ancestors in the order in which a breadth-first search from him meets them.
 fn nearest_first(pedigree: Pedigree, ram: Id, ancestors: [SharedAncestor]) -> List<SharedAncestor> {
+  wanted = Map.of(ancestors, ancestor => (ancestor.id, ancestor))
   var ordered = List<SharedAncestor>(), queue: List<Id> = [ram], seen = Set<Id>(), next: Size = 0
   while ordered.size < ancestors.size {
     id = queue[next]
     next += 1
-    if ancestors.first_where(it => it.id == id) is some(ancestor) { ordered.push(ancestor) }
+    if wanted.get(id) is some(ancestor) { ordered.push(ancestor) }
     for parent in [pedigree.parents[id].sire, pedigree.parents[id].dam] {
       if parent is some(known) and seen.add(known) { queue.push(known) }
     }
