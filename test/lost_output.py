@@ -20,5 +20,9 @@ def make_valley(sizes):
         subprocess.run([sys.executable, GENERATOR, *sizes.split()], stdout=file, check=True)
 
 
-make_valley("40 600 40")
-expect_full_disk("kinship")
+for sizes, more in ("2 20 4", ["plan --all", "kinship --all"]), ("40 600 40", []):
+    make_valley(sizes)
+    with open("notes.csv") as file:
+        youngest = file.readlines()[-1].split(",")[0]
+    for command in ["plan", "kinship", f"why ram0 {youngest}", f"shares {youngest}", *more]:
+        expect_full_disk(command)
