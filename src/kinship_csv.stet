@@ -77,7 +77,8 @@ pub fn write<E>(
   herd: Herd,
   rams: [Id],
   ewes: [Id],
-  add: nonblocking fn([u8]) fails E,
+  add: nonblocking fn([u8]),
+  flush: fn() fails E,
   cells_in_page: Size = 16 * 1024,
 ) {
   kinships = Matrix(herd, rams, ewes)
@@ -102,8 +103,10 @@ pub fn write<E>(
         }
       }),
     )
+    flush()
     swap(edit filling, edit full)
   }
 
   for page in full { add(page.bytes[..page.size]) }
+  flush()
 }

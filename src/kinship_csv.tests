@@ -42,7 +42,7 @@ test "the table is what a CSV writer makes of each pair's kinship, on pages of a
 
   for cells_in_page in [1, 50, 100_000] {
     var written = List<u8>()
-    write(herd, rams, ewes, bytes => written.extend(bytes), cells_in_page)
+    write(herd, rams, ewes, bytes => written.extend(bytes), () => {}, cells_in_page)
     expect written == expected.bytes
   }
 }

@@ -75,6 +75,11 @@ fn load(files: [cli.File]) -> Herd {
 
 fn print(text: Str) { io.with_stdout(add => add(text)) }
 
+// Fails if any output has been lost.
+fn flush() {
+  io.with_stdout(_ => {})
+}
+
 fn run(command: Command) -> u8 {
   match command {
     :plan(files, options) => {
@@ -87,8 +92,8 @@ fn run(command: Command) -> u8 {
       rams = if options.all { herd.all_of(:ram) } else { herd.rams_on_offer() }
       ewes = if options.all { herd.all_of(:ewe) } else { herd.ewes_to_breed() }
 
-      // Its own `add` can't be called beside a parallel loop, but it still reports lost output.
-      io.with_stdout(_ => kinship_csv.write(herd, rams, ewes, bytes => Stdout.write(bytes)))
+      // The `add` of `io.with_stdout` can't be called beside a parallel loop.
+      kinship_csv.write(herd, rams, ewes, bytes => Stdout.write(bytes), () => flush())
     }
     :why(ram, ewe, files, options) => {
       herd = load(files)
