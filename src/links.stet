@@ -187,6 +187,9 @@ pub fn parents_of(
 
   claim every id in cells.size / 2..result.size { result[id] == Parents {} }
 
+  // A stranger who was added twice would hide the kinship of his lambs.
+  claim are_distinct(all_names.spellings)
+
   var parents = known_parents(sheets, starts, cells, index, all_names), strangers = Labels()
   row_count = all_names.size()
 
@@ -198,6 +201,7 @@ pub fn parents_of(
   spec known = parents
   for number, sheet in sheets {
     invariant are_names_of(row_names, strangers, all_names.spellings)
+    invariant are_distinct(all_names.spellings)
     invariant is_linked_up_to(2 * starts[number], cells, parents, row_names, all_names.spellings)
     invariant every at in 2 * starts[number]..cells.size {
       link_at(parents, at) == link_at(known, at)
@@ -207,6 +211,7 @@ pub fn parents_of(
     if not has_strangers[number] { continue }
 
     for position in 0..sheet.parents.size() {
+      invariant are_distinct(all_names.spellings)
       invariant is_linked_up_to(first + position, cells, parents, row_names, all_names.spellings)
 
       at = first + position

@@ -226,11 +226,18 @@ pub type Labels {
     number < @spellings.size and key_of(@spellings[number].bytes) == key
   }
 
+  claim every number, spelling in @spellings {
+    key_of(spelling.bytes) is some(key) and @numbers.get(key) == number
+  }
+
 pub fn Labels.new() -> Labels { Labels {} }
 
 pub inline fn Labels.number(edit self, label: Str) -> u32 {
   claim result < @spellings.size and is_same_name(@spellings[result].bytes, label.bytes)
   claim @spellings == old @spellings + if result < old @spellings.size { [] } else { [label] }
+  claim every number, spelling in @spellings {
+    if is_same_name(spelling.bytes, label.bytes) { result == number }
+  }
 
   // Neighboring rows mostly have the same one.
   if @spellings.is_empty() or @spellings[@latest] != label { @look_up(label) }

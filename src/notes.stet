@@ -3,7 +3,7 @@ import csv
 import parallel
 import unicode
 import ./links { are_cells_of, is_link_for }
-import ./name_index { Index, Repeat }
+import ./name_index { Index, Repeat, are_distinct }
 import ./names { Labels, Names }
 import ./pedigree { Id, OwnAncestor, Parents, Pedigree }
 import ./sheet { Mistake, NotesFile, Sex, Sheet, mistake_at, read_sheets, usual_piece_size }
@@ -232,6 +232,7 @@ fn Rows.take_names(edit self) -> Names {
 
 fn Rows.herd(take self) -> Herd fails Mistake {
   proved require @is_in_order()
+  claim if succeeds { are_distinct(result.names.spellings) }
   claim if succeeds {
     has_links_of(@sheets, result.names.spellings, result.pedigree.parents)
   }
