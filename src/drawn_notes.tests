@@ -12,7 +12,7 @@ pub data Shape {
   group_names: Size,
 }
 
-type Offered { id: Id, flock: Text, room: Int }
+type Offered { id: Id, flock: Text, allowed: Int, room: Int }
 
 pub type Drawing {
   pub readonly rows: List<Text> = [],
@@ -34,7 +34,7 @@ pub fn Drawing.new(seed: Int, shape: Shape) -> Drawing {
     var sex = if id % 2 == 0 { "ram" } else { "ewe" }, group = "", max_ewes = ""
     if sex == "ram" and at >= shape.size - 2 * shape.ram_count {
       room = rng.between(1, 6)
-      drawing.rams[name_of(id)] = Offered { id, flock, room }
+      drawing.rams[name_of(id)] = Offered { id, flock, allowed: room, room }
       max_ewes = "{room}"
     } else if sex == "ewe" and at >= shape.size - 2 * shape.ewe_count {
       group = "g{rng.below(shape.group_names)}"
@@ -69,12 +69,23 @@ fn number_in(cell: Str) -> F64 {
   cell.trim_suffix("%").to_float() else panic("the cell is a percentage")
 }
 
-// Checks the plan, and every cell of its table. Returns true if each group has a ram.
-// ram.
+// How many of a flock's ewes the table gives to a neighbor's ram, by the names of the two.
+type Loans = Map<(Text, Text), Int>
+
+fn Drawing.expect_exchanges(self, report: Str, loans: Loans) {
+  expect report.lines().filter(line => line.contains(" borrows ")).map(line => "{line}")
+    == loans.map(((flock, name), count) => {
+      ram = @rams[name]
+      "  {flock} borrows {name} from {ram.flock} for {count.with_noun("ewe")}."
+        + " In all he gets {ram.allowed - ram.room} of the {ram.allowed} allowed."
+    })
+}
+
+// Checks the plan, every cell of its table and its exchanges. Returns true if each group has a ram.
 pub fn Drawing.expect_right_table(edit self, report: Str, limit: F64, generations: Int) -> Bool {
   expect not report.contains("The search went wrong")
 
-  var listed = Set<Text>(), left_out = List<Text>()
+  var listed = Set<Text>(), left_out = List<Text>(), loans = Loans()
   for line in report.lines()[3..][..@groups.size] {
     cells = line.words().list()
     group = cells[0]
@@ -88,6 +99,8 @@ pub fn Drawing.expect_right_table(edit self, report: Str, limit: F64, generation
     kinships = @kinships(ram.id, group)
     expect kinships.size <= ram.room and kinships.all(kinship => kinship <= limit)
     @rams[cells[2]].room -= kinships.size
+    (flock, _) = group.cut('/')
+    if flock != ram.flock { loans.get_or_insert((flock, cells[2]), 0) += kinships.size }
 
     // The average is of figures that were rounded up, and is then rounded up itself.
     average = kinships.sum() / F64(kinships.size)
@@ -105,5 +118,6 @@ pub fn Drawing.expect_right_table(edit self, report: Str, limit: F64, generation
     }
   }
 
+  @expect_exchanges(report, loans)
   left_out.is_empty()
 }
