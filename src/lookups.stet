@@ -2,7 +2,6 @@
 import unicode
 import ./ancestry { has_full_records }
 import ./kinship
-import ./matrix { Matrix }
 import ./notes { Herd }
 import ./pedigree { Id }
 import ./percent
