@@ -9,6 +9,14 @@
 - **Must the ewes' shares be written out to make the matrix product?** SPEC.md calls for shares, and
   then weighted SIMD matrix products. The rams' shares are worked out and weighted. The ewes' are
   multiplied in a parent at a time, which gives the same product in a hundredth of the time.
+- **Should a parent with no row count as known?** It does, so a grandparent written as `n/a`, or with
+  a typo or an invisible character, leaves the records "enough" and may hide kinship. `plan` lists
+  such names, but `why` doesn't. Counting them as gaps would be safer, and would need more rows.
+- **Should plans be ranked by unrounded kinships?** Totals and averages are of the rounded figures,
+  so they may be up to 0.0001% an ewe too high. That can give a true tie to a ram with thin records.
+- **Should the search work longer when a group goes without?** It has a fixed number of steps. With
+  16 groups or more and almost no room to spare, it can miss a plan that serves them all. The report
+  says that it didn't try every plan, but also that the rams "are needed for other groups".
 
 ## Rules that must always hold
 1. No ewe is put to a ram who is closer kin to her than our limit, on the known records.
@@ -25,6 +33,8 @@
   kinship of exactly 6.25% counts as 6.2501%. Beyond 1,000, no kinship counts as 0.
 - Names, flocks, groups and headings match whatever their case. Columns may come in any order, and
   may be separated by semicolons, tabs or bars instead. `-` and `unknown` also mean a forgotten parent.
+- The separator is the one that gives the header all seven columns. Only other columns may share a
+  heading.
 - A parent with no row is an animal with unknown parents. The plan lists these, in case of a typo.
 - Notes are refused for a second row with the same name, a sire who is an ewe or a dam who is a ram,
   a ram with a group, an ewe with `max_ewes`, a breeding animal with no flock, or a control character.

@@ -21,7 +21,8 @@ The first plan begins:
     Dorj/spring     3  Chono   Bat   1.0417%   3.125%  too thin for 1 ewe
     Tuya/ridge      3  Chono   Bat        0%       0%  enough
 
-The exit code is 1 if a group is left without a ram, and 2 if the notes or options are refused.
+The exit code is 1 if a group is left without a ram, and 2 if the notes or options are refused or
+the output can't be written.
 
 ## The notes
 Each file is UTF-8 CSV with these seven columns. Other columns are ignored.
@@ -40,6 +41,7 @@ half-siblings and 6.25% for first cousins. A ram can only take a group if he is 
 every ewe in it. The best plan serves the most ewes, and then has the lowest total kinship. Ties go
 to rams with full records, and then to a flock's own rams. With more than a dozen or so groups there
 may be too many plans to try, and the report then says that its plan is only the best that it found.
+Such a plan may leave out a group that a better one would serve.
 
 A pairing is too thin to judge if either animal has an unknown parent or grandparent.
 `--generations 3` asks for great-grandparents too. `--all` prints long lists in full.
@@ -75,20 +77,23 @@ call, such as `unicode.name_key`, returns.
   asked for. Laying those cells out and printing them is only tested, as are the From, Average and
   Highest cells and the rest of the report.
 - Whatever the search proposes becomes such a plan, with no panic. A proposal that keeps the rules
-  is left as it is. Any other is mended, and the report says so. That the search itself finishes,
-  never needs mending and finds a good plan is only tested.
+  is left as it is. Any other is mended. That the report then says so is only tested, and so is that
+  the search itself finishes, never needs mending and finds a good plan.
 
 **Also proved:**
 - A pair's kinship is within a limit if its rounded figure is. While their longest lines add up to
   52 generations or fewer, the reverse holds too. That's for a kinship from 0 to 100%, and it takes
-  the sign of a fused multiply-add as exact, which is tested against whole numbers.
+  the sign of a fused multiply-add as exact, which is tested against whole numbers. It's proved of
+  the rounding by itself. That the product goes through it, with margin enough, is only tested.
+- Each share that `shares` or `why` works out is from 0 to 100%, however deep the pedigree.
 - `why` warns of thin records if either animal has a gap.
 - Parent links are refused if they make an animal its own ancestor, by a line of any length. Any
   other links are accepted, with no panic or hang, and a loop that's reported is really there. That
   each link leads to some animal is checked on every run.
 - Those links are the ones in the sire and dam cells. A forgotten parent has none, and any other
   leads to an animal of that name. If a row has the name with the same spelling, it leads to that
-  row. That it also does so for a name in another case rests on their hashes, which are only tested.
+  row. No two animals have the same spelling, even among the parents who have no row. That those two
+  rules also hold for a name in another case rests on the names' hashes, which are only tested.
 
 **Only tested:**
 - The SIMD product gives the plain recursive calculation's kinship for each ram and ewe that it's
@@ -96,8 +101,10 @@ call, such as `unicode.name_key`, returns.
   within one part in 10^12 in deeper tests.
 - Cutting the files into rows and cells and passing all of them on, reading the sexes, flocks, groups
   and allowances from those, and refusing notes for any reason but a loop.
-- The shares, the shared ancestors and the table that `kinship` prints.
+- The shares' values, the shared ancestors and the table that `kinship` prints.
+- Passing the options to the plan, and the exit codes.
 - Small plans are compared with every possible plan. The fast search and the fast reader give just
   what the plain ones do, which are kept in src/plain_search.tests and src/plain_notes.tests.
 - From notes to the printed table, on drawn notes with up to three flocks and 70 rams. The built
-  program is checked on valleys of up to 115,000 animals, with rams enough and without.
+  program is checked on valleys of up to 115,000 animals, with rams enough and without. It's also
+  timed on large notes of odd shapes, and run on a full disk.
