@@ -1,19 +1,9 @@
 # Notes
 
 ## Open questions
-- **Is a ram with no known parents a safe choice?** On the known records he is related to nobody, so
-  he tends to win. SPEC.md judges by the known records, so he is recommended, and each of his
-  pairings is marked as too thin to judge. The family may prefer that he were chosen last.
-- **May a breeding group be split between rams?** SPEC.md asks for "a ram for each breeding group",
-  so it isn't. A group that no one ram can take gets none, and the plan says why.
-- **Must the ewes' shares be written out to make the matrix product?** SPEC.md calls for shares, and
-  then weighted SIMD matrix products. The rams' shares are worked out and weighted. The ewes' are
-  multiplied in a parent at a time, which gives the same product in a hundredth of the time.
 - **Should a parent with no row count as known?** It does, so a grandparent written as `n/a`, or with
   a typo or an invisible character, leaves the records "enough" and may hide kinship. `plan` lists
   such names, but `why` doesn't. Counting them as gaps would be safer, and would need more rows.
-- **Should plans be ranked by unrounded kinships?** Totals and averages are of the rounded figures,
-  so they may be up to 0.0001% an ewe too high. That can give a true tie to a ram with thin records.
 - **Should the search work longer when a group goes without?** It has a fixed number of steps. With
   16 groups or more and almost no room to spare, it can miss a plan that serves them all. The report
   says that it didn't try every plan, but also that the rams "are needed for other groups".
@@ -29,6 +19,8 @@
 ## Other rules
 - A kinship that's exactly at the limit is allowed.
 - Percentages are rounded up to four places, and that figure is compared with the limit.
+- Plans are ranked by those rounded figures, so totals and averages may be up to 0.0001% an ewe too
+  high. That can give a true tie to a ram with thin records.
 - If a pair's longest lines add up to more than 52 generations, a margin for rounding is added, so a
   kinship of exactly 6.25% counts as 6.2501%. Beyond 1,000, no kinship counts as 0.
 - Names, flocks, groups and headings match whatever their case. Columns may come in any order, and
@@ -40,9 +32,12 @@
   a ram with a group, an ewe with `max_ewes`, a breeding animal with no flock, or a control character.
 - A ram with a `max_ewes` of 0 isn't on offer. `plan` refuses notes with no group or no ram on offer.
 - A group's name belongs to its flock, so two flocks may each have a "river" group.
+- A ram with thin records is judged on what's known, and each of his pairings is marked as too thin.
+- `plan` keeps each group whole. One that no single ram can take gets none, and the plan says why.
 - A ram may serve several groups, in several flocks. Distance and timing aren't considered.
 - If a bug makes the search propose a plan that breaks a rule, the plan is mended and printed with a
   line that says so. The exit code still only says whether every group has a ram.
 - `kinship` covers the rams on offer and the ewes in groups, or with `--all`, every animal.
+- The ewes' shares needn't be written out. They're multiplied in a parent at a time.
 - A poor pairing is explained by the ewe who is closest to that ram. An ancestor who only reaches the
   pair through one child isn't listed as shared, since that child is.
