@@ -225,6 +225,131 @@ test "plan needs a group and a ram" with scenarios {
   })
 }
 
+// Ikh Khar is on offer, and Suvd is to be bred. As they stand, the two are unrelated and have full
+// records for two generations.
+const two_families = """
+  Buural,ram,,,Bat,,
+  Saaral,ewe,,,Bat,,
+  Arslan,ram,,,Dorj,,
+  Ulaan,ewe,,,Dorj,,
+  Bukha,ram,,,Bat,,
+  Borlog,ewe,,,Bat,,
+  Shar,ewe,,,Bat,,
+  Tomor,ram,Buural,Saaral,Dorj,,
+  Zeerd,ewe,Arslan,Ulaan,Dorj,,
+  Ikh Khar,ram,Tomor,Zeerd,Dorj,,5
+  Baatar,ram,Bukha,Borlog,Bat,,
+  Alag,ewe,Bukha,Shar,Bat,,
+  Suvd,ewe,Baatar,Alag,Bat,river,
+  """
+
+// Gives Suvd's dam another sire.
+fn write_with_grandsire(name: Str) {
+  write_notes(two_families.replace("Alag,ewe,Bukha", "Alag,ewe,{name}"))
+}
+
+test "a misspelled grandsire is a gap in the records" with scenarios {
+  with_tool(() => {
+    write_with_grandsire("Ih Khar")
+    expect run_command("plan n.csv") == printed("""
+      Rams for a kinship limit of 6.25%, on the known records
+
+      Group      Ewes  Ram       From  Average  Highest  Records
+      Bat/river     1  Ikh Khar  Dorj       0%       0%  too thin for 1 ewe
+
+      Exchanges
+        Bat borrows Ikh Khar from Dorj for 1 ewe. In all he gets 1 of the 5 allowed.
+
+      Too thin to judge: with a gap in the last 2 generations, these may be closer kin than is shown
+        Bat/river: Suvd
+
+      Worth asking about
+        a row for Ih Khar, for 1 of this season's animals
+        the spelling of parents who have no row: Ih Khar
+      """)
+    expect run_command("why 'Ikh Khar' Suvd n.csv") == printed("""
+      Ikh Khar and Suvd have a kinship of 0% on the known records.
+
+      The records are too thin to judge, and they may be closer. The notes lack:
+        a row for Ih Khar
+      """)
+  })
+}
+
+test "an ancestor with no row isn't a gap if he's farther back than we ask" with scenarios {
+  with_tool(() => {
+    write_with_grandsire("Ih Khar")
+    expect run_command("plan n.csv --generations 1") == printed("""
+      Rams for a kinship limit of 6.25%, on the known records
+
+      Group      Ewes  Ram       From  Average  Highest  Records
+      Bat/river     1  Ikh Khar  Dorj       0%       0%  enough
+
+      Exchanges
+        Bat borrows Ikh Khar from Dorj for 1 ewe. In all he gets 1 of the 5 allowed.
+
+      Worth asking about
+        the spelling of parents who have no row: Ih Khar
+      """)
+  })
+}
+
+test "the lambs of a sire with no row are half-siblings, and he is one gap" with scenarios {
+  with_tool(() => {
+    write_notes(two_families.replace("ram,Tomor", "ram,Khuren").replace("ewe,Baatar", "ewe,Khuren"))
+    expect run_command("why 'Ikh Khar' Suvd n.csv") == printed("""
+      Ikh Khar and Suvd have a kinship of 12.5% on the known records.
+
+      Shared ancestor  Flock  His share  Her share
+      Khuren                        50%        50%
+
+      The records are too thin to judge, and they may be closer. The notes lack:
+        a row for Khuren
+      """)
+    expect run_command("why Khuren Suvd n.csv").stdout.ends_with("lack:\n  a row for Khuren\n")
+  })
+}
+
+test "n/a is a name like any other, and needs a row" with scenarios {
+  with_tool(() => {
+    write_notes("{two_families}\nSarnai,ewe,n/a,Ulaan,Bat,,\nChono,ram,Tomor,Sarnai,Bat,,5")
+    expect run_command("plan n.csv") == printed("""
+      Rams for a kinship limit of 6.25%, on the known records
+
+      Group      Ewes  Ram       From  Average  Highest  Records
+      Bat/river     1  Ikh Khar  Dorj       0%       0%  enough
+
+      Exchanges
+        Bat borrows Ikh Khar from Dorj for 1 ewe. In all he gets 1 of the 5 allowed.
+
+      Too thin to judge: with a gap in the last 2 generations, these may be closer kin than is shown
+        Rams: Chono
+
+      Worth asking about
+        a row for n/a, for 1 of this season's animals
+        the spelling of parents who have no row: n/a
+      """)
+  })
+}
+
+test "missing rows are counted and ordered along with forgotten parents" with scenarios {
+  with_tool(() => {
+    write_notes(
+      "R,ram,S,Near,F,,2\nS,ram,Far,,,,\nD,ewe,Far,Near,,,\nE,ewe,S,D,F,g,\nG,ewe,Far,,F,g,"
+    )
+    expect run_command("why R E n.csv").stdout
+      .ends_with("lack:\n  the dam of S\n  a row for Near\n  a row for Far\n")
+    expect run_command("plan n.csv").stdout.contains("""
+      Worth asking about
+        a row for Far, for 3 of this season's animals
+        the dam of S, for 2 of this season's animals
+        a row for Near, for 2 of this season's animals
+        the dam of G, for 1 of this season's animals
+        the spelling of parents who have no row: Near, Far
+      """)
+  })
+}
+
 // Draws some notes, and checks the plan that's printed for them.
 fn expect_right_plan(seed: Int, shape: Shape, limit: F64, generations: Int) {
   var drawing = Drawing(seed, shape)
