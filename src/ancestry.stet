@@ -52,23 +52,30 @@ pub fn shared_ancestors(pedigree: Pedigree, ram: Id, ewe: Id) -> List<SharedAnce
   shared.sorted_by(ancestor => -ancestor.product())
 }
 
-// Both of this animal's parents are known, and theirs, and so on for so many generations.
-pub spec fn has_full_records(parents: [Parents], animal: Int, generations: Int) -> Bool {
+// This animal has a row, and so do both of its parents, and theirs, and so on for so many
+// generations. The first `row_count` animals are those that have one.
+pub spec fn has_full_records(
+  parents: [Parents],
+  row_count: Int,
+  animal: Int,
+  generations: Int,
+) -> Bool {
   decreases max(generations, 0)
 
+  if animal >= row_count { return false }
   if generations <= 0 { return true }
   own = parents.get(animal) else return false
   own.sire is some(sire)
     and own.dam is some(dam)
-    and has_full_records(parents, sire, generations - 1)
-    and has_full_records(parents, dam, generations - 1)
+    and has_full_records(parents, row_count, sire, generations - 1)
+    and has_full_records(parents, row_count, dam, generations - 1)
 }
 
 // The animals whose unknown sire or dam leaves a hole in the last `generations` of this pedigree,
 // nearest first. With 2, there are none if both parents and all four grandparents are known.
-pub fn gaps(pedigree: Pedigree, animal: Id, generations: Int) -> List<Id> {
+pub fn gaps(pedigree: Pedigree, row_count: Size, animal: Id, generations: Int) -> List<Id> {
   require generations >= 1
-  claim result.is_empty() == has_full_records(pedigree.parents, animal, generations)
+  claim result.is_empty() == has_full_records(pedigree.parents, row_count, animal, generations)
 
   var found = List<Id>(), queue = List<Id>(), seen = Set<Id>(), next: Size = 0
   queue.reserve(short_queue)
@@ -76,7 +83,7 @@ pub fn gaps(pedigree: Pedigree, animal: Id, generations: Int) -> List<Id> {
 
   // How many generations have to be known behind each animal of the queue.
   spec var wanted: List<Int> = [generations]
-  spec is_full = has_full_records(pedigree.parents, animal, generations)
+  spec is_full = has_full_records(pedigree.parents, row_count, animal, generations)
   for levels_left in reverse 0..generations {
     invariant queue[0] == animal and wanted[0] == generations
     invariant levels_left > 0 or next == queue.size
@@ -92,7 +99,7 @@ pub fn gaps(pedigree: Pedigree, animal: Id, generations: Int) -> List<Id> {
       invariant every at in 0..queue.size { wanted[at] >= levels_left }
       invariant every at in next..queue.size { wanted[at] == levels_left + Int(at < level_end) }
       invariant if is_full {
-        found.is_empty() and are_full(pedigree.parents, queue, wanted)
+        found.is_empty() and are_full(pedigree.parents, row_count, queue, wanted)
       }
 
       invariant if found.is_empty() { are_followed(pedigree.parents, queue, wanted, next) }
@@ -110,7 +117,7 @@ pub fn gaps(pedigree: Pedigree, animal: Id, generations: Int) -> List<Id> {
   }
 
   proof if found.is_empty() {
-    followed_are_full(pedigree.parents, queue, wanted, generations)
+    followed_are_full(pedigree.parents, row_count, queue, wanted, generations)
   }
 
   found
@@ -129,9 +136,9 @@ inline fn enqueue_once(id: Id, edit queue: List<Id>, edit later: Set<Id>) {
   }
 }
 
-spec fn are_full(parents: [Parents], queue: [Id], wanted: [Int]) -> Bool {
+spec fn are_full(parents: [Parents], row_count: Int, queue: [Id], wanted: [Int]) -> Bool {
   wanted.size == queue.size
-    and every at in 0..queue.size { has_full_records(parents, queue[at], wanted[at]) }
+    and every at in 0..queue.size { has_full_records(parents, row_count, queue[at], wanted[at]) }
 }
 
 spec fn is_queued(queue: [Id], wanted: [Int], id: Id, generations: Int) -> Bool {
@@ -151,12 +158,20 @@ spec fn are_followed(parents: [Parents], queue: [Id], wanted: [Int], count: Int)
   }
 }
 
-proof fn followed_are_full(parents: [Parents], queue: [Id], wanted: [Int], generations: Int) {
+proof fn followed_are_full(
+  parents: [Parents],
+  row_count: Int,
+  queue: [Id],
+  wanted: [Int],
+  generations: Int,
+) {
   require are_followed(parents, queue, wanted, queue.size)
   decreases max(generations, 0)
   claim every at in 0..queue.size {
-    if generations <= wanted[at] { has_full_records(parents, queue[at], generations) }
+    if generations <= wanted[at] { has_full_records(parents, row_count, queue[at], generations) }
   }
 
-  if generations > 0 { followed_are_full(parents, queue, wanted, generations - 1) }
+  if generations > 0 {
+    followed_are_full(parents, row_count, queue, wanted, generations - 1)
+  }
 }

@@ -88,10 +88,10 @@ test "just the pairs that are kin have a shared ancestor to show" (seed: Int) {
 }
 
 test "gaps are found as far back as we ask" {
-  expect gaps(inbred(), 3, 1).is_empty()
-  expect gaps(inbred(), 3, 2) == [0]
-  expect gaps(inbred(), 3, each(3, 1 << 50)) == [0, 1]
-  expect gaps(inbred(), 4, 1) == [4]
+  expect gaps(inbred(), 5, 3, 1).is_empty()
+  expect gaps(inbred(), 5, 3, 2) == [0]
+  expect gaps(inbred(), 5, 3, each(3, 1 << 50)) == [0, 1]
+  expect gaps(inbred(), 5, 4, 1) == [4]
 }
 
 test "an animal has no gaps just when every recent ancestor is known" (seed: Int) {
@@ -99,7 +99,7 @@ test "an animal has no gaps just when every recent ancestor is known" (seed: Int
   pedigree = Pedigree(parents)
   for id in 0..30 {
     for generations in 1..5 {
-      expect gaps(pedigree, Id(id), generations).is_empty()
+      expect gaps(pedigree, 30, Id(id), generations).is_empty()
         == is_complete(parents, Id(id), generations)
     }
   }
@@ -129,6 +129,6 @@ fn plain_gaps(pedigree: Pedigree, animal: Id, generations: Int) -> List<Id> {
 test "each gap is listed once, nearest first, however many ancestors there are" (seed: Int) {
   pedigree = Pedigree(random_parents(seed, 120, 10))
   for generations in 1..12 {
-    expect gaps(pedigree, 119, generations) == plain_gaps(pedigree, 119, generations)
+    expect gaps(pedigree, 120, 119, generations) == plain_gaps(pedigree, 119, generations)
   }
 }

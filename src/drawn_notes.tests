@@ -16,7 +16,7 @@ type Offered { id: Id, flock: Text, allowed: Int, room: Int }
 
 pub type Drawing {
   pub readonly rows: List<Text> = [],
-  parents: List<Parents>,
+  recorded: List<Parents>,  // Only the parents who have a row.
   plain: PlainKinship,
   rams: Map<Text, Offered> = Map(),
   groups: Map<Text, List<Id>> = Map(),
@@ -26,17 +26,37 @@ fn name_of(id: Id?) -> Text {
   if id is some(known) { "a{known}" } else { "" }
 }
 
+fn Shape.is_bred(self, id: Size) -> Bool {
+  id >= @size - 2 * if id % 2 == 0 { @ram_count } else { @ewe_count }
+}
+
+fn with_row(parent: Id?, has_row: [Bool]) -> Id? {
+  if has_row[try parent] { parent } else { none }
+}
+
 pub fn Drawing.new(seed: Int, shape: Shape) -> Drawing {
-  parents = random_parents(seed, shape.size, 12)
-  var rng = random.new(seed), drawing = Drawing { parents, plain: PlainKinship(parents) }
+  var rng = random.new(seed), parents = random_parents(seed, shape.size, 12)
+  has_row = List.filled_by(shape.size, id => shape.is_bred(id) or rng.chance(0.85))
+  for id, edit own in parents {
+    if not has_row[id] { own = Parents {} }
+  }
+
+  recorded = parents.map(own => Parents {
+    sire: with_row(own.sire, has_row),
+    dam: with_row(own.dam, has_row),
+  })
+
+  var drawing = Drawing { recorded, plain: PlainKinship(parents) }
   for at, Parents { sire, dam } in parents {
+    if not has_row[at] { continue }
+
     (id, flock) = (Id(at), "F{rng.below(shape.flock_count)}")
     var sex = if id % 2 == 0 { "ram" } else { "ewe" }, group = "", max_ewes = ""
-    if sex == "ram" and at >= shape.size - 2 * shape.ram_count {
+    if sex == "ram" and shape.is_bred(at) {
       room = rng.between(1, 6)
       drawing.rams[name_of(id)] = Offered { id, flock, allowed: room, room }
       max_ewes = "{room}"
-    } else if sex == "ewe" and at >= shape.size - 2 * shape.ewe_count {
+    } else if sex == "ewe" and shape.is_bred(at) {
       group = "g{rng.below(shape.group_names)}"
       drawing.groups.get_or_insert("{flock}/{group}", []).push(id)
     }
@@ -57,8 +77,8 @@ fn Drawing.kinships(edit self, ram: Id, group: Str) -> List<F64> {
 }
 
 fn Drawing.records(self, ram: Id, group: Str, generations: Int) -> Text {
-  if not is_complete(@parents, ram, generations) { return "too thin for the ram" }
-  match @groups[group].count(ewe => not is_complete(@parents, ewe, generations)) {
+  if not is_complete(@recorded, ram, generations) { return "too thin for the ram" }
+  match @groups[group].count(ewe => not is_complete(@recorded, ewe, generations)) {
     0 => "enough"
     1 => "too thin for 1 ewe"
     count => "too thin for {count} ewes"

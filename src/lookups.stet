@@ -1,6 +1,6 @@
 // What the commands that look something up print.
 import unicode
-import ./ancestry { has_full_records }
+import ./ancestry
 import ./kinship
 import ./notes { Herd }
 import ./pedigree { Id }
@@ -23,8 +23,7 @@ const thin_warning =
   "\nThe records are too thin to judge, and they may be closer. The notes lack:\n"
 
 spec fn can_be_judged(herd: Herd, ram: Id, ewe: Id, generations: Int) -> Bool {
-  has_full_records(herd.pedigree.parents, ram, generations)
-    and has_full_records(herd.pedigree.parents, ewe, generations)
+  herd.has_full_records(ram, generations) and herd.has_full_records(ewe, generations)
 }
 
 // Names the gaps in a pair's last `generations`, if there are any.
@@ -35,8 +34,7 @@ fn warning(herd: Herd, ram: Id, ewe: Id, generations: Int) -> Text {
     result.starts_with(thin_warning)
   }
 
-  gaps =
-    ancestry.gaps(herd.pedigree, ram, generations) + ancestry.gaps(herd.pedigree, ewe, generations)
+  gaps = herd.gaps(ram, generations) + herd.gaps(ewe, generations)
   if gaps.is_empty() { return "" }
 
   var text: Text = thin_warning

@@ -2,6 +2,7 @@
 import csv
 import parallel
 import unicode
+import ./ancestry
 import ./links { are_cells_of, is_link_for }
 import ./name_index { Index, Repeat, are_distinct }
 import ./names { Labels, Names }
@@ -49,6 +50,15 @@ pub fn Herd.find_of_sex(self, name: Str, sex: Sex) -> Id {
   }
 
   id
+}
+
+// No ancestor in the animal's last `generations` is forgotten or lacks a row.
+pub spec fn Herd.has_full_records(self, animal: Id, generations: Int) -> Bool {
+  ancestry.has_full_records(@pedigree.parents, @row_count, animal, generations)
+}
+
+pub fn Herd.gaps(self, animal: Id, generations: Int) -> List<Id> {
+  ancestry.gaps(@pedigree, @row_count, animal, generations)
 }
 
 // Names what's missing for an animal that lacks a parent, as in "the dam of Oyu".
@@ -233,6 +243,7 @@ fn Rows.take_names(edit self) -> Names {
 fn Rows.herd(take self) -> Herd fails Mistake {
   proved require @is_in_order()
   claim if succeeds { are_distinct(result.names.spellings) }
+  claim if succeeds { result.row_count == names_in(@sheets).size }
   claim if succeeds {
     has_links_of(@sheets, result.names.spellings, result.pedigree.parents)
   }

@@ -56,7 +56,7 @@ spec fn Report.is_of_herd(self, generations: Int) -> Bool {
   seasons.is_season_of(@herd, generations, @plan.season)
     and @thin_counts.size == @herd.groups.size
     and every at, group in @herd.groups {
-      @thin_counts[at] == thin_records.thin_count(@herd.pedigree.parents, group.ewes, generations)
+      @thin_counts[at] == thin_records.thin_count(@herd, group.ewes, generations)
     }
 }
 

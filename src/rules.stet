@@ -1,6 +1,5 @@
 // The family's rules in the terms of the notes: about each ewe, and not the season's figures for
 // her group. Groups and rams are positions in the herd's lists of them.
-import ./ancestry { has_full_records }
 import ./mating { Plan }
 import ./notes { Herd }
 import ./percent { Millionths, Percent }
@@ -64,8 +63,8 @@ pub spec fn wastes_no_ram(herd: Herd, limit: Percent, plan: Plan) -> Bool {
 pub spec fn can_be_judged(herd: Herd, generations: Int, ram: Int, group: Int) -> Bool {
   offered = herd.rams.get(ram) else return false
   members = herd.groups.get(group) else return false
-  has_full_records(herd.pedigree.parents, offered.id, generations)
-    and every ewe in members.ewes { has_full_records(herd.pedigree.parents, ewe, generations) }
+  herd.has_full_records(offered.id, generations)
+    and every ewe in members.ewes { herd.has_full_records(ewe, generations) }
 }
 
 // Any plan for the herd's season keeps the rules for each ewe.

@@ -2,7 +2,6 @@
 // be kept.
 import parallel
 import cpu/simd512
-import ./ancestry { has_full_records }
 import ./kinship { Block, Column, Kinships, Pairings, Product, Workspace }
 import ./mating { Ram }
 import ./notes { Herd }
@@ -41,8 +40,7 @@ pub spec fn is_ram_of(
   offered = herd.rams.get(number) else return false
   ram.max_ewes == offered.max_ewes
     and ram.flock == herd.flocks.get(offered.id)
-    and ram.has_thin_records
-      == (not has_full_records(herd.pedigree.parents, offered.id, generations))
+    and ram.has_thin_records == (not herd.has_full_records(offered.id, generations))
     and ram.highest.size == group_count
     and ram.totals.size == group_count
     and ram.columns.size == group_count
@@ -66,7 +64,7 @@ fn Tally.new(herd: Herd, numbers: [Size], generations: Int) -> Tally {
     var ram = Ram {
       max_ewes: offered.max_ewes,
       flock: herd.flocks[offered.id],
-      has_thin_records: not ancestry.gaps(herd.pedigree, offered.id, generations).is_empty(),
+      has_thin_records: not herd.gaps(offered.id, generations).is_empty(),
       highest: [],
       totals: [],
     }

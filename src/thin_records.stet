@@ -1,15 +1,14 @@
 // The part of the report that says where the records are too thin. It doesn't depend on the plan.
-import ./ancestry { has_full_records }
 import ./notes { Herd }
-import ./pedigree { Id, Parents }
+import ./pedigree { Id }
 import ./wording { more, section }
 
 // `thin_counts` is how many of each group's ewes have thin records.
 pub data ThinRecords { thin_counts: List<Size>, text: Text }
 
 // How many of these animals have a gap in their last `generations`.
-pub spec fn thin_count(parents: [Parents], animals: [Id], generations: Int) -> Int {
-  animals.count(animal => not has_full_records(parents, animal, generations))
+pub spec fn thin_count(herd: Herd, animals: [Id], generations: Int) -> Int {
+  animals.count(animal => not herd.has_full_records(animal, generations))
 }
 
 // Long lists are cut to this length, unless the user asks for all.
@@ -34,12 +33,11 @@ fn Survey.name_list(self, label: Str, animals: [Id]) -> List<Text> {
 
 // Counts these animals' gaps, and returns the animals that have any.
 fn Survey.count_gaps(edit self, animals: [Id]) -> List<Id> {
-  claim result
-    == animals.filter(animal => not has_full_records(@herd.pedigree.parents, animal, @generations))
+  claim result == animals.filter(animal => not @herd.has_full_records(animal, @generations))
 
   var thin = List<Id>()
   for animal in animals {
-    gaps = ancestry.gaps(@herd.pedigree, animal, @generations)
+    gaps = @herd.gaps(animal, @generations)
     for gap in gaps { @in_doubt.increment(gap) }
     if not gaps.is_empty() { thin.push(animal) }
   }
@@ -60,7 +58,7 @@ fn Survey.questions(self) -> List<Text> {
 pub fn describe(herd: Herd, generations: Int, lists_all: Bool) -> ThinRecords {
   claim result.thin_counts.size == herd.groups.size
   claim every at, group in herd.groups {
-    result.thin_counts[at] == thin_count(herd.pedigree.parents, group.ewes, generations)
+    result.thin_counts[at] == thin_count(herd, group.ewes, generations)
   }
 
   var survey = Survey { herd, generations, lists_all }, thin_counts = List<Size>()
