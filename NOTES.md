@@ -1,9 +1,6 @@
 # Notes
 
 ## Open questions
-- **Should a parent with no row count as known?** It does, so a grandparent written as `n/a`, or with
-  a typo or an invisible character, leaves the records "enough" and may hide kinship. `plan` lists
-  such names, but `why` doesn't. Counting them as gaps would be safer, and would need more rows.
 - **Should the search work longer when a group goes without?** It has a fixed number of steps. With
   16 groups or more and almost no room to spare, it can miss a plan that serves them all. The report
   says that it didn't try every plan, but also that the rams "are needed for other groups".
@@ -14,7 +11,8 @@
 3. The kinship that we're shown is what the plain recursive calculation gives, within tolerance.
 4. Notes that make an animal its own ancestor are rejected.
 5. No group goes without a ram while one who is within the limit has room for it.
-6. A pairing with gaps in its recent pedigree is never passed off as one that could be judged.
+6. A pairing is never passed off as one that could be judged if either animal has an ancestor, in the
+   generations asked for, who is forgotten or has no row.
 
 ## Other rules
 - A kinship that's exactly at the limit is allowed.
@@ -27,7 +25,10 @@
   may be separated by semicolons, tabs or bars instead. `-` and `unknown` also mean a forgotten parent.
 - The separator is the one that gives the header all seven columns. Only other columns may share a
   heading.
-- A parent with no row is an animal with unknown parents. The plan lists these, in case of a typo.
+- A parent with no row is one animal with unknown parents, so his lambs are half-siblings. `n/a` is
+  such a name, like any other. If `why` is asked about him, his own row is the gap.
+- `why` lists the ram's gaps and then the ewe's, each by how near the animal that it names is. `plan`
+  starts with the gaps that leave the most animals in doubt.
 - Notes are refused for a second row with the same name, a sire who is an ewe or a dam who is a ram,
   a ram with a group, an ewe with `max_ewes`, a breeding animal with no flock, or a control character.
 - A ram with a `max_ewes` of 0 isn't on offer. `plan` refuses notes with no group or no ram on offer.

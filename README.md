@@ -33,6 +33,10 @@ Each file is UTF-8 CSV with these seven columns. Other columns are ignored.
 
 - An animal has one row in all of the files, so names must differ between flocks too.
 - Leave a forgotten parent blank, or write `?`.
+- Even the oldest ancestors need rows to count as known. Leave their parents blank.
+- A misspelling can still hide kinship, since `Ih Khar` is taken for another animal than `Ikh Khar`.
+  The plan lists the parents who have no row, so check their spellings. One who is farther back than
+  the generations asked for leaves the records "enough".
 - Give `group` to each ewe who is to be bred, and `max_ewes` to each ram who is on offer.
 
 ## The plan
@@ -43,8 +47,8 @@ to rams with full records, and then to a flock's own rams. With more than a doze
 may be too many plans to try, and the report then says that its plan is only the best that it found.
 Such a plan may leave out a group that a better one would serve.
 
-A pairing is too thin to judge if either animal has an unknown parent or grandparent.
-`--generations 3` asks for great-grandparents too. `--all` prints long lists in full.
+A pairing is too thin to judge if either animal has a gap: a parent or grandparent who is forgotten
+or has no row. `--generations 3` asks for great-grandparents too. `--all` prints long lists in full.
 
 ## Speed
 On four cores, for made-up notes from test/valley.py:

@@ -1,6 +1,7 @@
 name,sex,sire,dam,flock,group,max_ewes
 Bukha,ram,,,Tuya,,
 Borlog,ewe,,,Tuya,,
+Tsookhor,ewe,,,Tuya,,
 Tomor,ram,Bukha,Tsookhor,Tuya,,
 Od,ewe,Bukha,Borlog,Tuya,,
 Naran,ewe,Arslan,Borlog,Tuya,,

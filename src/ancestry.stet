@@ -71,8 +71,9 @@ pub spec fn has_full_records(
     and has_full_records(parents, row_count, dam, generations - 1)
 }
 
-// The animals whose unknown sire or dam leaves a hole in the last `generations` of this pedigree,
-// nearest first. With 2, there are none if both parents and all four grandparents are known.
+// The animals who leave a hole in the last `generations` of this pedigree, since they lack a row, a
+// sire or a dam. The nearest are first. With 2, there are none if both parents and all four
+// grandparents have rows.
 pub fn gaps(pedigree: Pedigree, row_count: Size, animal: Id, generations: Int) -> List<Id> {
   require generations >= 1
   claim result.is_empty() == has_full_records(pedigree.parents, row_count, animal, generations)
@@ -86,14 +87,17 @@ pub fn gaps(pedigree: Pedigree, row_count: Size, animal: Id, generations: Int) -
   spec is_full = has_full_records(pedigree.parents, row_count, animal, generations)
   for levels_left in reverse 0..generations {
     invariant queue[0] == animal and wanted[0] == generations
-    invariant levels_left > 0 or next == queue.size
-    invariant if found.is_empty() { are_followed(pedigree.parents, queue, wanted, next) }
+    invariant levels_left > 0 or every at in next..queue.size { queue[at] >= row_count }
+    invariant if found.is_empty() {
+      are_followed(pedigree.parents, row_count, queue, wanted, next)
+    }
 
     if next == queue.size { break }
 
     level_end = queue.size
     while next < level_end {
       invariant next <= level_end <= queue.size and wanted.size == queue.size
+      invariant levels_left > 0 or every at in level_end..queue.size { queue[at] >= row_count }
 
       // So an animal that's met again needs no more than it did the first time.
       invariant every at in 0..queue.size { wanted[at] >= levels_left }
@@ -102,20 +106,29 @@ pub fn gaps(pedigree: Pedigree, row_count: Size, animal: Id, generations: Int) -
         found.is_empty() and are_full(pedigree.parents, row_count, queue, wanted)
       }
 
-      invariant if found.is_empty() { are_followed(pedigree.parents, queue, wanted, next) }
+      invariant if found.is_empty() {
+        are_followed(pedigree.parents, row_count, queue, wanted, next)
+      }
 
       Parents { sire, dam } = pedigree.parents[queue[next]]
-      if sire is none or dam is none { found.push(queue[next]) }
+      if queue[next] >= row_count or sire is none or dam is none { found.push(queue[next]) }
       next += 1
-      if levels_left == 0 { continue }
 
-      if sire is some(id) { enqueue_once(id, edit queue, edit seen) }
+      // The oldest generation only needs rows, so just those who lack one are queued.
+      if sire is some(id) and (levels_left > 0 or id >= row_count) {
+        enqueue_once(id, edit queue, edit seen)
+      }
+
       spec wanted = if wanted.size < queue.size { wanted + [levels_left] } else { wanted }
-      if dam is some(id) { enqueue_once(id, edit queue, edit seen) }
+      if dam is some(id) and (levels_left > 0 or id >= row_count) {
+        enqueue_once(id, edit queue, edit seen)
+      }
+
       spec wanted = if wanted.size < queue.size { wanted + [levels_left] } else { wanted }
     }
   }
 
+  found.extend(queue[next..])
   proof if found.is_empty() {
     followed_are_full(pedigree.parents, row_count, queue, wanted, generations)
   }
@@ -141,20 +154,28 @@ spec fn are_full(parents: [Parents], row_count: Int, queue: [Id], wanted: [Int])
     and every at in 0..queue.size { has_full_records(parents, row_count, queue[at], wanted[at]) }
 }
 
-spec fn is_queued(queue: [Id], wanted: [Int], id: Id, generations: Int) -> Bool {
-  generations <= 0
+// The animal is in the queue, unless a row is all that's wanted of it, and it has one.
+spec fn is_covered(row_count: Int, queue: [Id], wanted: [Int], id: Id, generations: Int) -> Bool {
+  generations <= 0 and id < row_count
     or wanted.size == queue.size
       and any at in 0..queue.size { queue[at] == id and wanted[at] >= generations }
 }
 
-// Each of the first `count` has both parents, who are in the queue if any more is wanted of them.
-spec fn are_followed(parents: [Parents], queue: [Id], wanted: [Int], count: Int) -> Bool {
+// Each of the first `count` has a row and both parents, who are covered.
+spec fn are_followed(
+  parents: [Parents],
+  row_count: Int,
+  queue: [Id],
+  wanted: [Int],
+  count: Int,
+) -> Bool {
   count <= queue.size and wanted.size == queue.size and every at in 0..count {
-    parents.get(queue[at]) is some(own)
+    queue[at] < row_count
+      and parents.get(queue[at]) is some(own)
       and own.sire is some(sire)
       and own.dam is some(dam)
-      and is_queued(queue, wanted, sire, wanted[at] - 1)
-      and is_queued(queue, wanted, dam, wanted[at] - 1)
+      and is_covered(row_count, queue, wanted, sire, wanted[at] - 1)
+      and is_covered(row_count, queue, wanted, dam, wanted[at] - 1)
   }
 }
 
@@ -165,7 +186,7 @@ proof fn followed_are_full(
   wanted: [Int],
   generations: Int,
 ) {
-  require are_followed(parents, queue, wanted, queue.size)
+  require are_followed(parents, row_count, queue, wanted, queue.size)
   decreases max(generations, 0)
   claim every at in 0..queue.size {
     if generations <= wanted[at] { has_full_records(parents, row_count, queue[at], generations) }

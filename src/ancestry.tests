@@ -105,16 +105,15 @@ test "an animal has no gaps just when every recent ancestor is known" (seed: Int
   }
 }
 
-// As it was before it was tuned.
-fn plain_gaps(pedigree: Pedigree, animal: Id, generations: Int) -> List<Id> {
+fn plain_gaps(pedigree: Pedigree, row_count: Size, animal: Id, generations: Int) -> List<Id> {
   var found = List<Id>(), seen = Set<Id>(), level: List<Id> = [animal]
-  for _ in 0..generations {
+  for depth in 0..=generations {
     if level.is_empty() { break }
 
     var above = List<Id>()
     for id in level {
       parents = pedigree.parents[id].known()
-      if parents.size < 2 { found.push(id) }
+      if id >= row_count or depth < generations and parents.size < 2 { found.push(id) }
       for parent in parents {
         if seen.add(parent) { above.push(parent) }
       }
@@ -126,9 +125,21 @@ fn plain_gaps(pedigree: Pedigree, animal: Id, generations: Int) -> List<Id> {
   found
 }
 
+// Numbers the animals from the youngest, and leaves those who have no row without parents.
+fn with_oldest_last(parents: [Parents], row_count: Size) -> Pedigree {
+  last = parents.size - 1
+  Pedigree(List.filled_by(parents.size, id => {
+    own = if id < row_count { parents[last - id] } else { Parents {} }
+    Parents { sire: own.sire.map(sire => Id(last - sire)), dam: own.dam.map(dam => Id(last - dam)) }
+  }))
+}
+
 test "each gap is listed once, nearest first, however many ancestors there are" (seed: Int) {
-  pedigree = Pedigree(random_parents(seed, 120, 10))
-  for generations in 1..12 {
-    expect gaps(pedigree, 120, 119, generations) == plain_gaps(pedigree, 119, generations)
+  for row_count in [120, 60, 20, 0] {
+    pedigree = with_oldest_last(random_parents(seed, 120, 10), row_count)
+    for generations in 1..12 {
+      expect gaps(pedigree, row_count, 0, generations)
+        == plain_gaps(pedigree, row_count, 0, generations)
+    }
   }
 }

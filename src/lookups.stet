@@ -38,7 +38,7 @@ fn warning(herd: Herd, ram: Id, ewe: Id, generations: Int) -> Text {
   if gaps.is_empty() { return "" }
 
   var text: Text = thin_warning
-  for id in Set.of(gaps) { text.add("  {herd.missing_parents(id)}\n") }
+  for id in Set.of(gaps) { text.add("  {herd.describe_gap(id)}\n") }
   text
 }
 

@@ -146,7 +146,6 @@ test "plan recommends a ram for each group, and lists the exchanges" with scenar
       Worth asking about
         the parents of Zochin, for 1 of this season's animals
         the dam of Oyu, for 1 of this season's animals
-        the spelling of parents who have no row: Tsookhor
       """)
   })
 }
@@ -165,12 +164,15 @@ test "a group's own ram is explained first, and long lists are cut unless we ask
   })
 }
 
+const founders = "A,ram,,,,,\nB,ewe,,,,,\nC,ram,,,,,\nD,ewe,,,,,"
+
 test "a pairing is only judged if both pedigrees go back far enough" with scenarios {
   with_tool(() => {
     ram_is_known = each(true, false)
     ewe_is_known = each(true, false)
     write_notes(
       "R,ram,A,{if ram_is_known { "B" } else { "" }},F,,1\nE,ewe,C,{if ewe_is_known { "D" } else { "" }},F,g,"
+        + "\n{founders}"
     )
 
     report = run_command("plan n.csv --generations 1").stdout
@@ -184,7 +186,8 @@ test "a pairing is only judged if both pedigrees go back far enough" with scenar
 
 test "of two equal rams, the one with full records is chosen, even from a neighbor" with scenarios {
   with_tool(() => {
-    write_notes("Own,ram,,,F,,1\nKnown,ram,A,B,G,,1\nE,ewe,C,D,F,g,")
+    own_parents = each(",", "A,Stranger")
+    write_notes("Own,ram,{own_parents},F,,1\nKnown,ram,A,B,G,,1\nE,ewe,C,D,F,g,\n{founders}")
     expect run_command("plan n.csv --generations 1").stdout.contains("F borrows Known from G")
     expect not run_command("plan n.csv").stdout.contains("borrows")
   })

@@ -61,9 +61,11 @@ pub fn Herd.gaps(self, animal: Id, generations: Int) -> List<Id> {
   ancestry.gaps(@pedigree, @row_count, animal, generations)
 }
 
-// Names what's missing for an animal that lacks a parent, as in "the dam of Oyu".
-pub fn Herd.missing_parents(self, id: Id) -> Text {
+// Names what's missing for an animal that lacks a row or a parent, as in "the dam of Oyu".
+pub fn Herd.describe_gap(self, id: Id) -> Text {
   require @pedigree.parents[id].known().size < 2
+
+  if id >= @row_count { return "a row for {@name(id)}" }
 
   Parents { sire, dam } = @pedigree.parents[id]
   roles = if sire is not none { "dam" } else if dam is not none { "sire" } else { "parents" }

@@ -14,7 +14,7 @@ pub spec fn thin_count(herd: Herd, animals: [Id], generations: Int) -> Int {
 // Long lists are cut to this length, unless the user asks for all.
 const animals_listed = 10
 
-// For each animal that lacks a parent, `in_doubt` counts this season's animals who have that gap.
+// For each gap, `in_doubt` counts this season's animals who have it.
 type Survey { herd: read Herd, generations: Int, lists_all: Bool, in_doubt: Map<Id, Int> = Map() }
 
 // Words the first few items, and then says how many `noun`s were left out.
@@ -45,10 +45,10 @@ fn Survey.count_gaps(edit self, animals: [Id]) -> List<Id> {
   thin
 }
 
-// The missing parents, starting with those that leave the most of this season's animals in doubt.
+// The gaps, starting with those that leave the most of this season's animals in doubt.
 fn Survey.questions(self) -> List<Text> {
   questions = @listing(@in_doubt.entry_list().sorted_by(entry => -entry.value), "gap", entry => {
-    "{@herd.missing_parents(entry.key)}, for {entry.value} of this season's animals"
+    "{@herd.describe_gap(entry.key)}, for {entry.value} of this season's animals"
   })
 
   // A misspelled parent looks like a stranger, and so hides kinship.
