@@ -353,6 +353,43 @@ test "missing rows are counted and ordered along with forgotten parents" with sc
   })
 }
 
+test "spaces that can't be seen don't hide a grandsire" with scenarios {
+  with_tool(() => {
+    write_with_grandsire(each("ikh  khar", "Ikh\u{a0}Khar\u{200b}"))
+    expect run_command("plan n.csv") == printed(
+      """
+        Rams for a kinship limit of 6.25%, on the known records
+
+        Group      Ewes  Ram     From  Average  Highest  Records
+        Bat/river     1  (none)
+
+        Groups without a ram
+          Bat/river: every ram is too close to at least one of its ewes. Regroup them, or look farther away.
+
+        Poor pairings, which the plan avoids
+          Bat/river
+            Ikh Khar is too close to 1 of 1 ewe. The closest is Suvd, at 12.5%
+              through Ikh Khar: 100% of him, 25% of her
+        """,
+      1,
+    )
+    expect run_command("why 'Ikh  Khar' Suvd n.csv") == printed("""
+      Ikh Khar and Suvd have a kinship of 12.5% on the known records.
+
+      Shared ancestor  Flock  His share  Her share
+      Ikh Khar         Dorj        100%        25%
+      """)
+  })
+}
+
+test "a second row is refused if only its spaces differ" with scenarios {
+  with_tool(() => {
+    write_notes("{two_families}\nIkh  Khar,ram,,,Bat,,")
+    expect run_command("plan n.csv")
+      == refused("n.csv:15: Ikh  Khar already has a row, at n.csv:11")
+  })
+}
+
 // Draws some notes, and checks the plan that's printed for them.
 fn expect_right_plan(seed: Int, shape: Shape, limit: F64, generations: Int) {
   var drawing = Drawing(seed, shape)

@@ -41,6 +41,30 @@ test "neighbors' files make one herd, however names are capitalized and columns 
   expect herd.find("Nobody") fails Mistake { .. }
 }
 
+test "an animal keeps its row's spaces, and anything else keeps those that it had first" {
+  herd = herd_of(
+    "A,ewe,Ikh Khar,Old  One,Bat  Od,far\u{a0}hill,\nB,ewe,,old one,Bat Od,far hill,\n"
+      + "Ikh\u{a0}Khar,ram,,,Bat \u{200b} Od,,"
+  )
+  expect herd.name(2) == "Ikh\u{a0}Khar" and herd.flock(2) == "Bat  Od"
+  expect herd.without_row() == [3] and herd.name(3) == "Old  One"
+  expect herd.groups == [Group { flock: "Bat  Od", name: "far\u{a0}hill", ewes: [0, 1] }]
+}
+
+test "a name without its space is another name" {
+  expect herd_of("Ikh Khar,ram,,,,,\nA,ewe,{each("IkhKhar", "Ikh\u{200b}Khar")},,,,").without_row()
+    == [2]
+}
+
+test "a name, parent, flock or group that only has spaces is blank" {
+  blank = each("\u{200b}", "\u{a0}", "\u{200b} \u{a0}\u{200b}")
+  expect refusal("{blank},ram,,,,,") == "a.csv:2: the animal needs a name"
+  expect refusal("A,ram,,,{blank},,3") == "a.csv:2: A is to be bred, and so needs a flock"
+
+  herd = herd_of("A,{each("ram", "ewe")},{blank},?{blank},{blank},{blank},")
+  expect herd.pedigree.parents == [Parents {}] and herd.flock(0) == "" and herd.groups.is_empty()
+}
+
 test "an animal listed as its own ancestor is rejected" {
   expect refusal("A,ram,a,,,,") == "a.csv:2: A is listed as its own ancestor: A, child of A"
   expect refusal("L,ewe,A,,,,\nA,ram,,B,,,\nB,ewe,C,,,,\nC,ram,A,,,,")
