@@ -1,6 +1,8 @@
 // These tests run the real main on a simulated machine.
+import random
 import server/scenarios { CommandResult, run_command, write_file }
 import ./drawn_notes { Drawing, Shape }
+import ./respelling { Speller, with_spaces, without_spaces }
 
 const demo = embed "../demo/"
 const valley = "bat.csv dorj.csv tuya.csv"
@@ -415,4 +417,30 @@ test "it does so for several flocks and many rams" (seed: Int, eighths: u8, gene
     with scenarios {
   shape = Shape { size: 200, ram_count: 70, ewe_count: 24, flock_count: 3, group_names: 2 }
   expect_right_plan(seed, shape, F64(eighths % 100) / 8.0, generations)
+}
+
+// What each command says about these notes, apart from its spaces.
+fn answers(rows: [Text], ram: Str, ewe: Str) -> List<(Text, Int)> {
+  write_notes(rows.join("\n"))
+  commands: List<Text> = ["plan --all", "kinship --all", "why '{ram}' '{ewe}'", "shares '{ewe}'"]
+  commands.map(command => {
+    result = run_command("{command} n.csv")
+    expect result.stderr == ""
+    (without_spaces(result.stdout), result.exit_code)
+  })
+}
+
+test "spaces that still match never change an answer" (seed: Int, has_quotes: Bool) with scenarios {
+  var rng = random.new(seed), speller = Speller(seed)
+  prefix = rng.sample(["Ikh", "Их Хар", "A b c d", "The Old Gray One of"], 1)[0]
+  forgotten = rng.sample(["", "?", "-", "Unknown"], 1)[0]
+  shape = Shape { size: 40, ram_count: 5, ewe_count: 10, flock_count: 2, group_names: 2 }
+  rows = Drawing(seed, shape).rows.map(row => with_spaces(row, prefix, forgotten))
+  var respelled = rows.map(row => speller.row(row))
+  if has_quotes { respelled.push("\"\",,,,,,") }  // Such a file can't be skimmed.
+
+  (ram, ewe) = ("{prefix} a38", "{prefix} a39")
+  with_tool(() => {
+    expect answers(respelled, speller.name(ram), speller.name(ewe)) == answers(rows, ram, ewe)
+  })
 }
