@@ -13,6 +13,7 @@
 5. No group goes without a ram while one who is within the limit has room for it.
 6. A pairing is never passed off as one that could be judged if either animal has an ancestor, in the
    generations asked for, who is forgotten or has no row.
+7. Respelling a name with spaces that still match never changes a kinship or who gets which ram.
 
 ## Other rules
 - A kinship that's exactly at the limit is allowed.
@@ -23,6 +24,11 @@
   kinship of exactly 6.25% counts as 6.2501%. Beyond 1,000, no kinship counts as 0.
 - Names, flocks, groups and headings match whatever their case. Columns may come in any order, and
   may be separated by semicolons, tabs or bars instead. `-` and `unknown` also mean a forgotten parent.
+- In names, flocks and groups, a zero-width space (U+200B) counts as nothing. Then a run of ordinary
+  or no-break (U+00A0) spaces counts as one, or as nothing at either end. That goes for names on the
+  command line too. A cell with nothing else is blank, and `?`, `-` and `unknown` match that way too.
+- An animal is printed as its row spells it. A flock, a group or a parent with no row keeps its first
+  spelling.
 - The separator is the one that gives the header all seven columns. Only other columns may share a
   heading.
 - A parent with no row is one animal with unknown parents, so his lambs are half-siblings. `n/a` is

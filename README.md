@@ -32,6 +32,7 @@ Each file is UTF-8 CSV with these seven columns. Other columns are ignored.
     Oyu,ewe,Baatar,?,Dorj,spring,
 
 - An animal has one row in all of the files, so names must differ between flocks too.
+- Names match whatever their case, and despite doubled, no-break or zero-width spaces.
 - Leave a forgotten parent blank, or write `?`.
 - Even the oldest ancestors need rows to count as known. Leave their parents blank.
 - A misspelling can still hide kinship, since `Ih Khar` is taken for another animal than `Ikh Khar`.

@@ -1,4 +1,4 @@
-// Long lists of names, which match whatever their case.
+// Long lists of names, which match whatever their case and spacing.
 import unicode
 
 // The names are kept end to end. Each starts where the one before it ends.
@@ -67,6 +67,7 @@ pub fn Names.joined(take parts: List<Names>) -> Names {
 }
 
 const case_bits: u64 = 0x2020_2020_2020_2020
+const all_spaces: u64 = 0x2020_2020_2020_2020
 const top_bits: u64 = 0x8080_8080_8080_8080
 const multiplier: u64 = 0x9e37_79b9_7f4a_7c15
 
@@ -75,8 +76,42 @@ inline fn mix(state: u64, word: u64) -> u64 {
   (input *% multiplier) ^ input.mul_high(multiplier)
 }
 
-// Names match if they have the same key. It's none for bytes that aren't text.
-fn key_of(name: [u8]) -> Text? { unicode.name_key(try name.utf8()) }
+// Drops the zero-width spaces, and then makes each run of ordinary and no-break ones a single
+// space, or nothing at either end.
+pub fn with_plain_spaces(name: Str) -> Text {
+  var plain = ""
+  for char in name.chars {
+    match char {
+      '\u{200b}' => {}
+      ' ' | '\u{a0}' => if not plain.ends_with(" ") { plain.push(' ') }
+      else => plain.push_char(char)
+    }
+  }
+
+  unicode.trim(plain)
+}
+
+// A quick test that spares most names a copy. No-break and zero-width spaces start with these
+// bytes.
+inline fn may_have_odd_spaces(name: [u8]) -> Bool {
+  for at in 1..name.size {
+    if name[at - 1] is 0xc2 | 0xe2 or (name[at - 1] == ' ') & (name[at] == ' ') { return true }
+  }
+
+  false
+}
+
+// Animals' names, flocks and groups match if they have the same key.
+pub fn matching_key(name: Str) -> Text {
+  if may_have_odd_spaces(name) {
+    unicode.name_key(with_plain_spaces(name))
+  } else {
+    unicode.name_key(name)
+  }
+}
+
+// It's none for bytes that aren't text.
+fn key_of(name: [u8]) -> Text? { matching_key(try name.utf8()) }
 
 fn hash_of_key(name: [u8]) -> u32? {
   var state: u64 = 0
@@ -89,7 +124,17 @@ fn hash_of_key(name: [u8]) -> u32? {
   u32(state >> 32)
 }
 
-// Its key only differs in case, which `mix` ignores.
+// The top bit of each byte that's a space, in a word of ASCII.
+inline fn spaces_in(word: u64) -> u64 { ~((word ^ all_spaces) +% ~top_bits) & top_bits }
+
+// Whether two words are all ASCII, with no space next to another.
+inline fn is_plain_ascii(low: u64, high: u64) -> Bool {
+  (first, second) = (spaces_in(low), spaces_in(high))
+  doubled = (first & ((first >> 8) | (second <<% 56))) | (second & (second >> 8))
+  (((low | high) & top_bits) | doubled) == 0
+}
+
+// Such a name's key only differs in case, which `mix` ignores.
 inline fn hash_of_short_ascii(low: u64, high: u64) -> u32 { u32(mix(mix(0, low), high) >> 32) }
 
 // Eight of a name's bytes as a word, with zeros after its end.
@@ -102,7 +147,7 @@ spec fn word_at(name: [u8], start: Int) -> u64 {
 // A hash depends on the spelling alone, and not on where that's kept.
 pub spec fn hash_of(name: [u8]) -> u32? {
   (low, high) = (word_at(name, 0), word_at(name, 8))
-  if name.size <= 16 and ((low | high) & top_bits) == 0 {
+  if name.size <= 16 and is_plain_ascii(low, high) {
     hash_of_short_ascii(low, high)
   } else if name.size <= 1 << 48 {
     hash_of_key(name)
@@ -116,7 +161,7 @@ pub inline fn Names.hash(self, at: Size) -> u32 {
   claim at < @spellings.size and result == hash_of(@spellings[at])
 
   Head { low, high, size } = @head(at)
-  if size <= 16 and ((low | high) & top_bits) == 0 { return hash_of_short_ascii(low, high) }
+  if size <= 16 and is_plain_ascii(low, high) { return hash_of_short_ascii(low, high) }
   hash_of_key(@bytes_of(at)) else panic("only text is pushed")
 }
 
@@ -126,7 +171,7 @@ pub simd fn Names.hash_all(edit self) {
   @hashes = List.filled_by(@size(), at => @hash(at))
 }
 
-// The two are the same name, in any case.
+// The two are the same name, in any case and spacing.
 pub spec fn is_same_name(one: [u8], other: [u8]) -> Bool {
   one == other or max(one.size, other.size) <= 1 << 48 and key_of(one) == key_of(other)
 }
@@ -216,7 +261,7 @@ pub fn Names.matches(self, at: Size, others: Names, other_at: Size) -> Bool {
   key_of(@bytes_of(at)) == key_of(others.bytes_of(other_at))
 }
 
-// Numbers the names that it's given, whatever their case, and keeps each one's first spelling.
+// Gives names that match the same number, and keeps each one's first spelling.
 pub type Labels {
   pub readonly spellings: List<Text> = [],
   numbers: Map<Text, u32> = Map(),

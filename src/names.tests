@@ -29,3 +29,13 @@ test "so do names in other letters, even if they match one in ASCII" {
     expect_same_hash(one + "a".repeat(size), other + "A".repeat(size))
   }
 }
+
+test "so do names that differ in their spaces, wherever those fall in a word" {
+  spaces = each("  ", "   ", "\u{a0}", " \u{200b} ", "\u{200b}\u{a0} ")
+  for before in 1..20 {
+    for after in 1..20 {
+      (start, end) = ("a".repeat(before), "!".repeat(after))
+      expect_same_hash("{start}{spaces}{end}", "{start} {end}")
+    }
+  }
+}

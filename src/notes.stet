@@ -1,11 +1,10 @@
 // Reads the families' parentage notes, which are CSV, into one herd.
 import csv
 import parallel
-import unicode
 import ./ancestry
 import ./links { are_cells_of, is_link_for }
 import ./name_index { Index, Repeat, are_distinct }
-import ./names { Labels, Names }
+import ./names { Labels, Names, matching_key }
 import ./pedigree { Id, OwnAncestor, Parents, Pedigree }
 import ./sheet { Mistake, NotesFile, Sex, Sheet, mistake_at, read_sheets, usual_piece_size }
 
@@ -35,9 +34,9 @@ pub fn Herd.name(self, id: Id) -> Str { @names.get(id) }
 pub fn Herd.flock(self, id: Id) -> Str { @flock_names[@flocks[id]] }
 
 pub fn Herd.find(self, name: Str) -> Id {
-  key = unicode.name_key(name)
+  key = matching_key(name)
   for id in 0..@names.size() {
-    if unicode.name_key(@names.get(id)) == key { return Id(id) }
+    if matching_key(@names.get(id)) == key { return Id(id) }
   }
 
   fail Mistake { message: "the notes have no animal named {name}" }
@@ -184,7 +183,7 @@ fn Roll.add(edit self, sheet: Sheet, first_id: Size) {
 
   for run in sheet.groups {
     flock = numbers[sheet.flocks[run.start]]
-    edit group = @groups.get_or_insert((flock, unicode.name_key(run.name)), Group {
+    edit group = @groups.get_or_insert((flock, matching_key(run.name)), Group {
       flock: @flock_labels.spellings[flock],
       name: run.name,
     })

@@ -128,16 +128,23 @@ fn one_of(edit rng: random.Rng, choices: [Str]) -> Text { choices[rng.below(choi
 // Animal `number`, in one of its spellings. The Kelvin sign's lower case is a plain k.
 fn any_spelling(edit rng: random.Rng, number: Int) -> Text {
   stem = match number % 3 {
-    0 => one_of(edit rng, ["k", "K", "\u{212a}", " k", "\u{a0}k"])
-    1 => one_of(edit rng, ["Хар", "хар", "ХАР"])
-    else => one_of(edit rng, ["The Old Gray One of ", "the old gray one of "])
+    0 => one_of(edit rng, ["k", "K", "\u{212a}", " k", "\u{a0}k", "\u{200b} k"])
+    1 => one_of(edit rng, ["Хар", "хар", "ХАР", "Х\u{200b}ар"])
+    else => one_of(edit rng, [
+      "The Old Gray One of ",
+      "the old gray one of ",
+      "The  Old Gray One of\u{a0}",
+    ])
   }
 
   "{stem}{number}"
 }
 
 fn any_parent(edit rng: random.Rng, child: Int, parity: Int) -> Text {
-  if rng.chance(0.2) { return one_of(edit rng, ["", "?", "-", "Unknown", " "]) }
+  if rng.chance(0.2) {
+    return one_of(edit rng, ["", "?", "-", "Unknown", " ", "\u{200b}", "-\u{200b}"])
+  }
+
   number = 2 * rng.below(child / 2) + parity
   any_spelling(edit rng, number)
 }
@@ -149,8 +156,12 @@ fn any_row(edit rng: random.Rng, number: Int) -> List<Text> {
     if is_ram { one_of(edit rng, ["ram", "Ram "]) } else { one_of(edit rng, ["ewe", "EWE"]) },
     any_parent(edit rng, number, 0),
     any_parent(edit rng, number, 1),
-    one_of(edit rng, ["Bat", "Bat", "BAT", "Дорж"]),
-    if is_ram { "" } else { one_of(edit rng, ["", "hill", "Hill", "гол"]) },
+    one_of(edit rng, ["Bat", "Bat", "BAT", "Bat\u{200b}", "Дорж"]),
+    if is_ram {
+      ""
+    } else {
+      one_of(edit rng, ["", "hill", "Hill", "гол", "\u{200b}гол", "\u{200b}"])
+    },
     if is_ram { one_of(edit rng, ["", "0", "40"]) } else { "" },
     one_of(edit rng, ["", "a note", "\u{7}"]),
   ]
@@ -166,6 +177,7 @@ fn any_row(edit rng: random.Rng, number: Int) -> List<Text> {
       "a\n",
       "\u{7f}",
       "\u{202e}",
+      "\u{200b}",
       "k12",
       "k15",
       "3",

@@ -26,8 +26,17 @@ type Row {
 
 fn mistake_at(place: Str, message: Str) -> Mistake { Mistake { message: "{place}: {message}" } }
 
-fn is_unknown(name: Str) -> Bool {
-  name is "" | "?" | "-" or name.equals_no_case_ascii("unknown")
+fn tidied(name: Str) -> Text {
+  spaced = name.replace("\u{200b}", "").replace("\u{a0}", " ")
+  unicode.trim(spaced).split(' ').filter(word => word != "").join(" ")
+}
+
+fn key(name: Str) -> Text { unicode.name_key(tidied(name)) }
+
+fn is_unknown(name: Str) -> Bool { tidied(name).lower_ascii() is "" | "?" | "-" | "unknown" }
+
+fn label(text: Str) -> Str {
+  if tidied(text) == "" { "" } else { text }
 }
 
 fn cell(cells: Map<Text, Text>, column: Str) -> Str { unicode.trim(cells[column]) }
@@ -45,7 +54,7 @@ fn read_row(cells: Map<Text, Text>, place: Str) -> Row {
   sex = Sex.from_name(cell(cells, "sex").lower_ascii())
     else fail mistake_at(place, "the sex of {name} must be ram or ewe")
 
-  group = cell(cells, "group")
+  group = label(cell(cells, "group"))
   if sex is :ram and group != "" { fail mistake_at(place, "{name} is a ram, but has a group") }
 
   digits = cell(cells, "max_ewes")
@@ -53,7 +62,7 @@ fn read_row(cells: Map<Text, Text>, place: Str) -> Row {
   max_ewes = (if digits == "" { 0 } else { read_count(digits) })
     else fail mistake_at(place, "max_ewes for {name} must be a count, such as 40")
 
-  flock = cell(cells, "flock")
+  flock = label(cell(cells, "flock"))
   if flock == "" and (group != "" or max_ewes > 0) {
     fail mistake_at(place, "{name} is to be bred, and so needs a flock")
   }
@@ -114,13 +123,13 @@ type Register { animals: List<Animal> = [], ids: Map<Text, Id> = Map() }
 fn Register.of(rows: [Row]) -> Register {
   var register = Register {}, flocks = Map<Text, Text>()
   for id, row in rows {
-    first = register.ids.get_or_insert(unicode.name_key(row.name), Id(id))
+    first = register.ids.get_or_insert(key(row.name), Id(id))
     if first != id {
       fail mistake_at(row.place, "{row.name} already has a row, at {rows[first].place}")
     }
 
     // A flock keeps its first spelling, so that later code can compare flocks with `==`.
-    flock = flocks.get_or_insert(unicode.name_key(row.flock), row.flock)
+    flock = flocks.get_or_insert(key(row.flock), row.flock)
     register.animals.push(Animal { name: row.name, sex: row.sex, flock })
   }
 
@@ -130,7 +139,7 @@ fn Register.of(rows: [Row]) -> Register {
 // Finds a parent by name, and adds it if it has no row.
 fn Register.parent(edit self, name: Str, sex: Sex) -> Id? {
   if is_unknown(name) { return none }
-  id = @ids.get_or_insert(unicode.name_key(name), Id(@animals.size))
+  id = @ids.get_or_insert(key(name), Id(@animals.size))
   if id == @animals.size { @animals.push(Animal { name, sex, has_row: false }) }
   id
 }
@@ -156,8 +165,7 @@ fn groups_of(rows: [Row], animals: [Animal]) -> List<Group> {
   for id, row in rows {
     if row.group == "" { continue }
     flock = animals[id].flock
-    edit group =
-      groups.get_or_insert((flock, unicode.name_key(row.group)), Group { flock, name: row.group })
+    edit group = groups.get_or_insert((flock, key(row.group)), Group { flock, name: row.group })
     group.ewes.push(Id(id))
   }
 

@@ -57,6 +57,7 @@ pub fn with_spaces(row: Str, prefix: Str, forgotten: Str) -> Text {
   cells.join(",")
 }
 
+// The quotes that CSV puts around a name for its spaces go too.
 pub fn without_spaces(text: Str) -> Text {
-  text.replace(" ", "").replace("\u{a0}", "").replace("\u{200b}", "")
+  text.replace(" ", "").replace("\u{a0}", "").replace("\u{200b}", "").replace("\"", "")
 }

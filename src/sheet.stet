@@ -2,7 +2,7 @@
 import csv
 import parallel
 import unicode
-import ./names { Labels, Names }
+import ./names { Labels, Names, with_plain_spaces }
 import ./scanning { Scan }
 
 pub data NotesFile { name: Text, text: Text }
@@ -63,6 +63,22 @@ fn check_printable(cells: Cells) {
     if cells[at].chars.any(char => char.is_unsafe_to_print()) {
       fail BadRow { message: "the {column} column has a control character in it" }
     }
+  }
+}
+
+// Trimming leaves zero-width spaces, which mustn't turn a blank or a `?` into a name.
+fn clear_hidden_blanks(edit cells: Cells) {
+  for at, column in columns {
+    if not cells[at].contains("\u{200b}") { continue }
+
+    plain = with_plain_spaces(cells[at])
+    is_blank = match column {
+      "name" | "sire" | "dam" => is_unknown(plain)
+      "flock" | "group" => plain == ""
+      else => false
+    }
+
+    if is_blank { cells[at] = "" }
   }
 }
 
@@ -141,6 +157,7 @@ fn read_all(file: NotesFile, edit reader: csv.Reader, layout: Layout) -> Sheet {
     for at in 0..column_count { cells[at] = unicode.trim(reader.row[layout.places[at]]) }
     {
       check_printable(cells)
+      clear_hidden_blanks(edit cells)
       sheet.add_row(cells)
     } catch bad {
       fail mistake_at("{file.name}:{reader.line}", bad.message)
@@ -155,6 +172,7 @@ fn read_all(file: NotesFile, edit reader: csv.Reader, layout: Layout) -> Sheet {
 simd fn skim(text: Str, layout: Layout) -> Sheet? {
   Scan { starts, line_count, is_printable_ascii, may_have_spaces } =
     try scanning.scan(text, layout.separator)
+  has_zero_width_space = not is_printable_ascii and text.contains("\u{200b}")
   var sheet = Sheet.with_room(line_count, text.size), first: Size = 0
   while first + 1 < starts.size {
     if text[starts[first]] is '\n' | '\r' {
@@ -176,6 +194,7 @@ simd fn skim(text: Str, layout: Layout) -> Sheet? {
 
     {
       if not is_printable_ascii { check_printable(cells) }
+      if has_zero_width_space { clear_hidden_blanks(edit cells) }
       sheet.add_row(cells)
     } catch _ {
       if not text[row[0]..line_end].split(layout.separator).all(cell => cell.is_blank()) {
