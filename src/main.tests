@@ -221,6 +221,24 @@ test "plan says when a group is too large, or its ram is taken" with scenarios {
   })
 }
 
+test "a group isn't told that its rams are needed, if another plan may serve it" with scenarios {
+  set_time_limit(120s)
+  var rows = List<Text>()
+  for ram, max_ewes in [31, 42, 46, 49, 51, 52, 59, 72] { rows.push("r{ram},ram,,,F,,{max_ewes}") }
+  for group, size in [12, 13, 14, 16, 18, 22, 24, 25, 25, 28, 30, 34, 34, 35, 35, 37] {
+    for _ in 0..size { rows.push("e{rows.size},ewe,,,F,g{group},") }
+  }
+
+  with_tool(() => {
+    write_notes(rows.join("\n"))
+    result = run_command("plan n.csv")
+    expect result.exit_code == 1 and result.stdout.contains("""
+      Groups without a ram
+        F/g0: the rams who could take it have too little room left. Another plan may serve it.
+      """)
+  })
+}
+
 test "plan needs a group and a ram" with scenarios {
   with_tool(() => {
     write_notes("R,ram,,,F,,2")
