@@ -1,9 +1,7 @@
 # Notes
 
 ## Open questions
-- **Should the search work longer when a group goes without?** It has a fixed number of steps. With
-  16 groups or more and almost no room to spare, it can miss a plan that serves them all. The report
-  says that it didn't try every plan, but also that the rams "are needed for other groups".
+None.
 
 ## Rules that must always hold
 1. No ewe is put to a ram who is closer kin to her than our limit, on the known records.
@@ -42,6 +40,8 @@
 - A ram with thin records is judged on what's known, and each of his pairings is marked as too thin.
 - `plan` keeps each group whole. One that no single ram can take gets none, and the plan says why.
 - A ram may serve several groups, in several flocks. Distance and timing aren't considered.
+- A group is only told that its rams "are needed for other groups" if the plan is known to be the
+  best. If it isn't, as when it was mended, the group is told that another plan may serve it.
 - If a bug makes the search propose a plan that breaks a rule, the plan is mended and printed with a
   line that says so. The exit code still only says whether every group has a ram.
 - `kinship` covers the rams on offer and the ewes in groups, or with `--all`, every animal.

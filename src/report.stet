@@ -101,7 +101,7 @@ fn Report.exchanges(self) -> List<Text> {
   })
 }
 
-fn Report.why_no_ram(self, group: Size) -> Text {
+fn Report.why_no_ram(self, group: Size, is_best: Bool) -> Text {
   var most = 0
   for ram, offered in @plan.season.rams {
     if @plan.season.allows(group, ram) { most = max(most, offered.max_ewes) }
@@ -111,15 +111,19 @@ fn Report.why_no_ram(self, group: Size) -> Text {
     "every ram is too close to at least one of its ewes. Regroup them, or look farther away."
   } else if most < @herd.groups[group].ewes.size {
     "no ram within the limit may take more than {most.with_noun("ewe")}. Split it."
-  } else {
+  } else if is_best {
     "the rams who could take it are needed for other groups."
+  } else {
+    "the rams who could take it have too little room left. Another plan may serve it."
   }
 }
 
-fn Report.groups_without_ram(self) -> List<Text> {
+fn Report.groups_without_ram(self, is_best: Bool) -> List<Text> {
   var lines = List<Text>()
   for group, choice in @plan.choices {
-    if choice is none { lines.push("{@group_name(group)}: {@why_no_ram(group)}") }
+    if choice is none {
+      lines.push("{@group_name(group)}: {@why_no_ram(group, is_best)}")
+    }
   }
 
   lines
@@ -137,7 +141,7 @@ fn Report.remarks(self, is_best: Bool, was_mended: Bool) -> Text {
   }
 
   text.add(section("Exchanges", @exchanges()))
-  text.add(section("Groups without a ram", @groups_without_ram()))
+  text.add(section("Groups without a ram", @groups_without_ram(is_best)))
   text
 }
 
