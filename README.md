@@ -91,14 +91,16 @@ call, such as `unicode.name_key`, returns.
   the sign of a fused multiply-add as exact, which is tested against whole numbers. It's proved of
   the rounding by itself. That the product goes through it, with margin enough, is only tested.
 - Each share that `shares` or `why` works out is from 0 to 100%, however deep the pedigree.
-- `why` warns of thin records if either animal has a gap.
+- `why` warns of thin records if either animal has a gap. Which gaps it and the plan name, in what
+  words and order, is only tested.
 - Parent links are refused if they make an animal its own ancestor, by a line of any length. Any
   other links are accepted, with no panic or hang, and a loop that's reported is really there. That
   each link leads to some animal is checked on every run.
 - Those links are the ones in the sire and dam cells. A forgotten parent has none, and any other
   leads to an animal of that name. If a row has the name with the same spelling, it leads to that
   row. No two animals have the same spelling, even among the parents who have no row. That those two
-  rules also hold for a name in another case rests on the names' hashes, which are only tested.
+  rules also hold for a name in another case or spacing rests on the names' keys and hashes, which
+  are only tested. Just the animals in the name column count as having a row.
 
 **Only tested:**
 - The SIMD product gives the plain recursive calculation's kinship for each ram and ewe that it's
@@ -106,6 +108,10 @@ call, such as `unicode.name_key`, returns.
   within one part in 10^12 in deeper tests.
 - Cutting the files into rows and cells and passing all of them on, reading the sexes, flocks, groups
   and allowances from those, and refusing notes for any reason but a loop.
+- Respelling names, flocks and groups with spaces that still match changes no command's answer, and a
+  blank cell or a forgotten parent stays so with zero-width spaces in it.
+- The reason that a group is given for going without is true. It's checked against every plan for
+  small flocks.
 - The shares' values, the shared ancestors and the table that `kinship` prints.
 - Passing the options to the plan, and the exit codes.
 - Small plans are compared with every possible plan. The fast search and the fast reader give just
