@@ -5,13 +5,16 @@ None.
 
 ## Rules that must always hold
 1. No ewe is put to a ram who is closer kin to her than our limit, on the known records.
-2. No ram gets more ewes than he is allowed, counting all of his groups.
+2. No ram gets more ewes than he is allowed, counting all of his groups or pens.
 3. The kinship that we're shown is what the plain recursive calculation gives, within tolerance.
 4. Notes that make an animal its own ancestor are rejected.
 5. No group goes without a ram while one who is within the limit has room for it.
 6. A pairing is never passed off as one that could be judged if either animal has an ancestor, in the
    generations asked for, who is forgotten or has no row.
 7. Respelling a name with spaces that still match never changes a kinship or who gets which ram.
+8. With `--split`, no plan within the limit and the allowances serves more ewes than the one printed.
+9. With `--split`, every ewe in a group is in just one pen.
+10. A pen's records are called "enough" only if neither its ram nor any of its ewes has a gap.
 
 ## Other rules
 - A kinship that's exactly at the limit is allowed.
@@ -38,12 +41,23 @@ None.
 - A ram with a `max_ewes` of 0 isn't on offer. `plan` refuses notes with no group or no ram on offer.
 - A group's name belongs to its flock, so two flocks may each have a "river" group.
 - A ram with thin records is judged on what's known, and each of his pairings is marked as too thin.
-- `plan` keeps each group whole. One that no single ram can take gets none, and the plan says why.
+- Without `--split`, `plan` keeps each group whole. One that no single ram can take gets none, and
+  the plan says why.
+- `--split` changes nothing if every group is served without it.
+- A pen is the ewes of one group who get the same ram, or who get none. The best split plan serves the
+  most ewes, and then has the fewest pens, the lowest total kinship, the fewest pens whose ram has
+  thin records and the fewest whose ram is borrowed. It's always found for up to 12 ewes and 4 rams.
+- At any size, a group isn't left with two rams where one of them could take both pens.
+- A group's pens follow the rams' order in the notes, with `(none)` last, and a pen's ewes are in the
+  notes' order. "Sorting the split groups" and "Ewes without a ram" are never cut short.
+- An ewe who is too close to every ram is told the least related, or the first in the notes if their
+  rounded figures tie. Any other ewe who goes without is told that her rams are needed for others.
+- With `--split`, the poor pairings and thin records are still listed by whole groups.
 - A ram may serve several groups, in several flocks. Distance and timing aren't considered.
 - A group is only told that its rams "are needed for other groups" if the plan is known to be the
   best. If it isn't, as when it was mended, the group is told that another plan may serve it.
 - If a bug makes the search propose a plan that breaks a rule, the plan is mended and printed with a
-  line that says so. The exit code still only says whether every group has a ram.
+  line that says so. The exit code still only says whether every ewe in a group has a ram.
 - `kinship` covers the rams on offer and the ewes in groups, or with `--all`, every animal.
 - The ewes' shares needn't be written out. They're multiplied in a parent at a time.
 - A poor pairing is explained by the ewe who is closest to that ram. An ancestor who only reaches the
