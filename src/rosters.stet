@@ -1,0 +1,66 @@
+// The numbers that a split plan is chosen by. Where a season has a ram's figures for each group, a
+// roster has his kinship with each ewe.
+import ./matrix { Matrix }
+import ./notes { Herd }
+import ./percent { Millionths, Percent }
+
+// A group has the ewes from `start` up to `end`.
+pub data Group { start: Size, end: Size, flock: u32 = 0 } where start < end
+
+pub fn Group.size(self) -> Size { @end - @start }
+
+pub data Ram {
+  max_ewes: Size,
+  flock: u32 = 0,
+  has_thin_records: Bool = false,
+  kinships: List<Millionths>,
+}
+
+// Groups and rams are numbered as in the herd. Ewes are numbered through each group in turn.
+pub data Roster { limit: Percent, ewe_count: Size, groups: List<Group>, rams: List<Ram> }
+  where every ram in rams { ram.kinships.size == ewe_count },
+    every group in groups { group.end <= ewe_count }
+
+pub inline fn Roster.allows(self, ewe: Size, ram: Size) -> Bool {
+  @rams[ram].kinships[ewe] <= @limit.units
+}
+
+fn groups_of(herd: Herd) -> List<Group> {
+  var groups = List<Group>(), start: Size = 0
+  for group in herd.groups {
+    groups.push(Group { start, end: start + group.ewes.size, flock: herd.flocks[group.ewes[0]] })
+    start += group.ewes.size
+  }
+
+  groups
+}
+
+// For each ram on offer, his kinship with each ewe to be bred.
+fn kinships_of(herd: Herd) -> List<List<Millionths>> {
+  ewes = herd.ewes_to_breed()
+  table = Matrix(herd, herd.rams_on_offer(), ewes)
+  var kinships = List.filled(herd.rams.size, List<Millionths>.filled(ewes.size, 0))
+  var row = List<u32>()
+  for ewe in 0..ewes.size {
+    table.read_row(ewe, edit row)
+    for ram, column in table.columns { kinships[ram][ewe] = row[column] }
+  }
+
+  kinships
+}
+
+pub fn Roster.new(herd: Herd, limit: Percent, generations: Int) -> Roster {
+  var rams = List<Ram>()
+  for number, kinships in take kinships_of(herd) {
+    offered = herd.rams[number]
+    rams.push(Ram {
+      max_ewes: offered.max_ewes,
+      flock: herd.flocks[offered.id],
+      has_thin_records: not herd.gaps(offered.id, generations).is_empty(),
+      kinships,
+    })
+  }
+
+  ewe_count = herd.groups.sum(group => group.ewes.size)
+  Roster { limit, ewe_count, groups: groups_of(herd), rams }
+}

@@ -1,0 +1,26 @@
+import ./notes
+import ./sheet { NotesFile }
+
+test "a roster numbers the ewes by group, and keeps the rams in the notes' order" {
+  text = """
+    name,sex,sire,dam,flock,group,max_ewes
+    A,ram,,,F,,1
+    B,ram,A,X,G,,2
+    C,ram,,,F,,3
+    X,ewe,,,G,hill,
+    Y,ewe,C,,F,river,
+    Z,ewe,A,,G,hill,
+    """
+  herd = notes.read_herd([:whole(NotesFile { name: "a", text })])
+  (f, g) = (herd.flocks[0], herd.flocks[1])
+  expect Roster(herd, 6.25, 1) == Roster {
+    limit: 6.25,
+    ewe_count: 3,
+    groups: [Group { start: 0, end: 2, flock: g }, Group { start: 2, end: 3, flock: f }],
+    rams: [
+      Ram { max_ewes: 1, flock: f, has_thin_records: true, kinships: [0, 250_000, 0] },
+      Ram { max_ewes: 2, flock: g, kinships: [250_000, 125_000, 0] },
+      Ram { max_ewes: 3, flock: f, has_thin_records: true, kinships: [0, 0, 250_000] },
+    ],
+  }
+}
