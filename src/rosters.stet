@@ -25,6 +25,19 @@ pub inline fn Roster.allows(self, ewe: Size, ram: Size) -> Bool {
   @rams[ram].kinships[ewe] <= @limit.units
 }
 
+// Each ewe's ram, if she has one.
+pub type Mates = List<Size?>
+
+// How many more ewes each ram could take.
+pub fn Roster.rooms(self, mates: [Size?]) -> List<Int> {
+  var rooms = @rams.map(ram => Int(ram.max_ewes))
+  for mate in mates {
+    if mate is some(ram) { rooms[ram] -= 1 }
+  }
+
+  rooms
+}
+
 fn groups_of(herd: Herd) -> List<Group> {
   var groups = List<Group>(), start: Size = 0
   for group in herd.groups {

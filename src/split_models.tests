@@ -1,0 +1,60 @@
+// Made-up rosters, and plain ways to judge a split plan.
+import graph
+import random
+import ./percent { FourPlaces, Millionths }
+import ./rosters { Group, Ram, Roster }
+
+// Kinships are from 0 to 9 millionths, so plans often tie. The limit rules out from none to nearly
+// all of the pairings, and the rams may have room to spare or far too little.
+pub fn random_roster(seed: Int, ewe_count: Size, ram_count: Size, largest_group: Size) -> Roster {
+  var rng = random.new(seed), groups = List<Group>(), start: Size = 0
+  while start < ewe_count {
+    end = min(start + rng.between(1, largest_group), ewe_count)
+    groups.push(Group { start, end, flock: u32(rng.below(2)) })
+    start = end
+  }
+
+  most_allowed = (rng.between(1, 4) * ewe_count).ceil_div(ram_count)
+  rams = List.filled_by(ram_count, _ => Ram {
+    max_ewes: rng.between(1, most_allowed),
+    flock: u32(rng.below(2)),
+    has_thin_records: rng.chance(0.3),
+    kinships: List.filled_by(ewe_count, _ => Millionths(rng.below(10))),
+  })
+
+  Roster { limit: FourPlaces.units(rng.below(10)), ewe_count, groups, rams }
+}
+
+pub fn keeps_rules(roster: Roster, mates: [Size?]) -> Bool {
+  var given = List.filled(roster.rams.size, 0)
+  for ewe, mate in mates {
+    number = mate else continue
+    ram = roster.rams[number]
+    given[number] += 1
+    if ram.kinships[ewe] > roster.limit.units or given[number] > ram.max_ewes { return false }
+  }
+
+  mates.size == roster.ewe_count
+}
+
+// The most ewes that can be served, by the library's maximum flow.
+pub fn most_served(roster: Roster) -> Int {
+  source = roster.ewe_count + roster.rams.size
+  var edges = List<(Int, Int)>.filled_by(roster.ewe_count, ewe => (source, ewe))
+  for number, ram in roster.rams {
+    for ewe, kinship in ram.kinships {
+      if kinship <= roster.limit.units { edges.push((ewe, roster.ewe_count + number)) }
+    }
+
+    for _ in 0..ram.max_ewes { edges.push((roster.ewe_count + number, source + 1)) }
+  }
+
+  network = graph.Network.from_edges(source + 2, edges) else panic("each node is in range")
+  network.max_flow(source, source + 1, List.filled(edges.size, u32(1))).total
+}
+
+// What has to hold of a plan of any size.
+pub fn expect_sound(roster: Roster, mates: [Size?]) {
+  expect keeps_rules(roster, mates)
+  expect mates.count(mate => mate is not none) == most_served(roster)
+}
