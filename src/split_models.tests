@@ -53,8 +53,25 @@ pub fn most_served(roster: Roster) -> Int {
   network.max_flow(source, source + 1, List.filled(edges.size, u32(1))).total
 }
 
+fn could_join_pens(roster: Roster, mates: [Size?], group: Group) -> Bool {
+  rams = Set.of(mates[group.start..group.end].filter_map(mate => mate))
+  for from in rams {
+    for to in rams {
+      var moved = copy mates
+      for edit mate in moved[group.start..group.end] {
+        if mate == from { mate = to }
+      }
+
+      if from != to and keeps_rules(roster, moved) { return true }
+    }
+  }
+
+  false
+}
+
 // What has to hold of a plan of any size.
 pub fn expect_sound(roster: Roster, mates: [Size?]) {
   expect keeps_rules(roster, mates)
   expect mates.count(mate => mate is not none) == most_served(roster)
+  expect not roster.groups.any(group => could_join_pens(roster, mates, group))
 }

@@ -1,6 +1,7 @@
 // A plan that gives each ewe her own ram. A `SplitPlan` can only be made here, so whatever the
 // search proposes, nothing is recommended unless it keeps the family's rules.
 import ./chains
+import ./pens
 import ./rosters { Mates, Roster }
 
 pub type SplitPlan { pub readonly roster: Roster, pub readonly mates: Mates }
@@ -23,11 +24,11 @@ fn within_rules(roster: Roster, proposed: [Size?]) -> Mates {
   mates
 }
 
-// Makes any mates keep the rules, and serve as many ewes as can be served.
+// Makes any mates keep the rules, serve as many ewes as can be served, and have no pens to join.
 pub fn mended(roster: Roster, proposed: [Size?]) -> Mates {
   var mates = within_rules(roster, proposed)
   loop {
-    better = chains.serving_more(roster, mates) else return mates
+    better = chains.serving_more(roster, mates) else pens.joined(roster, mates) else return mates
     mates = within_rules(roster, better)
   }
 }
