@@ -75,3 +75,51 @@ pub fn expect_sound(roster: Roster, mates: [Size?]) {
   expect mates.count(mate => mate is not none) == most_served(roster)
   expect not roster.groups.any(group => could_join_pens(roster, mates, group))
 }
+
+// What README.md ranks split plans by, lowest first.
+pub type Score = (Int, Int, Int, Int, Int)
+
+pub fn score(roster: Roster, mates: [Size?]) -> Score {
+  var left_out = 0, pens = 0, kinship = 0, thin = 0, borrowed = 0
+  for group in roster.groups {
+    for ewe in group.start..group.end {
+      starts_pen = not mates[group.start..ewe].has(mates[ewe])
+      pens += Int(starts_pen)
+      if mates[ewe] is some(number) {
+        ram = roster.rams[number]
+        kinship += ram.kinships[ewe]
+        thin += Int(starts_pen and ram.has_thin_records)
+        borrowed += Int(starts_pen and ram.flock != group.flock)
+      } else {
+        left_out += 1
+      }
+    }
+  }
+
+  (left_out, pens, kinship, thin, borrowed)
+}
+
+fn try_every_plan(roster: Roster, edit mates: List<Size?>, edit best: Score) {
+  if mates.size == roster.ewe_count {
+    best = min(best, score(roster, mates))
+    return
+  }
+
+  for number in -1..roster.rams.size {
+    mate = Size.of(number)
+    if roster.rams.get(number) is some(ram) {
+      if ram.kinships[mates.size] > roster.limit.units { continue }
+      if mates.count(other => other == mate) == ram.max_ewes { continue }
+    }
+
+    mates.push(mate)
+    try_every_plan(roster, edit mates, edit best)
+    _ = mates.pop()
+  }
+}
+
+pub fn best_score(roster: Roster) -> Score {
+  var mates = List<Size?>(), best = score(roster, List<Size?>.filled(roster.ewe_count, none))
+  try_every_plan(roster, edit mates, edit best)
+  best
+}
