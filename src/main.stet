@@ -85,6 +85,7 @@ fn run(command: Command) -> u8 {
     :plan(files, options) => {
       advice = report.advise(load(files), options.limit, options.generations, options.all)
       print(advice.text)
+      print(advice.appendix)
       if not advice.serves_every_group { return 1 }
     }
     :kinship(files, options) => {

@@ -1,6 +1,5 @@
 // Words a plan for the families.
 import parallel
-import unicode
 import ./mating { Plan }
 import ./notes { Herd }
 import ./percent { Percent }
@@ -9,7 +8,7 @@ import ./rules
 import ./search { Recommendation }
 import ./seasons
 import ./thin_records
-import ./wording { more, section }
+import ./wording { Mating, caveat, exchanges, opening, records, section }
 
 // Groups and rams are positions in the herd's lists of them, which are also the season's.
 type Report { herd: read Herd, plan: read Plan, thin_counts: [Size] }
@@ -23,16 +22,6 @@ fn Report.owner(self, ram: Size) -> Str { @herd.flock(@herd.rams[ram].id) }
 fn Report.average(self, group: Size, ram: Size) -> Percent {
   percent.FourPlaces.units(@plan.season.rams[ram].totals[group])
     .div(@herd.groups[group].ewes.size, :up)
-}
-
-// A pairing can only be judged if the records of both the ram and the ewe are full enough.
-fn Report.records(self, group: Size, ram: Size) -> Text {
-  claim (result == "enough")
-    == (not @plan.season.rams[ram].has_thin_records and @thin_counts[group] == 0)
-
-  if @plan.season.rams[ram].has_thin_records { return "too thin for the ram" }
-  thin = @thin_counts[group]
-  if thin == 0 { "enough" } else { "too thin for {thin.with_noun("ewe")}" }
 }
 
 // The row names this group and the ram that the plan gives it. It says that their records are
@@ -74,31 +63,19 @@ fn Report.row(self, group: Size) -> List<Text> {
     @owner(ram),
     percent.show(@average(group, ram)),
     percent.show(@plan.season.highest(group, ram)),
-    @records(group, ram),
+    records(@plan.season.rams[ram].has_thin_records, @thin_counts[group]),
   ]
 }
 
-// How the report begins. There's a row for each group.
-fn opening(limit: Percent, rows: [List<Text>]) -> Text {
-  var table: List<List<Text>> = [["Group", "Ewes", "Ram", "From", "Average", "Highest", "Records"]]
-  table.extend(rows)
-  "Rams for a kinship limit of {percent.show(limit)}, on the known records\n\n"
-    + unicode.format_table(table, [:left, :right, :left, :left, :right, :right])
-}
-
-fn Report.exchanges(self) -> List<Text> {
-  var borrowed = Map<(Text, Size), Int>()
-  for at, group in @herd.groups {
-    if @plan.choices[at] is some(ram) and @plan.season.is_borrowed(at, ram) {
-      borrowed.get_or_insert((group.flock, ram), 0) += group.ewes.size
+fn Report.matings(self) -> List<Mating> {
+  var matings = List<Mating>()
+  for group, choice in @plan.choices {
+    if choice is some(ram) {
+      matings.push(Mating { group, ram, ewe_count: @herd.groups[group].ewes.size })
     }
   }
 
-  loads = @plan.season.loads(@plan.choices)
-  borrowed.map(((flock, ram), ewe_count) => {
-    "{flock} borrows {@ram_name(ram)} from {@owner(ram)} for {ewe_count.with_noun("ewe")}."
-      + " In all he gets {loads[ram]} of the {@herd.rams[ram].max_ewes} allowed."
-  })
+  matings
 }
 
 fn Report.why_no_ram(self, group: Size, is_best: Bool) -> Text {
@@ -131,24 +108,17 @@ fn Report.groups_without_ram(self, is_best: Bool) -> List<Text> {
 
 // What follows the table.
 fn Report.remarks(self, is_best: Bool, was_mended: Bool) -> Text {
-  var text = ""
-  if was_mended {
-    text.add(
-      "\nThe search went wrong, which is a bug. This plan keeps the rules, but may not be the best.\n"
-    )
-  } else if not is_best {
-    text.add("\nThere were too many plans to try them all. This is the best that was found.\n")
-  }
-
-  text.add(section("Exchanges", @exchanges()))
-  text.add(section("Groups without a ram", @groups_without_ram(is_best)))
-  text
+  caveat(is_best, was_mended)
+    + exchanges(@herd, @matings())
+    + section("Groups without a ram", @groups_without_ram(is_best))
 }
 
 pub data Advice {
   text: Text,
+  appendix: Text,  // The rest of the report, which is the same whatever the plan.
   serves_every_group: Bool,
-  plan: ProofOnly<Plan>,
+  plan: Plan,
+  is_best: Bool,
   rows: ProofOnly<List<List<Text>>>,
 }
 
@@ -186,9 +156,11 @@ pub fn advise(herd: Herd, limit: Percent, generations: Int, lists_all: Bool) -> 
   prove report.is_of_herd(generations)
   rows = List.filled_by(herd.groups.size, group => report.row(group))
   Advice {
-    text: opening(limit, rows) + report.remarks(is_best, was_mended) + explained + thin.text,
+    text: opening(limit, rows) + report.remarks(is_best, was_mended),
+    appendix: explained + thin.text,
     serves_every_group: not plan.choices.has(none),
-    plan: proof_only(plan),
+    plan,
+    is_best,
     rows: proof_only(rows),
   }
 }
