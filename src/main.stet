@@ -10,6 +10,7 @@ import ./poor_pairings
 import ./report
 import ./seasons
 import ./sheet { Mistake, NotesFile, Sheet }
+import ./split_report
 
 // Works out how neighboring flocks are related, and which ram to borrow. Each file of notes is CSV,
 // with the columns name, sex, sire, dam, flock, group and max_ewes.
@@ -25,7 +26,8 @@ data PlanOptions {
   limit: Percent = 6.25,  // the highest kinship allowed, in percent
   // how many must be fully known to judge a pairing
   generations: Generations = default_generations,
-  all: Bool,  // don't cut long lists short
+  all: Bool,    // don't cut long lists short
+  split: Bool,  // split groups between rams, if that serves more ewes
 }
 
 PlanOptions is cli.Cli { limit as "--limit PERCENT" }
@@ -80,14 +82,24 @@ fn flush() {
   io.with_stdout(_ => {})
 }
 
+fn plan(herd: Herd, options: PlanOptions) -> u8 {
+  whole = report.advise(herd, options.limit, options.generations, options.all)
+  var serves_every_ewe = whole.serves_every_group
+  if options.split and not serves_every_ewe {
+    split = split_report.advise(herd, options.generations, whole.plan, whole.is_best)
+    serves_every_ewe = split.serves_every_ewe
+    print(split.text)
+  } else {
+    print(whole.text)
+  }
+
+  print(whole.appendix)
+  if serves_every_ewe { 0 } else { 1 }
+}
+
 fn run(command: Command) -> u8 {
   match command {
-    :plan(files, options) => {
-      advice = report.advise(load(files), options.limit, options.generations, options.all)
-      print(advice.text)
-      print(advice.appendix)
-      if not advice.serves_every_group { return 1 }
-    }
+    :plan(files, options) => return plan(load(files), options)
     :kinship(files, options) => {
       herd = load(files)
       rams = if options.all { herd.all_of(:ram) } else { herd.rams_on_offer() }

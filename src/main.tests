@@ -462,3 +462,123 @@ test "spaces that still match never change an answer" (seed: Int, has_quotes: Bo
     expect answers(respelled, speller.name(ram), speller.name(ewe)) == answers(rows, ram, ewe)
   })
 }
+
+// Runs `plan --split` on these rows, after adding a row for each old ancestor who needs one.
+fn expect_split(options: Str, exit_code: u8, rows: Str, report: Str) {
+  var all = "\n{rows}"
+  for (sex, names) in [
+    ("ram", "Baatar Tomor Buural"),
+    ("ewe", "Sarnai Od Naran Saran Khaliun Mongon"),
+  ] {
+    for name in names.words() {
+      if all.contains(",{name},") and not all.contains("\n{name},") {
+        all.add("\n{name},{sex},,,,,")
+      }
+    }
+  }
+
+  with_tool(() => {
+    write_notes(all.trim())
+    expect run_command("plan n.csv --split {options}") == printed(report, exit_code)
+  })
+}
+
+test "a group is split between the rams that each ewe may have" with scenarios {
+  rows = """
+    Khar,ram,Baatar,Sarnai,Bat,,4
+    Bor,ram,Tomor,Od,Dorj,,4
+    Suvd,ewe,Khar,Naran,Bat,river,
+    Oyu,ewe,Bor,Naran,Bat,river,
+    Tsas,ewe,Khar,,Bat,river,
+    Ganga,ewe,Bor,Saran,Bat,river,
+    """
+  expect_split("--generations 1", 0, rows, """
+    Rams for a kinship limit of 6.25%, on the known records
+
+    Group      Ewes  Ram   From  Average  Highest  Records
+    Bat/river     2  Khar  Bat        0%       0%  enough
+    Bat/river     2  Bor   Dorj       0%       0%  too thin for 1 ewe
+
+    Exchanges
+      Bat borrows Bor from Dorj for 2 ewes. In all he gets 2 of the 4 allowed.
+
+    Sorting the split groups
+      Bat/river, with Khar: Oyu, Ganga
+      Bat/river, with Bor: Suvd, Tsas
+
+    Poor pairings, which the plan avoids
+      Bat/river
+        Khar is too close to 2 of 4 ewes. The closest is Suvd, at 25%
+          through Khar: 100% of him, 50% of her
+        Bor is too close to 2 of 4 ewes. The closest is Oyu, at 25%
+          through Bor: 100% of him, 50% of her
+
+    Too thin to judge: with a gap in the last 1 generation, these may be closer kin than is shown
+      Bat/river: Tsas
+
+    Worth asking about
+      the dam of Tsas, for 1 of this season's animals
+    """)
+}
+
+test "each ewe without a ram is told why" with scenarios {
+  rows = """
+    Khar,ram,Baatar,Sarnai,Bat,,1
+    Bor,ram,Baatar,Od,Dorj,,1
+    Buural,ram,,,Tuya,,0
+    Arslan,ram,Tomor,Sarnai,,,
+    Bukha,ram,Tomor,Od,,,
+    Suvd,ewe,Khar,Naran,Bat,river,
+    Oyu,ewe,Baatar,Naran,Bat,river,
+    Tsas,ewe,Arslan,Saran,Bat,river,
+    Ganga,ewe,Bukha,Saran,Bat,river,
+    """
+  expect_split("--generations 1", 1, rows, """
+    Rams for a kinship limit of 6.25%, on the known records
+
+    Group      Ewes  Ram     From  Average  Highest  Records
+    Bat/river     1  Khar    Bat        0%       0%  enough
+    Bat/river     1  Bor     Dorj       0%       0%  enough
+    Bat/river     2  (none)
+
+    Exchanges
+      Bat borrows Bor from Dorj for 1 ewe. In all he gets 1 of the 1 allowed.
+
+    Sorting the split groups
+      Bat/river, with Khar: Ganga
+      Bat/river, with Bor: Tsas
+      Bat/river, with no ram: Suvd, Oyu
+
+    Ewes without a ram
+      Bat/river, Suvd: the rams who could take her are needed for other ewes.
+      Bat/river, Oyu: every ram is too close. The least related is Khar, at 12.5%.
+
+    Poor pairings, which the plan avoids
+      Bat/river
+        Khar is too close to 2 of 4 ewes. The closest is Suvd, at 25%
+          through Khar: 100% of him, 50% of her
+        Bor is too close to 1 of 4 ewes. The closest is Oyu, at 12.5%
+          through Baatar: 50% of him, 50% of her
+    """)
+}
+
+test "a plan that serves every group isn't changed by --split" with scenarios {
+  rows = """
+    Khar,ram,Baatar,Sarnai,Bat,,3
+    Bor,ram,Tomor,Od,Dorj,,3
+    Arslan,ram,Baatar,Khaliun,,,
+    Bukha,ram,Tomor,Mongon,,,
+    Suvd,ewe,Arslan,Naran,Bat,river,
+    Oyu,ewe,Bukha,Naran,Bat,river,
+    Tsas,ewe,Arslan,Saran,Bat,river,
+    """
+  expect_split("--generations 1", 0, rows, """
+    Rams for a kinship limit of 6.25%, on the known records
+
+    Group      Ewes  Ram  From  Average  Highest  Records
+    Bat/river     3  Bor  Dorj  2.0834%    6.25%  enough
+
+    Exchanges
+      Bat borrows Bor from Dorj for 3 ewes. In all he gets 3 of the 3 allowed.
+    """)
+}
