@@ -70,15 +70,14 @@ pub fn Drawing.new(seed: Int, shape: Shape) -> Drawing {
   drawing
 }
 
-// A ram's kinship with each of a group's ewes, in percent.
-fn Drawing.kinships(edit self, ram: Id, group: Str) -> List<F64> {
-  ewes = copy @groups[group]
+// A ram's kinship with each of these ewes, in percent.
+fn Drawing.kinships(edit self, ram: Id, ewes: [Id]) -> List<F64> {
   ewes.map(ewe => 100.0 * @plain.between(ram, ewe))
 }
 
-fn Drawing.records(self, ram: Id, group: Str, generations: Int) -> Text {
+fn Drawing.records(self, ram: Id, ewes: [Id], generations: Int) -> Text {
   if not is_complete(@recorded, ram, generations) { return "too thin for the ram" }
-  match @groups[group].count(ewe => not is_complete(@recorded, ewe, generations)) {
+  match ewes.count(ewe => not is_complete(@recorded, ewe, generations)) {
     0 => "enough"
     1 => "too thin for 1 ewe"
     count => "too thin for {count} ewes"
@@ -101,6 +100,31 @@ fn Drawing.expect_exchanges(self, report: Str, loans: Loans) {
     })
 }
 
+// Checks a row that gives these ewes a ram, and takes them from his room.
+fn Drawing.expect_right_row(
+  edit self,
+  cells: [Str],
+  ewes: [Id],
+  limit: F64,
+  generations: Int,
+  edit loans: Loans,
+) {
+  ram = copy @rams[cells[2]]
+  kinships = @kinships(ram.id, ewes)
+  expect kinships.size <= ram.room and kinships.all(kinship => kinship <= limit)
+  @rams[cells[2]].room -= kinships.size
+  (flock, _) = cells[0].cut('/')
+  if flock != ram.flock { loans.get_or_insert((flock, cells[2]), 0) += kinships.size }
+
+  // The average is of figures that were rounded up, and is then rounded up itself.
+  average = kinships.sum() / F64(kinships.size)
+  highest = kinships.max() else panic("a group has an ewe")
+  expect cells[3] == ram.flock
+  expect average <= number_in(cells[4]) < average + 0.0002
+  expect highest <= number_in(cells[5]) < highest + 0.0001
+  expect cells[6..].join(" ") == @records(ram.id, ewes, generations)
+}
+
 // Checks the plan, every cell of its table and its exchanges. Returns true if each group has a ram.
 pub fn Drawing.expect_right_table(edit self, report: Str, limit: F64, generations: Int) -> Bool {
   expect not report.contains("The search went wrong")
@@ -115,29 +139,83 @@ pub fn Drawing.expect_right_table(edit self, report: Str, limit: F64, generation
       continue
     }
 
-    ram = copy @rams[cells[2]]
-    kinships = @kinships(ram.id, group)
-    expect kinships.size <= ram.room and kinships.all(kinship => kinship <= limit)
-    @rams[cells[2]].room -= kinships.size
-    (flock, _) = group.cut('/')
-    if flock != ram.flock { loans.get_or_insert((flock, cells[2]), 0) += kinships.size }
-
-    // The average is of figures that were rounded up, and is then rounded up itself.
-    average = kinships.sum() / F64(kinships.size)
-    highest = kinships.max() else panic("a group has an ewe")
-    expect cells[3] == ram.flock
-    expect average <= number_in(cells[4]) < average + 0.0002
-    expect highest <= number_in(cells[5]) < highest + 0.0001
-    expect cells[6..].join(" ") == @records(ram.id, group, generations)
+    @expect_right_row(cells, @groups[group], limit, generations, edit loans)
   }
 
   for group in left_out {
     for ram in @rams.values() {
-      kinships = @kinships(ram.id, group)
+      kinships = @kinships(ram.id, @groups[group])
       expect ram.room < kinships.size or kinships.any(kinship => kinship > limit)
     }
   }
 
   @expect_exchanges(report, loans)
   left_out.is_empty()
+}
+
+fn lines_under(report: Str, title: Str) -> List<Str> {
+  rest = report.cut_text("\n{title}\n").1 else return []
+  rest.cut_text("\n\n").0.lines().map(line => line.trim())
+}
+
+// Where an animal's row is. "(none)" comes after them all.
+fn Drawing.place(self, name: Str) -> Int {
+  @rows.find_where(row => row.starts_with("{name},")) else @rows.size
+}
+
+fn Drawing.in_order(self, animals: [Id]) -> List<Id> {
+  animals.sorted_by(id => @place(name_of(id)))
+}
+
+// The ewes of a row, from its line under "Sorting the split groups".
+fn sorted_ewes(cells: [Str], line: Str) -> List<Id> {
+  ram = if cells[2] == "(none)" { "no ram" } else { cells[2] }
+  names = line.strip_prefix("{cells[0]}, with {ram}: ") else panic("lines are in the table's order")
+  names.split_text(", ").map(name => Id(name[1..].to_int() else panic("a name has its number")))
+}
+
+fn Drawing.why_no_ram(edit self, ewe: Id, limit: F64) -> Text {
+  rams = @in_order(@rams.values().map(ram => ram.id))
+  rounded = rams.map(ram => (@plain.between(ram, ewe) * 1e6).ceil() / 1e4)
+  least = rounded.find_min_by(kinship => kinship) else panic("some ram is on offer")
+  if rounded[least] <= limit {
+    return "the rams who could take her are needed for other ewes."
+  }
+
+  "every ram is too close. The least related is {name_of(rams[least])}, at {rounded[least]}%."
+}
+
+// Checks a split plan's table, exchanges and lists of ewes. Returns true if each ewe has a ram.
+pub fn Drawing.expect_right_pens(edit self, report: Str, limit: F64, generations: Int) -> Bool {
+  expect not report.contains("The search went wrong") and not report.contains("Groups without")
+
+  var sorting = lines_under(report, "Sorting the split groups").reversed()
+  var penned = Map<Text, List<Id>>()
+  var order = List<(Int, Int)>()
+  var reasons = List<Text>()
+  var loans = Loans()
+  for line in report.split_text("\n\n").list()[1].lines()[1..] {
+    cells = line.words().list()
+    var ewes = @in_order(@groups[cells[0]])
+    order.push((@place(name_of(ewes[0])), @place(cells[2])))
+    if cells[1] != "{ewes.size}" {
+      ewes = sorted_ewes(cells, sorting.pop() else panic("a split group's pen has a line"))
+    }
+
+    expect cells[1] == "{ewes.size}" and ewes == @in_order(ewes)
+    penned.get_or_insert(cells[0], []).extend(ewes)
+    if cells[2] == "(none)" {
+      for ewe in ewes {
+        reasons.push("{cells[0]}, {name_of(ewe)}: {@why_no_ram(ewe, limit)}")
+      }
+    } else {
+      @expect_right_row(cells, ewes, limit, generations, edit loans)
+    }
+  }
+
+  expect sorting.is_empty() and order.is_sorted() and Set.of(order).size == order.size
+  expect @groups.all((group, ewes) => penned[group].sorted() == ewes)
+  expect lines_under(report, "Ewes without a ram").map(line => "{line}") == reasons
+  @expect_exchanges(report, loans)
+  reasons.is_empty()
 }

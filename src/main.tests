@@ -771,3 +771,32 @@ test "ties go to full records and then to our own ram, and a pen's list is never
       the parents of Zochin, for 1 of this season's animals
     """)
 }
+
+test "a printed split plan keeps the rules, and has each ewe in one pen" (
+  seed: Int,
+  eighths: u8,
+  generations: Few,
+) with scenarios {
+  var rng = random.new(seed)
+  (ram_count, ewe_count) = (rng.between(1, 20), rng.between(1, 40))
+  var drawing =
+    Drawing(seed, Shape { size: 100, ram_count, ewe_count, flock_count: 2, group_names: 2 })
+  limit = F64(eighths % 100) / 8.0
+  command = "plan n.csv --limit {limit} --generations {generations}"
+  with_tool(() => {
+    write_notes(drawing.rows.join("\n"))
+    (whole, split) = (run_command(command), run_command("{command} --split"))
+    serves_every_ewe = drawing.expect_right_pens(split.stdout, limit, generations)
+    expect split.exit_code == u8(not serves_every_ewe)
+    if whole.exit_code == 0 { expect split == whole }
+  })
+}
+
+test "--split is in the help, and changes no refusal" with scenarios {
+  with_tool(() => {
+    expect run_command("plan --help").stdout.contains("--split")
+    write_notes(each("R,ram,,,F,,2", "R,ram,,,F,,0\nE,ewe,,,F,g,", "A,ram,A,,F,,1"))
+    result = run_command("plan n.csv --split")
+    expect result.exit_code == 2 and result == run_command("plan n.csv")
+  })
+}
