@@ -9,7 +9,7 @@ pub fn of_group(group: Group, mates: [Size?]) -> List<Pen> {
   for mate in mates[group.start..group.end] { rams.push_unique(mate) }
   rams.sort_by(ram => (ram is none, ram else 0))
 
-  ewes = List<Size>.filled_by(group.size(), at => group.start + at)
+  ewes = group.ewes()
   rams.map(ram => Pen { ram, ewes: ewes.filter(ewe => mates[ewe] == ram) })
 }
 

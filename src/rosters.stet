@@ -9,6 +9,8 @@ pub data Group { start: Size, end: Size, flock: u32 = 0 } where start < end
 
 pub fn Group.size(self) -> Size { @end - @start }
 
+pub fn Group.ewes(self) -> List<Size> { List<Size>.filled_by(@size(), at => @start + at) }
+
 pub data Ram {
   max_ewes: Size,
   flock: u32 = 0,
