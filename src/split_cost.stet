@@ -1,4 +1,5 @@
 // What split plans are ranked by.
+import ./pens
 import ./rosters { Group, Roster }
 
 // The lowest is best, and the fields are in order of importance.
@@ -33,4 +34,15 @@ pub fn Cost.of_pen(roster: Roster, group: Group, mate: Size?, ewes: [Size]) -> C
     thin: Int(ram.has_thin_records),
     borrowed: Int(ram.flock != group.flock),
   }
+}
+
+pub fn Cost.of_plan(roster: Roster, mates: [Size?]) -> Cost {
+  var cost = Cost {}
+  for group in roster.groups {
+    for pen in pens.of_group(group, mates) {
+      cost = cost.plus(Cost.of_pen(roster, group, pen.ram, pen.ewes))
+    }
+  }
+
+  cost
 }

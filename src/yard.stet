@@ -25,7 +25,7 @@ pub type Yard {
   pub readonly rooms: List<u32>,           // How many more ewes each ram could take.
   pub readonly holders: List<List<Size>>,  // The groups that have a pen with each ram.
   pub readonly pen_count: Size = 0,
-  pub steps: Int = 0,              // The work so far, at about a nanosecond each.
+  pub steps: Int = 0,              // The work so far. A step takes under a nanosecond.
   saved: List<(Size, Fold)> = [],  // Each group that has changed, as it was before.
   links: List<Link> = [],
   is_linked: List<Bool>,  // For each ram.

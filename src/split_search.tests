@@ -1,0 +1,54 @@
+import random
+import ./rosters { Group, Ram }
+import ./split_models { expect_sound, random_roster, score }
+
+fn from_nothing(roster: Roster, effort: Effort = Effort {}) -> Proposal {
+  propose(roster, Mates.filled(roster.groups.size, none), false, effort)
+}
+
+test "a large roster's plan is sound wherever its steps run out, and isn't called the best" (
+  seed: Int,
+) {
+  var rng = random.new(seed)
+  roster = random_roster(seed, rng.between(17, 200), rng.between(1, 20), rng.between(1, 100))
+  effort = Effort { steps_per_ewe: rng.between(1, 5_000), max_tries: 2 }
+  found = from_nothing(roster, effort)
+  expect_sound(roster, found.mates)
+  expect not found.is_best and found == from_nothing(roster, effort)
+}
+
+test "rounds find as few pens as the full search does" {
+  set_time_limit(120s)
+  roster = random_roster(each(0..100), 12, 5, 7)
+  found = improved(roster, mended(roster, []), Effort { steps_per_ewe: 20_000 })
+  expect score(roster, found).1 == score(roster, subsets.best_mates(roster)).1
+}
+
+test "no group is split if they all just fit, two to a ram" {
+  set_time_limit(120s)
+  var groups = List<Group>(), ewe_count: Size = 0
+  for size in [12, 13, 14, 16, 18, 22, 24, 25, 25, 28, 30, 34, 34, 35, 35, 37] {
+    groups.push(Group { start: ewe_count, end: ewe_count + size })
+    ewe_count += size
+  }
+
+  rams = [31, 42, 46, 49, 51, 52, 59, 72].map(max_ewes => Ram {
+    max_ewes,
+    kinships: List.filled(ewe_count, 0),
+  })
+
+  roster = Roster { limit: 0, ewe_count, groups, rams }
+  expect score(roster, from_nothing(roster, Effort { max_tries: 1 }).mates) == (0, 16, 0, 0, 0)
+}
+
+test "the best whole plan is still the best if no split serves more" {
+  roster = Roster {
+    limit: 0,
+    ewe_count: 50,
+    groups: [Group { start: 0, end: 20 }, Group { start: 20, end: 50 }],
+    rams: [Ram { max_ewes: each(20, 21), kinships: List.filled(50, 0) }],
+  }
+
+  expect propose(roster, [0, none], true, Effort { max_steps: 1_000 }).is_best
+    == (roster.rams[0].max_ewes == 20)
+}
