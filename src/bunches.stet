@@ -109,3 +109,36 @@ pub fn Suits.transfer(self, edit from: Bunch, edit to: Bunch, ram: Size, count: 
   from.size -= count
   to.size += count
 }
+
+// Deals out again the ewes whom both of two rams suit, at the least cost. `rooms` says how much
+// each bunch may grow, and `extra_cost` how much more an ewe costs in the first than in the second.
+pub fn Suits.redeal(
+  self,
+  edit first: Bunch,
+  edit second: Bunch,
+  rams: (Size, Size),
+  rooms: (Int, Int),
+  extra_cost: fn(Size) -> Int,
+) {
+  var free = List<(Int, Size)>(), had = 0
+  for at, row in @rows {
+    word = (first.words[at] | second.words[at]) & row[rams.0] & row[rams.1]
+    each_bit(at, word, bit => free.push((extra_cost(@ewes[bit]), bit)))
+    had += (first.words[at] & word).count_ones()
+    first.words[at] &= ~word
+    second.words[at] &= ~word
+  }
+
+  free.sort()
+
+  // Ewes who cost the same either way are dealt so as to keep the bunches' sizes.
+  wanted = had.clamp(free.count(ewe => ewe.0 < 0), free.count(ewe => ewe.0 <= 0))
+  gain = (wanted - had).clamp(-rooms.1, rooms.0)
+  for rank, (_, bit) in free {
+    edit bunch = if rank < had + gain { first } else { second }
+    bunch.words[bit / word_bits] |= u64(1) << (bit % word_bits)
+  }
+
+  first.size += gain
+  second.size -= gain
+}

@@ -25,3 +25,13 @@ test "a ram takes the ewes who have the fewest other rams" {
   to.add_all(from)
   expect to.size == 9 and suits.count(to, 0) == 9
 }
+
+test "ewes are dealt to the cheaper of two rams, as far as he has room" {
+  suits = by_remainders(Group { start: 0, end: 7 })
+  bunches = suits.bunches([1, 0, 1, 0, 1, 0, 0])
+  var first = copy bunches[0], second = copy bunches[1]
+  (room, expected) = each<(Int, List<Size>)>((0, [2, 4, 6]), (1, [4, 6]), (9, [4, 6]))
+  suits.redeal(edit first, edit second, (0, 1), (room, 9), ewe => ewe - 3)
+  expect suits.members(second).sorted() == expected and second.size == expected.size
+  expect suits.members(first).size == first.size == 7 - second.size
+}

@@ -3,23 +3,46 @@
 // more pens. One that ends with as many is kept, since that's how a later round gets its chance.
 import random
 import cpu/simd512
+import ./rosters { Group, Roster }
 import ./yard { Yard }
 
 const max_pens_closed = 8   // Of one group at a time.
 const max_rams_cleared = 2  // In one round.
 
-// `counts` and `scores` are scratch space, with a number for each ram.
-pub type Repenning { pub yard: Yard, rng: random.Rng, counts: List<u32>, scores: List<u32> }
+// How distant each ram is on average from the group's ewes that he may have. It's 0 for the closest
+// ram, and 1 for no kinship or no ram.
+pub fn distances_of(roster: Roster, group: Group) -> List<F32> {
+  averages = roster.rams.map(ram => {
+    var total = 0, count = 0
+    for kinship in ram.kinships[group.start..group.end] {
+      if kinship <= roster.limit.units { (total, count) = (total + kinship, count + 1) }
+    }
 
-pub fn Repenning.new(take yard: Yard, seed: Int) -> Repenning {
+    if count == 0 { 0 } else { total / count }
+  })
+
+  highest = averages.max() else panic("some ram is on offer")
+  averages.map(average => 1.0 - F32(average) / F32(highest + 1)) + [1.0]
+}
+
+pub type Repenning {
+  pub yard: Yard,
+  distances: [List<F32>],  // For each group.
+  rng: random.Rng,
+  counts: List<u32>,  // How many of the loose ewes each ram suits, as of the last choice.
+  scores: List<u32>,  // Scratch space.
+}
+
+pub fn Repenning.new(take yard: Yard, distances: [List<F32>], seed: Int) -> Repenning {
   zeros = List.filled(yard.rooms.size, u32(0))
-  Repenning { yard, rng: random.new(seed), counts: zeros, scores: zeros }
+  Repenning { yard, distances, rng: random.new(seed), counts: zeros, scores: zeros }
 }
 
 // A ram scores 1 for each loose ewe that he could take, and more by these weights.
 data Taste {
-  luck: F32,      // How much a score may be raised at random, as a fraction of itself.
-  snugness: F32,  // For taking them all with little room to spare.
+  luck: F32,            // How much a score may be raised at random, as a fraction of itself.
+  snugness: F32,        // For taking them all with little room to spare.
+  distance: F32 = 0.0,  // How much it's raised for having no kinship, as a fraction too.
 }
 
 // A number from 0 up to 1 that looks random.
@@ -29,18 +52,19 @@ inline fn scrambled(number: u32) -> F32 {
 }
 
 // The ram with the best score, if any could take an ewe. One who takes them all comes first.
-simd fn Repenning.best_ram(edit self, loose: u32, ignores_holders: Bool, taste: Taste) -> Size? {
+simd fn Repenning.best_ram(edit self, group: Size, ignores_holders: Bool, taste: Taste) -> Size? {
   simd512.enable()
-  salt = u32.wrap(@rng.next())
+  (loose, salt) = (u32(@yard.folds[group].loose.size), u32.wrap(@rng.next()))
   edit scores = @scores[..]
-  counts = @counts[..scores.size]
+  (counts, distances) = (@counts[..scores.size], @distances[group][..scores.size])
   rooms = if ignores_holders { @yard.allowances[..scores.size] } else { @yard.rooms[..scores.size] }
   var best = u32(0)
   for ram in 0..scores.size {
     taken = min(counts[ram], rooms[ram])
-    bonus = F32(loose) * taste.luck + taste.snugness / (F32(rooms[ram] - taken) + 1.0)
-    score = F32(taken) * (1.0 + taste.luck * scrambled(u32.wrap(ram) +% salt))
-      + if taken == loose { bonus } else { 0.0 }
+    bonus =
+      F32(loose) * (taste.luck + taste.distance) + taste.snugness / (F32(rooms[ram] - taken) + 1.0)
+    favor = taste.luck * scrambled(u32.wrap(ram) +% salt) + taste.distance * distances[ram]
+    score = F32(taken) * (1.0 + favor) + if taken == loose { bonus } else { 0.0 }
 
     // Positive floats are in the order of their bits, whose highest a vector can find.
     scores[ram] = if taken == 0 { 0 } else { score.bits() }
@@ -53,11 +77,10 @@ simd fn Repenning.best_ram(edit self, loose: u32, ignores_holders: Bool, taste: 
 // A ram for another of this group's pens.
 fn Repenning.choose(edit self, group: Size, ignores_holders: Bool, taste: Taste) -> Size? {
   fold = @yard.folds[group]
-  loose = fold.loose.size
   @yard.suits[group].count_each(fold.loose, edit @counts)
   for pen in fold.pens { @counts[pen.ram] = 0 }
-  @yard.steps += 100 + @counts.size * (2 + min(loose, fold.loose.word_count())) / 2
-  @best_ram(u32(loose), ignores_holders, taste)
+  @yard.steps += 100 + @counts.size * (2 + min(fold.loose.size, fold.loose.word_count())) / 2
+  @best_ram(group, ignores_holders, taste)
 }
 
 fn Repenning.close_some(edit self, group: Size, count: Size) {
@@ -107,13 +130,13 @@ fn Repenning.clear_room(edit self, ram: Size, wanted: u32, edit waiting: List<Si
   }
 }
 
-fn Repenning.draw_taste(edit self) -> Taste {
-  Taste { luck: 0.005 + F32(@rng.below(4)) / 10.0, snugness: F32(@rng.below(2)) }
+fn Repenning.draw_taste(edit self, distance: F32) -> Taste {
+  Taste { luck: 0.005 + F32(@rng.below(4)) / 10.0, snugness: F32(@rng.below(2)), distance }
 }
 
 // Returns false if it gave up, and left ewes loose, because they would take more pens than before.
-fn Repenning.try_round(edit self) -> Bool {
-  (max_pens, first) = (@yard.pen_count, @pick_group())
+fn Repenning.try_round(edit self, first: Size, distance: F32) -> Bool {
+  max_pens = @yard.pen_count
   @close_some(first, @rng.between(1, max_pens_closed))
 
   var waiting: List<Size> = [first], clearings_left = @rng.between(0, max_rams_cleared)
@@ -121,7 +144,7 @@ fn Repenning.try_round(edit self) -> Bool {
     if @yard.pen_count >= max_pens { return false }
 
     clears = clearings_left > 0 and @rng.chance(0.6)
-    ram = @choose(group, clears, @draw_taste()) else return false
+    ram = @choose(group, clears, @draw_taste(distance)) else return false
     if clears {
       clearings_left -= 1
       @clear_room(ram, @counts[ram], edit waiting)
@@ -141,6 +164,23 @@ fn Repenning.try_round(edit self) -> Bool {
 
 pub fn Repenning.cut_pens(edit self, max_steps: Int) {
   while @yard.steps < max_steps and @yard.pen_count > @yard.folds.size {
-    if @try_round() { @yard.keep() } else { @yard.undo() }
+    if @try_round(@pick_group(), distance: 0.0) { @yard.keep() } else { @yard.undo() }
+  }
+}
+
+// These rounds favor distant rams, and are only kept if the plan is no worse in its whole ranking.
+pub fn Repenning.cut_kinship(edit self, max_steps: Int) {
+  for group in 0..@yard.folds.size {
+    @yard.redeal(group, max_steps)
+    @yard.keep()
+  }
+
+  while @yard.steps < max_steps {
+    is_penned = @try_round(@rng.below(@yard.folds.size), distance: 0.3)
+    if is_penned {
+      for group in @yard.changed_groups() { @yard.redeal(group, max_steps) }
+    }
+
+    if is_penned and not @yard.is_worse() { @yard.keep() } else { @yard.undo() }
   }
 }

@@ -3,7 +3,7 @@
 // searched in full. Effort is counted in steps, so the same notes give the same plan.
 import parallel
 import ./bunches { Suits }
-import ./repenning { Repenning }
+import ./repenning { Repenning, distances_of }
 import ./rosters { Mates, Roster }
 import ./split_cost { Cost }
 import ./splitting { mended }
@@ -22,22 +22,33 @@ fn cheapest(roster: Roster, plans: [Mates]) -> Mates {
   plans.min_by(mates => Cost.of_plan(roster, mates)) else panic("there's a plan to choose")
 }
 
-fn one_try(roster: Roster, suits: [Suits], start: [Size?], seed: Int, steps: Size) -> Mates {
-  var fresh = Repenning(Yard(roster, suits, start), seed)
-  fresh.start_afresh(steps / 2)
-  better = cheapest(roster, [start, mended(roster, fresh.yard.mates())])
+// What every try works from.
+type Search { roster: read Roster, start: [Size?], suits: List<Suits>, distances: List<List<F32>> }
 
-  var search = Repenning(Yard(roster, suits, better), seed)
-  search.cut_pens(steps - fresh.yard.steps)
-  mended(roster, search.yard.mates())  // A late round may have made room to join two pens.
+fn Search.one_try(self, seed: Int, steps: Size) -> Mates {
+  var fresh = Repenning(Yard(@roster, @suits, @start), @distances, seed)
+  fresh.start_afresh(steps / 2)
+  better = cheapest(@roster, [@start, mended(@roster, fresh.yard.mates())])
+
+  steps_left = steps - fresh.yard.steps
+  var rounds = Repenning(Yard(@roster, @suits, better), @distances, seed)
+  rounds.cut_pens(steps_left * 3 / 4)
+  rounds.cut_kinship(steps_left)
+  mended(@roster, rounds.yard.mates())  // A late round may have made room to join two pens.
 }
+
+// With more pairings of a group and a ram than this, steps wait for memory, so fewer are taken.
+const pairings_in_cache = 1_500_000
 
 // `start` has to serve as many ewes as can be served.
 fn improved(roster: Roster, start: [Size?], effort: Effort) -> Mates {
-  suits = suits_of(roster, start)
-  steps = min(effort.steps_per_ewe * roster.ewe_count, effort.max_steps)
-  tries = min(effort.max_steps / steps, effort.max_tries)
-  cheapest(roster, parallel.filled_by(tries, seed => one_try(roster, suits, start, seed, steps)))
+  distances = roster.groups.map(group => distances_of(roster, group))
+  search = Search { roster, start, suits: suits_of(roster, start), distances }
+  slowness = (roster.groups.size * roster.rams.size).ceil_div(pairings_in_cache)
+  max_steps = effort.max_steps.ceil_div(slowness)
+  steps = min(effort.steps_per_ewe * roster.ewe_count, max_steps)
+  tries = min(max_steps / steps, effort.max_tries)
+  cheapest(roster, parallel.filled_by(tries, seed => search.one_try(seed, steps)))
 }
 
 // `is_best` is false unless every other plan has been ruled out.

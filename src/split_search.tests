@@ -52,3 +52,15 @@ test "the best whole plan is still the best if no split serves more" {
   expect propose(roster, [0, none], true, Effort { max_steps: 1_000 }).is_best
     == (roster.rams[0].max_ewes == 20)
 }
+
+test "a large group's two pens get the most distant rams, and each ewe the better of them" {
+  ewe_count = 100
+  rams = List.filled_by(6, ram => Ram {
+    max_ewes: 70,
+    kinships: List.filled_by(ewe_count, ewe => if ram == 2 + ewe % 2 { 1 } else { 5 }),
+  })
+
+  roster = Roster { limit: 6.25, ewe_count, groups: [Group { start: 0, end: ewe_count }], rams }
+  expect from_nothing(roster, Effort { steps_per_ewe: 5_000 }).mates
+    == Mates.filled_by(ewe_count, ewe => 2 + ewe % 2)
+}

@@ -2,11 +2,12 @@
 //
 // Going without counts as one more ram, the last, who is allowed just as many ewes as have to go
 // without. So whenever no ewe is loose, the yard serves as many as can be served.
-part settling
+part redealing, settling
 
 import ./bunches { Bunch, Suits }
 import ./chains
 import ./rosters { Mates, Roster }
+import ./split_cost { Cost }
 
 pub data Pen { ram: Size, ewes: Bunch }
 
