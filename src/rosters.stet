@@ -23,15 +23,48 @@ pub data Roster { limit: Percent, ewe_count: Size, groups: List<Group>, rams: Li
   where every ram in rams { ram.kinships.size == ewe_count },
     every group in groups { group.end <= ewe_count }
 
+pub spec fn Roster.is_distant(self, ewe: Int, ram: Int) -> Bool {
+  0 <= ram < @rams.size
+    and 0 <= ewe < @rams[ram].kinships.size
+    and @rams[ram].kinships[ewe] <= @limit.units
+}
+
 pub inline fn Roster.allows(self, ewe: Size, ram: Size) -> Bool {
+  claim result == @is_distant(ewe, ram)
+
   @rams[ram].kinships[ewe] <= @limit.units
 }
 
 // Each ewe's ram, if she has one.
 pub type Mates = List<Size?>
 
+pub spec fn ewes_given(mates: [Size?], ram: Int) -> Int {
+  mates.count(mate => mate is some(hers) and hers == ram)
+}
+
+pub spec fn ewes_served(mates: [Size?]) -> Int { mates.count(mate => mate is not none) }
+
+// No ewe is put to a ram who is closer kin than the limit, and no ram gets more than he's allowed.
+pub spec fn Roster.permits(self, mates: [Size?]) -> Bool {
+  mates.size == @ewe_count
+    and (every ewe, mate in mates {
+      if mate is some(ram) { @is_distant(ewe, ram) }
+    })
+    and every ram in 0..@rams.size { ewes_given(mates, ram) <= @rams[ram].max_ewes }
+}
+
+// No plan within the limit and the allowances serves more ewes.
+pub spec fn Roster.serves_most(self, mates: [Size?]) -> Bool {
+  every other: Mates {
+    if @permits(other) { ewes_served(other) <= ewes_served(mates) }
+  }
+}
+
 // How many more ewes each ram could take.
 pub fn Roster.rooms(self, mates: [Size?]) -> List<Int> {
+  claim result.size == @rams.size
+  claim every ram, room in result { room == @rams[ram].max_ewes - ewes_given(mates, ram) }
+
   var rooms = @rams.map(ram => Int(ram.max_ewes))
   for mate in mates {
     if mate is some(ram) { rooms[ram] -= 1 }
