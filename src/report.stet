@@ -125,6 +125,7 @@ pub data Advice {
 // The parts that don't depend on the plan are written while it's being searched for.
 pub fn advise(herd: Herd, limit: Percent, generations: Int, lists_all: Bool) -> Advice {
   claim fails == (herd.groups.is_empty() or herd.rams.is_empty())
+  claim if succeeds { result.plan.season.limit == limit }
   claim if succeeds { rules.keeps_limit(herd, limit, result.plan) }
   claim if succeeds { rules.spares_rams(herd, result.plan) }
   claim if succeeds { rules.wastes_no_ram(herd, limit, result.plan) }

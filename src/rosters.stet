@@ -9,7 +9,11 @@ pub data Group { start: Size, end: Size, flock: u32 = 0 } where start < end
 
 pub fn Group.size(self) -> Size { @end - @start }
 
-pub fn Group.ewes(self) -> List<Size> { List<Size>.filled_by(@size(), at => @start + at) }
+pub fn Group.ewes(self) -> List<Size> {
+  claim result == range_list(@start, @end)
+
+  List<Size>.filled_by(@size(), at => @start + at)
+}
 
 pub data Ram {
   max_ewes: Size,
@@ -73,7 +77,31 @@ pub fn Roster.rooms(self, mates: [Size?]) -> List<Int> {
   rooms
 }
 
+// The groups are as large as the herd's, and each starts where the one before it ends.
+spec fn are_groups_of(herd: Herd, groups: [Group]) -> Bool {
+  groups.size <= herd.groups.size and every at, group in groups {
+    group.start == end_of(groups[..at]) and group.end == group.start + herd.groups[at].ewes.size
+  }
+}
+
+spec fn end_of(groups: [Group]) -> Int { groups.last()?.end else 0 }
+
+// The roster has the herd's groups and rams. This doesn't cover the kinships.
+pub spec fn Roster.is_of_herd(self, herd: Herd, generations: Int) -> Bool {
+  @groups.size == herd.groups.size
+    and are_groups_of(herd, @groups)
+    and @ewe_count == end_of(@groups)
+    and @rams.size == herd.rams.size
+    and every number, offered in herd.rams {
+      @rams[number].max_ewes == offered.max_ewes
+        and @rams[number].has_thin_records == (not herd.has_full_records(offered.id, generations))
+    }
+}
+
 fn groups_of(herd: Herd) -> List<Group> {
+  claim result.size == herd.groups.size and are_groups_of(herd, result)
+  claim end_of(result) == herd.groups.sum(group => group.ewes.size)
+
   var groups = List<Group>(), start: Size = 0
   for group in herd.groups {
     groups.push(Group { start, end: start + group.ewes.size, flock: herd.flocks[group.ewes[0]] })
@@ -98,6 +126,8 @@ fn kinships_of(herd: Herd) -> List<List<Millionths>> {
 }
 
 pub fn Roster.new(herd: Herd, limit: Percent, generations: Int) -> Roster {
+  claim result.limit == limit and result.is_of_herd(herd, generations)
+
   var rams = List<Ram>()
   for number, kinships in take kinships_of(herd) {
     offered = herd.rams[number]

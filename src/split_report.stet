@@ -2,7 +2,7 @@
 import ./mating { Plan }
 import ./notes { Herd }
 import ./pedigree { Id }
-import ./pens { Pen }
+import ./pens { Pen, are_pens_of }
 import ./percent
 import ./rosters { Roster }
 import ./split_search { Proposal }
@@ -31,7 +31,38 @@ fn Report.thin_count(self, group: Size, pen: Pen) -> Size {
   pen.ewes.count(ewe => not @herd.gaps(@ewe_id(group, ewe), @generations).is_empty())
 }
 
+// The row has this pen's group, size and ram. It says that the records are enough just when neither
+// he nor any of the pen's ewes has a gap.
+spec fn is_row_for(
+  herd: Herd,
+  generations: Int,
+  roster: Roster,
+  group: Int,
+  pen: Pen,
+  row: [Text],
+) -> Bool {
+  members = herd.groups.get(group) else return false
+  numbered = roster.groups.get(group) else return false
+  if row.size < 3 or row[0] != "{members.flock}/{members.name}" or row[1] != "{pen.ewes.size}" {
+    return false
+  }
+
+  ram = pen.ram else return row.size == 3 and row[2] == "(none)"
+  offered = herd.rams.get(ram) else return false
+  can_be_judged = herd.has_full_records(offered.id, generations) and every ewe in pen.ewes {
+    members.ewes.get(ewe - numbered.start) is some(id) and herd.has_full_records(id, generations)
+  }
+
+  row.size == 7
+    and herd.names.spellings.get(offered.id) == row[2].bytes
+    and (row[6] == "enough") == can_be_judged
+}
+
 fn Report.row(self, group: Size, pen: Pen) -> List<Text> {
+  claim if @plan.roster.is_of_herd(@herd, @generations) {
+    is_row_for(@herd, @generations, @plan.roster, group, pen, result)
+  }
+
   (name, ewe_count) = (@group_name(group), "{pen.ewes.size}")
   ram = pen.ram else return [name, ewe_count, "(none)"]
   figures = @plan.roster.rams[ram]
@@ -46,15 +77,6 @@ fn Report.row(self, group: Size, pen: Pen) -> List<Text> {
     percent.show(percent.of_millionths(kinships.max() else panic("a pen has an ewe"))),
     records(figures.has_thin_records, @thin_count(group, pen)),
   ]
-}
-
-fn Report.rows(self) -> List<List<Text>> {
-  var rows = List<List<Text>>()
-  for group, own in @pens {
-    for pen in own { rows.push(@row(group, pen)) }
-  }
-
-  rows
 }
 
 fn Report.matings(self) -> List<Mating> {
@@ -116,16 +138,44 @@ fn Report.remarks(self, proposal: Proposal) -> Text {
     + section("Ewes without a ram", @ewes_without_ram())
 }
 
-pub data Advice { text: Text, serves_every_ewe: Bool }
+// `pens` and `rows` have a list for each group.
+pub data Advice {
+  text: Text,
+  serves_every_ewe: Bool,
+  plan: ProofOnly<SplitPlan>,
+  pens: ProofOnly<List<List<Pen>>>,
+  rows: ProofOnly<List<List<List<Text>>>>,
+}
 
 // `whole` is the plan that splits no group.
 pub fn advise(herd: Herd, generations: Int, whole: Plan, is_whole_best: Bool) -> Advice {
+  // Any `SplitPlan` keeps the rules for its roster, and serves the most ewes.
+  claim result.plan.roster.limit == whole.season.limit
+  claim result.plan.roster.is_of_herd(herd, generations)
+  claim result.serves_every_ewe == every mate in result.plan.mates { mate is not none }
+  claim result.pens.size == herd.groups.size and every at, group in result.plan.roster.groups {
+    are_pens_of(group, result.plan.mates, result.pens[at])
+  }
+
+  // The table that's printed has a row for each of those pens.
+  claim result.text.starts_with(opening(whole.season.limit, result.rows.flat_map(own => own)))
+  claim result.rows.size == result.pens.size and every group, own in result.pens {
+    result.rows[group].size == own.size and every at, pen in own {
+      is_row_for(herd, generations, result.plan.roster, group, pen, result.rows[group][at])
+    }
+  }
+
   roster = Roster(herd, whole.season.limit, generations)
   proposal = split_search.propose(roster, whole.choices, is_whole_best)
   plan = SplitPlan(roster, proposal.mates)
   report = Report(herd, generations, plan)
+  rows =
+    List.filled_by(report.pens.size, group => report.pens[group].map(pen => report.row(group, pen)))
   Advice {
-    text: opening(plan.roster.limit, report.rows()) + report.remarks(proposal),
+    text: opening(plan.roster.limit, rows.flat_map(own => own)) + report.remarks(proposal),
     serves_every_ewe: not plan.mates.has(none),
+    plan: proof_only(plan),
+    pens: proof_only(report.pens),
+    rows: proof_only(rows),
   }
 }
