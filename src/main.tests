@@ -440,7 +440,13 @@ test "it does so for several flocks and many rams" (seed: Int, eighths: u8, gene
 // What each command says about these notes, apart from its spaces.
 fn answers(rows: [Text], ram: Str, ewe: Str) -> List<(Text, Int)> {
   write_notes(rows.join("\n"))
-  commands: List<Text> = ["plan --all", "kinship --all", "why '{ram}' '{ewe}'", "shares '{ewe}'"]
+  commands: List<Text> = [
+    "plan --all",
+    "plan --split",
+    "kinship --all",
+    "why '{ram}' '{ewe}'",
+    "shares '{ewe}'",
+  ]
   commands.map(command => {
     result = run_command("{command} n.csv")
     expect result.stderr == ""
@@ -798,5 +804,37 @@ test "--split is in the help, and changes no refusal" with scenarios {
     write_notes(each("R,ram,,,F,,2", "R,ram,,,F,,0\nE,ewe,,,F,g,", "A,ram,A,,F,,1"))
     result = run_command("plan n.csv --split")
     expect result.exit_code == 2 and result == run_command("plan n.csv")
+  })
+}
+
+test "README.md's split plan runs as shown" with scenarios {
+  with_tool(() => {
+    expect run_command("plan {valley} --limit 3").stdout.contains("Dorj/spring     3  (none)")
+    result = run_command("plan {valley} --limit 3 --split")
+    expect result.exit_code == 0 and result.stdout.starts_with("""
+      Rams for a kinship limit of 3%, on the known records
+
+      Group        Ewes  Ram     From  Average  Highest  Records
+      Bat/river       4  Salkhi  Tuya       0%       0%  enough
+      Bat/hill        1  Burged  Dorj       0%       0%  enough
+      Bat/hill        1  Zochin  Tuya       0%       0%  too thin for the ram
+      Dorj/spring     2  Chono   Bat        0%       0%  too thin for 1 ewe
+      Dorj/spring     1  Zochin  Tuya       0%       0%  too thin for the ram
+      Tuya/ridge      3  Chono   Bat        0%       0%  enough
+
+      Exchanges
+        Bat borrows Salkhi from Tuya for 4 ewes. In all he gets 4 of the 4 allowed.
+        Bat borrows Burged from Dorj for 1 ewe. In all he gets 1 of the 6 allowed.
+        Bat borrows Zochin from Tuya for 1 ewe. In all he gets 2 of the 2 allowed.
+        Dorj borrows Chono from Bat for 2 ewes. In all he gets 5 of the 6 allowed.
+        Dorj borrows Zochin from Tuya for 1 ewe. In all he gets 2 of the 2 allowed.
+        Tuya borrows Chono from Bat for 3 ewes. In all he gets 5 of the 6 allowed.
+
+      Sorting the split groups
+        Bat/hill, with Burged: Tsas
+        Bat/hill, with Zochin: Ganga
+        Dorj/spring, with Chono: Altan, Oyu
+        Dorj/spring, with Zochin: Mongon
+      """)
   })
 }

@@ -20,7 +20,7 @@ def make_valley(sizes):
         subprocess.run([sys.executable, GENERATOR, *sizes.split()], stdout=file, check=True)
 
 
-for sizes, more in ("2 20 4", ["plan --all", "kinship --all"]), ("40 600 40", []):
+for sizes, more in ("2 20 4", ["plan --all", "plan --split --limit 0", "kinship --all"]), ("40 600 40", []):
     make_valley(sizes)
     with open("notes.csv") as file:
         youngest = file.readlines()[-1].split(",")[0]
