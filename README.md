@@ -7,6 +7,7 @@ and says where the records are too thin to judge.
     stet build -o tmp/which-ram
     tmp/which-ram plan demo/*.csv                 # the plan, for a limit of 6.25%
     tmp/which-ram plan demo/*.csv --limit 3.125   # a stricter limit, in percent
+    tmp/which-ram plan demo/*.csv --split         # split groups, if that serves more ewes
     tmp/which-ram why Chono Tsetseg demo/*.csv    # one pair's shared ancestors
     tmp/which-ram shares Tsetseg demo/*.csv       # what she inherits from each ancestor
     tmp/which-ram kinship demo/*.csv              # every ram with every ewe, as CSV
@@ -21,8 +22,8 @@ The first plan begins:
     Dorj/spring     3  Chono   Bat   1.0417%   3.125%  too thin for 1 ewe
     Tuya/ridge      3  Chono   Bat        0%       0%  enough
 
-The exit code is 1 if a group is left without a ram, and 2 if the notes or options are refused or
-the output can't be written.
+The exit code is 1 if any ewe in a group is left without a ram, and 2 if the notes or options are
+refused or the output can't be written.
 
 ## The notes
 Each file is UTF-8 CSV with these seven columns. Other columns are ignored.
@@ -51,6 +52,50 @@ Such a plan may leave out a group that a better one would serve.
 A pairing is too thin to judge if either animal has a gap: a parent or grandparent who is forgotten
 or has no row. `--generations 3` asks for great-grandparents too. `--all` prints long lists in full.
 
+## Splitting groups
+One daughter in a group rules a ram out for all of it. With `--split`, each ewe gets her own ram, or
+none. A *pen* is the ewes of one group who get the same ram, and those who get none are a pen too.
+At a limit of 3%, Dorj/spring goes without unless groups are split:
+
+    tmp/which-ram plan demo/*.csv --limit 3 --split
+
+That plan begins:
+
+    Rams for a kinship limit of 3%, on the known records
+
+    Group        Ewes  Ram     From  Average  Highest  Records
+    Bat/river       4  Salkhi  Tuya       0%       0%  enough
+    Bat/hill        1  Burged  Dorj       0%       0%  enough
+    Bat/hill        1  Zochin  Tuya       0%       0%  too thin for the ram
+    Dorj/spring     2  Chono   Bat        0%       0%  too thin for 1 ewe
+    Dorj/spring     1  Zochin  Tuya       0%       0%  too thin for the ram
+    Tuya/ridge      3  Chono   Bat        0%       0%  enough
+
+    Exchanges
+      Bat borrows Salkhi from Tuya for 4 ewes. In all he gets 4 of the 4 allowed.
+      Bat borrows Burged from Dorj for 1 ewe. In all he gets 1 of the 6 allowed.
+      Bat borrows Zochin from Tuya for 1 ewe. In all he gets 2 of the 2 allowed.
+      Dorj borrows Chono from Bat for 2 ewes. In all he gets 5 of the 6 allowed.
+      Dorj borrows Zochin from Tuya for 1 ewe. In all he gets 2 of the 2 allowed.
+      Tuya borrows Chono from Bat for 3 ewes. In all he gets 5 of the 6 allowed.
+
+    Sorting the split groups
+      Bat/hill, with Burged: Tsas
+      Bat/hill, with Zochin: Ganga
+      Dorj/spring, with Chono: Altan, Oyu
+      Dorj/spring, with Zochin: Mongon
+
+The table has a row for each pen. Any ewe who still has no ram is listed under "Ewes without a ram",
+with the reason. That list and the one for sorting are never cut short.
+
+The best plan serves the most ewes. Next it has the fewest pens, since each takes herding, and then
+the lowest total kinship. Ties go to the fewest pens whose ram has thin records, and then the fewest
+whose ram is borrowed. If every group is served without `--split`, the option changes nothing.
+
+The plan always serves as many ewes as any could, and never leaves a group with two rams where one
+of them could take both pens. With up to 12 ewes and 4 rams, it's the very best. Beyond that, the
+report says if its plan is only the best that it found, and one with fewer pens may then exist.
+
 ## Speed
 On four cores, for made-up notes from test/valley.py:
 
@@ -67,13 +112,16 @@ The search replans a few groups at a time, in thousands of rounds on all cores. 
 a bound shows that it can't help. That bound needs a season of up to 128 groups with rams enough for
 them, so a valley that's short of rams takes about 170 ms.
 
+If groups have to be split, `--split` takes about a second for 600 ewes and 12 rams, and about three
+for 24,000 ewes and 600 rams. Nearly all of that goes to looking for fewer pens and lower kinship.
+
 ## What's proved, checked and tested
 The proofs about the plan start from the herd as it was read, and from the kinships that the SIMD
 product gives. Those two are only tested, apart from what's said here. A proof of an answer doesn't
 rule out a panic or a hang, unless it says so. The proofs take it that the code which their claims
 call, such as `unicode.name_key`, returns.
 
-**Proved of the plan** (`advise` in src/report.stet, with its terms in src/rules.stet):
+**Proved of a plan of whole groups** (`advise` in src/report.stet, with its terms in src/rules.stet):
 - Every ewe in a group is within the limit for the group's ram.
 - No ram gets more ewes than he is allowed, counting all of his groups.
 - A group only goes without if each ram lacks room for it, or is over the limit for one of its ewes.
@@ -84,6 +132,16 @@ call, such as `unicode.name_key`, returns.
 - Whatever the search proposes becomes such a plan, with no panic. A proposal that keeps the rules
   is left as it is. Any other is mended. That the report then says so is only tested, and so is that
   the search itself finishes, never needs mending and finds a good plan.
+
+**Proved of a split plan** (`advise` in src/split_report.stet, and `SplitPlan` in src/splitting.stet).
+These start from a table of each ram's kinship with each ewe. Filling it in is only tested.
+- No ewe is put to a ram over the limit, and no ram gets more ewes than the notes allow him.
+- No plan that keeps those two rules serves more ewes. Whatever the search proposes is mended until
+  all three hold. That mending finishes, and that the search never needs it, is only tested.
+- Every ewe in a group is in just one pen, which has just her group's ewes who get the same ram.
+- The table has a row for each pen, with its group, size and ram. Its Records column says "enough"
+  just when neither he nor any of the pen's ewes has a gap. The other cells, the rows' order and the
+  rest of the report, including the names in the two lists, are only tested.
 
 **Also proved:**
 - A pair's kinship is within a limit if its rounded figure is. While their longest lines add up to
@@ -116,6 +174,10 @@ call, such as `unicode.name_key`, returns.
 - Passing the options to the plan, and the exit codes.
 - Small plans are compared with every possible plan. The fast search and the fast reader give just
   what the plain ones do, which are kept in src/plain_search.tests and src/plain_notes.tests.
+- A split plan's pens, kinship and ties. Small ones are compared with every possible plan. Larger ones
+  are checked for two pens that one of their rams could take, and for as few pens as were once found.
+- A split report's cells, exchanges, lists and reasons, on drawn notes, and that `--split` changes
+  nothing if every group is served. The built program is checked and timed on 24,000 ewes.
 - From notes to the printed table, on drawn notes with up to three flocks and 70 rams. The built
   program is checked on valleys of up to 115,000 animals, with rams enough and without. It's also
   timed on large notes of odd shapes, and run on a full disk.
