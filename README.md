@@ -137,7 +137,7 @@ call, such as `unicode.name_key`, returns.
 These start from a table of each ram's kinship with each ewe. Filling it in is only tested.
 - No ewe is put to a ram over the limit, and no ram gets more ewes than the notes allow him.
 - No plan that keeps those two rules serves more ewes. Whatever the search proposes is mended until
-  all three hold. That mending finishes, and that the search never needs it, is only tested.
+  all three hold. It's only tested that the mending finishes, and that the search never needs it.
 - Every ewe in a group is in just one pen, which has just her group's ewes who get the same ram.
 - The table has a row for each pen, with its group, size and ram. Its Records column says "enough"
   just when neither he nor any of the pen's ewes has a gap. The other cells, the rows' order and the

@@ -38,10 +38,7 @@ pub fn depths_of(roster: Roster, mates: [Size?]) -> List<Size?> {
       }
     }
 
-    spec before = depths
     for ram in 0..depths.size {
-      invariant depths.size == before.size
-      invariant every other, his in depths { his == before[other] or his == depth }
       invariant every ewe in movers { is_followed(roster, depths, ewe, ram) }
 
       if depths[ram] is none and movers.any(ewe => roster.allows(ewe, ram)) { depths[ram] = depth }
@@ -172,6 +169,8 @@ proof fn fewer_reached(mates: [Size?], other: [Size?], depths: [Size?], count: I
 
   if count > 0 {
     fewer_reached(mates, other, depths, count - 1)
+
+    // Each side grows by the last ram's ewes, if he's reached.
     one_more_ram(mates, depths, count - 1)
     one_more_ram(other, depths, count - 1)
   }

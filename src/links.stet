@@ -201,6 +201,8 @@ pub fn parents_of(
   spec known = parents
   for number, sheet in sheets {
     invariant are_names_of(row_names, strangers, all_names.spellings)
+
+    // The sheets before this one are fully linked.
     invariant is_linked_up_to(2 * starts[number], cells, parents, row_names, all_names.spellings)
     invariant every at in 2 * starts[number]..cells.size {
       link_at(parents, at) == link_at(known, at)

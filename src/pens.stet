@@ -49,7 +49,6 @@ pub fn of_group(group: Group, mates: [Size?]) -> List<Pen> {
   rams = distinct(own)
   pens = rams.map(ram => pen_with(group, mates, ram))
   prove every ewe in group.start..group.end { pens.count(pen => pen.ewes.has(ewe)) == 1 } by {
-    prove own[ewe - group.start] == mates[ewe]
     counts_match(pens, rams, ewe, own[ewe - group.start])
   }
 
