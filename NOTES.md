@@ -1,7 +1,9 @@
 # Notes
 
 ## Open questions
-None.
+- Should a promise stand if it's over the kinship limit or the ram's allowance? The ticket doesn't
+  list those among the bad promises, but rules 1 and 2 forbid such a plan, so it's refused. A family
+  that means it can raise `--limit`, which then goes for every group, or the ram's `max_ewes`.
 
 ## Rules that must always hold
 1. No ewe is put to a ram who is closer kin to her than our limit, on the known records.
@@ -12,9 +14,11 @@ None.
 6. A pairing is never passed off as one that could be judged if either animal has an ancestor, in the
    generations asked for, who is forgotten or has no row.
 7. Respelling a name with spaces that still match never changes a kinship or who gets which ram.
-8. With `--split`, no plan within the limit and the allowances serves more ewes than the one printed.
+8. With `--split`, no plan that keeps the limit, the allowances and the promises serves more ewes than
+   the one printed.
 9. With `--split`, every ewe in a group is in just one pen.
 10. A pen's records are called "enough" only if neither its ram nor any of its ewes has a gap.
+11. In any plan that's printed, every ewe of a promised group has the promised ram.
 
 ## Other rules
 - A kinship that's exactly at the limit is allowed.
@@ -53,6 +57,14 @@ None.
 - An ewe who is too close to every ram is told the least related, or the first in the notes if their
   rounded figures tie. Any other ewe who goes without is told that her rams are needed for others.
 - With `--split`, the poor pairings and thin records are still listed by whole groups.
+- A promise's flock ends at its first `/`, and its ram starts after its last `=`. So it can't name a
+  flock with a `/` or a ram with a `=`, though a group may have either.
+- Only one fault in the promises is reported. Their form and names are checked first, even if the
+  notes have no group or no ram on offer, and then second rams, the limit and the allowances. If
+  several promises make the fault together, the message quotes them all.
+- The groups that aren't promised are planned with the room that the promises leave. Only their ewes
+  count towards the 12 for which the best split plan is always found.
+- The reasons for going without count a promised ram as on offer, with his whole allowance.
 - A ram may serve several groups, in several flocks. Distance and timing aren't considered.
 - A group is only told that its rams "are needed for other groups" if the plan is known to be the
   best. If it isn't, as when it was mended, the group is told that another plan may serve it.
