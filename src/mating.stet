@@ -17,11 +17,13 @@ pub data Ram {
   columns: ProofOnly<List<Column>> = proof_only([]),  // The kinships that those came from.
 }
 
-// Groups and rams are numbered by their places here.
-pub data Season { limit: Percent, groups: List<Group>, rams: List<Ram> }
-  where every ram in rams {
-    ram.highest.size == groups.size and ram.totals.size == groups.size
-  }
+// Groups and rams are numbered by their places here. `promised` has the choices that are made
+// already.
+pub data Season { limit: Percent, groups: List<Group>, rams: List<Ram>, promised: Choices }
+  where promised.size == groups.size,
+    every ram in rams {
+      ram.highest.size == groups.size and ram.totals.size == groups.size
+    }
 
 pub inline fn Season.is_borrowed(self, group: Size, ram: Size) -> Bool {
   @rams[ram].flock != @groups[group].flock
@@ -89,11 +91,23 @@ spec fn wastes_no_ram(season: Season, choices: [Size?]) -> Bool {
   }
 }
 
+// Each promised group has its promised ram.
+spec fn keeps_promises(season: Season, choices: [Size?]) -> Bool {
+  choices.size == season.promised.size
+    and every group, ram in season.promised { ram is none or choices[group] == ram }
+}
+
+// The promises by themselves are within the limit and the allowances.
+pub spec fn can_keep_promises(season: Season) -> Bool {
+  keeps_limit(season, season.promised) and spares_rams(season, season.promised)
+}
+
 pub spec fn keeps_rules(season: Season, choices: [Size?]) -> Bool {
   is_complete(season, choices)
     and keeps_limit(season, choices)
     and spares_rams(season, choices)
     and wastes_no_ram(season, choices)
+    and keeps_promises(season, choices)
 }
 
 pub type Plan { pub readonly season: Season, pub readonly choices: Choices }
@@ -101,6 +115,7 @@ pub type Plan { pub readonly season: Season, pub readonly choices: Choices }
   claim keeps_limit(@season, @choices)
   claim spares_rams(@season, @choices)
   claim wastes_no_ram(@season, @choices)
+  claim keeps_promises(@season, @choices)
 
 pub fn Season.allows(self, group: Size, ram: Size) -> Bool {
   require group < @groups.size, ram < @rams.size
@@ -125,12 +140,33 @@ pub fn Season.loads(self, choices: [Size?]) -> List<i128> {
   loads
 }
 
+// What's left to plan: the groups that aren't promised, and the room that each ram still has.
+pub fn Season.after_promises(self) -> Season {
+  open =
+    List<Size>.filled_by(@groups.size, group => group).filter(group => @promised[group] is none)
+  loads = @loads(@promised)
+  rams = List.filled_by(@rams.size, number => {
+    ram = @rams[number]
+    Ram {
+      max_ewes: Size(ram.max_ewes - loads[number]),
+      flock: ram.flock,
+      has_thin_records: ram.has_thin_records,
+      highest: open.map(group => ram.highest[group]),
+      totals: open.map(group => ram.totals[group]),
+    }
+  })
+
+  groups = open.map(group => @groups[group])
+  Season { limit: @limit, groups, rams, promised: Choices.filled(open.size, none) }
+}
+
 pub fn Plan.approve(take season: Season, take choices: Choices) -> Plan? {
   claim (result is not none)
     == (is_complete(old season, old choices)
       and keeps_limit(old season, old choices)
       and spares_rams(old season, old choices)
-      and wastes_no_ram(old season, old choices))
+      and wastes_no_ram(old season, old choices)
+      and keeps_promises(old season, old choices))
   claim if result is some(plan) { plan.season == old season and plan.choices == old choices }
   claim never panics
 
@@ -144,6 +180,8 @@ pub fn Plan.approve(take season: Season, take choices: Choices) -> Plan? {
   }
 
   for group, choice in choices {
+    if season.promised[group] is some(promised) and choice != promised { return none }
+
     if choice is some(ram) {
       if not season.allows(group, ram) { return none }
     } else {

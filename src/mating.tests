@@ -7,6 +7,7 @@ fn season(max_ewes: List<Size>) -> Season {
       Ram { max_ewes: max_ewes[0], highest: [62_500, 62_500], totals: [125_000, 125_000] },
       Ram { max_ewes: max_ewes[1], highest: [62_501, 0], totals: [62_501, 0] },
     ],
+    promised: [none, none],
   }
 }
 
@@ -32,4 +33,11 @@ test "a group may only go without if no ram could take it" {
 test "a plan needs an answer for each group, and real rams" {
   expect not is_approved([4, 4], [0])
   expect not is_approved([4, 4], [0, 2])
+}
+
+test "a promised group has to have its promised ram" {
+  promising = Season { ..season([2, 2]), promised: [none, 0] }
+  expect Plan.approve(promising, [none, 0]) is not none
+  expect Plan.approve(promising, [0, 1]) is none
+  expect Plan.approve(Season { ..season([2, 1]), promised: [none, 0] }, [0, none]) is none
 }

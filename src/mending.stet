@@ -41,22 +41,25 @@ inline fn Season.try_ram(
   }
 }
 
-// Makes any choices keep the rules. It drops those that break one, and then gives each group that
-// has no ram the first who can take it.
+// Makes any choices keep the rules. It starts from the promises, adds the choices that break no
+// rule, and then gives each group that has no ram the first who can take it.
 pub fn Season.mended(self, proposed: [Size?]) -> Choices {
+  proved require can_keep_promises(self)
   claim keeps_rules(self, result)
   claim if keeps_rules(self, proposed) { result == proposed }
   claim never panics
   claim terminates
 
-  var choices = Choices.filled(@groups.size, none), rooms = @rams.map(ram => ram.max_ewes)
+  loads = @loads(@promised)
+  var choices = copy @promised
+  var rooms = List.filled_by(@rams.size, ram => Size(@rams[ram].max_ewes - loads[ram]))
   spec is_sound = keeps_rules(self, proposed)
   for group in 0..@groups.size {
     invariant if is_sound {
       every done in 0..group { choices[done] == proposed[done] }
     }
 
-    if proposed.get(group) is some(some(ram)) and ram < @rams.size {
+    if choices[group] is none and proposed.get(group) is some(some(ram)) and ram < @rams.size {
       @try_ram(group, ram, edit choices, edit rooms)
     }
   }

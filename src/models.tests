@@ -78,5 +78,6 @@ pub fn random_season(
     }
   })
 
-  Season { limit: FourPlaces.units(levels * 4 / 5 - 1), groups, rams }
+  promised = List<Size?>.filled(group_count, none)
+  Season { limit: FourPlaces.units(levels * 4 / 5 - 1), groups, rams, promised }
 }

@@ -81,3 +81,15 @@ pub fn by_group(herd: Herd, promises: [Promise]) -> List<Size?> {
 
   firsts.map(first => first?.ram)
 }
+
+// The promised rams, with each of `others` in turn where none is promised.
+pub fn filled_in(promised: [Size?], others: [Size?]) -> List<Size?> {
+  var rams = copy promised, next: Size = 0
+  for edit ram in rams {
+    if ram is none { (ram, next) = (others[next], next + 1) }
+  }
+
+  rams
+}
+
+expect filled_in([none, 1, none, none, 1], [0, none, 2]) == [0, 1, none, 2, 1]

@@ -4,6 +4,7 @@
 // plan.
 import ./draft { Draft }
 import ./mating { Choices, Plan, Season }
+import ./promises
 import ./rounds
 
 // Chooses again for these groups, and keeps the result if it's better. Returns true if it ruled out
@@ -24,7 +25,8 @@ pub data Effort {
 // `is_best` is false if the search stopped before it had ruled out every other plan.
 pub data Proposal { choices: Choices, is_best: Bool }
 
-pub fn propose(season: Season, effort: Effort = Effort {}) -> Proposal {
+// The season mustn't have any promises.
+fn choose_freely(season: Season, effort: Effort) -> Proposal {
   var best = Draft(season)
   best.fill()
 
@@ -43,11 +45,19 @@ pub fn propose(season: Season, effort: Effort = Effort {}) -> Proposal {
   Proposal { choices: best.choices(), is_best }
 }
 
+pub fn propose(season: Season, effort: Effort = Effort {}) -> Proposal {
+  if season.promised.all(ram => ram is none) { return choose_freely(season, effort) }
+
+  Proposal { choices, is_best } = choose_freely(season.after_promises(), effort)
+  Proposal { choices: promises.filled_in(season.promised, choices), is_best }
+}
+
 // `was_mended` means that the search has a bug, since it should only propose what keeps the rules.
 pub data Recommendation { plan: Plan, is_best: Bool, was_mended: Bool = false }
 
 // Whatever was proposed, this gives a plan.
 pub fn Proposal.approved(self, take season: Season) -> Recommendation {
+  proved require mating.can_keep_promises(season)
   claim result.plan.season == old season
   claim result.was_mended == (not mating.keeps_rules(old season, @choices))
   claim result.was_mended or result.plan.choices == @choices

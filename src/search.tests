@@ -11,7 +11,8 @@ fn recommend(season: Season, effort: Effort = Effort {}) -> Recommendation {
   found
 }
 
-// What README.md ranks plans by, lowest first, or none if a ram is too close or overworked.
+// What README.md ranks plans by, lowest first, or none if a ram is too close or overworked, or a
+// promise is broken.
 fn score(season: Season, choices: [Size?]) -> (Int, Int, Int, Int)? {
   var left_out = 0
   var kinship = 0
@@ -19,6 +20,8 @@ fn score(season: Season, choices: [Size?]) -> (Int, Int, Int, Int)? {
   var borrowed = 0
   var given = List.filled(season.rams.size, 0)
   for at, group in season.groups {
+    if season.promised[at] is not none and choices[at] != season.promised[at] { return none }
+
     ram = choices[at] else {
       left_out += group.ewe_count
       continue
@@ -57,6 +60,37 @@ test "a small season gets the best of all its plans" (seed: Int, groups: Few, ra
   expect found.is_best and score(season, found.plan.choices) == best_of_all_plans(season)
 }
 
+// Tries a promise for about half of the groups, and keeps those that break no rule.
+fn with_promises(take season: Season, edit rng: random.Rng) -> Season {
+  for group in 0..season.groups.size {
+    if rng.chance(0.5) { season.promised[group] = rng.below(season.rams.size) }
+    if score(season, season.promised) is none { season.promised[group] = none }
+  }
+
+  season
+}
+
+test "with promises, it gets the best of the plans that keep them" (
+  seed: Int,
+  groups: Few,
+  rams: Few,
+) {
+  var rng = random.new(seed)
+  season = with_promises(random_season(seed, groups + 1, rams + 1, 4, 5), edit rng)
+  found = recommend(season)
+  expect found.is_best and score(season, found.plan.choices) == best_of_all_plans(season)
+}
+
+test "a large season's promises are kept, by the search and by mending any guess" (seed: Int) {
+  var rng = random.new(seed)
+  season = with_promises(random_season(seed, 30, rng.between(1, 30), 6, 100), edit rng)
+  found = recommend(season, Effort { max_rounds: 30, full_steps: 1_000 })
+  expect score(season, found.plan.choices) is not none
+
+  guess = Choices.filled_by(rng.below(35), _ => Size.of(rng.between(-1, season.rams.size)))
+  expect score(season, season.mended(guess)) is not none
+}
+
 test "a search that's cut short still keeps the rules, and says that it was" (
   seed: Int,
   rounds: Few,
@@ -74,6 +108,7 @@ test "a group gives up its best ram if he's the only one for another" {
       Ram { max_ewes: 1, highest: [0, 62_500], totals: [0, 62_500] },
       Ram { max_ewes: 1, highest: [62_500, 250_000], totals: [62_500, 250_000] },
     ],
+    promised: [none, none],
   }
 
   expect recommend(season).plan.choices == [1, 0]
@@ -104,6 +139,7 @@ test "a proposal that breaks a rule is mended, and isn't called the best" {
       Ram { max_ewes: 3, highest: [0, 0], totals: [0, 0] },
       Ram { max_ewes: 4, highest: [62_501, 0], totals: [62_501, 0] },
     ],
+    promised: [none, none],
   }
 
   // In turn: too close, too many ewes, a ram wasted, no such ram, too few and too many choices.

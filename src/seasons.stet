@@ -40,5 +40,5 @@ pub fn season_of(
   })
 
   (rams, poor) = tally.rams_of(herd, limit, generations)
-  (Season { limit, groups, rams }, poor)
+  (Season { limit, groups, rams, promised: List<Size?>.filled(groups.size, none) }, poor)
 }
