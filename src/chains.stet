@@ -1,11 +1,12 @@
 // Serves more ewes by chains of moves: an ewe who has no ram takes another's place, who takes a
 // third's, and so on until one goes to a ram with room. If there's no such chain, no plan serves
 // more. These are a matching's augmenting paths, found many at a time as Hopcroft and Karp do.
+// An ewe who is promised a ram never moves.
 import ./rosters { Mates, Roster, ewes_given, ewes_served }
 
 spec fn is_reached(depths: [Size?], ram: Int) -> Bool { depths.get(ram) is some(some(_)) }
 
-// An ewe with this mate could be part of a chain.
+// An ewe with this mate could be part of a chain, unless he's promised to her.
 spec fn is_mover(depths: [Size?], mate: Size?) -> Bool {
   if mate is some(ram) { is_reached(depths, ram) } else { true }
 }
@@ -18,22 +19,25 @@ spec fn is_followed(roster: Roster, depths: [Size?], ewe: Int, count: Int) -> Bo
 }
 
 spec fn is_closed(roster: Roster, mates: [Size?], depths: [Size?]) -> Bool {
-  depths.size == roster.rams.size and every ewe, mate in mates {
-    if is_mover(depths, mate) { is_followed(roster, depths, ewe, depths.size) }
+  depths.size == roster.rams.size and mates.size == roster.ewe_count and every ewe, mate in mates {
+    if roster.promised[ewe] is none and is_mover(depths, mate) {
+      is_followed(roster, depths, ewe, depths.size)
+    }
   }
 }
 
 // For each ram, the fewest ewes who must give up their places for a chain to reach him. It's none
 // if no chain does.
 pub fn depths_of(roster: Roster, mates: [Size?]) -> List<Size?> {
+  require mates.size == roster.ewe_count
   claim is_closed(roster, mates, result)
 
-  ewes = List<Size>.filled_by(mates.size, ewe => ewe)
+  ewes = roster.unpromised_ewes()
   var depths = List<Size?>.filled(roster.rams.size, none)
   var movers = ewes.filter(ewe => mates[ewe] is none), depth: Size = 0
   while not movers.is_empty() {
     invariant every ewe, mate in mates {
-      if is_mover(depths, mate) {
+      if roster.promised[ewe] is none and is_mover(depths, mate) {
         movers.has(ewe) or is_followed(roster, depths, ewe, depths.size)
       }
     }
@@ -57,7 +61,7 @@ type Chains { roster: read Roster, depths: [Size?], mates: Mates, asked: List<Si
 // The next ewe who could come to this ram in a shortest chain.
 fn Chains.next_mover(edit self, ram: Size) -> Size? {
   for ewe in @asked[ram]..@mates.size {
-    if not @roster.allows(ewe, ram) { continue }
+    if not @roster.allows(ewe, ram) or @roster.promised[ewe] is not none { continue }
     if @mates[ewe] is some(from) and @depths[from].map(depth => depth + 1) != @depths[ram] {
       continue
     }

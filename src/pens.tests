@@ -10,6 +10,7 @@ test "two pens are joined just if a ram has room for both, and is within the lim
     ewe_count: 2,
     groups: [Group { start: 0, end: 2 }],
     rams: [Ram { max_ewes: 1, kinships: [0, 0] }, Ram { max_ewes, kinships: [kinship, 0] }],
+    promised: [none, none],
   }
 
   if max_ewes == 2 and kinship == 62_500 {

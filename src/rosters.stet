@@ -23,9 +23,23 @@ pub data Ram {
 }
 
 // Groups and rams are numbered as in the herd. Ewes are numbered through each group in turn.
-pub data Roster { limit: Percent, ewe_count: Size, groups: List<Group>, rams: List<Ram> }
+// `promised` has each ewe's promised ram, who has to be within the limit and his allowance.
+pub data Roster {
+  limit: Percent,
+  ewe_count: Size,
+  groups: List<Group>,
+  rams: List<Ram>,
+  promised: Mates,
+}
   where every ram in rams { ram.kinships.size == ewe_count },
-    every group in groups { group.end <= ewe_count }
+    every group in groups { group.end <= ewe_count },
+    promised.size == ewe_count,
+    every ewe, mate in promised {
+      if mate is some(ram) { ram < rams.size and rams[ram].kinships[ewe] <= limit.units }
+    },
+    every number, ram in rams {
+      promised.count(mate => mate is some(hers) and hers == number) <= ram.max_ewes
+    }
 
 pub spec fn Roster.is_distant(self, ewe: Int, ram: Int) -> Bool {
   0 <= ram < @rams.size
@@ -48,16 +62,23 @@ pub spec fn ewes_given(mates: [Size?], ram: Int) -> Int {
 
 pub spec fn ewes_served(mates: [Size?]) -> Int { mates.count(mate => mate is not none) }
 
-// No ewe is put to a ram who is closer kin than the limit, and no ram gets more than he's allowed.
+// Each ewe who is promised a ram has him.
+pub spec fn Roster.keeps_promises(self, mates: [Size?]) -> Bool {
+  mates.size == @promised.size and every ewe, ram in @promised { ram is none or mates[ewe] == ram }
+}
+
+// No ewe is put to a ram who is closer kin than the limit, no ram gets more than he's allowed, and
+// no promise is broken.
 pub spec fn Roster.permits(self, mates: [Size?]) -> Bool {
   mates.size == @ewe_count
     and (every ewe, mate in mates {
       if mate is some(ram) { @is_distant(ewe, ram) }
     })
-    and every ram in 0..@rams.size { ewes_given(mates, ram) <= @rams[ram].max_ewes }
+    and (every ram in 0..@rams.size { ewes_given(mates, ram) <= @rams[ram].max_ewes })
+    and @keeps_promises(mates)
 }
 
-// No plan within the limit and the allowances serves more ewes.
+// No plan that keeps the limit, the allowances and the promises serves more ewes.
 pub spec fn Roster.serves_most(self, mates: [Size?]) -> Bool {
   every other: Mates {
     if @permits(other) { ewes_served(other) <= ewes_served(mates) }
@@ -75,6 +96,43 @@ pub fn Roster.rooms(self, mates: [Size?]) -> List<Int> {
   }
 
   rooms
+}
+
+pub fn Roster.unpromised_ewes(self) -> List<Size> {
+  List<Size>.filled_by(@ewe_count, ewe => ewe).filter(ewe => @promised[ewe] is none)
+}
+
+// What's left to plan: the groups that aren't promised, and the room that each ram still has.
+pub fn Roster.after_promises(self) -> Roster {
+  var groups = List<Group>(), start: Size = 0
+  for group in @groups {
+    if @promised[group.start] is not none { continue }
+
+    groups.push(Group { ..group, start, end: start + group.size() })
+    start += group.size()
+  }
+
+  (ewes, rooms) = (@unpromised_ewes(), @rooms(@promised))
+  rams = List.filled_by(@rams.size, number => {
+    ram = @rams[number]
+    Ram { ..ram, max_ewes: rooms[number], kinships: ewes.map(ewe => ram.kinships[ewe]) }
+  })
+
+  promised = Mates.filled(ewes.size, none)
+  Roster { limit: @limit, ewe_count: ewes.size, groups, rams, promised }
+}
+
+// Each ewe has the ram that's chosen for her group, or none if it has none.
+pub spec fn are_unsplit(groups: [Group], choices: [Size?], mates: [Size?]) -> Bool {
+  groups.size <= choices.size and every at, group in groups {
+    group.end <= mates.size and every ewe in group.start..group.end { mates[ewe] == choices[at] }
+  }
+}
+
+pub fn unsplit(groups: [Group], choices: [Size?]) -> Mates {
+  var mates = Mates()
+  for at, group in groups { mates.grow_by(group.size(), choices[at]) }
+  mates
 }
 
 // The groups are as large as the herd's, and each starts where the one before it ends.
@@ -125,8 +183,10 @@ fn kinships_of(herd: Herd) -> List<List<Millionths>> {
   kinships
 }
 
-pub fn Roster.new(herd: Herd, limit: Percent, generations: Int) -> Roster {
+// `promised` has each group's promised ram.
+pub fn Roster.new(herd: Herd, limit: Percent, generations: Int, promised: [Size?]) -> Roster {
   claim result.limit == limit and result.is_of_herd(herd, generations)
+  claim are_unsplit(result.groups, promised, result.promised)
 
   var rams = List<Ram>()
   for number, kinships in take kinships_of(herd) {
@@ -140,5 +200,6 @@ pub fn Roster.new(herd: Herd, limit: Percent, generations: Int) -> Roster {
   }
 
   ewe_count = herd.groups.sum(group => group.ewes.size)
-  Roster { limit, ewe_count, groups: groups_of(herd), rams }
+  groups = groups_of(herd)
+  Roster { limit, ewe_count, groups, rams, promised: unsplit(groups, promised) }
 }

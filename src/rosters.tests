@@ -13,7 +13,7 @@ test "a roster numbers the ewes by group, and keeps the rams in the notes' order
     """
   herd = notes.read_herd([:whole(NotesFile { name: "a", text })])
   (f, g) = (herd.flocks[0], herd.flocks[1])
-  expect Roster(herd, 6.25, 1) == Roster {
+  expect Roster(herd, 6.25, 1, [2, none]) == Roster {
     limit: 6.25,
     ewe_count: 3,
     groups: [Group { start: 0, end: 2, flock: g }, Group { start: 2, end: 3, flock: f }],
@@ -22,5 +22,6 @@ test "a roster numbers the ewes by group, and keeps the rams in the notes' order
       Ram { max_ewes: 2, flock: g, kinships: [250_000, 125_000, 0] },
       Ram { max_ewes: 3, flock: f, has_thin_records: true, kinships: [0, 0, 250_000] },
     ],
+    promised: [2, 2, none],
   }
 }

@@ -22,12 +22,34 @@ pub fn random_roster(seed: Int, ewe_count: Size, ram_count: Size, largest_group:
     kinships: List.filled_by(ewe_count, _ => Millionths(rng.below(10))),
   })
 
-  Roster { limit: FourPlaces.units(rng.below(10)), ewe_count, groups, rams }
+  promised = List<Size?>.filled(ewe_count, none)
+  Roster { limit: FourPlaces.units(rng.below(10)), ewe_count, groups, rams, promised }
+}
+
+// Promises some groups a ram who has room, and brings him within the limit for them. He may be left
+// with no room at all.
+pub fn with_promises(roster: Roster, edit rng: random.Rng) -> Roster {
+  var rams = copy roster.rams, promised = copy roster.promised
+  for group in roster.groups {
+    number = rng.below(rams.size)
+    load = promised.count(mate => mate == number) + group.size()
+    if load > rams[number].max_ewes or rng.chance(0.5) { continue }
+
+    if rng.chance(0.3) { rams[number].max_ewes = load }
+    for ewe in group.start..group.end {
+      promised[ewe] = number
+      rams[number].kinships[ewe] = Millionths(rng.between(0, roster.limit.units))
+    }
+  }
+
+  Roster { ..roster, rams, promised }
 }
 
 pub fn keeps_rules(roster: Roster, mates: [Size?]) -> Bool {
   var given = List.filled(roster.rams.size, 0)
   for ewe, mate in mates {
+    if roster.promised[ewe] is not none and mate != roster.promised[ewe] { return false }
+
     number = mate else continue
     ram = roster.rams[number]
     given[number] += 1
@@ -37,20 +59,25 @@ pub fn keeps_rules(roster: Roster, mates: [Size?]) -> Bool {
   mates.size == roster.ewe_count
 }
 
-// The most ewes that can be served, by the library's maximum flow.
+// The most ewes that can be served: those who are promised, and the library's maximum flow for the
+// rest.
 pub fn most_served(roster: Roster) -> Int {
   source = roster.ewe_count + roster.rams.size
   var edges = List<(Int, Int)>.filled_by(roster.ewe_count, ewe => (source, ewe))
   for number, ram in roster.rams {
     for ewe, kinship in ram.kinships {
-      if kinship <= roster.limit.units { edges.push((ewe, roster.ewe_count + number)) }
+      if kinship <= roster.limit.units and roster.promised[ewe] is none {
+        edges.push((ewe, roster.ewe_count + number))
+      }
     }
 
-    for _ in 0..ram.max_ewes { edges.push((roster.ewe_count + number, source + 1)) }
+    room = ram.max_ewes - roster.promised.count(mate => mate == number)
+    for _ in 0..room { edges.push((roster.ewe_count + number, source + 1)) }
   }
 
   network = graph.Network.from_edges(source + 2, edges) else panic("each node is in range")
   network.max_flow(source, source + 1, List.filled(edges.size, u32(1))).total
+    + roster.promised.count(mate => mate is not none)
 }
 
 fn could_join_pens(roster: Roster, mates: [Size?], group: Group) -> Bool {
@@ -107,6 +134,7 @@ fn try_every_plan(roster: Roster, edit mates: List<Size?>, edit best: Score) {
 
   for number in -1..roster.rams.size {
     mate = Size.of(number)
+    if roster.promised[mates.size] is some(promised) and number != promised { continue }
     if roster.rams.get(number) is some(ram) {
       if ram.kinships[mates.size] > roster.limit.units { continue }
       if mates.count(other => other == mate) == ram.max_ewes { continue }

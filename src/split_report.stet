@@ -152,6 +152,9 @@ pub fn advise(herd: Herd, generations: Int, whole: Plan, is_whole_best: Bool) ->
   // Any `SplitPlan` keeps the rules for its roster, and serves the most ewes.
   claim result.plan.roster.limit == whole.season.limit
   claim result.plan.roster.is_of_herd(herd, generations)
+  claim rosters.are_unsplit(
+    result.plan.roster.groups, whole.season.promised, result.plan.roster.promised,
+  )
   claim result.serves_every_ewe == every mate in result.plan.mates { mate is not none }
   claim result.pens.size == herd.groups.size and every at, group in result.plan.roster.groups {
     are_pens_of(group, result.plan.mates, result.pens[at])
@@ -165,7 +168,7 @@ pub fn advise(herd: Herd, generations: Int, whole: Plan, is_whole_best: Bool) ->
     }
   }
 
-  roster = Roster(herd, whole.season.limit, generations)
+  roster = Roster(herd, whole.season.limit, generations, whole.season.promised)
   proposal = split_search.propose(roster, whole.choices, is_whole_best)
   plan = SplitPlan(roster, proposal.mates)
   report = Report(herd, generations, plan)

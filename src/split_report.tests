@@ -5,7 +5,7 @@ test "a split plan that had to be mended says so" {
   text = "name,sex,sire,dam,flock,group,max_ewes\nR,ram,,,F,,1\nE,ewe,,,F,g,\n"
   herd = notes.read_herd([:whole(NotesFile { name: "a", text })])
   proposal = Proposal { mates: [none], is_best: true }
-  plan = SplitPlan(Roster(herd, 6.25, 2), proposal.mates)
+  plan = SplitPlan(Roster(herd, 6.25, 2, [none]), proposal.mates)
   expect Report(herd, 2, plan).remarks(proposal)
     == "\nThe search went wrong, which is a bug. This plan keeps the rules, but may not be the best.\n"
 }

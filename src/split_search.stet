@@ -3,6 +3,7 @@
 // searched in full. Effort is counted in steps, so the same notes give the same plan.
 import parallel
 import ./bunches { Suits }
+import ./promises
 import ./repenning { Repenning, distances_of }
 import ./rosters { Mates, Roster }
 import ./split_cost { Cost }
@@ -54,6 +55,24 @@ fn improved(roster: Roster, start: [Size?], effort: Effort) -> Mates {
 // `is_best` is false unless every other plan has been ruled out.
 pub data Proposal { mates: Mates, is_best: Bool }
 
+// The roster mustn't have any promises.
+fn choose_freely(
+  roster: Roster,
+  unsplit: [Size?],
+  is_whole_best: Bool,
+  effort: Effort,
+) -> Proposal {
+  if subsets.is_small(roster) {
+    return Proposal { mates: subsets.best_mates(roster), is_best: true }
+  }
+
+  start = mended(roster, unsplit)
+
+  // If no more ewes can be served, a split would only add pens.
+  if is_whole_best and start == unsplit { return Proposal { mates: start, is_best: true } }
+  Proposal { mates: improved(roster, start, effort), is_best: false }
+}
+
 // `whole` has each group's ram. `is_whole_best` says if it's the best plan that splits no group.
 pub fn propose(
   roster: Roster,
@@ -61,15 +80,13 @@ pub fn propose(
   is_whole_best: Bool,
   effort: Effort = Effort {},
 ) -> Proposal {
-  if subsets.is_small(roster) {
-    return Proposal { mates: subsets.best_mates(roster), is_best: true }
+  unsplit = rosters.unsplit(roster.groups, whole)
+  if roster.promised.all(ram => ram is none) {
+    return choose_freely(roster, unsplit, is_whole_best, effort)
   }
 
-  var unsplit = Mates()
-  for at, group in roster.groups { unsplit.grow_by(group.size(), whole[at]) }
-  start = mended(roster, unsplit)
-
-  // If no more ewes can be served, a split would only add pens.
-  if is_whole_best and start == unsplit { return Proposal { mates: start, is_best: true } }
-  Proposal { mates: improved(roster, start, effort), is_best: false }
+  others = roster.unpromised_ewes().map(ewe => unsplit[ewe])
+  Proposal { mates, is_best } =
+    choose_freely(roster.after_promises(), others, is_whole_best, effort)
+  Proposal { mates: promises.filled_in(roster.promised, mates), is_best }
 }

@@ -1,6 +1,6 @@
 import random
 import ./rosters { Group, Ram }
-import ./split_models { expect_sound, random_roster, score }
+import ./split_models { best_score, expect_sound, random_roster, score, with_promises }
 
 fn from_nothing(roster: Roster, effort: Effort = Effort {}) -> Proposal {
   propose(roster, Mates.filled(roster.groups.size, none), false, effort)
@@ -37,7 +37,7 @@ test "no group is split if they all just fit, two to a ram" {
     kinships: List.filled(ewe_count, 0),
   })
 
-  roster = Roster { limit: 0, ewe_count, groups, rams }
+  roster = Roster { limit: 0, ewe_count, groups, rams, promised: Mates.filled(ewe_count, none) }
   expect score(roster, from_nothing(roster, Effort { max_tries: 1 }).mates) == (0, 16, 0, 0, 0)
 }
 
@@ -47,6 +47,7 @@ test "the best whole plan is still the best if no split serves more" {
     ewe_count: 50,
     groups: [Group { start: 0, end: 20 }, Group { start: 20, end: 50 }],
     rams: [Ram { max_ewes: each(20, 21), kinships: List.filled(50, 0) }],
+    promised: Mates.filled(50, none),
   }
 
   expect propose(roster, [0, none], true, Effort { max_steps: 1_000 }).is_best
@@ -60,7 +61,31 @@ test "a large group's two pens get the most distant rams, and each ewe the bette
     kinships: List.filled_by(ewe_count, ewe => if ram == 2 + ewe % 2 { 1 } else { 5 }),
   })
 
-  roster = Roster { limit: 6.25, ewe_count, groups: [Group { start: 0, end: ewe_count }], rams }
+  roster = Roster {
+    limit: 6.25,
+    ewe_count,
+    groups: [Group { start: 0, end: ewe_count }],
+    rams,
+    promised: Mates.filled(ewe_count, none),
+  }
+
   expect from_nothing(roster, Effort { steps_per_ewe: 5_000 }).mates
     == Mates.filled_by(ewe_count, ewe => 2 + ewe % 2)
+}
+
+test "a few ewes get the best of the plans that keep the promises" (seed: Int) {
+  var rng = random.new(seed)
+  roster = with_promises(random_roster(seed, rng.between(1, 8), rng.between(1, 4), 3), edit rng)
+  found = from_nothing(roster)
+  expect_sound(roster, found.mates)
+  expect found.is_best and score(roster, found.mates) == best_score(roster)
+}
+
+test "a large roster's plan keeps the promises, and needs no mending" (seed: Int) {
+  var rng = random.new(seed)
+  drawn = random_roster(seed, rng.between(40, 200), rng.between(1, 20), rng.between(1, 30))
+  roster = with_promises(drawn, edit rng)
+  found = from_nothing(roster, Effort { steps_per_ewe: rng.between(1, 5_000), max_tries: 2 })
+  expect_sound(roster, found.mates)
+  expect mended(roster, found.mates) == found.mates
 }

@@ -8,24 +8,24 @@ pub type SplitPlan { pub readonly roster: Roster, pub readonly mates: Mates }
   claim @roster.permits(@mates)
   claim @roster.serves_most(@mates)
 
-// Drops each pairing that's over the limit, or that its ram has no room for.
+// Starts from the promises, and adds each other ewe's pairing unless it's over the limit or its ram
+// has no room.
 fn within_rules(roster: Roster, proposed: [Size?]) -> Mates {
   claim roster.permits(result)
 
-  var mates = Mates(), rooms = roster.rams.map(ram => ram.max_ewes)
+  var mates = copy roster.promised, rooms = roster.rooms(roster.promised)
   for ewe in 0..roster.ewe_count {
     invariant every ram, room in rooms {
       room == roster.rams[ram].max_ewes - ewes_given(mates, ram)
     }
 
-    if proposed.get(ewe) is some(some(ram))
+    if mates[ewe] is none
+        and proposed.get(ewe) is some(some(ram))
         and ram < rooms.size
         and rooms[ram] > 0
         and roster.allows(ewe, ram) {
-      mates.push(ram)
+      mates[ewe] = ram
       rooms[ram] -= 1
-    } else {
-      mates.push(none)
     }
   }
 

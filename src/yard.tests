@@ -9,6 +9,7 @@ test "a split group moves an ewe to make room for another group's" {
     ewe_count: 5,
     groups: [Group { start: 0, end: 2 }, Group { start: 2, end: 5 }],
     rams: [1, 3, 2].map(max_ewes => Ram { max_ewes, kinships: [0, 0, 0, 0, 0] }),
+    promised: Mates.filled(5, none),
   }
 
   mates: Mates = [0, 1, 1, 1, 2]
