@@ -7,6 +7,7 @@ import ./lookups
 import ./notes { Herd, Source }
 import ./percent { Percent }
 import ./poor_pairings
+import ./promises
 import ./report
 import ./seasons
 import ./sheet { Mistake, NotesFile, Sheet }
@@ -26,11 +27,14 @@ data PlanOptions {
   limit: Percent = 6.25,  // the highest kinship allowed, in percent
   // how many must be fully known to judge a pairing
   generations: Generations = default_generations,
-  all: Bool,    // don't cut long lists short
-  split: Bool,  // split groups between rams, if that serves more ewes
+  all: Bool,             // don't cut long lists short
+  split: Bool,           // split groups between rams, if that serves more ewes
+  promises: List<Text>,  // give this whole group this ram
 }
 
-PlanOptions is cli.Cli { limit as "--limit PERCENT" }
+PlanOptions is cli.Cli {
+  limit as "--limit PERCENT", promises as "--promise FLOCK/GROUP=RAM"
+}
 
 data KinshipOptions {
   all: Bool,  // include the animals that aren't being bred this season
@@ -83,7 +87,8 @@ fn flush() {
 }
 
 fn plan(herd: Herd, options: PlanOptions) -> u8 {
-  whole = report.advise(herd, options.limit, options.generations, options.all)
+  agreed = promises.parse(herd, options.promises)
+  whole = report.advise(herd, options.limit, options.generations, options.all, agreed)
   var serves_every_ewe = whole.serves_every_group
   if options.split and not serves_every_ewe {
     split = split_report.advise(herd, options.generations, whole.plan, whole.is_best)

@@ -1,6 +1,6 @@
 // These tests run the real main on a simulated machine.
 import random
-import server/scenarios { CommandResult, run_command, write_file }
+import server/scenarios { CommandResult, read_file, run_command, write_file }
 import ./drawn_notes { Drawing, Shape }
 import ./respelling { Speller, with_spaces, without_spaces }
 
@@ -836,5 +836,201 @@ test "README.md's split plan runs as shown" with scenarios {
         Dorj/spring, with Chono: Altan, Oyu
         Dorj/spring, with Zochin: Mongon
       """)
+  })
+}
+
+// Checks the report as far as the poor pairings. The rest has to be as it is with no promises.
+fn expect_promised(command: Str, promise_options: Str, exit_code: u8, opening: Str) {
+  title = "\n\nPoor pairings"
+  rest = run_command(command).stdout.cut_text(title).1 else panic("the demo has poor pairings")
+  expect run_command("{command} {promise_options}")
+    == CommandResult { exit_code, stdout: "{opening}{title}{rest}" }
+}
+
+test "a promised group gets its ram, and the loan is among the exchanges" with scenarios {
+  opening = """
+    Rams for a kinship limit of 6.25%, on the known records
+
+    Group        Ewes  Ram     From  Average  Highest  Records
+    Bat/river       4  Salkhi  Tuya       0%       0%  enough
+    Bat/hill        2  Burged  Dorj  1.5625%   3.125%  enough
+    Dorj/spring     3  Chono   Bat   1.0417%   3.125%  too thin for 1 ewe
+    Tuya/ridge      3  Chono   Bat        0%       0%  enough
+
+    Exchanges
+      Bat borrows Salkhi from Tuya for 4 ewes. In all he gets 4 of the 4 allowed.
+      Bat borrows Burged from Dorj for 2 ewes. In all he gets 2 of the 6 allowed.
+      Dorj borrows Chono from Bat for 3 ewes. In all he gets 6 of the 6 allowed.
+      Tuya borrows Chono from Bat for 3 ewes. In all he gets 6 of the 6 allowed.
+    """
+  with_tool(() => {
+    expect_promised("plan {valley}", "--promise Bat/hill=Burged", 0, opening)
+  })
+}
+
+test "a ram is promised to two groups, and a repeated promise counts once" with scenarios {
+  opening = """
+    Rams for a kinship limit of 6.25%, on the known records
+
+    Group        Ewes  Ram     From  Average  Highest  Records
+    Bat/river       4  Salkhi  Tuya       0%       0%  enough
+    Bat/hill        2  Burged  Dorj  1.5625%   3.125%  enough
+    Dorj/spring     3  Chono   Bat   1.0417%   3.125%  too thin for 1 ewe
+    Tuya/ridge      3  Burged  Dorj  2.0834%   3.125%  enough
+
+    Exchanges
+      Bat borrows Salkhi from Tuya for 4 ewes. In all he gets 4 of the 4 allowed.
+      Bat borrows Burged from Dorj for 2 ewes. In all he gets 5 of the 6 allowed.
+      Dorj borrows Chono from Bat for 3 ewes. In all he gets 3 of the 6 allowed.
+      Tuya borrows Burged from Dorj for 3 ewes. In all he gets 5 of the 6 allowed.
+    """
+  with_tool(() => {
+    expect_promised(
+      "plan {valley}",
+      "--promise 'tuya / RIDGE = burged' --promise Bat/hill=Burged --promise Tuya/ridge=Burged",
+      0,
+      opening,
+    )
+  })
+}
+
+test "a ram who is promised to his own flock has less room for the others" with scenarios {
+  opening = """
+    Rams for a kinship limit of 13%, on the known records
+
+    Group        Ewes  Ram     From  Average  Highest  Records
+    Bat/river       4  Salkhi  Tuya       0%       0%  enough
+    Bat/hill        2  Chono   Bat    9.375%    12.5%  enough
+    Dorj/spring     3  Chono   Bat   1.0417%   3.125%  too thin for 1 ewe
+    Tuya/ridge      3  Burged  Dorj  2.0834%   3.125%  enough
+
+    Exchanges
+      Bat borrows Salkhi from Tuya for 4 ewes. In all he gets 4 of the 4 allowed.
+      Dorj borrows Chono from Bat for 3 ewes. In all he gets 5 of the 6 allowed.
+      Tuya borrows Burged from Dorj for 3 ewes. In all he gets 3 of the 6 allowed.
+    """
+  with_tool(() => {
+    expect_promised("plan {valley} --limit 13", "--promise Bat/hill=Chono", 0, opening)
+  })
+}
+
+test "a promise stands even if a larger group then goes without" with scenarios {
+  opening = """
+    Rams for a kinship limit of 5%, on the known records
+
+    Group        Ewes  Ram     From  Average  Highest  Records
+    Bat/river       4  (none)
+    Bat/hill        2  Zochin  Tuya       0%       0%  too thin for the ram
+    Dorj/spring     3  Salkhi  Tuya       0%       0%  too thin for 1 ewe
+    Tuya/ridge      3  Chono   Bat        0%       0%  enough
+
+    Exchanges
+      Bat borrows Zochin from Tuya for 2 ewes. In all he gets 2 of the 2 allowed.
+      Dorj borrows Salkhi from Tuya for 3 ewes. In all he gets 3 of the 4 allowed.
+      Tuya borrows Chono from Bat for 3 ewes. In all he gets 3 of the 6 allowed.
+
+    Groups without a ram
+      Bat/river: the rams who could take it are needed for other groups.
+    """
+  with_tool(() => {
+    expect_promised("plan {valley} --limit 5", "--promise Dorj/spring=Salkhi", 1, opening)
+  })
+}
+
+test "other groups are split around a promise" with scenarios {
+  opening = """
+    Rams for a kinship limit of 5%, on the known records
+
+    Group        Ewes  Ram     From  Average  Highest  Records
+    Bat/river       2  Burged  Dorj   3.125%   3.125%  enough
+    Bat/river       2  Zochin  Tuya       0%       0%  too thin for the ram
+    Bat/hill        2  Burged  Dorj  1.5625%   3.125%  enough
+    Dorj/spring     3  Salkhi  Tuya       0%       0%  too thin for 1 ewe
+    Tuya/ridge      3  Chono   Bat        0%       0%  enough
+
+    Exchanges
+      Bat borrows Burged from Dorj for 4 ewes. In all he gets 4 of the 6 allowed.
+      Bat borrows Zochin from Tuya for 2 ewes. In all he gets 2 of the 2 allowed.
+      Dorj borrows Salkhi from Tuya for 3 ewes. In all he gets 3 of the 4 allowed.
+      Tuya borrows Chono from Bat for 3 ewes. In all he gets 3 of the 6 allowed.
+
+    Sorting the split groups
+      Bat/river, with Burged: Tsagaan, Uul
+      Bat/river, with Zochin: Tsetseg, Suvd
+    """
+  with_tool(() => {
+    expect_promised("plan {valley} --limit 5 --split", "--promise Dorj/spring=Salkhi", 0, opening)
+  })
+}
+
+test "an ewe whose only ram is all promised is told that he's needed" with scenarios {
+  opening = """
+    Rams for a kinship limit of 5%, on the known records
+
+    Group        Ewes  Ram     From  Average  Highest  Records
+    Bat/river       2  Burged  Dorj   3.125%   3.125%  enough
+    Bat/river       2  (none)
+    Bat/hill        2  Burged  Dorj  1.5625%   3.125%  enough
+    Dorj/spring     3  Salkhi  Tuya       0%       0%  too thin for 1 ewe
+    Tuya/ridge      3  Chono   Bat        0%       0%  enough
+
+    Exchanges
+      Bat borrows Burged from Dorj for 4 ewes. In all he gets 4 of the 6 allowed.
+      Dorj borrows Salkhi from Tuya for 3 ewes. In all he gets 3 of the 3 allowed.
+      Tuya borrows Chono from Bat for 3 ewes. In all he gets 3 of the 6 allowed.
+
+    Sorting the split groups
+      Bat/river, with Burged: Tsagaan, Uul
+      Bat/river, with no ram: Tsetseg, Suvd
+
+    Ewes without a ram
+      Bat/river, Tsetseg: the rams who could take her are needed for other ewes.
+      Bat/river, Suvd: the rams who could take her are needed for other ewes.
+    """
+  with_tool(() => {
+    tuya = read_file("tuya.csv") else panic("it's in the demo")
+    write_file(
+      "tuya.csv",
+      tuya.replace("Tuya,,4", "Tuya,,3").replace("Zochin,ram,?,?,Tuya,,2\n", ""),
+    )
+    expect_promised("plan {valley} --limit 5 --split", "--promise Dorj/spring=Salkhi", 1, opening)
+  })
+}
+
+test "--promise is in the help, and a bad one gets no plan" with scenarios {
+  with_tool(() => {
+    expect run_command("plan --help").stdout.contains("--promise FLOCK/GROUP=RAM")
+    expect run_command("plan {valley} --promise Dorj/river=Salkhi")
+      == refused(`--promise "Dorj/river=Salkhi": the notes have no group named "Dorj/river"`)
+    expect run_command("plan {valley} --promise Bat/hill=Burged --promise Bat/hill=Zochin")
+      == refused(
+        `--promise "Bat/hill=Burged" and --promise "Bat/hill=Zochin": `
+          + "Bat/hill can't be promised a second ram"
+      )
+  })
+}
+
+test "a promise at the limit is kept, and one over it for any ewe is refused" with scenarios {
+  command = "plan {valley} --promise Bat/hill=Chono {each("", "--split")}"
+  with_tool(() => {
+    expect run_command("{command} --limit 12.5").stdout.contains("Bat/hill        2  Chono")
+    expect run_command("{command} --limit 12.4999") == refused(
+      `--promise "Bat/hill=Chono": Chono is too close to Tsas, at 12.5%. The limit is 12.4999%`
+    )
+  })
+}
+
+test "promises may fill a ram's allowance, but are refused if they pass it" with scenarios {
+  command = "plan {valley} {each("", "--split")}"
+  filling = "--promise Bat/river=Burged --promise Bat/hill=Burged --promise bat/hill=burged"
+  with_tool(() => {
+    expect run_command("{command} {filling}").stdout
+      .contains("Bat borrows Burged from Dorj for 6 ewes. In all he gets 6 of the 6 allowed.")
+    expect run_command("{command} {filling} --promise Tuya/ridge=Burged") == refused(
+      `--promise "Bat/river=Burged" and --promise "Bat/hill=Burged" and `
+        + `--promise "Tuya/ridge=Burged": Burged would get 9 ewes, but is allowed 6`
+    )
+    expect run_command("{command} {filling} --promise Tuya/ridge=Zochin")
+      == refused(`--promise "Tuya/ridge=Zochin": Zochin would get 3 ewes, but is allowed 2`)
   })
 }

@@ -1,7 +1,10 @@
-// Reads the loans that the families have already agreed on.
+// Reads the loans that the families have already agreed on, and refuses any that can't be kept.
+import ./mating { Season }
 import ./names { matching_key }
 import ./notes { Herd }
+import ./percent
 import ./sheet { Mistake }
+import ./tally { PoorPairing }
 
 // The group and the ram are positions in the herd's lists of them. `text` is as it was typed.
 pub data Promise { text: Text, group: Size, ram: Size }
@@ -80,6 +83,43 @@ pub fn by_group(herd: Herd, promises: [Promise]) -> List<Size?> {
   }
 
   firsts.map(first => first?.ram)
+}
+
+fn too_close(herd: Herd, season: Season, poor: [PoorPairing], promise: Promise) -> Mistake {
+  Promise { text, group, ram } = promise
+  pairing = poor.first_where(pairing => pairing.ram == ram) else panic("he's a poor pairing")
+  ewe = herd.name(herd.groups[group].ewes[pairing.closest])
+  (kinship, limit) = (percent.show(season.highest(group, ram)), percent.show(season.limit))
+  refusal(
+    [text],
+    "{herd.name(herd.rams[ram].id)} is too close to {ewe}, at {kinship}. The limit is {limit}",
+  )
+}
+
+fn overworked(herd: Herd, promises: [Promise], ram: Size, load: i128) -> Mistake {
+  var groups = Set<Size>(), texts = List<Text>()
+  for promise in promises {
+    if promise.ram == ram and groups.add(promise.group) { texts.push(promise.text) }
+  }
+
+  offered = herd.rams[ram]
+  refusal(texts, "{herd.name(offered.id)} would get {load} ewes, but is allowed {offered.max_ewes}")
+}
+
+// The kinship limit and the allowances outrank a promise. `poor` has a list for each group.
+pub fn check(herd: Herd, season: Season, poor: [List<PoorPairing>], promises: [Promise]) {
+  proved require are_filed(promises, season.promised)
+  claim succeeds == mating.can_keep_promises(season)
+
+  for promise in promises {
+    if not season.allows(promise.group, promise.ram) {
+      fail too_close(herd, season, poor[promise.group], promise)
+    }
+  }
+
+  for ram, load in season.loads(season.promised) {
+    if load > season.rams[ram].max_ewes { fail overworked(herd, promises, ram, load) }
+  }
 }
 
 // The promised rams, with each of `others` in turn where none is promised.

@@ -4,6 +4,7 @@ import ./mating { Plan }
 import ./notes { Herd }
 import ./percent { Percent }
 import ./poor_pairings
+import ./promises { Promise }
 import ./rules
 import ./search { Recommendation }
 import ./seasons
@@ -123,12 +124,25 @@ pub data Advice {
 }
 
 // The parts that don't depend on the plan are written while it's being searched for.
-pub fn advise(herd: Herd, limit: Percent, generations: Int, lists_all: Bool) -> Advice {
-  claim fails == (herd.groups.is_empty() or herd.rams.is_empty())
+pub fn advise(
+  herd: Herd,
+  limit: Percent,
+  generations: Int,
+  lists_all: Bool,
+  agreed: [Promise],
+) -> Advice {
+  claim if herd.groups.is_empty() or herd.rams.is_empty() {
+    fails
+  } else {
+    succeeds or not agreed.is_empty()
+  }
+
   claim if succeeds { result.plan.season.limit == limit }
   claim if succeeds { rules.keeps_limit(herd, limit, result.plan) }
   claim if succeeds { rules.spares_rams(herd, result.plan) }
   claim if succeeds { rules.wastes_no_ram(herd, limit, result.plan) }
+  claim if succeeds { rules.keeps_promises(agreed, result.plan) }
+  claim if succeeds { promises.are_filed(agreed, result.plan.season.promised) }
   claim if succeeds {
     result.serves_every_group == every choice in result.plan.choices { choice is not none }
   }
@@ -140,7 +154,7 @@ pub fn advise(herd: Herd, limit: Percent, generations: Int, lists_all: Bool) -> 
       and every group, row in result.rows { is_row_for(herd, generations, result.plan, group, row) }
   }
 
-  (season, poor) = seasons.season_of(herd, limit, generations)
+  (season, poor) = seasons.season_of(herd, limit, generations, agreed)
   (proposal, (explained, thin)) = parallel.both_complete(
     () => search.propose(season),
     () => (

@@ -3,6 +3,7 @@
 import ./mating { Plan }
 import ./notes { Herd }
 import ./percent { Millionths, Percent }
+import ./promises { Promise }
 import ./seasons { is_season_of }
 
 // What the product gave for this very ram with each of this group's ewes, if the plan has that.
@@ -56,6 +57,13 @@ pub spec fn wastes_no_ram(herd: Herd, limit: Percent, plan: Plan) -> Bool {
             and any kinship in ewes { kinship > limit.units }
       }
     }
+  }
+}
+
+// Each promised group has its promised ram.
+pub spec fn keeps_promises(agreed: [Promise], plan: Plan) -> Bool {
+  every promise in agreed {
+    promise.group < plan.choices.size and plan.choices[promise.group] == promise.ram
   }
 }
 

@@ -2,6 +2,7 @@
 import ./mating { Group, Season }
 import ./notes { Herd }
 import ./percent { Percent }
+import ./promises { Promise, are_filed }
 import ./sheet { Mistake }
 import ./tally { PoorPairing, is_ram_of }
 
@@ -20,8 +21,18 @@ pub fn season_of(
   herd: Herd,
   limit: Percent,
   generations: Int,
+  agreed: [Promise] = [],
 ) -> (Season, List<List<PoorPairing>>) {
-  claim fails == (herd.groups.is_empty() or herd.rams.is_empty())
+  claim if herd.groups.is_empty() or herd.rams.is_empty() {
+    fails
+  } else {
+    succeeds or not agreed.is_empty()
+  }
+
+  claim if succeeds {
+    are_filed(agreed, result.0.promised) and mating.can_keep_promises(result.0)
+  }
+
   claim if succeeds {
     result.0.limit == limit and is_season_of(herd, generations, result.0)
   }
@@ -39,6 +50,9 @@ pub fn season_of(
     flock: herd.flocks[group.ewes[0]],
   })
 
+  promised = promises.by_group(herd, agreed)
   (rams, poor) = tally.rams_of(herd, limit, generations)
-  (Season { limit, groups, rams, promised: List<Size?>.filled(groups.size, none) }, poor)
+  season = Season { limit, groups, rams, promised }
+  promises.check(herd, season, poor, agreed)
+  (season, poor)
 }
