@@ -130,8 +130,18 @@ pub spec fn are_unsplit(groups: [Group], choices: [Size?], mates: [Size?]) -> Bo
 }
 
 pub fn unsplit(groups: [Group], choices: [Size?]) -> Mates {
+  spec are_in_turn = every at, group in groups { group.start == end_of(groups[..at]) }
+  claim if are_in_turn { are_unsplit(groups, choices, result) }
+
   var mates = Mates()
-  for at, group in groups { mates.grow_by(group.size(), choices[at]) }
+  for at, group in groups {
+    invariant if are_in_turn {
+      mates.size == end_of(groups[..at]) and are_unsplit(groups[..at], choices, mates)
+    }
+
+    mates.grow_by(group.size(), choices[at])
+  }
+
   mates
 }
 

@@ -160,6 +160,13 @@ pub fn advise(herd: Herd, generations: Int, whole: Plan, is_whole_best: Bool) ->
     are_pens_of(group, result.plan.mates, result.pens[at])
   }
 
+  // No ewe of a promised group is in a pen with another ram, or with none.
+  claim every group, own in result.pens {
+    if whole.season.promised.get(group) is some(some(ram)) {
+      every pen in own { pen.ram == ram }
+    }
+  }
+
   // The table that's printed has a row for each of those pens.
   claim result.text.starts_with(opening(whole.season.limit, result.rows.flat_map(own => own)))
   claim result.rows.size == result.pens.size and every group, own in result.pens {
