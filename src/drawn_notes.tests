@@ -219,3 +219,23 @@ pub fn Drawing.expect_right_pens(edit self, report: Str, limit: F64, generations
   @expect_exchanges(report, loans)
   reasons.is_empty()
 }
+
+// A ram for each of a few groups, by name. He may be too close to it, or lack room.
+pub fn Drawing.draw_promises(self, edit rng: random.Rng) -> Map<Text, Text> {
+  (groups, rams) = (@groups.keys(), @rams.keys())
+  Map.of_pairs(List.filled_by(rng.between(1, 3), _ => {
+    (groups[rng.below(groups.size)], rams[rng.below(rams.size)])
+  }))
+}
+
+pub fn Drawing.can_keep(edit self, promised: Map<Text, Text>, limit: F64) -> Bool {
+  var loads = Map<Text, Int>()
+  for group, name in promised {
+    ram = copy @rams[name]
+    kinships = @kinships(ram.id, @groups[group])
+    loads.get_or_insert(name, 0) += kinships.size
+    if loads[name] > ram.allowed or kinships.any(kinship => kinship > limit) { return false }
+  }
+
+  true
+}

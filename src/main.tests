@@ -1034,3 +1034,39 @@ test "promises may fill a ram's allowance, but are refused if they pass it" with
       == refused(`--promise "Tuya/ridge=Zochin": Zochin would get 3 ewes, but is allowed 2`)
   })
 }
+
+test "drawn promises are refused just if they break a rule, and otherwise kept" (
+  seed: Int,
+  splits: Bool,
+) with scenarios {
+  var rng = random.new(seed), speller = Speller(seed)
+  (ram_count, ewe_count, limit) = (rng.between(1, 10), rng.between(1, 24), F64(rng.below(25)))
+  var drawing =
+    Drawing(seed, Shape { size: 60, ram_count, ewe_count, flock_count: 2, group_names: 4 })
+  promised = drawing.draw_promises(edit rng)
+  var command = "plan n.csv --limit {limit} {if splits { "--split" } else { "" }}"
+  for group, ram in promised {
+    command.add(" --promise '{speller.name("{group} = {ram}")}'")
+  }
+
+  with_tool(() => {
+    write_notes(drawing.rows.join("\n"))
+    result = run_command(command)
+    if not drawing.can_keep(promised, limit) {
+      expect result.exit_code == 2 and result.stdout == "" and result.stderr.contains("--promise")
+      return
+    }
+
+    serves_every_ewe = if splits {
+      drawing.expect_right_pens(result.stdout, limit, 2)
+    } else {
+      drawing.expect_right_table(result.stdout, limit, 2)
+    }
+
+    expect result.exit_code == u8(not serves_every_ewe)
+    for group, ram in promised {
+      rows = result.stdout.lines().filter(line => line.starts_with("{group} "))
+      expect rows.size == 1 and rows[0].words().list()[2] == ram
+    }
+  })
+}
