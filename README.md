@@ -92,9 +92,42 @@ The best plan serves the most ewes. Next it has the fewest pens, since each take
 the lowest total kinship. Ties go to the fewest pens whose ram has thin records, and then the fewest
 whose ram is borrowed. If every group is served without `--split`, the option changes nothing.
 
-The plan always serves as many ewes as any could, and never leaves a group with two rams where one
-of them could take both pens. With up to 12 ewes and 4 rams, it's the very best. Beyond that, the
-report says if its plan is only the best that it found, and one with fewer pens may then exist.
+The plan always serves as many ewes as any that keeps the promises (see below), and never leaves a
+group with two rams where one of them could take both pens. With up to 12 ewes and 4 rams, it's the
+very best. Beyond that, the report says if its plan is only the best that it found, and one with
+fewer pens may then exist.
+
+## Promised rams
+If a loan is already agreed, `--promise FLOCK/GROUP=RAM` gives that whole group that ram:
+
+    tmp/which-ram plan demo/*.csv --promise Bat/hill=Burged
+
+That plan begins:
+
+    Rams for a kinship limit of 6.25%, on the known records
+
+    Group        Ewes  Ram     From  Average  Highest  Records
+    Bat/river       4  Salkhi  Tuya       0%       0%  enough
+    Bat/hill        2  Burged  Dorj  1.5625%   3.125%  enough
+    Dorj/spring     3  Chono   Bat   1.0417%   3.125%  too thin for 1 ewe
+    Tuya/ridge      3  Chono   Bat        0%       0%  enough
+
+    Exchanges
+      Bat borrows Salkhi from Tuya for 4 ewes. In all he gets 4 of the 4 allowed.
+      Bat borrows Burged from Dorj for 2 ewes. In all he gets 2 of the 6 allowed.
+      Dorj borrows Chono from Bat for 3 ewes. In all he gets 6 of the 6 allowed.
+      Tuya borrows Chono from Bat for 3 ewes. In all he gets 6 of the 6 allowed.
+
+Give the option once for each promise. A ram may be promised to several groups, including his own
+flock's. Names match as they do in the notes. The flock's ends at the first `/`, and the ram's starts
+after the last `=`.
+
+The other groups get the best plan that's left. A promise stands even if more ewes could be served
+without it, and `--split` never splits a promised group.
+
+A promise is refused, with exit code 2 and no plan, if it lacks the `/` or the `=`, names no group or
+no ram on offer, or gives a group a second ram. It's also refused if the ram is over the limit for any
+of the group's ewes, or if his promises add up to more ewes than he is allowed.
 
 ## Speed
 On four cores, for made-up notes from test/valley.py:
@@ -124,6 +157,8 @@ call, such as `unicode.name_key`, returns.
 **Proved of a plan of whole groups** (`advise` in src/report.stet, with its terms in src/rules.stet):
 - Every ewe in a group is within the limit for the group's ram.
 - No ram gets more ewes than he is allowed, counting all of his groups.
+- Each promised group has its promised ram. Finding the group and the ram that a promise's text
+  names is only tested.
 - A group only goes without if each ram lacks room for it, or is over the limit for one of its ewes.
 - The report's table has each group's name and size, and the ram that this plan gives it. Its
   Records column says "enough" just when neither he nor any of its ewes has a gap in the generations
@@ -134,16 +169,20 @@ call, such as `unicode.name_key`, returns.
   the search itself finishes, never needs mending and finds a good plan.
 
 **Proved of a split plan** (`advise` in src/split_report.stet, and `SplitPlan` in src/splitting.stet).
-These start from a table of each ram's kinship with each ewe. Filling it in is only tested.
+These start from a table of each ram's kinship with each ewe. Filling it in is only tested,
+and that the promises keep the limit and the allowances by that table is checked on every run.
 - No ewe is put to a ram over the limit, and no ram gets more ewes than the notes allow him.
-- No plan that keeps those two rules serves more ewes. Whatever the search proposes is mended until
-  all three hold. It's only tested that the mending finishes, and that the search never needs it.
+- Every ewe of a promised group has its promised ram.
+- No plan that keeps those three rules serves more ewes. Whatever the search proposes is mended until
+  all four hold. It's only tested that the mending finishes, and that the search never needs it.
 - Every ewe in a group is in just one pen, which has just her group's ewes who get the same ram.
 - The table has a row for each pen, with its group, size and ram. Its Records column says "enough"
   just when neither he nor any of the pen's ewes has a gap. The other cells, the rows' order and the
   rest of the report, including the names in the two lists, are only tested.
 
 **Also proved:**
+- Once promises' names have been found, the two checks that remain refuse them just if a group has a
+  second ram, or a ram is over the limit or his allowance. The messages are only tested.
 - A pair's kinship is within a limit if its rounded figure is. While their longest lines add up to
   52 generations or fewer, the reverse holds too. That's for a kinship from 0 to 100%, and it takes
   the sign of a fused multiply-add as exact, which is tested against whole numbers. It's proved of
@@ -178,6 +217,8 @@ These start from a table of each ram's kinship with each ewe. Filling it in is o
   are checked for two pens that one of their rams could take, and for as few pens as were once found.
 - A split report's cells, exchanges, lists and reasons, on drawn notes, and that `--split` changes
   nothing if every group is served. The built program is checked and timed on 24,000 ewes.
+- With promises, the other groups get the best plan that's left. Small plans are compared with every
+  plan that keeps the promises, and large ones with taking those groups out of the notes by hand.
 - From notes to the printed table, on drawn notes with up to three flocks and 70 rams. The built
   program is checked on valleys of up to 115,000 animals, with rams enough and without. It's also
   timed on large notes of odd shapes, and run on a full disk.
