@@ -176,7 +176,7 @@ proof fn fewer_reached(mates: [Size?], other: [Size?], depths: [Size?], count: I
 
     // Each side grows by the last ram's ewes, if he's reached.
     one_more_ram(mates, depths, count - 1)
-    one_more_ram(other, depths, count - 1)
+    one_more_ram(other, depths, count - 1)  // This side grows by no more.
   }
 }
 

@@ -66,10 +66,13 @@ pub fn Season.mended(self, proposed: [Size?]) -> Choices {
 
   for group in 0..@groups.size {
     for ram in 0..@rams.size {
+      // Each try keeps the limit and the allowances.
       invariant is_complete(self, choices)
         and keeps_limit(self, choices)
         and are_rooms(self, choices, rooms)
       invariant if is_sound { choices == proposed }
+
+      // Rooms only shrink, so a group that no ram suited stays that way.
       invariant every done in 0..group {
         choices[done] is not none or suits_none(self, done, rooms, @rams.size)
       }
