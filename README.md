@@ -149,55 +149,48 @@ If groups have to be split, `--split` takes about a second for 600 ewes and 12 r
 for 24,000 ewes and 600 rams. Nearly all of that goes to looking for fewer pens and lower kinship.
 
 ## What's proved, checked and tested
-The proofs about the plan start from the herd as it was read, and from the kinships that the SIMD
-product gives. Those two are only tested, apart from what's said here. A proof of an answer doesn't
-rule out a panic or a hang, unless it says so. The proofs take it that the code which their claims
-call, such as `unicode.name_key`, returns.
+The proofs about a plan start from the animals as they were read, the kinships as they were worked
+out, and the group and ram that each promise was taken to name. They stop at the cells of the plan's
+table. What comes before and after is only tested, except where this section says otherwise.
 
-**Proved of a plan of whole groups** (`advise` in src/report.stet, with its terms in src/rules.stet):
-- Every ewe in a group is within the limit for the group's ram.
-- No ram gets more ewes than he is allowed, counting all of his groups.
-- Each promised group has its promised ram. Finding the group and the ram that a promise's text
-  names is only tested.
+A proof of an answer doesn't rule out a panic or a hang, unless it says so. The proofs assume that
+the code which their claims call, such as `unicode.name_key`, returns.
+
+**Proved of every plan, split or not** (`advise` in src/report.stet and in src/split_report.stet):
+- No ewe is put to a ram who is over the limit for her.
+- No ram gets more ewes than he is allowed, counting all of his groups or pens.
+- Every ewe of a promised group has the promised ram.
+- The table has a row for each group or pen, with its name, its size and the ram that it gets.
+- A row's Records cell says "enough" just when neither its ram nor any of its ewes has a gap in the
+  generations asked for.
+
+**Proved of a plan of whole groups** (src/rules.stet and src/mending.stet):
 - A group only goes without if each ram lacks room for it, or is over the limit for one of its ewes.
-- The report's table has each group's name and size, and the ram that this plan gives it. Its
-  Records column says "enough" just when neither he nor any of its ewes has a gap in the generations
-  asked for. Laying those cells out and printing them is only tested, as are the From, Average and
-  Highest cells and the rest of the report.
-- Whatever the search proposes becomes such a plan, with no panic. A proposal that keeps the rules
-  is left as it is. Any other is mended. That the report then says so is only tested, and so is that
-  the search itself finishes, never needs mending and finds a good plan.
+- If the search proposes a plan that breaks a rule, it's mended, with no panic or hang. One that keeps
+  the rules is left as it is.
 
-**Proved of a split plan** (`advise` in src/split_report.stet, and `SplitPlan` in src/splitting.stet).
-These start from a table of each ram's kinship with each ewe. Filling it in is only tested,
-and that the promises keep the limit and the allowances by that table is checked on every run.
-- No ewe is put to a ram over the limit, and no ram gets more ewes than the notes allow him.
-- Every ewe of a promised group has its promised ram.
-- No plan that keeps those three rules serves more ewes. Whatever the search proposes is mended until
-  all four hold. It's only tested that the mending finishes, and that the search never needs it.
-- Every ewe in a group is in just one pen, which has just her group's ewes who get the same ram.
-- The table has a row for each pen, with its group, size and ram. Its Records column says "enough"
-  just when neither he nor any of the pen's ewes has a gap. The other cells, the rows' order and the
-  rest of the report, including the names in the two lists, are only tested.
+**Proved of a split plan** (src/splitting.stet and src/pens.stet):
+- No plan that keeps the limit, the allowances and the promises serves more ewes.
+- Every ewe in a group is in just one pen, with the others of her group who get the same ram.
+
+A split plan works out the kinships afresh. That the promises still keep the limit and the allowances
+is then checked on every run.
 
 **Also proved:**
-- Once promises' names have been found, the two checks that remain refuse them just if a group has a
-  second ram, or a ram is over the limit or his allowance. The messages are only tested.
-- A pair's kinship is within a limit if its rounded figure is. While their longest lines add up to
-  52 generations or fewer, the reverse holds too. That's for a kinship from 0 to 100%, and it takes
-  the sign of a fused multiply-add as exact, which is tested against whole numbers. It's proved of
-  the rounding by itself. That the product goes through it, with margin enough, is only tested.
+- Notes that make an animal its own ancestor are refused, however long the line. That check never
+  reports a loop that isn't there, and never hangs. It can only panic if a parent isn't among the
+  animals that were read, which is checked on every run.
+- An animal's parents are the ones that its sire and dam cells name, and a forgotten parent is nobody.
+  The same spelling always means the same animal, with a row or without. Just the animals in the name
+  column count as having a row. Matching a name in another case or spacing is only tested.
+- The checks on promises refuse them just when a group has a second ram, or a ram is over the limit or
+  his allowance. That promises which pass them always lead to a plan is only tested.
+- Rounding never brings a kinship under the limit. Nor does it put one over, while the pair's longest
+  lines add up to 52 generations or fewer. That's proved of the last step, which rounds to four
+  places, and it takes the sign of a fused multiply-add as exact. That sign is only tested, and so is
+  the margin for errors in the earlier steps.
 - Each share that `shares` or `why` works out is from 0 to 100%, however deep the pedigree.
-- `why` warns of thin records if either animal has a gap. Which gaps it and the plan name, in what
-  words and order, is only tested.
-- Parent links are refused if they make an animal its own ancestor, by a line of any length. Any
-  other links are accepted, with no panic or hang, and a loop that's reported is really there. That
-  each link leads to some animal is checked on every run.
-- Those links are the ones in the sire and dam cells. A forgotten parent has none, and any other
-  leads to an animal of that name. If a row has the name with the same spelling, it leads to that
-  row. No two animals have the same spelling, even among the parents who have no row. That those two
-  rules also hold for a name in another case or spacing rests on the names' keys and hashes, which
-  are only tested. Just the animals in the name column count as having a row.
+- `why` warns of thin records if either animal has a gap.
 
 **Only tested:**
 - The SIMD product gives the plain recursive calculation's kinship for each ram and ewe that it's
@@ -211,6 +204,12 @@ and that the promises keep the limit and the allowances by that table is checked
   small flocks.
 - The shares' values, the shared ancestors and the table that `kinship` prints.
 - Passing the options to the plan, and the exit codes.
+- Finding the group and the ram that a promise names, and the messages that refuse one.
+- The table's layout and printing, its From, Average and Highest cells, and the order of a group's
+  pens. Also the rest of the report, including the names in the lists for sorting ewes, and which
+  gaps it and `why` name.
+- The search finishes, finds a good plan and never needs mending. Mending a split plan finishes, and
+  the report says if a plan was mended.
 - Small plans are compared with every possible plan. The fast search and the fast reader give just
   what the plain ones do, which are kept in src/plain_search.tests and src/plain_notes.tests.
 - A split plan's pens, kinship and ties. Small ones are compared with every possible plan. Larger ones
