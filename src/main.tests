@@ -1070,3 +1070,37 @@ test "drawn promises are refused just if they break a rule, and otherwise kept" 
     }
   })
 }
+
+fn refused_for_ditto(place: Str) -> CommandResult {
+  refused(
+    "{place}: a quoted cell runs on into what looks like another row."
+      + " If the \" is a ditto mark, write out what it stands for"
+  )
+}
+
+test "ditto marks on neighboring rows are refused" with scenarios {
+  with_tool(() => {
+    write_file(
+      "n.csv",
+      """
+        name,sex,born,sire,dam,flock,group,max_ewes
+        Khar,ram,2020,,,Bat,,5
+        Tsas,ewe,2023,,,Bat,river,
+        Suvd,ewe,",Khar,,Bat,river,
+        Oyu,ewe,",,,Bat,river,
+        """,
+    )
+    expect run_command("plan n.csv") == refused_for_ditto("n.csv:4")
+
+    write_file(
+      "n.csv",
+      """
+        name;sex;sire;dam;flock;group;max_ewes;remarks
+        Khar;ram;;;Bat;;5;healthy
+        Oyu;ewe;;;Bat;river;;"
+        Suvd;ewe;Khar;;Bat;river;;"
+        """,
+    )
+    expect run_command("kinship n.csv") == refused_for_ditto("n.csv:3")
+  })
+}
