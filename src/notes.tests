@@ -314,3 +314,34 @@ test "a table gives the same herd, whatever other columns it has and however it'
 
   expect_same_herd(read_files([NotesFile { name: "a", text: saved(edit rng, rows) }]), bare)
 }
+
+// Some of the demo's rows, with up to five other columns.
+fn any_wide_table(edit rng: random.Rng) -> List<List<Text>> {
+  var rows =
+    demo_notes.lines()[..rng.between(2, 5)].map(line => line.split(',').map(cell => "{cell}"))
+  for _ in 0..rng.below(6) {
+    place = rng.below(rows[0].size + 1)
+    for edit row in rows { row.insert(place, "note") }
+  }
+
+  rows
+}
+
+test "ditto marks never lose an animal or swap its parents, wherever they are" (seed: Int) {
+  var rng = random.new(seed)
+  for _ in 0..200 {
+    var rows = any_wide_table(edit rng)
+    separator = one_of(edit rng, [",", ";", "\t", "|"])
+    line_end = one_of(edit rng, ["\n", "\r\n", "\n\n"])
+    unmarked = rows.map(row => row.join(separator)).join(line_end)
+    for _ in 0..rng.between(1, 6) {
+      (row, column) = (rng.below(rows.size), rng.below(rows[0].size))
+      rows[row][column] = one_of(edit rng, ["\"", "\"", "\"", "\"", "\" ", " \""])
+    }
+
+    text = rows.map(row => row.join(separator)).join(line_end)
+    expect_plain_herd([NotesFile { name: "a", text }], usual_piece_size)
+    herd = read_files([NotesFile { name: "a", text }]) catch _ { continue }
+    expect_same_herd(herd, plain_notes.read_herd([NotesFile { name: "a", text: unmarked }]))
+  }
+}
