@@ -1,9 +1,10 @@
 # Notes
 
 ## Open questions
-- Should a promise stand if it's over the kinship limit or the ram's allowance? The ticket doesn't
-  list those among the bad promises, but rules 1 and 2 forbid such a plan, so it's refused. A family
-  that means it can raise `--limit`, which then goes for every group, or the ram's `max_ewes`.
+- Is it right to refuse a little more for ditto marks than the ticket's count does? That count is of
+  one cell, so it misses `",","` on one row above `2023,",horned` on the next, which loses an animal.
+  Rule 12 forbids that, so such a file is refused too. A real remark could only be caught by this if
+  it both starts and ends with a separator or a line break.
 
 ## Rules that must always hold
 1. No ewe is put to a ram who is closer kin to her than our limit, on the known records.
@@ -19,6 +20,7 @@
 9. With `--split`, every ewe in a group is in just one pen.
 10. A pen's records are called "enough" only if neither its ram nor any of its ewes has a gap.
 11. In any plan that's printed, every ewe of a promised group has the promised ram.
+12. In rows that have all their cells, ditto marks never silently lose an animal or swap parents.
 
 ## Other rules
 - A kinship that's exactly at the limit is allowed.
@@ -36,6 +38,9 @@
   spelling.
 - The separator is the one that gives the header all seven columns. Only other columns may share a
   heading.
+- A cell with a line break (LF or CR) is refused as the work of ditto marks if it has as many separators
+  as lie between the headings. If both of its quotes stand alone, as ditto marks do, it's enough that
+  its whole row has the separators of two. That goes for the headings too, where two rows' worth is 12.
 - A parent with no row is one animal with unknown parents, so his lambs are half-siblings. `n/a` is
   such a name, like any other. If `why` is asked about him, his own row is the gap.
 - `why` lists the ram's gaps and then the ewe's, each by how near the animal that it names is. `plan`

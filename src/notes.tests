@@ -345,3 +345,30 @@ test "ditto marks never lose an animal or swap its parents, wherever they are" (
     expect_same_herd(herd, plain_notes.read_herd([NotesFile { name: "a", text: unmarked }]))
   }
 }
+
+fn read_wide(headings: Str, rows: Str) -> Herd {
+  read_files([NotesFile { name: "a", text: "{header.trim()},{headings}\n{rows}" }])
+}
+
+fn expect_ditto_at(line: Int, headings: Str, rows: Str) {
+  message = { read_wide(headings, rows).row_count.with_noun("row") } catch e { e.message }
+  expect message.starts_with("a:{line}: ") and message.contains("ditto")
+}
+
+test "a remark is only refused if it has both a line break and a row's separators" {
+  line_break = each("\n", "\r\n", "\r")
+  (six, seven) = ("a,b,c,d{line_break}e,f,g,h", "a,b,c,d{line_break}e,f,g,h,i")
+  expect read_wide("x,y", "A,ram,,,,,,\"{six};;;\",\"{six}\"").row_count == 1
+  expect read_wide("x,y", "A,ram,,,,,,\"{seven}\",\",,,,,,,,,\"").row_count == 1
+  expect read_wide("x", "A,ram,,,,,,\"{line_break}{six}{line_break}\"").row_count == 1
+  expect_ditto_at(4, "x", "A,ram,,,,,,\"a\nb\"\nB,ram,,,,,,\"{seven}\"")
+}
+
+test "ditto marks are refused even if no one cell gets a row's separators" {
+  expect_ditto_at(2, "born,color,marks", "A,ewe,,,,,,\",\",\"\nB,ewe,,,,,,2023,\",horned")
+}
+
+test "ditto marks are refused in different columns, and among the headings" {
+  expect_ditto_at(2, "x,y", "A,ewe,,,,,,\",\nB,ewe,,,,,,,\"")
+  expect_ditto_at(1, "x,\"", "A,ewe,,,,,,{each(",\"", "\",")}")
+}

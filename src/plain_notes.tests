@@ -1,6 +1,7 @@
 // The reader with none of its tuning. The real one has to give the same herds and mistakes.
 import csv
 import unicode
+import ./dittos
 import ./notes { Group, Ram }
 import ./pedigree { Id, OwnAncestor, Parents, Pedigree }
 import ./sheet { Mistake, NotesFile, Sex }
@@ -87,6 +88,19 @@ fn has_header(text: Str, separator: csv.Separator) -> Bool {
   columns.all(column => reader.row.any(heading => unicode.name_key(heading) == column))
 }
 
+fn check_dittos(place: Str, row: [Text], separator: Str, width: Int, least_width: Int) {
+  has_two_rows = row.join(separator).count(separator) >= 2 * (least_width - 1)
+  for text in row {
+    if not text.has('\n') and not text.has('\r') { continue }
+
+    parts = text.replace("\r", "\n").replace(separator, "\n").split('\n').list()
+    has_lone_marks = parts[0].is_blank() and parts[parts.size - 1].is_blank()
+    if text.count(separator) >= width - 1 or has_lone_marks and has_two_rows {
+      fail mistake_at(place, dittos.complaint)
+    }
+  }
+}
+
 fn read_rows(file: NotesFile) -> List<Row> {
   separators: List<csv.Separator> = [',', ';', '\t', '|']
   separator =
@@ -94,6 +108,8 @@ fn read_rows(file: NotesFile) -> List<Row> {
   var reader = csv.reader(file.text, separator), rows = List<Row>()
   _ = reader.next()
   headings = reader.row.map(heading => unicode.name_key(heading))
+  width = headings.size
+  check_dittos("{file.name}:{reader.line}", reader.row, "{Char(separator)}", width, columns.size)
   ours = headings.filter(heading => columns.has(heading))
   if Set.of(ours).size < ours.size {
     fail csv.ParseError { line: reader.line, kind: :duplicate_column }
@@ -104,7 +120,8 @@ fn read_rows(file: NotesFile) -> List<Row> {
   }
 
   while reader.next() {
-    if reader.row.size != headings.size {
+    check_dittos("{file.name}:{reader.line}", reader.row, "{Char(separator)}", width, width)
+    if reader.row.size != width {
       fail csv.ParseError { line: reader.line, kind: :wrong_cell_count }
     }
 

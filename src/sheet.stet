@@ -2,6 +2,7 @@
 import csv
 import parallel
 import unicode
+import ./dittos
 import ./names { Labels, Names, with_plain_spaces }
 import ./scanning { Scan }
 
@@ -146,6 +147,10 @@ fn Sheet.add_to_group(edit self, row: Size, name: Str) {
 fn read_all(file: NotesFile, edit reader: csv.Reader, layout: Layout) -> Sheet {
   var sheet = Sheet {}
   while reader.next() {
+    if dittos.have_joined_rows(reader.row, layout.separator, layout.width, layout.width) {
+      fail mistake_at("{file.name}:{reader.line}", dittos.complaint)
+    }
+
     if reader.row.size != layout.width {
       fail csv.ParseError { line: reader.line, kind: :wrong_cell_count }
     }
@@ -265,6 +270,9 @@ fn read_header(file_name: Str, text: Str) -> (csv.Reader, Layout) {
   separator = separator_of(text)
   var reader = csv.reader(text, separator)
   headings = read_headings(edit reader)
+  if dittos.have_joined_rows(reader.row, separator, headings.size, column_count) {
+    fail mistake_at("{file_name}:{reader.line}", dittos.complaint)
+  }
 
   // Other columns are ignored, so they may share a heading.
   if columns.any(column => headings.count(heading => heading == column) > 1) {
