@@ -351,6 +351,7 @@ test "n/a is a name like any other, and needs a row" with scenarios {
       Worth asking about
         a row for n/a, for 1 of this season's animals
         the spelling of parents who have no row: n/a
+        whether a dam in another flock is only a namesake, for these ewes: Sarnai
       """)
   })
 }
@@ -1102,5 +1103,31 @@ test "ditto marks on neighboring rows are refused" with scenarios {
         """,
     )
     expect run_command("kinship n.csv") == refused_for_ditto("n.csv:3")
+  })
+}
+
+test "plan asks about ewes whose dam is in another flock" with scenarios {
+  with_tool(() => {
+    write_notes("""
+      Tomor,ram,,,Tuya,,
+      Ulaan,ewe,,,Dorj,,
+      Salkhi,ram,Tomor,Ulaan,Gombo,,5
+      Khar,ram,,,Bat,,
+      Zeerd,ewe,,,Dorj,,
+      Shar,ewe,,,,,
+      Bor,ewe,Khar,Zeerd,Gombo,west,
+      Alag,ewe,Khar,Zeerd,GOMBO,,
+      Oyu,ewe,Khar,Alag,Gombo,west,
+      Tsas,ewe,Khar,Shar,Gombo,west,
+      """)
+    expect run_command("plan n.csv --generations 1") == printed("""
+      Rams for a kinship limit of 6.25%, on the known records
+
+      Group       Ewes  Ram     From   Average  Highest  Records
+      Gombo/west     3  Salkhi  Gombo       0%       0%  enough
+
+      Worth asking about
+        whether a dam in another flock is only a namesake, for these ewes: Bor, Alag
+      """)
   })
 }
