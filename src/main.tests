@@ -2,6 +2,7 @@
 import random
 import server/scenarios { CommandResult, read_file, run_command, write_file }
 import ./drawn_notes { Drawing, Shape }
+import ./plain_doubts { namesake_label, with_careless_flocks }
 import ./respelling { Speller, with_spaces, without_spaces }
 
 const demo = embed "../demo/"
@@ -1129,5 +1130,27 @@ test "plan asks about ewes whose dam is in another flock" with scenarios {
       Worth asking about
         whether a dam in another flock is only a namesake, for these ewes: Bor, Alag
       """)
+  })
+}
+
+test "any plan ends with just the ewes whose dam is in another flock" (
+  seed: Int,
+  flock_count: Few,
+  splits: Bool,
+  lists_all: Bool,
+) with scenarios {
+  shape = Shape { size: 90, ram_count: 3, ewe_count: 8, flock_count, group_names: 2 }
+  rows = with_careless_flocks(Drawing(seed, shape).rows, seed)
+  var names = plain_doubts.with_dam_elsewhere(rows)
+  if names.size > 10 and not lists_all {
+    names = names[..10] + ["and {(names.size - 10).with_noun("more name")} (see --all)"]
+  }
+
+  options = "{if splits { "--split" } else { "" }} {if lists_all { "--all" } else { "" }}"
+  with_tool(() => {
+    write_notes(rows.join("\n"))
+    result = run_command("plan n.csv {options}")
+    expect result.stderr == "" and result.stdout.count("namesake") == Int(not names.is_empty())
+    expect names.is_empty() or result.stdout.ends_with("\n  {namesake_label}: {names.join(", ")}\n")
   })
 }
