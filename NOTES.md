@@ -43,6 +43,8 @@
   its whole row has the separators of two. That goes for the headings too, where two rows' worth is 12.
 - A parent with no row is one animal with unknown parents, so his lambs are half-siblings. `n/a` is
   such a name, like any other. If `why` is asked about him, his own row is the gap.
+- "Worth asking about" ends with the ewes, in a group or not, whose flock and whose dam's flock are both
+  given and don't match. They're in the order of their rows. That changes nothing else in the plan.
 - `why` lists the ram's gaps and then the ewe's, each by how near the animal that it names is. `plan`
   starts with the gaps that leave the most animals in doubt.
 - Notes are refused for a second row with the same name, a sire who is an ewe or a dam who is a ram,

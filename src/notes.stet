@@ -84,6 +84,12 @@ pub fn Herd.without_row(self) -> List<Id> {
   List.filled_by(@sexes.size - @row_count, at => Id(@row_count + at))
 }
 
+// Whether this is an ewe whose flock and whose dam's flock are both given, and don't match.
+pub fn Herd.has_dam_elsewhere(self, id: Id) -> Bool {
+  dam = @pedigree.parents[id].dam else return false
+  @flocks[id] != @flocks[dam] and @sexes[id] is :ewe and @flock(id) != "" and @flock(dam) != ""
+}
+
 // The sheets of all of the files. `starts` has each one's first id, and then the number of rows.
 type Rows { sheets: List<Sheet> = [], starts: List<Int> = [0], origins: List<Origin> = [] }
 

@@ -51,8 +51,16 @@ fn Survey.questions(self) -> List<Text> {
     "{@herd.describe_gap(entry.key)}, for {entry.value} of this season's animals"
   })
 
-  // A misspelled parent looks like a stranger, and so hides kinship.
-  questions + @name_list("the spelling of parents who have no row", @herd.without_row())
+  questions + @doubtful_names(List.filled_by(@herd.pedigree.size(), id => Id(id)))
+}
+
+// A misspelled parent looks like a stranger, and a dam with no row is taken for any neighbor's ewe
+// of that name. Either can hide kinship.
+fn Survey.doubtful_names(self, animals: [Id]) -> List<Text> {
+  strangers = animals.filter(id => id >= @herd.row_count)
+  ewes = animals.filter(id => @herd.has_dam_elsewhere(id))
+  @name_list("the spelling of parents who have no row", strangers)
+    + @name_list("whether a dam in another flock is only a namesake, for these ewes", ewes)
 }
 
 pub fn describe(herd: Herd, generations: Int, lists_all: Bool) -> ThinRecords {
