@@ -1154,3 +1154,22 @@ test "any plan ends with just the ewes whose dam is in another flock" (
     expect names.is_empty() or result.stdout.ends_with("\n  {namesake_label}: {names.join(", ")}\n")
   })
 }
+
+test "other characters that can't be seen don't hide a sire, or make a group" with scenarios {
+  with_tool(() => {
+    write_file(
+      "n.csv",
+      """
+        name,sex,sire,dam,flock,group,max_ewes,remarks
+        Ikh Khar,ram,,,Bat,,5,"lame in May, June, July,
+        then fat, calm, sound, and horned"
+        Suvd,ewe,Ikh\u{202f}Khar,,Bat,river,,\"\"\"\"
+        Oyu,ewe,\u{feff}Ikh\u{3000}\u{2007}Khar\u{2009},,Bat,river,,
+        Tsas,ewe,Ikh Kh\u{ad}a\u{180b}r\u{200d},,Bat,river,,
+        Uul,ewe,Ikh\u{2060}Khar,,Bat,river,,
+        Alag,ewe,Ikh Khar,,Bat,\u{180e}\u{202f},,
+        """,
+    )
+    expect run_command("kinship n.csv") == printed("ewe,Ikh Khar\nSuvd,25\nOyu,25\nTsas,25\nUul,0")
+  })
+}
