@@ -1,5 +1,6 @@
 import random
 import ./plain_notes { Animal }
+import ./respelling { invisibles, odd_spaces }
 
 const header = "name,sex,sire,dam,flock,group,max_ewes\n"
 
@@ -63,6 +64,21 @@ test "a name, parent, flock or group that only has spaces is blank" {
 
   herd = herd_of("A,{each("ram", "ewe")},{blank},?{blank},{blank},{blank},")
   expect herd.pedigree.parents == [Parents {}] and herd.flock(0) == "" and herd.groups.is_empty()
+}
+
+test "each character that can't be seen is a space or nothing, wherever it stands" {
+  char = each("{odd_spaces}{invisibles}".char_list())
+  (space, quotes) = (if invisibles.contains("{char}") { "" } else { " " }, each("", "\"\""))
+  herd = herd_of("""
+    Ikh{space}Khar,ram,,,Bat{space}Od,,{quotes}
+    {char},{char},{char},,,,{char}
+    A,ewe,{char}Ikh{char}Khar{char},?{char},Bat{char}Od,far{char}hill,
+    B,ewe,{char},A{char},Bat{space}Od,far{space}hill,
+    C,ewe,,,{char},{char},
+    """)
+  expect herd.pedigree.parents == [Parents {}, Parents { sire: 0 }, Parents { dam: 1 }, Parents {}]
+  expect herd.groups.size == 1 and herd.groups[0].ewes == [1, 2] and herd.flock(3) == ""
+  expect herd.find("ikh{char}khar") == 0
 }
 
 test "an animal listed as its own ancestor is rejected" {
