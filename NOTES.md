@@ -14,7 +14,8 @@
 5. No group goes without a ram while one who is within the limit has room for it.
 6. A pairing is never passed off as one that could be judged if either animal has an ancestor, in the
    generations asked for, who is forgotten or has no row.
-7. Respelling a name with spaces that still match never changes a kinship or who gets which ram.
+7. Respelling a name with spaces or invisible characters that still match never changes a kinship or
+   who gets which ram.
 8. With `--split`, no plan that keeps the limit, the allowances and the promises serves more ewes than
    the one printed.
 9. With `--split`, every ewe in a group is in just one pen.
@@ -31,9 +32,11 @@
   kinship of exactly 6.25% counts as 6.2501%. Beyond 1,000, no kinship counts as 0.
 - Names, flocks, groups and headings match whatever their case. Columns may come in any order, and
   may be separated by semicolons, tabs or bars instead. `-` and `unknown` also mean a forgotten parent.
-- In names, flocks and groups, a zero-width space (U+200B) counts as nothing. Then a run of ordinary
-  or no-break (U+00A0) spaces counts as one, or as nothing at either end. That goes for names on the
-  command line too. A cell with nothing else is blank, and `?`, `-` and `unknown` match that way too.
+- In names, flocks and groups, U+00AD, U+180B to U+180F, U+200B to U+200D, U+2060 to U+2064 and U+FEFF
+  count as nothing, and U+00A0, U+1680, U+2000 to U+200A, U+202F, U+205F and U+3000 count as spaces.
+  Then a run of spaces counts as one, or as nothing at either end. That goes for names on the command
+  line too. Such a cell with nothing else is blank, a row with nothing else is skipped, and `?`, `-` and
+  `unknown` match that way too.
 - An animal is printed as its row spells it. A flock, a group or a parent with no row keeps its first
   spelling.
 - The separator is the one that gives the header all seven columns. Only other columns may share a

@@ -1,6 +1,7 @@
 // A ditto mark is a lone `"`. To CSV, two of them make one cell of all that's between them, even if
 // they're on different rows.
 import csv
+import ./names { looks_blank }
 
 pub const complaint = "a quoted cell runs on into what looks like another row."
   + " If the \" is a ditto mark, write out what it stands for"
@@ -28,5 +29,5 @@ fn separators_in(cell: [u8], separator: u8) -> Size { cell.count(byte => byte ==
 // Whether each of the quotes around this cell could have been a cell by itself.
 fn is_between_lone_marks(cell: [u8], separator: u8) -> Bool {
   parts = cell.split_where(byte => byte == separator or is_line_break(byte))
-  [parts[0], parts[parts.size - 1]].all(part => part.utf8_lossy().is_blank())
+  [parts[0], parts[parts.size - 1]].all(part => looks_blank(part.utf8_lossy()))
 }

@@ -145,11 +145,12 @@ fn one_of(edit rng: random.Rng, choices: [Str]) -> Text { choices[rng.below(choi
 fn any_spelling(edit rng: random.Rng, number: Int) -> Text {
   stem = match number % 3 {
     0 => one_of(edit rng, ["k", "K", "\u{212a}", " k", "\u{a0}k", "\u{200b} k"])
-    1 => one_of(edit rng, ["Хар", "хар", "ХАР", "Х\u{200b}ар"])
+    1 => one_of(edit rng, ["Хар", "хар", "ХАР", "Х\u{200b}ар", "Ха\u{ad}р"])
     else => one_of(edit rng, [
       "The Old Gray One of ",
       "the old gray one of ",
       "The  Old Gray One of\u{a0}",
+      "\u{feff}The Old\u{1680}Gray One of\u{3000}",
     ])
   }
 
@@ -212,7 +213,7 @@ fn any_file(edit rng: random.Rng, name: Str, numbers: [Int]) -> NotesFile {
   ]
   for number in numbers {
     if rng.chance(0.05) {
-      rows.push(List.filled(8, one_of(edit rng, ["", " ", "\u{200b}"])))
+      rows.push(List.filled(8, one_of(edit rng, ["", " ", "\u{200b}", "\u{180e}"])))
     }
 
     rows.push(any_row(edit rng, number))

@@ -4,6 +4,7 @@ import unicode
 import ./dittos
 import ./notes { Group, Ram }
 import ./pedigree { Id, OwnAncestor, Parents, Pedigree }
+import ./respelling { invisibles, odd_spaces }
 import ./sheet { Mistake, NotesFile, Sex }
 
 // An animal without a row is one that the notes only name as a parent.
@@ -28,7 +29,14 @@ type Row {
 fn mistake_at(place: Str, message: Str) -> Mistake { Mistake { message: "{place}: {message}" } }
 
 fn tidied(name: Str) -> Text {
-  spaced = name.replace("\u{200b}", "").replace("\u{a0}", " ")
+  var spaced = ""
+  for char in name.chars {
+    letter = "{char}"
+    if not invisibles.contains(letter) {
+      spaced.add(if odd_spaces.contains(letter) { " " } else { letter })
+    }
+  }
+
   unicode.trim(spaced).split(' ').filter(word => word != "").join(" ")
 }
 
@@ -94,7 +102,7 @@ fn check_dittos(place: Str, row: [Text], separator: Str, width: Int, least_width
     if not text.has('\n') and not text.has('\r') { continue }
 
     parts = text.replace("\r", "\n").replace(separator, "\n").split('\n').list()
-    has_lone_marks = parts[0].is_blank() and parts[parts.size - 1].is_blank()
+    has_lone_marks = tidied(parts[0]) == "" and tidied(parts[parts.size - 1]) == ""
     if text.count(separator) >= width - 1 or has_lone_marks and has_two_rows {
       fail mistake_at(place, dittos.complaint)
     }
@@ -125,7 +133,7 @@ fn read_rows(file: NotesFile) -> List<Row> {
       fail csv.ParseError { line: reader.line, kind: :wrong_cell_count }
     }
 
-    if reader.row.all(text => text.is_blank()) { continue }  // A spreadsheet's empty row.
+    if reader.row.all(text => tidied(text) == "") { continue }  // A spreadsheet's empty row.
     var cells = Map<Text, Text>()
     for at, heading in headings { cells[heading] = reader.row[at] }
     rows.push(read_row(cells, "{file.name}:{reader.line}"))

@@ -3,7 +3,7 @@ import csv
 import parallel
 import unicode
 import ./dittos
-import ./names { Labels, Names, with_plain_spaces }
+import ./names { Labels, Names, is_invisible, looks_blank, may_have_invisibles, with_plain_spaces }
 import ./scanning { Scan }
 
 pub data NotesFile { name: Text, text: Text }
@@ -67,10 +67,10 @@ fn check_printable(cells: Cells) {
   }
 }
 
-// Trimming leaves zero-width spaces, which mustn't turn a blank or a `?` into a name.
+// Trimming leaves invisible characters, which mustn't turn a blank or a `?` into a name.
 fn clear_hidden_blanks(edit cells: Cells) {
   for at, column in columns {
-    if not cells[at].contains("\u{200b}") { continue }
+    if not cells[at].chars.any(is_invisible) { continue }
 
     plain = with_plain_spaces(cells[at])
     is_blank = match column {
@@ -155,7 +155,7 @@ fn read_all(file: NotesFile, edit reader: csv.Reader, layout: Layout) -> Sheet {
       fail csv.ParseError { line: reader.line, kind: :wrong_cell_count }
     }
 
-    if reader.row.all(text => text.is_blank()) { continue }  // A spreadsheet's empty row.
+    if reader.row.all(text => looks_blank(text)) { continue }  // A spreadsheet's empty row.
 
     sheet.other_lines.grow_by(reader.line - 1 - sheet.line_count(), sheet.size())
     var cells: Cells = [""; column_count]
@@ -177,7 +177,7 @@ fn read_all(file: NotesFile, edit reader: csv.Reader, layout: Layout) -> Sheet {
 simd fn skim(text: Str, layout: Layout) -> Sheet? {
   Scan { starts, line_count, is_printable_ascii, may_have_spaces } =
     try scanning.scan(text, layout.separator)
-  has_zero_width_space = not is_printable_ascii and text.contains("\u{200b}")
+  may_hide_blanks = not is_printable_ascii and may_have_invisibles(text)
   var sheet = Sheet.with_room(line_count, text.size), first: Size = 0
   while first + 1 < starts.size {
     if text[starts[first]] is '\n' | '\r' {
@@ -199,10 +199,10 @@ simd fn skim(text: Str, layout: Layout) -> Sheet? {
 
     {
       if not is_printable_ascii { check_printable(cells) }
-      if has_zero_width_space { clear_hidden_blanks(edit cells) }
+      if may_hide_blanks { clear_hidden_blanks(edit cells) }
       sheet.add_row(cells)
     } catch _ {
-      if not text[row[0]..line_end].split(layout.separator).all(cell => cell.is_blank()) {
+      if not text[row[0]..line_end].split(layout.separator).all(cell => looks_blank(cell)) {
         return none
       }
 
