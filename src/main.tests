@@ -1173,3 +1173,54 @@ test "other characters that can't be seen don't hide a sire, or make a group" wi
     expect run_command("kinship n.csv") == printed("ewe,Ikh Khar\nSuvd,25\nOyu,25\nTsas,25\nUul,0")
   })
 }
+
+test "why asks about a misspelling that's farther back than we ask" with scenarios {
+  with_tool(() => {
+    write_notes("""
+      Buural,ram,,,Bat,,
+      Saaral,ewe,,,Bat,,
+      Arslan,ram,,,Bat,,
+      Ulaan,ewe,,,Bat,,
+      Tomor,ram,Buural,Saaral,Bat,,
+      Zeerd,ewe,Arslan,Ulaan,Bat,,
+      Ikh Khar,ram,Tomor,Zeerd,Bat,,5
+      Bukha,ram,Ih Khar,,Bat,,
+      Chono,ram,Ih Khar,,Bat,,
+      Borlog,ewe,,,Bat,,
+      Shar,ewe,,,Bat,,
+      Baatar,ram,Bukha,Borlog,Bat,,
+      Alag,ewe,Chono,Shar,Bat,,
+      Suvd,ewe,Baatar,Alag,Bat,river,
+      Oyu,ewe,Khuren,Shar,Dorj,spring,
+      """)
+    expect run_command("why 'Ikh Khar' Suvd n.csv") == printed("""
+      Ikh Khar and Suvd have a kinship of 0% on the known records.
+
+      Worth asking about
+        the spelling of parents who have no row: Ih Khar
+      """)
+  })
+}
+
+test "why asks about namesakes too, but not twice about a row that the notes lack" with scenarios {
+  with_tool(() => {
+    write_notes("""
+      Tomor,ram,Buural,,Tuya,,
+      Ulaan,ewe,,,Tuya,,
+      Salkhi,ram,Tomor,Ulaan,Tuya,,5
+      Zeerd,ewe,Arslan,,Dorj,,
+      Alag,ewe,,Zeerd,Gombo,,
+      Oyu,ewe,Khuren,Alag,Gombo,west,
+      """)
+    expect run_command("why Salkhi Oyu n.csv --generations 1") == printed("""
+      Salkhi and Oyu have a kinship of 0% on the known records.
+
+      The records are too thin to judge, and they may be closer. The notes lack:
+        a row for Khuren
+
+      Worth asking about
+        the spelling of parents who have no row: Buural, Arslan
+        whether a dam in another flock is only a namesake, for these ewes: Alag
+      """)
+  })
+}
