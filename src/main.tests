@@ -1224,3 +1224,37 @@ test "why asks about namesakes too, but not twice about a row that the notes lac
       """)
   })
 }
+
+test "why names each ancestor who has no row, and asks about nobody else's" (
+  seed: Int,
+  flock_count: Few,
+  generations: Few,
+) with scenarios {
+  var rng = random.new(seed)
+  shape = Shape {
+    size: 2 * rng.between(5, 100),
+    ram_count: 5,
+    ewe_count: 5,
+    flock_count,
+    group_names: 1,
+  }
+
+  rows = with_careless_flocks(Drawing(seed, shape).rows, seed)
+  (ram, ewe) = ("a{shape.size - 10}", "a{shape.size - 1}")
+  lineage = plain_doubts.with_ancestors(rows, [ram, ewe])
+  strangers = plain_doubts.without_row(rows).filter(name => lineage.has(name))
+  ewes = plain_doubts.with_dam_elsewhere(rows).filter(name => lineage.has(name))
+  with_tool(() => {
+    write_notes(rows.join("\n"))
+    result = run_command("why {ram} {ewe} n.csv --generations {generations}")
+    (before, asked) = result.stdout.cut_text("\nWorth asking about\n")
+    spellings = strangers.filter(name => not before.contains("  a row for {name}\n"))
+    var lines = ""
+    if not spellings.is_empty() {
+      lines.add("  the spelling of parents who have no row: {spellings.join(", ")}\n")
+    }
+
+    if not ewes.is_empty() { lines.add("  {namesake_label}: {ewes.join(", ")}\n") }
+    expect result.exit_code == 0 and (asked else "") == lines and (asked is none) == (lines == "")
+  })
+}

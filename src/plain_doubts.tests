@@ -34,3 +34,26 @@ pub fn with_careless_flocks(rows: [Text], seed: Int) -> List<Text> {
     cells.join(",")
   })
 }
+
+// In the order that they're first named.
+pub fn without_row(rows: [Text]) -> List<Text> {
+  animals = by_name(rows)
+  parents = animals.values().flat_map(row => [row.sire, row.dam])
+  Set.of(parents).filter(name => name != "" and not animals.has(name)).keys()
+}
+
+pub fn with_ancestors(rows: [Text], names: [Text]) -> List<Text> {
+  animals = by_name(rows)
+  var found = copy names, next = 0
+  while next < found.size {
+    if animals.get(found[next]) is some(row) {
+      for parent in [row.sire, row.dam] {
+        if parent != "" { found.push_unique(parent) }
+      }
+    }
+
+    next += 1
+  }
+
+  found
+}
