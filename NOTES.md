@@ -22,6 +22,7 @@
 10. A pen's records are called "enough" only if neither its ram nor any of its ewes has a gap.
 11. In any plan that's printed, every ewe of a promised group has the promised ram.
 12. In rows that have all their cells, ditto marks never silently lose an animal or swap parents.
+13. `why` names every ancestor of the pair who has no row.
 
 ## Other rules
 - A kinship that's exactly at the limit is allowed.
@@ -48,6 +49,8 @@
   such a name, like any other. If `why` is asked about him, his own row is the gap.
 - "Worth asking about" ends with the ewes, in a group or not, whose flock and whose dam's flock are both
   given and don't match. They're in the order of their rows. That changes nothing else in the plan.
+- `why` ends with the plan's lines on spellings and on dams in another flock, for just the pair and all
+  of their ancestors. They're never cut short, and leave out a row that "The notes lack" asks for.
 - `why` lists the ram's gaps and then the ewe's, each by how near the animal that it names is. `plan`
   starts with the gaps that leave the most animals in doubt.
 - Notes are refused for a second row with the same name, a sire who is an ewe or a dam who is a ram,

@@ -25,6 +25,17 @@ pub fn shares(pedigree: Pedigree, animal: Id) -> Map<Id, F64> {
   inherited
 }
 
+// The pair and all of their ancestors, however far back.
+pub fn with_ancestors(pedigree: Pedigree, ram: Id, ewe: Id) -> Set<Id> {
+  claim result.has(ram) and result.has(ewe)
+  claim every id in result {
+    (if pedigree.parents.get(id)?.sire is some(sire) { result.has(sire) })
+      and (if pedigree.parents.get(id)?.dam is some(dam) { result.has(dam) })
+  }
+
+  graph.reachable<Id>([ram, ewe], id => pedigree.parents[id].known())
+}
+
 pub data SharedAncestor { id: Id, ram_share: F64, ewe_share: F64 }
 
 pub fn SharedAncestor.product(self) -> F64 { @ram_share * @ewe_share }

@@ -5,6 +5,7 @@ import ./kinship
 import ./notes { Herd }
 import ./pedigree { Id }
 import ./percent
+import ./thin_records
 
 pub fn shares(herd: Herd, animal: Id) -> Text {
   var rows: List<List<Text>> = [["Ancestor", "Flock", "Share"]]
@@ -42,7 +43,15 @@ fn warning(herd: Herd, ram: Id, ewe: Id, generations: Int) -> Text {
   text
 }
 
-// One pair's kinship, the ancestors behind it, and what isn't known about their last `generations`.
+// Asks about the names of a pair and all of their ancestors, but not for a row that `warning` does.
+fn questions(herd: Herd, ram: Id, ewe: Id, generations: Int) -> Text {
+  gaps = Set.of(herd.gaps(ram, generations) + herd.gaps(ewe, generations))
+  lineage = ancestry.with_ancestors(herd.pedigree, ram, ewe).keys().sorted()
+  thin_records.ask_about(herd, lineage.filter(id => id < herd.row_count or not gaps.has(id)))
+}
+
+// One pair's kinship, the ancestors behind it, what isn't known about their last `generations`, and
+// which names may hide more kinship.
 pub fn why(herd: Herd, ram: Id, ewe: Id, generations: Int) -> Text {
   claim can_be_judged(herd, ram, ewe, generations) or result.contains(thin_warning)
 
@@ -64,5 +73,5 @@ pub fn why(herd: Herd, ram: Id, ewe: Id, generations: Int) -> Text {
     text.add("\n{unicode.format_table(rows, [:left, :left, :right, :right])}")
   }
 
-  text + warning(herd, ram, ewe, generations)
+  text + warning(herd, ram, ewe, generations) + questions(herd, ram, ewe, generations)
 }

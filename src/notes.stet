@@ -80,10 +80,6 @@ pub fn Herd.all_of(self, sex: Sex) -> List<Id> {
   List<Id>.filled_by(@sexes.size, id => Id(id)).filter(id => @sexes[id] == sex)
 }
 
-pub fn Herd.without_row(self) -> List<Id> {
-  List.filled_by(@sexes.size - @row_count, at => Id(@row_count + at))
-}
-
 // Whether this is an ewe whose flock and whose dam's flock are both given, and don't match.
 pub fn Herd.has_dam_elsewhere(self, id: Id) -> Bool {
   dam = @pedigree.parents[id].dam else return false

@@ -12,6 +12,10 @@ fn herd_of(rows: Str) -> Herd {
   read_files([NotesFile { name: "a.csv", text: "{header}{rows}" }])
 }
 
+fn Herd.without_row(self) -> List<Id> {
+  List.filled_by(@sexes.size - @row_count, at => Id(@row_count + at))
+}
+
 fn refusal(rows: Str) -> Text {
   _ = herd_of(rows) catch mistake { return mistake.message }
   "accepted"

@@ -14,22 +14,22 @@ pub spec fn thin_count(herd: Herd, animals: [Id], generations: Int) -> Int {
 // Long lists are cut to this length, unless the user asks for all.
 const animals_listed = 10
 
-// For each gap, `in_doubt` counts this season's animals who have it.
-type Survey { herd: read Herd, generations: Int, lists_all: Bool, in_doubt: Map<Id, Int> = Map() }
-
 // Words the first few items, and then says how many `noun`s were left out.
-fn Survey.listing<T>(self, items: [T], noun: Str, word: fn(T) -> Text) -> List<Text> {
-  shown = if @lists_all { items } else { items.first_items(animals_listed) }
+fn listing<T>(items: [T], noun: Str, lists_all: Bool, word: fn(T) -> Text) -> List<Text> {
+  shown = if lists_all { items } else { items.first_items(animals_listed) }
   var texts = shown.map(word)
   if shown.size < items.size { texts.push(more(items.size - shown.size, noun)) }
   texts
 }
 
 // One line that names these animals, or none if there aren't any.
-fn Survey.name_list(self, label: Str, animals: [Id]) -> List<Text> {
+fn name_list(herd: Herd, label: Str, animals: [Id], lists_all: Bool) -> List<Text> {
   if animals.is_empty() { return [] }
-  ["{label}: {@listing(animals, "name", id => @herd.name(id)).join(", ")}"]
+  ["{label}: {listing(animals, "name", lists_all, id => herd.name(id)).join(", ")}"]
 }
+
+// For each gap, `in_doubt` counts this season's animals who have it.
+type Survey { herd: read Herd, generations: Int, lists_all: Bool, in_doubt: Map<Id, Int> = Map() }
 
 // Counts these animals' gaps, and returns the animals that have any.
 fn Survey.count_gaps(edit self, animals: [Id]) -> List<Id> {
@@ -47,20 +47,32 @@ fn Survey.count_gaps(edit self, animals: [Id]) -> List<Id> {
 
 // The gaps, starting with those that leave the most of this season's animals in doubt.
 fn Survey.questions(self) -> List<Text> {
-  questions = @listing(@in_doubt.entry_list().sorted_by(entry => -entry.value), "gap", entry => {
+  gaps = @in_doubt.entry_list().sorted_by(entry => -entry.value)
+  questions = listing(gaps, "gap", @lists_all, entry => {
     "{@herd.describe_gap(entry.key)}, for {entry.value} of this season's animals"
   })
 
-  questions + @doubtful_names(List.filled_by(@herd.pedigree.size(), id => Id(id)))
+  questions + doubtful_names(@herd, List.filled_by(@herd.pedigree.size(), id => Id(id)), @lists_all)
 }
 
 // A misspelled parent looks like a stranger, and a dam with no row is taken for any neighbor's ewe
 // of that name. Either can hide kinship.
-fn Survey.doubtful_names(self, animals: [Id]) -> List<Text> {
-  strangers = animals.filter(id => id >= @herd.row_count)
-  ewes = animals.filter(id => @herd.has_dam_elsewhere(id))
-  @name_list("the spelling of parents who have no row", strangers)
-    + @name_list("whether a dam in another flock is only a namesake, for these ewes", ewes)
+fn doubtful_names(herd: Herd, animals: [Id], lists_all: Bool) -> List<Text> {
+  strangers = animals.filter(id => id >= herd.row_count)
+  ewes = animals.filter(id => herd.has_dam_elsewhere(id))
+  name_list(herd, "the spelling of parents who have no row", strangers, lists_all) + name_list(
+    herd,
+    "whether a dam in another flock is only a namesake, for these ewes",
+    ewes,
+    lists_all,
+  )
+}
+
+const questions_title = "Worth asking about"
+
+// That section for just these animals' names, in full. It's empty if none is in doubt.
+pub fn ask_about(herd: Herd, animals: [Id]) -> Text {
+  section(questions_title, doubtful_names(herd, animals, lists_all: true))
 }
 
 pub fn describe(herd: Herd, generations: Int, lists_all: Bool) -> ThinRecords {
@@ -71,17 +83,17 @@ pub fn describe(herd: Herd, generations: Int, lists_all: Bool) -> ThinRecords {
 
   var survey = Survey { herd, generations, lists_all }, thin_counts = List<Size>()
   thin_rams = survey.count_gaps(herd.rams_on_offer())
-  var lines = survey.name_list("Rams", thin_rams)
+  var lines = name_list(herd, "Rams", thin_rams, lists_all)
   for group in herd.groups {
     thin_ewes = survey.count_gaps(group.ewes)
     thin_counts.push(thin_ewes.size)
-    lines.append(survey.name_list(group.full_name(), thin_ewes))
+    lines.append(name_list(herd, group.full_name(), thin_ewes, lists_all))
   }
 
   title = "Too thin to judge: with a gap in the last {generations.with_noun("generation")},"
     + " these may be closer kin than is shown"
   ThinRecords {
     thin_counts,
-    text: section(title, lines) + section("Worth asking about", survey.questions()),
+    text: section(title, lines) + section(questions_title, survey.questions()),
   }
 }
