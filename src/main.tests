@@ -1258,3 +1258,33 @@ test "why names each ancestor who has no row, and asks about nobody else's" (
     expect result.exit_code == 0 and (asked else "") == lines and (asked is none) == (lines == "")
   })
 }
+
+test "a dash isn't a group, a flock or an allowance" with scenarios {
+  with_tool(() => {
+    write_notes("""
+      Tomor,ram,-,-,-,-,-
+      Ulaan,ewe,-,-,Unknown,-,-
+      Bukha,ram,-,-,Bat,-,-
+      Shar,ewe,-,-,?,-,-
+      Khar,ram,Tomor,Ulaan,Bat,-,2
+      Oyu,ewe,Bukha,Ulaan,Bat,-,-
+      Tsas,ewe,Bukha,Shar,Bat, - ,-
+      Suvd,ewe,Bukha,Shar,Bat,river,-
+      """)
+    expect run_command("plan n.csv --generations 1") == printed("""
+      Rams for a kinship limit of 6.25%, on the known records
+
+      Group      Ewes  Ram   From  Average  Highest  Records
+      Bat/river     1  Khar  Bat        0%       0%  enough
+      """)
+  })
+}
+
+test "an ewe whose group isn't known is refused" with scenarios {
+  with_tool(() => {
+    write_notes("Khar,ram,,,Bat,,5\nOyu,ewe,,,Bat,river,\nSuvd,ewe,Khar,,Bat,?,")
+    expect run_command("plan n.csv") == refused(
+      "n.csv:4: Suvd may be running with a ram. Name her group, or leave it blank if she has none"
+    )
+  })
+}
