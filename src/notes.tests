@@ -1,6 +1,6 @@
 import random
 import ./plain_notes { Animal }
-import ./respelling { invisibles, odd_spaces }
+import ./respelling { Speller, invisibles, odd_spaces }
 
 const header = "name,sex,sire,dam,flock,group,max_ewes\n"
 
@@ -392,4 +392,41 @@ test "ditto marks are refused even if no one cell gets a row's separators" {
 test "ditto marks are refused in different columns, and among the headings" {
   expect_ditto_at(2, "x,y", "A,ewe,,,,,,\",\nB,ewe,,,,,,,\"")
   expect_ditto_at(1, "x,\"", "A,ewe,,,,,,{each(",\"", "\",")}")
+}
+
+test "a mark that stands for a blank is read as one, however it's spelled" (
+  seed: Int,
+  has_quotes: Bool,
+) {
+  var rng = random.new(seed), speller = Speller(seed)
+  rows = demo_notes.lines()[1..] + ["R,ram,,,,,", "E,ewe,,,,,"]
+  var marked = rows.map(row => {
+    var cells = row.split(',').map(cell => "{cell}")
+    for at, edit cell in cells {
+      mark = if at < 5 { one_of(edit rng, ["-", "?", "unknown", "UnKnown"]) } else { "-" }
+      if cell == "" { cell = speller.name(mark) }
+    }
+
+    cells.join(",")
+  })
+
+  if has_quotes { marked.push("\"\",,,,,,") }  // Such a file can't be skimmed.
+  bare = plain_notes.read_herd([NotesFile { name: "a", text: header + rows.join("\n") }])
+  expect_same_herd(herd_of(marked.join("\n")), bare)
+}
+
+test "no such mark passes for a group or a breeding flock, however it's spelled" (seed: Int) {
+  var speller = Speller(seed)
+  for mark in ["?", "unknown", "UNKNOWN", "-"] {
+    cell = speller.name(mark)
+    for row in ["A,ram,,,{cell},,3", "A,ewe,,,{cell},hill,"] {
+      expect refusal(row) == "a.csv:2: A is to be bred, and so needs a flock"
+    }
+
+    if mark == "-" { continue }
+
+    expect refusal("A,ewe,,,F,{cell},").starts_with("a.csv:2: A may be running with a ram.")
+    expect refusal("A,ram,,,F,{cell},") == "a.csv:2: A is a ram, but has a group"
+    expect refusal("A,ram,,,F,,{cell}") == "a.csv:2: max_ewes for A must be a count, such as 40"
+  }
 }
