@@ -38,7 +38,9 @@
   Then a run of spaces counts as one, or as nothing at either end. That goes for names on the command
   line too. Such a cell with nothing else is blank, a row with nothing else is skipped, and `?`, `-` and
   `unknown` match that way too.
-- An animal is printed as its row spells it. A flock, a group or a parent with no row keeps its first
+- In `flock`, `group` and `max_ewes`, `-` is a blank. In `flock`, so are `?` and `unknown`. In `group`,
+  those two are refused, since she may be running with a ram. All three match as they do for a parent.
+ its row spells it. A flock, a group or a parent with no row keeps its first
   spelling.
 - The separator is the one that gives the header all seven columns. Only other columns may share a
   heading.

@@ -183,7 +183,7 @@ fn any_row(edit rng: random.Rng, number: Int) -> List<Text> {
     } else {
       one_of(edit rng, ["", "hill", "Hill", "гол", "\u{200b}гол", "\u{200b}"])
     },
-    if is_ram { one_of(edit rng, ["", "0", "40"]) } else { "" },
+    if is_ram { one_of(edit rng, ["", "0", "40", "-", "\u{2060}-"]) } else { "" },
     one_of(edit rng, ["", "a note", "\u{7}"]),
   ]
 
@@ -202,6 +202,9 @@ fn any_row(edit rng: random.Rng, number: Int) -> List<Text> {
       "k12",
       "k15",
       "3",
+      "-",
+      "?",
+      "Un\u{ad}known",
     ]
     column = rng.below(cells.size)
     cells[column] = one_of(edit rng, odd)

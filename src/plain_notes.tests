@@ -44,8 +44,8 @@ fn key(name: Str) -> Text { unicode.name_key(tidied(name)) }
 
 fn is_unknown(name: Str) -> Bool { tidied(name).lower_ascii() is "" | "?" | "-" | "unknown" }
 
-fn label(text: Str) -> Str {
-  if tidied(text) == "" { "" } else { text }
+fn blank_if(marks: [Text], text: Str) -> Text {
+  if marks.has(tidied(text).lower_ascii()) { "" } else { text }
 }
 
 fn cell(cells: Map<Text, Text>, column: Str) -> Str { unicode.trim(cells[column]) }
@@ -63,15 +63,21 @@ fn read_row(cells: Map<Text, Text>, place: Str) -> Row {
   sex = Sex.from_name(cell(cells, "sex").lower_ascii())
     else fail mistake_at(place, "the sex of {name} must be ram or ewe")
 
-  group = label(cell(cells, "group"))
+  group = blank_if(["", "-"], cell(cells, "group"))
   if sex is :ram and group != "" { fail mistake_at(place, "{name} is a ram, but has a group") }
+  if tidied(group).lower_ascii() is "?" | "unknown" {
+    fail mistake_at(
+      place,
+      "{name} may be running with a ram. Name her group, or leave it blank if she has none",
+    )
+  }
 
-  digits = cell(cells, "max_ewes")
+  digits = blank_if(["-"], cell(cells, "max_ewes"))
   if sex is :ewe and digits != "" { fail mistake_at(place, "{name} is an ewe, but has max_ewes") }
   max_ewes = (if digits == "" { 0 } else { read_count(digits) })
     else fail mistake_at(place, "max_ewes for {name} must be a count, such as 40")
 
-  flock = label(cell(cells, "flock"))
+  flock = blank_if(["", "-", "?", "unknown"], cell(cells, "flock"))
   if flock == "" and (group != "" or max_ewes > 0) {
     fail mistake_at(place, "{name} is to be bred, and so needs a flock")
   }

@@ -67,19 +67,17 @@ fn check_printable(cells: Cells) {
   }
 }
 
-// Trimming leaves invisible characters, which mustn't turn a blank or a `?` into a name.
-fn clear_hidden_blanks(edit cells: Cells) {
+// Trimming leaves invisible characters, which mustn't turn a blank, a `-` or a `?` into a name.
+fn uncover_marks(edit cells: Cells) {
   for at, column in columns {
     if not cells[at].chars.any(is_invisible) { continue }
 
     plain = with_plain_spaces(cells[at])
-    is_blank = match column {
-      "name" | "sire" | "dam" => is_unknown(plain)
-      "flock" | "group" => plain == ""
-      else => false
+    match plain {
+      "" => if column != "max_ewes" { cells[at] = "" }
+      "-" => cells[at] = "-"
+      else => if is_unknown(plain) { cells[at] = "?" }
     }
-
-    if is_blank { cells[at] = "" }
   }
 }
 
@@ -107,11 +105,20 @@ inline fn Sheet.add_row(edit self, cells: Cells) {
     == old @parents.spellings
       + if succeeds { [remembered(cells[2]), remembered(cells[3])] } else { [] }
 
-  [name, sex_word, sire, dam, flock, group, digits] = cells
+  [name, sex_word, sire, dam, flock_cell, group_cell, allowance_cell] = cells
+  flock = if is_unknown(flock_cell) { "" } else { flock_cell }
+  group = if group_cell == "-" { "" } else { group_cell }
+  digits = if allowance_cell == "-" { "" } else { allowance_cell }
   if is_unknown(name) { fail BadRow { message: "the animal needs a name" } }
 
   sex = read_sex(sex_word) else fail BadRow { message: "the sex of {name} must be ram or ewe" }
   if sex is :ram and group != "" { fail BadRow { message: "{name} is a ram, but has a group" } }
+  if group != "" and is_unknown(group) {
+    fail BadRow {
+      message: "{name} may be running with a ram. Name her group, or leave it blank if she has none",
+    }
+  }
+
   if sex is :ewe and digits != "" {
     fail BadRow { message: "{name} is an ewe, but has max_ewes" }
   }
@@ -162,7 +169,7 @@ fn read_all(file: NotesFile, edit reader: csv.Reader, layout: Layout) -> Sheet {
     for at in 0..column_count { cells[at] = unicode.trim(reader.row[layout.places[at]]) }
     {
       check_printable(cells)
-      clear_hidden_blanks(edit cells)
+      uncover_marks(edit cells)
       sheet.add_row(cells)
     } catch bad {
       fail mistake_at("{file.name}:{reader.line}", bad.message)
@@ -177,7 +184,7 @@ fn read_all(file: NotesFile, edit reader: csv.Reader, layout: Layout) -> Sheet {
 simd fn skim(text: Str, layout: Layout) -> Sheet? {
   Scan { starts, line_count, is_printable_ascii, may_have_spaces } =
     try scanning.scan(text, layout.separator)
-  may_hide_blanks = not is_printable_ascii and may_have_invisibles(text)
+  may_hide_marks = not is_printable_ascii and may_have_invisibles(text)
   var sheet = Sheet.with_room(line_count, text.size), first: Size = 0
   while first + 1 < starts.size {
     if text[starts[first]] is '\n' | '\r' {
@@ -199,7 +206,7 @@ simd fn skim(text: Str, layout: Layout) -> Sheet? {
 
     {
       if not is_printable_ascii { check_printable(cells) }
-      if may_hide_blanks { clear_hidden_blanks(edit cells) }
+      if may_hide_marks { uncover_marks(edit cells) }
       sheet.add_row(cells)
     } catch _ {
       if not text[row[0]..line_end].split(layout.separator).all(cell => looks_blank(cell)) {
