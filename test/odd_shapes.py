@@ -1,7 +1,7 @@
 #!/usr/bin/env python3
-"""Checks that `plan` keeps up with a district's worth of notes that look nothing like a valley's.
+"""Checks that `plan` and `why` keep up with a district's worth of notes of odd shapes.
 
-Each takes under a second. Work that grew as the square of the notes would take minutes.
+Each takes a second or so. Work that grew as the square of the notes would take minutes.
 """
 import os
 import subprocess
@@ -35,6 +35,21 @@ def a_ram_in_every_flock():
     yield from (f"r{at},ram,S,,F{at},,1" for at in range(SIZE))
 
 
+def a_dam_in_every_flock():
+    yield from ["R,ram,,,F,,1", "E,ewe,,d0,F,g,"]
+    yield from (f"d{at},ewe,,d{at + 1},F{at},," for at in range(SIZE))
+
+
+def run(*arguments):
+    command = [os.environ["PROGRAM"], *arguments]
+    return subprocess.run(command, capture_output=True, text=True, timeout=SECONDS_ALLOWED)
+
+
+def write_notes(rows):
+    with open("notes.csv", "w") as file:
+        print("name,sex,sire,dam,flock,group,max_ewes", *rows, sep="\n", file=file)
+
+
 # Each has the rows, the exit code and something that the plan has to say.
 CASES = [
     (trees("ff"), 1, f"and {SIZE - 3:,} more ancestors"),
@@ -42,11 +57,19 @@ CASES = [
     (one_long_line(), 1, "through s0: 25% of him, 25% of her"),
     (one_sire_of_all(), 1, f"R is too close to {SIZE} of"),
     (a_ram_in_every_flock(), 1, f"and {SIZE - 3:,} more rams"),
+    # No kinship counts as 0 on so long a line.
+    (a_dam_in_every_flock(), 1, f"d7, d8, and {SIZE - 10:,} more names"),
 ]
 
 for rows, exit_code, expected in CASES:
-    with open("notes.csv", "w") as file:
-        print("name,sex,sire,dam,flock,group,max_ewes", *rows, sep="\n", file=file)
-    command = [os.environ["PROGRAM"], "plan", "notes.csv", "--limit", "0"]
-    done = subprocess.run(command, capture_output=True, text=True, timeout=SECONDS_ALLOWED)
+    write_notes(rows)
+    done = run("plan", "notes.csv", "--limit", "0")
     assert done.returncode == exit_code and expected in done.stdout, (expected, done)
+
+# The last line of `why` has to have this many names.
+for rows, name_count in (trees("ab"), 2 * SIZE), (a_dam_in_every_flock(), SIZE):
+    write_notes(rows)
+    done = run("why", "R", "E", "notes.csv")
+    assert done.returncode == 0, done.stderr
+    names = done.stdout.splitlines()[-1].split(": ")[1].split(", ")
+    assert len(names) == len(set(names)) == name_count, (len(names), name_count)
