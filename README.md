@@ -33,13 +33,26 @@ Each file is UTF-8 CSV with these seven columns. Other columns are ignored.
     Oyu,ewe,Baatar,?,Dorj,spring,
 
 - An animal has one row in all of the files, so names must differ between flocks too.
-- Names match whatever their case, and despite doubled, no-break or zero-width spaces.
-- Leave a forgotten parent blank, or write `?`.
+- Names match whatever their case, and despite doubled, no-break, wide or narrow spaces, and characters
+  such as zero-width spaces and soft hyphens. NOTES.md lists them. But Latin and Cyrillic letters that
+  look alike differ, so `Xap` isn't `Хар`.
+- Leave a forgotten parent or flock blank, or write `?`, `-` or `unknown`. `0` is a name.
 - Even the oldest ancestors need rows to count as known. Leave their parents blank.
 - A misspelling can still hide kinship, since `Ih Khar` is taken for another animal than `Ikh Khar`.
   The plan lists the parents who have no row, so check their spellings. One who is farther back than
-  the generations asked for leaves the records "enough".
-- Give `group` to each ewe who is to be bred, and `max_ewes` to each ram who is on offer.
+  the generations asked for leaves the records "enough". `why` names all of those behind its pair.
+- A parent with no row is taken for any neighbor's animal of the same name, and gets that pedigree.
+  The notes can't settle that, so `plan` and `why` list the ewes whose dam is in another flock. That
+  changes no kinship, plan or Records cell. The list misses a ram's dam, any sire, a namesake in the
+  same flock, and an ewe or dam whose flock isn't given. It also has any ewe who simply changed flocks.
+- Give `group` to each ewe who is to be bred, and `max_ewes` to each ram who is on offer. For the
+  others, leave those blank or write `-`. A group of `?` or `unknown` is refused, since she may be
+  running with a ram.
+- Don't write ditto marks (`"`), since CSV makes one cell of all that's between two of them. A file is
+  refused if a cell has a line break and at least as many separators as lie between the headings, or
+  if lone marks spread that many over several cells. Other remarks of several lines are read. So a real
+  remark with that many separators is refused too, and a row that lacks some of its cells can still be
+  lost. A ditto that a spreadsheet saved is just the text `"`, and never means "as above".
 
 ## The plan
 A pair's kinship is how inbred their lamb would be: 25% for a sire and his daughter, 12.5% for
@@ -51,6 +64,8 @@ Such a plan may leave out a group that a better one would serve.
 
 A pairing is too thin to judge if either animal has a gap: a parent or grandparent who is forgotten
 or has no row. `--generations 3` asks for great-grandparents too. `--all` prints long lists in full.
+A ram with forgotten parents looks unrelated, so he may be preferred to one whose kinship is known.
+The plan marks him as too thin to judge, but `kinship` doesn't.
 
 ## Splitting groups
 One daughter in a group rules a ram out for all of it. With `--split`, each ewe gets her own ram, or
@@ -123,7 +138,8 @@ flock's. Names match as they do in the notes. The flock's ends at the first `/`,
 after the last `=`.
 
 The other groups get the best plan that's left. A promise stands even if more ewes could be served
-without it, and `--split` never splits a promised group.
+without it, and `--split` never splits a promised group. A new promise may change other groups' rams,
+so promise every loan that's agreed.
 
 A promise is refused, with exit code 2 and no plan, if it lacks the `/` or the `=`, names no group or
 no ram on offer, or gives a group a second ram. It's also refused if the ram is over the limit for any
@@ -191,6 +207,8 @@ is then checked on every run.
   the margin for errors in the earlier steps.
 - Each share that `shares` or `why` works out is from 0 to 100%, however deep the pedigree.
 - `why` warns of thin records if either animal has a gap.
+- The walk that `why` uses to look for doubtful names reaches every ancestor of the pair. That it then
+  prints each one who has no row is only tested.
 
 **Only tested:**
 - The SIMD product gives the plain recursive calculation's kinship for each ram and ewe that it's
@@ -198,8 +216,10 @@ is then checked on every run.
   within one part in 10^12 in deeper tests.
 - Cutting the files into rows and cells and passing all of them on, reading the sexes, flocks, groups
   and allowances from those, and refusing notes for any reason but a loop.
-- Respelling names, flocks and groups with spaces that still match changes no command's answer, and a
-  blank cell or a forgotten parent stays so with zero-width spaces in it.
+- Ditto marks in rows that have all their cells never silently lose an animal or swap parents.
+- Respelling names, flocks and groups with spaces or invisible characters that still match changes no
+  command's answer. A blank, `-`, `?` or `unknown` means the same with those characters in it.
+- The list of ewes whose dam is in another flock, in `plan` and in `why`.
 - The reason that a group is given for going without is true. It's checked against every plan for
   small flocks.
 - The shares' values, the shared ancestors and the table that `kinship` prints.
