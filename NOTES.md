@@ -40,7 +40,7 @@
   `unknown` match that way too.
 - In `flock`, `group` and `max_ewes`, `-` is a blank. In `flock`, so are `?` and `unknown`. In `group`,
   those two are refused, since she may be running with a ram. All three match as they do for a parent.
- its row spells it. A flock, a group or a parent with no row keeps its first
+- An animal is printed as its row spells it. A flock, a group or a parent with no row keeps its first
   spelling.
 - The separator is the one that gives the header all seven columns. Only other columns may share a
   heading.
