@@ -74,7 +74,7 @@ fn uncover_marks(edit cells: Cells) {
 
     plain = with_plain_spaces(cells[at])
     match plain {
-      "" => if column != "max_ewes" { cells[at] = "" }
+      "" => if column != "max_ewes" { cells[at] = "" }  // There it's refused, as a bad count.
       "-" => cells[at] = "-"
       else => if is_unknown(plain) { cells[at] = "?" }
     }

@@ -14,6 +14,10 @@ pub spec fn thin_count(herd: Herd, animals: [Id], generations: Int) -> Int {
 // Long lists are cut to this length, unless the user asks for all.
 const animals_listed = 10
 
+const questions_title = "Worth asking about"
+const spelling_question = "the spelling of parents who have no row"
+const namesake_question = "whether a dam in another flock is only a namesake, for these ewes"
+
 // Words the first few items, and then says how many `noun`s were left out.
 fn listing<T>(items: [T], noun: Str, lists_all: Bool, word: fn(T) -> Text) -> List<Text> {
   shown = if lists_all { items } else { items.first_items(animals_listed) }
@@ -60,15 +64,9 @@ fn Survey.questions(self) -> List<Text> {
 fn doubtful_names(herd: Herd, animals: [Id], lists_all: Bool) -> List<Text> {
   strangers = animals.filter(id => id >= herd.row_count)
   ewes = animals.filter(id => herd.has_dam_elsewhere(id))
-  name_list(herd, "the spelling of parents who have no row", strangers, lists_all) + name_list(
-    herd,
-    "whether a dam in another flock is only a namesake, for these ewes",
-    ewes,
-    lists_all,
-  )
+  name_list(herd, spelling_question, strangers, lists_all)
+    + name_list(herd, namesake_question, ewes, lists_all)
 }
-
-const questions_title = "Worth asking about"
 
 // That section for just these animals' names, in full. It's empty if none is in doubt.
 pub fn ask_about(herd: Herd, animals: [Id]) -> Text {
