@@ -1288,3 +1288,136 @@ test "an ewe whose group isn't known is refused" with scenarios {
     )
   })
 }
+
+// Writes bat.csv and dorj.csv, which are laid out differently and name each other's animals.
+fn write_neighbors(saarals_dam: Str = "") {
+  write_file(
+    "bat.csv",
+    """
+      name,sex,sire,dam,flock,group,max_ewes
+      Buural,ram,,,Bat,,
+      Saaral,ewe,,{saarals_dam},Bat,,
+      Khar,ram,Buural,Saaral,Bat,,5\n
+      """,
+  )
+  write_file(
+    "dorj.csv",
+    """
+      Flock;Name;Sex;Dam;Sire;Color;Group;Max_ewes
+      Dorj;Alag;ewe;Tolbot;Buural;pied;;
+      Dorj;Suvd;ewe;Alag;Khar;white;spring;\n
+      """,
+  )
+}
+
+test "a pedigree runs through neighbors' files, however each is laid out" with scenarios {
+  with_tool(() => {
+    write_neighbors()
+    expect run_command("shares suvd bat.csv dorj.csv") == printed("""
+      What Suvd inherits:
+      Ancestor  Flock  Share
+      Khar      Bat      50%
+      Alag      Dorj     50%
+      Buural    Bat      50%
+      Saaral    Bat      25%
+      Tolbot             25%
+      """)
+    expect run_command("kinship bat.csv dorj.csv --all") == printed("""
+      ewe,Buural,Khar
+      Saaral,0,25
+      Alag,25,12.5
+      Suvd,25,31.25
+      Tolbot,0,0
+      """)
+  })
+}
+
+test "an animal is refused as its own ancestor through a neighbor's file" with scenarios {
+  with_tool(() => {
+    write_neighbors(saarals_dam: "Suvd")
+    expect run_command("plan bat.csv dorj.csv") == refused(
+      "bat.csv:3: Saaral is listed as its own ancestor:"
+        + " Saaral, child of Suvd, child of Khar, child of Saaral"
+    )
+  })
+}
+
+test "ditto marks are refused if they spread a row over several cells" with scenarios {
+  with_tool(() => {
+    write_file(
+      "n.csv",
+      """
+        name,sex,sire,dam,flock,group,max_ewes,born,color,marks
+        Khar,ram,,,Bat,,5,2020,black,horned
+        Oyu,ewe,,,Bat,river,,",","
+        Suvd,ewe,Khar,,Bat,river,,2023,",horned\n
+        """,
+    )
+    expect run_command("kinship n.csv") == refused_for_ditto("n.csv:3")
+  })
+}
+
+// Both ewes are by Buural, and so is each ram on offer but Salkhi, who may only take one.
+const buurals_lambs = """
+  Buural,ram,,,,,
+  Arslan,ram,,,,,
+  Saaral,ewe,,,,,
+  Tolbot,ewe,,,,,
+  Ulaan,ewe,,,,,
+  Khar,ram,Buural,Saaral,Dorj,,5
+  Bor,ram,Buural,Ulaan,Dorj,,5
+  Chono,ram,Buural,Tolbot,Tuya,,5
+  Burged,ram,Buural,Ulaan,Bat,,5
+  Salkhi,ram,Arslan,Ulaan,Tuya,,1
+  Suvd,ewe,Buural,Saaral,Bat,river,
+  Oyu,ewe,Buural,Tolbot,Bat,river,
+  """
+
+test "the neighbors' closest rams are explained next, and --all adds the rest" with scenarios {
+  (option, ending) = each(
+    ("", "and 1 more ram (see --all)"),
+    (
+      "--all",
+      """
+        Bor is too close to 2 of 2 ewes. The closest is Suvd, at 12.5%
+              through Buural: 50% of him, 50% of her
+        """,
+    ),
+  )
+  report = """
+    Rams for a kinship limit of 6.25%, on the known records
+
+    Group      Ewes  Ram     From  Average  Highest  Records
+    Bat/river     2  (none)
+
+    Groups without a ram
+      Bat/river: no ram within the limit may take more than 1 ewe. Split it.
+
+    Poor pairings, which the plan avoids
+      Bat/river
+        Burged is too close to 2 of 2 ewes. The closest is Suvd, at 12.5%
+          through Buural: 50% of him, 50% of her
+        Khar is too close to 2 of 2 ewes. The closest is Suvd, at 25%
+          through Buural: 50% of him, 50% of her
+          through Saaral: 50% of him, 50% of her
+        Chono is too close to 2 of 2 ewes. The closest is Oyu, at 25%
+          through Buural: 50% of him, 50% of her
+          through Tolbot: 50% of him, 50% of her
+        {ending}
+    """
+  with_tool(() => {
+    write_notes(buurals_lambs)
+    expect run_command("plan n.csv --generations 1 {option}") == printed(report, 1)
+  })
+}
+
+test "a refused promise names the closest ewe, and --split can't make room for one" with scenarios {
+  with_tool(() => {
+    write_notes(buurals_lambs)
+    expect run_command("plan n.csv --limit 12.5 --promise Bat/river=Chono") == refused(
+      `--promise "Bat/river=Chono": Chono is too close to Oyu, at 25%. The limit is 12.5%`
+    )
+    expect run_command("plan n.csv --split --promise Bat/river=Salkhi")
+      == refused(`--promise "Bat/river=Salkhi": Salkhi would get 2 ewes, but is allowed 1`)
+  })
+}
