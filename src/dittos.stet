@@ -1,7 +1,7 @@
 // A ditto mark is a lone `"`. To CSV, two of them make one cell of all that's between them, even if
 // they're on different rows.
 import csv
-import ./names { looks_blank }
+import ./spelling { looks_blank }
 
 pub const complaint = "a quoted cell runs on into what looks like another row."
   + " If the \" is a ditto mark, write out what it stands for"

@@ -4,9 +4,10 @@ import parallel
 import ./ancestry
 import ./links { are_cells_of, is_link_for }
 import ./name_index { Index, Repeat, are_distinct }
-import ./names { Labels, Names, matching_key }
+import ./names { Labels, Names }
 import ./pedigree { Id, OwnAncestor, Parents, Pedigree }
 import ./sheet { Mistake, NotesFile, Sex, Sheet, mistake_at, read_sheets, usual_piece_size }
+import ./spelling { matching_key }
 
 // A ram who is on offer this season.
 pub data Ram { id: Id, max_ewes: Size }

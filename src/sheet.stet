@@ -3,8 +3,9 @@ import csv
 import parallel
 import unicode
 import ./dittos
-import ./names { Labels, Names, is_invisible, looks_blank, may_have_invisibles, with_plain_spaces }
+import ./names { Labels, Names }
 import ./scanning { Scan }
+import ./spelling { is_invisible, looks_blank, may_have_invisibles, with_plain_spaces }
 
 pub data NotesFile { name: Text, text: Text }
 
