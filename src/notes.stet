@@ -2,11 +2,12 @@
 import csv
 import parallel
 import ./ancestry
+import ./cells { Sex }
 import ./links { are_cells_of, is_link_for }
 import ./name_index { Index, Repeat, are_distinct }
 import ./names { Labels, Names }
 import ./pedigree { Id, OwnAncestor, Parents, Pedigree }
-import ./sheet { Mistake, NotesFile, Sex, Sheet, mistake_at, read_sheets, usual_piece_size }
+import ./sheet { Mistake, NotesFile, Sheet, mistake_at, read_sheets, usual_piece_size }
 import ./spelling { matching_key }
 
 // A ram who is on offer this season.

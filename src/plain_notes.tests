@@ -1,11 +1,12 @@
 // The reader with none of its tuning. The real one has to give the same herds and mistakes.
 import csv
 import unicode
+import ./cells { Sex }
 import ./dittos
 import ./notes { Group, Ram }
 import ./pedigree { Id, OwnAncestor, Parents, Pedigree }
 import ./respelling { invisibles, odd_spaces }
-import ./sheet { Mistake, NotesFile, Sex }
+import ./sheet { Mistake, NotesFile }
 
 // An animal without a row is one that the notes only name as a parent.
 pub data Animal { name: Text, sex: Sex, flock: Text = "", has_row: Bool = true }

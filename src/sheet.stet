@@ -2,10 +2,11 @@
 import csv
 import parallel
 import unicode
+import ./cells { Cells, Column, Quirks, Row, Sex, column_count, remembered, trimmed }
 import ./dittos
 import ./names { Labels, Names }
 import ./scanning { Scan }
-import ./spelling { is_invisible, looks_blank, may_have_invisibles, with_plain_spaces }
+import ./spelling { looks_blank, may_have_invisibles }
 
 pub data NotesFile { name: Text, text: Text }
 
@@ -13,11 +14,6 @@ pub data NotesFile { name: Text, text: Text }
 pub data Mistake { message: Text }
 
 pub fn mistake_at(place: Str, message: Str) -> Mistake { Mistake { message: "{place}: {message}" } }
-
-pub table Sex | with_article: Str {
-  ram         | "a ram"
-  ewe         | "an ewe"
-}
 
 // A run of rows from one file, kept by column.
 pub data Sheet {
@@ -43,99 +39,22 @@ pub fn Sheet.lines_before(self, row: Size) -> Size {
   row + @other_lines.count(before => before <= row)
 }
 
-// A misspelled heading would hide parents or ewes, so none of these is optional.
-const columns: List<Text> = ["name", "sex", "sire", "dam", "flock", "group", "max_ewes"]
-const column_count = 7
-
-// A row's cells, in the order of `columns`, with no spaces around them.
-type Cells = [Str; column_count]
-
-// How a file is laid out: how many cells a row has, and which of them each of `columns` is.
+// How a file is laid out: how many cells a row has, and which of them each `Column` is.
 type Layout { separator: csv.Separator, width: Size, places: [Size; column_count] }
 
-// What's wrong with a row.
-type BadRow { message: Text }
-
-inline fn is_unknown(name: Str) -> Bool {
-  name is "" | "?" | "-" or name.size == 7 and name.equals_no_case_ascii("unknown")
-}
-
-fn check_printable(cells: Cells) {
-  for at, column in columns {
-    if cells[at].chars.any(char => char.is_unsafe_to_print()) {
-      fail BadRow { message: "the {column} column has a control character in it" }
-    }
-  }
-}
-
-// Trimming leaves invisible characters, which mustn't turn a blank, a `-` or a `?` into a name.
-fn uncover_marks(edit cells: Cells) {
-  for at, column in columns {
-    if not cells[at].chars.any(is_invisible) { continue }
-
-    plain = with_plain_spaces(cells[at])
-    match plain {
-      "" => if column != "max_ewes" { cells[at] = "" }  // There it's refused, as a bad count.
-      "-" => cells[at] = "-"
-      else => if is_unknown(plain) { cells[at] = "?" }
-    }
-  }
-}
-
-inline fn read_sex(word: Str) -> Sex? {
-  if word == "ewe" {
-    :ewe
-  } else if word == "ram" {
-    :ram
-  } else {
-    Sex.from_name(word.lower_ascii())
-  }
-}
-
-fn read_count(digits: Str) -> Size? { Size.of(try digits.parse_digits(10)) }
-
-// A parent's name as a sheet keeps it.
-spec fn remembered(cell: Str) -> [u8] {
-  is_forgotten = cell is "" | "?" | "-" or cell.equals_no_case_ascii("unknown")
-  if is_forgotten { [] } else { cell.bytes }
-}
-
-inline fn Sheet.add_row(edit self, cells: Cells) {
-  claim @names.spellings == old @names.spellings + if succeeds { [cells[0].bytes] } else { [] }
+inline fn Sheet.add_row(edit self, cells: Cells, quirks: Quirks) {
+  claim @names.spellings
+    == old @names.spellings + if succeeds { [trimmed(cells[0], quirks).bytes] } else { [] }
   claim @parents.spellings
     == old @parents.spellings
-      + if succeeds { [remembered(cells[2]), remembered(cells[3])] } else { [] }
+      + if succeeds { [remembered(cells[2], quirks), remembered(cells[3], quirks)] } else { [] }
 
-  [name, sex_word, sire, dam, flock_cell, group_cell, allowance_cell] = cells
-  flock = if is_unknown(flock_cell) { "" } else { flock_cell }
-  group = if group_cell == "-" { "" } else { group_cell }
-  digits = if allowance_cell == "-" { "" } else { allowance_cell }
-  if is_unknown(name) { fail BadRow { message: "the animal needs a name" } }
-
-  sex = read_sex(sex_word) else fail BadRow { message: "the sex of {name} must be ram or ewe" }
-  if sex is :ram and group != "" { fail BadRow { message: "{name} is a ram, but has a group" } }
-  if group != "" and is_unknown(group) {
-    fail BadRow {
-      message: "{name} may be running with a ram. Name her group, or leave it blank if she has none",
-    }
-  }
-
-  if sex is :ewe and digits != "" {
-    fail BadRow { message: "{name} is an ewe, but has max_ewes" }
-  }
-
-  max_ewes = (if digits == "" { 0 } else { read_count(digits) })
-    else fail BadRow { message: "max_ewes for {name} must be a count, such as 40" }
-
-  if flock == "" and (group != "" or max_ewes > 0) {
-    fail BadRow { message: "{name} is to be bred, and so needs a flock" }
-  }
-
+  Row { name, sex, sire, dam, flock, group, max_ewes } = Row.read(cells, quirks)
   row = @size()
   @names.push(name)
   @sexes.push(sex)
-  @parents.push(if is_unknown(sire) { "" } else { sire })
-  @parents.push(if is_unknown(dam) { "" } else { dam })
+  @parents.push(sire)
+  @parents.push(dam)
   @flocks.push(@flock_labels.number(flock))
   if max_ewes > 0 { @allowances.push((row, max_ewes)) }
   if group != "" { @add_to_group(row, group) }
@@ -153,6 +72,7 @@ fn Sheet.add_to_group(edit self, row: Size, name: Str) {
 }
 
 fn read_all(file: NotesFile, edit reader: csv.Reader, layout: Layout) -> Sheet {
+  quirks = Quirks { invisibles: may_have_invisibles(file.text) }
   var sheet = Sheet {}
   while reader.next() {
     if dittos.have_joined_rows(reader.row, layout.separator, layout.width, layout.width) {
@@ -167,12 +87,8 @@ fn read_all(file: NotesFile, edit reader: csv.Reader, layout: Layout) -> Sheet {
 
     sheet.other_lines.grow_by(reader.line - 1 - sheet.line_count(), sheet.size())
     var cells: Cells = [""; column_count]
-    for at in 0..column_count { cells[at] = unicode.trim(reader.row[layout.places[at]]) }
-    {
-      check_printable(cells)
-      uncover_marks(edit cells)
-      sheet.add_row(cells)
-    } catch bad {
+    for at in 0..column_count { cells[at] = reader.row[layout.places[at]] }
+    sheet.add_row(cells, quirks) catch bad {
       fail mistake_at("{file.name}:{reader.line}", bad.message)
     }
   }
@@ -185,7 +101,12 @@ fn read_all(file: NotesFile, edit reader: csv.Reader, layout: Layout) -> Sheet {
 simd fn skim(text: Str, layout: Layout) -> Sheet? {
   Scan { starts, line_count, is_printable_ascii, may_have_spaces } =
     try scanning.scan(text, layout.separator)
-  may_hide_marks = not is_printable_ascii and may_have_invisibles(text)
+  quirks = Quirks {
+    spaces: may_have_spaces,
+    controls: not is_printable_ascii,
+    invisibles: not is_printable_ascii and may_have_invisibles(text),
+  }
+
   var sheet = Sheet.with_room(line_count, text.size), first: Size = 0
   while first + 1 < starts.size {
     if text[starts[first]] is '\n' | '\r' {
@@ -202,14 +123,9 @@ simd fn skim(text: Str, layout: Layout) -> Sheet? {
     var cells: Cells = [""; column_count]
     for at in 0..column_count {
       cells[at] = text[row[layout.places[at]]..row[layout.places[at] + 1] - 1]
-      if may_have_spaces and cells[at] != "" { cells[at] = unicode.trim(cells[at]) }
     }
 
-    {
-      if not is_printable_ascii { check_printable(cells) }
-      if may_hide_marks { uncover_marks(edit cells) }
-      sheet.add_row(cells)
-    } catch _ {
+    sheet.add_row(cells, quirks) catch _ {
       if not text[row[0]..line_end].split(layout.separator).all(cell => looks_blank(cell)) {
         return none
       }
@@ -268,7 +184,7 @@ fn separator_of(text: Str) -> csv.Separator {
   for separator in separators {
     var reader = csv.reader(text, separator)
     headings = read_headings(edit reader) catch _ { continue }
-    if columns.all(column => headings.has(column)) { return separator }
+    if Column.all.all(column => headings.has(column.name)) { return separator }
   }
 
   csv.guess_separator(text)
@@ -283,14 +199,14 @@ fn read_header(file_name: Str, text: Str) -> (csv.Reader, Layout) {
   }
 
   // Other columns are ignored, so they may share a heading.
-  if columns.any(column => headings.count(heading => heading == column) > 1) {
+  if Column.all.any(column => headings.count(heading => heading == column.name) > 1) {
     fail csv.ParseError { line: reader.line, kind: :duplicate_column }
   }
 
   var layout = Layout { separator, width: headings.size, places: [0; column_count] }
-  for at, column in columns {
-    layout.places[at] =
-      headings.find(column) else fail mistake_at(file_name, "the first line has no {column} column")
+  for at, column in Column.all {
+    layout.places[at] = headings.find(column.name)
+      else fail mistake_at(file_name, "the first line has no {column.name} column")
   }
 
   (reader, layout)

@@ -3,7 +3,7 @@
 import unicode
 
 // These count as nothing.
-pub inline fn is_invisible(char: Char) -> Bool {
+inline fn is_invisible(char: Char) -> Bool {
   char is '\u{ad}' | '\u{180b}'..='\u{180f}' | '\u{200b}'..='\u{200d}' | '\u{2060}'..='\u{2064}'
     | '\u{feff}'
 }
@@ -26,6 +26,8 @@ pub fn with_plain_spaces(name: Str) -> Text {
 
   unicode.trim(plain)
 }
+
+pub fn has_invisibles(text: Str) -> Bool { text.chars.any(is_invisible) }
 
 pub fn looks_blank(text: Str) -> Bool {
   text.chars.all(char => char.is_space() or is_invisible(char))
