@@ -1,7 +1,7 @@
 import ./kinship
 import ./models { random_parents }
 import ./notes
-import ./sheet { NotesFile }
+import ./notes_file { NotesFile }
 
 test "a cell is the number as it's shown elsewhere" {
   var out = [u8(0); max_cell_size]

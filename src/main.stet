@@ -4,13 +4,15 @@ import io
 import system
 import ./kinship_csv
 import ./lookups
+import ./mistakes { Mistake }
 import ./notes { Herd, Source }
+import ./notes_file { NotesFile }
 import ./percent { Percent }
 import ./poor_pairings
 import ./promises
 import ./report
-import ./seasons
-import ./sheet { Mistake, NotesFile, Sheet }
+import ./sheet { Sheet }
+import ./skimming
 import ./split_report
 
 // Works out how neighboring flocks are related, and which ram to borrow. Each file of notes is CSV,
@@ -64,7 +66,7 @@ fn skim(path: Path) -> List<Sheet>? {
 
   file = io.open(path)
   file.fail_if_changed(
-    () => sheet.skim_blocks(block_size, (at, edit block) => file.read_at(at, edit block))
+    () => skimming.skim_blocks(block_size, (at, edit block) => file.read_at(at, edit block))
   )
 }
 

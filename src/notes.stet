@@ -4,10 +4,13 @@ import parallel
 import ./ancestry
 import ./cells { Sex }
 import ./links { are_cells_of, is_link_for }
+import ./mistakes { Mistake, mistake_at }
 import ./name_index { Index, Repeat, are_distinct }
 import ./names { Labels, Names }
+import ./notes_file { NotesFile, read_sheets }
 import ./pedigree { Id, OwnAncestor, Parents, Pedigree }
-import ./sheet { Mistake, NotesFile, Sheet, mistake_at, read_sheets, usual_piece_size }
+import ./sheet { Sheet }
+import ./skimming { usual_piece_size }
 import ./spelling { matching_key }
 
 // A ram who is on offer this season.

@@ -3,10 +3,11 @@ import csv
 import unicode
 import ./cells { Sex }
 import ./dittos
+import ./mistakes { Mistake }
 import ./notes { Group, Ram }
+import ./notes_file { NotesFile }
 import ./pedigree { Id, OwnAncestor, Parents, Pedigree }
 import ./respelling { invisibles, odd_spaces }
-import ./sheet { Mistake, NotesFile }
 
 // An animal without a row is one that the notes only name as a parent.
 pub data Animal { name: Text, sex: Sex, flock: Text = "", has_row: Bool = true }

@@ -1,8 +1,8 @@
 // Reads the loans that the families have already agreed on, and refuses any that can't be kept.
 import ./mating { Season }
+import ./mistakes { Mistake }
 import ./notes { Herd }
 import ./percent
-import ./sheet { Mistake }
 import ./spelling { matching_key }
 import ./tally { PoorPairing }
 

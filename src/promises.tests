@@ -1,5 +1,5 @@
 import ./notes
-import ./sheet { NotesFile }
+import ./notes_file { NotesFile }
 
 fn promised(texts: List<Text>) -> List<Size?> {
   text = """

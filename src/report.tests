@@ -1,8 +1,8 @@
 import random
 import ./mating { Choices }
 import ./notes
+import ./notes_file { NotesFile }
 import ./search { Proposal }
-import ./sheet { NotesFile }
 
 test "a plan that had to be mended says so" {
   text = "name,sex,sire,dam,flock,group,max_ewes\nR,ram,,,F,,1\nE,ewe,,,F,g,\n"

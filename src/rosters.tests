@@ -1,5 +1,5 @@
 import ./notes
-import ./sheet { NotesFile }
+import ./notes_file { NotesFile }
 
 test "a roster numbers the ewes by group, and keeps the rams in the notes' order" {
   text = """

@@ -1,9 +1,9 @@
 // Turns a herd into the numbers that a plan is chosen by.
 import ./mating { Group, Season }
+import ./mistakes { Mistake }
 import ./notes { Herd }
 import ./percent { Percent }
 import ./promises { Promise, are_filed }
-import ./sheet { Mistake }
 import ./tally { PoorPairing, is_ram_of }
 
 // The season has the herd's groups and rams, in the same order.

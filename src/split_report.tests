@@ -1,5 +1,5 @@
 import ./notes
-import ./sheet { NotesFile }
+import ./notes_file { NotesFile }
 
 test "a split plan that had to be mended says so" {
   text = "name,sex,sire,dam,flock,group,max_ewes\nR,ram,,,F,,1\nE,ewe,,,F,g,\n"
