@@ -31,7 +31,7 @@ pub fn read_header(file_name: Str, text: Str) -> (csv.Reader, Layout) {
   separator = separator_of(text)
   var reader = csv.reader(text, separator)
   headings = read_headings(edit reader)
-  if dittos.have_joined_rows(reader.row, separator, headings.size, column_count) {
+  if dittos.have_joined_headings(reader.row, separator) {
     fail mistake_at("{file_name}:{reader.line}", dittos.complaint)
   }
 

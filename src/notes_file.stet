@@ -14,7 +14,7 @@ fn read_all(file: NotesFile, edit reader: csv.Reader, layout: Layout) -> Sheet {
   quirks = Quirks { invisibles: may_have_invisibles(file.text) }
   var sheet = Sheet {}
   while reader.next() {
-    if dittos.have_joined_rows(reader.row, layout.separator, layout.width, layout.width) {
+    if dittos.have_joined_rows(reader.row, layout.separator, layout.width) {
       fail mistake_at("{file.name}:{reader.line}", dittos.complaint)
     }
 
