@@ -1,96 +1,34 @@
-// These tests run the real main on a simulated machine.
+// Runs the real main on a simulated machine, for the tests in command_tests/.
 import random
 import server/scenarios { CommandResult, read_file, run_command, write_file }
-import ./drawn_notes { Drawing, Shape }
-import ./plain_doubts { namesake_label, with_careless_flocks }
+import ./command_tests/drawn_notes { Drawing, Shape }
+import ./command_tests/plain_doubts { namesake_label, with_careless_flocks }
+import ./command_tests/sample_notes { buurals_lambs, two_families, write_with_grandsire }
 import ./respelling { Speller, with_spaces, without_spaces }
 
 const demo = embed "../demo/"
-const valley = "bat.csv dorj.csv tuya.csv"
+pub const valley = "bat.csv dorj.csv tuya.csv"
+
+pub type Few = Int where 1 <= it <= 3
 
 // Runs a test's commands on a machine that has the demo's notes.
-fn with_tool(scene: fn()) {
+pub fn with_tool(scene: fn()) {
   scenarios.run(main, autostart: false, () => {
     for (name, bytes) in demo { write_file(name, bytes) }
     scene()
   })
 }
 
-fn write_notes(rows: Str) {
+pub fn write_notes(rows: Str) {
   write_file("n.csv", "name,sex,sire,dam,flock,group,max_ewes\n{rows}\n")
 }
 
-fn printed(text: Str, exit_code: u8 = 0) -> CommandResult {
+pub fn printed(text: Str, exit_code: u8 = 0) -> CommandResult {
   CommandResult { exit_code, stdout: "{text}\n" }
 }
 
-fn refused(message: Str) -> CommandResult {
+pub fn refused(message: Str) -> CommandResult {
   CommandResult { exit_code: 2, stderr: "which-ram: {message}\n" }
-}
-
-test "shares lists the ancestors, largest share first" with scenarios {
-  with_tool(() => {
-    expect run_command("shares tsetseg {valley}") == printed("""
-      What Tsetseg inherits:
-      Ancestor  Flock  Share
-      Khar      Bat      50%
-      Alag      Bat      50%
-      Buural    Bat      50%
-      Saaral    Bat      25%
-      Tolbot    Bat      25%
-      """)
-    expect run_command("shares Zochin {valley}") == printed("No ancestor of Zochin is known.")
-  })
-}
-
-test "a share that's all but the whole is shown as 100%" with scenarios {
-  with_tool(() => {
-    var rows: List<Text> = ["r0,ram,,,F,,1", "e120,ewe,r0,e119,F,g,"]
-    for year in 1..120 {
-      rows.push("r{year},ram,r0,e{year - 1},,,")
-      rows.push("e{year},ewe,r{if year % 4 == 0 { 0 } else { year - 1 }},e{year - 1},,,")
-    }
-
-    write_notes(rows.join("\n"))
-    expect run_command("shares e120 n.csv").stdout.lines()[2].words().list() == ["r0", "F", "100%"]
-    expect run_command("why r0 e120 n.csv").stdout.lines()[3].words().list()
-      == ["r0", "F", "100%", "100%"]
-    expect run_command("plan n.csv").stdout.contains("through r0: 100% of him, 100% of her")
-  })
-}
-
-test "kinship covers this season's animals, or all of them" with scenarios {
-  with_tool(() => {
-    write_notes("Son,ram,Old,,F,,5\nOther,ram,,,G,,5\n\"Bor, big\",ewe,Old,Eej,F,hill,")
-    expect run_command("kinship n.csv") == printed("ewe,Son,Other\n\"Bor, big\",12.5,0")
-    expect run_command("kinship n.csv --all")
-      == printed("ewe,Son,Other,Old\n\"Bor, big\",12.5,0,25\nEej,0,0,0")
-
-    write_notes("")
-    expect run_command("kinship n.csv") == printed("ewe")
-  })
-}
-
-test "why shows a pair's shared ancestors, and the gaps in its records" with scenarios {
-  with_tool(() => {
-    expect run_command("why Chono Tsetseg {valley}") == printed("""
-      Chono and Tsetseg have a kinship of 18.75% on the known records.
-
-      Shared ancestor  Flock  His share  Her share
-      Khar             Bat          50%        50%
-      Buural           Bat          25%        50%
-      Tolbot           Bat          25%        25%
-      """)
-    expect run_command("why Zochin Oyu {valley}") == printed("""
-      Zochin and Oyu have a kinship of 0% on the known records.
-
-      The records are too thin to judge, and they may be closer. The notes lack:
-        the parents of Zochin
-        the dam of Oyu
-      """)
-    expect run_command("why Chono Tsetseg {valley} --generations 3").stdout.contains("too thin")
-    expect run_command("why Oyu Zochin {valley}") == refused("Oyu isn't a ram")
-  })
 }
 
 test "bad notes, names and files are refused" with scenarios {
@@ -249,29 +187,6 @@ test "plan needs a group and a ram" with scenarios {
   })
 }
 
-// Ikh Khar is on offer, and Suvd is to be bred. As they stand, the two are unrelated and have full
-// records for two generations.
-const two_families = """
-  Buural,ram,,,Bat,,
-  Saaral,ewe,,,Bat,,
-  Arslan,ram,,,Dorj,,
-  Ulaan,ewe,,,Dorj,,
-  Bukha,ram,,,Bat,,
-  Borlog,ewe,,,Bat,,
-  Shar,ewe,,,Bat,,
-  Tomor,ram,Buural,Saaral,Dorj,,
-  Zeerd,ewe,Arslan,Ulaan,Dorj,,
-  Ikh Khar,ram,Tomor,Zeerd,Dorj,,5
-  Baatar,ram,Bukha,Borlog,Bat,,
-  Alag,ewe,Bukha,Shar,Bat,,
-  Suvd,ewe,Baatar,Alag,Bat,river,
-  """
-
-// Gives Suvd's dam another sire.
-fn write_with_grandsire(name: Str) {
-  write_notes(two_families.replace("Alag,ewe,Bukha", "Alag,ewe,{name}"))
-}
-
 test "a misspelled grandsire is a gap in the records" with scenarios {
   with_tool(() => {
     write_with_grandsire("Ih Khar")
@@ -315,22 +230,6 @@ test "an ancestor with no row isn't a gap if he's farther back than we ask" with
       Worth asking about
         the spelling of parents who have no row: Ih Khar
       """)
-  })
-}
-
-test "the lambs of a sire with no row are half-siblings, and he is one gap" with scenarios {
-  with_tool(() => {
-    write_notes(two_families.replace("ram,Tomor", "ram,Khuren").replace("ewe,Baatar", "ewe,Khuren"))
-    expect run_command("why 'Ikh Khar' Suvd n.csv") == printed("""
-      Ikh Khar and Suvd have a kinship of 12.5% on the known records.
-
-      Shared ancestor  Flock  His share  Her share
-      Khuren                        50%        50%
-
-      The records are too thin to judge, and they may be closer. The notes lack:
-        a row for Khuren
-      """)
-    expect run_command("why Khuren Suvd n.csv").stdout.ends_with("lack:\n  a row for Khuren\n")
   })
 }
 
@@ -428,8 +327,6 @@ test "the printed plan keeps the limit and the rams' allowances" (seed: Int, eig
   shape = Shape { size: 80, ram_count: 10, ewe_count: 20, flock_count: 1, group_names: 7 }
   expect_right_plan(seed, shape, F64(eighths % 100) / 8.0, 2)
 }
-
-type Few = Int where 1 <= it <= 3
 
 // A flock's rams share panels, so here they're out of their order. There are five panels, so one
 // workspace is used twice, and the last isn't full.
@@ -1174,91 +1071,6 @@ test "other characters that can't be seen don't hide a sire, or make a group" wi
   })
 }
 
-test "why asks about a misspelling that's farther back than we ask" with scenarios {
-  with_tool(() => {
-    write_notes("""
-      Buural,ram,,,Bat,,
-      Saaral,ewe,,,Bat,,
-      Arslan,ram,,,Bat,,
-      Ulaan,ewe,,,Bat,,
-      Tomor,ram,Buural,Saaral,Bat,,
-      Zeerd,ewe,Arslan,Ulaan,Bat,,
-      Ikh Khar,ram,Tomor,Zeerd,Bat,,5
-      Bukha,ram,Ih Khar,,Bat,,
-      Chono,ram,Ih Khar,,Bat,,
-      Borlog,ewe,,,Bat,,
-      Shar,ewe,,,Bat,,
-      Baatar,ram,Bukha,Borlog,Bat,,
-      Alag,ewe,Chono,Shar,Bat,,
-      Suvd,ewe,Baatar,Alag,Bat,river,
-      Oyu,ewe,Khuren,Shar,Dorj,spring,
-      """)
-    expect run_command("why 'Ikh Khar' Suvd n.csv") == printed("""
-      Ikh Khar and Suvd have a kinship of 0% on the known records.
-
-      Worth asking about
-        the spelling of parents who have no row: Ih Khar
-      """)
-  })
-}
-
-test "why asks about namesakes too, but not twice about a row that the notes lack" with scenarios {
-  with_tool(() => {
-    write_notes("""
-      Tomor,ram,Buural,,Tuya,,
-      Ulaan,ewe,,,Tuya,,
-      Salkhi,ram,Tomor,Ulaan,Tuya,,5
-      Zeerd,ewe,Arslan,,Dorj,,
-      Alag,ewe,,Zeerd,Gombo,,
-      Oyu,ewe,Khuren,Alag,Gombo,west,
-      """)
-    expect run_command("why Salkhi Oyu n.csv --generations 1") == printed("""
-      Salkhi and Oyu have a kinship of 0% on the known records.
-
-      The records are too thin to judge, and they may be closer. The notes lack:
-        a row for Khuren
-
-      Worth asking about
-        the spelling of parents who have no row: Buural, Arslan
-        whether a dam in another flock is only a namesake, for these ewes: Alag
-      """)
-  })
-}
-
-test "why names each ancestor who has no row, and asks about nobody else's" (
-  seed: Int,
-  flock_count: Few,
-  generations: Few,
-) with scenarios {
-  var rng = random.new(seed)
-  shape = Shape {
-    size: 2 * rng.between(5, 100),
-    ram_count: 5,
-    ewe_count: 5,
-    flock_count,
-    group_names: 1,
-  }
-
-  rows = with_careless_flocks(Drawing(seed, shape).rows, seed)
-  (ram, ewe) = ("a{shape.size - 10}", "a{shape.size - 1}")
-  lineage = plain_doubts.with_ancestors(rows, [ram, ewe])
-  strangers = plain_doubts.without_row(rows).filter(name => lineage.has(name))
-  ewes = plain_doubts.with_dam_elsewhere(rows).filter(name => lineage.has(name))
-  with_tool(() => {
-    write_notes(rows.join("\n"))
-    result = run_command("why {ram} {ewe} n.csv --generations {generations}")
-    (before, asked) = result.stdout.cut_text("\nWorth asking about\n")
-    spellings = strangers.filter(name => not before.contains("  a row for {name}\n"))
-    var lines = ""
-    if not spellings.is_empty() {
-      lines.add("  the spelling of parents who have no row: {spellings.join(", ")}\n")
-    }
-
-    if not ewes.is_empty() { lines.add("  {namesake_label}: {ewes.join(", ")}\n") }
-    expect result.exit_code == 0 and (asked else "") == lines and (asked is none) == (lines == "")
-  })
-}
-
 test "a dash isn't a group, a flock or an allowance" with scenarios {
   with_tool(() => {
     write_notes("""
@@ -1356,22 +1168,6 @@ test "ditto marks are refused if they spread a row over several cells" with scen
     expect run_command("kinship n.csv") == refused_for_ditto("n.csv:3")
   })
 }
-
-// Both ewes are by Buural, and so is each ram on offer but Salkhi, who may only take one.
-const buurals_lambs = """
-  Buural,ram,,,,,
-  Arslan,ram,,,,,
-  Saaral,ewe,,,,,
-  Tolbot,ewe,,,,,
-  Ulaan,ewe,,,,,
-  Khar,ram,Buural,Saaral,Dorj,,5
-  Bor,ram,Buural,Ulaan,Dorj,,5
-  Chono,ram,Buural,Tolbot,Tuya,,5
-  Burged,ram,Buural,Ulaan,Bat,,5
-  Salkhi,ram,Arslan,Ulaan,Tuya,,1
-  Suvd,ewe,Buural,Saaral,Bat,river,
-  Oyu,ewe,Buural,Tolbot,Bat,river,
-  """
 
 test "the neighbors' closest rams are explained next, and --all adds the rest" with scenarios {
   (option, ending) = each(
