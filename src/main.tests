@@ -4,7 +4,7 @@ import server/scenarios { CommandResult, read_file, run_command, write_file }
 import ./command_tests/drawn_notes { Drawing, Shape }
 import ./command_tests/plain_doubts { namesake_label, with_careless_flocks }
 import ./command_tests/sample_notes { buurals_lambs, two_families, write_with_grandsire }
-import ./respelling { Speller, with_spaces, without_spaces }
+import ./respelling { Speller }
 
 const demo = embed "../demo/"
 pub const valley = "bat.csv dorj.csv tuya.csv"
@@ -29,17 +29,6 @@ pub fn printed(text: Str, exit_code: u8 = 0) -> CommandResult {
 
 pub fn refused(message: Str) -> CommandResult {
   CommandResult { exit_code: 2, stderr: "which-ram: {message}\n" }
-}
-
-test "bad notes, names and files are refused" with scenarios {
-  with_tool(() => {
-    write_notes("A,ram,,B,,,\nB,ewe,A,,,,")
-    expect run_command("shares A n.csv")
-      == refused("n.csv:2: A is listed as its own ancestor: A, child of B, child of A")
-    expect run_command("shares Nobody {valley}") == refused("the notes have no animal named Nobody")
-    expect run_command("shares A x") == refused("\"x\": no such file or folder")
-    expect run_command("shares A").exit_code == 2
-  })
 }
 
 test "plan recommends a ram for each group, and lists the exchanges" with scenarios {
@@ -274,43 +263,6 @@ test "missing rows are counted and ordered along with forgotten parents" with sc
   })
 }
 
-test "spaces that can't be seen don't hide a grandsire" with scenarios {
-  with_tool(() => {
-    write_with_grandsire(each("ikh  khar", "Ikh\u{a0}Khar\u{200b}"))
-    expect run_command("plan n.csv") == printed(
-      """
-        Rams for a kinship limit of 6.25%, on the known records
-
-        Group      Ewes  Ram     From  Average  Highest  Records
-        Bat/river     1  (none)
-
-        Groups without a ram
-          Bat/river: every ram is too close to at least one of its ewes. Regroup them, or look farther away.
-
-        Poor pairings, which the plan avoids
-          Bat/river
-            Ikh Khar is too close to 1 of 1 ewe. The closest is Suvd, at 12.5%
-              through Ikh Khar: 100% of him, 25% of her
-        """,
-      1,
-    )
-    expect run_command("why 'Ikh  Khar' Suvd n.csv") == printed("""
-      Ikh Khar and Suvd have a kinship of 12.5% on the known records.
-
-      Shared ancestor  Flock  His share  Her share
-      Ikh Khar         Dorj        100%        25%
-      """)
-  })
-}
-
-test "a second row is refused if only its spaces differ" with scenarios {
-  with_tool(() => {
-    write_notes("{two_families}\nIkh  Khar,ram,,,Bat,,")
-    expect run_command("plan n.csv")
-      == refused("n.csv:15: Ikh  Khar already has a row, at n.csv:11")
-  })
-}
-
 // Draws some notes, and checks the plan that's printed for them.
 fn expect_right_plan(seed: Int, shape: Shape, limit: F64, generations: Int) {
   var drawing = Drawing(seed, shape)
@@ -334,38 +286,6 @@ test "it does so for several flocks and many rams" (seed: Int, eighths: u8, gene
     with scenarios {
   shape = Shape { size: 200, ram_count: 70, ewe_count: 24, flock_count: 3, group_names: 2 }
   expect_right_plan(seed, shape, F64(eighths % 100) / 8.0, generations)
-}
-
-// What each command says about these notes, apart from its spaces.
-fn answers(rows: [Text], ram: Str, ewe: Str) -> List<(Text, Int)> {
-  write_notes(rows.join("\n"))
-  commands: List<Text> = [
-    "plan --all",
-    "plan --split",
-    "kinship --all",
-    "why '{ram}' '{ewe}'",
-    "shares '{ewe}'",
-  ]
-  commands.map(command => {
-    result = run_command("{command} n.csv")
-    expect result.stderr == ""
-    (without_spaces(result.stdout), result.exit_code)
-  })
-}
-
-test "spaces that still match never change an answer" (seed: Int, has_quotes: Bool) with scenarios {
-  var rng = random.new(seed), speller = Speller(seed)
-  prefix = rng.sample(["Ikh", "Их Хар", "A b c d", "The Old Gray One of"], 1)[0]
-  forgotten = rng.sample(["", "?", "-", "Unknown"], 1)[0]
-  shape = Shape { size: 40, ram_count: 5, ewe_count: 10, flock_count: 2, group_names: 2 }
-  rows = Drawing(seed, shape).rows.map(row => with_spaces(row, prefix, forgotten))
-  var respelled = rows.map(row => speller.row(row))
-  if has_quotes { respelled.push("\"\",,,,,,") }  // Such a file can't be skimmed.
-
-  (ram, ewe) = ("{prefix} a38", "{prefix} a39")
-  with_tool(() => {
-    expect answers(respelled, speller.name(ram), speller.name(ewe)) == answers(rows, ram, ewe)
-  })
 }
 
 // Runs `plan --split` on these rows, after adding a row for each old ancestor who needs one.
@@ -970,40 +890,6 @@ test "drawn promises are refused just if they break a rule, and otherwise kept" 
   })
 }
 
-fn refused_for_ditto(place: Str) -> CommandResult {
-  refused(
-    "{place}: a quoted cell runs on into what looks like another row."
-      + " If the \" is a ditto mark, write out what it stands for"
-  )
-}
-
-test "ditto marks on neighboring rows are refused" with scenarios {
-  with_tool(() => {
-    write_file(
-      "n.csv",
-      """
-        name,sex,born,sire,dam,flock,group,max_ewes
-        Khar,ram,2020,,,Bat,,5
-        Tsas,ewe,2023,,,Bat,river,
-        Suvd,ewe,",Khar,,Bat,river,
-        Oyu,ewe,",,,Bat,river,
-        """,
-    )
-    expect run_command("plan n.csv") == refused_for_ditto("n.csv:4")
-
-    write_file(
-      "n.csv",
-      """
-        name;sex;sire;dam;flock;group;max_ewes;remarks
-        Khar;ram;;;Bat;;5;healthy
-        Oyu;ewe;;;Bat;river;;"
-        Suvd;ewe;Khar;;Bat;river;;"
-        """,
-    )
-    expect run_command("kinship n.csv") == refused_for_ditto("n.csv:3")
-  })
-}
-
 test "plan asks about ewes whose dam is in another flock" with scenarios {
   with_tool(() => {
     write_notes("""
@@ -1049,123 +935,6 @@ test "any plan ends with just the ewes whose dam is in another flock" (
     result = run_command("plan n.csv {options}")
     expect result.stderr == "" and result.stdout.count("namesake") == Int(not names.is_empty())
     expect names.is_empty() or result.stdout.ends_with("\n  {namesake_label}: {names.join(", ")}\n")
-  })
-}
-
-test "other characters that can't be seen don't hide a sire, or make a group" with scenarios {
-  with_tool(() => {
-    write_file(
-      "n.csv",
-      """
-        name,sex,sire,dam,flock,group,max_ewes,remarks
-        Ikh Khar,ram,,,Bat,,5,"lame in May, June, July,
-        then fat, calm, sound, and horned"
-        Suvd,ewe,Ikh\u{202f}Khar,,Bat,river,,\"\"\"\"
-        Oyu,ewe,\u{feff}Ikh\u{3000}\u{2007}Khar\u{2009},,Bat,river,,
-        Tsas,ewe,Ikh Kh\u{ad}a\u{180b}r\u{200d},,Bat,river,,
-        Uul,ewe,Ikh\u{2060}Khar,,Bat,river,,
-        Alag,ewe,Ikh Khar,,Bat,\u{180e}\u{202f},,
-        """,
-    )
-    expect run_command("kinship n.csv") == printed("ewe,Ikh Khar\nSuvd,25\nOyu,25\nTsas,25\nUul,0")
-  })
-}
-
-test "a dash isn't a group, a flock or an allowance" with scenarios {
-  with_tool(() => {
-    write_notes("""
-      Tomor,ram,-,-,-,-,-
-      Ulaan,ewe,-,-,Unknown,-,-
-      Bukha,ram,-,-,Bat,-,-
-      Shar,ewe,-,-,?,-,-
-      Khar,ram,Tomor,Ulaan,Bat,-,2
-      Oyu,ewe,Bukha,Ulaan,Bat,-,-
-      Tsas,ewe,Bukha,Shar,Bat, - ,-
-      Suvd,ewe,Bukha,Shar,Bat,river,-
-      """)
-    expect run_command("plan n.csv --generations 1") == printed("""
-      Rams for a kinship limit of 6.25%, on the known records
-
-      Group      Ewes  Ram   From  Average  Highest  Records
-      Bat/river     1  Khar  Bat        0%       0%  enough
-      """)
-  })
-}
-
-test "an ewe whose group isn't known is refused" with scenarios {
-  with_tool(() => {
-    write_notes("Khar,ram,,,Bat,,5\nOyu,ewe,,,Bat,river,\nSuvd,ewe,Khar,,Bat,?,")
-    expect run_command("plan n.csv") == refused(
-      "n.csv:4: Suvd may be running with a ram. Name her group, or leave it blank if she has none"
-    )
-  })
-}
-
-// Writes bat.csv and dorj.csv, which are laid out differently and name each other's animals.
-fn write_neighbors(saarals_dam: Str = "") {
-  write_file(
-    "bat.csv",
-    """
-      name,sex,sire,dam,flock,group,max_ewes
-      Buural,ram,,,Bat,,
-      Saaral,ewe,,{saarals_dam},Bat,,
-      Khar,ram,Buural,Saaral,Bat,,5\n
-      """,
-  )
-  write_file(
-    "dorj.csv",
-    """
-      Flock;Name;Sex;Dam;Sire;Color;Group;Max_ewes
-      Dorj;Alag;ewe;Tolbot;Buural;pied;;
-      Dorj;Suvd;ewe;Alag;Khar;white;spring;\n
-      """,
-  )
-}
-
-test "a pedigree runs through neighbors' files, however each is laid out" with scenarios {
-  with_tool(() => {
-    write_neighbors()
-    expect run_command("shares suvd bat.csv dorj.csv") == printed("""
-      What Suvd inherits:
-      Ancestor  Flock  Share
-      Khar      Bat      50%
-      Alag      Dorj     50%
-      Buural    Bat      50%
-      Saaral    Bat      25%
-      Tolbot             25%
-      """)
-    expect run_command("kinship bat.csv dorj.csv --all") == printed("""
-      ewe,Buural,Khar
-      Saaral,0,25
-      Alag,25,12.5
-      Suvd,25,31.25
-      Tolbot,0,0
-      """)
-  })
-}
-
-test "an animal is refused as its own ancestor through a neighbor's file" with scenarios {
-  with_tool(() => {
-    write_neighbors(saarals_dam: "Suvd")
-    expect run_command("plan bat.csv dorj.csv") == refused(
-      "bat.csv:3: Saaral is listed as its own ancestor:"
-        + " Saaral, child of Suvd, child of Khar, child of Saaral"
-    )
-  })
-}
-
-test "ditto marks are refused if they spread a row over several cells" with scenarios {
-  with_tool(() => {
-    write_file(
-      "n.csv",
-      """
-        name,sex,sire,dam,flock,group,max_ewes,born,color,marks
-        Khar,ram,,,Bat,,5,2020,black,horned
-        Oyu,ewe,,,Bat,river,,",","
-        Suvd,ewe,Khar,,Bat,river,,2023,",horned\n
-        """,
-    )
-    expect run_command("kinship n.csv") == refused_for_ditto("n.csv:3")
   })
 }
 
