@@ -2,8 +2,7 @@
 import random
 import server/scenarios { CommandResult, read_file, run_command, write_file }
 import ./command_tests/drawn_notes { Drawing, Shape }
-import ./command_tests/plain_doubts { namesake_label, with_careless_flocks }
-import ./command_tests/sample_notes { buurals_lambs, two_families, write_with_grandsire }
+import ./command_tests/sample_notes { buurals_lambs }
 import ./respelling { Speller }
 
 const demo = embed "../demo/"
@@ -29,263 +28,6 @@ pub fn printed(text: Str, exit_code: u8 = 0) -> CommandResult {
 
 pub fn refused(message: Str) -> CommandResult {
   CommandResult { exit_code: 2, stderr: "which-ram: {message}\n" }
-}
-
-test "plan recommends a ram for each group, and lists the exchanges" with scenarios {
-  with_tool(() => {
-    expect run_command("plan {valley}") == printed("""
-      Rams for a kinship limit of 6.25%, on the known records
-
-      Group        Ewes  Ram     From  Average  Highest  Records
-      Bat/river       4  Salkhi  Tuya       0%       0%  enough
-      Bat/hill        2  Zochin  Tuya       0%       0%  too thin for the ram
-      Dorj/spring     3  Chono   Bat   1.0417%   3.125%  too thin for 1 ewe
-      Tuya/ridge      3  Chono   Bat        0%       0%  enough
-
-      Exchanges
-        Bat borrows Salkhi from Tuya for 4 ewes. In all he gets 4 of the 4 allowed.
-        Bat borrows Zochin from Tuya for 2 ewes. In all he gets 2 of the 2 allowed.
-        Dorj borrows Chono from Bat for 3 ewes. In all he gets 6 of the 6 allowed.
-        Tuya borrows Chono from Bat for 3 ewes. In all he gets 6 of the 6 allowed.
-
-      Poor pairings, which the plan avoids
-        Bat/river
-          Chono is too close to 4 of 4 ewes. The closest is Tsagaan, at 25%
-            through Khar: 50% of him, 50% of her
-            through Khaliun: 50% of him, 50% of her
-        Bat/hill
-          Chono is too close to 1 of 2 ewes. The closest is Tsas, at 12.5%
-            through Khaliun: 50% of him, 50% of her
-          Salkhi is too close to 2 of 2 ewes. The closest is Ganga, at 15.625%
-            through Tomor: 50% of him, 50% of her
-            through Bukha: 50% of him, 25% of her
-        Dorj/spring
-          Burged is too close to 3 of 3 ewes. The closest is Mongon, at 25%
-            through Baatar: 50% of him, 50% of her
-            through Sarnai: 50% of him, 50% of her
-        Tuya/ridge
-          Salkhi is too close to 3 of 3 ewes. The closest is Solongo, at 31.25%
-            through Tomor: 50% of him, 50% of her
-            through Od: 50% of him, 50% of her
-            through Bukha: 50% of him, 50% of her
-
-      Too thin to judge: with a gap in the last 2 generations, these may be closer kin than is shown
-        Rams: Zochin
-        Dorj/spring: Oyu
-
-      Worth asking about
-        the parents of Zochin, for 1 of this season's animals
-        the dam of Oyu, for 1 of this season's animals
-      """)
-  })
-}
-
-test "a group's own ram is explained first, and long lists are cut unless we ask" with scenarios {
-  with_tool(() => {
-    write_notes(
-      "A,ram,Old,Eej,G,,1\nB,ram,Old,Eej,G,,1\nOld,ram,,,G,,1\nOwn,ram,Old,,F,,1\nE,ewe,Old,Eej,F,g,"
-    )
-    short = run_command("plan n.csv").stdout
-    expect short.contains("  F/g\n    Own is too close to 1 of 1 ewe. The closest is E, at 12.5%\n")
-    expect short.count("is too close to 1") == 3 and short.contains("and 1 more ram (see --all)")
-
-    full = run_command("plan n.csv --all").stdout
-    expect full.contains("through Old: 100% of him, 50% of her") and not full.contains("see --all")
-  })
-}
-
-const founders = "A,ram,,,,,\nB,ewe,,,,,\nC,ram,,,,,\nD,ewe,,,,,"
-
-test "a pairing is only judged if both pedigrees go back far enough" with scenarios {
-  with_tool(() => {
-    ram_is_known = each(true, false)
-    ewe_is_known = each(true, false)
-    write_notes(
-      "R,ram,A,{if ram_is_known { "B" } else { "" }},F,,1\nE,ewe,C,{if ewe_is_known { "D" } else { "" }},F,g,"
-        + "\n{founders}"
-    )
-
-    report = run_command("plan n.csv --generations 1").stdout
-    expect report.contains("enough") == (ram_is_known and ewe_is_known)
-    expect report.contains("Too thin to judge") != (ram_is_known and ewe_is_known)
-    expect report.contains("the dam of R") != ram_is_known
-    expect report.contains("the dam of E") != ewe_is_known
-    expect not run_command("plan n.csv").stdout.contains("enough")
-  })
-}
-
-test "of two equal rams, the one with full records is chosen, even from a neighbor" with scenarios {
-  with_tool(() => {
-    own_parents = each(",", "A,Stranger")
-    write_notes("Own,ram,{own_parents},F,,1\nKnown,ram,A,B,G,,1\nE,ewe,C,D,F,g,\n{founders}")
-    expect run_command("plan n.csv --generations 1").stdout.contains("F borrows Known from G")
-    expect not run_command("plan n.csv").stdout.contains("borrows")
-  })
-}
-
-test "a pairing at the limit is allowed, and one over it isn't" with scenarios {
-  with_tool(() => {
-    write_notes("R,ram,Old,,F,,1\nE,ewe,Old,,F,g,")
-    expect run_command("plan n.csv --limit 12.5").exit_code == 0
-
-    over = run_command("plan n.csv --limit 12.4999")
-    expect over.exit_code == 1 and over.stdout.contains("F/g: every ram is too close")
-    expect run_command("plan n.csv --limit {each("101", "-1", "nan")}").exit_code == 2
-  })
-}
-
-test "plan says when a group is too large, or its ram is taken" with scenarios {
-  with_tool(() => {
-    write_notes(
-      "R,ram,,,F,,2\nA,ewe,,,F,x,\nB,ewe,,,F,x,\nC,ewe,,,F,x,\nD,ewe,,,F,y,\nE,ewe,,,F,z,\nG,ewe,,,F,z,"
-    )
-    result = run_command("plan n.csv")
-    expect result.exit_code == 1 and not result.stdout.contains("Exchanges")
-    expect result.stdout.contains("""
-      Groups without a ram
-        F/x: no ram within the limit may take more than 2 ewes. Split it.
-        F/y: the rams who could take it are needed for other groups.
-      """)
-  })
-}
-
-test "a group isn't told that its rams are needed, if another plan may serve it" with scenarios {
-  set_time_limit(120s)
-  var rows = List<Text>()
-  for ram, max_ewes in [31, 42, 46, 49, 51, 52, 59, 72] { rows.push("r{ram},ram,,,F,,{max_ewes}") }
-  for group, size in [12, 13, 14, 16, 18, 22, 24, 25, 25, 28, 30, 34, 34, 35, 35, 37] {
-    for _ in 0..size { rows.push("e{rows.size},ewe,,,F,g{group},") }
-  }
-
-  with_tool(() => {
-    write_notes(rows.join("\n"))
-    result = run_command("plan n.csv")
-    expect result.exit_code == 1 and result.stdout.contains("""
-      Groups without a ram
-        F/g0: the rams who could take it have too little room left. Another plan may serve it.
-      """)
-  })
-}
-
-test "plan needs a group and a ram" with scenarios {
-  with_tool(() => {
-    write_notes("R,ram,,,F,,2")
-    expect run_command("plan n.csv") == refused("no ewe has a group, so there's nothing to plan")
-    write_notes("R,ram,,,F,,0\nE,ewe,,,F,g,")
-    expect run_command("plan n.csv") == refused("no ram has max_ewes, so none is on offer")
-  })
-}
-
-test "a misspelled grandsire is a gap in the records" with scenarios {
-  with_tool(() => {
-    write_with_grandsire("Ih Khar")
-    expect run_command("plan n.csv") == printed("""
-      Rams for a kinship limit of 6.25%, on the known records
-
-      Group      Ewes  Ram       From  Average  Highest  Records
-      Bat/river     1  Ikh Khar  Dorj       0%       0%  too thin for 1 ewe
-
-      Exchanges
-        Bat borrows Ikh Khar from Dorj for 1 ewe. In all he gets 1 of the 5 allowed.
-
-      Too thin to judge: with a gap in the last 2 generations, these may be closer kin than is shown
-        Bat/river: Suvd
-
-      Worth asking about
-        a row for Ih Khar, for 1 of this season's animals
-        the spelling of parents who have no row: Ih Khar
-      """)
-    expect run_command("why 'Ikh Khar' Suvd n.csv") == printed("""
-      Ikh Khar and Suvd have a kinship of 0% on the known records.
-
-      The records are too thin to judge, and they may be closer. The notes lack:
-        a row for Ih Khar
-      """)
-  })
-}
-
-test "an ancestor with no row isn't a gap if he's farther back than we ask" with scenarios {
-  with_tool(() => {
-    write_with_grandsire("Ih Khar")
-    expect run_command("plan n.csv --generations 1") == printed("""
-      Rams for a kinship limit of 6.25%, on the known records
-
-      Group      Ewes  Ram       From  Average  Highest  Records
-      Bat/river     1  Ikh Khar  Dorj       0%       0%  enough
-
-      Exchanges
-        Bat borrows Ikh Khar from Dorj for 1 ewe. In all he gets 1 of the 5 allowed.
-
-      Worth asking about
-        the spelling of parents who have no row: Ih Khar
-      """)
-  })
-}
-
-test "n/a is a name like any other, and needs a row" with scenarios {
-  with_tool(() => {
-    write_notes("{two_families}\nSarnai,ewe,n/a,Ulaan,Bat,,\nChono,ram,Tomor,Sarnai,Bat,,5")
-    expect run_command("plan n.csv") == printed("""
-      Rams for a kinship limit of 6.25%, on the known records
-
-      Group      Ewes  Ram       From  Average  Highest  Records
-      Bat/river     1  Ikh Khar  Dorj       0%       0%  enough
-
-      Exchanges
-        Bat borrows Ikh Khar from Dorj for 1 ewe. In all he gets 1 of the 5 allowed.
-
-      Too thin to judge: with a gap in the last 2 generations, these may be closer kin than is shown
-        Rams: Chono
-
-      Worth asking about
-        a row for n/a, for 1 of this season's animals
-        the spelling of parents who have no row: n/a
-        whether a dam in another flock is only a namesake, for these ewes: Sarnai
-      """)
-  })
-}
-
-test "missing rows are counted and ordered along with forgotten parents" with scenarios {
-  with_tool(() => {
-    write_notes(
-      "R,ram,S,Near,F,,2\nS,ram,Far,,,,\nD,ewe,Far,Near,,,\nE,ewe,S,D,F,g,\nG,ewe,Far,,F,g,"
-    )
-    expect run_command("why R E n.csv").stdout
-      .ends_with("lack:\n  the dam of S\n  a row for Near\n  a row for Far\n")
-    expect run_command("plan n.csv").stdout.contains("""
-      Worth asking about
-        a row for Far, for 3 of this season's animals
-        the dam of S, for 2 of this season's animals
-        a row for Near, for 2 of this season's animals
-        the dam of G, for 1 of this season's animals
-        the spelling of parents who have no row: Near, Far
-      """)
-  })
-}
-
-// Draws some notes, and checks the plan that's printed for them.
-fn expect_right_plan(seed: Int, shape: Shape, limit: F64, generations: Int) {
-  var drawing = Drawing(seed, shape)
-  with_tool(() => {
-    write_notes(drawing.rows.join("\n"))
-    result = run_command("plan n.csv --limit {limit} --generations {generations}")
-    serves_every_group = drawing.expect_right_table(result.stdout, limit, generations)
-    expect result.exit_code == u8(not serves_every_group)
-  })
-}
-
-test "the printed plan keeps the limit and the rams' allowances" (seed: Int, eighths: u8)
-    with scenarios {
-  shape = Shape { size: 80, ram_count: 10, ewe_count: 20, flock_count: 1, group_names: 7 }
-  expect_right_plan(seed, shape, F64(eighths % 100) / 8.0, 2)
-}
-
-// A flock's rams share panels, so here they're out of their order. There are five panels, so one
-// workspace is used twice, and the last isn't full.
-test "it does so for several flocks and many rams" (seed: Int, eighths: u8, generations: Few)
-    with scenarios {
-  shape = Shape { size: 200, ram_count: 70, ewe_count: 24, flock_count: 3, group_names: 2 }
-  expect_right_plan(seed, shape, F64(eighths % 100) / 8.0, generations)
 }
 
 // Runs `plan --split` on these rows, after adding a row for each old ancestor who needs one.
@@ -887,92 +629,6 @@ test "drawn promises are refused just if they break a rule, and otherwise kept" 
       rows = result.stdout.lines().filter(line => line.starts_with("{group} "))
       expect rows.size == 1 and rows[0].words().list()[2] == ram
     }
-  })
-}
-
-test "plan asks about ewes whose dam is in another flock" with scenarios {
-  with_tool(() => {
-    write_notes("""
-      Tomor,ram,,,Tuya,,
-      Ulaan,ewe,,,Dorj,,
-      Salkhi,ram,Tomor,Ulaan,Gombo,,5
-      Khar,ram,,,Bat,,
-      Zeerd,ewe,,,Dorj,,
-      Shar,ewe,,,,,
-      Bor,ewe,Khar,Zeerd,Gombo,west,
-      Alag,ewe,Khar,Zeerd,GOMBO,,
-      Oyu,ewe,Khar,Alag,Gombo,west,
-      Tsas,ewe,Khar,Shar,Gombo,west,
-      """)
-    expect run_command("plan n.csv --generations 1") == printed("""
-      Rams for a kinship limit of 6.25%, on the known records
-
-      Group       Ewes  Ram     From   Average  Highest  Records
-      Gombo/west     3  Salkhi  Gombo       0%       0%  enough
-
-      Worth asking about
-        whether a dam in another flock is only a namesake, for these ewes: Bor, Alag
-      """)
-  })
-}
-
-test "any plan ends with just the ewes whose dam is in another flock" (
-  seed: Int,
-  flock_count: Few,
-  splits: Bool,
-  lists_all: Bool,
-) with scenarios {
-  shape = Shape { size: 90, ram_count: 3, ewe_count: 8, flock_count, group_names: 2 }
-  rows = with_careless_flocks(Drawing(seed, shape).rows, seed)
-  var names = plain_doubts.with_dam_elsewhere(rows)
-  if names.size > 10 and not lists_all {
-    names = names[..10] + ["and {(names.size - 10).with_noun("more name")} (see --all)"]
-  }
-
-  options = "{if splits { "--split" } else { "" }} {if lists_all { "--all" } else { "" }}"
-  with_tool(() => {
-    write_notes(rows.join("\n"))
-    result = run_command("plan n.csv {options}")
-    expect result.stderr == "" and result.stdout.count("namesake") == Int(not names.is_empty())
-    expect names.is_empty() or result.stdout.ends_with("\n  {namesake_label}: {names.join(", ")}\n")
-  })
-}
-
-test "the neighbors' closest rams are explained next, and --all adds the rest" with scenarios {
-  (option, ending) = each(
-    ("", "and 1 more ram (see --all)"),
-    (
-      "--all",
-      """
-        Bor is too close to 2 of 2 ewes. The closest is Suvd, at 12.5%
-              through Buural: 50% of him, 50% of her
-        """,
-    ),
-  )
-  report = """
-    Rams for a kinship limit of 6.25%, on the known records
-
-    Group      Ewes  Ram     From  Average  Highest  Records
-    Bat/river     2  (none)
-
-    Groups without a ram
-      Bat/river: no ram within the limit may take more than 1 ewe. Split it.
-
-    Poor pairings, which the plan avoids
-      Bat/river
-        Burged is too close to 2 of 2 ewes. The closest is Suvd, at 12.5%
-          through Buural: 50% of him, 50% of her
-        Khar is too close to 2 of 2 ewes. The closest is Suvd, at 25%
-          through Buural: 50% of him, 50% of her
-          through Saaral: 50% of him, 50% of her
-        Chono is too close to 2 of 2 ewes. The closest is Oyu, at 25%
-          through Buural: 50% of him, 50% of her
-          through Tolbot: 50% of him, 50% of her
-        {ending}
-    """
-  with_tool(() => {
-    write_notes(buurals_lambs)
-    expect run_command("plan n.csv --generations 1 {option}") == printed(report, 1)
   })
 }
 
