@@ -4,22 +4,9 @@ import server/scenarios { run_command }
 import ../main { Few, printed, valley, with_tool, write_notes }
 import ./drawn_notes { Drawing, Shape }
 
-// Runs `plan --split` on these rows, after adding a row for each old ancestor who needs one.
 fn expect_split(options: Str, exit_code: u8, rows: Str, report: Str) {
-  var all = "\n{rows}"
-  for (sex, names) in [
-    ("ram", "Baatar Tomor Buural"),
-    ("ewe", "Sarnai Od Naran Saran Khaliun Mongon"),
-  ] {
-    for name in names.words() {
-      if all.contains(",{name},") and not all.contains("\n{name},") {
-        all.add("\n{name},{sex},,,,,")
-      }
-    }
-  }
-
   with_tool(() => {
-    write_notes(all.trim())
+    write_notes(rows)
     expect run_command("plan n.csv --split {options}") == printed(report, exit_code)
   })
 }
@@ -32,6 +19,12 @@ test "a group is split between the rams that each ewe may have" with scenarios {
     Oyu,ewe,Bor,Naran,Bat,river,
     Tsas,ewe,Khar,,Bat,river,
     Ganga,ewe,Bor,Saran,Bat,river,
+    Baatar,ram,,,,,
+    Tomor,ram,,,,,
+    Sarnai,ewe,,,,,
+    Od,ewe,,,,,
+    Naran,ewe,,,,,
+    Saran,ewe,,,,,
     """
   expect_split("--generations 1", 0, rows, """
     Rams for a kinship limit of 6.25%, on the known records
@@ -73,6 +66,12 @@ test "each ewe without a ram is told why" with scenarios {
     Oyu,ewe,Baatar,Naran,Bat,river,
     Tsas,ewe,Arslan,Saran,Bat,river,
     Ganga,ewe,Bukha,Saran,Bat,river,
+    Baatar,ram,,,,,
+    Tomor,ram,,,,,
+    Sarnai,ewe,,,,,
+    Od,ewe,,,,,
+    Naran,ewe,,,,,
+    Saran,ewe,,,,,
     """
   expect_split("--generations 1", 1, rows, """
     Rams for a kinship limit of 6.25%, on the known records
@@ -112,6 +111,14 @@ test "a plan that serves every group isn't changed by --split" with scenarios {
     Suvd,ewe,Arslan,Naran,Bat,river,
     Oyu,ewe,Bukha,Naran,Bat,river,
     Tsas,ewe,Arslan,Saran,Bat,river,
+    Baatar,ram,,,,,
+    Tomor,ram,,,,,
+    Sarnai,ewe,,,,,
+    Od,ewe,,,,,
+    Naran,ewe,,,,,
+    Saran,ewe,,,,,
+    Khaliun,ewe,,,,,
+    Mongon,ewe,,,,,
     """
   expect_split("--generations 1", 0, rows, """
     Rams for a kinship limit of 6.25%, on the known records
@@ -135,6 +142,15 @@ test "a group that's too large for any ram is split where kinship is lowest" wit
     Tsas,ewe,Arslan,Saran,Bat,river,
     Ganga,ewe,Arslan,Saran,Bat,river,
     Solongo,ewe,Buural,Suvd,Bat,river,
+    Baatar,ram,,,,,
+    Tomor,ram,,,,,
+    Buural,ram,,,,,
+    Sarnai,ewe,,,,,
+    Od,ewe,,,,,
+    Naran,ewe,,,,,
+    Saran,ewe,,,,,
+    Khaliun,ewe,,,,,
+    Mongon,ewe,,,,,
     """
   expect_split("--generations 1", 0, rows, """
     Rams for a kinship limit of 6.25%, on the known records
@@ -164,6 +180,14 @@ test "a group isn't split for lower kinship, even if another has to be" with sce
     Tsas,ewe,Arslan,Saran,Bat,river,
     Ganga,ewe,Khar,Saran,Bat,hill,
     Solongo,ewe,Bor,Saran,Bat,hill,
+    Baatar,ram,,,,,
+    Tomor,ram,,,,,
+    Sarnai,ewe,,,,,
+    Od,ewe,,,,,
+    Naran,ewe,,,,,
+    Saran,ewe,,,,,
+    Khaliun,ewe,,,,,
+    Mongon,ewe,,,,,
     """
   expect_split("--generations 1", 0, rows, """
     Rams for a kinship limit of 6.25%, on the known records
@@ -198,6 +222,13 @@ test "a ram's pens share his allowance, whichever flock they're in" with scenari
     Tsas,ewe,Buural,Naran,Bat,river,
     Ganga,ewe,Bor,Saran,Dorj,river,
     Solongo,ewe,Bor,Saran,Dorj,river,
+    Baatar,ram,,,,,
+    Tomor,ram,,,,,
+    Buural,ram,,,,,
+    Sarnai,ewe,,,,,
+    Od,ewe,,,,,
+    Naran,ewe,,,,,
+    Saran,ewe,,,,,
     """
   expect_split("", 0, rows, """
     Rams for a kinship limit of 6.25%, on the known records
@@ -248,6 +279,12 @@ test "the ewes who go without count as a pen" with scenarios {
     Tsas,ewe,Buural,Naran,Bat,river,
     Ganga,ewe,Arslan,Saran,Bat,hill,
     Solongo,ewe,Arslan,Saran,Bat,hill,
+    Baatar,ram,,,,,
+    Buural,ram,,,,,
+    Sarnai,ewe,,,,,
+    Naran,ewe,,,,,
+    Saran,ewe,,,,,
+    Khaliun,ewe,,,,,
     """
   expect_split("--generations 1", 1, rows, """
     Rams for a kinship limit of 6.25%, on the known records
@@ -285,6 +322,13 @@ test "ties go to full records and then to our own ram, and a pen's list is never
     E9,ewe,Baatar,Naran,Bat,river,
     E10,ewe,Baatar,Naran,Bat,river,
     E11,ewe,Baatar,Naran,Bat,river,
+    Baatar,ram,,,,,
+    Tomor,ram,,,,,
+    Buural,ram,,,,,
+    Sarnai,ewe,,,,,
+    Od,ewe,,,,,
+    Naran,ewe,,,,,
+    Saran,ewe,,,,,
     """
   expect_split("--limit 12.5 --generations 1", 0, rows, """
     Rams for a kinship limit of 12.5%, on the known records
