@@ -1,7 +1,6 @@
+import ./helpers { herd_of }
 import ./kinship
 import ./models { random_parents }
-import ./notes
-import ./notes_file { NotesFile }
 
 test "a cell is the number as it's shown elsewhere" {
   var out = [u8(0); max_cell_size]
@@ -19,13 +18,13 @@ fn name_of(id: Id?) -> Text {
 }
 
 test "the table is what a CSV writer makes of each pair's kinship, on pages of any size" {
-  var text = "name,sex,sire,dam,flock,group,max_ewes\n"
+  var rows = ""
   for id, parents in random_parents(1, 140, each(4, 25)) {
     sex = if id % 2 == 0 { "ram" } else { "ewe" }
-    text.add("{name_of(Id(id))},{sex},{name_of(parents.sire)},{name_of(parents.dam)},F{id % 3},,\n")
+    rows.add("{name_of(Id(id))},{sex},{name_of(parents.sire)},{name_of(parents.dam)},F{id % 3},,\n")
   }
 
-  herd = notes.read_herd([:whole(NotesFile { name: "a", text })])
+  herd = herd_of(rows)
   (rams, ewes) = (herd.all_of(:ram)[..20].list(), herd.all_of(:ewe))
   var writer = csv.Writer.for_people(',', line_ending: :lf)
   writer.write_cell("ewe")

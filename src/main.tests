@@ -1,5 +1,6 @@
 // Runs the real main on a simulated machine, for the tests in command_tests/.
 import server/scenarios { CommandResult, write_file }
+import ./helpers { file_of }
 
 const demo = embed "../demo/"
 pub const valley = "bat.csv dorj.csv tuya.csv"
@@ -14,9 +15,7 @@ pub fn with_tool(scene: fn()) {
   })
 }
 
-pub fn write_notes(rows: Str) {
-  write_file("n.csv", "name,sex,sire,dam,flock,group,max_ewes\n{rows}\n")
-}
+pub fn write_notes(rows: Str) { write_file("n.csv", file_of("{rows}\n").text) }
 
 pub fn printed(text: Str, exit_code: u8 = 0) -> CommandResult {
   CommandResult { exit_code, stdout: "{text}\n" }

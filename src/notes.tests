@@ -1,32 +1,21 @@
 import random
+import ./helpers { file_of, herd_of, verdict }
 import ./plain_notes { Animal }
 import ./respelling { Speller, invisibles, odd_spaces }
 
-const header = "name,sex,sire,dam,flock,group,max_ewes\n"
-
 fn read_files(files: [NotesFile], piece_size: Size = usual_piece_size) -> Herd {
   read_herd(files.map(file => Source.whole(file)), piece_size)
-}
-
-fn herd_of(rows: Str) -> Herd {
-  read_files([NotesFile { name: "a.csv", text: "{header}{rows}" }])
 }
 
 fn Herd.without_row(self) -> List<Id> {
   List.filled_by(@sexes.size - @row_count, at => Id(@row_count + at))
 }
 
-fn refusal(rows: Str) -> Text {
-  _ = herd_of(rows) catch mistake { return mistake.message }
-  "accepted"
-}
+fn refusal(rows: Str) -> Text { verdict(() => herd_of(rows)) }
 
 test "neighbors' files make one herd, however names are capitalized and columns are laid out" {
   herd = read_files([
-    NotesFile {
-      name: "a",
-      text: "{header}Алаг,ewe, хар ,?,Bat,river,\n,,,,,,\nBor,EWE,-,Алаг,BAT,River,\n",
-    },
+    file_of("Алаг,ewe, хар ,?,Bat,river,\n,,,,,,\nBor,EWE,-,Алаг,BAT,River,\n"),
     NotesFile {
       name: "b",
       text: "Flock;Name;Color;Sex;Dam;Sire;Group;Max_ewes\r\nDorj;Хар;black;ram;Unknown;Old;;30\r\nDorj;Sul;;ewe;;;river;\r\n",
@@ -119,14 +108,11 @@ test "a missing column is rejected" {
   expect read_files([NotesFile { name: "a", text: "" }]) fails Mistake { .. }
 }
 
-fn herd_with_columns(headings: Str) -> Herd {
-  read_files([NotesFile { name: "a", text: "{header.trim()},{headings}\nA,ram,B,,F,,5,C,D\n" }])
-}
-
 test "other columns may share a heading, but ours may not" {
-  expect herd_with_columns(each("note,note", "Weight,weight", " , ")).name(1) == "B"
-  expect herd_with_columns(each("note,sire", " Sire,note")) fails Mistake {
-    message: "a:1: two columns have the same name",
+  row = "A,ram,B,,F,,5,C,D\n"
+  expect herd_of(row, each("note,note", "Weight,weight", " , ")).name(1) == "B"
+  expect herd_of(row, each("note,sire", " Sire,note")) fails Mistake {
+    message: "a.csv:1: two columns have the same name",
   }
 }
 
@@ -278,8 +264,8 @@ test "any notes give the plain reader's herd or mistake, wherever they're cut" (
 }
 
 test "two short lines aren't taken for one row" {
-  text = "{header}{each("A,ram,\n,,,\n", "A,ram,,,,,,B,ram,,,,,\n", "A,ram,,,,\n\n")}"
-  expect_plain_herd([NotesFile { name: "a", text }], 100)
+  rows = each("A,ram,\n,,,\n", "A,ram,,,,,,B,ram,,,,,\n", "A,ram,,,,\n\n")
+  expect_plain_herd([file_of(rows)], 100)
 }
 
 const demo_notes: Str = embed "../demo/bat.csv"
@@ -300,7 +286,7 @@ const other_cells: List<Text> = [
   "a\tb",
   "5\" horns",
   "lame, 2024\nlent, 2025\nback, 2026",
-  header,
+  "name,sex,sire,dam,flock,group,max_ewes\n",
 ]
 
 // Saves a table as some spreadsheet might.
@@ -370,21 +356,17 @@ test "ditto marks never lose an animal or swap its parents, wherever they are" (
   }
 }
 
-fn read_wide(headings: Str, rows: Str) -> Herd {
-  read_files([NotesFile { name: "a", text: "{header.trim()},{headings}\n{rows}" }])
-}
-
 fn expect_ditto_at(line: Int, headings: Str, rows: Str) {
-  message = { read_wide(headings, rows).row_count.with_noun("row") } catch e { e.message }
-  expect message.starts_with("a:{line}: ") and message.contains("ditto")
+  message = verdict(() => herd_of(rows, headings))
+  expect message.starts_with("a.csv:{line}: ") and message.contains("ditto")
 }
 
 test "a remark is only refused if it has both a line break and a row's separators" {
   line_break = each("\n", "\r\n", "\r")
   (six, seven) = ("a,b,c,d{line_break}e,f,g,h", "a,b,c,d{line_break}e,f,g,h,i")
-  expect read_wide("x,y", "A,ram,,,,,,\"{six};;;\",\"{six}\"").row_count == 1
-  expect read_wide("x,y", "A,ram,,,,,,\"{seven}\",\",,,,,,,,,\"").row_count == 1
-  expect read_wide("x", "A,ram,,,,,,\"{line_break}{six}{line_break}\"").row_count == 1
+  expect herd_of("A,ram,,,,,,\"{six};;;\",\"{six}\"", "x,y").row_count == 1
+  expect herd_of("A,ram,,,,,,\"{seven}\",\",,,,,,,,,\"", "x,y").row_count == 1
+  expect herd_of("A,ram,,,,,,\"{line_break}{six}{line_break}\"", "x").row_count == 1
   expect_ditto_at(4, "x", "A,ram,,,,,,\"a\nb\"\nB,ram,,,,,,\"{seven}\"")
 }
 
@@ -414,7 +396,7 @@ test "a mark that stands for a blank is read as one, however it's spelled" (
   })
 
   if has_quotes { marked.push("\"\",,,,,,") }  // Such a file can't be skimmed.
-  bare = plain_notes.read_herd([NotesFile { name: "a", text: header + rows.join("\n") }])
+  bare = plain_notes.read_herd([file_of(rows.join("\n"))])
   expect_same_herd(herd_of(marked.join("\n")), bare)
 }
 

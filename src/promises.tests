@@ -1,23 +1,15 @@
-import ./notes
-import ./notes_file { NotesFile }
+import ./helpers { herd_of, verdict }
 
 fn promised(texts: List<Text>) -> List<Size?> {
-  text = """
-    name,sex,sire,dam,flock,group,max_ewes
+  herd = herd_of("""
     Resting,ram,Old,,Bat,,0
     Их Хар,ram,,,Bat,,5
     24/7,ram,,,Dorj,,5
     A,ewe,,,Bat,river,
     B,ewe,,,Dorj,river,
     C,ewe,,,Bat,up/down=2,
-    """
-  herd = notes.read_herd([:whole(NotesFile { name: "a", text })])
+    """)
   by_group(herd, parse(herd, texts))
-}
-
-fn message(texts: List<Text>) -> Text {
-  _ = promised(texts) catch mistake { return mistake.message }
-  "accepted"
 }
 
 test "a promise names a group of one flock, whatever the case or spacing" {
@@ -32,7 +24,7 @@ test "the flock ends at the first slash, and the ram starts after the last equal
 
 test "a ram may be promised twice, but a group can't have a second one" {
   expect promised(["Bat/river=24/7", "Dorj/river=24/7", "bat/river=24/7"]) == [1, 1, none]
-  expect message(["Bat/river=24/7", "Dorj/river=24/7", "bat/RIVER=Их Хар"])
+  expect verdict(() => promised(["Bat/river=24/7", "Dorj/river=24/7", "bat/RIVER=Их Хар"]))
     == `--promise "Bat/river=24/7" and --promise "bat/RIVER=Их Хар": `
       + "Bat/river can't be promised a second ram"
 }
@@ -46,11 +38,11 @@ test "a bad promise is quoted, with what's wrong" {
     ("Tuya/river=24/7", `the notes have no group named "Tuya/river"`),
     ("Dorj/up/down=2=24/7", `the notes have no group named "Dorj/up/down=2"`),
   )
-  expect message([text]) == "--promise \"{text}\": {reason}"
+  expect verdict(() => promised([text])) == "--promise \"{text}\": {reason}"
 }
 
 test "only a ram on offer can be promised" {
   ram = each("", "Nobody", "Resting", "Old", "B")
-  expect message(["Bat/river={ram}"])
+  expect verdict(() => promised(["Bat/river={ram}"]))
     == "--promise \"Bat/river={ram}\": no ram named \"{ram}\" is on offer"
 }

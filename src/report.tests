@@ -1,12 +1,10 @@
 import random
+import ./helpers { herd_of }
 import ./mating { Choices }
-import ./notes
-import ./notes_file { NotesFile }
 import ./search { Proposal }
 
 test "a plan that had to be mended says so" {
-  text = "name,sex,sire,dam,flock,group,max_ewes\nR,ram,,,F,,1\nE,ewe,,,F,g,\n"
-  herd = notes.read_herd([:whole(NotesFile { name: "a", text })])
+  herd = herd_of("R,ram,,,F,,1\nE,ewe,,,F,g,\n")
   found = Proposal { choices: [none], is_best: true }.approved(seasons.season_of(herd, 6.25, 2).0)
   expect Report { herd, plan: found.plan, thin_counts: [1] }.remarks(
     found.is_best, found.was_mended,
@@ -25,13 +23,13 @@ fn Flock.draw(edit rng: random.Rng) -> Flock {
 }
 
 fn Flock.herd(self) -> Herd {
-  var rows: List<Text> = ["name,sex,sire,dam,flock,group,max_ewes"]
+  var rows = List<Text>()
   for ram, max_ewes in @allowances { rows.push("r{ram},ram,,,F,,{max_ewes}") }
   for group, sires in @sires {
     for sire in sires { rows.push("e{rows.size},ewe,r{sire},,F,g{group},") }
   }
 
-  notes.read_herd([:whole(NotesFile { name: "a", text: rows.join("\n") })])
+  herd_of(rows.join("\n"))
 }
 
 // Tries every way to give all of these groups a ram.

@@ -1,17 +1,14 @@
-import ./notes
-import ./notes_file { NotesFile }
+import ./helpers { herd_of }
 
 test "a roster numbers the ewes by group, and keeps the rams in the notes' order" {
-  text = """
-    name,sex,sire,dam,flock,group,max_ewes
+  herd = herd_of("""
     A,ram,,,F,,1
     B,ram,A,X,G,,2
     C,ram,,,F,,3
     X,ewe,,,G,hill,
     Y,ewe,C,,F,river,
     Z,ewe,A,,G,hill,
-    """
-  herd = notes.read_herd([:whole(NotesFile { name: "a", text })])
+    """)
   (f, g) = (herd.flocks[0], herd.flocks[1])
   expect Roster(herd, 6.25, 1, [2, none]) == Roster {
     limit: 6.25,

@@ -1,9 +1,7 @@
-import ./notes
-import ./notes_file { NotesFile }
+import ./helpers { herd_of }
 
 test "a split plan that had to be mended says so" {
-  text = "name,sex,sire,dam,flock,group,max_ewes\nR,ram,,,F,,1\nE,ewe,,,F,g,\n"
-  herd = notes.read_herd([:whole(NotesFile { name: "a", text })])
+  herd = herd_of("R,ram,,,F,,1\nE,ewe,,,F,g,\n")
   proposal = Proposal { mates: [none], is_best: true }
   plan = SplitPlan(Roster(herd, 6.25, 2, [none]), proposal.mates)
   expect Report(herd, 2, plan).remarks(proposal)
