@@ -1,4 +1,7 @@
 import random
+import ./drawn_files {
+  any_file, any_wide_table, demo_notes, one_of, other_cells, other_headings, saved,
+}
 import ./helpers { file_of, herd_of, verdict }
 import ./plain_notes { Animal }
 import ./respelling { Speller, invisibles, odd_spaces }
@@ -12,6 +15,38 @@ fn Herd.without_row(self) -> List<Id> {
 }
 
 fn refusal(rows: Str) -> Text { verdict(() => herd_of(rows)) }
+
+fn expect_ditto_at(line: Int, headings: Str, rows: Str) {
+  message = verdict(() => herd_of(rows, headings))
+  expect message.starts_with("a.csv:{line}: ") and message.contains("ditto")
+}
+
+fn expect_same_herd(herd: Herd, plain: plain_notes.Herd) {
+  animals = List.filled_by(herd.sexes.size, id => Animal {
+    name: herd.name(Id(id)),
+    sex: herd.sexes[id],
+    flock: herd.flock(Id(id)),
+    has_row: id < herd.row_count,
+  })
+
+  expect animals == plain.animals and herd.pedigree.parents == plain.pedigree.parents
+  expect herd.rams == plain.rams and herd.groups == plain.groups
+}
+
+fn expect_plain_herd(files: [NotesFile], piece_size: Size) {
+  plain = plain_notes.read_herd(files) catch expected {
+    _ = read_files(files, piece_size) catch mistake {
+      expect mistake == expected
+      return
+    }
+
+    panic("the notes should have been refused")
+  }
+
+  expect_same_herd(read_files(files, piece_size), plain)
+}
+
+// ---- Files and their columns ----
 
 test "neighbors' files make one herd, however names are capitalized and columns are laid out" {
   herd = read_files([
@@ -33,71 +68,6 @@ test "neighbors' files make one herd, however names are capitalized and columns 
   ]
   expect herd.find("ХАР") == 2
   expect herd.find("Nobody") fails Mistake { .. }
-}
-
-test "an animal keeps its row's spaces, and anything else keeps those that it had first" {
-  herd = herd_of(
-    "A,ewe,Ikh Khar,Old  One,Bat  Od,far\u{a0}hill,\nB,ewe,,old one,Bat Od,far hill,\n"
-      + "Ikh\u{a0}Khar,ram,,,Bat \u{200b} Od,,"
-  )
-  expect herd.name(2) == "Ikh\u{a0}Khar" and herd.flock(2) == "Bat  Od"
-  expect herd.without_row() == [3] and herd.name(3) == "Old  One"
-  expect herd.groups == [Group { flock: "Bat  Od", name: "far\u{a0}hill", ewes: [0, 1] }]
-}
-
-test "a name without its space is another name" {
-  expect herd_of("Ikh Khar,ram,,,,,\nA,ewe,{each("IkhKhar", "Ikh\u{200b}Khar")},,,,").without_row()
-    == [2]
-}
-
-test "a name, parent, flock or group that only has spaces is blank" {
-  blank = each("\u{200b}", "\u{a0}", "\u{200b} \u{a0}\u{200b}")
-  expect refusal("{blank},ram,,,,,") == "a.csv:2: the animal needs a name"
-  expect refusal("A,ram,,,{blank},,3") == "a.csv:2: A is to be bred, and so needs a flock"
-
-  herd = herd_of("A,{each("ram", "ewe")},{blank},?{blank},{blank},{blank},")
-  expect herd.pedigree.parents == [Parents {}] and herd.flock(0) == "" and herd.groups.is_empty()
-}
-
-test "each character that can't be seen is a space or nothing, wherever it stands" {
-  char = each("{odd_spaces}{invisibles}".char_list())
-  (space, quotes) = (if invisibles.contains("{char}") { "" } else { " " }, each("", "\"\""))
-  herd = herd_of("""
-    Ikh{space}Khar,ram,,,Bat{space}Od,,{quotes}
-    {char},{char},{char},,,,{char}
-    A,ewe,{char}Ikh{char}Khar{char},?{char},Bat{char}Od,far{char}hill,
-    B,ewe,{char},A{char},Bat{space}Od,far{space}hill,
-    C,ewe,,,{char},{char},
-    """)
-  expect herd.pedigree.parents == [Parents {}, Parents { sire: 0 }, Parents { dam: 1 }, Parents {}]
-  expect herd.groups.size == 1 and herd.groups[0].ewes == [1, 2] and herd.flock(3) == ""
-  expect herd.find("ikh{char}khar") == 0
-}
-
-test "an animal listed as its own ancestor is rejected" {
-  expect refusal("A,ram,a,,,,") == "a.csv:2: A is listed as its own ancestor: A, child of A"
-  expect refusal("L,ewe,A,,,,\nA,ram,,B,,,\nB,ewe,C,,,,\nC,ram,A,,,,")
-    == "a.csv:3: A is listed as its own ancestor: A, child of B, child of C, child of A"
-}
-
-test "notes that contradict themselves are rejected" {
-  expect refusal("A,ram,,,,,\na,ram,,,,,") == "a.csv:3: a already has a row, at a.csv:2"
-  expect refusal("A,ewe,,,,,\nB,ewe,A,,,,")
-    == "a.csv:3: the sire of B is A, who is an ewe elsewhere"
-  expect refusal("B,ewe,X,x,,,") == "a.csv:2: the dam of B is X, who is a ram elsewhere"
-}
-
-test "a row that makes no sense is rejected" {
-  expect refusal("?,ram,,,,,") == "a.csv:2: the animal needs a name"
-  expect refusal("A,goat,,,,,") == "a.csv:2: the sex of A must be ram or ewe"
-  expect refusal("A,ram,,,F,hill,") == "a.csv:2: A is a ram, but has a group"
-  expect refusal("A,ewe,,,F,,3") == "a.csv:2: A is an ewe, but has max_ewes"
-  expect refusal("A,ram,,,F,,{each("-1", "2.5", "99999999999999999999")}")
-    == "a.csv:2: max_ewes for A must be a count, such as 40"
-  expect refusal(each("A,ram,,,,,3", "A,ewe,,,,hill,"))
-    == "a.csv:2: A is to be bred, and so needs a flock"
-  expect refusal("A,ram,\u{1b}[2J,,,,") == "a.csv:2: the sire column has a control character in it"
-  expect refusal("A,ram,,,,,\nB,ram").starts_with("a.csv:3: ")
 }
 
 test "a missing column is rejected" {
@@ -129,181 +99,9 @@ test "commas in a remark don't hide that a file is separated by semicolons" {
     == [Parents {}, Parents { sire: 0 }]
 }
 
-fn one_of(edit rng: random.Rng, choices: [Str]) -> Text { choices[rng.below(choices.size)] }
-
-// Animal `number`, in one of its spellings. The Kelvin sign's lower case is a plain k.
-fn any_spelling(edit rng: random.Rng, number: Int) -> Text {
-  stem = match number % 3 {
-    0 => one_of(edit rng, ["k", "K", "\u{212a}", " k", "\u{a0}k", "\u{200b} k"])
-    1 => one_of(edit rng, ["Хар", "хар", "ХАР", "Х\u{200b}ар", "Ха\u{ad}р"])
-    else => one_of(edit rng, [
-      "The Old Gray One of ",
-      "the old gray one of ",
-      "The  Old Gray One of\u{a0}",
-      "\u{feff}The Old\u{1680}Gray One of\u{3000}",
-    ])
-  }
-
-  "{stem}{number}"
-}
-
-fn any_parent(edit rng: random.Rng, child: Int, parity: Int) -> Text {
-  if rng.chance(0.2) {
-    return one_of(edit rng, ["", "?", "-", "Unknown", " ", "\u{200b}", "-\u{200b}"])
-  }
-
-  number = 2 * rng.below(child / 2) + parity
-  any_spelling(edit rng, number)
-}
-
-fn any_row(edit rng: random.Rng, number: Int) -> List<Text> {
-  is_ram = number % 2 == 0
-  var cells: List<Text> = [
-    any_spelling(edit rng, number),
-    if is_ram { one_of(edit rng, ["ram", "Ram "]) } else { one_of(edit rng, ["ewe", "EWE"]) },
-    any_parent(edit rng, number, 0),
-    any_parent(edit rng, number, 1),
-    one_of(edit rng, ["Bat", "Bat", "BAT", "Bat\u{200b}", "Дорж"]),
-    if is_ram {
-      ""
-    } else {
-      one_of(edit rng, ["", "hill", "Hill", "гол", "\u{200b}гол", "\u{200b}"])
-    },
-    if is_ram { one_of(edit rng, ["", "0", "40", "-", "\u{2060}-"]) } else { "" },
-    one_of(edit rng, ["", "a note", "\u{7}"]),
-  ]
-
-  if rng.chance(0.04) {
-    odd: List<Str> = [
-      "",
-      "\"",
-      "\"a\nb\"",
-      "\"k12\"",
-      "a,b",
-      "\r",
-      "a\n",
-      "\u{7f}",
-      "\u{202e}",
-      "\u{200b}",
-      "k12",
-      "k15",
-      "3",
-      "-",
-      "?",
-      "Un\u{ad}known",
-    ]
-    column = rng.below(cells.size)
-    cells[column] = one_of(edit rng, odd)
-  }
-
-  cells
-}
-
-// Animals are numbered from 10 up, so parents below that have no row.
-fn any_file(edit rng: random.Rng, name: Str, numbers: [Int]) -> NotesFile {
-  var rows: List<List<Text>> = [
-    ["name", "sex", "Sire", "dam", "flock", "group", "max_ewes", "note"],
-  ]
-  for number in numbers {
-    if rng.chance(0.05) {
-      rows.push(List.filled(8, one_of(edit rng, ["", " ", "\u{200b}", "\u{180e}"])))
-    }
-
-    rows.push(any_row(edit rng, number))
-  }
-
-  order = rng.sample([0, 1, 2, 3, 4, 5, 6, 7], 8)
-  separator = one_of(edit rng, [",", ";", "\t", "|"])
-  var text = one_of(edit rng, ["", "", "", "\u{feff}", "\n"])
-  for at, row in rows {
-    if at > 0 {
-      text.add(one_of(edit rng, ["\n", "\n", "\r\n", "\n\n", "\r\n\r\n"]))
-    }
-
-    text.add(order.map(column => row[column]).join(separator))
-  }
-
-  NotesFile { name, text: text + one_of(edit rng, ["", "\n", "\r\n"]) }
-}
-
-fn expect_plain_herd(files: [NotesFile], piece_size: Size) {
-  plain = plain_notes.read_herd(files) catch expected {
-    _ = read_files(files, piece_size) catch mistake {
-      expect mistake == expected
-      return
-    }
-
-    panic("the notes should have been refused")
-  }
-
-  expect_same_herd(read_files(files, piece_size), plain)
-}
-
-fn expect_same_herd(herd: Herd, plain: plain_notes.Herd) {
-  animals = List.filled_by(herd.sexes.size, id => Animal {
-    name: herd.name(Id(id)),
-    sex: herd.sexes[id],
-    flock: herd.flock(Id(id)),
-    has_row: id < herd.row_count,
-  })
-
-  expect animals == plain.animals and herd.pedigree.parents == plain.pedigree.parents
-  expect herd.rams == plain.rams and herd.groups == plain.groups
-}
-
-test "any notes give the plain reader's herd or mistake, wherever they're cut" (
-  seed: Int,
-  piece_size: u8,
-) {
-  var rng = random.new(seed)
-  var numbers = List.filled_by(rng.below(30), at => 10 + at)
-  rng.shuffle(edit numbers)
-  cut = rng.below(numbers.size + 1)
-  files = [any_file(edit rng, "a", numbers[..cut]), any_file(edit rng, "b", numbers[cut..])]
-  expect_plain_herd(files, 4 * Size(piece_size))
-}
-
 test "two short lines aren't taken for one row" {
   rows = each("A,ram,\n,,,\n", "A,ram,,,,,,B,ram,,,,,\n", "A,ram,,,,\n\n")
   expect_plain_herd([file_of(rows)], 100)
-}
-
-const demo_notes: Str = embed "../demo/bat.csv"
-
-const other_headings: List<Text> = [
-  "note", "Note", "color", "", " ", "color, marks", "old; name", "born\n(year)",
-]
-
-const other_cells: List<Text> = [
-  "",
-  "black",
-  "Khar",
-  "ram",
-  "12",
-  "1,5",
-  "a;b",
-  "a|b",
-  "a\tb",
-  "5\" horns",
-  "lame, 2024\nlent, 2025\nback, 2026",
-  "name,sex,sire,dam,flock,group,max_ewes\n",
-]
-
-// Saves a table as some spreadsheet might.
-fn saved(edit rng: random.Rng, rows: [List<Text>]) -> Text {
-  separator = one_of(edit rng, [",", ";", "\t", "|"])
-  (line_end, quotes_all) = (one_of(edit rng, ["\n", "\r\n"]), rng.chance(0.2))
-  var text = one_of(edit rng, ["", "\u{feff}"])
-  for row in rows {
-    cells = row.map(cell => {
-      is_quoted = quotes_all or cell.contains(separator) or cell.has('\n') or cell.has('"')
-      if is_quoted { "\"{cell.replace("\"", "\"\"")}\"" } else { cell }
-    })
-
-    text.add(cells.join(separator) + line_end)
-  }
-
-  text
 }
 
 test "a table gives the same herd, whatever other columns it has and however it's saved" (
@@ -325,58 +123,87 @@ test "a table gives the same herd, whatever other columns it has and however it'
   expect_same_herd(read_files([NotesFile { name: "a", text: saved(edit rng, rows) }]), bare)
 }
 
-// Some of the demo's rows, with up to five other columns.
-fn any_wide_table(edit rng: random.Rng) -> List<List<Text>> {
-  var rows =
-    demo_notes.lines()[..rng.between(2, 5)].map(line => line.split(',').map(cell => "{cell}"))
-  for _ in 0..rng.below(6) {
-    place = rng.below(rows[0].size + 1)
-    for edit row in rows { row.insert(place, "note") }
-  }
-
-  rows
-}
-
-test "ditto marks never lose an animal or swap its parents, wherever they are" (seed: Int) {
+test "any notes give the plain reader's herd or mistake, wherever they're cut" (
+  seed: Int,
+  piece_size: u8,
+) {
   var rng = random.new(seed)
-  for _ in 0..200 {
-    var rows = any_wide_table(edit rng)
-    separator = one_of(edit rng, [",", ";", "\t", "|"])
-    line_end = one_of(edit rng, ["\n", "\r\n", "\n\n"])
-    unmarked = rows.map(row => row.join(separator)).join(line_end)
-    for _ in 0..rng.between(1, 6) {
-      (row, column) = (rng.below(rows.size), rng.below(rows[0].size))
-      rows[row][column] = one_of(edit rng, ["\"", "\"", "\"", "\"", "\" ", " \""])
-    }
-
-    text = rows.map(row => row.join(separator)).join(line_end)
-    expect_plain_herd([NotesFile { name: "a", text }], usual_piece_size)
-    herd = read_files([NotesFile { name: "a", text }]) catch _ { continue }
-    expect_same_herd(herd, plain_notes.read_herd([NotesFile { name: "a", text: unmarked }]))
-  }
+  var numbers = List.filled_by(rng.below(30), at => 10 + at)
+  rng.shuffle(edit numbers)
+  cut = rng.below(numbers.size + 1)
+  files = [any_file(edit rng, "a", numbers[..cut]), any_file(edit rng, "b", numbers[cut..])]
+  expect_plain_herd(files, 4 * Size(piece_size))
 }
 
-fn expect_ditto_at(line: Int, headings: Str, rows: Str) {
-  message = verdict(() => herd_of(rows, headings))
-  expect message.starts_with("a.csv:{line}: ") and message.contains("ditto")
+// ---- Notes that make no sense ----
+
+test "a row that makes no sense is rejected" {
+  expect refusal("?,ram,,,,,") == "a.csv:2: the animal needs a name"
+  expect refusal("A,goat,,,,,") == "a.csv:2: the sex of A must be ram or ewe"
+  expect refusal("A,ram,,,F,hill,") == "a.csv:2: A is a ram, but has a group"
+  expect refusal("A,ewe,,,F,,3") == "a.csv:2: A is an ewe, but has max_ewes"
+  expect refusal("A,ram,,,F,,{each("-1", "2.5", "99999999999999999999")}")
+    == "a.csv:2: max_ewes for A must be a count, such as 40"
+  expect refusal(each("A,ram,,,,,3", "A,ewe,,,,hill,"))
+    == "a.csv:2: A is to be bred, and so needs a flock"
+  expect refusal("A,ram,\u{1b}[2J,,,,") == "a.csv:2: the sire column has a control character in it"
+  expect refusal("A,ram,,,,,\nB,ram").starts_with("a.csv:3: ")
 }
 
-test "a remark is only refused if it has both a line break and a row's separators" {
-  line_break = each("\n", "\r\n", "\r")
-  (six, seven) = ("a,b,c,d{line_break}e,f,g,h", "a,b,c,d{line_break}e,f,g,h,i")
-  expect herd_of("A,ram,,,,,,\"{six};;;\",\"{six}\"", "x,y").row_count == 1
-  expect herd_of("A,ram,,,,,,\"{seven}\",\",,,,,,,,,\"", "x,y").row_count == 1
-  expect herd_of("A,ram,,,,,,\"{line_break}{six}{line_break}\"", "x").row_count == 1
-  expect_ditto_at(4, "x", "A,ram,,,,,,\"a\nb\"\nB,ram,,,,,,\"{seven}\"")
+test "notes that contradict themselves are rejected" {
+  expect refusal("A,ram,,,,,\na,ram,,,,,") == "a.csv:3: a already has a row, at a.csv:2"
+  expect refusal("A,ewe,,,,,\nB,ewe,A,,,,")
+    == "a.csv:3: the sire of B is A, who is an ewe elsewhere"
+  expect refusal("B,ewe,X,x,,,") == "a.csv:2: the dam of B is X, who is a ram elsewhere"
 }
 
-test "ditto marks are refused even if no one cell gets a row's separators" {
-  expect_ditto_at(2, "born,color,marks", "A,ewe,,,,,,\",\",\"\nB,ewe,,,,,,2023,\",horned")
+test "an animal listed as its own ancestor is rejected" {
+  expect refusal("A,ram,a,,,,") == "a.csv:2: A is listed as its own ancestor: A, child of A"
+  expect refusal("L,ewe,A,,,,\nA,ram,,B,,,\nB,ewe,C,,,,\nC,ram,A,,,,")
+    == "a.csv:3: A is listed as its own ancestor: A, child of B, child of C, child of A"
 }
 
-test "ditto marks are refused in different columns, and among the headings" {
-  expect_ditto_at(2, "x,y", "A,ewe,,,,,,\",\nB,ewe,,,,,,,\"")
-  expect_ditto_at(1, "x,\"", "A,ewe,,,,,,{each(",\"", "\",")}")
+// ---- Spellings ----
+
+test "an animal keeps its row's spaces, and anything else keeps those that it had first" {
+  herd = herd_of(
+    "A,ewe,Ikh Khar,Old  One,Bat  Od,far\u{a0}hill,\nB,ewe,,old one,Bat Od,far hill,\n"
+      + "Ikh\u{a0}Khar,ram,,,Bat \u{200b} Od,,"
+  )
+  expect herd.name(2) == "Ikh\u{a0}Khar" and herd.flock(2) == "Bat  Od"
+  expect herd.without_row() == [3] and herd.name(3) == "Old  One"
+  expect herd.groups == [Group { flock: "Bat  Od", name: "far\u{a0}hill", ewes: [0, 1] }]
+}
+
+test "a name without its space is another name" {
+  expect herd_of("Ikh Khar,ram,,,,,\nA,ewe,{each("IkhKhar", "Ikh\u{200b}Khar")},,,,").without_row()
+    == [2]
+}
+
+test "each character that can't be seen is a space or nothing, wherever it stands" {
+  char = each("{odd_spaces}{invisibles}".char_list())
+  (space, quotes) = (if invisibles.contains("{char}") { "" } else { " " }, each("", "\"\""))
+  herd = herd_of("""
+    Ikh{space}Khar,ram,,,Bat{space}Od,,{quotes}
+    {char},{char},{char},,,,{char}
+    A,ewe,{char}Ikh{char}Khar{char},?{char},Bat{char}Od,far{char}hill,
+    B,ewe,{char},A{char},Bat{space}Od,far{space}hill,
+    C,ewe,,,{char},{char},
+    """)
+  expect herd.pedigree.parents == [Parents {}, Parents { sire: 0 }, Parents { dam: 1 }, Parents {}]
+  expect herd.groups.size == 1 and herd.groups[0].ewes == [1, 2] and herd.flock(3) == ""
+  expect herd.find("ikh{char}khar") == 0
+}
+
+// ---- Blanks ----
+
+test "a name, parent, flock or group that only has spaces is blank" {
+  blank = each("\u{200b}", "\u{a0}", "\u{200b} \u{a0}\u{200b}")
+  expect refusal("{blank},ram,,,,,") == "a.csv:2: the animal needs a name"
+  expect refusal("A,ram,,,{blank},,3") == "a.csv:2: A is to be bred, and so needs a flock"
+
+  herd = herd_of("A,{each("ram", "ewe")},{blank},?{blank},{blank},{blank},")
+  expect herd.pedigree.parents == [Parents {}] and herd.flock(0) == "" and herd.groups.is_empty()
 }
 
 test "a mark that stands for a blank is read as one, however it's spelled" (
@@ -413,5 +240,44 @@ test "no such mark passes for a group or a breeding flock, however it's spelled"
     expect refusal("A,ewe,,,F,{cell},").starts_with("a.csv:2: A may be running with a ram.")
     expect refusal("A,ram,,,F,{cell},") == "a.csv:2: A is a ram, but has a group"
     expect refusal("A,ram,,,F,,{cell}") == "a.csv:2: max_ewes for A must be a count, such as 40"
+  }
+}
+
+// ---- Ditto marks ----
+
+test "a remark is only refused if it has both a line break and a row's separators" {
+  line_break = each("\n", "\r\n", "\r")
+  (six, seven) = ("a,b,c,d{line_break}e,f,g,h", "a,b,c,d{line_break}e,f,g,h,i")
+  expect herd_of("A,ram,,,,,,\"{six};;;\",\"{six}\"", "x,y").row_count == 1
+  expect herd_of("A,ram,,,,,,\"{seven}\",\",,,,,,,,,\"", "x,y").row_count == 1
+  expect herd_of("A,ram,,,,,,\"{line_break}{six}{line_break}\"", "x").row_count == 1
+  expect_ditto_at(4, "x", "A,ram,,,,,,\"a\nb\"\nB,ram,,,,,,\"{seven}\"")
+}
+
+test "ditto marks are refused even if no one cell gets a row's separators" {
+  expect_ditto_at(2, "born,color,marks", "A,ewe,,,,,,\",\",\"\nB,ewe,,,,,,2023,\",horned")
+}
+
+test "ditto marks are refused in different columns, and among the headings" {
+  expect_ditto_at(2, "x,y", "A,ewe,,,,,,\",\nB,ewe,,,,,,,\"")
+  expect_ditto_at(1, "x,\"", "A,ewe,,,,,,{each(",\"", "\",")}")
+}
+
+test "ditto marks never lose an animal or swap its parents, wherever they are" (seed: Int) {
+  var rng = random.new(seed)
+  for _ in 0..200 {
+    var rows = any_wide_table(edit rng)
+    separator = one_of(edit rng, [",", ";", "\t", "|"])
+    line_end = one_of(edit rng, ["\n", "\r\n", "\n\n"])
+    unmarked = rows.map(row => row.join(separator)).join(line_end)
+    for _ in 0..rng.between(1, 6) {
+      (row, column) = (rng.below(rows.size), rng.below(rows[0].size))
+      rows[row][column] = one_of(edit rng, ["\"", "\"", "\"", "\"", "\" ", " \""])
+    }
+
+    text = rows.map(row => row.join(separator)).join(line_end)
+    expect_plain_herd([NotesFile { name: "a", text }], usual_piece_size)
+    herd = read_files([NotesFile { name: "a", text }]) catch _ { continue }
+    expect_same_herd(herd, plain_notes.read_herd([NotesFile { name: "a", text: unmarked }]))
   }
 }
