@@ -1,30 +1,17 @@
 #!/usr/bin/env python3
 """Runs the built program on large made-up valleys, and checks what it prints."""
-import collections
 import csv
 import functools
-import os
-import subprocess
-import sys
 
-GENERATOR = os.path.join(os.path.dirname(os.path.abspath(__file__)), "valley.py")
-
-
-def output_of(*command, exit_code=0):
-    done = subprocess.run(command, capture_output=True, text=True)
-    assert done.returncode == exit_code, (command, done.returncode, done.stderr)
-    return done.stdout
+import harness
 
 
 def make_valley(*sizes):
-    text = output_of(sys.executable, GENERATOR, *map(str, sizes))
-    with open("notes.csv", "w") as file:
-        file.write(text)
-    return {row["name"]: row for row in csv.DictReader(text.splitlines())}
+    return {row["name"]: row for row in harness.write_valley(*sizes)}
 
 
 def printed_kinships():
-    lines = output_of(os.environ["PROGRAM"], "kinship", "notes.csv").splitlines()
+    lines = harness.output_of("kinship").splitlines()
     return {row["ewe"]: row for row in csv.DictReader(lines)}
 
 
@@ -60,32 +47,25 @@ def records(animals, ram, ewes):
 
 
 def check_plan(animals, kinships, limit, has_rams_enough):
-    groups = collections.defaultdict(list)
-    for name, row in animals.items():
-        if row["group"]:
-            groups[f"{row['flock']}/{row['group']}"].append(name)
-    rooms = {name: int(row["max_ewes"]) for name, row in animals.items() if row["max_ewes"]}
+    groups, rooms = harness.groups_of(animals.values()), harness.allowances_of(animals.values())
 
     def highest(ram, ewes):
         return max(float(kinships[ewe][ram]) for ewe in ewes)
 
-    command = [os.environ["PROGRAM"], "plan", "notes.csv", "--limit", str(limit)]
-    report = output_of(*command, exit_code=0 if has_rams_enough else 1)
-    assert "The search went wrong" not in report
+    exit_code, report = harness.plan("--limit", limit)
+    assert exit_code == (0 if has_rams_enough else 1), (limit, exit_code)
     left_out = []
-    for line in report.splitlines()[3 : 3 + len(groups)]:
-        group, size, ram, *cells = line.split(maxsplit=6)
-        ewes = groups.pop(group)
-        assert int(size) == len(ewes), line
+    for row in harness.table_of(report):
+        ram, ewes = row.ram, groups.pop(row.group)
+        assert int(row.size) == len(ewes), row
         if ram == "(none)":
             left_out.append(ewes)
             continue
 
-        flock, _, shown, judgment = cells
         rooms[ram] -= len(ewes)
         assert rooms[ram] >= 0, ram
-        assert float(shown.rstrip("%")) == highest(ram, ewes) <= limit, line
-        assert (flock, judgment) == (animals[ram]["flock"], records(animals, ram, ewes)), line
+        assert float(row.highest.rstrip("%")) == highest(ram, ewes) <= limit, row
+        assert (row.flock, row.records) == (animals[ram]["flock"], records(animals, ram, ewes)), row
     assert not groups and has_rams_enough == (not left_out)
 
     for ewes in left_out:
@@ -106,8 +86,8 @@ check_plan(animals, kinships, 6.25, has_rams_enough=True)
 check_plan(animals, kinships, 0.001, has_rams_enough=False)
 
 # A large file is read in blocks, and a mistake in the last one still has to name its lines.
-with open("notes.csv", "a") as file:
+with open(harness.NOTES, "a") as file:
     file.write("RAM0,ram,,,,,\n")
-done = subprocess.run([os.environ["PROGRAM"], "plan", "notes.csv"], capture_output=True, text=True)
+done = harness.run("plan")
 message = f"which-ram: notes.csv:{len(animals) + 2}: RAM0 already has a row, at notes.csv:2\n"
 assert (done.returncode, done.stderr) == (2, message), done

@@ -1,18 +1,13 @@
 #!/usr/bin/env python3
 """Runs `plan --split` on made-up valleys and a district, and checks the plans that it prints."""
 import collections
-import csv
 import os
-import subprocess
-import sys
 import time
 
-GENERATOR = os.path.join(os.path.dirname(os.path.abspath(__file__)), "valley.py")
+import harness
+import valley
+
 SECONDS_ALLOWED = 10
-
-
-def run(*words):
-    return subprocess.run([os.environ["PROGRAM"], *words], capture_output=True, text=True)
 
 
 def cpu_seconds():
@@ -20,20 +15,17 @@ def cpu_seconds():
 
 
 def make_valley(sizes, max_ewes):
-    text = subprocess.check_output([sys.executable, GENERATOR, *sizes.split()], text=True)
-    rows = list(csv.DictReader(text.splitlines()))
-    with open("notes.csv", "w") as file:
-        print(*rows[0], sep=",", file=file)
-        for row in rows:
-            if row["max_ewes"] and max_ewes:
-                row["max_ewes"] = max_ewes
-            print(*row.values(), sep=",", file=file)
+    rows = valley.make_rows(*sizes)
+    for row in rows:
+        if row["max_ewes"] and max_ewes:
+            row["max_ewes"] = str(max_ewes)
+    harness.write_rows(rows)
     return rows
 
 
 def rams_within(limit):
     """A bit for each ram, and for each ewe the bits of those that she may have."""
-    header, *lines = run("kinship", "notes.csv").stdout.splitlines()
+    header, *lines = harness.output_of("kinship").splitlines()
     bits = {ram: 1 << at for at, ram in enumerate(reversed(header.split(",")[1:]))}
     allowed = {}
     for line in lines:
@@ -44,15 +36,13 @@ def rams_within(limit):
 
 def printed_pens(report, groups):
     """For each group, the ewes that each ram gets."""
-    sorting = report.partition("Sorting the split groups\n")[2].partition("\n\n")[0]
-    lists = dict(line.strip().split(": ") for line in sorting.splitlines())
+    lists = dict(line.split(": ") for line in harness.lines_under(report, "Sorting the split groups"))
     pens = collections.defaultdict(dict)
-    for line in report.split("\n\n")[1].splitlines()[1:]:
-        group, size, ram = line.split()[:3]
+    for group, size, ram, *_ in harness.table_of(report):
         listed = lists.pop(f"{group}, with {ram.replace('(none)', 'no ram')}", None)
-        assert ram not in pens[group], line
+        assert ram not in pens[group], (group, ram)
         pens[group][ram] = listed.split(", ") if listed else groups[group]
-        assert len(pens[group][ram]) == int(size), line
+        assert len(pens[group][ram]) == int(size), (group, ram)
     assert not lists
     for group, ewes in groups.items():
         assert sorted(sum(pens[group].values(), [])) == sorted(ewes), group
@@ -90,29 +80,23 @@ def check_rules(pens, allowances, limit):
 # The arguments for valley.py, an allowance for every ram in place of his own, the limit, the ewes
 # who must go without, and the most pens. That's what the search found when this was written.
 CASES = [
-    ("4 150 12", None, 6.25, 27, 30),
-    ("6 300 20", None, 0.5, 46, 214),
-    ("40 600 40", None, 0, 0, 916),
-    ("40 600 40", 39, 0, 600, 1186),
+    ((4, 150, 12), None, 6.25, 27, 30),
+    ((6, 300, 20), None, 0.5, 46, 214),
+    ((40, 600, 40), None, 0, 0, 916),
+    ((40, 600, 40), 39, 0, 600, 1186),
 ]
 
 for sizes, max_ewes, limit, left_out, max_pens in CASES:
     rows = make_valley(sizes, max_ewes)
-    allowances = {row["name"]: int(row["max_ewes"]) for row in rows if row["max_ewes"]}
-    groups = collections.defaultdict(list)
-    for row in rows:
-        if row["group"]:
-            groups[f"{row['flock']}/{row['group']}"].append(row["name"])
+    groups, allowances = harness.groups_of(rows), harness.allowances_of(rows)
 
     # Other tests may be sharing the cores, so time spent waiting for one doesn't count.
     started, cpu_before = time.monotonic(), cpu_seconds()
-    done = run("plan", "notes.csv", "--split", "--limit", str(limit))
+    exit_code, report = harness.plan("--split", "--limit", limit)
     assert min(time.monotonic() - started, cpu_seconds() - cpu_before) < SECONDS_ALLOWED, sizes
-    assert (done.returncode, done.stderr) == (int(left_out > 0), ""), sizes
-    assert "The search went wrong" not in done.stdout
+    assert exit_code == int(left_out > 0), sizes
 
-    pens = printed_pens(done.stdout, groups)
+    pens = printed_pens(report, groups)
     assert check_rules(pens, allowances, limit) == left_out, sizes
     assert sum(map(len, pens.values())) <= max_pens, sizes
-    reasons = done.stdout.partition("Ewes without a ram\n")[2].partition("\n\n")[0]
-    assert len(reasons.splitlines()) == left_out, sizes
+    assert len(harness.lines_under(report, "Ewes without a ram")) == left_out, sizes

@@ -3,8 +3,7 @@
 
 Each takes a second or so. Work that grew as the square of the notes would take minutes.
 """
-import os
-import subprocess
+import harness
 
 SIZE = 2**18
 SECONDS_ALLOWED = 30
@@ -40,16 +39,6 @@ def a_dam_in_every_flock():
     yield from (f"d{at},ewe,,d{at + 1},F{at},," for at in range(SIZE))
 
 
-def run(*arguments):
-    command = [os.environ["PROGRAM"], *arguments]
-    return subprocess.run(command, capture_output=True, text=True, timeout=SECONDS_ALLOWED)
-
-
-def write_notes(rows):
-    with open("notes.csv", "w") as file:
-        print("name,sex,sire,dam,flock,group,max_ewes", *rows, sep="\n", file=file)
-
-
 # Each has the rows, the exit code and something that the plan has to say.
 CASES = [
     (trees("ff"), 1, f"and {SIZE - 3:,} more ancestors"),
@@ -62,14 +51,13 @@ CASES = [
 ]
 
 for rows, exit_code, expected in CASES:
-    write_notes(rows)
-    done = run("plan", "notes.csv", "--limit", "0")
+    harness.write_lines(rows)
+    done = harness.run("plan", "--limit", "0", timeout=SECONDS_ALLOWED)
     assert done.returncode == exit_code and expected in done.stdout, (expected, done)
 
 # The last line of `why` has to have this many names.
 for rows, name_count in (trees("ab"), 2 * SIZE), (a_dam_in_every_flock(), SIZE):
-    write_notes(rows)
-    done = run("why", "R", "E", "notes.csv")
-    assert done.returncode == 0, done.stderr
-    names = done.stdout.splitlines()[-1].split(": ")[1].split(", ")
+    harness.write_lines(rows)
+    printed = harness.output_of("why", "R", "E", timeout=SECONDS_ALLOWED)
+    names = printed.splitlines()[-1].split(": ")[1].split(", ")
     assert len(names) == len(set(names)) == name_count, (len(names), name_count)
