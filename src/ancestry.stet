@@ -3,14 +3,24 @@
 import graph
 import ./pedigree { Id, Parents, Pedigree }
 
+// These animals and all of their ancestors, however far back.
+pub fn with_ancestors(pedigree: Pedigree, animals: [Id]) -> Set<Id> {
+  claim every animal in animals { result.has(animal) }
+  claim every id in result {
+    (if pedigree.parents.get(id)?.sire is some(sire) { result.has(sire) })
+      and (if pedigree.parents.get(id)?.dam is some(dam) { result.has(dam) })
+  }
+
+  graph.reachable<Id>(animals, id => pedigree.parents[id].known())
+}
+
 // The share that `animal` inherits from itself, which is 1, and from each of its known ancestors.
 // An ancestor that's reached by several lines gets the sum. Children come before their parents.
 pub fn shares(pedigree: Pedigree, animal: Id) -> Map<Id, F64> {
   claim every _, share in result { 0.0 <= share <= 1.0 }
 
-  lineage = graph.reachable<Id>([animal], id => pedigree.parents[id].known())
-    .keys()
-    .sorted_by(id => -Int(pedigree.generations[id]))
+  lineage =
+    with_ancestors(pedigree, [animal]).keys().sorted_by(id => -Int(pedigree.generations[id]))
 
   var inherited = Map.of(lineage, id => (id, if id == animal { 1.0 } else { 0.0 }))
   for id in lineage {
@@ -23,17 +33,6 @@ pub fn shares(pedigree: Pedigree, animal: Id) -> Map<Id, F64> {
   }
 
   inherited
-}
-
-// The pair and all of their ancestors, however far back.
-pub fn with_ancestors(pedigree: Pedigree, ram: Id, ewe: Id) -> Set<Id> {
-  claim result.has(ram) and result.has(ewe)
-  claim every id in result {
-    (if pedigree.parents.get(id)?.sire is some(sire) { result.has(sire) })
-      and (if pedigree.parents.get(id)?.dam is some(dam) { result.has(dam) })
-  }
-
-  graph.reachable<Id>([ram, ewe], id => pedigree.parents[id].known())
 }
 
 pub data SharedAncestor { id: Id, ram_share: F64, ewe_share: F64 }
@@ -82,6 +81,9 @@ pub spec fn has_full_records(
     and has_full_records(parents, row_count, dam, generations - 1)
 }
 
+// The animals that have a row are numbered first.
+pub inline fn has_row(row_count: Size, animal: Id) -> Bool { animal < row_count }
+
 // The animals who leave a hole in the last `generations` of this pedigree, since they lack a row, a
 // sire or a dam. The nearest are first. With 2, there are none if both parents and all four
 // grandparents have rows.
@@ -122,16 +124,19 @@ pub fn gaps(pedigree: Pedigree, row_count: Size, animal: Id, generations: Int) -
       }
 
       Parents { sire, dam } = pedigree.parents[queue[next]]
-      if queue[next] >= row_count or sire is none or dam is none { found.push(queue[next]) }
+      if not has_row(row_count, queue[next]) or sire is none or dam is none {
+        found.push(queue[next])
+      }
+
       next += 1
 
       // The oldest generation only needs rows, so just those who lack one are queued.
-      if sire is some(id) and (levels_left > 0 or id >= row_count) {
+      if sire is some(id) and (levels_left > 0 or not has_row(row_count, id)) {
         enqueue_once(id, edit queue, edit seen)
       }
 
       spec wanted = if wanted.size < queue.size { wanted + [levels_left] } else { wanted }
-      if dam is some(id) and (levels_left > 0 or id >= row_count) {
+      if dam is some(id) and (levels_left > 0 or not has_row(row_count, id)) {
         enqueue_once(id, edit queue, edit seen)
       }
 

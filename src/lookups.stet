@@ -46,8 +46,8 @@ fn warning(herd: Herd, ram: Id, ewe: Id, generations: Int) -> Text {
 // Asks about the names of a pair and all of their ancestors, but not for a row that `warning` does.
 fn questions(herd: Herd, ram: Id, ewe: Id, generations: Int) -> Text {
   gaps = Set.of(herd.gaps(ram, generations) + herd.gaps(ewe, generations))
-  lineage = ancestry.with_ancestors(herd.pedigree, ram, ewe).keys().sorted()
-  thin_records.ask_about(herd, lineage.filter(id => id < herd.row_count or not gaps.has(id)))
+  lineage = ancestry.with_ancestors(herd.pedigree, [ram, ewe]).keys().sorted()
+  thin_records.ask_about(herd, lineage.filter(id => herd.has_row(id) or not gaps.has(id)))
 }
 
 // One pair's kinship, the ancestors behind it, what isn't known about their last `generations`, and

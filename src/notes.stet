@@ -56,6 +56,8 @@ pub fn Herd.find_of_sex(self, name: Str, sex: Sex) -> Id {
   id
 }
 
+pub inline fn Herd.has_row(self, id: Id) -> Bool { ancestry.has_row(@row_count, id) }
+
 // No ancestor in the animal's last `generations` is forgotten or lacks a row.
 pub spec fn Herd.has_full_records(self, animal: Id, generations: Int) -> Bool {
   ancestry.has_full_records(@pedigree.parents, @row_count, animal, generations)
@@ -65,11 +67,17 @@ pub fn Herd.gaps(self, animal: Id, generations: Int) -> List<Id> {
   ancestry.gaps(@pedigree, @row_count, animal, generations)
 }
 
+pub fn Herd.has_thin_records(self, animal: Id, generations: Int) -> Bool {
+  claim result == (not @has_full_records(animal, generations))
+
+  not @gaps(animal, generations).is_empty()
+}
+
 // Names what's missing for an animal that lacks a row or a parent, as in "the dam of Oyu".
 pub fn Herd.describe_gap(self, id: Id) -> Text {
   require @pedigree.parents[id].known().size < 2
 
-  if id >= @row_count { return "a row for {@name(id)}" }
+  if not @has_row(id) { return "a row for {@name(id)}" }
 
   Parents { sire, dam } = @pedigree.parents[id]
   roles = if sire is not none { "dam" } else if dam is not none { "sire" } else { "parents" }

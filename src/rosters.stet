@@ -204,7 +204,7 @@ pub fn Roster.new(herd: Herd, limit: Percent, generations: Int, promised: [Size?
     rams.push(Ram {
       max_ewes: offered.max_ewes,
       flock: herd.flocks[offered.id],
-      has_thin_records: not herd.gaps(offered.id, generations).is_empty(),
+      has_thin_records: herd.has_thin_records(offered.id, generations),
       kinships,
     })
   }

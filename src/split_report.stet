@@ -28,7 +28,7 @@ fn Report.ewe_id(self, group: Size, ewe: Size) -> Id {
 fn Report.ewe_name(self, group: Size, ewe: Size) -> Str { @herd.name(@ewe_id(group, ewe)) }
 
 fn Report.thin_count(self, group: Size, pen: Pen) -> Size {
-  pen.ewes.count(ewe => not @herd.gaps(@ewe_id(group, ewe), @generations).is_empty())
+  pen.ewes.count(ewe => @herd.has_thin_records(@ewe_id(group, ewe), @generations))
 }
 
 // The row has this pen's group, size and ram. It says that the records are enough just when neither

@@ -64,7 +64,7 @@ fn Tally.new(herd: Herd, numbers: [Size], generations: Int) -> Tally {
     var ram = Ram {
       max_ewes: offered.max_ewes,
       flock: herd.flocks[offered.id],
-      has_thin_records: not herd.gaps(offered.id, generations).is_empty(),
+      has_thin_records: herd.has_thin_records(offered.id, generations),
       highest: [],
       totals: [],
     }

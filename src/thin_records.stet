@@ -62,7 +62,7 @@ fn Survey.questions(self) -> List<Text> {
 // A misspelled parent looks like a stranger, and a dam with no row is taken for any neighbor's ewe
 // of that name. Either can hide kinship.
 fn doubtful_names(herd: Herd, animals: [Id], lists_all: Bool) -> List<Text> {
-  strangers = animals.filter(id => id >= herd.row_count)
+  strangers = animals.filter(id => not herd.has_row(id))
   ewes = animals.filter(id => herd.has_dam_elsewhere(id))
   name_list(herd, spelling_question, strangers, lists_all)
     + name_list(herd, namesake_question, ewes, lists_all)
