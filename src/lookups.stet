@@ -1,11 +1,12 @@
 // What the commands that look something up print.
 import unicode
 import ./ancestry
+import ./doubtful_names
 import ./kinship
 import ./notes { Herd }
 import ./pedigree { Id }
 import ./percent
-import ./thin_records
+import ./wording { worth_asking }
 
 pub fn shares(herd: Herd, animal: Id) -> Text {
   var rows: List<List<Text>> = [["Ancestor", "Flock", "Share"]]
@@ -27,27 +28,28 @@ spec fn can_be_judged(herd: Herd, ram: Id, ewe: Id, generations: Int) -> Bool {
   herd.has_full_records(ram, generations) and herd.has_full_records(ewe, generations)
 }
 
-// Names the gaps in a pair's last `generations`, if there are any.
-fn warning(herd: Herd, ram: Id, ewe: Id, generations: Int) -> Text {
-  claim if can_be_judged(herd, ram, ewe, generations) {
-    result == ""
-  } else {
-    result.starts_with(thin_warning)
-  }
+// The gaps in the ram's last `generations`, and then those in the ewe's.
+fn gaps_of(herd: Herd, ram: Id, ewe: Id, generations: Int) -> Set<Id> {
+  claim result.is_empty() == can_be_judged(herd, ram, ewe, generations)
 
-  gaps = herd.gaps(ram, generations) + herd.gaps(ewe, generations)
+  Set.of(herd.gaps(ram, generations) + herd.gaps(ewe, generations))
+}
+
+fn warning(herd: Herd, gaps: Set<Id>) -> Text {
+  claim if gaps.is_empty() { result == "" } else { result.starts_with(thin_warning) }
+
   if gaps.is_empty() { return "" }
 
   var text: Text = thin_warning
-  for id in Set.of(gaps) { text.add("  {herd.describe_gap(id)}\n") }
+  for id in gaps { text.add("  {herd.describe_gap(id)}\n") }
   text
 }
 
 // Asks about the names of a pair and all of their ancestors, but not for a row that `warning` does.
-fn questions(herd: Herd, ram: Id, ewe: Id, generations: Int) -> Text {
-  gaps = Set.of(herd.gaps(ram, generations) + herd.gaps(ewe, generations))
+fn questions(herd: Herd, ram: Id, ewe: Id, gaps: Set<Id>) -> Text {
   lineage = ancestry.with_ancestors(herd.pedigree, [ram, ewe]).keys().sorted()
-  thin_records.ask_about(herd, lineage.filter(id => herd.has_row(id) or not gaps.has(id)))
+  unasked = lineage.filter(id => herd.has_row(id) or not gaps.has(id))
+  worth_asking(doubtful_names.among(herd, unasked, lists_all: true))
 }
 
 // One pair's kinship, the ancestors behind it, what isn't known about their last `generations`, and
@@ -73,5 +75,6 @@ pub fn why(herd: Herd, ram: Id, ewe: Id, generations: Int) -> Text {
     text.add("\n{unicode.format_table(rows, [:left, :left, :right, :right])}")
   }
 
-  text + warning(herd, ram, ewe, generations) + questions(herd, ram, ewe, generations)
+  gaps = gaps_of(herd, ram, ewe, generations)
+  text + warning(herd, gaps) + questions(herd, ram, ewe, gaps)
 }

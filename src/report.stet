@@ -1,5 +1,6 @@
 // Words a plan for the families.
 import parallel
+import ./doubtful_names
 import ./mating { Plan }
 import ./notes { Herd }
 import ./percent { Percent }
@@ -9,7 +10,7 @@ import ./rules
 import ./search { Recommendation }
 import ./seasons
 import ./thin_records
-import ./wording { Mating, caveat, exchanges, opening, records, section }
+import ./wording { Mating, caveat, exchanges, opening, records, section, worth_asking }
 
 // Groups and rams are positions in the herd's lists of them, which are also the season's.
 type Report { herd: read Herd, plan: read Plan, thin_counts: [Size] }
@@ -155,11 +156,12 @@ pub fn advise(
   }
 
   (season, poor) = seasons.season_of(herd, limit, generations, agreed)
-  (proposal, (explained, thin)) = parallel.both_complete(
+  (proposal, (explained, thin, doubts)) = parallel.both_complete(
     () => search.propose(season),
     () => (
       poor_pairings.describe(herd, season, poor, lists_all),
       thin_records.describe(herd, generations, lists_all),
+      doubtful_names.in_herd(herd, lists_all),
     ),
   )
 
@@ -172,7 +174,7 @@ pub fn advise(
   rows = List.filled_by(herd.groups.size, group => report.row(group))
   Advice {
     text: opening(limit, rows) + report.remarks(is_best, was_mended),
-    appendix: explained + thin.text,
+    appendix: explained + thin.text + worth_asking(thin.questions + doubts),
     serves_every_group: not plan.choices.has(none),
     plan,
     is_best,

@@ -1,10 +1,28 @@
-// The layout and the words that the parts of a plan's report share, with or without `--split`.
+// The layout and the words that the reports share.
 import unicode
 import ./notes { Herd }
+import ./pedigree { Id }
 import ./percent { Percent }
 
 // Says how many `noun`s were left out of a list.
 pub fn more(count: Size, noun: Str) -> Text { "and {count.with_noun("more {noun}")} (see --all)" }
+
+// Long lists are cut to this length, unless the user asks for all.
+const animals_listed = 10
+
+// Words the first few items, and then says how many `noun`s were left out.
+pub fn listing<T>(items: [T], noun: Str, lists_all: Bool, word: fn(T) -> Text) -> List<Text> {
+  shown = if lists_all { items } else { items.first_items(animals_listed) }
+  var texts = shown.map(word)
+  if shown.size < items.size { texts.push(more(items.size - shown.size, noun)) }
+  texts
+}
+
+// One line that names these animals, or none if there aren't any.
+pub fn name_list(herd: Herd, label: Str, animals: [Id], lists_all: Bool) -> List<Text> {
+  if animals.is_empty() { return [] }
+  ["{label}: {listing(animals, "name", lists_all, id => herd.name(id)).join(", ")}"]
+}
 
 pub fn section(title: Str, lines: [Text]) -> Text {
   if lines.is_empty() { return "" }
@@ -13,6 +31,8 @@ pub fn section(title: Str, lines: [Text]) -> Text {
   for line in lines { text.add("  {line}\n") }
   text
 }
+
+pub fn worth_asking(questions: [Text]) -> Text { section("Worth asking about", questions) }
 
 // How the report begins. There's a row for each group or pen.
 pub fn opening(limit: Percent, rows: [List<Text>]) -> Text {
