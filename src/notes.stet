@@ -38,6 +38,13 @@ pub fn Herd.name(self, id: Id) -> Str { @names.get(id) }
 // A flock keeps its first spelling, so flocks can be compared with `==`.
 pub fn Herd.flock(self, id: Id) -> Str { @flock_names[@flocks[id]] }
 
+// These three take a position in `groups` or `rams`.
+pub fn Herd.group_name(self, group: Size) -> Text { @groups[group].full_name() }
+
+pub fn Herd.ram_name(self, ram: Size) -> Str { @name(@rams[ram].id) }
+
+pub fn Herd.ram_flock(self, ram: Size) -> Str { @flock(@rams[ram].id) }
+
 pub fn Herd.find(self, name: Str) -> Id {
   key = matching_key(name)
   for id in 0..@names.size() {

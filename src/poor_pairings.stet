@@ -21,7 +21,7 @@ fn explain(herd: Herd, season: Season, pairing: PoorPairing, shared: Meetings, e
   PoorPairing { group, ram, too_close, .. } = pairing
   ewes = season.groups[group].ewe_count.with_noun("ewe")
   highest = percent.show(season.highest(group, ram))
-  text.add("    {herd.name(herd.rams[ram].id)} is too close to {too_close} of {ewes}.")
+  text.add("    {herd.ram_name(ram)} is too close to {too_close} of {ewes}.")
   text.add(" The closest is {herd.name(closest_ewe(herd, pairing))}, at {highest}\n")
   for ancestor in shared.closest {
     his = percent.show_share(ancestor.ram_share)
@@ -57,7 +57,7 @@ pub fn describe(herd: Herd, season: Season, poor: [List<PoorPairing>], lists_all
 
   shared = meetings.of_pairs(herd.pedigree, pairs, if lists_all { none } else { ancestors_listed })
   entries = parallel.filled_by(poor.size, group => {
-    var text = if poor[group].is_empty() { "" } else { "  {herd.groups[group].full_name()}\n" }
+    var text = if poor[group].is_empty() { "" } else { "  {herd.group_name(group)}\n" }
     for at, pairing in listed[group] {
       explain(herd, season, pairing, shared[first_pairs[group] + at], edit text)
     }

@@ -77,7 +77,7 @@ pub fn by_group(herd: Herd, promises: [Promise]) -> List<Size?> {
     }
 
     if first.ram != promise.ram {
-      name = herd.groups[promise.group].full_name()
+      name = herd.group_name(promise.group)
       fail refusal([first.text, promise.text], "{name} can't be promised a second ram")
     }
   }
@@ -90,10 +90,7 @@ fn too_close(herd: Herd, season: Season, poor: [PoorPairing], promise: Promise) 
   pairing = poor.first_where(pairing => pairing.ram == ram) else panic("he's a poor pairing")
   ewe = herd.name(herd.groups[group].ewes[pairing.closest])
   (kinship, limit) = (percent.show(season.highest(group, ram)), percent.show(season.limit))
-  refusal(
-    [text],
-    "{herd.name(herd.rams[ram].id)} is too close to {ewe}, at {kinship}. The limit is {limit}",
-  )
+  refusal([text], "{herd.ram_name(ram)} is too close to {ewe}, at {kinship}. The limit is {limit}")
 }
 
 fn overworked(herd: Herd, promises: [Promise], ram: Size, load: i128) -> Mistake {

@@ -4,26 +4,27 @@ import ./doubtful_names
 import ./mating { Plan }
 import ./notes { Herd }
 import ./percent { Percent }
+import ./plan_table { Figures, opening }
 import ./poor_pairings
 import ./promises { Promise }
 import ./rules
 import ./search { Recommendation }
 import ./seasons
 import ./thin_records
-import ./wording { Mating, caveat, exchanges, opening, records, section, worth_asking }
+import ./wording { Mating, caveat, exchanges, section, worth_asking }
 
 // Groups and rams are positions in the herd's lists of them, which are also the season's.
 type Report { herd: read Herd, plan: read Plan, thin_counts: [Size] }
 
-fn Report.group_name(self, group: Size) -> Text { @herd.groups[group].full_name() }
-
-fn Report.ram_name(self, ram: Size) -> Str { @herd.name(@herd.rams[ram].id) }
-
-fn Report.owner(self, ram: Size) -> Str { @herd.flock(@herd.rams[ram].id) }
-
-fn Report.average(self, group: Size, ram: Size) -> Percent {
-  percent.FourPlaces.units(@plan.season.rams[ram].totals[group])
-    .div(@herd.groups[group].ewes.size, :up)
+fn Report.figures(self, group: Size, ram: Size) -> Figures {
+  chosen = @plan.season.rams[ram]
+  Figures {
+    ram,
+    total: chosen.totals[group],
+    highest: chosen.highest[group],
+    is_ram_thin: chosen.has_thin_records,
+    thin_ewes: @thin_counts[group],
+  }
 }
 
 // The row names this group and the ram that the plan gives it. It says that their records are
@@ -56,17 +57,8 @@ fn Report.row(self, group: Size) -> List<Text> {
     if @is_of_herd(generations) { is_row_for(@herd, generations, @plan, group, result) }
   }
 
-  (name, ewe_count) = (@group_name(group), "{@herd.groups[group].ewes.size}")
-  ram = @plan.choices[group] else return [name, ewe_count, "(none)"]
-  [
-    name,
-    ewe_count,
-    @ram_name(ram),
-    @owner(ram),
-    percent.show(@average(group, ram)),
-    percent.show(@plan.season.highest(group, ram)),
-    records(@plan.season.rams[ram].has_thin_records, @thin_counts[group]),
-  ]
+  figures = @plan.choices[group].map(ram => @figures(group, ram))
+  plan_table.row(@herd, group, @herd.groups[group].ewes.size, figures)
 }
 
 fn Report.matings(self) -> List<Mating> {
@@ -101,7 +93,7 @@ fn Report.groups_without_ram(self, is_best: Bool) -> List<Text> {
   var lines = List<Text>()
   for group, choice in @plan.choices {
     if choice is none {
-      lines.push("{@group_name(group)}: {@why_no_ram(group, is_best)}")
+      lines.push("{@herd.group_name(group)}: {@why_no_ram(group, is_best)}")
     }
   }
 

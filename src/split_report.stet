@@ -4,10 +4,11 @@ import ./notes { Herd }
 import ./pedigree { Id }
 import ./pens { Pen, are_pens_of }
 import ./percent
+import ./plan_table { Figures, opening }
 import ./rosters { Roster }
 import ./split_search { Proposal }
 import ./splitting { SplitPlan }
-import ./wording { Mating, caveat, exchanges, opening, records, section }
+import ./wording { Mating, caveat, exchanges, section }
 
 // `pens` has a list for each group.
 type Report { herd: read Herd, generations: Int, plan: read SplitPlan, pens: List<List<Pen>> }
@@ -17,18 +18,22 @@ fn Report.new(herd: Herd, generations: Int, plan: SplitPlan) -> Report {
   Report { herd, generations, plan, pens: by_group }
 }
 
-fn Report.group_name(self, group: Size) -> Text { @herd.groups[group].full_name() }
-
-fn Report.ram_name(self, ram: Size) -> Str { @herd.name(@herd.rams[ram].id) }
-
 fn Report.ewe_id(self, group: Size, ewe: Size) -> Id {
   @herd.groups[group].ewes[ewe - @plan.roster.groups[group].start]
 }
 
 fn Report.ewe_name(self, group: Size, ewe: Size) -> Str { @herd.name(@ewe_id(group, ewe)) }
 
-fn Report.thin_count(self, group: Size, pen: Pen) -> Size {
-  pen.ewes.count(ewe => @herd.has_thin_records(@ewe_id(group, ewe), @generations))
+fn Report.figures(self, group: Size, pen: Pen, ram: Size) -> Figures {
+  chosen = @plan.roster.rams[ram]
+  kinships = pen.ewes.map(ewe => chosen.kinships[ewe])
+  Figures {
+    ram,
+    total: kinships.sum(kinship => Int(kinship)),
+    highest: kinships.max() else panic("a pen has an ewe"),
+    is_ram_thin: chosen.has_thin_records,
+    thin_ewes: pen.ewes.count(ewe => @herd.has_thin_records(@ewe_id(group, ewe), @generations)),
+  }
 }
 
 // The row has this pen's group, size and ram. It says that the records are enough just when neither
@@ -63,20 +68,7 @@ fn Report.row(self, group: Size, pen: Pen) -> List<Text> {
     is_row_for(@herd, @generations, @plan.roster, group, pen, result)
   }
 
-  (name, ewe_count) = (@group_name(group), "{pen.ewes.size}")
-  ram = pen.ram else return [name, ewe_count, "(none)"]
-  figures = @plan.roster.rams[ram]
-  kinships = pen.ewes.map(ewe => figures.kinships[ewe])
-  total = percent.FourPlaces.units(kinships.sum(kinship => Int(kinship)))
-  [
-    name,
-    ewe_count,
-    @ram_name(ram),
-    @herd.flock(@herd.rams[ram].id),
-    percent.show(total.div(kinships.size, :up)),
-    percent.show(percent.of_millionths(kinships.max() else panic("a pen has an ewe"))),
-    records(figures.has_thin_records, @thin_count(group, pen)),
-  ]
+  plan_table.row(@herd, group, pen.ewes.size, pen.ram.map(ram => @figures(group, pen, ram)))
 }
 
 fn Report.matings(self) -> List<Mating> {
@@ -98,9 +90,9 @@ fn Report.sorting(self) -> List<Text> {
     if own.size == 1 { continue }
 
     for pen in own {
-      ram = if pen.ram is some(number) { @ram_name(number) } else { "no ram" }
+      ram = if pen.ram is some(number) { @herd.ram_name(number) } else { "no ram" }
       names = pen.ewes.map(ewe => @ewe_name(group, ewe))
-      lines.push("{@group_name(group)}, with {ram}: {names.join(", ")}")
+      lines.push("{@herd.group_name(group)}, with {ram}: {names.join(", ")}")
     }
   }
 
@@ -115,7 +107,7 @@ fn Report.why_no_ram(self, ewe: Size) -> Text {
   }
 
   kinship = percent.show(percent.of_millionths(roster.rams[least].kinships[ewe]))
-  "every ram is too close. The least related is {@ram_name(least)}, at {kinship}."
+  "every ram is too close. The least related is {@herd.ram_name(least)}, at {kinship}."
 }
 
 fn Report.ewes_without_ram(self) -> List<Text> {
@@ -123,7 +115,7 @@ fn Report.ewes_without_ram(self) -> List<Text> {
   for group, own in @pens {
     left_out = own.first_where(pen => pen.ram is none) else continue
     for ewe in left_out.ewes {
-      lines.push("{@group_name(group)}, {@ewe_name(group, ewe)}: {@why_no_ram(ewe)}")
+      lines.push("{@herd.group_name(group)}, {@ewe_name(group, ewe)}: {@why_no_ram(ewe)}")
     }
   }
 

@@ -1,8 +1,6 @@
 // The layout and the words that the reports share.
-import unicode
 import ./notes { Herd }
 import ./pedigree { Id }
-import ./percent { Percent }
 
 // Says how many `noun`s were left out of a list.
 pub fn more(count: Size, noun: Str) -> Text { "and {count.with_noun("more {noun}")} (see --all)" }
@@ -34,22 +32,6 @@ pub fn section(title: Str, lines: [Text]) -> Text {
 
 pub fn worth_asking(questions: [Text]) -> Text { section("Worth asking about", questions) }
 
-// How the report begins. There's a row for each group or pen.
-pub fn opening(limit: Percent, rows: [List<Text>]) -> Text {
-  var table: List<List<Text>> = [["Group", "Ewes", "Ram", "From", "Average", "Highest", "Records"]]
-  table.extend(rows)
-  "Rams for a kinship limit of {percent.show(limit)}, on the known records\n\n"
-    + unicode.format_table(table, [:left, :right, :left, :left, :right, :right])
-}
-
-// A pairing can only be judged if the records of both the ram and the ewe are full enough.
-pub fn records(is_ram_thin: Bool, thin_ewes: Size) -> Text {
-  claim (result == "enough") == (not is_ram_thin and thin_ewes == 0)
-
-  if is_ram_thin { return "too thin for the ram" }
-  if thin_ewes == 0 { "enough" } else { "too thin for {thin_ewes.with_noun("ewe")}" }
-}
-
 pub fn caveat(is_best: Bool, was_mended: Bool) -> Text {
   if was_mended {
     "\nThe search went wrong, which is a bug. This plan keeps the rules, but may not be the best.\n"
@@ -68,9 +50,7 @@ pub fn exchanges(herd: Herd, matings: [Mating]) -> Text {
   for Mating { group, ram, ewe_count } in matings {
     flock = herd.groups[group].flock
     loads[ram] += ewe_count
-    if flock != herd.flock(herd.rams[ram].id) {
-      borrowed.get_or_insert((flock, ram), 0) += ewe_count
-    }
+    if flock != herd.ram_flock(ram) { borrowed.get_or_insert((flock, ram), 0) += ewe_count }
   }
 
   lines = borrowed.map(((flock, ram), ewe_count) => {
