@@ -2,7 +2,7 @@
 // ram could take, which is most of the work in searching for a split plan.
 import masks
 import cpu/simd512
-import ./rosters { Group }
+import ./rosters { RosterGroup }
 
 const word_bits = 64
 
@@ -22,7 +22,7 @@ pub type Suits {
   rows: List<List<u64>>,  // For each word of a bunch, that word for each ram.
 }
 
-pub fn Suits.new(group: Group, ram_count: Size, suits: fn(Size, Size) -> Bool) -> Suits {
+pub fn Suits.new(group: RosterGroup, ram_count: Size, suits: fn(Size, Size) -> Bool) -> Suits {
   var counts = List.filled(group.size(), 0)
   for ram in 0..ram_count {
     for at, edit count in counts { count += Int(suits(group.start + at, ram)) }

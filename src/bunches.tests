@@ -1,8 +1,10 @@
 // Ram 0 suits every ewe, ram 1 the even ones, and ram 2 every third.
-fn by_remainders(group: Group) -> Suits { Suits(group, 3, (ewe, ram) => ewe % (ram + 1) == 0) }
+fn by_remainders(group: RosterGroup) -> Suits {
+  Suits(group, 3, (ewe, ram) => ewe % (ram + 1) == 0)
+}
 
 test "a bunch is counted for each ram, however many words it takes" {
-  group = Group { start: 6, end: 6 + each(1, 63, 64, 65, 200) }
+  group = RosterGroup { start: 6, end: 6 + each(1, 63, 64, 65, 200) }
   suits = by_remainders(group)
   for owner, bunch in suits.bunches(List<Size>.filled_by(group.end, ewe => ewe % 5)) {
     ewes = group.ewes().filter(ewe => ewe % 5 == owner)
@@ -17,7 +19,7 @@ test "a bunch is counted for each ram, however many words it takes" {
 }
 
 test "a ram takes the ewes who have the fewest other rams" {
-  suits = by_remainders(Group { start: 0, end: 9 })
+  suits = by_remainders(RosterGroup { start: 0, end: 9 })
   var from = copy suits.bunches(List<Size>.filled(9, 0))[0], to = suits.empty_bunch()
   suits.transfer(edit from, edit to, 1, 3)
   expect suits.members(to) == [2, 4, 8] and suits.members(from).sorted() == [0, 1, 3, 5, 6, 7]
@@ -27,7 +29,7 @@ test "a ram takes the ewes who have the fewest other rams" {
 }
 
 test "ewes are dealt to the cheaper of two rams, as far as he has room" {
-  suits = by_remainders(Group { start: 0, end: 7 })
+  suits = by_remainders(RosterGroup { start: 0, end: 7 })
   bunches = suits.bunches([1, 0, 1, 0, 1, 0, 0])
   var first = copy bunches[0], second = copy bunches[1]
   (room, expected) = each<(Int, List<Size>)>((0, [2, 4, 6]), (1, [4, 6]), (9, [4, 6]))

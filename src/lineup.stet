@@ -5,7 +5,7 @@ import ./pedigree { Id, Parents, Pedigree }
 pub type Row = u32
 
 // The row for any unknown parent.
-pub const nobody: Row = 0
+pub const unknown_parent: Row = 0
 
 // After that there's a row for each of some animals and their ancestors, in order of generation.
 pub data Lineup {
@@ -67,7 +67,7 @@ pub fn Lineup.new(pedigree: Pedigree, animals: [Id]) -> Lineup {
   generation_starts = key_starts(needed, generation_count, 1, id => pedigree.generations[id])
 
   unknown = Id(pedigree.size())
-  var next_rows = copy generation_starts, rows = List.filled(pedigree.size() + 1, nobody)
+  var next_rows = copy generation_starts, rows = List.filled(pedigree.size() + 1, unknown_parent)
   var ids = List<Id>.filled(needed.size + 1, unknown)
   for id in needed {
     edit row = next_rows[pedigree.generations[id]]
@@ -75,7 +75,7 @@ pub fn Lineup.new(pedigree: Pedigree, animals: [Id]) -> Lineup {
     row += 1
   }
 
-  var parents = List.filled(ids.size, (nobody, nobody))
+  var parents = List.filled(ids.size, (unknown_parent, unknown_parent))
   for id in needed {
     Parents { sire, dam } = pedigree.parents[id]
     parents[rows[id]] = (rows[sire else unknown], rows[dam else unknown])
@@ -98,12 +98,12 @@ pub simd fn Walk.ancestors(edit self, lineup: Lineup, animals: [Row]) -> List<Ro
   for row in animals { add_row(edit waiting, row) }
 
   var rows = List<Row>()
-  for word in reverse 0..=(animals.max() else nobody) / 64 {
+  for word in reverse 0..=(animals.max() else unknown_parent) / 64 {
     while waiting[word] != 0 {
       var bits = replace(edit waiting[word], 0)
       while bits != 0 {
         row = Row(64 * word + 63 - masks.first_set_bit(bits))
-        if row == nobody { return rows }
+        if row == unknown_parent { return rows }
 
         bits = masks.clear_first_set_bit(bits)
         rows.push(row)

@@ -5,10 +5,10 @@ part mending
 import ./kinship { Column }
 import ./percent { Millionths, Percent }
 
-pub data Group { ewe_count: Size where it > 0, flock: u32 = 0 }
+pub data SeasonGroup { ewe_count: Size where it > 0, flock: u32 = 0 }
 
 // For each group, a ram has his highest kinship with any of its ewes, and the total for them all.
-pub data Ram {
+pub data SeasonRam {
   max_ewes: Size,
   flock: u32 = 0,
   has_thin_records: Bool = false,
@@ -19,7 +19,12 @@ pub data Ram {
 
 // Groups and rams are numbered by their places here. `promised` has the choices that are made
 // already.
-pub data Season { limit: Percent, groups: List<Group>, rams: List<Ram>, promised: Choices }
+pub data Season {
+  limit: Percent,
+  groups: List<SeasonGroup>,
+  rams: List<SeasonRam>,
+  promised: Choices,
+}
   where promised.size == groups.size,
     every ram in rams {
       ram.highest.size == groups.size and ram.totals.size == groups.size
@@ -51,7 +56,7 @@ spec fn is_distant(season: Season, group: Int, ram: Int) -> Bool {
 }
 
 // How many ewes the first `count` groups bring to this ram.
-pub spec fn ewes_given(groups: [Group], choices: [Size?], ram: Int, count: Int) -> Int {
+pub spec fn ewes_given(groups: [SeasonGroup], choices: [Size?], ram: Int, count: Int) -> Int {
   if not 0 < count <= min(groups.size, choices.size) { return 0 }
   last = if choices[count - 1] is some(chosen) and chosen == ram {
     groups[count - 1].ewe_count
@@ -147,7 +152,7 @@ pub fn Season.after_promises(self) -> Season {
   loads = @loads(@promised)
   rams = List.filled_by(@rams.size, number => {
     ram = @rams[number]
-    Ram {
+    SeasonRam {
       max_ewes: Size(ram.max_ewes - loads[number]),
       flock: ram.flock,
       has_thin_records: ram.has_thin_records,

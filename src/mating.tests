@@ -2,10 +2,10 @@
 fn season(max_ewes: List<Size>) -> Season {
   Season {
     limit: 6.25,
-    groups: [Group { ewe_count: 2 }, Group { ewe_count: 2 }],
+    groups: [SeasonGroup { ewe_count: 2 }, SeasonGroup { ewe_count: 2 }],
     rams: [
-      Ram { max_ewes: max_ewes[0], highest: [62_500, 62_500], totals: [125_000, 125_000] },
-      Ram { max_ewes: max_ewes[1], highest: [62_501, 0], totals: [62_501, 0] },
+      SeasonRam { max_ewes: max_ewes[0], highest: [62_500, 62_500], totals: [125_000, 125_000] },
+      SeasonRam { max_ewes: max_ewes[1], highest: [62_501, 0], totals: [62_501, 0] },
     ],
     promised: [none, none],
   }

@@ -1,6 +1,6 @@
 // Made-up pedigrees and seasons, and the plain calculation that the vector code is compared with.
 import random
-import ./mating { Group, Ram, Season }
+import ./mating { SeasonGroup, SeasonRam, Season }
 import ./pedigree { Id, Parents }
 import ./percent { FourPlaces, Millionths }
 
@@ -62,14 +62,14 @@ pub fn random_season(
   levels: Int,
 ) -> Season {
   var rng = random.new(seed)
-  groups = List.filled_by(group_count, _ => Group {
+  groups = List.filled_by(group_count, _ => SeasonGroup {
     ewe_count: rng.between(1, largest),
     flock: u32(rng.below(2)),
   })
 
   rams = List.filled_by(ram_count, _ => {
     highest = List.filled_by(group_count, _ => Millionths(rng.below(levels)))
-    Ram {
+    SeasonRam {
       max_ewes: rng.between(1, largest + largest / 2),
       flock: u32(rng.below(2)),
       has_thin_records: rng.chance(0.3),

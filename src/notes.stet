@@ -14,7 +14,7 @@ import ./skimming { usual_piece_size }
 import ./spelling { matching_key }
 
 // A ram who is on offer this season.
-pub data Ram { id: Id, max_ewes: Size }
+pub data OfferedRam { id: Id, max_ewes: Size }
 
 // Ewes who run together, and so share one ram.
 pub data Group { flock: Text, name: Text, ewes: List<Id> = [] }
@@ -29,7 +29,7 @@ pub data Herd {
   flock_names: List<Text>,
   row_count: Size,
   pedigree: Pedigree,
-  rams: List<Ram>,
+  rams: List<OfferedRam>,
   groups: List<Group>,
 }
 
@@ -185,7 +185,7 @@ type Roll {
   sexes: List<Sex> = [],
   flocks: List<u32> = [],
   flock_labels: Labels = Labels(),
-  rams: List<Ram> = [],
+  rams: List<OfferedRam> = [],
   groups: Map<(u32, Text), Group> = Map(),
 }
 
@@ -201,7 +201,9 @@ fn Roll.add(edit self, sheet: Sheet, first_id: Size) {
   numbers = sheet.flock_labels.spellings.map(spelling => @flock_labels.number(spelling))
   for flock in sheet.flocks { @flocks.push(numbers[flock]) }
   @sexes.extend(sheet.sexes)
-  for (row, max_ewes) in sheet.allowances { @rams.push(Ram { id: Id(first_id + row), max_ewes }) }
+  for (row, max_ewes) in sheet.allowances {
+    @rams.push(OfferedRam { id: Id(first_id + row), max_ewes })
+  }
 
   for run in sheet.groups {
     flock = numbers[sheet.flocks[run.start]]

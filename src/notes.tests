@@ -61,7 +61,7 @@ test "neighbors' files make one herd, however names are capitalized and columns 
     == [Parents { sire: 2 }, Parents { dam: 0 }, Parents { sire: 4 }, Parents {}, Parents {}]
   expect herd.name(4) == "Old" and herd.sexes[4] == :ram and herd.flock(4) == ""
   expect herd.without_row() == [4]
-  expect herd.rams == [Ram { id: 2, max_ewes: 30 }]
+  expect herd.rams == [OfferedRam { id: 2, max_ewes: 30 }]
   expect herd.groups == [
     Group { flock: "Bat", name: "river", ewes: [0, 1] },
     Group { flock: "Dorj", name: "river", ewes: [3] },

@@ -1,10 +1,10 @@
 // A pen is the ewes of one group who get the same ram, or who get none.
-import ./rosters { Group, Mates, Roster }
+import ./rosters { RosterGroup, Mates, Roster }
 
 pub data Pen { ram: Size?, ewes: List<Size> }
 
 // The pen has just those of the group's ewes who get its ram, each of them once.
-pub spec fn is_pen_of(group: Group, mates: [Size?], pen: Pen) -> Bool {
+pub spec fn is_pen_of(group: RosterGroup, mates: [Size?], pen: Pen) -> Bool {
   pen.ewes.size > 0
     and group.end <= mates.size
     and pen.ewes == range_list(group.start, group.end)
@@ -12,7 +12,7 @@ pub spec fn is_pen_of(group: Group, mates: [Size?], pen: Pen) -> Bool {
 }
 
 // Each of the group's ewes is in just one of these pens.
-pub spec fn are_pens_of(group: Group, mates: [Size?], pens: [Pen]) -> Bool {
+pub spec fn are_pens_of(group: RosterGroup, mates: [Size?], pens: [Pen]) -> Bool {
   (every pen in pens { is_pen_of(group, mates, pen) })
     and every ewe in group.start..group.end { pens.count(pen => pen.ewes.has(ewe)) == 1 }
 }
@@ -27,7 +27,7 @@ fn distinct(mates: [Size?]) -> Mates {
   rams.sorted_by(ram => (ram is none, ram else 0))
 }
 
-fn pen_with(group: Group, mates: [Size?], ram: Size?) -> Pen {
+fn pen_with(group: RosterGroup, mates: [Size?], ram: Size?) -> Pen {
   require group.end <= mates.size
   claim result.ram == ram
   claim if mates[group.start..group.end].has(ram) { is_pen_of(group, mates, result) }
@@ -42,7 +42,7 @@ fn pen_with(group: Group, mates: [Size?], ram: Size?) -> Pen {
 }
 
 // A group's pens in the rams' order, with the ewes who have no ram last.
-pub fn of_group(group: Group, mates: [Size?]) -> List<Pen> {
+pub fn of_group(group: RosterGroup, mates: [Size?]) -> List<Pen> {
   claim are_pens_of(group, mates, result)
 
   own = mates[group.start..group.end]

@@ -1,6 +1,6 @@
-import ./rosters { Ram }
+import ./rosters { RosterRam }
 
-expect of_group(Group { start: 1, end: 6 }, [1, none, 2, 0, none, 2, 3])
+expect of_group(RosterGroup { start: 1, end: 6 }, [1, none, 2, 0, none, 2, 3])
   == [Pen { ram: 0, ewes: [3] }, Pen { ram: 2, ewes: [2, 5] }, Pen { ram: none, ewes: [1, 4] }]
 
 test "two pens are joined just if a ram has room for both, and is within the limit" {
@@ -8,8 +8,11 @@ test "two pens are joined just if a ram has room for both, and is within the lim
   roster = Roster {
     limit: 6.25,
     ewe_count: 2,
-    groups: [Group { start: 0, end: 2 }],
-    rams: [Ram { max_ewes: 1, kinships: [0, 0] }, Ram { max_ewes, kinships: [kinship, 0] }],
+    groups: [RosterGroup { start: 0, end: 2 }],
+    rams: [
+      RosterRam { max_ewes: 1, kinships: [0, 0] },
+      RosterRam { max_ewes, kinships: [kinship, 0] },
+    ],
     promised: [none, none],
   }
 

@@ -1,7 +1,7 @@
 // Lends each row of a lineup a place in a short list, from its first use until it's released.
-import ./lineup { Row, nobody }
+import ./lineup { Row, unknown_parent }
 
-// Place 0 is always `nobody`'s.
+// Place 0 is always `unknown_parent`'s.
 pub type Place = u32
 
 // `unused` is a stack whose top is at `used`.
@@ -17,7 +17,7 @@ pub inline fn Places.keep(edit self, row: Row) -> Place {
   if @used == @unused.size { @unused.push(Place(@count())) }
 
   had = @of_row[row]
-  is_new = u32((had == 0) & (row != nobody))
+  is_new = u32((had == 0) & (row != unknown_parent))
   place = had | (@unused[@used] * is_new)
   @of_row[row] = place
   @used += is_new

@@ -4,7 +4,7 @@ import unicode
 import ./cells { Sex }
 import ./dittos
 import ./mistakes { Mistake }
-import ./notes { Group, Ram }
+import ./notes { Group, OfferedRam }
 import ./notes_file { NotesFile }
 import ./pedigree { Id, OwnAncestor, Parents, Pedigree }
 import ./respelling { invisibles, odd_spaces }
@@ -12,7 +12,12 @@ import ./respelling { invisibles, odd_spaces }
 // An animal without a row is one that the notes only name as a parent.
 pub data Animal { name: Text, sex: Sex, flock: Text = "", has_row: Bool = true }
 
-pub data Herd { animals: List<Animal>, pedigree: Pedigree, rams: List<Ram>, groups: List<Group> }
+pub data Herd {
+  animals: List<Animal>,
+  pedigree: Pedigree,
+  rams: List<OfferedRam>,
+  groups: List<Group>,
+}
 
 // A misspelled heading would hide parents or ewes, so none of these is optional.
 const columns: List<Text> = ["name", "sex", "sire", "dam", "flock", "group", "max_ewes"]
@@ -214,14 +219,14 @@ pub fn read_herd(files: [NotesFile]) -> Herd fails Mistake {
     })
   }
 
-  var register = Register.of(rows), parents = List<Parents>(), rams = List<Ram>()
+  var register = Register.of(rows), parents = List<Parents>(), rams = List<OfferedRam>()
   for id, row in rows {
     parents.push(Parents {
       sire: register.parent(row.sire, :ram),
       dam: register.parent(row.dam, :ewe),
     })
 
-    if row.max_ewes > 0 { rams.push(Ram { id: Id(id), max_ewes: row.max_ewes }) }
+    if row.max_ewes > 0 { rams.push(OfferedRam { id: Id(id), max_ewes: row.max_ewes }) }
   }
 
   animals = take register.animals

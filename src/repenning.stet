@@ -3,7 +3,7 @@
 // more pens. One that ends with as many is kept, since that's how a later round gets its chance.
 import random
 import cpu/simd512
-import ./rosters { Group, Roster }
+import ./rosters { RosterGroup, Roster }
 import ./yard { Yard }
 
 const max_pens_closed = 8   // Of one group at a time.
@@ -11,7 +11,7 @@ const max_rams_cleared = 2  // In one round.
 
 // How distant each ram is on average from the group's ewes that he may have. It's 0 for the closest
 // ram, and 1 for no kinship or no ram.
-pub fn distances_of(roster: Roster, group: Group) -> List<F32> {
+pub fn distances_of(roster: Roster, group: RosterGroup) -> List<F32> {
   averages = roster.rams.map(ram => {
     var total = 0, count = 0
     for kinship in ram.kinships[group.start..group.end] {

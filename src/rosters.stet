@@ -5,17 +5,17 @@ import ./notes { Herd }
 import ./percent { Millionths, Percent }
 
 // A group has the ewes from `start` up to `end`.
-pub data Group { start: Size, end: Size, flock: u32 = 0 } where start < end
+pub data RosterGroup { start: Size, end: Size, flock: u32 = 0 } where start < end
 
-pub fn Group.size(self) -> Size { @end - @start }
+pub fn RosterGroup.size(self) -> Size { @end - @start }
 
-pub fn Group.ewes(self) -> List<Size> {
+pub fn RosterGroup.ewes(self) -> List<Size> {
   claim result == range_list(@start, @end)
 
   List<Size>.filled_by(@size(), at => @start + at)
 }
 
-pub data Ram {
+pub data RosterRam {
   max_ewes: Size,
   flock: u32 = 0,
   has_thin_records: Bool = false,
@@ -27,8 +27,8 @@ pub data Ram {
 pub data Roster {
   limit: Percent,
   ewe_count: Size,
-  groups: List<Group>,
-  rams: List<Ram>,
+  groups: List<RosterGroup>,
+  rams: List<RosterRam>,
   promised: Mates,
 }
   where every ram in rams { ram.kinships.size == ewe_count },
@@ -104,18 +104,18 @@ pub fn Roster.unpromised_ewes(self) -> List<Size> {
 
 // What's left to plan: the groups that aren't promised, and the room that each ram still has.
 pub fn Roster.after_promises(self) -> Roster {
-  var groups = List<Group>(), start: Size = 0
+  var groups = List<RosterGroup>(), start: Size = 0
   for group in @groups {
     if @promised[group.start] is not none { continue }
 
-    groups.push(Group { ..group, start, end: start + group.size() })
+    groups.push(RosterGroup { ..group, start, end: start + group.size() })
     start += group.size()
   }
 
   (ewes, rooms) = (@unpromised_ewes(), @rooms(@promised))
   rams = List.filled_by(@rams.size, number => {
     ram = @rams[number]
-    Ram { ..ram, max_ewes: rooms[number], kinships: ewes.map(ewe => ram.kinships[ewe]) }
+    RosterRam { ..ram, max_ewes: rooms[number], kinships: ewes.map(ewe => ram.kinships[ewe]) }
   })
 
   promised = Mates.filled(ewes.size, none)
@@ -123,13 +123,13 @@ pub fn Roster.after_promises(self) -> Roster {
 }
 
 // Each ewe has the ram that's chosen for her group, or none if it has none.
-pub spec fn are_unsplit(groups: [Group], choices: [Size?], mates: [Size?]) -> Bool {
+pub spec fn are_unsplit(groups: [RosterGroup], choices: [Size?], mates: [Size?]) -> Bool {
   groups.size <= choices.size and every at, group in groups {
     group.end <= mates.size and every ewe in group.start..group.end { mates[ewe] == choices[at] }
   }
 }
 
-pub fn unsplit(groups: [Group], choices: [Size?]) -> Mates {
+pub fn unsplit(groups: [RosterGroup], choices: [Size?]) -> Mates {
   spec are_in_turn = every at, group in groups { group.start == end_of(groups[..at]) }
   claim if are_in_turn { are_unsplit(groups, choices, result) }
 
@@ -146,13 +146,13 @@ pub fn unsplit(groups: [Group], choices: [Size?]) -> Mates {
 }
 
 // The groups are as large as the herd's, and each starts where the one before it ends.
-spec fn are_groups_of(herd: Herd, groups: [Group]) -> Bool {
+spec fn are_groups_of(herd: Herd, groups: [RosterGroup]) -> Bool {
   groups.size <= herd.groups.size and every at, group in groups {
     group.start == end_of(groups[..at]) and group.end == group.start + herd.groups[at].ewes.size
   }
 }
 
-spec fn end_of(groups: [Group]) -> Int { groups.last()?.end else 0 }
+spec fn end_of(groups: [RosterGroup]) -> Int { groups.last()?.end else 0 }
 
 // The roster has the herd's groups and rams. This doesn't cover the kinships.
 pub spec fn Roster.is_of_herd(self, herd: Herd, generations: Int) -> Bool {
@@ -166,13 +166,18 @@ pub spec fn Roster.is_of_herd(self, herd: Herd, generations: Int) -> Bool {
     }
 }
 
-fn groups_of(herd: Herd) -> List<Group> {
+fn groups_of(herd: Herd) -> List<RosterGroup> {
   claim result.size == herd.groups.size and are_groups_of(herd, result)
   claim end_of(result) == herd.groups.sum(group => group.ewes.size)
 
-  var groups = List<Group>(), start: Size = 0
+  var groups = List<RosterGroup>(), start: Size = 0
   for group in herd.groups {
-    groups.push(Group { start, end: start + group.ewes.size, flock: herd.flocks[group.ewes[0]] })
+    groups.push(RosterGroup {
+      start,
+      end: start + group.ewes.size,
+      flock: herd.flocks[group.ewes[0]],
+    })
+
     start += group.ewes.size
   }
 
@@ -198,10 +203,10 @@ pub fn Roster.new(herd: Herd, limit: Percent, generations: Int, promised: [Size?
   claim result.limit == limit and result.is_of_herd(herd, generations)
   claim are_unsplit(result.groups, promised, result.promised)
 
-  var rams = List<Ram>()
+  var rams = List<RosterRam>()
   for number, kinships in take kinships_of(herd) {
     offered = herd.rams[number]
-    rams.push(Ram {
+    rams.push(RosterRam {
       max_ewes: offered.max_ewes,
       flock: herd.flocks[offered.id],
       has_thin_records: herd.has_thin_records(offered.id, generations),

@@ -13,11 +13,14 @@ test "a roster numbers the ewes by group, and keeps the rams in the notes' order
   expect Roster(herd, 6.25, 1, [2, none]) == Roster {
     limit: 6.25,
     ewe_count: 3,
-    groups: [Group { start: 0, end: 2, flock: g }, Group { start: 2, end: 3, flock: f }],
+    groups: [
+      RosterGroup { start: 0, end: 2, flock: g },
+      RosterGroup { start: 2, end: 3, flock: f },
+    ],
     rams: [
-      Ram { max_ewes: 1, flock: f, has_thin_records: true, kinships: [0, 250_000, 0] },
-      Ram { max_ewes: 2, flock: g, kinships: [250_000, 125_000, 0] },
-      Ram { max_ewes: 3, flock: f, has_thin_records: true, kinships: [0, 0, 250_000] },
+      RosterRam { max_ewes: 1, flock: f, has_thin_records: true, kinships: [0, 250_000, 0] },
+      RosterRam { max_ewes: 2, flock: g, kinships: [250_000, 125_000, 0] },
+      RosterRam { max_ewes: 3, flock: f, has_thin_records: true, kinships: [0, 0, 250_000] },
     ],
     promised: [2, 2, none],
   }

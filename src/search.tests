@@ -1,6 +1,6 @@
 import graph
 import random
-import ./mating { Group, Ram }
+import ./mating { SeasonGroup, SeasonRam }
 import ./models { random_season }
 import ./plain_search
 
@@ -103,10 +103,10 @@ test "a search that's cut short still keeps the rules, and says that it was" (
 test "a group gives up its best ram if he's the only one for another" {
   season = Season {
     limit: 6.25,
-    groups: [Group { ewe_count: 1 }, Group { ewe_count: 1 }],
+    groups: [SeasonGroup { ewe_count: 1 }, SeasonGroup { ewe_count: 1 }],
     rams: [
-      Ram { max_ewes: 1, highest: [0, 62_500], totals: [0, 62_500] },
-      Ram { max_ewes: 1, highest: [62_500, 250_000], totals: [62_500, 250_000] },
+      SeasonRam { max_ewes: 1, highest: [0, 62_500], totals: [0, 62_500] },
+      SeasonRam { max_ewes: 1, highest: [62_500, 250_000], totals: [62_500, 250_000] },
     ],
     promised: [none, none],
   }
@@ -134,10 +134,10 @@ test "a season with no groups has an empty plan" {
 test "a proposal that breaks a rule is mended, and isn't called the best" {
   season = Season {
     limit: 6.25,
-    groups: [Group { ewe_count: 2 }, Group { ewe_count: 2 }],
+    groups: [SeasonGroup { ewe_count: 2 }, SeasonGroup { ewe_count: 2 }],
     rams: [
-      Ram { max_ewes: 3, highest: [0, 0], totals: [0, 0] },
-      Ram { max_ewes: 4, highest: [62_501, 0], totals: [62_501, 0] },
+      SeasonRam { max_ewes: 3, highest: [0, 0], totals: [0, 0] },
+      SeasonRam { max_ewes: 4, highest: [62_501, 0], totals: [62_501, 0] },
     ],
     promised: [none, none],
   }

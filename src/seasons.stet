@@ -1,5 +1,5 @@
 // Turns a herd into the numbers that a plan is chosen by.
-import ./mating { Group, Season }
+import ./mating { SeasonGroup, Season }
 import ./mistakes { Mistake }
 import ./notes { Herd }
 import ./percent { Percent }
@@ -45,7 +45,7 @@ pub fn season_of(
     fail Mistake { message: "no ram has max_ewes, so none is on offer" }
   }
 
-  groups = herd.groups.map(group => Group {
+  groups = herd.groups.map(group => SeasonGroup {
     ewe_count: group.ewes.size,
     flock: herd.flocks[group.ewes[0]],
   })

@@ -1,6 +1,6 @@
 // What split plans are ranked by.
 import ./pens
-import ./rosters { Group, Roster }
+import ./rosters { RosterGroup, Roster }
 
 // The lowest is best, and the fields are in order of importance.
 pub data Cost {
@@ -23,7 +23,7 @@ pub inline fn Cost.plus(self, other: Cost) -> Cost {
   }
 }
 
-pub fn Cost.of_pen(roster: Roster, group: Group, mate: Size?, ewes: [Size]) -> Cost {
+pub fn Cost.of_pen(roster: Roster, group: RosterGroup, mate: Size?, ewes: [Size]) -> Cost {
   if ewes.is_empty() { return Cost {} }
 
   number = mate else return Cost { unserved: ewes.size, pens: 1 }

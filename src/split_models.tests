@@ -2,20 +2,20 @@
 import graph
 import random
 import ./percent { FourPlaces, Millionths }
-import ./rosters { Group, Ram, Roster }
+import ./rosters { RosterGroup, RosterRam, Roster }
 
 // Kinships are from 0 to 9 millionths, so plans often tie. The limit rules out from none to nearly
 // all of the pairings, and the rams may have room to spare or far too little.
 pub fn random_roster(seed: Int, ewe_count: Size, ram_count: Size, largest_group: Size) -> Roster {
-  var rng = random.new(seed), groups = List<Group>(), start: Size = 0
+  var rng = random.new(seed), groups = List<RosterGroup>(), start: Size = 0
   while start < ewe_count {
     end = min(start + rng.between(1, largest_group), ewe_count)
-    groups.push(Group { start, end, flock: u32(rng.below(2)) })
+    groups.push(RosterGroup { start, end, flock: u32(rng.below(2)) })
     start = end
   }
 
   most_allowed = (rng.between(1, 4) * ewe_count).ceil_div(ram_count)
-  rams = List.filled_by(ram_count, _ => Ram {
+  rams = List.filled_by(ram_count, _ => RosterRam {
     max_ewes: rng.between(1, most_allowed),
     flock: u32(rng.below(2)),
     has_thin_records: rng.chance(0.3),
@@ -80,7 +80,7 @@ pub fn most_served(roster: Roster) -> Int {
     + roster.promised.count(mate => mate is not none)
 }
 
-fn could_join_pens(roster: Roster, mates: [Size?], group: Group) -> Bool {
+fn could_join_pens(roster: Roster, mates: [Size?], group: RosterGroup) -> Bool {
   rams = Set.of(mates[group.start..group.end].filter_map(mate => mate))
   for from in rams {
     for to in rams {

@@ -1,5 +1,5 @@
 import random
-import ./rosters { Group, Ram }
+import ./rosters { RosterGroup, RosterRam }
 import ./split_models { best_score, expect_sound, random_roster, score, with_promises }
 
 fn from_nothing(roster: Roster, effort: Effort = Effort {}) -> Proposal {
@@ -26,13 +26,13 @@ test "rounds find as few pens as the full search does" {
 
 test "no group is split if they all just fit, two to a ram" {
   set_time_limit(120s)
-  var groups = List<Group>(), ewe_count: Size = 0
+  var groups = List<RosterGroup>(), ewe_count: Size = 0
   for size in [12, 13, 14, 16, 18, 22, 24, 25, 25, 28, 30, 34, 34, 35, 35, 37] {
-    groups.push(Group { start: ewe_count, end: ewe_count + size })
+    groups.push(RosterGroup { start: ewe_count, end: ewe_count + size })
     ewe_count += size
   }
 
-  rams = [31, 42, 46, 49, 51, 52, 59, 72].map(max_ewes => Ram {
+  rams = [31, 42, 46, 49, 51, 52, 59, 72].map(max_ewes => RosterRam {
     max_ewes,
     kinships: List.filled(ewe_count, 0),
   })
@@ -45,8 +45,8 @@ test "the best whole plan is still the best if no split serves more" {
   roster = Roster {
     limit: 0,
     ewe_count: 50,
-    groups: [Group { start: 0, end: 20 }, Group { start: 20, end: 50 }],
-    rams: [Ram { max_ewes: each(20, 21), kinships: List.filled(50, 0) }],
+    groups: [RosterGroup { start: 0, end: 20 }, RosterGroup { start: 20, end: 50 }],
+    rams: [RosterRam { max_ewes: each(20, 21), kinships: List.filled(50, 0) }],
     promised: Mates.filled(50, none),
   }
 
@@ -56,7 +56,7 @@ test "the best whole plan is still the best if no split serves more" {
 
 test "a large group's two pens get the most distant rams, and each ewe the better of them" {
   ewe_count = 100
-  rams = List.filled_by(6, ram => Ram {
+  rams = List.filled_by(6, ram => RosterRam {
     max_ewes: 70,
     kinships: List.filled_by(ewe_count, ewe => if ram == 2 + ewe % 2 { 1 } else { 5 }),
   })
@@ -64,7 +64,7 @@ test "a large group's two pens get the most distant rams, and each ewe the bette
   roster = Roster {
     limit: 6.25,
     ewe_count,
-    groups: [Group { start: 0, end: ewe_count }],
+    groups: [RosterGroup { start: 0, end: ewe_count }],
     rams,
     promised: Mates.filled(ewe_count, none),
   }

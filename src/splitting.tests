@@ -1,5 +1,5 @@
 import random
-import ./rosters { Group, Ram }
+import ./rosters { RosterGroup, RosterRam }
 import ./split_models { expect_sound, random_roster, with_promises }
 
 test "any proposal becomes a sound plan, which needs no more mending" (seed: Int) {
@@ -16,7 +16,7 @@ test "any proposal becomes a sound plan, which needs no more mending" (seed: Int
 
 test "every ewe moves along, if that's what it takes to serve one more" {
   size = 300
-  rams = List.filled_by(size, ram => Ram {
+  rams = List.filled_by(size, ram => RosterRam {
     max_ewes: 1,
     kinships: List.filled_by(size, ewe => if ram <= ewe <= ram + 1 { 0 } else { 1 }),
   })
@@ -24,7 +24,7 @@ test "every ewe moves along, if that's what it takes to serve one more" {
   roster = Roster {
     limit: 0,
     ewe_count: size,
-    groups: [Group { start: 0, end: size }],
+    groups: [RosterGroup { start: 0, end: size }],
     rams,
     promised: Mates.filled(size, none),
   }

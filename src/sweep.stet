@@ -1,7 +1,7 @@
 // The order in which to work out the rows of a product, so that few have to be kept at a time. The
 // ewes come in *runs*, and each row is worked out just before the first run that needs it.
 import cpu/simd512
-import ./lineup { Lineup, Row, key_starts, nobody }
+import ./lineup { Lineup, Row, key_starts, unknown_parent }
 import ./panel { Lanes, Panel, product_row }
 import ./places { Place, Places }
 
@@ -27,7 +27,7 @@ pub fn Sweep.new(lineup: Lineup, ewes: [Row], run_starts: [Size]) -> Sweep {
     first_runs[dam] = min(first_runs[dam], first_runs[row])
   }
 
-  first_runs[nobody] = u32(run_count)
+  first_runs[unknown_parent] = u32(run_count)
   step_starts = key_starts(first_runs, run_count + 1, 0, run => run)
   var steps = List.filled(lineup.size(), Step {}), next_steps = copy step_starts
   for row, run in first_runs {

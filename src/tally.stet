@@ -3,7 +3,7 @@
 import parallel
 import cpu/simd512
 import ./kinship { Block, Column, Kinships, Pairings, Product, Workspace }
-import ./mating { Ram }
+import ./mating { SeasonRam }
 import ./notes { Herd }
 import ./panel { width }
 import ./percent { Millionths, Percent }
@@ -17,7 +17,7 @@ pub spec fn is_highest(highest: Millionths, kinships: [Millionths]) -> Bool {
 }
 
 // The ram's figures for this group come from his own kinship with each of its ewes.
-pub spec fn is_filed(herd: Herd, number: Int, group: Int, ram: Ram) -> Bool {
+pub spec fn is_filed(herd: Herd, number: Int, group: Int, ram: SeasonRam) -> Bool {
   offered = herd.rams.get(number) else return false
   members = herd.groups.get(group) else return false
   column = ram.columns.get(group) else return false
@@ -35,7 +35,7 @@ pub spec fn is_ram_of(
   generations: Int,
   number: Int,
   group_count: Int,
-  ram: Ram,
+  ram: SeasonRam,
 ) -> Bool {
   offered = herd.rams.get(number) else return false
   ram.max_ewes == offered.max_ewes
@@ -48,7 +48,7 @@ pub spec fn is_ram_of(
 }
 
 // What's known so far about some rams. `numbers` are their positions in the season.
-type Tally { numbers: List<Size>, rams: List<Ram>, poor: List<PoorPairing> = [] }
+type Tally { numbers: List<Size>, rams: List<SeasonRam>, poor: List<PoorPairing> = [] }
 
 spec fn Tally.covers(self, herd: Herd, generations: Int, group_count: Int) -> Bool {
   @rams.size == @numbers.size and every lane in 0..@rams.size {
@@ -61,7 +61,7 @@ fn Tally.new(herd: Herd, numbers: [Size], generations: Int) -> Tally {
 
   rams = numbers.map(number => {
     offered = herd.rams[number]
-    var ram = Ram {
+    var ram = SeasonRam {
       max_ewes: offered.max_ewes,
       flock: herd.flocks[offered.id],
       has_thin_records: herd.has_thin_records(offered.id, generations),
@@ -116,7 +116,7 @@ inline fn totals_in(ewes: [Kinships]) -> [Int; width] {
 }
 
 // The ram has one more group's figures, which come from this column.
-spec fn is_extended(before: Ram, column: Column, ram: Ram) -> Bool {
+spec fn is_extended(before: SeasonRam, column: Column, ram: SeasonRam) -> Bool {
   ram.max_ewes == before.max_ewes
     and ram.flock == before.flock
     and ram.has_thin_records == before.has_thin_records
@@ -255,7 +255,7 @@ fn tallies_of(herd: Herd, limit: Percent, generations: Int) -> List<Tally> {
 }
 
 // Puts each ram back in his place.
-fn in_order(take tallies: List<Tally>, ram_count: Size) -> List<Ram> {
+fn in_order(take tallies: List<Tally>, ram_count: Size) -> List<SeasonRam> {
   proved require every tally in tallies { tally.rams.size == tally.numbers.size }
   claim result.size == ram_count
   claim every number in 0..ram_count {
@@ -268,7 +268,7 @@ fn in_order(take tallies: List<Tally>, ram_count: Size) -> List<Ram> {
     }
   }
 
-  var rams = List.filled(ram_count, Ram { max_ewes: 0, highest: [], totals: [] })
+  var rams = List.filled(ram_count, SeasonRam { max_ewes: 0, highest: [], totals: [] })
   for tally in take tallies {
     for lane, ram in take tally.rams { rams[tally.numbers[lane]] = ram }
   }
@@ -281,7 +281,7 @@ pub fn rams_of(
   herd: Herd,
   limit: Percent,
   generations: Int,
-) -> (List<Ram>, List<List<PoorPairing>>) {
+) -> (List<SeasonRam>, List<List<PoorPairing>>) {
   proved require every group in herd.groups { group.ewes.size > 0 }
   claim result.0.size == herd.rams.size
   claim every number, ram in result.0 {

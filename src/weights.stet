@@ -1,6 +1,6 @@
 // Each ancestor's weight is the part of its kinship with itself that its parents don't account for.
 // That depends on how inbred those parents are, which is the kinship of their own parents.
-import ./lineup { Lineup, Row, key_starts, nobody }
+import ./lineup { Lineup, Row, key_starts, unknown_parent }
 import ./panel { Panel }
 import ./workers
 
@@ -14,14 +14,16 @@ fn inbred_parents(lineup: Lineup, rams: [Row], ewes: [Row]) -> List<Row> {
   for row in rams { marks[row] |= behind_ram }
   for row in ewes { marks[row] |= behind_ewe }
 
-  var found = List.filled(lineup.size() + 1, nobody), count: Size = 0
+  var found = List.filled(lineup.size() + 1, unknown_parent), count: Size = 0
   for row, (sire, dam) in reverse lineup.parents {
     behind = marks[row] & (behind_ram | behind_ewe)
     passed = behind | (has_shared_child * u8(behind == (behind_ram | behind_ewe)))
     marks[sire] |= passed
     marks[dam] |= passed
     found[count] = Row(row)
-    count += Int((marks[row] >= has_shared_child) & (sire != nobody) & (dam != nobody))
+    count += Int(
+      (marks[row] >= has_shared_child) & (sire != unknown_parent) & (dam != unknown_parent)
+    )
   }
 
   found.truncate(count)
@@ -34,7 +36,7 @@ type Broods { starts: List<u32>, lambs: List<Row> }
 fn Broods.new(lineup: Lineup, animals: [Row]) -> Broods {
   // Each sire's lambs are counted at the row after his, whose start moves on as they're placed.
   var starts = key_starts(animals, lineup.size() + 1, 0, lamb => lineup.parents[lamb].0 + 1)
-  var lambs = List.filled(animals.size, nobody)
+  var lambs = List.filled(animals.size, unknown_parent)
   for lamb in animals {
     edit next = starts[lineup.parents[lamb].0 + 1]
     lambs[next] = lamb
@@ -81,7 +83,7 @@ pub fn weights_of(
 ) -> List<F64> {
   broods = Broods(lineup, inbred_parents(lineup, rams, ewes))
   var weights = List.filled(lineup.size(), 0.0), self_kinships = List.filled(lineup.size(), 0.5)
-  self_kinships[nobody] = 0.0
+  self_kinships[unknown_parent] = 0.0
 
   // An animal's weight needs its grandsires' kinships, so two generations can be done at once.
   generation_count = lineup.generation_starts.size - 1

@@ -9,10 +9,10 @@ import ./chains
 import ./rosters { Mates, Roster }
 import ./split_cost { Cost }
 
-pub data Pen { ram: Size, ewes: Bunch }
+pub data YardPen { ram: Size, ewes: Bunch }
 
 // A group's pens, and its ewes who are in none of them for now.
-pub data Fold { pens: List<Pen>, loose: Bunch }
+pub data Fold { pens: List<YardPen>, loose: Bunch }
 
 inline fn Fold.pen_of(self, ram: Size) -> Size {
   @pens.find_where(pen => pen.ram == ram) else panic("the group has a pen with this ram")
@@ -36,11 +36,11 @@ pub type Yard {
 // The rams whom an unserved ewe's chains reach are all needed for the ewes that those chains reach,
 // so they suit no others, and no others can go without.
 pub fn suits_of(roster: Roster, mates: [Size?]) -> List<Suits> {
-  nobody = roster.rams.size
+  without_ram = roster.rams.size
   is_scarce = chains.depths_of(roster, mates).map(depth => depth is not none) + [true]
-  is_at_risk = mates.map(mate => is_scarce[mate else nobody])
-  roster.groups.map(group => Suits(group, nobody + 1, (ewe, ram) => {
-    is_scarce[ram] == is_at_risk[ewe] and (ram == nobody or roster.allows(ewe, ram))
+  is_at_risk = mates.map(mate => is_scarce[mate else without_ram])
+  roster.groups.map(group => Suits(group, without_ram + 1, (ewe, ram) => {
+    is_scarce[ram] == is_at_risk[ewe] and (ram == without_ram or roster.allows(ewe, ram))
   }))
 }
 
@@ -52,7 +52,7 @@ pub fn Yard.new(roster: Roster, suits: [Suits], mates: [Size?]) -> Yard {
     roster,
     suits,
     folds: suits.map(own => Fold {
-      pens: own.bunches(rams).map((ram, ewes) => Pen { ram, ewes }),
+      pens: own.bunches(rams).map((ram, ewes) => YardPen { ram, ewes }),
       loose: own.empty_bunch(),
     }),
     allowances,
@@ -73,7 +73,7 @@ fn Yard.enter(edit self, group: Size) {
   }
 }
 
-fn Yard.release(edit self, group: Size, pen: Pen) {
+fn Yard.release(edit self, group: Size, pen: YardPen) {
   edit holders = @holders[pen.ram]
   at = holders.find_last_where(other => other == group) else panic("a pen's group holds its ram")
   @steps += 30 + (holders.size - at) / 2
@@ -118,12 +118,12 @@ pub fn Yard.close(edit self, group: Size, ram: Size) {
 // Adds an empty pen, for `settle` to fill. The group mustn't have one with this ram already.
 pub fn Yard.open(edit self, group: Size, ram: Size) {
   @save(group)
-  @folds[group].pens.push(Pen { ram, ewes: @suits[group].empty_bunch() })
+  @folds[group].pens.push(YardPen { ram, ewes: @suits[group].empty_bunch() })
   @holders[ram].push(group)
   @pen_count += 1
 }
 
-fn Yard.mate(self, pen: Pen) -> Size? {
+fn Yard.mate(self, pen: YardPen) -> Size? {
   if pen.ram < @roster.rams.size { pen.ram } else { none }
 }
 

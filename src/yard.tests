@@ -1,5 +1,5 @@
 import random
-import ./rosters { Group, Ram }
+import ./rosters { RosterGroup, RosterRam }
 import ./split_models { keeps_rules, most_served, random_roster, score }
 import ./splitting
 
@@ -7,8 +7,8 @@ test "a split group moves an ewe to make room for another group's" {
   roster = Roster {
     limit: 0,
     ewe_count: 5,
-    groups: [Group { start: 0, end: 2 }, Group { start: 2, end: 5 }],
-    rams: [1, 3, 2].map(max_ewes => Ram { max_ewes, kinships: [0, 0, 0, 0, 0] }),
+    groups: [RosterGroup { start: 0, end: 2 }, RosterGroup { start: 2, end: 5 }],
+    rams: [1, 3, 2].map(max_ewes => RosterRam { max_ewes, kinships: [0, 0, 0, 0, 0] }),
     promised: Mates.filled(5, none),
   }
 
