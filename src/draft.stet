@@ -1,7 +1,7 @@
 // The best plan so far.
 import ./branching { Branching, Placing }
-import ./mating { Choices, Season }
 import ./offers { Cost, Need }
+import ./seasons { Choices, Season }
 
 pub type Draft {
   pub readonly needs: List<Need>,

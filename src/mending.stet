@@ -1,5 +1,5 @@
 // Makes a plan out of whatever the search proposes, so that a bug there can't leave us without one.
-part of mating
+part of seasons
 
 // `rooms` is how many more ewes each ram could take.
 spec fn are_rooms(season: Season, choices: [Size?], rooms: [Size]) -> Bool {

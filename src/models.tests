@@ -1,8 +1,8 @@
 // Made-up pedigrees and seasons, and the plain calculation that the vector code is compared with.
 import random
-import ./mating { SeasonGroup, SeasonRam, Season }
 import ./pedigree { Id, Parents }
 import ./percent { FourPlaces, Millionths }
+import ./seasons { Season, SeasonGroup, SeasonRam }
 
 // Even animals are rams and odd ones are ewes. Each parent is among the `reach` animals of its sex
 // before the lamb, so a short reach makes a deep and inbred pedigree.

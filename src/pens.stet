@@ -1,5 +1,5 @@
 // A pen is the ewes of one group who get the same ram, or who get none.
-import ./rosters { RosterGroup, Mates, Roster }
+import ./rosters { Mates, Roster, RosterGroup }
 
 pub data Pen { ram: Size?, ewes: List<Size> }
 

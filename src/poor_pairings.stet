@@ -1,10 +1,10 @@
 // The part of the report that explains why rams are too close. It doesn't depend on the plan.
 import parallel
-import ./mating { Season }
 import ./meetings { Meetings }
 import ./notes { Herd }
 import ./pedigree { Id }
 import ./percent
+import ./seasons { Season }
 import ./tally { PoorPairing }
 import ./wording { more }
 

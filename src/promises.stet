@@ -1,8 +1,8 @@
 // Reads the loans that the families have already agreed on, and refuses any that can't be kept.
-import ./mating { Season }
 import ./mistakes { Mistake }
 import ./notes { Herd }
 import ./percent
+import ./seasons { Season }
 import ./spelling { matching_key }
 import ./tally { PoorPairing }
 
@@ -106,7 +106,7 @@ fn overworked(herd: Herd, promises: [Promise], ram: Size, load: i128) -> Mistake
 // The kinship limit and the allowances outrank a promise. `poor` has a list for each group.
 pub fn check(herd: Herd, season: Season, poor: [List<PoorPairing>], promises: [Promise]) {
   proved require are_filed(promises, season.promised)
-  claim succeeds == mating.can_keep_promises(season)
+  claim succeeds == seasons.can_keep_promises(season)
 
   for promise in promises {
     if not season.allows(promise.group, promise.ram) {

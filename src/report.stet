@@ -1,7 +1,6 @@
 // Words a plan for the families.
 import parallel
 import ./doubtful_names
-import ./mating { Plan }
 import ./notes { Herd }
 import ./percent { Percent }
 import ./plan_table { Figures, opening }
@@ -9,8 +8,9 @@ import ./poor_pairings
 import ./promises { Promise }
 import ./rules
 import ./search { Recommendation }
-import ./seasons
+import ./season_setup
 import ./thin_records
+import ./whole_plan { Plan }
 import ./wording { Mating, caveat, exchanges, section, worth_asking }
 
 // Groups and rams are positions in the herd's lists of them, which are also the season's.
@@ -45,7 +45,7 @@ spec fn is_row_for(herd: Herd, generations: Int, plan: Plan, group: Int, row: [T
 
 // The season and the counts of thin ewes were both made from the herd.
 spec fn Report.is_of_herd(self, generations: Int) -> Bool {
-  seasons.is_season_of(@herd, generations, @plan.season)
+  season_setup.is_season_of(@herd, generations, @plan.season)
     and @thin_counts.size == @herd.groups.size
     and every at, group in @herd.groups {
       @thin_counts[at] == thin_records.thin_count(@herd, group.ewes, generations)
@@ -147,7 +147,7 @@ pub fn advise(
       and every group, row in result.rows { is_row_for(herd, generations, result.plan, group, row) }
   }
 
-  (season, poor) = seasons.season_of(herd, limit, generations, agreed)
+  (season, poor) = season_setup.season_of(herd, limit, generations, agreed)
   (proposal, (explained, thin, doubts)) = parallel.both_complete(
     () => search.propose(season),
     () => (

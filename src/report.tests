@@ -1,11 +1,12 @@
 import random
 import ./helpers { herd_of }
-import ./mating { Choices }
 import ./search { Proposal }
+import ./seasons { Choices }
 
 test "a plan that had to be mended says so" {
   herd = herd_of("R,ram,,,F,,1\nE,ewe,,,F,g,\n")
-  found = Proposal { choices: [none], is_best: true }.approved(seasons.season_of(herd, 6.25, 2).0)
+  found =
+    Proposal { choices: [none], is_best: true }.approved(season_setup.season_of(herd, 6.25, 2).0)
   expect Report { herd, plan: found.plan, thin_counts: [1] }.remarks(
     found.is_best, found.was_mended,
   )
@@ -76,7 +77,7 @@ test "a group's reason is true, whether the plan is the best, just sound or mend
   var rng = random.new(seed)
   flock = Flock.draw(edit rng)
   herd = flock.herd()
-  season = seasons.season_of(herd, 6.25, 2).0
+  season = season_setup.season_of(herd, 6.25, 2).0
   guess = Choices.filled_by(herd.groups.size, _ => rng.below(herd.rams.size))
   for proposal in [
     search.propose(season),

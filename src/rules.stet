@@ -1,10 +1,11 @@
 // The family's rules in the terms of the notes: about each ewe, and not the season's figures for
 // her group. Groups and rams are positions in the herd's lists of them.
-import ./mating { Plan }
 import ./notes { Herd }
 import ./percent { Millionths, Percent }
 import ./promises { Promise }
-import ./seasons { is_season_of }
+import ./season_setup { is_season_of }
+import ./whole_plan { Plan }
+import ./seasons
 
 // What the product gave for this very ram with each of this group's ewes, if the plan has that.
 spec fn kinships(herd: Herd, plan: Plan, ram: Int, group: Int) -> [Millionths]? {
@@ -84,6 +85,6 @@ pub proof fn plan_keeps_rules(herd: Herd, generations: Int, plan: Plan) {
 
   prove every ram in 0..herd.rams.size {
     ewes_put_to(herd, plan, ram, herd.groups.size)
-      == mating.ewes_given(plan.season.groups, plan.choices, ram, herd.groups.size)
+      == seasons.ewes_given(plan.season.groups, plan.choices, ram, herd.groups.size)
   }
 }

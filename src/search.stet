@@ -3,9 +3,10 @@
 // improved a few groups at a time. Effort is counted in steps, so the same notes give the same
 // plan.
 import ./draft { Draft }
-import ./mating { Choices, Plan, Season }
 import ./promises
 import ./rounds
+import ./seasons { Choices, Season }
+import ./whole_plan { Plan }
 
 // Chooses again for these groups, and keeps the result if it's better. Returns true if it ruled out
 // every other choice for them within `max_steps`.
@@ -57,9 +58,9 @@ pub data Recommendation { plan: Plan, is_best: Bool, was_mended: Bool = false }
 
 // Whatever was proposed, this gives a plan.
 pub fn Proposal.approved(self, take season: Season) -> Recommendation {
-  proved require mating.can_keep_promises(season)
+  proved require seasons.can_keep_promises(season)
   claim result.plan.season == old season
-  claim result.was_mended == (not mating.keeps_rules(old season, @choices))
+  claim result.was_mended == (not seasons.keeps_rules(old season, @choices))
   claim result.was_mended or result.plan.choices == @choices
   claim result.is_best == (@is_best and not result.was_mended)
   claim never panics

@@ -2,7 +2,7 @@
 import graph
 import random
 import ./percent { FourPlaces, Millionths }
-import ./rosters { RosterGroup, RosterRam, Roster }
+import ./rosters { Roster, RosterGroup, RosterRam }
 
 // Kinships are from 0 to 9 millionths, so plans often tie. The limit rules out from none to nearly
 // all of the pairings, and the rams may have room to spare or far too little.

@@ -1,5 +1,4 @@
 // Words a split plan for the families.
-import ./mating { Plan }
 import ./notes { Herd }
 import ./pedigree { Id }
 import ./pens { Pen, are_pens_of }
@@ -8,6 +7,7 @@ import ./plan_table { Figures, opening }
 import ./rosters { Roster }
 import ./split_search { Proposal }
 import ./splitting { SplitPlan }
+import ./whole_plan { Plan }
 import ./wording { Mating, caveat, exchanges, section }
 
 // `pens` has a list for each group.

@@ -3,10 +3,10 @@
 import parallel
 import cpu/simd512
 import ./kinship { Block, Column, Kinships, Pairings, Product, Workspace }
-import ./mating { SeasonRam }
 import ./notes { Herd }
 import ./panel { width }
 import ./percent { Millionths, Percent }
+import ./seasons { SeasonRam }
 
 // A ram who is over the limit for `too_close` of a group's ewes. `closest` is her place in it.
 pub data PoorPairing { group: u32, ram: u32, too_close: u32, closest: u32 }

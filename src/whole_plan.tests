@@ -1,3 +1,5 @@
+import ./seasons { SeasonGroup, SeasonRam }
+
 // Two groups of two ewes. Ram 0 is exactly at the limit, and ram 1 is just over it for one ewe.
 fn season(max_ewes: List<Size>) -> Season {
   Season {
