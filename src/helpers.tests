@@ -1,7 +1,7 @@
 // What the tests of many modules need.
 import ./mistakes { Mistake }
-import ./notes { Herd }
-import ./notes_file { NotesFile }
+import ./reading/notes { Herd }
+import ./reading/notes_file { NotesFile }
 
 // A file with these rows, whose columns are the usual seven and then any others.
 pub fn file_of(rows: Str, other_headings: Str? = none) -> NotesFile {

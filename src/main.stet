@@ -2,18 +2,18 @@
 import cli
 import io
 import system
-import ./kinship_csv
-import ./lookups
 import ./mistakes { Mistake }
-import ./notes { Herd, Source }
-import ./notes_file { NotesFile }
+import ./output/kinship_csv
+import ./output/lookups
+import ./output/poor_pairings
+import ./output/report
+import ./output/split_report
 import ./percent { Percent }
-import ./poor_pairings
 import ./promises
-import ./report
-import ./sheet { Sheet }
-import ./skimming
-import ./split_report
+import ./reading/notes { Herd, Source }
+import ./reading/notes_file { NotesFile }
+import ./reading/sheet { Sheet }
+import ./reading/skimming
 
 // Works out how neighboring flocks are related, and which ram to borrow. Each file of notes is CSV,
 // with the columns name, sex, sire, dam, flock, group and max_ewes.

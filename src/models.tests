@@ -1,7 +1,7 @@
 // Made-up pedigrees and seasons, and the plain calculation that the vector code is compared with.
 import random
-import ./pedigree { Id, Parents }
 import ./percent { FourPlaces, Millionths }
+import ./relatedness/pedigree { Id, Parents }
 import ./seasons { Season, SeasonGroup, SeasonRam }
 
 // Even animals are rams and odd ones are ewes. Each parent is among the `reach` animals of its sex

@@ -1,9 +1,9 @@
 // Reads the loans that the families have already agreed on, and refuses any that can't be kept.
 import ./mistakes { Mistake }
-import ./notes { Herd }
 import ./percent
+import ./reading/notes { Herd }
+import ./reading/spelling { matching_key }
 import ./seasons { Season }
-import ./spelling { matching_key }
 import ./tally { PoorPairing }
 
 // The group and the ram are positions in the herd's lists of them. `text` is as it was typed.

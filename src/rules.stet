@@ -1,11 +1,11 @@
 // The family's rules in the terms of the notes: about each ewe, and not the season's figures for
 // her group. Groups and rams are positions in the herd's lists of them.
-import ./notes { Herd }
 import ./percent { Millionths, Percent }
 import ./promises { Promise }
+import ./reading/notes { Herd }
 import ./season_setup { is_season_of }
-import ./whole_plan { Plan }
 import ./seasons
+import ./whole_plan { Plan }
 
 // What the product gave for this very ram with each of this group's ewes, if the plan has that.
 spec fn kinships(herd: Herd, plan: Plan, ram: Int, group: Int) -> [Millionths]? {

@@ -1,7 +1,7 @@
 // Made-up notes, and a check of the plan's table that has nothing of the program's in it.
 import random
 import ../models { PlainKinship, is_complete, random_parents }
-import ../pedigree { Id, Parents }
+import ../relatedness/pedigree { Id, Parents }
 
 // The youngest rams and ewes are bred. Each flock has up to `group_names` groups.
 pub data Shape {

@@ -2,7 +2,7 @@
 import random
 import server/scenarios { CommandResult, read_file, run_command, write_file }
 import ../main { refused, valley, with_tool, write_notes }
-import ../respelling { Speller }
+import ../reading/respelling { Speller }
 import ./drawn_notes { Drawing, Shape }
 import ./sample_notes { buurals_lambs }
 

@@ -2,7 +2,7 @@
 import random
 import server/scenarios { run_command, write_file }
 import ../main { printed, refused, with_tool, write_notes }
-import ../respelling { Speller, with_spaces, without_spaces }
+import ../reading/respelling { Speller, with_spaces, without_spaces }
 import ./drawn_notes { Drawing, Shape }
 import ./sample_notes { two_families, write_with_grandsire }
 

@@ -1,9 +1,9 @@
 // Works out a file's layout from its first line.
 import csv
 import unicode
+import ../mistakes { mistake_at }
 import ./cells { Column, column_count }
 import ./dittos
-import ./mistakes { mistake_at }
 
 // How a file is laid out: how many cells a row has, and which of them each `Column` is.
 pub data Layout { separator: csv.Separator, width: Size, places: [Size; column_count] }

@@ -1,10 +1,10 @@
 // Turns the names in the sire and dam columns into links between animals. A *cell* is one of those
 // names, and a position counts each row's sire and dam in turn.
 import parallel
+import ../relatedness/pedigree { Id, Parents }
 import ./cells { Sex }
 import ./name_index { Index, are_distinct }
 import ./names { Labels, Names, hash_of, is_found_by, is_same_name }
-import ./pedigree { Id, Parents }
 import ./sheet { Sheet }
 
 pub spec fn link_at(parents: [Parents], at: Int) -> Id? {

@@ -1,6 +1,6 @@
 // The part of the report that says where the records are too thin. It doesn't depend on the plan.
-import ./notes { Herd }
-import ./pedigree { Id }
+import ../reading/notes { Herd }
+import ../relatedness/pedigree { Id }
 import ./wording { listing, name_list, section }
 
 pub data ThinRecords {

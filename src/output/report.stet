@@ -1,16 +1,16 @@
 // Words a plan for the families.
 import parallel
+import ../percent { Percent }
+import ../promises { Promise }
+import ../reading/notes { Herd }
+import ../rules
+import ../search { Recommendation }
+import ../season_setup
+import ../whole_plan { Plan }
 import ./doubtful_names
-import ./notes { Herd }
-import ./percent { Percent }
 import ./plan_table { Figures, opening }
 import ./poor_pairings
-import ./promises { Promise }
-import ./rules
-import ./search { Recommendation }
-import ./season_setup
 import ./thin_records
-import ./whole_plan { Plan }
 import ./wording { Mating, caveat, exchanges, section, worth_asking }
 
 // Groups and rams are positions in the herd's lists of them, which are also the season's.

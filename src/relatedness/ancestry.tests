@@ -1,6 +1,6 @@
 import random
+import ../models { PlainKinship, is_complete, random_parents }
 import ./meetings
-import ./models { PlainKinship, is_complete, random_parents }
 import ./pedigree { Parents }
 
 // 2 is a daughter of 0 and 1, and 3 is her lamb by her own sire. 4 is no relation.

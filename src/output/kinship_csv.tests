@@ -1,6 +1,6 @@
-import ./helpers { herd_of }
-import ./kinship
-import ./models { random_parents }
+import ../helpers { herd_of }
+import ../models { random_parents }
+import ../relatedness/kinship
 
 test "a cell is the number as it's shown elsewhere" {
   var out = [u8(0); max_cell_size]

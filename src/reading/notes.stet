@@ -1,14 +1,14 @@
 // Reads the families' parentage notes, which are CSV, into one herd.
 import csv
 import parallel
-import ./ancestry
+import ../mistakes { Mistake, mistake_at }
+import ../relatedness/ancestry
+import ../relatedness/pedigree { Id, OwnAncestor, Parents, Pedigree }
 import ./cells { Sex }
 import ./links { are_cells_of, is_link_for }
-import ./mistakes { Mistake, mistake_at }
 import ./name_index { Index, Repeat, are_distinct }
 import ./names { Labels, Names }
 import ./notes_file { NotesFile, read_sheets }
-import ./pedigree { Id, OwnAncestor, Parents, Pedigree }
 import ./sheet { Sheet }
 import ./skimming { usual_piece_size }
 import ./spelling { matching_key }

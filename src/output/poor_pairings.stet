@@ -1,11 +1,11 @@
 // The part of the report that explains why rams are too close. It doesn't depend on the plan.
 import parallel
-import ./meetings { Meetings }
-import ./notes { Herd }
-import ./pedigree { Id }
-import ./percent
-import ./seasons { Season }
-import ./tally { PoorPairing }
+import ../percent
+import ../reading/notes { Herd }
+import ../relatedness/meetings { Meetings }
+import ../relatedness/pedigree { Id }
+import ../seasons { Season }
+import ../tally { PoorPairing }
 import ./wording { more }
 
 // Long lists are cut to these lengths, unless the user asks for all.

@@ -4,10 +4,10 @@
 // With T for the matrix of shares, and W for a weight on each ancestor, the kinships are
 // T[ewes] × W × T[rams]ᵀ. That product is worked out for a panel of rams at a time.
 import cpu/simd512
+import ../percent { Millionths, Percent }
 import ./lineup { Lineup, Row }
 import ./panel { Lanes, Panel, width }
 import ./pedigree { Id, Pedigree }
-import ./percent { Millionths, Percent }
 import ./sweep { Sweep }
 import ./weights { weights_of }
 import ./workers

@@ -1,10 +1,10 @@
 // Writes the kinship of every ram with every ewe as CSV, in percent.
 import csv
 import parallel
-import ./matrix { Matrix }
-import ./notes { Herd }
-import ./pedigree { Id }
-import ./percent { Millionths }
+import ../percent { Millionths }
+import ../reading/notes { Herd }
+import ../relatedness/matrix { Matrix }
+import ../relatedness/pedigree { Id }
 
 const units_in_percent = 10_000
 

@@ -1,12 +1,12 @@
 // The reader with none of its tuning. The real one has to give the same herds and mistakes.
 import csv
 import unicode
+import ../mistakes { Mistake }
+import ../relatedness/pedigree { Id, OwnAncestor, Parents, Pedigree }
 import ./cells { Sex }
 import ./dittos
-import ./mistakes { Mistake }
 import ./notes { Group, OfferedRam }
 import ./notes_file { NotesFile }
-import ./pedigree { Id, OwnAncestor, Parents, Pedigree }
 import ./respelling { invisibles, odd_spaces }
 
 // An animal without a row is one that the notes only name as a parent.

@@ -1,4 +1,4 @@
-import ./helpers { herd_of }
+import ../helpers { herd_of }
 
 test "a split plan that had to be mended says so" {
   herd = herd_of("R,ram,,,F,,1\nE,ewe,,,F,g,\n")

@@ -1,7 +1,7 @@
 // Asks about names that may hide kinship, for `plan` and `why`. A misspelled parent looks like a
 // stranger, and a dam with no row is taken for any neighbor's ewe of that name.
-import ./notes { Herd }
-import ./pedigree { Id }
+import ../reading/notes { Herd }
+import ../relatedness/pedigree { Id }
 import ./wording { name_list }
 
 const spelling_question = "the spelling of parents who have no row"

@@ -1,8 +1,8 @@
 import random
+import ../helpers { file_of, herd_of, verdict }
 import ./drawn_files {
   any_file, any_wide_table, demo_notes, one_of, other_cells, other_headings, saved,
 }
-import ./helpers { file_of, herd_of, verdict }
 import ./plain_notes { Animal }
 import ./respelling { Speller, invisibles, odd_spaces }
 

@@ -1,11 +1,11 @@
 // What the commands that look something up print.
 import unicode
-import ./ancestry
+import ../percent
+import ../reading/notes { Herd }
+import ../relatedness/ancestry
+import ../relatedness/kinship
+import ../relatedness/pedigree { Id }
 import ./doubtful_names
-import ./kinship
-import ./notes { Herd }
-import ./pedigree { Id }
-import ./percent
 import ./wording { worth_asking }
 
 pub fn shares(herd: Herd, animal: Id) -> Text {

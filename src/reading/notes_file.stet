@@ -1,9 +1,9 @@
 // Reads the rows of one file of notes, and checks each by itself.
 import csv
+import ../mistakes { mistake_at }
 import ./cells { Cells, Quirks, column_count }
 import ./dittos
 import ./headers { Layout, read_header }
-import ./mistakes { mistake_at }
 import ./sheet { Sheet }
 import ./skimming { skim_more }
 import ./spelling { looks_blank, may_have_invisibles }

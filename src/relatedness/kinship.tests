@@ -1,5 +1,5 @@
 import random
-import ./models { PlainKinship, random_parents }
+import ../models { PlainKinship, random_parents }
 import ./pedigree { Parents }
 
 fn kinship(parents: [Parents], ram: Id, ewe: Id) -> Percent {

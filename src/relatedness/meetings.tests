@@ -1,5 +1,5 @@
 import random
-import ./models { random_parents }
+import ../models { random_parents }
 
 type Few = Int where 1 <= it <= 4
 

@@ -1,11 +1,11 @@
 // Holds every ram's kinship with every ewe. Most are small, and so take only a byte or two.
 import masks
 import cpu/simd512
+import ../percent { Millionths }
+import ../reading/notes { Herd }
 import ./kinship { Kinships, Pairings }
-import ./notes { Herd }
 import ./panel { width }
 import ./pedigree { Id }
-import ./percent { Millionths }
 
 pub const ewes_in_tile = 32
 

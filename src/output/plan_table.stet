@@ -1,7 +1,7 @@
 // The table that a plan's report begins with. It has a row for each group, or for each pen.
 import unicode
-import ./notes { Herd }
-import ./percent { Millionths, Percent }
+import ../percent { Millionths, Percent }
+import ../reading/notes { Herd }
 
 // A ram's figures for the ewes of one row. He is a position in the herd's list of rams.
 pub data Figures {

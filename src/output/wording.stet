@@ -1,6 +1,6 @@
 // The layout and the words that the reports share.
-import ./notes { Herd }
-import ./pedigree { Id }
+import ../reading/notes { Herd }
+import ../relatedness/pedigree { Id }
 
 // Says how many `noun`s were left out of a list.
 pub fn more(count: Size, noun: Str) -> Text { "and {count.with_noun("more {noun}")} (see --all)" }

@@ -2,7 +2,7 @@
 import random
 import ./notes_file { NotesFile }
 
-pub const demo_notes: Str = embed "../demo/bat.csv"
+pub const demo_notes: Str = embed "../../demo/bat.csv"
 
 pub fn one_of(edit rng: random.Rng, choices: [Str]) -> Text { choices[rng.below(choices.size)] }
 

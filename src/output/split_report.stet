@@ -1,13 +1,13 @@
 // Words a split plan for the families.
-import ./notes { Herd }
-import ./pedigree { Id }
-import ./pens { Pen, are_pens_of }
-import ./percent
+import ../pens { Pen, are_pens_of }
+import ../percent
+import ../reading/notes { Herd }
+import ../relatedness/pedigree { Id }
+import ../rosters { Roster }
+import ../split_search { Proposal }
+import ../splitting { SplitPlan }
+import ../whole_plan { Plan }
 import ./plan_table { Figures, opening }
-import ./rosters { Roster }
-import ./split_search { Proposal }
-import ./splitting { SplitPlan }
-import ./whole_plan { Plan }
 import ./wording { Mating, caveat, exchanges, section }
 
 // `pens` has a list for each group.
