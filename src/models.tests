@@ -2,7 +2,7 @@
 import random
 import ./percent { FourPlaces, Millionths }
 import ./relatedness/pedigree { Id, Parents }
-import ./seasons { Season, SeasonGroup, SeasonRam }
+import ./whole/seasons { Season, SeasonGroup, SeasonRam }
 
 // Even animals are rams and odd ones are ewes. Each parent is among the `reach` animals of its sex
 // before the lamb, so a short reach makes a deep and inbred pedigree.

@@ -3,8 +3,8 @@ import ./mistakes { Mistake }
 import ./percent
 import ./reading/notes { Herd }
 import ./reading/spelling { matching_key }
-import ./seasons { Season }
-import ./tally { PoorPairing }
+import ./whole/seasons { Season }
+import ./whole/tally { PoorPairing }
 
 // The group and the ram are positions in the herd's lists of them. `text` is as it was typed.
 pub data Promise { text: Text, group: Size, ram: Size }

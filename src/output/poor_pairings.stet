@@ -4,8 +4,8 @@ import ../percent
 import ../reading/notes { Herd }
 import ../relatedness/meetings { Meetings }
 import ../relatedness/pedigree { Id }
-import ../seasons { Season }
-import ../tally { PoorPairing }
+import ../whole/seasons { Season }
+import ../whole/tally { PoorPairing }
 import ./wording { more }
 
 // Long lists are cut to these lengths, unless the user asks for all.

@@ -3,10 +3,10 @@ import parallel
 import ../percent { Percent }
 import ../promises { Promise }
 import ../reading/notes { Herd }
-import ../rules
-import ../search { Recommendation }
-import ../season_setup
-import ../whole_plan { Plan }
+import ../whole/rules
+import ../whole/search/search { Recommendation }
+import ../whole/season_setup
+import ../whole/whole_plan { Plan }
 import ./doubtful_names
 import ./plan_table { Figures, opening }
 import ./poor_pairings

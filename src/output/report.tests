@@ -1,7 +1,7 @@
 import random
 import ../helpers { herd_of }
-import ../search { Proposal }
-import ../seasons { Choices }
+import ../whole/search/search { Proposal }
+import ../whole/seasons { Choices }
 
 test "a plan that had to be mended says so" {
   herd = herd_of("R,ram,,,F,,1\nE,ewe,,,F,g,\n")

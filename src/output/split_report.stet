@@ -1,12 +1,12 @@
 // Words a split plan for the families.
-import ../pens { Pen, are_pens_of }
 import ../percent
 import ../reading/notes { Herd }
 import ../relatedness/pedigree { Id }
-import ../rosters { Roster }
-import ../split_search { Proposal }
-import ../splitting { SplitPlan }
-import ../whole_plan { Plan }
+import ../split/pens { Pen, are_pens_of }
+import ../split/rosters { Roster }
+import ../split/search/split_search { Proposal }
+import ../split/splitting { SplitPlan }
+import ../whole/whole_plan { Plan }
 import ./plan_table { Figures, opening }
 import ./wording { Mating, caveat, exchanges, section }
 

@@ -1,5 +1,5 @@
 import random
-import ./split_models { best_score, expect_sound, random_roster, score }
+import ../split_models { best_score, expect_sound, random_roster, score }
 
 test "a few ewes get the best of all their plans" (seed: Int) {
   var rng = random.new(seed)

@@ -1,6 +1,6 @@
+import ../../models { random_season }
 import ./draft { Draft }
 import ./market { Market }
-import ./models { random_season }
 import ./rounds
 
 test "a search that's called futile does run out of steps, with nothing found" {

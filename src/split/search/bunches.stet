@@ -2,7 +2,7 @@
 // ram could take, which is most of the work in searching for a split plan.
 import masks
 import cpu/simd512
-import ./rosters { RosterGroup }
+import ../rosters { RosterGroup }
 
 const word_bits = 64
 

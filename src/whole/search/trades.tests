@@ -1,6 +1,6 @@
 import random
+import ../../models { random_season }
 import ./branching { Placing }
-import ./models { random_season }
 
 fn trades_of(best: Draft, market: Market) -> Trades {
   Trades.of(best, market, market.gap(best)) else panic("few trades save anything")

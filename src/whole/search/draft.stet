@@ -1,7 +1,7 @@
 // The best plan so far.
+import ../seasons { Choices, Season }
 import ./branching { Branching, Placing }
 import ./offers { Cost, Need }
-import ./seasons { Choices, Season }
 
 pub type Draft {
   pub readonly needs: List<Need>,

@@ -1,7 +1,7 @@
 // The rams who could take each group, and what each would cost the plan.
 import parallel
 import sorted/numbers
-import ./seasons { Season }
+import ../seasons { Season }
 
 // One number ranks plans by the ewes left without a ram, then total kinship, then rams with thin
 // records, then borrowings. Each weight is more than all of the later terms can add up to.

@@ -1,5 +1,5 @@
 import random
-import ./models { random_season }
+import ../../models { random_season }
 
 test "a playout finds just what branching does, wherever its steps run out" (seed: Int) {
   var rng = random.new(seed), playout = Playout()

@@ -1,8 +1,8 @@
 // The search as it was before it was tuned. The real one has to find the very same plans.
 import random
+import ../seasons { Choices, Season }
+import ../whole_plan { Plan }
 import ./search { Effort, Recommendation }
-import ./seasons { Choices, Season }
-import ./whole_plan { Plan }
 
 type Cost = i128
 

@@ -1,8 +1,8 @@
 import graph
 import random
-import ./models { random_season }
+import ../../models { random_season }
+import ../seasons { SeasonGroup, SeasonRam }
 import ./plain_search
-import ./seasons { SeasonGroup, SeasonRam }
 
 // Mending would hide a bug in the search, so no test lets it.
 fn recommend(season: Season, effort: Effort = Effort {}) -> Recommendation {

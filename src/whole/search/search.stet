@@ -2,11 +2,11 @@
 // assignment problem, which is NP-hard. So a small season is searched in full, and a large one is
 // improved a few groups at a time. Effort is counted in steps, so the same notes give the same
 // plan.
+import ../../promises
+import ../seasons { Choices, Season }
+import ../whole_plan { Plan }
 import ./draft { Draft }
-import ./promises
 import ./rounds
-import ./seasons { Choices, Season }
-import ./whole_plan { Plan }
 
 // Chooses again for these groups, and keeps the result if it's better. Returns true if it ruled out
 // every other choice for them within `max_steps`.

@@ -1,7 +1,7 @@
 // Made-up rosters, and plain ways to judge a split plan.
 import graph
 import random
-import ./percent { FourPlaces, Millionths }
+import ../percent { FourPlaces, Millionths }
 import ./rosters { Roster, RosterGroup, RosterRam }
 
 // Kinships are from 0 to 9 millionths, so plans often tie. The limit rules out from none to nearly

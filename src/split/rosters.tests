@@ -1,4 +1,4 @@
-import ./helpers { herd_of }
+import ../helpers { herd_of }
 
 test "a roster numbers the ewes by group, and keeps the rams in the notes' order" {
   herd = herd_of("""

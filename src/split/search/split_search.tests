@@ -1,6 +1,6 @@
 import random
-import ./rosters { RosterGroup, RosterRam }
-import ./split_models { best_score, expect_sound, random_roster, score, with_promises }
+import ../rosters { RosterGroup, RosterRam }
+import ../split_models { best_score, expect_sound, random_roster, score, with_promises }
 
 fn from_nothing(roster: Roster, effort: Effort = Effort {}) -> Proposal {
   propose(roster, Mates.filled(roster.groups.size, none), false, effort)

@@ -1,8 +1,8 @@
 // The family's rules in the terms of the notes: about each ewe, and not the season's figures for
 // her group. Groups and rams are positions in the herd's lists of them.
-import ./percent { Millionths, Percent }
-import ./promises { Promise }
-import ./reading/notes { Herd }
+import ../percent { Millionths, Percent }
+import ../promises { Promise }
+import ../reading/notes { Herd }
 import ./season_setup { is_season_of }
 import ./seasons
 import ./whole_plan { Plan }

@@ -1,8 +1,8 @@
 // The numbers that a plan of whole groups is chosen by, and the family's rules for such a plan.
 part mending
 
-import ./percent { Millionths, Percent }
-import ./relatedness/kinship { Column }
+import ../percent { Millionths, Percent }
+import ../relatedness/kinship { Column }
 
 pub data SeasonGroup { ewe_count: Size where it > 0, flock: u32 = 0 }
 

@@ -1,6 +1,6 @@
 // What split plans are ranked by.
-import ./pens
-import ./rosters { Roster, RosterGroup }
+import ../pens
+import ../rosters { Roster, RosterGroup }
 
 // The lowest is best, and the fields are in order of importance.
 pub data Cost {

@@ -1,7 +1,7 @@
 import random
-import ./rosters { RosterGroup, RosterRam }
-import ./split_models { keeps_rules, most_served, random_roster, score }
-import ./splitting
+import ../rosters { RosterGroup, RosterRam }
+import ../split_models { keeps_rules, most_served, random_roster, score }
+import ../splitting
 
 test "a split group moves an ewe to make room for another group's" {
   roster = Roster {

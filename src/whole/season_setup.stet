@@ -1,8 +1,8 @@
 // Turns a herd into the numbers that a plan is chosen by.
-import ./mistakes { Mistake }
-import ./percent { Percent }
-import ./promises { Promise, are_filed }
-import ./reading/notes { Herd }
+import ../mistakes { Mistake }
+import ../percent { Percent }
+import ../promises { Promise, are_filed }
+import ../reading/notes { Herd }
 import ./seasons { Season, SeasonGroup }
 import ./tally { PoorPairing, is_ram_of }
 

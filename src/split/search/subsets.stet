@@ -1,6 +1,6 @@
 // Finds the very best split plan for a few ewes. It adds one ram at a time, and keeps the least
 // cost of each set of ewes. A set has a bit for each ewe.
-import ./rosters { Mates, Roster }
+import ../rosters { Mates, Roster }
 import ./split_cost { Cost }
 
 // This is enough for 12 ewes and 94 rams, or 14 and 10.

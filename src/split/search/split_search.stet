@@ -2,12 +2,12 @@
 // most ewes is easy, but doing so with the fewest pens is NP-hard. So only a small roster is
 // searched in full. Effort is counted in steps, so the same notes give the same plan.
 import parallel
+import ../../promises
+import ../rosters { Mates, Roster }
+import ../splitting { mended }
 import ./bunches { Suits }
-import ./promises
 import ./repenning { Repenning, distances_of }
-import ./rosters { Mates, Roster }
 import ./split_cost { Cost }
-import ./splitting { mended }
 import ./subsets
 import ./yard { Yard, suits_of }
 

@@ -4,9 +4,9 @@
 // without. So whenever no ewe is loose, the yard serves as many as can be served.
 part redealing, settling
 
+import ../chains
+import ../rosters { Mates, Roster }
 import ./bunches { Bunch, Suits }
-import ./chains
-import ./rosters { Mates, Roster }
 import ./split_cost { Cost }
 
 pub data YardPen { ram: Size, ewes: Bunch }

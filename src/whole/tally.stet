@@ -2,10 +2,10 @@
 // be kept.
 import parallel
 import cpu/simd512
-import ./percent { Millionths, Percent }
-import ./reading/notes { Herd }
-import ./relatedness/kinship { Block, Column, Kinships, Pairings, Product, Workspace }
-import ./relatedness/panel { width }
+import ../percent { Millionths, Percent }
+import ../reading/notes { Herd }
+import ../relatedness/kinship { Block, Column, Kinships, Pairings, Product, Workspace }
+import ../relatedness/panel { width }
 import ./seasons { SeasonRam }
 
 // A ram who is over the limit for `too_close` of a group's ewes. `closest` is her place in it.

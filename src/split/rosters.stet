@@ -1,8 +1,8 @@
 // The numbers that a split plan is chosen by. Where a season has a ram's figures for each group, a
 // roster has his kinship with each ewe.
-import ./percent { Millionths, Percent }
-import ./reading/notes { Herd }
-import ./relatedness/matrix { Matrix }
+import ../percent { Millionths, Percent }
+import ../reading/notes { Herd }
+import ../relatedness/matrix { Matrix }
 
 // A group has the ewes from `start` up to `end`.
 pub data RosterGroup { start: Size, end: Size, flock: u32 = 0 } where start < end

@@ -3,7 +3,7 @@
 // more pens. One that ends with as many is kept, since that's how a later round gets its chance.
 import random
 import cpu/simd512
-import ./rosters { Roster, RosterGroup }
+import ../rosters { Roster, RosterGroup }
 import ./yard { Yard }
 
 const max_pens_closed = 8   // Of one group at a time.
