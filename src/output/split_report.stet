@@ -5,7 +5,7 @@ import ../relatedness/pedigree { Id }
 import ../split/pens { Pen, are_pens_of }
 import ../split/rosters { Roster }
 import ../split/search/split_search { Proposal }
-import ../split/splitting { SplitPlan }
+import ../split/split_plan { SplitPlan }
 import ../whole/whole_plan { Plan }
 import ./plan_table { Figures, opening }
 import ./wording { Mating, caveat, exchanges, section }

@@ -4,7 +4,7 @@
 import parallel
 import ../../promises
 import ../rosters { Mates, Roster }
-import ../splitting { mended }
+import ../split_plan { mended }
 import ./bunches { Suits }
 import ./repenning { Repenning, distances_of }
 import ./split_cost { Cost }

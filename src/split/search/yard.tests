@@ -1,7 +1,7 @@
 import random
 import ../rosters { RosterGroup, RosterRam }
 import ../split_models { keeps_rules, most_served, random_roster, score }
-import ../splitting
+import ../split_plan
 
 test "a split group moves an ewe to make room for another group's" {
   roster = Roster {
@@ -23,7 +23,7 @@ test "a split group moves an ewe to make room for another group's" {
 test "any changes keep the rules and the counts, and can be undone" (seed: Int) {
   var rng = random.new(seed)
   roster = random_roster(seed, rng.between(1, 150), rng.between(1, 10), rng.between(1, 100))
-  var kept = splitting.mended(roster, [])
+  var kept = split_plan.mended(roster, [])
   (suits, most) = (suits_of(roster, kept), most_served(roster))
   var yard = Yard(roster, suits, kept)
   for _ in 0..50 {
