@@ -207,6 +207,7 @@ fn Branching.would_exceed(
   false
 }
 
+// One for each of four cores. It only affects the speed, since a futile search changes nothing.
 const branches_counted = 4
 
 // Whether each of the first few branches from here would take more than its share of the steps.

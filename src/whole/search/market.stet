@@ -3,6 +3,9 @@
 // Say that a ram earns a group's price less its cost. A plan that serves every group then costs all
 // of the prices, less what its rams earn. No ram can earn more than he would with his pick of the
 // groups, so that gives a lower bound. It holds for any prices, and good ones make it close.
+//
+// So the numbers here only affect the speed. With worse prices, less is skipped, and the plan is
+// the same.
 import cpu/simd512
 import ./branching { Placing }
 import ./draft { Draft }
@@ -41,7 +44,7 @@ pub simd fn Knapsack.pack(edit self, bids: [Bid], prices: [Int], room: Size) -> 
   }
 
   @bids.truncate(count)
-  width = (room + 1).round_up(8)
+  width = (room + 1).round_up(8)  // A vector holds eight Ints.
   @width = width
   @table.grow_to((count + 2) * width, 0)
   @table[..2 * width].fill(0)
@@ -111,7 +114,19 @@ fn served(best: Draft) -> List<u32> {
   best.all_groups().filter(group => best.ram_of(group) is not none)
 }
 
+// A group's first price is its cheapest offer, and this many times its ewes' share of what the
+// draft pays above the cheapest offers.
+const first_markup = 2
+
+// The first step, as a fraction of what the average group pays above its cheapest offer.
+const first_step = 0.25
+
+// Each step is this fraction of the one before, so that the last is about 0.5% of the first.
+const step_decay = 0.974
 const haggles = 200
+
+// How much of a price's last move is carried into the next, which keeps it from zigzagging.
+const momentum = 0.5
 
 // Raises the price of each group that no ram picks, and lowers it if several do, by smaller and
 // smaller steps. What the draft pays above the cheapest offers sets the scale.
@@ -124,14 +139,14 @@ fn Market.haggle(edit self, best: Draft) {
   var prices = copy @prices
   for group in groups {
     need = best.needs[group]
-    prices[group] = Int(need.cost(0)) + 2 * excess / ewe_total * need.ewe_count
+    prices[group] = Int(need.cost(0)) + first_markup * excess / ewe_total * need.ewe_count
   }
 
   var knapsack = Knapsack(), trends = List.filled(prices.size, 0.0)
-  var step = 0.25 * F64(excess) / F64(groups.size)
+  var step = first_step * F64(excess) / F64(groups.size)
   for _ in 0..haggles {
     var bound = prices.sum()
-    for edit trend in trends { trend = 0.5 * trend + 1.0 }
+    for edit trend in trends { trend = momentum * trend + 1.0 }
     for ram, bids in @bids {
       bound -= knapsack.pack(bids, prices, @allowances[ram])
       knapsack.each_picked(@allowances[ram], group => { trends[group] -= 1.0 })
@@ -146,7 +161,7 @@ fn Market.haggle(edit self, best: Draft) {
       prices[group] += (step * trends[group]).to_int() else panic("a step is small")
     }
 
-    step *= 0.974
+    step *= step_decay
   }
 }
 

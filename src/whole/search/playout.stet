@@ -1,17 +1,19 @@
 // Plays one round. It makes just the choices that `Branching` would, in the same steps, but a round
 // is small enough to keep each group's offers as the bits of a word, and its costs in an Int.
+// So no number here changes the plan. A round that's over these limits is left to `Branching`.
 import masks { clear_first_set_bit, first_set_bit }
 import cpu/simd
 import cpu/simd512
 import ./branching { Placing }
 import ./draft { Draft }
 
-// A member is a position in the round's groups.
+// A member is a position in the round's groups. There's room for the most that `rounds` picks.
 pub const max_members = 24
 type Member = u8 where it < max_members
 type Depth = Int where 0 <= it <= max_members
 
-// These weights put a round's plans and regrets in the same order as `offers.Cost` does.
+// These weights put a round's plans and regrets in the same order as `offers.Cost` does. For that,
+// `thin_weight` has to be more than `max_members`.
 const thin_weight = 32
 const kinship_weight = thin_weight * thin_weight
 const max_ewes = 4096
@@ -21,7 +23,7 @@ type Cost = Int where 0 <= it <= ewe_weight * max_ewes
 // An offer that had room at the start. Entries are only listed as they're needed. After going
 // without comes a copy of it, with the next number, to be its second.
 type Entry { cost: Cost = 0, offer: u32 = 0, ram: u32 = 0 }
-const max_entries = 64
+const max_entries = 64  // The bits of a word.
 
 // For each member, a bit for some of its entries.
 type Bits = [u64; max_members]
@@ -110,6 +112,7 @@ simd fn Playout.list_more(edit self, draft: Draft, member: Member, depth: Depth)
   false
 }
 
+// Looking ahead needs two, and most of the later ones are never tried.
 const entries_at_once = 3
 
 // A bit for each of the first 16 of these rams who has room.
@@ -121,7 +124,16 @@ inline fn with_room_for(ewe_count: Int, rams: [u32], rooms: [Int]) -> u16 {
   found
 }
 
-// As in `Branching`, but `urgency` is the greatest regret, with its depth in the low bits.
+// An *urgency* packs a regret and a position in `order` into one Int, so that `max` finds both. The
+// position counts down, so that the first wins a tie, as it does in `Branching`.
+const position_count = 32  // A power of two that's at least `max_members`.
+const last_position = position_count - 1
+
+inline fn urgency_of(regret: Int, at: Int) -> Int { regret * position_count + (last_position - at) }
+
+inline fn position_in(urgency: Int) -> Int { last_position - (urgency & last_position) }
+
+// As in `Branching`, but with the greatest urgency in place of `next`.
 type Outlook { bound: Int = 0, urgency: Int = 0, steps: Int = 0 }
 
 // Returns none if some open member has fewer than two entries with room.
@@ -135,7 +147,7 @@ inline fn Playout.look_ahead(self, depth: Depth) -> Outlook? {
     seconds |= second_at
     steps += second.offer
     bound += first.cost
-    urgency = max(urgency, (second.cost - first.cost) * 32 + (31 - at))
+    urgency = max(urgency, urgency_of(second.cost - first.cost, at))
   }
 
   if seconds >= max_entries { none } else { Outlook { bound, urgency, steps } }
@@ -159,7 +171,7 @@ simd fn Playout.branch(edit self, draft: Draft, depth: Depth, spent: Int, outloo
     return
   }
 
-  @order.swap(depth, 31 - (outlook.urgency & 31))
+  @order.swap(depth, position_in(outlook.urgency))
   member = @order[depth]
   others = spent + outlook.bound - @entries[member][first_set_bit(@with_room[depth][member])].cost
   offer_count = draft.needs[@groups[member]].offer_count()

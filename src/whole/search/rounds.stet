@@ -10,8 +10,12 @@ import ./market { Market }
 import ./playout { Playout, TooLarge }
 import ./trades { Scratch, Trades }
 
-const groups_in_round = 16
-const groups_from_ram = groups_in_round / 2
+// These five decide what each round tries, and so can change the plan that's printed. The numbers
+// for batches and the screen, further down, only affect the speed.
+const seed = 0
+const groups_in_round = 16                   // A larger round finds more, but takes longer.
+const groups_from_ram = groups_in_round / 2  // So that no one ram's groups fill a round.
+const max_draws = 2 * groups_in_round        // A draw may find no new group.
 const steps_in_round = 20_000
 
 type Round {
@@ -31,7 +35,7 @@ inline fn Picker.pick(edit self, best: Draft) -> Round {
   var rng = copy @rng, rivals = [u32(0); groups_in_round + groups_from_ram], count: Size = 1
   rivals[0] = u32(rng.below(best.needs.size))
   @is_picked[rivals[0]] = true
-  for _ in 0..2 * groups_in_round {
+  for _ in 0..max_draws {
     if count >= groups_in_round { break }
 
     need = best.needs[rivals[count - 1 - rng.below(rng.below(count) + 1)]]
@@ -72,6 +76,7 @@ fn Player.play(edit self, best: Draft, screen: Trades?, groups: [u32]) -> List<P
   }
 }
 
+// Parts take unequal times, so there are a few for each core.
 const player_count = 12
 
 fn first_improvement(
@@ -93,9 +98,13 @@ fn first_improvement(
   (try players[..parts].first_where(player => player.found is not none)).found
 }
 
+// The smallest batch has a round for each of four cores. The largest limits what can be wasted.
+const min_batch = 4
+const max_batch = 512
+
 // The longer that the draft has stood, the less likely a large batch is to be wasted.
 fn batch_size(quiet_rounds: Size, rounds_left: Size) -> Size {
-  min((quiet_rounds / 2).clamp(4, 512), rounds_left)
+  min((quiet_rounds / 2).clamp(min_batch, max_batch), rounds_left)
 }
 
 // What's known about which rounds can't improve the draft.
@@ -157,7 +166,7 @@ const rounds_before_prices = 400
 // Returns the prices that it worked out on the way, if any.
 pub fn improve(edit best: Draft, round_count: Size) -> Market? {
   picker = Picker {
-    rng: random.new(0),
+    rng: random.new(seed),
     is_picked: List.filled(best.needs.size, false),
     holders: List.filled(best.needs.size, u32(0)),
   }

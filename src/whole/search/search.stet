@@ -17,11 +17,16 @@ fn replan(edit best: Draft, groups: [u32], max_steps: Int) -> Bool {
   is_finished
 }
 
+// These keep a large season's search short. They decide where it stops, and so can change the plan.
 pub data Effort {
   rounds_per_group: Size = 400,
   max_rounds: Size = 30_000,
-  full_steps: Size = 30_000_000,
+  full_steps: Size = 30_000_000,  // For a search of all the groups at once.
 }
+
+// A first try gets `full_steps` divided by this, which settles a small season with no rounds. The
+// rounds start from what it found, so this can change the plan too.
+const first_try_divisor = 100
 
 // `is_best` is false if the search stopped before it had ruled out every other plan.
 pub data Proposal { choices: Choices, is_best: Bool }
@@ -32,7 +37,7 @@ fn choose_freely(season: Season, effort: Effort) -> Proposal {
   best.fill()
 
   groups = best.all_groups()
-  var is_best = replan(edit best, groups, effort.full_steps / 100)
+  var is_best = replan(edit best, groups, effort.full_steps / first_try_divisor)
   if not is_best {
     market =
       rounds.improve(edit best, min(effort.rounds_per_group * groups.size, effort.max_rounds))

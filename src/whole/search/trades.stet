@@ -5,6 +5,8 @@
 // together, and it's cheaper by the sum of their savings. With good prices few trades save
 // anything, and those save little, so the ones that could be part of a better plan are few enough
 // to list.
+//
+// The numbers here only affect the speed, since a round that isn't ruled out is simply played.
 import masks
 import cpu/simd512
 import ./cover { Option }
@@ -14,7 +16,11 @@ import ./market { Bid, Knapsack, Market }
 
 type Trade { takes: GroupSet, gives: GroupSet, ram: Size, saving: Int }
 
+// Each round looks through the list, so it has to be short.
 const max_trades = 4096
+
+// How many reaches are tried, each a third less than the last, before doing without the list.
+const reaches_tried = 8
 
 // Lists one ram's trades that lose less than `reach`, and stops if there are too many.
 type Lister { market: read Market, knapsack: read Knapsack, ram: Size, held: GroupSet, reach: Int }
@@ -78,7 +84,7 @@ pub fn Trades.of(best: Draft, market: Market, max_reach: Int) -> Trades? {
   require best.needs.size <= max_groups
 
   var reach = max_reach
-  for _ in 0..8 {
+  for _ in 0..reaches_tried {
     if trades_within(best, market, reach) is some(list) {
       moving = list.chunks(block_size).map(block => moving_each_group(block))
       return Trades { reach, list, moving, all_groups: GroupSet.of(best.all_groups()) }
@@ -90,7 +96,7 @@ pub fn Trades.of(best: Draft, market: Market, max_reach: Int) -> Trades? {
   none
 }
 
-// A reach to try for the next draft.
+// A reach to try for the next draft. If the list has room to spare, one of those cuts is undone.
 pub fn Trades.next_reach(self) -> Int {
   if @list.size < max_trades / 2 { @reach * 3 / 2 + 1 } else { @reach }
 }
