@@ -7,7 +7,7 @@ fn Yard.redeal_pair(edit self, group: Size, first: Size, second: Size) {
   (one, other, size_before) = (pens[first].ram, pens[second].ram, pens[first].ewes.size)
   suits = @suits[group]
   rooms = (Int(@rooms[one]), Int(@rooms[other]))
-  @steps += 50 + 5 * pens[first].ewes.word_count() + 30 * (size_before + pens[second].ewes.size)
+  @steps += charges.redeal_pair(size_before + pens[second].ewes.size, pens[first].ewes.word_count())
   pens.edit_two(first, second, (a, b) => {
     suits.redeal(edit a.ewes, edit b.ewes, (one, other), rooms, ewe => {
       kinship(roster, ewe, one) - kinship(roster, ewe, other)
@@ -51,8 +51,11 @@ pub fn Yard.is_worse(edit self) -> Bool {
   for (group, fold) in @saved {
     before = before.plus(@cost_of(group, fold))
     after = after.plus(@cost_of(group, @folds[group]))
-    @steps += 10 * @roster.groups[group].size()
-      + fold.pens.size * (200 + 2 * fold.loose.word_count())
+    @steps += charges.compare_costs(
+      @roster.groups[group].size(),
+      fold.pens.size,
+      fold.loose.word_count(),
+    )
   }
 
   after > before

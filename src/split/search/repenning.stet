@@ -6,8 +6,26 @@ import cpu/simd512
 import ../rosters { Roster, RosterGroup }
 import ./yard { Yard }
 
+// Every number in this file steers the rounds, and so can change the plan that's printed. No rule
+// depends on them. These two keep a round small, so that it's cheap to undo.
 const max_pens_closed = 8   // Of one group at a time.
 const max_rams_cleared = 2  // In one round.
+
+// How often a new pen may turn other groups out, while the round has rams left to clear. It's less
+// than 1 so that it isn't always the round's first pens that do.
+const clearing_chance = 0.6
+
+// How many more times a group is drawn, in the hope of a split one.
+const group_redraws = 4
+
+// Each choice gets one of a few levels of luck. The lowest does little more than break ties, and
+// each of the others adds a tenth.
+const least_luck: F32 = 0.005
+const luck_levels = 4
+
+// While kinship is being cut, an unrelated ram scores this much more than the closest. It's about
+// the most that luck can add, so how many ewes he could take still counts for more.
+const distance_favor: F32 = 0.3
 
 // How distant each ram is on average from the group's ewes that he may have. It's 0 for the closest
 // ram, and 1 for no kinship or no ram.
@@ -45,7 +63,7 @@ data Taste {
   distance: F32 = 0.0,  // How much it's raised for having no kinship, as a fraction too.
 }
 
-// A number from 0 up to 1 that looks random.
+// A number from 0 up to 1 that looks random. The multipliers are usual ones for a hash.
 inline fn scrambled(number: u32) -> F32 {
   mixed = number *% 0x9e37_79b1
   F32(((mixed ^ (mixed >> 15)) *% 0x85eb_ca6b) >> 16) / 65_536.0
@@ -114,7 +132,7 @@ pub fn Repenning.start_afresh(edit self, max_steps: Int) {
 // Split groups are likelier, since they have pens to lose.
 fn Repenning.pick_group(edit self) -> Size {
   var group = @rng.below(@yard.folds.size)
-  for _ in 0..4 {
+  for _ in 0..group_redraws {
     if @yard.folds[group].pens.size == 1 { group = @rng.below(@yard.folds.size) }
   }
 
@@ -131,7 +149,11 @@ fn Repenning.clear_room(edit self, ram: Size, wanted: u32, edit waiting: List<Si
 }
 
 fn Repenning.draw_taste(edit self, distance: F32) -> Taste {
-  Taste { luck: 0.005 + F32(@rng.below(4)) / 10.0, snugness: F32(@rng.below(2)), distance }
+  Taste {
+    luck: least_luck + F32(@rng.below(luck_levels)) / 10.0,
+    snugness: F32(@rng.below(2)),
+    distance,
+  }
 }
 
 // Returns false if it gave up, and left ewes loose, because they would take more pens than before.
@@ -143,7 +165,7 @@ fn Repenning.try_round(edit self, first: Size, distance: F32) -> Bool {
   while @rng.choice(waiting) is some(group) {
     if @yard.pen_count >= max_pens { return false }
 
-    clears = clearings_left > 0 and @rng.chance(0.6)
+    clears = clearings_left > 0 and @rng.chance(clearing_chance)
     ram = @choose(group, clears, @draw_taste(distance)) else return false
     if clears {
       clearings_left -= 1
@@ -176,7 +198,7 @@ pub fn Repenning.cut_kinship(edit self, max_steps: Int) {
   }
 
   while @yard.steps < max_steps {
-    is_penned = @try_round(@rng.below(@yard.folds.size), distance: 0.3)
+    is_penned = @try_round(@rng.below(@yard.folds.size), distance: distance_favor)
     if is_penned {
       for group in @yard.changed_groups() { @yard.redeal(group, max_steps) }
     }

@@ -6,7 +6,7 @@ part of yard
 // link that brings others to take their places. If there's none, these are the loose ewes.
 type Link { ram: Size, count: Size, group: Size, to_pen: Size, before: Size? }
 
-// Long chains seldom pay for the time that it takes to find them.
+// Long chains seldom pay for the time that it takes to find them. This can change the plan.
 const max_pens_tried = 300
 
 // Links each new ram who suits some of the ewes that the group could move. It stops and returns
@@ -15,11 +15,11 @@ inline fn Yard.add_links(edit self, group: Size, before: Size?) -> Bool {
   fold = @folds[group]
   ewes = if before is some(at) { fold.pens[fold.pen_of(@links[at].ram)].ewes } else { fold.loose }
   most = if before is some(at) { @links[at].count } else { ewes.size }
-  @steps += 10 + 2 * fold.pens.size
+  @steps += charges.add_links(fold.pens.size)
   for to_pen, pen in reverse fold.pens {
     if @is_linked[pen.ram] { continue }
 
-    @steps += 10 + ewes.word_count()
+    @steps += charges.try_pen(ewes.word_count())
     count = min(most, @suits[group].count(ewes, pen.ram))
     if count == 0 { continue }
 
@@ -44,7 +44,7 @@ simd fn Yard.find_chain(edit self, group: Size) -> Bool {
       other = @holders[ram][at]
       if @folds[other].pens.size > 1 and @add_links(other, next) { return true }
 
-      @steps += 3
+      @steps += charges.pass_holder
       tried += @folds[other].pens.size
       if tried > max_pens_tried { return false }
     }
@@ -64,7 +64,7 @@ fn Yard.follow_chain(edit self) {
     @save(link.group)
     edit fold = @folds[link.group]
     suits = @suits[link.group]
-    @steps += 30 + 3 * fold.loose.word_count()
+    @steps += charges.follow_link(fold.loose.word_count())
     before = link.before else {
       suits.transfer(edit fold.loose, edit fold.pens[link.to_pen].ewes, link.ram, count)
       return
@@ -85,7 +85,7 @@ pub fn Yard.settle(edit self, group: Size) {
 }
 
 fn Yard.close_empty(edit self, group: Size) {
-  @steps += 2 + @folds[group].pens.size
+  @steps += charges.close_empty(@folds[group].pens.size)
   while @folds[group].pens.find_where(pen => pen.ewes.size == 0) is some(at) {
     @close(group, @folds[group].pens[at].ram)
   }

@@ -1,6 +1,8 @@
 // Searches for the best split plan, starting from the plan that keeps each group whole. Serving the
 // most ewes is easy, but doing so with the fewest pens is NP-hard. So only a small roster is
 // searched in full. Effort is counted in steps, so the same notes give the same plan.
+//
+// Every number in this file decides where the search stops, and so can change that plan.
 import parallel
 import ../../promises
 import ../rosters { Mates, Roster }
@@ -26,6 +28,8 @@ fn cheapest(roster: Roster, plans: [Mates]) -> Mates {
 // What every try works from.
 type Search { roster: read Roster, start: [Size?], suits: List<Suits>, distances: List<List<F32>> }
 
+// Starting afresh may not help, so it gets half of the steps at most. Fewer pens outrank lower
+// kinship, so they get up to three quarters of what's left.
 fn Search.one_try(self, seed: Int, steps: Size) -> Mates {
   var fresh = Repenning(Yard(@roster, @suits, @start), @distances, seed)
   fresh.start_afresh(steps / 2)

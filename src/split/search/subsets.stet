@@ -3,7 +3,8 @@
 import ../rosters { Mates, Roster }
 import ./split_cost { Cost }
 
-// This is enough for 12 ewes and 94 rams, or 14 and 10.
+// This is enough for 12 ewes and 94 rams, or 14 and 10. It can change the plan, since a larger
+// roster only gets the best that rounds find.
 const max_steps = 50_000_000
 
 pub fn is_small(roster: Roster) -> Bool {

@@ -7,6 +7,7 @@ part redealing, settling
 import ../chains
 import ../rosters { Mates, Roster }
 import ./bunches { Bunch, Suits }
+import ./charges
 import ./split_cost { Cost }
 
 pub data YardPen { ram: Size, ewes: Bunch }
@@ -76,18 +77,18 @@ fn Yard.enter(edit self, group: Size) {
 fn Yard.release(edit self, group: Size, pen: YardPen) {
   edit holders = @holders[pen.ram]
   at = holders.find_last_where(other => other == group) else panic("a pen's group holds its ram")
-  @steps += 30 + (holders.size - at) / 2
+  @steps += charges.release(holders.size - at)
   _ = holders.swap_remove(at)
   @rooms[pen.ram] += u32(pen.ewes.size)
   @pen_count -= 1
 }
 
 fn Yard.save(edit self, group: Size) {
-  @steps += @saved.size
+  @steps += charges.find_saved(@saved.size)
   if @saved.any(((other, _)) => other == group) { return }
 
   fold = @folds[group]
-  @steps += (fold.pens.size + 2) * (50 + fold.loose.word_count())
+  @steps += charges.save(fold.pens.size, fold.loose.word_count())
   @saved.push((group, fold))
 }
 
