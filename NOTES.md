@@ -65,8 +65,6 @@ These are the ones that neither SPEC.md nor README.md gives.
   plan may serve it.
 - An ewe who is too close to every ram is told the least related, or the first in the notes if their
   rounded figures tie. Any other ewe who goes without is told that her rams are needed for others.
-- The reasons for going without count a promised ram as on offer, with his whole allowance.
-- With `--split`, the poor pairings and thin records are listed by whole groups.
 - A group's pens follow the rams' order in the notes, with `(none)` last, and a pen's ewes are in the
   notes' order.
 - A poor pairing is explained by the ewe who is closest to that ram. An ancestor who only reaches the
