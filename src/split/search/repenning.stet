@@ -4,6 +4,7 @@
 import random
 import cpu/simd512
 import ../rosters { Roster, RosterGroup }
+import ./charges
 import ./yard { Yard }
 
 // Every number in this file steers the rounds, and so can change the plan that's printed. No rule
@@ -97,7 +98,7 @@ fn Repenning.choose(edit self, group: Size, ignores_holders: Bool, taste: Taste)
   fold = @yard.folds[group]
   @yard.suits[group].count_each(fold.loose, edit @counts)
   for pen in fold.pens { @counts[pen.ram] = 0 }
-  @yard.steps += 100 + @counts.size * (2 + min(fold.loose.size, fold.loose.word_count())) / 2
+  @yard.steps += charges.choose_ram(@counts.size, fold.loose.size, fold.loose.word_count())
   @best_ram(group, ignores_holders, taste)
 }
 
